@@ -1,0 +1,26 @@
+// Texts for the other tests, which look like an article's history.
+import random
+
+// Returns versions of a text, each made from the one before by an edit, a revert or a blanking. They
+// use few letters, so that unrelated parts match too.
+pub fn revisions(seed: u64, count: Size, first_size: Size = 40) -> List<Text> {
+  var rng = random.new(seed), versions = List<Text>()
+  letters = "ab c".bytes[..rng.between(1, 4)]
+  var text = scribble(edit rng, letters, first_size)
+  for _ in 0..count {
+    versions.push(text)
+    start = rng.between(0, text.size)
+    end = min(start + rng.below(6), text.size)
+    text = match rng.below(12) {
+      0 => ""
+      1 | 2 => copy versions[rng.below(versions.size)]
+      else => text[..start] + scribble(edit rng, letters, rng.below(12)) + text[end..]
+    }
+  }
+
+  versions
+}
+
+fn scribble(edit rng: random.Rng, letters: [u8], size: Int) -> Text {
+  List.filled_by(size, _ => letters[rng.below(letters.size)]).into_text_lossy()
+}
