@@ -1,0 +1,102 @@
+// All the revisions of some articles, with one index over their texts. The texts are joined in the
+// order in which they were read, with a separator after each.
+import ./exports { ArticleName, Entry, Revision }
+import ./index { Damaged, Index }
+import ./pieces
+import ./runs
+
+// UTF-8 never has this byte, so no phrase can match across it.
+const separator: u8 = 0xff
+
+// A revision's *slot* is its place in the joined text. The history lists slots, oldest first.
+pub data Article { title: Text, history: List<Size> }
+
+pub type Collection {
+  pub readonly articles: List<Article>,
+  pub readonly revisions: List<Revision>,  // by slot
+  bounds: List<Size>,  // Where each slot starts, and then where the last one's separator ends.
+  pub readonly index: Index,
+}
+  where bounds.size == revisions.size + 1,
+    every article in articles {
+      every slot in article.history { slot < revisions.size }
+    }
+
+pub type Builder {
+  cutter: pieces.Cutter,
+  slots: Map<ArticleName, Map<Int, Size>> = Map(),  // For each article, by the revision's id.
+  revisions: List<Revision> = [],
+  bounds: List<Size> = [0],
+}
+
+pub fn Builder.new(take cutter: pieces.Cutter = pieces.Cutter()) -> Builder { Builder { cutter } }
+
+// Revisions may come in any order. Exports often overlap, so one that's already here is skipped.
+pub fn Builder.add(edit self, entry: Entry) {
+  edit slots = @slots.get_or_insert(entry.article, Map())
+  if slots.has(entry.revision.id) { return }
+
+  @cutter.add(entry.text)
+  @cutter.add([separator])
+  slots[entry.revision.id] = @revisions.size
+  @revisions.push(entry.revision)
+  @bounds.push(@bounds[@bounds.size - 1] + entry.text.size + 1)
+}
+
+pub fn Builder.finish(take self) -> Collection {
+  Builder { cutter, slots, revisions, bounds } = take self
+  articles = slots.map((name, by_id) => Article {
+    title: name.title,
+    history: by_id.values().sorted_by(slot => (revisions[slot].time, revisions[slot].id)),
+  })
+
+  all_runs = runs.of(cutter.finish())
+
+  // allow(slow-guard): It runs once for each build.
+  Collection { articles, revisions, bounds, index: Index.of(all_runs) }
+}
+
+// The size of all the revisions' texts together.
+pub fn Collection.text_size(self) -> Int { @index.text_size - @revisions.size - 1 }
+
+// Returns the number of matches in all the revisions. Matches may overlap.
+pub fn Collection.count(self, phrase: Str) -> Size {
+  require not phrase.is_empty()
+
+  @index.find(phrase).count
+}
+
+// Returns the number of matches in each slot.
+pub fn Collection.count_by_slot(self, phrase: Str) -> List<Int> {
+  require not phrase.is_empty()
+
+  var counts = List.filled(@revisions.size, 0)
+  @each_match(phrase, (slot, _) => counts[slot] += 1)
+  counts
+}
+
+// Returns the offsets at which the matches in each slot start, in ascending order.
+pub fn Collection.locate(self, phrase: Str) -> List<List<Int>> {
+  require not phrase.is_empty()
+
+  var offsets = List.filled(@revisions.size, List<Int>())
+  @each_match(phrase, (slot, offset) => offsets[slot].push(offset))
+  for edit in_slot in offsets { in_slot.sort() }
+  offsets
+}
+
+// Calls `visit` with each match's slot, and its offset there.
+fn Collection.each_match(self, phrase: Str, visit: fn(Int, Int)) {
+  require not phrase.is_empty()
+
+  @index.each_position(@index.find(phrase), position => {
+    slot = slot_of(@bounds, position, phrase.size) else fail Damaged {}
+    visit(slot, position - @bounds[slot])
+  })
+}
+
+// Returns the slot whose text has all `size` bytes from this position, if there is one.
+fn slot_of(bounds: [Size], position: Size, size: Size) -> Int? {
+  next = bounds.partition_point(bound => bound <= position)
+  if 0 < next < bounds.size and position + size < bounds[next] { next - 1 } else { none }
+}

@@ -1,0 +1,73 @@
+import ./samples
+
+fn entry(title: Str, id: Int, second: Int, text: Str) -> Entry {
+  time = Moment.from_seconds(second)
+  revision = Revision { id, parent: none, time, editor: none, comment: "", has_text: true }
+  Entry { article: ArticleName { wiki: "w", title }, revision, text }
+}
+
+fn of_entries(entries: [Entry]) -> Collection {
+  var builder = Builder(pieces.Cutter(4))
+  for each_entry in entries { builder.add(each_entry) }
+  builder.finish()
+}
+
+fn of_texts(texts: [Text]) -> Collection {
+  of_entries(List.filled_by(texts.size, i => entry("T", i, i, texts[i])))
+}
+
+fn check_against_plain_search(built: Collection, texts: [Text], phrase: Str) {
+  expected = texts.map(text => {
+    List.filled_by(text.size, i => i).filter(i => text.bytes[i..].starts_with(phrase))
+  })
+
+  expect built.locate(phrase) == expected
+  expect built.count_by_slot(phrase) == expected.map(offsets => Int(offsets.size))
+  expect built.count(phrase) == expected.sum(offsets => Int(offsets.size))
+}
+
+test "matches are those of searching every revision separately" (seed: u64) {
+  texts = samples.revisions(seed, 8)
+  built = of_texts(texts)
+  expect built.text_size() == texts.join("").size
+  for phrase in ["a", "b", "aa", "c a"] { check_against_plain_search(built, texts, phrase) }
+
+  // These are the phrases that would be found if a match could span two revisions.
+  for i in 1..texts.size {
+    phrase = texts[i - 1].last_bytes(4) + texts[i].first_bytes(4)
+    if not phrase.is_empty() { check_against_plain_search(built, texts, phrase) }
+  }
+}
+
+test "the same holds for any texts and phrase" (texts: List<Text>, phrase: Text) {
+  if not phrase.is_empty() {
+    with_phrase = texts + [phrase + phrase]
+    check_against_plain_search(of_texts(with_phrase), with_phrase, phrase)
+  }
+}
+
+test "no character matches the gap between two revisions" {
+  built = of_texts(["left", "right"])
+  expect built.count("tr") == 0
+  for code in 0..=255 { expect built.count("t{Char(u8(code))}r") == 0 }
+}
+
+test "a history is in order of time and then id, however its revisions arrive" {
+  built = of_entries([
+    entry("B", 9, 20, "x"),
+    entry("A", 4, 10, "x"),
+    entry("B", 8, 20, "x"),
+    entry("B", 9, 20, "x"),
+    entry("B", 50, 5, "x"),
+  ])
+
+  expect built.articles
+    == [Article { title: "B", history: [3, 2, 0] }, Article { title: "A", history: [1] }]
+  expect built.count("x") == 4
+}
+
+test "articles from two wikis are kept apart" {
+  first = entry("T", 1, 0, "x")
+  second = Entry { ..first, article: ArticleName { wiki: "other", title: "T" } }
+  expect of_entries([first, second]).articles.size == 2
+}
