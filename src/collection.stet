@@ -1,5 +1,6 @@
 // All the revisions of some articles, with one index over their texts. The texts are joined in the
 // order in which they were read, with a separator after each.
+import bytes { Bytes }
 import ./exports { ArticleName, Entry, Revision }
 import ./index { Damaged, Index }
 import ./pieces
@@ -21,6 +22,8 @@ pub type Collection {
     every article in articles {
       every slot in article.history { slot < revisions.size }
     }
+
+pub Collection is Bytes { is_saved = true }
 
 pub type Builder {
   cutter: pieces.Cutter,

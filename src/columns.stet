@@ -1,5 +1,6 @@
 // Compact lists of numbers. They're read in the form in which they're saved, so an index takes no
 // more memory than its file, and has nothing to rebuild when it's opened.
+import bytes { Bytes }
 
 // A number of this many bits can be read with one 64-bit load, wherever in a byte it starts.
 const max_width = 56
@@ -8,8 +9,10 @@ pub type Number = Int where 0 <= it < 1 << max_width
 type Width = Int where 1 <= it <= max_width
 
 // Numbers of one width, lowest bit first. Spare bytes at the end make room for the last load.
-pub type Packed { pub readonly size: Size, width: Width, bytes: List<u8> }
-  where bytes.size == size * width / 8 + 8
+pub type Packed { pub readonly size: Size, width: Width, bits: List<u8> }
+  where bits.size == size * width / 8 + 8
+
+pub Packed is Bytes
 
 pub fn Packed.of(numbers: [Number]) -> Packed {
   pack(numbers, max(u64(numbers.max() else 0).bit_width(), 1))
@@ -17,15 +20,15 @@ pub fn Packed.of(numbers: [Number]) -> Packed {
 
 // Keeps the low `width` bits of each number.
 fn pack(numbers: [Number], width: Width) -> Packed {
-  var bytes = List.filled(numbers.size * width / 8 + 8, u8(0)), pending = u64(0), pending_bits = 0
+  var bits = List.filled(numbers.size * width / 8 + 8, u8(0)), pending = u64(0), pending_bits = 0
   for i, number in numbers {
     pending |= u64(low_bits(number, width)) << pending_bits
-    bytes.store_le64(i * width / 8, pending)
+    bits.store_le64(i * width / 8, pending)
     pending >>= (pending_bits + width) / 8 * 8
     pending_bits = (pending_bits + width) % 8
   }
 
-  Packed { size: numbers.size, width, bytes }
+  Packed { size: numbers.size, width, bits }
 }
 
 fn low_bits(number: Int, width: Width) -> Number { number & ((1 << width) - 1) }
@@ -34,7 +37,7 @@ pub fn Packed.get(self, index: Int) -> Number {
   require 0 <= index < @size
 
   first_bit = index * @width
-  low_bits(Int.wrap(@bytes.load_le64(first_bit / 8) >> (first_bit % 8)), @width)
+  low_bits(Int.wrap(@bits.load_le64(first_bit / 8) >> (first_bit % 8)), @width)
 }
 
 // Returns the first index in from..to whose number is at least `limit`, or else `to`. Those numbers
@@ -57,6 +60,8 @@ pub type Ascending {
   low: Packed,
   buckets: Packed,  // The index at which each bucket starts, and then the number of numbers.
 } where is_directory(buckets, low)
+
+pub Ascending is Bytes
 
 // The most numbers that a bucket has, on average.
 const bucket_load = 8

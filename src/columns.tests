@@ -8,7 +8,7 @@ test "they read back at every width, and take that many bits" {
   numbers: List<Number> = List.filled_by(64, i => if i % 3 == 0 { i % 2 } else { (1 << width) - 1 })
   packed = Packed.of(numbers)
   expect List.filled_by(packed.size, i => packed.get(i)) == numbers
-  expect packed.bytes.size == 8 * width + 8
+  expect packed.bits.size == 8 * width + 8
 }
 
 fn check_ascending(numbers: [Number]) {

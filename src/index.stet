@@ -1,5 +1,6 @@
 // An r-index (Gagie, Navarro and Prezza). It counts and locates a phrase in a text that it doesn't
 // keep, and each of its columns has one entry for each run.
+import bytes { Bytes }
 import parallel
 import ./columns { Ascending, Number, Packed }
 import ./runs { Run }
@@ -24,6 +25,8 @@ pub type Index {
     links.size == keys.size(),
     firsts.size() == keys.size(),
     jumps.size == keys.size()
+
+pub Index is Bytes
 
 // The columns contradict each other, so they weren't made from any text.
 pub data Damaged {}
