@@ -1,8 +1,8 @@
 // Texts for the other tests, which look like an article's history.
 import random
 
-// Returns versions of a text, each made from the one before by an edit, a revert or a blanking. They
-// use few letters, so that unrelated parts match too.
+// Returns versions of a text, each made from the one before by an edit, a revert or a blanking.
+// They use few letters, so that unrelated parts match too.
 pub fn revisions(seed: u64, count: Size, first_size: Size = 40) -> List<Text> {
   var rng = random.new(seed), versions = List<Text>()
   letters = "ab c".bytes[..rng.between(1, 4)]
