@@ -45,6 +45,14 @@ test "count prints the number of matches in all the revisions" with scenarios {
   })
 }
 
+test "locate lists the matches by article, revision and offset" with scenarios {
+  with_tool(() => {
+    expect run_command("locate index cheese")
+      == CommandResult { stdout: "Moon\t2\t6\nMoon\t5\t6\nMoon\t5\t19\nBrie\t3\t2\n" }
+    expect run_command("locate index chalk") == CommandResult {}
+  })
+}
+
 test "stats shows what an index holds" with scenarios {
   with_tool(() => {
     input = export("T", [revision(1, 0, "Ann", "banana"), revision(2, 1, "Bob", none)])
