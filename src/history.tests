@@ -1,0 +1,39 @@
+// Each character is a revision: x has the phrase, . lacks it, ? is hidden, and _ wasn't exported.
+fn changes_in(picture: Str) -> List<Change?> {
+  var revisions = List<Revision>(), has_phrase = List<Bool>()
+  for id, mark in picture.bytes {
+    if mark == '_' { continue }
+    revisions.push(Revision {
+      id,
+      parent: if id == 0 { none } else { id - 1 },
+      time: Moment.epoch(),
+      editor: none,
+      comment: "",
+      has_text: mark != '?',
+    })
+
+    has_phrase.push(mark == 'x')
+  }
+
+  changes(revisions, has_phrase)
+}
+
+test "only the edits that change whether the phrase is there are listed" {
+  expect changes_in("") == []
+  expect changes_in(".xx..x.") == [none, :added, none, :removed, none, :brought_back, :removed]
+}
+
+test "a page's creator added what it starts with, but an export's first editor may not have" {
+  expect changes_in("x") == [:added]
+  expect changes_in("_x.x") == [:present_by, :removed, :brought_back]
+}
+
+test "a hidden revision doesn't count as removing the phrase" {
+  expect changes_in("x?x") == [:added, none, none]
+}
+
+test "nobody is credited with a change that a hidden or missing edit may have made" {
+  expect changes_in(".?x?.") == [none, none, :present_by, none, :gone_by]
+  expect changes_in("._x_.") == [none, :present_by, :gone_by]
+  expect changes_in(".?.x") == [none, none, none, :added]
+}
