@@ -9,10 +9,11 @@ import ./report
 
 // Searches every revision of a wiki's articles, and shows when a phrase appeared and vanished.
 type Command =
-  | build(exports: Exports, Build)           // index MediaWiki XML exports (- is standard input)
-  | count(index: cli.File, phrase: Phrase)   // count the matches in all the revisions
-  | locate(index: cli.File, phrase: Phrase)  // list each match's article, revision and byte offset
-  | stats(index: cli.File)                   // show what an index holds, and its size
+  | build(exports: Exports, Build)            // index MediaWiki XML exports (- is standard input)
+  | count(index: cli.File, phrase: Phrase)    // count the matches in all the revisions
+  | locate(index: cli.File, phrase: Phrase)   // list each match's article, revision and byte offset
+  | history(index: cli.File, phrase: Phrase)  // show the edits that added and removed a phrase
+  | stats(index: cli.File)                    // show what an index holds, and its size
 
 data Build {
   out: cli.File,  // where to save the index
@@ -49,6 +50,7 @@ fn run(command: Command) fails Failure {
     :build(sources, options) => build(sources, options.out)
     :count(file, phrase) => query(file, (saved, _, print) => print("{saved.count(phrase)}\n"))
     :locate(file, phrase) => query(file, (saved, _, print) => report.matches(saved, phrase, print))
+    :history(file, phrase) => query(file, (saved, _, print) => print(report.edits(saved, phrase)))
     :stats(file) => query(file, (saved, size, print) => print(report.stats(saved, size)))
   }
 }

@@ -53,6 +53,102 @@ test "locate lists the matches by article, revision and offset" with scenarios {
   })
 }
 
+test "history shows each article's edits" with scenarios {
+  with_tool(() => {
+    expect run_command("history index cheese").stdout == """
+      Moon: in 2 of 4 revisions, including the latest
+        added         2020-01-01T00:02:00Z  revision 2  Bob  typo
+        removed       2020-01-01T00:04:00Z  revision 4  Ann  revert
+        brought back  2020-01-01T00:05:00Z  revision 5  Bob
+
+      Brie: in 1 of 1 revision, including the latest
+        added  2020-01-01T00:03:00Z  revision 3  Cy
+
+      """
+    expect run_command("history index rock").stdout
+      .starts_with("Moon: in 2 of 4 revisions, but not the latest\n")
+    expect run_command("history index chalk")
+      == CommandResult { stdout: "No revision has the phrase.\n" }
+  })
+}
+
+test "history names nobody for a change that it can't be sure of" with scenarios {
+  with_tool(() => {
+    input = export("T", [revision(2, 1, "Ann", "hoax", "comma"), revision(3, 2, "Bob", none)])
+    expect run_command("build -o index -", input: input) == CommandResult {}
+    expect run_command("history index hoax").stdout == """
+      T: in 1 of 2 revisions, and the latest is hidden
+        present by  2020-01-01T00:02:00Z  revision 2
+
+      "Present by" and "gone by" credit nobody, as the revision before is hidden or missing.
+
+      """
+  })
+}
+
+test "an editor can't forge a line of the report, or control the terminal" with scenarios {
+  with_tool(() => {
+    input = export("T&#9;U", [revision(1, 0, "A&#27;[2J", "hoax", "c&#10;  added")])
+    expect run_command("build -o index -", input: input) == CommandResult {}
+    expect run_command("locate index hoax").stdout == "T\u{fffd}U\t1\t0\n"
+    expect run_command("history index hoax").stdout.lines() == [
+      "T\u{fffd}U: in 1 of 1 revision, including the latest",
+      "  added  2020-01-01T00:01:00Z  revision 1  A\u{fffd}[2J  c\u{fffd}  added",
+    ]
+  })
+}
+
+// The halves of the phrase "ab" often meet where one revision ends and the next starts.
+table Version | text: Str? {
+  both        | "b ab a"
+  twice       | "abab"
+  halves      | "b a"
+  blank       | ""
+  hidden      | none
+  unexported  | none
+}
+
+// Returns the words of each line that history should print for "ab", by SPEC.md and NOTES.md.
+fn expected_edits(versions: [Version]) -> List<Text> {
+  states = versions.map(version => version.text.map(text => text.contains("ab")))
+  var lines = List<Text>()
+  for i, state in states {
+    seen = states[..i].filter_map(earlier => earlier)
+    before: Bool? = if i == 0 { false } else { states[i - 1] }
+    word = match (before, state) {
+      (some(false), some(true)) => if seen.has(true) { "brought back" } else { "added" }
+      (some(true), some(false)) => "removed"
+      (none, some(true)) if seen.last() != true => "present by"
+      (none, some(false)) if seen.last() == true => "gone by"
+      else => continue
+    }
+
+    lines.push("{word} revision {i + 1}" + if before is none { "" } else { " E{i + 1}" })
+  }
+
+  lines
+}
+
+test "the commands match a plain model, though the exports overlap and are out of order" (
+  versions: List<Version>,
+) with scenarios {
+  var exported = List<Text>(), count = 0
+  for i, version in versions {
+    if version != :unexported { exported.push(revision(i + 1, i, "E{i + 1}", version.text)) }
+    count += (version.text else "").count("ab")
+  }
+
+  input = export("T", exported[exported.size / 2..]) + export("T", exported.reversed())
+  with_tool(() => {
+    expect run_command("build -o index -", input: input) == CommandResult {}
+    expect run_command("count index ab").stdout == "{count}\n"
+    printed = run_command("history index ab").stdout
+    rows = printed.lines().filter(line => line.starts_with("  "))
+    expect rows.map(row => row.words().filter(word => not word.starts_with("2020-")).join(" "))
+      == expected_edits(versions)
+  })
+}
+
 test "stats shows what an index holds" with scenarios {
   with_tool(() => {
     input = export("T", [revision(1, 0, "Ann", "banana"), revision(2, 1, "Bob", none)])
