@@ -10,8 +10,38 @@ pub type Change = added | brought_back | removed | present_by | gone_by
 pub fn changes(revisions: [Revision], has_phrase: [Bool]) -> List<Change?> {
   require has_phrase.size == revisions.size
 
+  claim result.size == revisions.size
+
+  // Every revision gets exactly the change that the rules give it.
+  claim every at, change in result { change == expected_change(revisions, has_phrase, at) }
+
+  // Nobody is blamed for a phrase that was already there, or may have been.
+  claim every at, change in result {
+    if change is some(:added | :brought_back) {
+      has_phrase[at]
+        and if at == 0 {
+          revisions[0].parent is none
+        } else {
+          revisions[at - 1].has_text and not has_phrase[at - 1]
+        }
+    }
+  }
+
+  // Nobody is blamed for removing a phrase that wasn't there.
+  claim every at, change in result {
+    if change is some(:removed) {
+      at > 0 and has_phrase[at - 1] and revisions[at].has_text and not has_phrase[at]
+    }
+  }
+
   var found = List<Change?>(), was_present = false, was_ever_present = false
   for at, revision in revisions {
+    invariant found.size == at
+    invariant was_present == was_last_seen(revisions, has_phrase, at)
+    invariant was_ever_present == was_ever_seen(revisions, has_phrase, at)
+    invariant if was_present { was_ever_present }
+    invariant every i, change in found { change == expected_change(revisions, has_phrase, i) }
+
     if not revision.has_text or has_phrase[at] == was_present {
       found.push(none)
       continue
@@ -40,4 +70,40 @@ fn can_see_before(revisions: [Revision], at: Size) -> Bool {
   parent = revisions[at].parent
   if at == 0 { return parent is none }
   revisions[at - 1].has_text and (parent is none or parent == revisions[at - 1].id)
+}
+
+spec fn expected_change(revisions: [Revision], has_phrase: [Bool], at: Int) -> Change? {
+  if not (0 <= at < revisions.size == has_phrase.size) or not revisions[at].has_text { return none }
+
+  is_new_page = at == 0 and revisions[at].parent is none
+  follows_visible = at > 0
+    and revisions[at - 1].has_text
+    and (revisions[at].parent else revisions[at - 1].id) == revisions[at - 1].id
+
+  if not is_new_page and not follows_visible {
+    if has_phrase[at] == was_last_seen(revisions, has_phrase, at) { return none }
+    return if has_phrase[at] { :present_by } else { :gone_by }
+  }
+
+  had_phrase = follows_visible and has_phrase[at - 1]
+  if has_phrase[at] == had_phrase { return none }
+  if had_phrase { return :removed }
+  if was_ever_seen(revisions, has_phrase, at) { :brought_back } else { :added }
+}
+
+// Whether the latest visible revision before this one has the phrase.
+spec fn was_last_seen(revisions: [Revision], has_phrase: [Bool], at: Int) -> Bool {
+  if not (0 < at <= revisions.size == has_phrase.size) { return false }
+  if revisions[at - 1].has_text {
+    has_phrase[at - 1]
+  } else {
+    was_last_seen(revisions, has_phrase, at - 1)
+  }
+}
+
+// Whether any visible revision before this one has it.
+spec fn was_ever_seen(revisions: [Revision], has_phrase: [Bool], at: Int) -> Bool {
+  if not (0 < at <= revisions.size == has_phrase.size) { return false }
+  (revisions[at - 1].has_text and has_phrase[at - 1])
+    or was_ever_seen(revisions, has_phrase, at - 1)
 }
