@@ -9,6 +9,13 @@ import ./runs
 // UTF-8 never has this byte, so no phrase can match across it.
 const separator: u8 = 0xff
 
+// This covers both phrases and revisions, since each is a Str.
+pub proof fn no_text_has_a_marker(text: Str) {
+  claim every byte in text.bytes { byte != separator and byte != pieces.terminator }
+
+  prove is_utf8(text.bytes)
+}
+
 // A revision's *slot* is its place in the joined text. The history lists slots, oldest first.
 pub data Article { title: Text, history: List<Size> }
 
@@ -66,12 +73,16 @@ pub fn Collection.text_size(self) -> Int { @index.text_size - @revisions.size - 
 pub fn Collection.count(self, phrase: Str) -> Size {
   require not phrase.is_empty()
 
+  claim never panics
+
   @index.find(phrase).count
 }
 
 // Returns the number of matches in each slot.
 pub fn Collection.count_by_slot(self, phrase: Str) -> List<Int> {
   require not phrase.is_empty()
+
+  claim never panics
 
   var counts = List.filled(@revisions.size, 0)
   @each_match(phrase, (slot, _) => counts[slot] += 1)
@@ -81,6 +92,8 @@ pub fn Collection.count_by_slot(self, phrase: Str) -> List<Int> {
 // Returns the offsets at which the matches in each slot start, in ascending order.
 pub fn Collection.locate(self, phrase: Str) -> List<List<Int>> {
   require not phrase.is_empty()
+
+  claim never panics
 
   var offsets = List.filled(@revisions.size, List<Int>())
   @each_match(phrase, (slot, offset) => offsets[slot].push(offset))
@@ -100,6 +113,10 @@ fn Collection.each_match(self, phrase: Str, visit: fn(Int, Int)) {
 
 // Returns the slot whose text has all `size` bytes from this position, if there is one.
 fn slot_of(bounds: [Size], position: Size, size: Size) -> Int? {
+  claim if result is some(slot) {
+    0 <= slot < bounds.size - 1 and bounds[slot] <= position and position + size < bounds[slot + 1]
+  }
+
   next = bounds.partition_point(bound => bound <= position)
   if 0 < next < bounds.size and position + size < bounds[next] { next - 1 } else { none }
 }

@@ -45,6 +45,8 @@ pub fn Packed.get(self, index: Int) -> Number {
 fn Packed.search(self, from: Size, to: Size, limit: Int) -> Size {
   require from <= to <= @size
 
+  claim from <= result <= to
+
   var low = from, high = to
   while low < high {
     middle = (low + high) / 2
@@ -90,13 +92,16 @@ pub fn Ascending.size(self) -> Size { @low.size }
 pub fn Ascending.get(self, index: Int) -> Number {
   require 0 <= index < @size()
 
-  bucket = @buckets.search(0, @buckets.size, index + 1) - 1
+  bucket = @buckets.search(1, @buckets.size - 1, index + 1) - 1
+  prove (bucket + 1) << @low.width <= 1 << max_width by { cases @low.width }
   (bucket << @low.width) + @low.get(index)
 }
 
 // Returns how many of the numbers are less than `limit`.
 pub fn Ascending.count_below(self, limit: Int) -> Size {
   require limit >= 0
+
+  claim result <= @size()
 
   bucket = limit >> @low.width
   if bucket >= @buckets.size - 1 { return @size() }

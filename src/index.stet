@@ -89,7 +89,11 @@ fn key(symbol: u8, row: Number, text_size: TextSize) -> Int { Int(symbol) * text
 
 pub fn Index.run_count(self) -> Size { @keys.size() }
 
-pub fn Index.sample_count(self) -> Int { @firsts.size() + @jumps.size }
+pub fn Index.sample_count(self) -> Int {
+  claim result <= 2 * @run_count()
+
+  @firsts.size() + @jumps.size
+}
 
 // The rows whose suffixes start with a phrase. If there are any, `last` is the last one's position.
 pub type Matches { pub readonly count: Size, last: Number }
