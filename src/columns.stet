@@ -93,7 +93,7 @@ pub fn Ascending.get(self, index: Int) -> Number {
   require 0 <= index < @size()
 
   bucket = @buckets.search(1, @buckets.size - 1, index + 1) - 1
-  prove (bucket + 1) << @low.width <= 1 << max_width by { cases @low.width }
+  prove (bucket + 1) << @low.width <= 1 << max_width
   (bucket << @low.width) + @low.get(index)
 }
 

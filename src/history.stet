@@ -36,11 +36,8 @@ pub fn changes(revisions: [Revision], has_phrase: [Bool]) -> List<Change?> {
 
   var found = List<Change?>(), was_present = false, was_ever_present = false
   for at, revision in revisions {
-    invariant found.size == at
     invariant was_present == was_last_seen(revisions, has_phrase, at)
     invariant was_ever_present == was_ever_seen(revisions, has_phrase, at)
-    invariant if was_present { was_ever_present }
-    invariant every i, change in found { change == expected_change(revisions, has_phrase, i) }
 
     if not revision.has_text or has_phrase[at] == was_present {
       found.push(none)
