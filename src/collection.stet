@@ -41,10 +41,13 @@ pub type Builder {
 
 pub fn Builder.new(take cutter: pieces.Cutter = pieces.Cutter()) -> Builder { Builder { cutter } }
 
-// Revisions may come in any order. Exports often overlap, so one that's already here is skipped.
+// Revisions may come in any order. Exports often overlap, so one that's already here is skipped,
+// unless only the new copy has its text. The old copy's slot is then empty, and in no history.
 pub fn Builder.add(edit self, entry: Entry) {
   edit slots = @slots.get_or_insert(entry.article, Map())
-  if slots.has(entry.revision.id) { return }
+  if slots.get(entry.revision.id) is some(slot) {
+    if @revisions[slot].has_text or not entry.revision.has_text { return }
+  }
 
   @cutter.add(entry.text)
   @cutter.add([separator])

@@ -167,6 +167,17 @@ test "stats shows what an index holds" with scenarios {
   })
 }
 
+test "a revision is searched if any export has its text, whichever comes first" with scenarios {
+  with_tool(() => {
+    write_file("stub.xml", export("Moon", [revision(2, 1, "Bob", none)]))
+    order = each("stub.xml moon.xml", "moon.xml stub.xml")
+    expect run_command("build -o both {order} brie.xml") == CommandResult {}
+    expect run_command("history both cheese") == run_command("history index cheese")
+    expect run_command("stats both").stdout.lines()[..4]
+      == run_command("stats index").stdout.lines()[..4]
+  })
+}
+
 test "a bad command line or a missing file is refused" with scenarios {
   with_tool(() => {
     expect run_command("count index ''").exit_code == 2

@@ -91,10 +91,11 @@ pub fn matches<E>(saved: Collection, phrase: Str, print: fn([u8]) fails E) {
 }
 
 pub fn stats(saved: Collection, file_size: Size) -> Text {
+  slots = saved.articles.flat_map(article => copy article.history)
   rows = [
     ("articles", Int(saved.articles.size)),
-    ("revisions", saved.revisions.size),
-    ("revisions without text", saved.revisions.count(revision => not revision.has_text)),
+    ("revisions", slots.size),
+    ("revisions without text", slots.count(slot => not saved.revisions[slot].has_text)),
     ("bytes of text", saved.text_size()),
     ("runs", saved.index.run_count()),
     ("position samples", saved.index.sample_count()),
