@@ -10,4 +10,18 @@
 3. Nobody is credited with adding a phrase, or bringing it back, unless the revision before theirs lacked it. Nobody is credited with removing one unless the revision before theirs had it.
 4. No edit that added, removed or brought back the phrase is missing from the report.
 5. The index keeps at most two position samples per run, so its size follows how much changed.
-6. A damaged export or index is refused, and a build that fails leaves my old index as it was.
+6. A malformed or incomplete export is refused, and so is a damaged index. A build that fails leaves my old index as it was.
+
+## Other rules
+- Matches may overlap, so "aa" is in "aaa" twice. A phrase that's empty or isn't UTF-8 is refused.
+- Only a revision's main text is searched, and not its title or its edit summary.
+- Articles are listed in the order in which they were first read. Their revisions are ordered by time, and then by id.
+- An article is known by its wiki and its title, so one that was renamed between two exports counts as two.
+- A revision that's in several exports is indexed once, from the first that has its text.
+- A revision whose text is hidden or left out has no matches, and doesn't count as removing a phrase.
+- If a revision names a parent that isn't the one before it, as after a history merge, the revision before it counts as missing.
+- The first revision of a new page adds all that it has.
+- "The latest" in a report is the latest revision that was indexed.
+- Control characters in titles, names and summaries are printed as U+FFFD.
+- `build` replaces only an index or an empty file. It can't add to an index.
+- `build` refuses input with over 4 GB of different pieces, or over 4 billion pieces in all (about 500 GB of text), since its sorts use 32-bit positions.
