@@ -33,11 +33,25 @@ fn pack(numbers: [Number], width: Width) -> Packed {
 
 fn low_bits(number: Int, width: Width) -> Number { number & ((1 << width) - 1) }
 
-pub fn Packed.get(self, index: Int) -> Number {
+pub inline fn Packed.get(self, index: Int) -> Number {
   require 0 <= index < @size
 
   first_bit = index * @width
   low_bits(Int.wrap(@bits.load_le64(first_bit / 8) >> (first_bit % 8)), @width)
+}
+
+pub inline fn Packed.prefetch(self, index: Int) {
+  require 0 <= index < @size
+
+  @bits.prefetch(index * @width / 8)
+}
+
+// Returns which range has the number, where range k is from item k up to item k + 1.
+pub fn Packed.range_with(self, number: Number) -> Size? {
+  claim if result is some(k) { k + 1 < @size and @get(k) <= number < @get(k + 1) }
+
+  next = @search(0, @size, number + 1)
+  if 0 < next < @size and @get(next - 1) <= number < @get(next) { next - 1 } else { none }
 }
 
 // Returns the first index in from..to whose number is at least `limit`, or else `to`. Those numbers

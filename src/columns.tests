@@ -34,3 +34,8 @@ test "so are crowded ones, with repeats and empty buckets between them" (gaps: L
 
   check_ascending(numbers)
 }
+
+test "a number is found in the one range that has it" {
+  bounds = Packed.of([2, 4, 4, 5])
+  expect List.filled_by(6, number => bounds.range_with(number)) == [none, none, 0, 0, 2, none]
+}
