@@ -1,10 +1,13 @@
 // All the revisions of some articles, with one index over their texts. The texts are joined in the
 // order in which they were read, with a separator after each.
 import bytes { Bytes }
+import ./catalog { Record }
+import ./columns { Number }
 import ./exports { ArticleName, Entry, Revision }
-import ./index { Damaged, Index }
+import ./index { Index }
 import ./pieces
 import ./runs
+import ./answers { Damaged, Places, Totals, Wanted }
 
 // UTF-8 never has this byte, so no phrase can match across it.
 const separator: u8 = 0xff
@@ -122,4 +125,56 @@ fn slot_of(bounds: [Size], position: Size, size: Size) -> Int? {
 
   next = bounds.partition_point(bound => bound <= position)
   if 0 < next < bounds.size and position + size < bounds[next] { next - 1 } else { none }
+}
+
+pub fn Collection.places(self, phrase: Str, wanted: Wanted) -> Places {
+  require not phrase.is_empty()
+
+  var places = Places {}
+  match wanted {
+    :every_match => for slot, offsets in @locate(phrase) {
+      for offset in offsets { places.push(@bounds[slot] + offset) }
+    }
+    :one_per_revision => for slot, count in @count_by_slot(phrase) {
+      if count > 0 { places.push(@bounds[slot]) }
+    }
+  }
+
+  places
+}
+
+pub fn Collection.articles_with(self, places: Places) -> List<Size> {
+  var has_place = List.filled(@revisions.size, false)
+  for cluster in places.clusters {
+    for offset in cluster.offsets {
+      if slot_of(@bounds, cluster.start + offset, 0) is some(slot) { has_place[slot] = true }
+    }
+  }
+
+  numbers = List.filled_by(@articles.size, number => Size(number))
+  numbers.filter(number => @articles[number].history.any(slot => has_place[slot]))
+}
+
+pub fn Collection.article(self, number: Size) -> List<u8> {
+  Article { title, history } = @articles[number]
+  catalog.encode(catalog.Article { title, records: history.map(slot => @record(slot)) })
+}
+
+pub fn Collection.totals(self) -> Totals {
+  slots = @articles.flat_map(article => copy article.history)
+  Totals {
+    articles: @articles.size,
+    revisions: slots.size,
+    without_text: slots.count(slot => not @revisions[slot].has_text),
+    text_bytes: @text_size(),
+    runs: @index.run_count(),
+    samples: @index.sample_count(),
+  }
+}
+
+fn Collection.record(self, slot: Size) -> Record {
+  Revision { id, parent, time, editor, comment, has_text } = @revisions[slot]
+  start = Number.of(@bounds[slot]) else fail Damaged {}
+  size = Number.of(@bounds[slot + 1] - start - 1) else fail Damaged {}
+  Record { id, parent, time, editor: editor?.bytes, comment, has_text, start, size }
 }

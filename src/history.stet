@@ -1,5 +1,5 @@
 // Decides which edits added a phrase, removed it and brought it back.
-import ./exports { Revision }
+import ./catalog { Record }
 
 // The first three credit an edit. The others are for a revision that differs from the last one that
 // can be seen, when the one before it can't be, so that the change may be someone else's.
@@ -7,7 +7,7 @@ pub type Change = added | brought_back | removed | present_by | gone_by
 
 // Returns the change that each of an article's revisions made, if any. They have to be oldest
 // first, and `has_phrase` says which have the phrase.
-pub fn changes(revisions: [Revision], has_phrase: [Bool]) -> List<Change?> {
+pub fn changes(revisions: [Record], has_phrase: [Bool]) -> List<Change?> {
   require has_phrase.size == revisions.size
 
   claim result.size == revisions.size
@@ -61,7 +61,7 @@ table classify(can_see_before: Bool, is_present: Bool, was_ever_present: Bool) -
 }
 
 // Whether we know the text that an edit started from. For a new page, that's nothing.
-fn can_see_before(revisions: [Revision], at: Size) -> Bool {
+fn can_see_before(revisions: [Record], at: Size) -> Bool {
   require at < revisions.size
 
   parent = revisions[at].parent
@@ -69,7 +69,7 @@ fn can_see_before(revisions: [Revision], at: Size) -> Bool {
   revisions[at - 1].has_text and (parent is none or parent == revisions[at - 1].id)
 }
 
-spec fn expected_change(revisions: [Revision], has_phrase: [Bool], at: Int) -> Change? {
+spec fn expected_change(revisions: [Record], has_phrase: [Bool], at: Int) -> Change? {
   if not (0 <= at < revisions.size == has_phrase.size) or not revisions[at].has_text { return none }
 
   is_new_page = at == 0 and revisions[at].parent is none
@@ -89,7 +89,7 @@ spec fn expected_change(revisions: [Revision], has_phrase: [Bool], at: Int) -> C
 }
 
 // Whether the latest visible revision before this one has the phrase.
-spec fn was_last_seen(revisions: [Revision], has_phrase: [Bool], at: Int) -> Bool {
+spec fn was_last_seen(revisions: [Record], has_phrase: [Bool], at: Int) -> Bool {
   if not (0 < at <= revisions.size == has_phrase.size) { return false }
   if revisions[at - 1].has_text {
     has_phrase[at - 1]
@@ -99,7 +99,7 @@ spec fn was_last_seen(revisions: [Revision], has_phrase: [Bool], at: Int) -> Boo
 }
 
 // Whether any visible revision before this one has it.
-spec fn was_ever_seen(revisions: [Revision], has_phrase: [Bool], at: Int) -> Bool {
+spec fn was_ever_seen(revisions: [Record], has_phrase: [Bool], at: Int) -> Bool {
   if not (0 < at <= revisions.size == has_phrase.size) { return false }
   (revisions[at - 1].has_text and has_phrase[at - 1])
     or was_ever_seen(revisions, has_phrase, at - 1)

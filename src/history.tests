@@ -1,17 +1,10 @@
 // Each character is a revision: x has the phrase, . lacks it, ? is hidden, and _ wasn't exported.
 fn changes_in(picture: Str) -> List<Change?> {
-  var revisions = List<Revision>(), has_phrase = List<Bool>()
+  var revisions = List<Record>(), has_phrase = List<Bool>()
   for id, mark in picture.bytes {
     if mark == '_' { continue }
-    revisions.push(Revision {
-      id,
-      parent: if id == 0 { none } else { id - 1 },
-      time: Moment.epoch(),
-      editor: none,
-      comment: "",
-      has_text: mark != '?',
-    })
-
+    parent = if id == 0 { none } else { id - 1 }
+    revisions.push(Record { id, parent, has_text: mark != '?' })
     has_phrase.push(mark == 'x')
   }
 

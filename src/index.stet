@@ -4,6 +4,7 @@ import bytes { Bytes }
 import parallel
 import ./columns { Ascending, Number, Packed }
 import ./runs { Run }
+import ./answers { Damaged }
 
 // This leaves room for a byte above a row in one Number.
 pub type TextSize = Int where 1 <= it < 1 << 48
@@ -27,13 +28,6 @@ pub type Index {
     jumps.size == keys.size()
 
 pub Index is Bytes
-
-// The columns contradict each other, so they weren't made from any text.
-pub data Damaged {}
-
-Damaged is Shown {
-  fn text(self) -> Text { "the index is damaged, so build it again" }
-}
 
 // The runs have to be all those of one text, in the order of their rows.
 pub fn Index.of(runs: [Run]) -> Index {

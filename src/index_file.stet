@@ -2,7 +2,7 @@
 import bytes
 import crc
 import ./collection { Collection }
-import ./index { Damaged }
+import ./answers { Damaged }
 
 pub const signature = "revsearch index\n"
 const checksum_size = 4

@@ -1,11 +1,10 @@
 import cli
 import io
 import system
-import ./collection { Collection }
+import ./collection
 import ./exports
-import ./index
 import ./index_file
-import ./report
+import ./report { Phrase, Question }
 
 // Searches every revision of a wiki's articles, and shows when a phrase appeared and vanished.
 type Command =
@@ -20,9 +19,6 @@ data Build {
 }
 
 type Exports = List<cli.FileOrDash> where it.size > 0
-
-type Phrase = Text
-  where not it.is_empty(), "can't be empty", system.raw_name_bytes(it) == it.bytes, "must be UTF-8"
 
 Command is cli.Cli
 Build is cli.Cli { out as "-o --out INDEX" }
@@ -48,10 +44,10 @@ fn main() -> u8 {
 fn run(command: Command) fails Failure {
   match command {
     :build(sources, options) => build(sources, options.out)
-    :count(file, phrase) => query(file, (saved, _, print) => print("{saved.count(phrase)}\n"))
-    :locate(file, phrase) => query(file, (saved, _, print) => report.matches(saved, phrase, print))
-    :history(file, phrase) => query(file, (saved, _, print) => print(report.edits(saved, phrase)))
-    :stats(file) => query(file, (saved, size, print) => print(report.stats(saved, size)))
+    :count(file, phrase) => query(file, :count(phrase))
+    :locate(file, phrase) => query(file, :locate(phrase))
+    :history(file, phrase) => query(file, :history(phrase))
+    :stats(file) => query(file, :stats)
   }
 }
 
@@ -84,18 +80,18 @@ fn add_export(edit builder: collection.Builder, path: Path?) {
   exports.each_entry(() => reader.next(), entry => builder.add(entry))
 }
 
-// Opens an index, and passes it to `answer` with its file's size and a function that prints.
-fn query(
-  file: cli.File,
-  answer: fn(Collection, Size, fn([u8]) fails io.Error) fails io.Error | index.Damaged,
-) fails Failure {
-  contents = io.read(file.path()) catch e { fail Failure.refused(e.unquoted()) }
-  size = contents.size
-  saved = index_file.decode(contents) catch e { fail Failure.bad_data("{file.text()}: {e}") }
-  io.with_stdout(print => answer(saved, size, print)) catch e {
-    match e {
-      io.Error(problem) => fail Failure.write_failed("the output is incomplete: {problem.text()}")
-      index.Damaged(problem) => fail Failure.bad_data("{file.text()}: {problem}")
-    }
+fn query(file: cli.File, question: Question) fails Failure {
+  answer = ask(file.path(), question) catch e {
+    if e is io.Error(problem) { fail Failure.refused(problem.unquoted()) }
+    fail Failure.bad_data("{file.text()}: {e}")
   }
+
+  answer.print() catch e {
+    fail Failure.write_failed("the output is incomplete: {e.text()}")
+  }
+}
+
+fn ask(path: Path, question: Question) -> report.Report {
+  contents = io.read(path)
+  report.of(index_file.decode(contents), contents.size, question)
 }

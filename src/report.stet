@@ -1,42 +1,78 @@
 // What the commands print.
+import cores
+import io
 import printf
+import system
 import time
 import unicode
+import ./catalog { Article, Record }
 import ./collection { Collection }
-import ./exports { Revision }
+import ./columns { Number }
 import ./history { Change }
+import ./answers { Damaged, Places, Totals }
+
+pub type Phrase = Text
+  where not it.is_empty(), "can't be empty", system.raw_name_bytes(it) == it.bytes, "must be UTF-8"
+
+pub type Question = count(Phrase) | locate(Phrase) | history(Phrase) | stats
+
+// A listing may be far larger than its places, so its lines are made only as they're printed.
+pub type Report = text(Text) | listing(Listing)
+
+pub fn of(saved: Collection, file_size: Size, question: Question) -> Report {
+  match question {
+    :count(phrase) => :text("{saved.count(phrase)}\n")
+    :locate(phrase) => :listing(Listing.of(saved, saved.places(phrase, :every_match)))
+    :history(phrase) => :text(edits(saved, saved.places(phrase, :one_per_revision)))
+    :stats => :text(stats(saved.totals(), file_size))
+  }
+}
+
+pub fn Report.print(self) {
+  match self {
+    :text(text) => print(text)
+    :listing(listing) => listing.print()
+  }
+}
+
+fn print(bytes: [u8]) { io.with_stdout(add => add(bytes)) }
 
 const uncertainty_note =
   "\"Present by\" and \"gone by\" credit nobody, as the revision before is hidden or missing.\n"
 
 // Returns a section for each article that has ever had the phrase, with the edits that changed
 // that.
-pub fn edits(saved: Collection, phrase: Str) -> Text {
-  require not phrase.is_empty()
+fn edits(saved: Collection, places: Places) -> Text {
+  found = cores.map(saved.articles_with(places), number => {
+    encoded = saved.article(number)
+    section(catalog.decode(encoded) else fail Damaged {}, places)
+  })
 
-  counts = saved.count_by_slot(phrase)
-  var sections = List<Text>(), is_uncertain = false
-  for article in saved.articles {
-    has_phrase = article.history.map(slot => counts[slot] > 0)
-    if not has_phrase.has(true) { continue }
-
-    revisions = article.history.map(slot => saved.revisions[slot])
-    var rows = List<List<Text>>()
-    for at, found in history.changes(revisions, has_phrase) {
-      change = found else continue
-      rows.push(edit_row(change, revisions[at]))
-      if change is :present_by | :gone_by { is_uncertain = true }
-    }
-
-    sections.push(heading(article.title, revisions, has_phrase) + unicode.format_table(rows, []))
-  }
-
-  if sections.is_empty() { return "No revision has the phrase.\n" }
-  if is_uncertain { sections.push(uncertainty_note) }
+  if found.is_empty() { return "No revision has the phrase.\n" }
+  var sections = found.map(part => part.text[..])
+  if found.any(part => part.is_uncertain) { sections.push(uncertainty_note) }
   sections.join("\n")
 }
 
-fn heading(title: Str, revisions: [Revision], has_phrase: [Bool]) -> Text {
+type Section { text: Text, is_uncertain: Bool }
+
+fn section(article: Article, places: Places) -> Section {
+  revisions = article.records
+  has_phrase = revisions.map(revision => places.count_within(revision.start, revision.size) > 0)
+  if not has_phrase.has(true) { fail Damaged {} }
+
+  var rows = List<List<Text>>(), is_uncertain = false
+  for at, found in history.changes(revisions, has_phrase) {
+    change = found else continue
+    rows.push(edit_row(change, revisions[at]))
+    if change is :present_by | :gone_by { is_uncertain = true }
+  }
+
+  text = heading(article.title, revisions, has_phrase) + unicode.format_table(rows, [])
+  Section { text, is_uncertain }
+}
+
+fn heading(title: Str, revisions: [Record], has_phrase: [Bool]) -> Text {
   require has_phrase.size == revisions.size, revisions.size > 0
 
   latest = revisions.size - 1
@@ -60,7 +96,7 @@ table label(change: Change) -> Str {
   :gone_by      => "gone by"
 }
 
-fn edit_row(change: Change, revision: Revision) -> List<Text> {
+fn edit_row(change: Change, revision: Record) -> List<Text> {
   var row: List<Text> = [
     "  {label(change)}",
     "{time.Timestamp.of(revision.time)}",
@@ -69,36 +105,85 @@ fn edit_row(change: Change, revision: Revision) -> List<Text> {
 
   // A name beside an uncertain change would read as an accusation.
   if change is :present_by | :gone_by { return row }
-  row.push(revision.editor else "(name hidden)")
-  if not revision.comment.is_empty() { row.push(revision.comment) }
+  row.push((revision.editor else "(name hidden)").utf8_lossy())
+  if not revision.comment.is_empty() { row.push(revision.comment.utf8_lossy()) }
   row
 }
 
-// Prints a line for each match, with tabs between its article, its revision and its offset.
-pub fn matches<E>(saved: Collection, phrase: Str, print: fn([u8]) fails E) {
-  require not phrase.is_empty()
+// A line for each match, with tabs between its article, its revision and its offset.
+pub type Listing { pages: List<Page>, places: Places }
 
-  offsets = saved.locate(phrase)
-  var lines = ""
-  for article in saved.articles {
-    title = printf.replace_control_chars(article.title)
-    for slot in article.history {
-      lines.clear()
-      for offset in offsets[slot] { lines.add("{title}\t{saved.revisions[slot].id}\t{offset}\n") }
-      print(lines)
+fn Listing.of(saved: Collection, take places: Places) -> Listing {
+  by_article = cores.map(saved.articles_with(places), number => {
+    encoded = saved.article(number)
+    pages_of(catalog.decode(encoded) else fail Damaged {}, places)
+  })
+
+  var pages = List<Page>()
+  for more in take by_article { pages.append(more) }
+  Listing { pages, places }
+}
+
+fn Listing.print(self) {
+  // One core fills the next pages while another prints.
+  var buffers = List.filled(8, List<u8>())
+  _ = buffers.pipeline(
+    @pages.size,
+    (i, edit lines) => {
+      @pages[i].fill(@places, edit lines)
+      true
+    },
+    (_, edit lines) => print(lines),
+  )
+}
+
+// Some of an article's revisions that have matches, which are printed together.
+type Page { title: Text, revisions: List<Matched> = [] }
+type Matched { id: Int, start: Number, size: Number }
+
+// A page ends with the revision that brings it to this many lines.
+const page_lines = 4096
+
+fn pages_of(article: Article, places: Places) -> List<Page> {
+  title = printf.replace_control_chars(article.title)
+  var pages = List<Page>(), line_count = page_lines
+  for Record { id, start, size, .. } in article.records {
+    count = places.count_within(start, size)
+    if count == 0 { continue }
+    if line_count >= page_lines {
+      pages.push(Page { title })
+      line_count = 0
     }
+
+    pages[pages.size - 1].revisions.push(Matched { id, start, size })
+    line_count += count
+  }
+
+  pages
+}
+
+fn Page.fill(self, places: Places, edit lines: List<u8>) {
+  lines.clear()
+  for revision in @revisions {
+    prefix = "{@title}\t{revision.id}\t"
+    places.each_within(revision.start, revision.size, (offsets, shift) => {
+      for offset in offsets {
+        lines.extend(prefix)
+        lines.extend_number(shift + offset, 10)
+        lines.push('\n')
+      }
+    })
   }
 }
 
-pub fn stats(saved: Collection, file_size: Size) -> Text {
-  slots = saved.articles.flat_map(article => copy article.history)
+fn stats(totals: Totals, file_size: Size) -> Text {
   rows = [
-    ("articles", Int(saved.articles.size)),
-    ("revisions", slots.size),
-    ("revisions without text", slots.count(slot => not saved.revisions[slot].has_text)),
-    ("bytes of text", saved.text_size()),
-    ("runs", saved.index.run_count()),
-    ("position samples", saved.index.sample_count()),
+    ("articles", Int(totals.articles)),
+    ("revisions", totals.revisions),
+    ("revisions without text", totals.without_text),
+    ("bytes of text", totals.text_bytes),
+    ("runs", totals.runs),
+    ("position samples", totals.samples),
     ("bytes of index", file_size),
   ]
 
