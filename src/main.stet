@@ -1,9 +1,9 @@
 import cli
 import io
 import system
-import ./collection
+import ./legacy/collection
 import ./exports
-import ./index_file
+import ./legacy/index_file
 import ./report { Phrase, Question }
 
 // Searches every revision of a wiki's articles, and shows when a phrase appeared and vanished.

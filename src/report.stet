@@ -6,7 +6,7 @@ import system
 import time
 import unicode
 import ./catalog { Article, Record }
-import ./collection { Collection }
+import ./legacy/collection { Collection }
 import ./columns { Number }
 import ./history { Change }
 import ./answers { Damaged, Places, Totals }

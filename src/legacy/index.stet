@@ -2,9 +2,9 @@
 // keep, and each of its columns has one entry for each run.
 import bytes { Bytes }
 import parallel
-import ./columns { Ascending, Number, Packed }
-import ./runs { Run }
-import ./answers { Damaged }
+import ../columns { Ascending, Number, Packed }
+import ../runs { Run }
+import ../answers { Damaged }
 
 // This leaves room for a byte above a row in one Number.
 pub type TextSize = Int where 1 <= it < 1 << 48

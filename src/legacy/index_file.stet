@@ -2,7 +2,7 @@
 import bytes
 import crc
 import ./collection { Collection }
-import ./answers { Damaged }
+import ../answers { Damaged }
 
 pub const signature = "revsearch index\n"
 const checksum_size = 4

@@ -1,4 +1,4 @@
-import ./samples
+import ../samples
 
 fn entry(title: Str, id: Int, second: Int, text: Str) -> Entry {
   time = Moment.from_seconds(second)

@@ -1,13 +1,13 @@
 // All the revisions of some articles, with one index over their texts. The texts are joined in the
 // order in which they were read, with a separator after each.
 import bytes { Bytes }
-import ./catalog { Record }
-import ./columns { Number }
-import ./exports { ArticleName, Entry, Revision }
+import ../catalog { Record }
+import ../columns { Number }
+import ../exports { ArticleName, Entry, Revision }
 import ./index { Index }
-import ./pieces
-import ./runs
-import ./answers { Damaged, Places, Totals, Wanted }
+import ../pieces
+import ../runs
+import ../answers { Damaged, Places, Totals, Wanted }
 
 // UTF-8 never has this byte, so no phrase can match across it.
 const separator: u8 = 0xff

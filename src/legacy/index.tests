@@ -1,5 +1,5 @@
-import ./pieces
-import ./samples
+import ../pieces
+import ../samples
 
 fn index_of(text: Str) -> Index {
   var cutter = pieces.Cutter(4)

@@ -1,4 +1,4 @@
-import ./exports { ArticleName, Entry, Revision }
+import ../exports { ArticleName, Entry, Revision }
 
 fn sample_file() -> List<u8> {
   var builder = collection.Builder()
