@@ -36,6 +36,12 @@ pub inline fn Entries.has_link(self, entry: Int) -> Bool {
   @lengths.load_le16(2 * entry) >= link_flag
 }
 
+pub fn Entries.starts_new_symbol(self, entry: Int) -> Bool {
+  require 0 <= entry < @size()
+
+  entry > 0 and @symbols[entry - 1] != @symbols[entry]
+}
+
 pub fn Entries.mark_linked(edit self, entry: Int) {
   require 0 <= entry < @size()
 

@@ -6,6 +6,7 @@
 import bytes
 import parallel
 import sorted/numbers
+import ./answers { Damaged }
 import ./blocks { Block, Entries, max_entries, max_length }
 import ./columns { Number, Packed }
 import ./runs { Run }
@@ -21,10 +22,33 @@ pub const link_spacing = 16
 // What a search needs before it reads any block or segment.
 pub data Layout {
   text_size: TextSize,
+  run_count: Number,
   alphabet: List<u8>,  // The symbols that the text has, in the order of a block's targets.
   rows: Packed,        // Each block's first row, and then text_size.
-  samples: Packed,     // The number of each segment's first pair of samples, and then of the runs.
-} where rows.size >= 2, samples.size == text_size.ceil_div(span) + 1
+  samples: Packed,     // The number of each segment's first pair of samples, and then their total.
+  carried: Packed,     // For each segment, the jump of the last boundary before it.
+}
+  where rows.size >= 2,
+    carried.size == (text_size - 1) / span + 1,
+    samples.size == carried.size + 1,
+    samples.get(carried.size) == run_count
+
+// Returns the position of the row before this position's. `count` is how many of the segment's
+// boundaries are at the position or before it.
+pub inline fn Layout.previous(self, segment: Segment, position: Number, count: Size) -> Number {
+  require count <= segment.jumps.size
+
+  claim if succeeds { result < @text_size }
+
+  if position >= @text_size { fail Damaged {} }
+
+  // Rows that are neighbors in a run stay neighbors when its symbol is put in front of both. So the
+  // row before this one is as far away in the text as it is at the latest sampled position.
+  jump = if count > 0 { segment.jumps.get(count - 1) } else { @carried.get(position / span) }
+  target = position + jump - Int(position + jump >= @text_size) * @text_size
+  if target >= @text_size { fail Damaged {} }
+  target
+}
 
 pub data Parts { layout: Layout, blocks: List<List<u8>>, segments: List<List<u8>> }
 
@@ -82,7 +106,7 @@ fn Draft.add_sample(edit self, zone: u8, sample: Sample) {
 }
 
 // Some consecutive runs. Its first and last may carry on in the neighboring stretches.
-pub type Stretch { drafts: List<Draft>, head: Run, tail: Run }
+pub type Stretch { drafts: List<Draft>, run_count: Size, head: Run, tail: Run }
 
 // Neighbors among the runs have to have different symbols.
 pub fn Stretch.of(runs: [Run], text_size: TextSize) -> Stretch {
@@ -113,7 +137,7 @@ pub fn Stretch.of(runs: [Run], text_size: TextSize) -> Stretch {
   }
 
   if not symbols.is_empty() { drafts.push(Draft.of(symbols, lengths, zoned)) }
-  Stretch { drafts, head: runs[0], tail: runs[runs.size - 1] }
+  Stretch { drafts, run_count: runs.size, head: runs[0], tail: runs[runs.size - 1] }
 }
 
 // The stretches have to have all the runs of one text, in order. `bounds` lists where each revision
@@ -122,6 +146,7 @@ pub fn pack(take stretches: List<Stretch>, bounds: [Number]) -> Parts {
   require bounds.size > 0
 
   text_size = TextSize(bounds[bounds.size - 1] + 1)
+  run_count = count_runs(stretches)
   var drafts = join(stretches, text_size)
   zones = parallel.filled_by(text_size.ceil_div(1 << zone_bits(text_size)), zone => {
     pack_zone(drafts, zone, bounds, text_size)
@@ -130,10 +155,15 @@ pub fn pack(take stretches: List<Stretch>, bounds: [Number]) -> Parts {
   for edit draft in drafts { draft.samples = [] }
 
   var encoded = List<List<u8>>(), samples: List<Number> = [0], links = List<(Number, List<Link>)>()
+  var carried = List<Number>(), latest_jump: Number = 0
   for zone in take zones {
     links.push((samples[samples.size - 1], take zone.links))
-    for count in zone.sample_counts { samples.push(samples[samples.size - 1] + count) }
-    encoded.append(take zone.segments)
+    for segment in take zone.segments {
+      samples.push(samples[samples.size - 1] + segment.sample_count)
+      carried.push(latest_jump)
+      latest_jump = segment.last_jump else latest_jump
+      encoded.push(take segment.bytes)
+    }
   }
 
   var rows: List<Number> = [0]
@@ -142,8 +172,25 @@ pub fn pack(take stretches: List<Stretch>, bounds: [Number]) -> Parts {
   }
 
   (alphabet, finished) = finish_blocks(drafts, links)
-  layout = Layout { text_size, alphabet, rows: Packed.of(rows), samples: Packed.of(samples) }
+  layout = Layout {
+    text_size,
+    run_count,
+    alphabet,
+    rows: Packed.of(rows),
+    samples: Packed.of(samples),
+    carried: Packed.of(carried),
+  }
+
   Parts { layout, blocks: finished, segments: encoded }
+}
+
+fn count_runs(stretches: [Stretch]) -> Number {
+  var count = stretches.sum(stretch => Int(stretch.run_count))
+  for i in 1..stretches.size {
+    count -= Int(stretches[i - 1].tail.symbol == stretches[i].head.symbol)
+  }
+
+  count
 }
 
 // Returns all the drafts, with a sample added wherever a run ends between two stretches.
@@ -166,7 +213,9 @@ fn join(take stretches: List<Stretch>, text_size: TextSize) -> List<Draft> {
 type Link { block: u32, entry: u16, sample: u32 }
 
 // The links are in the order of their blocks.
-type Zone { segments: List<List<u8>> = [], sample_counts: List<Size> = [], links: List<Link> = [] }
+type Zone { segments: List<Encoded> = [], links: List<Link> = [] }
+
+type Encoded { bytes: List<u8>, sample_count: Size, last_jump: Number? }
 
 fn pack_zone(drafts: [Draft], number: Int, bounds: [Number], text_size: TextSize) -> Zone {
   var gathered = List<Sample>(), owners = List<u32>()
@@ -195,10 +244,10 @@ fn pack_zone(drafts: [Draft], number: Int, bounds: [Number], text_size: TextSize
   for start in zone_start..min(zone_start + (1 << zone_bits(text_size)), text_size) by span {
     own = rest[..rest.partition_point(key => zone_start + Int(key >> 32) < start + span)]
     firsts = Marks.of(own.size, i => Int(own[i] >> 32) % span)
-    jumps = Packed.of(own.map(key => gathered[u32.wrap(key)].jump()))
+    jumps = own.map(key => gathered[u32.wrap(key)].jump())
     (starts, limits) = cells(bounds, start)
-    zone.segments.push(encode_tightly(Segment { firsts, jumps, starts, limits }))
-    zone.sample_counts.push(own.size)
+    encoded = encode_tightly(Segment { firsts, jumps: Packed.of(jumps), starts, limits })
+    zone.segments.push(Encoded { bytes: encoded, sample_count: own.size, last_jump: jumps.last() })
     rest = rest[own.size..]
   }
 

@@ -1,0 +1,247 @@
+// An r-index (Gagie, Navarro and Prezza). It counts and locates a phrase in a text that it doesn't
+// keep, and decodes only the blocks and segments that the phrase leads to.
+import bytes
+import ./answers { Damaged }
+import ./blocks { Block, Spot }
+import ./columns { Number }
+import ./container { Container }
+import ./packing { Layout, link_spacing }
+import ./segments { Segment, span }
+
+// The container's first parts are the blocks, and then come the segments.
+pub data Index { container: Container, layout: Layout }
+
+pub fn Index.block_count(self) -> Size { @layout.rows.size - 1 }
+
+pub fn Index.segment_count(self) -> Size { @layout.samples.size - 1 }
+
+pub fn Index.run_count(self) -> Number { @layout.run_count }
+
+pub fn Index.sample_count(self) -> Int {
+  claim result <= 2 * @run_count()
+
+  2 * @layout.samples.get(@segment_count())
+}
+
+pub fn Index.segment(self, number: Size) -> Segment {
+  if number >= @segment_count() { fail Damaged {} }
+  part = @container.part(@block_count() + number)
+  segment = bytes.try_decode<Segment>(part) else fail Damaged {}
+  runs = @layout.samples.get(number + 1) - @layout.samples.get(number)
+  if segment.firsts.size() != runs { fail Damaged {} }
+  segment
+}
+
+// A block, with its rows from..to.
+type Cursor { block: Block, from: Number, to: Number }
+
+fn Index.cursor(self, number: Size) -> Cursor {
+  require number < @block_count()
+
+  block = bytes.try_decode<Block>(@container.part(number)) else fail Damaged {}
+  Cursor { block, from: @layout.rows.get(number), to: @layout.rows.get(number + 1) }
+}
+
+// Moves the cursor to the row's block, and finds the row there.
+fn Index.seek(self, edit cursor: Cursor, row: Int) -> Spot {
+  claim if succeeds { result.entry < cursor.block.entries.size() }
+
+  wanted = Number.of(row) else fail Damaged {}
+  if not (cursor.from <= wanted < cursor.to) {
+    cursor = @cursor(@layout.rows.range_with(wanted) else fail Damaged {})
+  }
+
+  rows_before = Size.of(wanted - cursor.from) else fail Damaged {}
+  cursor.block.entries.seek(rows_before) else fail Damaged {}
+}
+
+fn Index.first_target(self, block: Block, symbol: u8) -> Number {
+  column = @layout.alphabet.find(symbol) else fail Damaged {}
+  if column >= block.targets.size { fail Damaged {} }
+  block.targets.get(column)
+}
+
+// Returns how many suffixes sort before the one that's the symbol followed by this row's.
+fn Index.step(self, block: Block, spot: Spot, symbol: u8) -> Number {
+  require spot.entry < block.entries.size()
+
+  claim if succeeds { result <= @layout.text_size }
+
+  target = @first_target(block, symbol) + block.entries.count_before(spot, symbol)
+  if target > @layout.text_size { fail Damaged {} }
+  target
+}
+
+// The rows whose suffixes start with a phrase.
+pub type Matches { from: Number = 0, pub readonly count: Number = 0, clue: Clue = Clue {} }
+
+// How to find the last match. It's `distance` bytes before the last row of some run, and putting
+// that run's symbol in front of that row leads to `target`.
+type Clue { symbol: u8 = 0, target: Number = 0, distance: Size = 0 }
+
+// Searches backward, narrowing the rows to those that start with more and more of the phrase's end.
+pub fn Index.find(self, phrase: Str) -> Matches {
+  require not phrase.is_empty()
+
+  var cursor = @cursor(0), from: Number = 0, count: Number = @layout.text_size, clue = Clue {}
+  for at, symbol in reverse phrase.bytes {
+    if not @layout.alphabet.has(symbol) { return Matches {} }
+    first = @seek(edit cursor, from)
+    next_from = @step(cursor.block, first, symbol)
+    last = @seek(edit cursor, from + count - 1)
+    is_last_kept = cursor.block.entries.symbols[last.entry] == symbol
+    next_to = @step(cursor.block, last, symbol) + Int(is_last_kept)
+    if next_to == next_from { return Matches {} }
+    if not (next_from < next_to <= @layout.text_size) { fail Damaged {} }
+
+    // The last row that has this symbol either is the last row, or ends a run. In the first step
+    // it's sure to end one.
+    if not is_last_kept or at == phrase.size - 1 {
+      clue = Clue { symbol, target: next_to - 1, distance: at + 1 }
+    }
+
+    (from, count) = (next_from, next_to - next_from)
+  }
+
+  Matches { from, count, clue }
+}
+
+// Returns the position of the match in the last row.
+pub fn Index.last_position(self, matches: Matches) -> Number {
+  require matches.count > 0
+
+  anchor = @anchor_for_run((@row_of(matches.clue) + 1) % @layout.text_size)
+  after = anchor.position(@segment(anchor.segment))
+  segment = @segment(after / span)
+  end_of_run = @layout.previous(segment, after, segment.firsts.count_up_to(after % span))
+  Number.of(end_of_run - matches.clue.distance) else fail Damaged {}
+}
+
+// Undoes the clue's step.
+fn Index.row_of(self, clue: Clue) -> Number {
+  var low: Size = 0, high = @block_count()
+  while high - low > 1 {
+    middle = (low + high) / 2
+    is_reached = @first_target(@cursor(middle).block, clue.symbol) <= clue.target
+    if is_reached { low = middle } else { high = middle }
+  }
+
+  Cursor { block, from, .. } = @cursor(low)
+  rank = Size.of(clue.target - @first_target(block, clue.symbol)) else fail Damaged {}
+  spot = block.entries.seek_symbol(rank, clue.symbol) else fail Damaged {}
+  Number.of(from + block.entries.rows_before(spot)) else fail Damaged {}
+}
+
+// Steps back in the text from a row that starts a run, until it reaches one that's linked.
+fn Index.anchor_for_run(self, first_row: Number) -> Anchor {
+  var cursor = @cursor(0), row = first_row
+  for distance in 0..link_spacing {
+    spot = @seek(edit cursor, row)
+    if spot.offset == 0 and cursor.block.link(spot.entry) is some(sample) {
+      return @anchor(first_row, sample, distance)
+    }
+
+    row = @step(cursor.block, spot, cursor.block.entries.symbols[spot.entry])
+  }
+
+  fail Damaged {}
+}
+
+// A row whose position is a known distance after one of a segment's samples.
+pub data Anchor { row: Number, segment: Size, sample: Size, distance: Size }
+
+fn Index.anchor(self, row: Number, sample: Number, distance: Size) -> Anchor {
+  segment = @layout.samples.range_with(sample) else fail Damaged {}
+  Anchor { row, segment, sample: sample - @layout.samples.get(segment), distance }
+}
+
+pub fn Anchor.position(self, segment: Segment) -> Number {
+  if @sample >= segment.firsts.size() { fail Damaged {} }
+  start = Number.of(@segment.checked_mul(span) else fail Damaged {}) else fail Damaged {}
+  Number.of(start + segment.firsts.get(@sample) + @distance) else fail Damaged {}
+}
+
+// Some of the matches, from the one numbered `first`, which all follow the same `distance` bytes.
+// With those put in front, they're the rows from `from`.
+type Detour { first: Int, from: Int, count: Int, distance: Size }
+
+fn is_longer(a: Detour, b: Detour) -> Bool { a.count > b.count }
+
+// How many stretches without anchors are worth a look, at most.
+const max_detours = 256
+
+// Returns matches whose positions are known, so that many walks can run side by side. Their rows
+// are numbered from the first match, in ascending order, and few are under `spacing` apart.
+pub fn Index.anchors(self, matches: Matches, spacing: Size) -> List<Anchor> {
+  var cursor = @cursor(0), anchors = List<Anchor>(), detours = Heap<Detour>()
+  detours.push(
+    Detour { first: 0, from: matches.from, count: matches.count, distance: 0 },
+    is_longer,
+  )
+
+  // A long run has no samples inside it, but its rows part further back in the text.
+  for _ in 0..max_detours {
+    detour = detours.pop(is_longer) else break
+    for next in @explore(
+      edit cursor,
+      detour,
+      spacing,
+      4 * spacing + matches.count / 128,
+      edit anchors,
+    ) {
+      if next.count > matches.count / max_detours { detours.push(next, is_longer) }
+    }
+  }
+
+  anchors.sorted_by(anchor => anchor.row)
+}
+
+// Adds the anchors among the detour's rows, and returns a detour for each long run there. A run
+// without a link costs more, so it's used only after `patience` rows with none.
+fn Index.explore(
+  self,
+  edit cursor: Cursor,
+  detour: Detour,
+  spacing: Size,
+  patience: Size,
+  edit anchors: List<Anchor>,
+) -> List<Detour> {
+  var further = List<Detour>(), done = 0, due = spacing
+  while done < detour.count {
+    var spot = @seek(edit cursor, detour.from + done)
+    entries = cursor.block.entries
+    while done < detour.count and spot.entry < entries.size() {
+      first = Number.of(detour.first + done) else fail Damaged {}
+      if done >= due and spot.offset == 0 and cursor.block.link(spot.entry) is some(sample) {
+        anchors.push(@anchor(first, sample, detour.distance))
+        due = done + spacing
+      } else if done > due + patience and entries.starts_new_symbol(spot.entry) {
+        found = @anchor_for_run(Number.of(detour.from + done) else fail Damaged {})
+        anchors.push(Anchor { ..found, row: first, distance: found.distance + detour.distance })
+        due = done + spacing
+      }
+
+      count = min(Int(entries.length(spot.entry)) - spot.offset, detour.count - done)
+      if count <= 0 { fail Damaged {} }
+      if count > 2 * spacing {
+        from = @step(cursor.block, spot, entries.symbols[spot.entry])
+        add_detour(edit further, Detour { first, from, count, distance: detour.distance + 1 })
+      }
+
+      done += count
+      spot = Spot { entry: spot.entry + 1, offset: 0 }
+    }
+  }
+
+  further
+}
+
+// Joins the entries of one run again.
+fn add_detour(edit detours: List<Detour>, next: Detour) {
+  if edit detours.last() is some(last)
+      and (last.first + last.count, last.from + last.count) == (next.first, next.from) {
+    last.count += next.count
+  } else {
+    detours.push(next)
+  }
+}
