@@ -97,8 +97,10 @@ pub fn Container.open(take source: Source) -> Container {
   Container { source, bounds, checksum: footer.load_le32(8) }
 }
 
+pub fn Container.part_count(self) -> Int { @bounds.size - 1 }
+
 pub fn Container.part(self, number: Int) -> List<u8> {
-  if not (0 <= number < @bounds.size - 1) { fail Damaged {} }
+  if not (0 <= number < @part_count()) { fail Damaged {} }
   @source.read(@bounds.get(number), @bounds.get(number + 1))
 }
 

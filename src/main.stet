@@ -1,9 +1,10 @@
 import cli
 import io
 import system
-import ./legacy/collection
+import ./builder { Builder }
+import ./container { Source }
 import ./exports
-import ./legacy/index_file
+import ./index_file
 import ./report { Phrase, Question }
 
 // Searches every revision of a wiki's articles, and shows when a phrase appeared and vanished.
@@ -57,7 +58,7 @@ fn build(sources: [cli.FileOrDash], out: cli.File) fails Failure {
     fail Failure.refused("{out.text()}: won't replace a file that isn't an index")
   }
 
-  var builder = collection.Builder()
+  var builder = Builder()
   for source in sources {
     add_export(edit builder, source.path()) catch e {
       if e is io.Error(problem) { fail Failure.refused(problem.unquoted()) }
@@ -65,23 +66,25 @@ fn build(sources: [cli.FileOrDash], out: cli.File) fails Failure {
     }
   }
 
-  built = builder.finish() catch e { fail Failure.bad_data("{e}") }
-  io.save(out.path(), index_file.encode(built)) catch e { fail Failure.write_failed(e.unquoted()) }
+  parts = builder.finish() catch e { fail Failure.bad_data("{e}") }
+  io.save_with(out.path(), add => container.write(parts, add)) catch e {
+    fail Failure.write_failed(e.unquoted())
+  }
 }
 
 // A slip such as `-o *.xml` mustn't destroy an export that took hours to download.
 fn may_replace(path: Path) -> Bool {
   file = io.open(path) catch io.Error { reason: :missing, .. } { return true }
-  file.size() == 0 or file.read_exact(0, index_file.signature.size) == index_file.signature.bytes
+  file.size() == 0 or index_file.is_signature(file.read_exact(0, index_file.signature_size) else [])
 }
 
-fn add_export(edit builder: collection.Builder, path: Path?) {
+fn add_export(edit builder: Builder, path: Path?) {
   var reader = io.reader_or_stdin(path)
   exports.each_entry(() => reader.next(), entry => builder.add(entry))
 }
 
 fn query(file: cli.File, question: Question) fails Failure {
-  answer = ask(file.path(), question) catch e {
+  answer = report.of(Source.of(io.open(file.path())), question) catch e {
     if e is io.Error(problem) { fail Failure.refused(problem.unquoted()) }
     fail Failure.bad_data("{file.text()}: {e}")
   }
@@ -89,9 +92,4 @@ fn query(file: cli.File, question: Question) fails Failure {
   answer.print() catch e {
     fail Failure.write_failed("the output is incomplete: {e.text()}")
   }
-}
-
-fn ask(path: Path, question: Question) -> report.Report {
-  contents = io.read(path)
-  report.of(index_file.decode(contents), contents.size, question)
 }

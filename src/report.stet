@@ -6,9 +6,10 @@ import system
 import time
 import unicode
 import ./catalog { Article, Record }
-import ./legacy/collection { Collection }
 import ./columns { Number }
+import ./container { Source }
 import ./history { Change }
+import ./index_file { Saved }
 import ./answers { Damaged, Places, Totals }
 
 pub type Phrase = Text
@@ -19,7 +20,21 @@ pub type Question = count(Phrase) | locate(Phrase) | history(Phrase) | stats
 // A listing may be far larger than its places, so its lines are made only as they're printed.
 pub type Report = text(Text) | listing(Listing)
 
-pub fn of(saved: Collection, file_size: Size, question: Question) -> Report {
+// Most questions take less time than the file's checksum, so one core answers while the others
+// check.
+pub fn of(take source: Source, question: Question) -> Report {
+  file_size = source.size()
+  saved = index_file.open(source)
+  quick = saved.check_while(() => answer_if_quick(saved, file_size, question))
+  quick else answer(saved, file_size, question)
+}
+
+fn answer_if_quick(saved: Saved, file_size: Size, question: Question) -> Report? {
+  if question is :locate(phrase) | :history(phrase) and saved.is_common(phrase) { return none }
+  answer(saved, file_size, question)
+}
+
+fn answer(saved: Saved, file_size: Size, question: Question) -> Report {
   match question {
     :count(phrase) => :text("{saved.count(phrase)}\n")
     :locate(phrase) => :listing(Listing.of(saved, saved.places(phrase, :every_match)))
@@ -42,7 +57,7 @@ const uncertainty_note =
 
 // Returns a section for each article that has ever had the phrase, with the edits that changed
 // that.
-fn edits(saved: Collection, places: Places) -> Text {
+fn edits(saved: Saved, places: Places) -> Text {
   found = cores.map(saved.articles_with(places), number => {
     encoded = saved.article(number)
     section(catalog.decode(encoded) else fail Damaged {}, places)
@@ -113,7 +128,7 @@ fn edit_row(change: Change, revision: Record) -> List<Text> {
 // A line for each match, with tabs between its article, its revision and its offset.
 pub type Listing { pages: List<Page>, places: Places }
 
-fn Listing.of(saved: Collection, take places: Places) -> Listing {
+fn Listing.of(saved: Saved, take places: Places) -> Listing {
   by_article = cores.map(saved.articles_with(places), number => {
     encoded = saved.article(number)
     pages_of(catalog.decode(encoded) else fail Damaged {}, places)

@@ -1,23 +1,13 @@
+// The first release's format, which is only read now.
+//
 // All the revisions of some articles, with one index over their texts. The texts are joined in the
 // order in which they were read, with a separator after each.
 import bytes { Bytes }
 import ../catalog { Record }
 import ../columns { Number }
-import ../exports { ArticleName, Entry, Revision }
+import ../exports { Revision }
 import ./index { Index }
-import ../pieces
-import ../runs
 import ../answers { Damaged, Places, Totals, Wanted }
-
-// UTF-8 never has this byte, so no phrase can match across it.
-const separator: u8 = 0xff
-
-// This covers both phrases and revisions, since each is a Str.
-pub proof fn no_text_has_a_marker(text: Str) {
-  claim every byte in text.bytes { byte != separator and byte != pieces.terminator }
-
-  prove is_utf8(text.bytes)
-}
 
 // A revision's *slot* is its place in the joined text. The history lists slots, oldest first.
 pub data Article { title: Text, history: List<Size> }
@@ -34,43 +24,6 @@ pub type Collection {
     }
 
 pub Collection is Bytes { is_saved = true }
-
-pub type Builder {
-  cutter: pieces.Cutter,
-  slots: Map<ArticleName, Map<Int, Size>> = Map(),  // For each article, by the revision's id.
-  revisions: List<Revision> = [],
-  bounds: List<Size> = [0],
-}
-
-pub fn Builder.new(take cutter: pieces.Cutter = pieces.Cutter()) -> Builder { Builder { cutter } }
-
-// Revisions may come in any order. Exports often overlap, so one that's already here is skipped,
-// unless only the new copy has its text. The old copy's slot is then empty, and in no history.
-pub fn Builder.add(edit self, entry: Entry) {
-  edit slots = @slots.get_or_insert(entry.article, Map())
-  if slots.get(entry.revision.id) is some(slot) {
-    if @revisions[slot].has_text or not entry.revision.has_text { return }
-  }
-
-  @cutter.add(entry.text)
-  @cutter.add([separator])
-  slots[entry.revision.id] = @revisions.size
-  @revisions.push(entry.revision)
-  @bounds.push(@bounds[@bounds.size - 1] + entry.text.size + 1)
-}
-
-pub fn Builder.finish(take self) -> Collection {
-  Builder { cutter, slots, revisions, bounds } = take self
-  articles = slots.map((name, by_id) => Article {
-    title: name.title,
-    history: by_id.values().sorted_by(slot => (revisions[slot].time, revisions[slot].id)),
-  })
-
-  all_runs = runs.of(cutter.finish())
-
-  // allow(slow-guard): It runs once for each build.
-  Collection { articles, revisions, bounds, index: Index.of(all_runs) }
-}
 
 // The size of all the revisions' texts together.
 pub fn Collection.text_size(self) -> Int { @index.text_size - @revisions.size - 1 }

@@ -1,5 +1,58 @@
+import parallel
 import ../pieces
 import ../samples
+import ../runs { Run }
+
+// This is how the first release built an index.
+// The runs have to be all those of one text, in the order of their rows.
+fn Index.of(runs: [Run]) -> Index {
+  text_size = TextSize(runs.sum(run => run.length))
+  by_position = order_by(runs, run => run.first)
+  ((firsts, jumps), (keys, targets, links)) = parallel.both_complete(
+    () => sample_columns(runs, by_position, text_size),
+    () => run_columns(runs, by_position, text_size),
+  )
+
+  Index { text_size, keys, targets, links, firsts, jumps }
+}
+
+fn order_by(runs: [Run], key: fn(Run) -> Int) -> List<Int> {
+  var keyed = List.filled_by(runs.size, i => (key(runs[i]), i))
+  parallel.sort_by_int(edit keyed, entry => entry.0)
+  keyed.map(entry => entry.1)
+}
+
+fn sample_columns(runs: [Run], by_position: [Int], text_size: TextSize) -> (Ascending, Packed) {
+  firsts = Ascending.of(by_position.map(i => Number(runs[i].first)))
+  jumps = Packed.of(by_position.map(i => {
+    before = runs[(i - 1).floor_mod(runs.size)]
+    Number((before.last - runs[i].first).floor_mod(text_size))
+  }))
+
+  (firsts, jumps)
+}
+
+fn run_columns(
+  runs: [Run],
+  by_position: [Int],
+  text_size: TextSize,
+) -> (Ascending, Ascending, Packed) {
+  var rows = List<Int>(), row = 0
+  for run in runs {
+    rows.push(row)
+    row += run.length
+  }
+
+  var boundary_after = List.filled(runs.size, Number(0))
+  for boundary, i in by_position { boundary_after[(i - 1).floor_mod(runs.size)] = boundary }
+
+  by_symbol = order_by(runs, run => run.symbol)
+  var targets: List<Number> = [0]
+  for i in by_symbol { targets.push(targets[targets.size - 1] + runs[i].length) }
+
+  keys = Ascending.of(by_symbol.map(i => Number(key(runs[i].symbol, rows[i], text_size))))
+  (keys, Ascending.of(targets), Packed.of(by_symbol.map(i => boundary_after[i])))
+}
 
 fn index_of(text: Str) -> Index {
   var cutter = pieces.Cutter(4)

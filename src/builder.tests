@@ -1,4 +1,6 @@
-import ../samples
+import ./container
+import ./index_file { Saved }
+import ./samples
 
 fn entry(title: Str, id: Int, second: Int, text: Str) -> Entry {
   time = Moment.from_seconds(second)
@@ -6,30 +8,51 @@ fn entry(title: Str, id: Int, second: Int, text: Str) -> Entry {
   Entry { article: ArticleName { wiki: "w", title }, revision, text }
 }
 
-fn of_entries(entries: [Entry]) -> Collection {
+fn of_entries(entries: [Entry]) -> Saved {
   var builder = Builder(pieces.Cutter(4))
   for each_entry in entries { builder.add(each_entry) }
-  builder.finish()
+  var file = List<u8>()
+  container.write(builder.finish(), piece => file.extend(piece))
+  index_file.open(:memory(file))
 }
 
-fn of_texts(texts: [Text]) -> Collection {
+// Returns an article's title, and where each of its revisions starts.
+fn history_of(built: Saved, number: Size) -> (Text, List<Number>) {
+  encoded = built.article(number)
+  article = catalog.decode(encoded) else panic("it was just built")
+  (article.title, article.records.map(record => record.start))
+}
+
+fn of_texts(texts: [Text]) -> Saved {
   of_entries(List.filled_by(texts.size, i => entry("T", i, i, texts[i])))
 }
 
-fn check_against_plain_search(built: Collection, texts: [Text], phrase: Str) {
+fn check_against_plain_search(built: Saved, texts: [Text], phrase: Str) {
   expected = texts.map(text => {
     List.filled_by(text.size, i => i).filter(i => text.bytes[i..].starts_with(phrase))
   })
 
-  expect built.locate(phrase) == expected
-  expect built.count_by_slot(phrase) == expected.map(offsets => Int(offsets.size))
+  every_match = built.places(phrase, :every_match)
+  one_each = built.places(phrase, :one_per_revision)
+  var start = 0
+  for i, text in texts {
+    var found = List<Int>()
+    every_match.each_within(start, text.size + 1, (offsets, shift) => {
+      found += offsets.map(offset => shift + offset)
+    })
+
+    expect found == expected[i]
+    expect (one_each.count_within(start, text.size) == 0) == expected[i].is_empty()
+    start += text.size + 1
+  }
+
   expect built.count(phrase) == expected.sum(offsets => Int(offsets.size))
 }
 
 test "matches are those of searching every revision separately" (seed: u64) {
   texts = samples.revisions(seed, 8)
   built = of_texts(texts)
-  expect built.text_size() == texts.join("").size
+  expect built.totals().text_bytes == texts.join("").size
   for phrase in ["a", "b", "aa", "c a"] { check_against_plain_search(built, texts, phrase) }
 
   // These are the phrases that would be found if a match could span two revisions.
@@ -61,13 +84,14 @@ test "a history is in order of time and then id, however its revisions arrive" {
     entry("B", 50, 5, "x"),
   ])
 
-  expect built.articles
-    == [Article { title: "B", history: [3, 2, 0] }, Article { title: "A", history: [1] }]
+  expect built.totals().articles == 2
+  expect history_of(built, 0) == ("B", [6, 4, 0])
+  expect history_of(built, 1) == ("A", [2])
   expect built.count("x") == 4
 }
 
 test "articles from two wikis are kept apart" {
   first = entry("T", 1, 0, "x")
   second = Entry { ..first, article: ArticleName { wiki: "other", title: "T" } }
-  expect of_entries([first, second]).articles.size == 2
+  expect of_entries([first, second]).totals().articles == 2
 }

@@ -1,0 +1,83 @@
+// All the revisions of some articles, with one index over their texts. The texts are joined in the
+// order in which they were read, with a separator after each.
+import bytes { Bytes }
+import ./answers { Damaged, Places, Totals, Wanted }
+import ./columns { Number, Packed }
+import ./container { Container }
+import ./index { Index }
+import ./packing { Layout }
+import ./walks { Request }
+
+pub data Summary {
+  articles: Number,
+  revisions: Size,
+  without_text: Size,
+  text_bytes: Size,
+
+  // The text from each bound to the next belongs to one article, which is its owner.
+  bounds: Packed,
+  owners: Packed,
+} where bounds.size == owners.size + 1
+
+// The container has the index's parts, then one for each article, and then this.
+pub data Contents { layout: Layout, summary: Summary }
+
+pub Contents is Bytes { is_saved = true }
+
+pub type Collection { pub readonly index: Index, summary: Summary }
+
+pub fn Collection.open(take container: Container) -> Collection {
+  last_part = container.part(container.part_count() - 1)
+  Contents { layout, summary } = bytes.try_decode<Contents>(last_part) else fail Damaged {}
+  Collection { index: Index { container, layout }, summary }
+}
+
+// Returns the number of matches in all the revisions. Matches may overlap.
+pub fn Collection.count(self, phrase: Str) -> Size {
+  require not phrase.is_empty()
+
+  claim never panics
+
+  @index.find(phrase).count
+}
+
+pub fn Collection.is_common(self, phrase: Str) -> Bool {
+  require not phrase.is_empty()
+
+  walks.are_many(@index, @index.find(phrase))
+}
+
+pub fn Collection.places(self, phrase: Str, wanted: Wanted) -> Places {
+  require not phrase.is_empty()
+
+  matches = @index.find(phrase)
+  request = Request { wanted, size: phrase.size }
+  if walks.are_many(@index, matches) { return walks.many(@index, matches, request) }
+  walks.few(@index, matches, request)
+}
+
+// Returns the numbers of the articles that have any of the places, in ascending order.
+pub fn Collection.articles_with(self, places: Places) -> List<Size> {
+  Summary { bounds, owners, .. } = @summary
+  var numbers = List<Size>()
+  for i in 0..owners.size {
+    size = Number.of(bounds.get(i + 1) - bounds.get(i)) else fail Damaged {}
+    if places.count_within(bounds.get(i), size) > 0 { numbers.push(owners.get(i)) }
+  }
+
+  numbers.sort()
+  numbers.dedup()
+  numbers
+}
+
+// Returns an article, for `catalog.decode`.
+pub fn Collection.article(self, number: Size) -> List<u8> {
+  if number >= @summary.articles { fail Damaged {} }
+  @index.container.part(@index.block_count() + @index.segment_count() + number)
+}
+
+pub fn Collection.totals(self) -> Totals {
+  Summary { articles, revisions, without_text, text_bytes, .. } = @summary
+  (runs, samples) = (@index.run_count(), @index.sample_count())
+  Totals { articles, revisions, without_text, text_bytes, runs, samples }
+}

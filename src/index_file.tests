@@ -1,0 +1,78 @@
+import crc
+import ./answers { Damaged }
+import ./builder { Builder }
+import ./exports { ArticleName, Entry, Revision }
+import ./report { Question }
+import ./walks
+
+fn sample_file() -> List<u8> {
+  var builder = Builder()
+  for id, text in ["a banana", "a bandana", ""] {
+    revision = Revision {
+      id,
+      parent: none,
+      time: Moment.epoch(),
+      editor: "Ann",
+      comment: "c",
+      has_text: true,
+    }
+
+    builder.add(Entry { article: ArticleName { wiki: "w", title: "T" }, revision, text })
+  }
+
+  var file = List<u8>()
+  container.write(builder.finish(), piece => file.extend(piece))
+  file
+}
+
+// The first release built this from the same revisions.
+const old_file: [u8] = embed "legacy/banana.index"
+
+test "a saved index reads back, in either format" {
+  (saved, old_saved) = (open(:memory(sample_file())), open(:memory(old_file)))
+  expect saved.places("ana", :every_match).clusters[0].offsets == [3, 5, 15]
+  expect old_saved.places("ana", :every_match) == saved.places("ana", :every_match)
+  expect old_saved.articles_with(old_saved.places("d", :one_per_revision)) == [0]
+  expect old_saved.article(0) == saved.article(0)
+  expect old_saved.totals() == saved.totals()
+}
+
+test "a file that's changed or cut short anywhere is refused" {
+  file = each(sample_file(), copy old_file)
+  for at in 0..file.size {
+    var changed = copy file
+    changed[at] ^= 1
+    for damaged in [changed[..], file[..at]] {
+      if at < signature_size {
+        expect report.of(:memory(damaged), :count("z")) fails NotAnIndex {}
+      } else {
+        expect report.of(:memory(damaged), :count("z")) fails Damaged {}
+      }
+    }
+  }
+}
+
+// Such a file may give wrong answers, since it may be another text's index.
+test "a changed file with a correct checksum can't crash a search" {
+  set_time_limit(120s)
+  file = sample_file()
+  for at in signature_size..file.size - 4 {
+    for bit in 0..8 {
+      var forged = copy file[..file.size - 4]
+      forged[at] ^= u8(1) << bit
+      forged.put_le32(crc.crc32c(0, crc.crc32c(0, forged).le_bytes()))
+      for phrase in ["a", "ban", " "] { search_every_way(forged, phrase) }
+    }
+  }
+}
+
+fn search_every_way(file: [u8], phrase: Str) {
+  for question in [Question.locate(phrase), :history(phrase), :stats] {
+    _ = report.of(:memory(file), question) catch Damaged {} {}
+  }
+
+  :current(saved) = (open(:memory(file)) catch Damaged {} { return }) else return
+  request = walks.Request { wanted: :one_per_revision, size: phrase.size }
+  found = walks.many(saved.index, saved.index.find(phrase), request, 0) catch Damaged {} { return }
+  expect found.clusters.size <= saved.index.segment_count()
+}
