@@ -1,0 +1,118 @@
+// Sorts millions of short strings on all cores. They're dealt into batches by their first two
+// bytes, and each batch is small enough to be sorted in one core's cache.
+import sorted/numbers
+
+// Returns the numbers in 0..count, in the order of their strings. `key(i, depth)` returns the eight
+// bytes of string i from that depth, with the first at the top. It's asked only about strings that
+// tie that far, and `is_finished(i, depth)` says that no more is needed of those that tie with i.
+pub inline fn order(
+  count: Size,
+  key: fn(Int, Int) -> u64,
+  is_finished: fn(Int, Int) -> Bool,
+) -> List<u32> {
+  // An item is as much of a key as fits above its string's number.
+  number_bits = u32(count).bit_width().round_up(8)
+  number_mask = (u64(1) << number_bits) - 1
+
+  var items = List.filled_by(count, i => (key(i, 0) & ~number_mask) | u64(i))
+  var ties = List.filled(count / 2 + 1, Tie {}), next_ties = copy ties, depth = 0
+  var tie_count = sort_tie(edit items, Tie { to: u32(count) }, number_mask, edit ties)
+  while tie_count > 0 {
+    depth += 8 - number_bits / 8
+
+    // All the keys are fetched before any is used, so that their cache misses overlap.
+    for edit tie in ties[..tie_count] {
+      if is_finished(Int(items[tie.from] & number_mask), depth) { tie.to = tie.from }
+      for edit item in items[tie.from..tie.to] {
+        item = (key(Int(item & number_mask), depth) & ~number_mask) | (item & number_mask)
+      }
+    }
+
+    var found = 0
+    for tie in ties[..tie_count] {
+      found += sort_tie(edit items, tie, number_mask, edit next_ties[found..])
+    }
+
+    swap(edit ties, edit next_ties)
+    tie_count = found
+  }
+
+  items.map(item => u32(item & number_mask))
+}
+
+// Two or more items whose keys have been equal so far.
+type Tie { from: u32 = 0, to: u32 = 0 }
+
+// Sorts the tie's items, writes the ties that remain to `ties`, and returns how many there are.
+inline fn sort_tie(edit items: [u64], tie: Tie, number_mask: u64, edit ties: [Tie]) -> Int {
+  if tie.to - tie.from == 2 {
+    (a, b) = (items[tie.from], items[tie.from + 1])
+    items[tie.from] = min(a, b)
+    items[tie.from + 1] = max(a, b)
+    ties[0] = tie
+    return Int(a ^ b <= number_mask)
+  }
+
+  numbers.sort_u64s(edit items[tie.from..tie.to])
+
+  // Ties are too irregular to branch on.
+  var count = 0, from = Int(tie.from)
+  for i in from + 1..tie.to {
+    differs = Int(items[i - 1] ^ items[i] > number_mask)
+    ties[count] = Tie { from: u32(from), to: u32(i) }
+    count += differs & Int(i - from > 1)
+    from = max(from, differs * i)
+  }
+
+  ties[count] = Tie { from: u32(from), to: tie.to }
+  count + Int(tie.to - from > 1)
+}
+
+// Says which batch a string belongs in. All of one batch's strings sort before all of the next's.
+pub type Batches { pub readonly count: Size, by_prefix: List<u16> } where by_prefix.size == 1 << 16
+
+// Shares out the strings that start with these prefixes evenly, into about `wanted` batches.
+pub fn Batches.of(take prefixes: List<u32>, wanted: Size) -> Batches {
+  numbers.sort_u32s(edit prefixes)
+  share = prefixes.size / wanted.clamp(1, 4096) + 1
+
+  var by_prefix = List<u16>(), count = 0, at = share
+  while prefixes.get(at) is some(prefix) {
+    by_prefix.grow_to(Int(prefix) + 1, u16(count))
+    count += 1
+    at = prefixes.partition_point(other => other <= prefix) + share
+  }
+
+  by_prefix.grow_to(1 << 16, u16(count))
+  Batches { count: count + 1, by_prefix }
+}
+
+pub inline fn Batches.of_string(self, bytes: [u8], start: Int) -> Int {
+  @by_prefix[bytes.load_be16(start)]
+}
+
+// Items that are sorted into numbered groups, and are otherwise in their first order.
+pub type Grouped<T: Plain> { items: List<T>, bounds: List<Int> }
+
+// `each` is called twice, and has to pass the same groups and items both times.
+pub inline fn Grouped.of<T: Plain>(
+  group_count: Size,
+  filler: T,
+  each: fn(fn(Int, T)),
+) -> Grouped<T> {
+  var bounds = List.filled(group_count + 2, 0)
+  each((group, _) => bounds[group + 2] += 1)
+  for group in 2..bounds.size { bounds[group] += bounds[group - 1] }
+
+  var items = List.filled(bounds[group_count + 1], filler)
+  each((group, item) => {
+    items[bounds[group + 1]] = item
+    bounds[group + 1] += 1
+  })
+
+  Grouped { items, bounds }
+}
+
+pub inline fn Grouped.group<T: Plain>(self, number: Int) -> [T] {
+  @items[@bounds[number]..@bounds[number + 1]]
+}
