@@ -1,5 +1,6 @@
 // Texts for the other tests, which look like an article's history.
 import random
+import ./cutter { Settings }
 
 // Returns versions of a text, each made from the one before by an edit, a revert or a blanking.
 // They use few letters, so that unrelated parts match too.
@@ -23,4 +24,16 @@ pub fn revisions(seed: u64, count: Size, first_size: Size = 40) -> List<Text> {
 
 fn scribble(edit rng: random.Rng, letters: [u8], size: Int) -> Text {
   List.filled_by(size, _ => letters[rng.below(letters.size)]).into_text_lossy()
+}
+
+// Returns settings under which a short text takes every path that a long one does.
+pub fn settings(seed: u64) -> Settings {
+  var rng = random.new(~seed)
+  Settings {
+    levels: rng.between(1, 4),
+    byte_spacing: [1, 3, 10, 128][rng.below(4)],
+    id_spacing: [1, 2, 3, 8][rng.below(4)],
+    batch_size: [8, 50, 16_000][rng.below(3)],
+    long_piece: [1, 12, 256][rng.below(3)],
+  }
 }

@@ -1,0 +1,297 @@
+// Cuts revisions into pieces, and keeps each different piece only once. This is prefix-free parsing
+// (Boucher, Gagie, Kuhnle, Langmead, Manzini and Mun), and it's why a build never has to hold the
+// whole text.
+//
+// A *cut* is a window of four bytes whose hash is small. A piece runs from the start of one cut to
+// the end of the next, so neighbors overlap. A revision starts with the marker that's before it in
+// the text, and ends with a whole window of the marker that's after it, in place of a cut.
+//
+// The pieces' ids, which take four bytes each, are cut in the same way to make the next *level*,
+// and so on. That leaves a revision as a few ids, its *outline*. Cuts depend only on what's in
+// them, so an edit changes only a piece or two at each level, however long the revision is.
+
+pub const overlap = 4
+pub const id_size = 4
+
+// UTF-8 never has these bytes. The first follows each revision. The second follows the last
+// separator, and the text is treated as a circle, so it also precedes the first revision.
+pub const separator: u8 = 0xff
+pub const terminator: u8 = 0xfe
+
+pub type Positive = Int where it >= 1
+
+// These affect a build's time and memory, but not its result.
+pub data Settings {
+  levels: Positive = 4,
+  byte_spacing: Positive = 16,    // The average distance between cuts, at the first level.
+  id_spacing: Positive = 8,       // The same at the others.
+  batch_size: Positive = 16_000,  // How many strings a core sorts at a time.
+  long_piece: Positive = 256,     // How many bytes of two tails are compared directly.
+}
+
+// There's more text, or there are more different pieces, than a build can number.
+pub data TooLarge {}
+
+TooLarge is Shown {
+  fn text(self) -> Text {
+    "there's too much text for one index, so split the articles among several"
+  }
+}
+
+const hash_bits = 24
+
+// The different pieces of one level, end to end. Piece k is between bounds k and k + 1.
+pub type Store {
+  pub readonly bytes: List<u8> = [],
+  pub readonly bounds: List<Int> = [0],
+
+  // Each piece's span, above a hash of its text that doesn't depend on any ids.
+  digests: List<u64> = [],
+
+  // A hash table. Each slot is empty, or has a hash of a piece's bytes above its id.
+  slots: List<u64> = List.filled(256, 0),
+}
+
+pub fn Store.count(self) -> Size { @digests.size }
+
+pub inline fn Store.piece(self, id: Int) -> [u8] { @bytes[@bounds[id]..@bounds[id + 1]] }
+
+// A piece's *span* is how much of the text it stands for, without the overlap at its end.
+pub inline fn Store.span(self, id: Int) -> Int { Int(@digests[id] >> hash_bits) }
+
+inline fn Store.hash(self, id: Int) -> u64 { @digests[id] & ((1 << hash_bits) - 1) }
+
+inline fn digest(span: Int, hash: u64) -> u64 {
+  if span >= 1 << (64 - hash_bits) { fail TooLarge {} }
+  (u64(span) << hash_bits) | (hash >> (64 - hash_bits))
+}
+
+// Returns the digest of a piece of the next level, which is made of this one's ids.
+fn Store.digest_of_ids(self, piece: [u8]) -> u64 {
+  var span = 0, hash: u64 = 0
+  for at in 0..piece.size - overlap by id_size {
+    span += @span(piece.load_le32(at))
+    hash = mix(hash ^ @hash(piece.load_le32(at)))
+  }
+
+  digest(span, hash)
+}
+
+inline fn mix(word: u64) -> u64 {
+  odd: u64 = 0x9e37_79b9_7f4a_7c15
+  ((word ^ odd) *% odd) ^ (word ^ odd).mul_high(odd)
+}
+
+// It's never zero.
+inline fn hash_bytes(piece: [u8]) -> u32 {
+  var hash = u64(piece.size)
+  for at in 0..piece.size - 7 by 8 { hash = mix(hash ^ piece.load_le64(at)) }
+  ending = (u64(piece.load_le32(max(piece.size - 8, 0))) << 32) | piece.load_le32(piece.size - 4)
+  max(u32.wrap(mix(hash ^ ending)), 1)
+}
+
+// Returns the piece's id, after adding it if it's new.
+inline fn Store.identify(
+  edit self,
+  piece: [u8],
+  hash: u32,
+  new_digest: fn() -> u64 fails TooLarge,
+) -> u32 {
+  var at = Int(hash) & (@slots.size - 1)
+  while @slots[at] != 0 {
+    known = u32.wrap(@slots[at])
+    if @slots[at] >> 32 == u64(hash) and @piece(known) == piece { return known }
+    at = (at + 1) & (@slots.size - 1)
+  }
+
+  id = u32.of(@count()) else fail TooLarge {}
+  @slots[at] = (u64(hash) << 32) | id
+  @bytes.extend(piece)
+  @bounds.push(@bytes.size)
+  @digests.push(new_digest())
+  if 2 * @count() > @slots.size { @grow_table() }
+  id
+}
+
+fn Store.grow_table(edit self) {
+  var slots = List.filled(4 * @slots.size, u64(0))
+  for slot in @slots {
+    if slot == 0 { continue }
+    var at = Int(slot >> 32) & (slots.size - 1)
+    while slots[at] != 0 { at = (at + 1) & (slots.size - 1) }
+    slots[at] = slot
+  }
+
+  @slots = slots
+}
+
+// Some of a list of ids, as byte offsets in it, and the range of the text that they stand for.
+type Cover { from: Int, to: Int, start: Int, end: Int }
+
+// Returns the fewest of the ids that cover from..to in the text, if the first is at `origin`.
+inline fn Store.cover(self, ids: [u8], origin: Int, from: Int, to: Int) -> Cover {
+  var cover = Cover { from: 0, to: id_size, start: origin, end: origin + @span(ids.load_le32(0)) }
+  while cover.end < to {
+    if cover.end <= from { (cover.from, cover.start) = (cover.to, cover.end) }
+    cover.end += @span(ids.load_le32(cover.to))
+    cover.to += id_size
+  }
+
+  cover
+}
+
+// Replaces `spelled` with what these pieces were cut from.
+fn Store.spell(self, ids: [u8], edit spelled: List<u8>) {
+  spelled.clear()
+  spelled.extend(@piece(ids.load_le32(0)))
+  for at in id_size..ids.size by id_size { spelled.extend(@piece(ids.load_le32(at))[overlap..]) }
+}
+
+pub type Cutter {
+  stores: List<Store>,  // by level
+  byte_limit: u32,      // The largest hash of a cut, at the first level.
+  id_limit: u64,        // The same at the others.
+
+  // The rest are scratch space. `cut` turns `uncut` into `ids`.
+  uncut: List<u8> = [],
+  ids: List<u8> = [],
+  before: List<u8> = [],
+  cuts: List<(Int, u32)> = [],
+}
+
+pub fn Cutter.new(settings: Settings) -> Cutter {
+  Cutter {
+    stores: List.filled(settings.levels, Store {}),
+    byte_limit: u32(0xffff_ffff / settings.byte_spacing),
+    id_limit: u64((1 << hash_bits) / settings.id_spacing),
+  }
+}
+
+// Returns the outline of a text that's between two markers.
+pub fn Cutter.outline(edit self, opening: u8, text: [u8], closing: u8) -> List<u8> {
+  @ids.clear()
+  @ids.push(opening)
+  @ids.extend(text)
+  for level in 0..@stores.size {
+    swap(edit @ids, edit @uncut)
+
+    // No id ever follows that of a revision's last piece, so any will do as the last overlap.
+    @uncut.grow_by(overlap, if level == 0 { closing } else { 0xff })
+    @cut(level)
+  }
+
+  copy @ids
+}
+
+// Changes an outline to that of its text with from..to replaced.
+pub fn Cutter.splice(edit self, edit outline: List<u8>, from: Int, to: Int, inserted: [u8]) {
+  @ids.clear()
+  @ids.extend(inserted)
+
+  // Positions here count the opening marker.
+  var start = from + 1, end = to + 1
+  for level in 0..@stores.size {
+    // The piece before the change is cut again too, if the change is in its overlap.
+    touched =
+      @spell_around(outline, level, max(start - if level == 0 { overlap } else { 1 }, 0), end)
+    old = if level == 0 {
+      Cover { from: start - touched.start, to: end - touched.start, start, end }
+    } else {
+      @stores[level - 1].cover(@before, touched.start, start, end)
+    }
+
+    @replace(old)
+    @cut(level)
+    (start, end) = (touched.start, touched.end)
+  }
+
+  swap(edit outline, edit @before)
+  @replace(@stores[@stores.size - 1].cover(@before, 0, start, end))
+  swap(edit outline, edit @uncut)
+}
+
+// Sets `before` to what the pieces that cover from..to at this level were cut from.
+fn Cutter.spell_around(edit self, outline: [u8], level: Int, from: Int, to: Int) -> Cover {
+  top = @stores.size - 1
+  var cover = @stores[top].cover(outline, 0, from, to)
+  @stores[top].spell(outline[cover.from..cover.to], edit @before)
+  for store in reverse @stores[level..top] {
+    swap(edit @before, edit @uncut)
+    cover = store.cover(@uncut, cover.start, from, to)
+    store.spell(@uncut[cover.from..cover.to], edit @before)
+  }
+
+  cover
+}
+
+// Sets `uncut` to `before`, with `ids` in place of a part.
+fn Cutter.replace(edit self, part: Cover) {
+  @uncut.clear()
+  @uncut.extend(@before[..part.from])
+  @uncut.extend(@ids)
+  @uncut.extend(@before[part.to..])
+}
+
+fn Cutter.cut(edit self, level: Int) {
+  @cuts.clear()
+  if level == 0 {
+    find_byte_cuts(@uncut, @byte_limit, edit @cuts)
+  } else {
+    for at in id_size..@uncut.size - overlap by id_size {
+      if @stores[level - 1].hash(@uncut.load_le32(at)) <= @id_limit { @cuts.push((at, 0)) }
+    }
+  }
+
+  @cuts.push((@uncut.size - overlap, 0))
+
+  // Hashing comes first, so that the table's cache misses overlap.
+  var start = 0
+  for edit cut in @cuts {
+    cut.1 = hash_bytes(@uncut[start..cut.0 + overlap])
+    @stores[level].slots.prefetch(Int(cut.1) & (@stores[level].slots.size - 1))
+    start = cut.0
+  }
+
+  @ids.clear()
+  identify_all(edit @stores[level], @stores[..level], @uncut, @cuts, edit @ids)
+}
+
+fn identify_all(
+  edit store: Store,
+  lower: [Store],
+  uncut: [u8],
+  cuts: [(Int, u32)],
+  edit ids: List<u8>,
+) {
+  var start = 0
+  for (next, hash) in cuts {
+    piece = uncut[start..next + overlap]
+    ids.put_le32(store.identify(piece, hash, () => match lower.last() {
+      some(below) => below.digest_of_ids(piece)
+      none => digest(piece.size - overlap, u64(hash) << 32)
+    }))
+
+    start = next
+  }
+}
+
+// Adds where each cut starts, apart from one at the very start or end.
+simd fn find_byte_cuts(text: [u8], limit: u32, edit cuts: List<(Int, u32)>) {
+  for base in 1..text.size - overlap by 64 {
+    var found: u64 = 0
+    for at in reverse base..min(base + 64, text.size - overlap) {
+      found = (found <<% 1) | u64(text.load_le32(at) *% 0x9e37_79b1 <= limit)
+    }
+
+    while found != 0 {
+      cuts.push((base + found.trailing_zeros(), 0))
+      found &= found - 1
+    }
+  }
+}
+
+// Returns each level's pieces, which can no longer be added to.
+pub fn Cutter.finish(take self) -> List<Store> {
+  for edit store in @stores { store.slots = [] }
+  take @stores
+}
