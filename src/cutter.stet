@@ -13,6 +13,9 @@
 pub const overlap = 4
 pub const id_size = 4
 
+// This is the overlap of a revision's last piece, at the levels that are made of ids.
+const no_id: u32 = 0xffff_ffff
+
 // UTF-8 never has these bytes. The first follows each revision. The second follows the last
 // separator, and the text is treated as a circle, so it also precedes the first revision.
 pub const separator: u8 = 0xff
@@ -104,7 +107,8 @@ inline fn Store.identify(
     at = (at + 1) & (@slots.size - 1)
   }
 
-  id = u32.of(@count()) else fail TooLarge {}
+  if @count() >= no_id { fail TooLarge {} }
+  id = u32(@count())
   @slots[at] = (u64(hash) << 32) | id
   @bytes.extend(piece)
   @bounds.push(@bytes.size)
@@ -123,6 +127,19 @@ fn Store.grow_table(edit self) {
   }
 
   @slots = slots
+}
+
+// Replaces each id in the pieces with the first `size` bytes of its code, highest first. Nothing
+// but `no_id` ever follows a revision's last piece, so that can share a code.
+pub fn Store.respell(edit self, size: Int, code: fn(u32) -> u32) {
+  require 1 <= size <= id_size
+
+  for i in 0..@bounds[@count()] / id_size {
+    id = @bytes.load_le32(i * id_size)
+    @bytes.store_be32(i * size, if id == no_id { 0 } else { code(id) })
+  }
+
+  for edit bound in @bounds { bound = bound / id_size * size }
 }
 
 // Some of a list of ids, as byte offsets in it, and the range of the text that they stand for.
@@ -175,8 +192,7 @@ pub fn Cutter.outline(edit self, opening: u8, text: [u8], closing: u8) -> List<u
   for level in 0..@stores.size {
     swap(edit @ids, edit @uncut)
 
-    // No id ever follows that of a revision's last piece, so any will do as the last overlap.
-    @uncut.grow_by(overlap, if level == 0 { closing } else { 0xff })
+    @uncut.grow_by(overlap, if level == 0 { closing } else { u8.wrap(no_id) })
     @cut(level)
   }
 
@@ -290,8 +306,13 @@ simd fn find_byte_cuts(text: [u8], limit: u32, edit cuts: List<(Int, u32)>) {
   }
 }
 
-// Returns each level's pieces, which can no longer be added to.
+// Returns each level's pieces, which can no longer be added to. Eight bytes can be loaded from
+// anywhere in one.
 pub fn Cutter.finish(take self) -> List<Store> {
-  for edit store in @stores { store.slots = [] }
+  for edit store in @stores {
+    store.slots = []
+    store.bytes.grow_by(8, 0)
+  }
+
   take @stores
 }

@@ -4,11 +4,12 @@ import sorted/numbers
 
 // Returns the numbers in 0..count, in the order of their strings. `key(i, depth)` returns the eight
 // bytes of string i from that depth, with the first at the top. It's asked only about strings that
-// tie that far, and `is_finished(i, depth)` says that no more is needed of those that tie with i.
+// tie that far. If `rank(i, depth)` gives each of those a different number, that orders them
+// instead.
 pub inline fn order(
   count: Size,
   key: fn(Int, Int) -> u64,
-  is_finished: fn(Int, Int) -> Bool,
+  rank: fn(Int, Int) -> u32?,
 ) -> List<u32> {
   // An item is as much of a key as fits above its string's number.
   number_bits = u32(count).bit_width().round_up(8)
@@ -21,9 +22,10 @@ pub inline fn order(
     depth += 8 - number_bits / 8
 
     // All the keys are fetched before any is used, so that their cache misses overlap.
-    for edit tie in ties[..tie_count] {
-      if is_finished(Int(items[tie.from] & number_mask), depth) { tie.to = tie.from }
-      for edit item in items[tie.from..tie.to] {
+    for tie in ties[..tie_count] {
+      edit tied = items[tie.from..tie.to]
+      if put_ranks(edit tied, number_mask, i => rank(i, depth)) { continue }
+      for edit item in tied {
         item = (key(Int(item & number_mask), depth) & ~number_mask) | (item & number_mask)
       }
     }
@@ -38,6 +40,15 @@ pub inline fn order(
   }
 
   items.map(item => u32(item & number_mask))
+}
+
+// Returns whether every item had a rank.
+inline fn put_ranks(edit items: [u64], number_mask: u64, rank: fn(Int) -> u32?) -> Bool {
+  for edit item in items {
+    item = (u64(rank(Int(item & number_mask)) else return false) << 32) | (item & number_mask)
+  }
+
+  true
 }
 
 // Two or more items whose keys have been equal so far.

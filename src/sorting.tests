@@ -4,7 +4,11 @@ test "strings are ordered as by comparing them whole" (seed: u64) {
   var rng = random.new(seed)
   count = each(0, 1, 2, 3, 255, 256, 600)
   strings = List.filled_by(count, _ => List.filled_by(48, i => u8(i < 40 and rng.below(20) == 0)))
-  found = order(count, (i, depth) => strings[i].load_be64(depth), (_, depth) => depth >= 40)
+  found = order(
+    count,
+    (i, depth) => strings[i].load_be64(depth),
+    (i, depth) => if depth >= 40 { u32(i) } else { none },
+  )
   expect found.map(i => strings[i]) == strings.sorted()
   expect found.sorted() == List.filled_by(count, i => u32(i))
 }
