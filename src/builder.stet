@@ -4,24 +4,24 @@ import parallel
 import ./catalog { Article, Record }
 import ./collection { Contents, Summary }
 import ./columns { Number, Packed }
+import ./cutter { Cutter, Settings, TooLarge, separator, terminator }
+import ./dictionary
 import ./exports { ArticleName, Entry, Revision }
-import ./packing { Stretch }
-import ./pieces
+import ./packing { Stretch, TextSize }
 import ./runs
-
-// UTF-8 never has this byte, so no phrase can match across it.
-const separator: u8 = 0xff
 
 // This covers both phrases and revisions, since each is a Str.
 pub proof fn no_text_has_a_marker(text: Str) {
-  claim every byte in text.bytes { byte != separator and byte != pieces.terminator }
+  claim every byte in text.bytes { byte != separator and byte != terminator }
 
   prove is_utf8(text.bytes)
 }
 
 // A revision's *slot* is its place in the joined text.
 pub type Builder {
-  cutter: pieces.Cutter,
+  settings: Settings,
+  cutter: Cutter,
+  outlines: List<u8> = [],
   numbers: Map<ArticleName, Size> = Map(),
   slots: List<Map<Int, Size>> = [],  // For each article, by the revision's id.
   revisions: List<Revision> = [],
@@ -30,7 +30,13 @@ pub type Builder {
   bounds: List<Number> = [0],
 }
 
-pub fn Builder.new(take cutter: pieces.Cutter = pieces.Cutter()) -> Builder { Builder { cutter } }
+pub fn Builder.new(settings: Settings = Settings {}) -> Builder {
+  Builder { settings, cutter: Cutter(settings) }
+}
+
+fn Builder.opening(self) -> u8 {
+  if @revisions.is_empty() { terminator } else { separator }
+}
 
 // Revisions may come in any order. Exports often overlap, so one that's already here is skipped,
 // unless only the new copy has its text. The old copy's slot is then empty, and in no history.
@@ -41,8 +47,7 @@ pub fn Builder.add(edit self, entry: Entry) {
     if @revisions[slot].has_text or not entry.revision.has_text { return }
   }
 
-  @cutter.add(entry.text)
-  @cutter.add([separator])
+  @outlines += @cutter.outline(@opening(), entry.text, separator)
   @slots[number][entry.revision.id] = @revisions.size
   @revisions.push(entry.revision)
   @owners.push(number)
@@ -59,10 +64,12 @@ pub fn Builder.finish(take self) -> List<List<u8>> {
   })
 
   summary = @summary()
-  Builder { cutter, bounds, .. } = take self
-  all_runs = runs.of(cutter.finish())
-  text_size = bounds[bounds.size - 1] + 1
-  stretches = parallel.map(all_runs.chunks(16_000).list(), chunk => Stretch.of(chunk, text_size))
+  @outlines += @cutter.outline(@opening(), "", terminator)
+  Builder { settings, cutter: own, outlines, bounds, .. } = take self
+  text_size = TextSize.of(bounds[bounds.size - 1] + 1) else fail TooLarge {}
+  (levels, top_names) = dictionary.merge_levels([own.finish()], settings)
+  top = outlines.load_le32s(id => top_names[0][id])
+  stretches = runs.of(levels, top, settings, found => Stretch.of(found, text_size))
 
   packing.Parts { layout, blocks, segments } = packing.pack(stretches, bounds)
   var parts = take blocks

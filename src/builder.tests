@@ -9,7 +9,7 @@ fn entry(title: Str, id: Int, second: Int, text: Str) -> Entry {
 }
 
 fn of_entries(entries: [Entry]) -> Saved {
-  var builder = Builder(pieces.Cutter(4))
+  var builder = Builder(Settings { byte_spacing: 4, id_spacing: 2, batch_size: 50 })
   for each_entry in entries { builder.add(each_entry) }
   var file = List<u8>()
   container.write(builder.finish(), piece => file.extend(piece))
@@ -94,4 +94,10 @@ test "articles from two wikis are kept apart" {
   first = entry("T", 1, 0, "x")
   second = Entry { ..first, article: ArticleName { wiki: "other", title: "T" } }
   expect of_entries([first, second]).totals().articles == 2
+}
+
+test "revisions that change nothing add no runs" {
+  text = samples.revisions(7, 1, first_size: 300)[0]
+  expect of_texts(List.filled(200, text)).totals().runs
+    == of_texts(List.filled(3, text)).totals().runs
 }

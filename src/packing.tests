@@ -1,10 +1,10 @@
 // The runs of "banana", with the last one cut in two.
 const banana = [
-  Run { symbol: 'b', length: 1, first: 1, last: 1 },
-  Run { symbol: 'n', length: 2, first: 3, last: 5 },
+  Run { symbol: u8('b'), length: 1, first: 1, last: 1 },
+  Run { symbol: u8('n'), length: 2, first: 3, last: 5 },
   Run { symbol: 0xfe, length: 1, first: 0, last: 0 },
-  Run { symbol: 'a', length: 1, first: 2, last: 2 },
-  Run { symbol: 'a', length: 2, first: 4, last: 6 },
+  Run { symbol: u8('a'), length: 1, first: 2, last: 2 },
+  Run { symbol: u8('a'), length: 2, first: 4, last: 6 },
 ]
 
 fn numbers_in(packed: Packed) -> List<Number> { List.filled_by(packed.size, i => packed.get(i)) }
@@ -28,7 +28,7 @@ test "a run that's too long for an entry or a block still has one pair of sample
   length = max_length * max_entries + 1
   runs = [
     Run { symbol: 0xfe, length: 1, first: 0, last: 0 },
-    Run { symbol: 'a', length, first: 1, last: length },
+    Run { symbol: u8('a'), length, first: 1, last: length },
   ]
 
   parts = pack([Stretch.of(runs, length + 1)], [0, length])

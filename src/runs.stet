@@ -1,253 +1,279 @@
 // Sorts all the suffixes of a parsed text, and returns the bytes that precede them as runs: its
 // run-length Burrows-Wheeler transform. A suffix's place in the sorted order is its *row*.
 //
-// Each suffix starts with a *tail* of a piece that's longer than the overlap. No such tail is a
-// prefix of another, since it ends with its only cut. So suffixes are ordered by their tails, and
-// then by the sequence of pieces that follows. That takes two small sorts, and all the suffixes
-// that share a tail can usually be written out in one step.
+// It first sorts the suffixes of the outlines, and then works down a level at a time. Each suffix
+// starts with a tail of a piece, and no tail is a prefix of another, since it ends with its only
+// cut. So suffixes are ordered by their tails, and then as in the level above.
 import parallel
-import ./pieces { Dictionary, Parse, overlap }
+import ./cutter { Settings, TooLarge }
+import ./dictionary { Dictionary }
+import ./sorting { Batches }
 import ./suffixes
+import ./tails { Rows, Shard }
 
-// Consecutive rows whose suffixes follow the same byte, with the text positions of the first and
+// Consecutive rows whose suffixes follow the same symbol, with the text positions of the first and
 // the last. The terminator is at the end of the text, and counts as preceding position 0.
-pub data Run { symbol: u8, length: Int, first: Int, last: Int }
+pub data Run { symbol: u32, length: Int, first: Int, last: Int }
 
-// Returns the runs in the order of their rows. Neighbors have different symbols.
-pub fn of(parse: Parse) -> List<Run> {
-  (occurrences, tail_starts) = parallel.both_complete(
-    () => Occurrences.of(parse),
-    () => suffixes.sort_bytes(parse.dictionary.bytes),
-  )
+// Takes each level's dictionary, and the text as names of the top level's pieces. Cuts the rows
+// into stretches, and returns what `pack` makes of each one's runs. Within a stretch, neighbors
+// have different symbols.
+pub fn of<T: Owned>(
+  take levels: List<Dictionary>,
+  take outlines: List<u32>,
+  settings: Settings,
+  pack: pure fn([Run]) -> T,
+) -> List<T> {
+  require levels.size > 0, outlines.size > 0
 
-  dictionary = parse.dictionary
-  owners = Owners.of(dictionary)
-  var writer = Writer {}
-  for i, start in tail_starts {
-    if tail_starts.get(i + 16) is some(soon) { dictionary.bytes.prefetch(soon) }
-    id = owners.find(dictionary, start)
-    size = Int(dictionary.bounds[id + 1] - start)
-    if size <= overlap { continue }
+  top_spans = levels[levels.size - 1].spans
+  text_size = outlines.sum(name => top_spans[name])
+  var upper = top_runs(outlines, top_spans, settings)
+  while levels.size > 1 {
+    dictionary = levels.remove(levels.size - 1)
+    upper = expand(dictionary, levels[levels.size - 1].spans, upper, settings, (edit runs) => {
+      runs.map(run => run.stored(text_size))
+    })
+  }
 
-    // A tail that several pieces share is written once, for the first of them.
-    family = occurrences.family(id, size) else continue
-    if start == dictionary.bounds[id] {
-      writer.add_whole_piece(occurrences, family[0], size)
-    } else if family[1..].all(piece => piece.shared > size) {
-      writer.add_uniform(occurrences, family, size, dictionary.bytes[start - 1])
-    } else {
-      writer.add_merged(occurrences, family, size, dictionary.bytes)
+  expand(levels[0], none, upper, settings, (edit runs) => {
+    for edit run in runs {
+      (run.first, run.last) = (as_end(run.first, text_size) - 1, as_end(run.last, text_size) - 1)
     }
-  }
 
-  writer.finish(occurrences)
-}
-
-// Finds which piece has a byte of the dictionary, starting from the owner of its block.
-type Owners { by_block: List<u32> }
-
-const block_size = 64
-
-fn Owners.of(dictionary: Dictionary) -> Owners {
-  var by_block = List<u32>()
-  for id, end in dictionary.bounds[1..] { by_block.grow_to(Int(end).ceil_div(block_size), u32(id)) }
-  Owners { by_block }
-}
-
-fn Owners.find(self, dictionary: Dictionary, offset: Int) -> Int {
-  var id = Int(@by_block[offset / block_size])
-  while dictionary.bounds[id + 1] <= offset { id += 1 }
-  id
-}
-
-type Piece {
-  end: u32,     // in the dictionary
-  shared: u32,  // How many of its last bytes are the same in the piece that's listed before it.
-  from: u32,    // Its occurrences are at from..to in `ranks` and `preceding`.
-  to: u32,
-}
-
-// Where each piece occurs in the text. An occurrence's *rank* is its place when all of them are
-// sorted by the text that follows.
-type Occurrences {
-  pieces: List<Piece>,  // Sorted by their endings, so those that share a tail are together.
-  places: List<u32>,  // For each id, its index in `pieces`.
-  ranks: List<u32>,  // Each piece's are in ascending order.
-  preceding: List<u8>,  // The byte before each of those occurrences.
-  by_rank: List<u32>,  // For each rank, the index in the sequence.
-  ends: List<Int>,  // For each index in the sequence, the text position at which that piece ends.
-}
-
-fn Occurrences.of(parse: Parse) -> Occurrences {
-  Parse { dictionary, sequence } = parse
-  (listed, places) = list_pieces(parse)
-  by_rank = sort_occurrences(parse)
-
-  last_own_bytes = List.filled_by(dictionary.count(), id => {
-    dictionary.bytes[dictionary.bounds[id + 1] - overlap - 1]
+    pack(runs)
   })
-
-  var ranks = List.filled(sequence.size, u32(0)), preceding = List.filled(sequence.size, u8(0))
-  var free_slots = places.map(place => listed[place].from)
-  for rank, index in by_rank {
-    if by_rank.get(rank + 16) is some(soon) { sequence.prefetch(soon) }
-    edit slot = free_slots[sequence[index]]
-    ranks[slot] = u32(rank)
-    preceding[slot] =
-      last_own_bytes[sequence[if index == 0 { sequence.size - 1 } else { index - 1 }]]
-    slot += 1
-  }
-
-  // The first piece starts with the terminator, one byte before position 0.
-  var end = overlap - 1, ends = List<Int>()
-  ends.reserve_exact(sequence.size)
-  for id in sequence {
-    end += dictionary.piece(id).size - overlap
-    ends.push(end)
-  }
-
-  Occurrences { pieces: listed, places, ranks, preceding, by_rank, ends }
 }
 
-// Returns the `pieces` and `places` of an Occurrences.
-fn list_pieces(parse: Parse) -> (List<Piece>, List<u32>) {
-  dictionary = parse.dictionary
-  var counts = List.filled(dictionary.count(), u32(0))
-  for id in parse.sequence { counts[id] += 1 }
+// The piece before the suffix at position 0 is the last, which ends at the end of the text.
+inline fn as_end(position: Int, text_size: Int) -> Int {
+  if position == 0 { text_size } else { position }
+}
 
-  backward = dictionary.bytes.reversed()
-  endings = List.filled_by(dictionary.count(), id => {
-    backward[backward.size - dictionary.bounds[id + 1]..backward.size - dictionary.bounds[id]]
+inline fn Run.stored(self, text_size: Int) -> Rows {
+  Rows(:run, @symbol, @length, as_end(@first, text_size), as_end(@last, text_size))
+}
+
+fn top_runs(take outlines: List<u32>, spans: [Int], settings: Settings) -> List<List<Rows>> {
+  if outlines.size > suffixes.max_size { fail TooLarge {} }
+
+  var end = 0
+  ends = outlines.map(name => {
+    end += spans[name]
+    end
   })
-
-  var listed = List<Piece>(), places = List.filled(dictionary.count(), u32(0))
-  var from = u32(0), previous = backward[..0]
-  for place, id in sorted_indexes(endings) {
-    shared = u32(endings[id].common_prefix(previous).size)
-    listed.push(Piece { end: dictionary.bounds[id + 1], shared, from, to: from + counts[id] })
-    places[id] = u32(place)
-    from += counts[id]
-    previous = endings[id]
-  }
-
-  (listed, places)
-}
-
-// Returns the indexes in the sequence, sorted by the text that follows each.
-fn sort_occurrences(parse: Parse) -> List<u32> {
-  Parse { dictionary, sequence } = parse
-  var names = List.filled(dictionary.count(), u32(0))
-  for name, id in sorted_indexes(List.filled_by(dictionary.count(), id => dictionary.piece(id))) {
-    names[id] = u32(name)
-  }
 
   // The first piece occurs only once. With it at the end, suffixes sort as they would in a circle.
-  var following = sequence[1..].map(id => names[id])
-  following.push(names[sequence[0]])
-  suffixes.sort_numbers(following, names.size)
-}
-
-fn sorted_indexes(strings: [[u8]]) -> List<Int> {
-  var indexes = List.filled_by(strings.size, i => i)
-  indexes.sort_by(i => strings[i])
-  indexes
-}
-
-// Returns the pieces that end with the same `size` bytes as this one, if it's the first of them.
-fn Occurrences.family(self, id: Int, size: Int) -> [Piece]? {
-  first = Int(@places[id])
-  if @pieces[first].shared >= size { return none }
-  var end = first + 1
-  while end < @pieces.size and @pieces[end].shared >= size { end += 1 }
-  @pieces[first..end]
-}
-
-// The suffix that starts `size` bytes before the end of the occurrence with this rank.
-type Suffix { rank: u32, size: Int }
-
-fn Occurrences.position(self, suffix: Suffix) -> Int {
-  position = @ends[@by_rank[suffix.rank]] - suffix.size
-  if position >= 0 { position } else { @ends[@ends.size - 1] - overlap }  // That's the terminator.
-}
-
-// Rows with one symbol. Their positions cost cache misses, so only a finished run's are looked up.
-type Rows { symbol: u8, length: Int, first: Suffix, last: Suffix }
-
-// Takes the rows in order, and joins them into runs.
-type Writer { finished: List<Run> = [], current: Rows? = none }
-
-fn Writer.add(edit self, occurrences: Occurrences, rows: Rows) {
-  if edit @current is some(current) and current.symbol == rows.symbol {
-    current.length += rows.length
-    current.last = rows.last
-  } else {
-    @end_run(occurrences)
-    @current = rows
-  }
-}
-
-fn Writer.end_run(edit self, occurrences: Occurrences) {
-  Rows { symbol, length, first, last } = @current.take() else return
-  @finished.push(Run {
-    symbol,
-    length,
-    first: occurrences.position(first),
-    last: occurrences.position(last),
+  order = suffixes.sort_numbers(outlines[1..] + outlines[..1], spans.size)
+  parallel.map(order.chunks(settings.batch_size).list(), indexes => {
+    var writer = Writer(indexes.size)
+    for i in indexes { writer.add(outlines[i], 1, ends[i], ends[i]) }
+    writer.finish().map(run => run.stored(ends[ends.size - 1]))
   })
 }
 
-fn Writer.finish(take self, occurrences: Occurrences) -> List<Run> {
-  @end_run(occurrences)
-  take @finished
-}
-
-// Adds a tail that's a whole piece, so each occurrence has its own preceding byte. No other piece
-// can have that tail, since it starts with a cut.
-fn Writer.add_whole_piece(edit self, occurrences: Occurrences, piece: Piece, size: Int) {
-  for slot in piece.from..piece.to {
-    suffix = Suffix { rank: occurrences.ranks[slot], size }
-    symbol = occurrences.preceding[slot]
-    @add(occurrences, Rows { symbol, length: 1, first: suffix, last: suffix })
-  }
-}
-
-// Adds a tail that follows the same byte in every piece, so only its first and last rows matter.
-fn Writer.add_uniform(edit self, occurrences: Occurrences, family: [Piece], size: Int, symbol: u8) {
-  var length = 0, first = Suffix { rank: u32.max_value(), size }, last = Suffix { rank: 0, size }
-  for piece in family {
-    length += piece.to - piece.from
-    first.rank = min(first.rank, occurrences.ranks[piece.from])
-    last.rank = max(last.rank, occurrences.ranks[piece.to - 1])
-  }
-
-  @add(occurrences, Rows { symbol, length, first, last })
-}
-
-// The occurrences of a piece that a merge hasn't written yet.
-type Pending { symbol: u8, ranks: [u32] }
-
-fn is_sooner(a: Pending, b: Pending) -> Bool { a.ranks[0] < b.ranks[0] }
-
-// Adds a tail that follows different bytes in different pieces, by merging their occurrences.
-fn Writer.add_merged(edit self, occurrences: Occurrences, family: [Piece], size: Int, bytes: [u8]) {
-  var heap = Heap.of(
-    family.map(piece => Pending {
-      symbol: bytes[piece.end - size - 1],
-      ranks: occurrences.ranks[piece.from..piece.to],
-    }),
-    is_sooner,
+// Turns the runs of a level's pieces into runs of the symbols that those are made of.
+fn expand<T: Owned>(
+  dictionary: Dictionary,
+  spans: [Int]?,
+  take upper: List<List<Rows>>,
+  settings: Settings,
+  pack: pure fn(edit [Run]) -> T,
+) -> List<T> {
+  batches = choose_batches(dictionary, settings)
+  (shards, ranks) = parallel.both_complete(
+    () => tails.shards(dictionary, spans, upper, batches, settings),
+    () => Ranks.of(dictionary, settings.long_piece),
   )
 
-  while heap.pop(is_sooner) is some(Pending { symbol, ranks }) {
-    length = match heap.peek() {
-      some(next) => ranks.partition_point(rank => rank < next.ranks[0])
-      none => ranks.size
-    }
+  preceding = Preceding.of(dictionary, upper)
+  var whole_rows_before = List.filled(batches.count + 1, 0)
+  for shard in shards {
+    for batch, count in shard.whole_rows { whole_rows_before[batch + 1] += count }
+  }
 
-    (first, last) = (Suffix { rank: ranks[0], size }, Suffix { rank: ranks[length - 1], size })
-    @add(occurrences, Rows { symbol, length, first, last })
-    if length < ranks.size {
-      heap.push(Pending { symbol, ranks: ranks[length..] }, is_sooner)
+  for batch in 0..batches.count { whole_rows_before[batch + 1] += whole_rows_before[batch] }
+
+  packed = parallel.filled_by(batches.count, batch => {
+    var runs =
+      sort_batch(dictionary, ranks, shards, batch, preceding.from(whole_rows_before[batch]))
+    if runs.is_empty() { none } else { some(pack(edit runs)) }
+  })
+
+  var stretches = List<T>()
+  for one in take packed {
+    if take one is some(stretch) { stretches.push(stretch) }
+  }
+
+  stretches
+}
+
+fn choose_batches(dictionary: Dictionary, settings: Settings) -> Batches {
+  Dictionary { spelling, bytes, bounds, .. } = dictionary
+  spacing = settings.batch_size / 64 + 1
+  var prefixes = List<u32>()
+  for name in spacing / 2..dictionary.count() by spacing {
+    for at in bounds[name]..bounds[name + 1] - spelling.overlap by spelling.symbol_size {
+      prefixes.push(bytes.load_be16(at))
     }
   }
+
+  wanted = prefixes.size * spacing / settings.batch_size
+  Batches.of(prefixes, wanted)
+}
+
+// How many tails ahead `sort_batch` asks for the memory that it will read.
+const lookahead = 16
+
+fn sort_batch(
+  dictionary: Dictionary,
+  ranks: Ranks,
+  shards: [Shard],
+  batch: Int,
+  take preceding: Cursor,
+) -> List<Run> {
+  var found = List<(Int, [Rows])>()
+  found.reserve_exact(shards.sum(shard => Int(shard.tails.group(batch).size)))
+  for shard in shards {
+    for tail in shard.tails.group(batch) {
+      dictionary.bytes.prefetch(tail.offset())
+      found.push((tail.offset(), shard.rows[tail.first_rows()..]))
+    }
+  }
+
+  order = sorting.order(
+    found.size,
+    (i, depth) => dictionary.bytes.load_be64(found[i].0 + depth),
+    (i, depth) => if depth >= ranks.depth { ranks.of_tail(found[i].0) } else { none },
+  )
+
+  var writer = Writer(found.size)
+  for k, i in order {
+    if order.get(k + lookahead) is some(soon) { found[soon].1.prefetch(0) }
+    (offset, onward) = found[i]
+    rows = onward[0]
+    match rows.kind {
+      :uniform => {
+        shift = u32.wrap(offset) -% rows.symbol
+        writer.add(
+          dictionary.bytes[offset - 1],
+          rows.length(),
+          rows.first() + shift,
+          rows.last() + shift,
+        )
+      }
+      :whole => preceding.copy_to(edit writer, rows)
+      :run | :last_run => for run in onward {
+        writer.add(run.symbol, run.length(), run.first(), run.last())
+        if run.kind is :last_run { break }
+      }
+    }
+  }
+
+  writer.finish()
+}
+
+// The order of the long pieces' tails. In text such as "aaa…", comparing them would take quadratic
+// time.
+type Ranks {
+  depth: Int,  // How far tails tie before it's worth looking for them here.
+  // Each one's start and end in the dictionary, and start in `ranks`.
+  pieces: List<(Int, Int, Int)>,
+  ranks: List<u32>,
+}
+
+fn Ranks.of(dictionary: Dictionary, long_piece: Int) -> Ranks {
+  var pieces = List<(Int, Int, Int)>(), joined = List<u8>()
+  for name in 0..dictionary.count() {
+    (start, end) = (dictionary.bounds[name], dictionary.bounds[name + 1])
+    if end - start <= long_piece { continue }
+    pieces.push((start, end, joined.size))
+    joined.extend(dictionary.bytes[start..end])
+  }
+
+  if joined.size > suffixes.max_size { fail TooLarge {} }
+  var ranks = List.filled(joined.size, u32(0))
+  for rank, start in suffixes.sort_bytes(joined) { ranks[start] = u32(rank) }
+  Ranks { depth: long_piece / 16, pieces, ranks }
+}
+
+fn Ranks.of_tail(self, offset: Int) -> u32? {
+  (start, _, first) = try @pieces.get(@pieces.partition_point(piece => piece.1 <= offset))
+  if offset < start { none } else { @ranks[first + offset - start] }
+}
+
+// The runs of the level above, with each piece replaced by its last symbol before the overlap. So
+// these are the runs of the suffixes that start with a whole piece.
+type Preceding { stretches: List<List<Rows>>, first_rows: List<Int> }
+
+fn Preceding.of(dictionary: Dictionary, take stretches: List<List<Rows>>) -> Preceding {
+  symbols = parallel.filled_by(dictionary.count(), name => {
+    dictionary.symbol_before(dictionary.bounds[name + 1] - dictionary.spelling.overlap)
+  })
+
+  stretches.parallel_each((_, edit runs) => {
+    for edit run in runs { run.symbol = symbols[run.symbol] }
+  })
+
+  var first_rows: List<Int> = [0]
+  for count in parallel.map(stretches, runs => runs.sum(run => run.length())) {
+    first_rows.push(first_rows[first_rows.size - 1] + count)
+  }
+
+  Preceding { stretches, first_rows }
+}
+
+// The runs that are left, of which the first has had `used` of its rows copied.
+type Cursor { runs: [Rows] = [], later: [List<Rows>] = [], used: Int = 0 }
+
+fn Preceding.from(self, row: Int) -> Cursor {
+  stretch = @first_rows.partition_point(first => first <= row) - 1
+  runs = @stretches.get(stretch) else return Cursor {}
+  var at = 0, used = row - @first_rows[stretch]
+  while used >= runs[at].length() {
+    used -= runs[at].length()
+    at += 1
+  }
+
+  Cursor { runs: runs[at..], later: @stretches[stretch + 1..], used }
+}
+
+// Copies the runs of a whole piece's rows. Where those cut a run, the position is the piece's own.
+inline fn Cursor.copy_to(edit self, edit writer: Writer, whole: Rows) {
+  var left = whole.length()
+  while left > 0 {
+    if @runs.is_empty() { (@runs, @later) = (@later[0], @later[1..]) }
+    run = @runs[0]
+    first = if @used == 0 { run.first() } else { whole.first() }
+    length = min(run.length() - @used, left)
+    left -= length
+    writer.add(run.symbol, length, first, if left == 0 { whole.last() } else { run.last() })
+
+    is_finished = Int(@used + length == run.length())
+    (@runs, @used) = (@runs[is_finished..], (@used + length) * (1 - is_finished))
+  }
+}
+
+const no_run = Run { symbol: 0, length: 0, first: 0, last: 0 }
+
+// Takes the rows in order, and joins them into runs. About half start a new one, which is too
+// irregular to branch on.
+type Writer { runs: List<Run>, current: Int = -1, symbol: Int = -1, length: Int = 0 }
+
+fn Writer.new(room: Size) -> Writer { Writer { runs: List.filled(room, no_run) } }
+
+inline fn Writer.add(edit self, symbol: u32, length: Int, first: Int, last: Int) {
+  if @current + 1 >= @runs.size { @runs.grow_by(@runs.size / 4 + 1, no_run) }
+  @runs[@current + 1].first = first
+
+  is_new = Int(symbol != @symbol)
+  @current += is_new
+  (@symbol, @length) = (symbol, (@length & (is_new - 1)) + length)
+  edit run = @runs[@current]
+  (run.symbol, run.length, run.last) = (symbol, @length, last)
+}
+
+fn Writer.finish(take self) -> List<Run> {
+  @runs.truncate(@current + 1)
+  take @runs
 }

@@ -1,50 +1,59 @@
+import ./cutter { Cutter, separator, terminator }
 import ./samples
 
-// Sorts the suffixes by comparing them whole.
-fn plain_runs(body: [u8]) -> List<Run> {
-  text = concat([body, [0xfe]])
-  var positions = List.filled_by(text.size, i => i), runs = List<Run>()
-  positions.sort_with((a, b) => text[a..] < text[b..])
-  for position in positions {
-    symbol = text[(position + text.size - 1) % text.size]
-    if runs.is_empty() or runs[runs.size - 1].symbol != symbol {
-      runs.push(Run { symbol, length: 0, first: position, last: position })
-    }
-
-    runs[runs.size - 1].length += 1
-    runs[runs.size - 1].last = position
+// Returns the runs of these revisions, of which there may be none.
+fn runs_of(texts: [Text], settings: Settings) -> List<Run> {
+  var own = Cutter(settings), ids = List<u8>(), opening = terminator
+  for text in texts {
+    ids += own.outline(opening, text, separator)
+    opening = separator
   }
 
-  runs
+  ids += own.outline(opening, "", terminator)
+  (levels, names) = dictionary.merge_levels([own.finish()], settings)
+  stretches = of(levels, ids.load_le32s(id => names[0][id]), settings, runs => runs.list())
+  for runs in stretches { expect runs.chunks_by(run => run.symbol).size == runs.size }
+
+  var writer = Writer(0)
+  for run in stretches.flatten() { writer.add(run.symbol, run.length, run.first, run.last) }
+  writer.finish()
 }
 
-fn runs_of(text: [u8], spacing: pieces.Spacing) -> List<Run> {
-  var cutter = pieces.Cutter(spacing)
-  cutter.add(text)
-  of(cutter.finish())
+fn plain_runs_of(texts: [Text]) -> List<Run> {
+  samples.plain_runs(texts.flat_map(text => concat([text, [separator]])))
 }
 
 test "banana, worked by hand" {
-  // The suffixes are anana$, ana$, a$, banana$, nana$, na$ and $.
-  expect runs_of("banana", 128) == [
-    Run { symbol: 'b', length: 1, first: 1, last: 1 },
-    Run { symbol: 'n', length: 2, first: 3, last: 5 },
-    Run { symbol: 0xfe, length: 1, first: 0, last: 0 },
-    Run { symbol: 'a', length: 3, first: 2, last: 6 },
+  // The suffixes are anana|$, ana|$, a|$, banana|$, nana|$, na|$, $ and |$.
+  expect runs_of(["banana"], Settings {}) == [
+    Run { symbol: u8('b'), length: 1, first: 1, last: 1 },
+    Run { symbol: u8('n'), length: 2, first: 3, last: 5 },
+    Run { symbol: terminator, length: 1, first: 0, last: 0 },
+    Run { symbol: u8('a'), length: 2, first: 2, last: 4 },
+    Run { symbol: separator, length: 1, first: 7, last: 7 },
+    Run { symbol: u8('a'), length: 1, first: 6, last: 6 },
   ]
 }
 
 test "a history's runs are those of a plain sort, wherever it's cut" (seed: u64) {
-  text = samples.revisions(seed, 10).map(version => copy version.bytes).join([0xff])
-  expected = plain_runs(text)
-  for spacing in [1, 3, 10, 128] { expect runs_of(text, spacing) == expected }
+  texts = samples.revisions(seed, 10)
+  expected = plain_runs_of(texts)
+  for i in 0..4 {
+    expect runs_of(texts, samples.settings(seed +% u64(i))) == expected
+  }
 }
 
-test "so are those of any text" (text: Text) {
-  for spacing in [1, 4] { expect runs_of(text, spacing) == plain_runs(text) }
+test "so are those of a longer history" {
+  texts = samples.revisions(each(1, 2, 3), 40, first_size: 600)
+  expect runs_of(texts, Settings { byte_spacing: 4, id_spacing: 4, batch_size: 100 })
+    == plain_runs_of(texts)
+}
+
+test "so are those of any texts" (texts: List<Text>, seed: u64) {
+  expect runs_of(texts, samples.settings(seed)) == plain_runs_of(texts)
 }
 
 test "so are those of one byte repeated, which is all cuts or has none" {
-  text = List.filled(each(0, 1, 7, 8, 9, 300), each(u8(0), u8('a')))
-  expect runs_of(text, 128) == plain_runs(text)
+  text = each("\u{0}", "a").repeat(each(0, 1, 3, 4, 5, 7, 8, 9, 300))
+  expect runs_of([text], Settings {}) == plain_runs_of([text])
 }

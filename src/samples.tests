@@ -1,6 +1,7 @@
 // Texts for the other tests, which look like an article's history.
 import random
 import ./cutter { Settings }
+import ./runs { Run }
 
 // Returns versions of a text, each made from the one before by an edit, a revert or a blanking.
 // They use few letters, so that unrelated parts match too.
@@ -36,4 +37,22 @@ pub fn settings(seed: u64) -> Settings {
     batch_size: [8, 50, 16_000][rng.below(3)],
     long_piece: [1, 12, 256][rng.below(3)],
   }
+}
+
+// Sorts the suffixes by comparing them whole.
+pub fn plain_runs(body: [u8]) -> List<Run> {
+  text = concat([body, [0xfe]])
+  var positions = List.filled_by(text.size, i => i), runs = List<Run>()
+  positions.sort_with((a, b) => text[a..] < text[b..])
+  for position in positions {
+    symbol = u32(text[(position + text.size - 1) % text.size])
+    if runs.is_empty() or runs[runs.size - 1].symbol != symbol {
+      runs.push(Run { symbol, length: 0, first: position, last: position })
+    }
+
+    runs[runs.size - 1].length += 1
+    runs[runs.size - 1].last = position
+  }
+
+  runs
 }

@@ -1,14 +1,12 @@
 import ./container { Container }
 import ./packing { Stretch }
-import ./pieces
-import ./runs
 import ./samples
 
 // Its blocks have only a few runs each, so that a search crosses many.
 fn index_of(text: Str) -> Index {
-  var cutter = pieces.Cutter(4), file = List<u8>()
-  cutter.add(concat([text, [0xff]]))
-  stretches = runs.of(cutter.finish()).chunks(5).map(chunk => Stretch.of(chunk, text.size + 2))
+  var file = List<u8>()
+  runs = samples.plain_runs(concat([text, [0xff]]))
+  stretches = runs.chunks(5).map(chunk => Stretch.of(chunk, text.size + 2))
   parts = packing.pack(stretches, [0, text.size + 1])
   container.write(parts.blocks + parts.segments, piece => file.extend(piece))
   Index { container: Container.open(:memory(file)), layout: parts.layout }
@@ -57,11 +55,6 @@ test "so is each character of any text" (text: Text) {
   for letter in text.chars {
     expect positions(index, "{letter}") == plain_positions(text, "{letter}")
   }
-}
-
-test "revisions that change nothing add no runs" {
-  text = samples.revisions(7, 1, first_size: 300)[0] + "|"
-  expect index_of(text.repeat(200)).run_count() == index_of(text.repeat(3)).run_count()
 }
 
 test "matches that all follow the same words still have anchors" {

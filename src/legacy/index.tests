@@ -1,5 +1,4 @@
 import parallel
-import ../pieces
 import ../samples
 import ../runs { Run }
 
@@ -50,15 +49,11 @@ fn run_columns(
   var targets: List<Number> = [0]
   for i in by_symbol { targets.push(targets[targets.size - 1] + runs[i].length) }
 
-  keys = Ascending.of(by_symbol.map(i => Number(key(runs[i].symbol, rows[i], text_size))))
+  keys = Ascending.of(by_symbol.map(i => Number(key(u8(runs[i].symbol), rows[i], text_size))))
   (keys, Ascending.of(targets), Packed.of(by_symbol.map(i => boundary_after[i])))
 }
 
-fn index_of(text: Str) -> Index {
-  var cutter = pieces.Cutter(4)
-  cutter.add(text)
-  Index.of(runs.of(cutter.finish()))
-}
+fn index_of(text: Str) -> Index { Index.of(samples.plain_runs(text)) }
 
 fn positions(index: Index, phrase: Str) -> List<Int> {
   var found = List<Int>()
@@ -95,9 +90,4 @@ test "so is each character of any text" (text: Text) {
   for letter in text.chars {
     expect positions(index, "{letter}") == plain_positions(text, "{letter}")
   }
-}
-
-test "revisions that change nothing add no runs" {
-  text = samples.revisions(7, 1, first_size: 300)[0] + "|"
-  expect index_of(text.repeat(200)).run_count() == index_of(text.repeat(3)).run_count()
 }
