@@ -159,7 +159,7 @@ fn parse_attributes(source: [u8]) -> Map<Text, Text>? {
 const special = ascii_set("&\r")
 
 // Appends the text with its references replaced, and with LF for each line ending, as XML requires.
-fn unescape(escaped: [u8], edit text: List<u8>) -> ()? {
+pub fn unescape(escaped: [u8], edit text: List<u8>) -> ()? {
   text.reserve(escaped.size)
   var rest = escaped
   while rest.find_in(special) is some(at) {

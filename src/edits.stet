@@ -1,0 +1,166 @@
+// Makes a revision's outline from that of an earlier one, the *base*. The two texts are compared as
+// they are in the export, so only what differs is unescaped, checked and cut.
+import masks
+import ./cutter { Cutter, separator }
+import ./elements
+
+// The base's bytes from..to became the new text's new_from..new_to.
+pub data Hunk { from: Int, to: Int, new_from: Int, new_to: Int }
+
+// How many equal bytes show that two texts are in step again.
+const anchor_size = 64
+
+// Applying a hunk takes time that grows with the text, so the last one takes all that's left.
+const max_hunks = 512
+
+// Compares the base with the input's text, which ends at its first `<`, and returns that text's
+// size. Returns none if there's no `<` yet. The base mustn't have one.
+pub simd fn compare(base: [u8], input: [u8], edit hunks: List<Hunk>) -> Size? {
+  hunks.clear()
+  var from = 0, new_from = 0
+  loop {
+    same = common_prefix_size(base[from..], input[new_from..])
+    from += same
+    new_from += same
+    if from == base.size and (try input.get(new_from)) == '<' { return new_from }
+
+    (before, after) = (base[from..], input[new_from..])
+    found = if hunks.size < max_hunks { find_anchor(before, after) } else { none }
+    (skipped, new_skipped) = found else (before.size, try after.find('<'))
+    back = common_suffix_size(before[..skipped], after[..new_skipped])
+    hunks.push(Hunk {
+      from,
+      to: from + skipped - back,
+      new_from,
+      new_to: new_from + new_skipped - back,
+    })
+
+    from += skipped
+    new_from += new_skipped
+  }
+}
+
+// Returns how much to skip of each text to reach bytes that are in both.
+fn find_anchor(base: [u8], input: [u8]) -> (Int, Int)? {
+  var reach = 192
+  while base.slice(reach, reach + anchor_size) is some(anchor) {
+    window = input.first_items(3 * reach)
+    if window[..window.find_or_end('<')].find_bytes(anchor) is some(at) { return (reach, at) }
+    reach *= 2
+  }
+
+  none
+}
+
+inline fn common_prefix_size(first: [u8], second: [u8]) -> Size {
+  size = min(first.size, second.size)
+  var at: Size = 0
+  while at + 128 <= size {
+    (a, b) = (first[at..at + 128], second[at..at + 128])
+    if masks.bitmask_x64(k => (a[k] ^ b[k]) | (a[k + 64] ^ b[k + 64]) != 0) != 0 { break }
+    at += 128
+  }
+
+  at + first[at..].common_prefix(second[at..]).size
+}
+
+inline fn common_suffix_size(first: [u8], second: [u8]) -> Int {
+  var a = first, b = second
+  while min(a.size, b.size) >= 8 {
+    difference = a.load_le64(a.size - 8) ^ b.load_le64(b.size - 8)
+    if difference != 0 { return first.size - a.size + difference.leading_zeros() / 8 }
+    (a, b) = (a[..a.size - 8], b[..b.size - 8])
+  }
+
+  first.size - a.size + a.common_suffix(b).size
+}
+
+// An offset in the escaped text, and the same place in the text itself.
+type Milestone { escaped: Int, plain: Int }
+
+const milestone_spacing = 512
+
+// What's known of the base, apart from its bytes.
+pub type Base {
+  pub readonly outline: List<u8>,
+  milestones: List<Milestone> = [Milestone { escaped: 0, plain: 0 }],
+  unescaped: List<u8> = [],  // scratch space
+}
+
+pub fn Base.empty(edit cutter: Cutter) -> Base {
+  Base { outline: cutter.outline(separator, "", separator) }
+}
+
+// Makes the new text the base. It returns none, and is then of no use, if a hunk isn't valid by
+// itself. The text may still be valid then, so the caller has to read it in full.
+pub fn Base.apply(edit self, edit cutter: Cutter, base: [u8], text: [u8], hunks: [Hunk]) -> ()? {
+  // Going backward leaves the offsets of the hunks that remain as they were.
+  var limit = base.size
+  for i, tight in reverse hunks {
+    (from, to) = (safe_start(base, tight.from), safe_end(base, tight.to))
+    if to > limit or (i > 0 and from <= hunks[i - 1].to) { return none }
+    limit = from - 1
+
+    start = @plain_offset(base, from)
+    end = @plain_offset(base, to)
+    escaped = text[tight.new_from - (tight.from - from)..tight.new_to + (to - tight.to)]
+    @unescaped.clear()
+    try elements.unescape(escaped, edit @unescaped)
+    cutter.splice(edit @outline, start, end, try @unescaped.utf8())
+
+    growth = Milestone {
+      escaped: escaped.size - (to - from),
+      plain: @unescaped.size - (end - start),
+    }
+
+    kept = @milestones.partition_point(one => one.escaped <= from)
+    @milestones.remove_range(kept, @milestones.partition_point(one => one.escaped <= to))
+    for edit later in @milestones[kept..] {
+      later.escaped += growth.escaped
+      later.plain += growth.plain
+    }
+  }
+
+  ()
+}
+
+fn Base.plain_offset(edit self, base: [u8], escaped: Int) -> Int {
+  next = @milestones.partition_point(one => one.escaped <= escaped)
+  before = @milestones[next - 1]
+  @unescaped.clear()
+  elements.unescape(base[before.escaped..escaped], edit @unescaped) else panic("the base is valid")
+
+  plain = before.plain + @unescaped.size
+  if escaped - before.escaped > milestone_spacing {
+    @milestones.insert(next, Milestone { escaped, plain })
+  }
+
+  plain
+}
+
+// Moves an offset back out of any reference or character, or line ending that an edit may join.
+fn safe_start(text: [u8], offset: Int) -> Int {
+  var at = reference_around(text, offset) else offset
+  while continues_character(text, at) { at -= 1 }
+  at - Int(text[..at].ends_with("\r"))
+}
+
+// The same, moving forward.
+fn safe_end(text: [u8], offset: Int) -> Int {
+  var at = offset
+  if reference_around(text, at) is not none { at += text[at..].find_or_end(';') + 1 }
+  while continues_character(text, at) { at += 1 }
+  at + Int(text[at..].starts_with("\n"))
+}
+
+fn continues_character(text: [u8], at: Int) -> Bool { text.get(at) is some(0x80..=0xbf) }
+
+// Returns where a reference starts, if the offset is inside one.
+fn reference_around(text: [u8], offset: Int) -> Int? {
+  for at, byte in reverse text[..offset] {
+    if byte == '&' { return at }
+    if not (byte.is_letter() or byte.is_digit() or byte == '#') { break }
+  }
+
+  none
+}

@@ -1,0 +1,49 @@
+import random
+import ./samples
+
+const tokens = [
+  "a", "b", " ", ";", "lt", "&lt;", "&gt;", "&amp;", "&#233;", "é", "è", "😀", "\r", "\n",
+]
+
+fn scribble(edit rng: random.Rng, count: Int) -> List<u8> {
+  List.filled_by(count, _ => tokens[rng.below(tokens.size)]).join("").into_bytes()
+}
+
+fn plainly_read(escaped: [u8]) -> Text? {
+  var text = List<u8>()
+  try elements.unescape(escaped, edit text)
+  text.into_text()
+}
+
+test "an edited text has the outline of a plain reading, or is turned down" (seed: u64) {
+  var rng = random.new(seed), own = Cutter(samples.settings(seed)), hunks = List<Hunk>()
+  var base = Base.empty(edit own), bytes = List<u8>(), accepted = 0
+  for round in 0..30 {
+    // Edits start and end at any byte, so many leave half a reference or character.
+    var text = if round == 0 { scribble(edit rng, 600) } else { copy bytes }
+    for _ in 0..rng.below(min(round, 3) + 1) {
+      from = rng.between(0, text.size)
+      to = min(from + rng.below(3), text.size)
+      text.replace_range(from, to, scribble(edit rng, rng.below(3)))
+    }
+
+    expect compare(bytes, text, edit hunks) is none
+    expect compare(bytes, concat([text, "<", bytes]), edit hunks) == text.size
+
+    var next = copy base
+    if next.apply(edit own, bytes, text, hunks) is none { continue }
+    expect plainly_read(text) is some(plain)
+      and own.outline(separator, plain, separator) == next.outline
+    (base, bytes) = (next, text)
+    accepted += 1
+  }
+
+  expect accepted > 1
+}
+
+test "edits that are far apart are separate hunks" {
+  middle = List.filled_by(200, i => "{i} ").join("")
+  var hunks = List<Hunk>()
+  expect compare("a cat {middle} sat", "a dog {middle} sits<", edit hunks) == middle.size + 11
+  expect hunks.map(hunk => (hunk.to - hunk.from, hunk.new_to - hunk.new_from)) == [(3, 3), (2, 3)]
+}
