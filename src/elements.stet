@@ -3,7 +3,15 @@
 // DOCTYPE.
 
 // The path is like "mediawiki/page/title". An element that holds others has no attributes or text.
-pub data Element { path: Str, attributes: Map<Text, Text>, text: Text }
+pub type Element { pub readonly path: [u8], attributes: [u8], pub readonly text: Str }
+
+pub fn Element.attribute(self, wanted: Str) -> Text? {
+  if not @attributes.contains(wanted) { return none }
+
+  var found: Text? = none
+  try each_attribute(@attributes, (name, value) => if name == wanted { found = value })
+  found
+}
 
 pub table Problem | message: Str {
   wrong_root      | "this isn't a wiki's XML export (unpack it first if it's compressed)"
@@ -23,60 +31,78 @@ Malformed is Shown {
 
 pub type Reader {
   root: Text,
+  pause: Text,      // `read` stops inside each element with this path.
   offset: Int = 0,  // Where the current token starts in the input.
-  unread: List<u8> = [],
-  wanted: Int = 0,  // How much has to be unread before it's worth looking for a token's end again.
   has_root: Bool = false,
-  path: Text = "",
-  attributes: Map<Text, Text>? = none,  // These are none once the open element has a child.
-  text: List<u8> = [],                  // All since the latest tag.
+  path: List<u8> = [],
+  parents: List<Size> = [],  // The size of each open element's parent's path.
+  has_child: Bool = true,
+  attributes: List<u8> = [],  // These are checked, and are cleared once the element has a child.
+  text: List<u8> = [],        // All since the latest tag.
 }
 
 // Accepts one or more documents in a row, each of whose root has this name.
-pub fn Reader.new(root: Str) -> Reader { Reader { root } }
+pub fn Reader.new(root: Str, pause: Str = "") -> Reader { Reader { root, pause } }
 
-pub fn Reader.add<E>(edit self, chunk: [u8], visit: fn(take Element) fails E) {
-  @unread.extend(chunk)
-  if @unread.size >= @wanted { @read_tokens(visit) }
+// Carries on as if the element had just been opened.
+pub fn Reader.enter(edit self, name: [u8]) {
+  @parents.push(@path.size)
+  if not @path.is_empty() { @path.push('/') }
+  @path.extend(name)
+  @has_root = true
 }
 
-pub fn Reader.finish<E>(take self, visit: fn(take Element) fails E) {
-  @read_tokens(visit)
+// Whether the open element has this path, and nothing but spaces has come since the latest tag.
+pub fn Reader.is_between_tags(self, path: Str, unread: [u8]) -> Bool {
+  @path == path.bytes and @text.trim().is_empty() and unread.trim().is_empty()
+}
+
+// How much of the input was read. Unless the reader has paused, the rest is an incomplete token.
+pub data Progress { size: Size, has_paused: Bool }
+
+pub fn Reader.read<E>(edit self, input: [u8], visit: fn(Element) fails E) -> Progress {
+  var start: Size = 0
+  loop {
+    size = token_size(input[start..]) else return Progress { size: start, has_paused: false }
+    depth = @parents.size
+    @read_token(input[start..start + size], visit)
+    start += size
+    @offset += size
+    if @parents.size > depth and @path == @pause.bytes {
+      return Progress { size: start, has_paused: true }
+    }
+  }
+}
+
+// Passes over text that the caller has read and checked itself, after a pause.
+pub fn Reader.skip(edit self, size: Size) { @offset += size }
+
+pub fn Reader.finish(self, unread: [u8]) {
   if not @has_root { fail @malformed(:wrong_root) }
-  if not @path.is_empty() or not @unread.trim().is_empty() { fail @malformed(:cut_short) }
+  if not @path.is_empty() or not unread.trim().is_empty() { fail @malformed(:cut_short) }
 }
 
 fn Reader.malformed(self, problem: Problem) -> Malformed { Malformed { offset: @offset, problem } }
 
-fn Reader.read_tokens<E>(edit self, visit: fn(take Element) fails E) {
-  var buffer = @unread.take(), start = 0
-  while token_size(buffer[start..]) is some(size) {
-    @read_token(buffer[start..start + size], visit)
-    start += size
-    @offset += size
-  }
-
-  buffer.remove_range(0, start)
-  @wanted = 2 * buffer.size  // Doubling keeps the time linear, however long a token is.
-  @unread = buffer
-}
+const tag_stops = ascii_set(">\"'")
 
 // Returns the size of the text or markup at the start of the input, or none if it's incomplete.
-fn token_size(input: [u8]) -> Int? {
+inline fn token_size(input: [u8]) -> Int? {
   if not input.starts_with("<") { return input.find('<') }
-  for (opener, closer) in [("<!--", "-->"), ("<![CDATA[", "]]>"), ("<?", "?>")] {
-    if input.strip_prefix(opener) is some(rest) {
-      return opener.size + (try rest.find_bytes(closer)) + closer.size
+  if input.get(1) is some('!' | '?') {
+    for (opener, closer) in [("<!--", "-->"), ("<![CDATA[", "]]>"), ("<?", "?>")] {
+      if input.strip_prefix(opener) is some(rest) {
+        return opener.size + (try rest.find_bytes(closer)) + closer.size
+      }
     }
   }
 
-  var quote: u8? = none
-  for i, byte in input {
-    if quote is none and byte == '>' { return i + 1 }
-    if quote == byte { quote = none } else if quote is none and byte is '"' | '\'' { quote = byte }
+  var at = 0
+  loop {
+    at += try input[at..].find_in(tag_stops)
+    if input[at] == '>' { return at + 1 }
+    at += (try input[at + 1..].find(input[at])) + 2
   }
-
-  none
 }
 
 const byte_order_mark = "\u{feff}"
@@ -89,8 +115,8 @@ fn Reader.read_token<E>(edit self, token: [u8], visit: fn(take Element) fails E)
     @close(token[2..token.size - 1].trim_end(), visit)
   } else if token.starts_with("<") {
     is_empty = token.ends_with("/>")
-    name = @open(token[1..token.size - 1 - Int(is_empty)])
-    if is_empty { @close(name, visit) }
+    name_size = @open(token[1..token.size - 1 - Int(is_empty)])
+    if is_empty { @close(token[1..1 + name_size], visit) }
   } else if @path.is_empty() {
     blank = token.strip_prefix(byte_order_mark) else token
     if not blank.trim().is_empty() { fail @malformed(:wrong_root) }
@@ -101,29 +127,35 @@ fn Reader.read_token<E>(edit self, token: [u8], visit: fn(take Element) fails E)
 
 const spaces = ascii_set(" \t\r\n")
 
-// Takes what's between a tag's brackets, and returns the element's name.
-fn Reader.open(edit self, tag: [u8]) -> Text {
-  name_size = tag.find_in_or_end(spaces)
-  if @path.is_empty() and tag[..name_size] != @root.bytes { fail @malformed(:wrong_root) }
-  name = parse_name(tag[..name_size]) else fail @malformed(:bad_tag)
-  @attributes = parse_attributes(tag[name_size..]) else fail @malformed(:bad_tag)
-  @discard_blank_text()
-  @path.add(if @path.is_empty() { name } else { "/{name}" })
-  @has_root = true
-  name
-}
+// Takes what's between a tag's brackets, and returns the size of the element's name.
+fn Reader.open(edit self, tag: [u8]) -> Size {
+  name = tag[..tag.find_in_or_end(spaces)]
+  if @path.is_empty() and name != @root.bytes { fail @malformed(:wrong_root) }
+  if parse_name(name) is none { fail @malformed(:bad_tag) }
 
-fn Reader.close<E>(edit self, name: [u8], visit: fn(take Element) fails E) {
-  slash = @path.find_last('/')
-  if @path.is_empty() or @path.bytes[(slash else -1) + 1..] != name {
-    fail @malformed(:wrong_close)
+  @attributes.clear()
+  if name.size < tag.size {
+    @attributes.extend(tag[name.size..])
+    each_attribute(@attributes, (_, _) => {}) else fail @malformed(:bad_tag)
   }
 
-  if @attributes is none { @discard_blank_text() }
-  text = @text.take().into_text() else fail @malformed(:not_utf8)
-  attributes = @attributes.take() else Map()
-  visit(Element { path: @path, attributes, text })
-  @path.truncate(slash else 0)
+  @discard_blank_text()
+  @enter(name)
+  @has_child = false
+  name.size
+}
+
+fn Reader.close<E>(edit self, name: [u8], visit: fn(Element) fails E) {
+  parent = @parents.pop() else fail @malformed(:wrong_close)
+  if @path[parent + Int(parent > 0)..] != name { fail @malformed(:wrong_close) }
+
+  if @has_child { @discard_blank_text() }
+  text = @text.utf8() else fail @malformed(:not_utf8)
+  visit(Element { path: @path, attributes: @attributes, text })
+  @path.truncate(parent)
+  @attributes.clear()
+  @text.clear()
+  @has_child = true
 }
 
 fn Reader.discard_blank_text(edit self) {
@@ -138,8 +170,9 @@ fn parse_name(name: [u8]) -> Str? {
   name.utf8()
 }
 
-fn parse_attributes(source: [u8]) -> Map<Text, Text>? {
-  var attributes = Map<Text, Text>(), rest = source.trim()
+// Calls `visit` with each name and value, and returns none if they're malformed.
+fn each_attribute(source: [u8], visit: fn(Str, Str)) -> ()? {
+  var rest = source.trim(), value = List<u8>()
   while not rest.is_empty() {
     (name, some(after_name)) = rest.cut('=') else return none
     quoted = after_name.trim_start()
@@ -147,13 +180,13 @@ fn parse_attributes(source: [u8]) -> Map<Text, Text>? {
     if quote is not '"' | '\'' { return none }
     (escaped, some(after_value)) = quoted[1..].cut(quote) else return none
 
-    var value = List<u8>()
+    value.clear()
     try unescape(escaped, edit value)
-    attributes[try parse_name(name.trim_end())] = try value.into_text()
+    visit(try parse_name(name.trim_end()), try value.utf8())
     rest = after_value.trim_start()
   }
 
-  attributes
+  ()
 }
 
 const special = ascii_set("&\r")

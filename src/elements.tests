@@ -1,14 +1,54 @@
+import random
+import ./plain_elements
+
 // Returns a line for each element of the input, which arrives in chunks of this size.
 fn lines_of(input: [u8], chunk_size: Int = 1000) -> List<Text> {
-  var reader = Reader("a"), lines = List<Text>()
-  for chunk in input.chunks(chunk_size) { reader.add(chunk, element => lines.push(line(element))) }
-  reader.finish(element => lines.push(line(element)))
+  var reader = Reader("a"), lines = List<Text>(), unread = List<u8>()
+  for chunk in input.chunks(chunk_size) {
+    unread.extend(chunk)
+    progress = reader.read(unread, element => {
+      lines.push(line(element.path, element.text, name => element.attribute(name)))
+    })
+
+    unread.remove_range(0, progress.size)
+  }
+
+  reader.finish(unread)
   lines
 }
 
-fn line(element: Element) -> Text {
-  attributes = element.attributes.map((name, value) => " {name}={value}").join("")
-  "{element.path}{attributes}: {element.text}"
+fn line(path: [u8], text: Str, attribute: fn(Str) -> Text?) -> Text {
+  attributes = ["x", "y"].filter_map(name => attribute(name).map(value => " {name}={value}"))
+  "{path.utf8_lossy()}{attributes.join("")}: {text}"
+}
+
+fn plain_lines_of(input: [u8]) -> List<Text> {
+  var reader = plain_elements.Reader("a"), lines = List<Text>()
+  reader.add(input, element => {
+    lines.push(line(element.path, element.text, name => element.attributes.get(name)))
+  })
+
+  reader.finish(_ => {})
+  lines
+}
+
+const sound = [
+  "<b x='1' x=\"&lt;\"/>",
+  "<c><d>é&#65;\r\n</d> </c >",
+  "<e><![CDATA[<]]></e>",
+  " ",
+  "<!--<-->",
+  "<?p?>",
+]
+
+test "documents, whole or damaged, are read as the plain reader reads them" (seed: u64) {
+  var rng = random.new(seed)
+  for _ in 0..20 {
+    var input =
+      concat(["<a>", List.filled_by(4, _ => sound[rng.below(sound.size)]).join(""), "</a>"])
+    for _ in 0..rng.below(3) { input[rng.below(input.size)] = input[rng.below(input.size)] }
+    expect (lines_of(input, 7) catch e { ["{e}"] }) == (plain_lines_of(input) catch e { ["{e}"] })
+  }
 }
 
 test "every part of the format is read, wherever the chunks end" {

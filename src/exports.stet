@@ -29,12 +29,14 @@ Invalid is Shown {
 
 // Calls `visit` with each revision. `source` returns the export's next bytes, or none at its end.
 pub fn each_entry<E>(source: fn() -> List<u8>? fails E, visit: fn(Entry) fails E) {
-  var reader = elements.Reader("mediawiki"), fields = Fields {}
+  var reader = elements.Reader("mediawiki"), fields = Fields {}, unread = List<u8>()
   while source() is some(chunk) {
-    reader.add(chunk, (take element) => fields.add(element, visit))
+    unread.extend(chunk)
+    progress = reader.read(unread, element => fields.add(element, visit))
+    unread.remove_range(0, progress.size)
   }
 
-  reader.finish((take element) => fields.add(element, visit))
+  reader.finish(unread)
 }
 
 // What has been read of the open wiki, page and revision.
@@ -49,15 +51,15 @@ type Draft {
   text: Text? = none,
 }
 
-fn Fields.add<E>(edit self, take element: Element, visit: fn(Entry) fails E) {
+fn Fields.add<E>(edit self, element: Element, visit: fn(Entry) fails E) {
   if element.path.strip_prefix("mediawiki/page/revision/") is some(field) {
-    @draft.set(field, element.attributes, take element.text)
+    @draft.set(field, element)
     return
   }
 
   match element.path {
-    "mediawiki/siteinfo/dbname" => @wiki = take element.text
-    "mediawiki/page/title" => @title = take element.text
+    "mediawiki/siteinfo/dbname" => @wiki = element.text
+    "mediawiki/page/title" => @title = element.text
     "mediawiki/page/revision" => {
       title = @title else fail Invalid.untitled_page
       visit(replace(edit @draft, Draft {}).finish(ArticleName { wiki: @wiki, title }))
@@ -68,8 +70,9 @@ fn Fields.add<E>(edit self, take element: Element, visit: fn(Entry) fails E) {
   }
 }
 
-fn Draft.set(edit self, field: Str, attributes: Map<Text, Text>, take value: Text) {
-  if attributes.has("deleted") { return }
+fn Draft.set(edit self, field: [u8], element: Element) {
+  if element.attribute("deleted") is not none { return }
+  value = element.text
   match field {
     "id" => @id = value
     "parentid" => @parent = value
@@ -78,7 +81,7 @@ fn Draft.set(edit self, field: Str, attributes: Map<Text, Text>, take value: Tex
     "comment" => @comment = value
     "text" => {
       // A stub dump gives only a text's size, which mustn't be mistaken for a blanked page.
-      is_stub = value.is_empty() and attributes.get("bytes") is some(size) and size != "0"
+      is_stub = value.is_empty() and element.attribute("bytes") is some(size) and size != "0"
       if not is_stub { @text = value }
     }
     else => {}
