@@ -4,71 +4,50 @@ import parallel
 import ./catalog { Article, Record }
 import ./collection { Contents, Summary }
 import ./columns { Number, Packed }
-import ./cutter { Cutter, Settings, TooLarge, separator, terminator }
-import ./dictionary
-import ./exports { ArticleName, Entry, Revision }
+import ./cutter { Cutter, Settings, Store, TooLarge, id_size, separator, terminator }
+import ./dictionary { Names }
+import ./exports { ArticleName, Page }
 import ./packing { Stretch, TextSize }
 import ./runs
 
-// This covers both phrases and revisions, since each is a Str.
+// This covers both phrases and revisions, since each is made of Strs.
 pub proof fn no_text_has_a_marker(text: Str) {
   claim every byte in text.bytes { byte != separator and byte != terminator }
 
   prove is_utf8(text.bytes)
 }
 
-// A revision's *slot* is its place in the joined text.
 pub type Builder {
   settings: Settings,
-  cutter: Cutter,
-  outlines: List<u8> = [],
-  numbers: Map<ArticleName, Size> = Map(),
-  slots: List<Map<Int, Size>> = [],  // For each article, by the revision's id.
-  revisions: List<Revision> = [],
-  owners: List<Number> = [],  // Each slot's article.
-  // Where each slot starts, and then where the last one's separator ends.
-  bounds: List<Number> = [0],
+  cutters: List<Cutter>,
+  pages: List<(Size, Page)> = [],  // Each is with the number of the cutter that made its outlines.
 }
 
 pub fn Builder.new(settings: Settings = Settings {}) -> Builder {
-  Builder { settings, cutter: Cutter(settings) }
+  Builder { settings, cutters: [Cutter(settings)] }
 }
 
 fn Builder.opening(self) -> u8 {
-  if @revisions.is_empty() { terminator } else { separator }
+  if @pages.is_empty() { terminator } else { separator }
 }
 
-// Revisions may come in any order. Exports often overlap, so one that's already here is skipped,
-// unless only the new copy has its text. The old copy's slot is then empty, and in no history.
-pub fn Builder.add(edit self, entry: Entry) {
-  number = Size(@numbers.get_or_insert(entry.article, @slots.size))
-  @slots.grow_to(number + 1, Map())
-  if @slots[number].get(entry.revision.id) is some(slot) {
-    if @revisions[slot].has_text or not entry.revision.has_text { return }
-  }
-
-  @outlines += @cutter.outline(@opening(), entry.text, separator)
-  @slots[number][entry.revision.id] = @revisions.size
-  @revisions.push(entry.revision)
-  @owners.push(number)
-  @bounds.push(@bounds[@bounds.size - 1] + entry.text.size + 1)
+// Reads an export in order. `source` is as for `Window.fill`.
+pub fn Builder.add_stream<E>(edit self, source: fn(edit [u8]) -> Int fails E) {
+  opening = @opening()
+  for page in take exports.read(edit @cutters[0], opening, source) { @pages.push((0, page)) }
 }
 
 // Returns the parts for `container.write`.
 pub fn Builder.finish(take self) -> List<List<u8>> {
-  names = @numbers.keys()
-  articles = parallel.filled_by(names.size, number => {
-    records = @slots[number].values().map(slot => @record(slot))
-    history = records.sorted_by(record => (record.time, record.id))
-    catalog.encode(Article { title: names[number].title, records: history })
-  })
+  ending = @cutters[0].outline(@opening(), "", terminator)
+  Builder { settings, cutters, pages } = take self
+  var stores = List<List<Store>>()
+  for own in take cutters { stores.push(own.finish()) }
 
-  summary = @summary()
-  @outlines += @cutter.outline(@opening(), "", terminator)
-  Builder { settings, cutter: own, outlines, bounds, .. } = take self
+  (levels, names) = dictionary.merge_levels(stores, settings)
+  Arranged { articles, summary, bounds, outlines } = arrange(pages, names)
+  top = outlines + ending.load_le32s(id => names[0][id])
   text_size = TextSize.of(bounds[bounds.size - 1] + 1) else fail TooLarge {}
-  (levels, top_names) = dictionary.merge_levels([own.finish()], settings)
-  top = outlines.load_le32s(id => top_names[0][id])
   stretches = runs.of(levels, top, settings, found => Stretch.of(found, text_size))
 
   packing.Parts { layout, blocks, segments } = packing.pack(stretches, bounds)
@@ -79,28 +58,111 @@ pub fn Builder.finish(take self) -> List<List<u8>> {
   parts
 }
 
-fn Builder.record(self, slot: Size) -> Record {
-  Revision { id, parent, time, editor, comment, has_text } = @revisions[slot]
-  (start, size) = (@bounds[slot], @bounds[slot + 1] - @bounds[slot] - 1)
-  Record { id, parent, time, editor: editor?.bytes, comment, has_text, start, size }
+type Arranged {
+  articles: List<List<u8>>,
+  summary: Summary,
+  // Where each revision starts, and then where the last one's separator ends.
+  bounds: List<Number>,
+  outlines: List<u32>,  // All the revisions, as names.
 }
 
-fn Builder.summary(self) -> Summary {
-  var bounds = List<Number>(), owners = List<Number>()
-  for slot, owner in @owners {
-    if owners.last() == owner { continue }
-    bounds.push(@bounds[slot])
-    owners.push(owner)
+// Gives each revision that's to be indexed its place in the text.
+fn arrange(take pages: List<(Size, Page)>, names: Names) -> Arranged {
+  var by_name = Map<ArticleName, List<Int>>()
+  for k, (_, page) in pages { by_name.get_or_insert(page.article, []).push(k) }
+  articles = by_name.entry_list()
+  chosen = parallel.map(articles, article => choose(article.value.map(k => records_of(pages[k].1))))
+
+  // For each page, its article and its place among that article's pages.
+  var places = List.filled(pages.size, (0, 0))
+  for number, article in articles {
+    for place, k in article.value { places[k] = (number, place) }
   }
 
-  end = @bounds[@owners.size]
-  bounds.push(end)
+  var bounds: List<Number> = [0], outlines = List<u32>(), page_starts = List<Number>()
+  for k, (cutter_number, page) in pages {
+    page_starts.push(bounds[bounds.size - 1])
+    for slot in chosen[places[k].0][places[k].1] {
+      bounds.push(bounds[bounds.size - 1] + slot.size + 1)
+      for at in page.bounds[slot.index]..page.bounds[slot.index + 1] by id_size {
+        outlines.push(names[cutter_number][page.outlines.load_le32(at)])
+      }
+    }
+  }
+
+  encoded = parallel.filled_by(articles.size, number => {
+    var records = List<Record>()
+    for place, k in articles[number].value {
+      records += listed(records_of(pages[k].1), chosen[number][place], page_starts[k])
+    }
+
+    records.sort_by(record => (record.time, record.id))
+    catalog.encode(Article { title: articles[number].key.title, records })
+  })
+
+  summary = summarize(chosen, places.map(place => Number(place.0)), page_starts, bounds)
+  Arranged { articles: encoded, summary, bounds, outlines }
+}
+
+fn records_of(page: Page) -> List<Record> {
+  take (catalog.decode(page.records.bytes) else panic("a Writer made them")).records
+}
+
+// One of a page's revisions that has a place in the text.
+type Slot { index: Size, size: Number, has_text: Bool, is_replaced: Bool = false }
+
+// Takes all of an article's pages, and returns each one's slots. Revisions may come in any order.
+// Exports often overlap, so one that came before is skipped, unless only the new copy has its text.
+// The old copy's slot is then empty, and in no history.
+fn choose(pages: [List<Record>]) -> List<List<Slot>> {
+  var slots = List.filled(pages.size, List<Slot>()), by_id = Map<Int, (Int, Int)>()
+  for place, records in pages {
+    for index, Record { id, size, has_text, .. } in records {
+      if by_id.get(id) is some((page, k)) {
+        if slots[page][k].has_text or not has_text { continue }
+        slots[page][k].is_replaced = true
+      }
+
+      by_id[id] = (place, slots[place].size)
+      slots[place].push(Slot { index, size, has_text })
+    }
+  }
+
+  slots
+}
+
+// Returns the records that a page adds to its history, if its text starts at this position.
+fn listed(records: [Record], slots: [Slot], page_start: Number) -> List<Record> {
+  var found = List<Record>(), start = page_start
+  for slot in slots {
+    if not slot.is_replaced { found.push(Record { ..records[slot.index], start }) }
+    start += slot.size + 1
+  }
+
+  found
+}
+
+fn summarize(
+  chosen: [List<List<Slot>>],
+  page_owners: [Number],
+  page_starts: [Number],
+  bounds: [Number],
+) -> Summary {
+  var revisions = 0, without_text = 0
+  for pages in chosen {
+    for slots in pages {
+      revisions += slots.count(slot => not slot.is_replaced)
+      without_text += slots.count(slot => not slot.is_replaced and not slot.has_text)
+    }
+  }
+
+  end = bounds[bounds.size - 1]
   Summary {
-    articles: @slots.size,
-    revisions: @slots.sum(slots => Int(slots.size)),
-    without_text: @slots.sum(slots => slots.count((_, slot) => not @revisions[slot].has_text)),
-    text_bytes: end - @owners.size,
-    bounds: Packed.of(bounds),
-    owners: Packed.of(owners),
+    articles: chosen.size,
+    revisions,
+    without_text,
+    text_bytes: end - (bounds.size - 1),
+    bounds: Packed.of(page_starts + [end]),
+    owners: Packed.of(page_owners),
   }
 }

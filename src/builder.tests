@@ -1,19 +1,8 @@
-import ./container
 import ./index_file { Saved }
-import ./samples
+import ./samples { page }
 
-fn entry(title: Str, id: Int, second: Int, text: Str) -> Entry {
-  time = Moment.from_seconds(second)
-  revision = Revision { id, parent: none, time, editor: none, comment: "", has_text: true }
-  Entry { article: ArticleName { wiki: "w", title }, revision, text }
-}
-
-fn of_entries(entries: [Entry]) -> Saved {
-  var builder = Builder(Settings { byte_spacing: 4, id_spacing: 2, batch_size: 50 })
-  for each_entry in entries { builder.add(each_entry) }
-  var file = List<u8>()
-  container.write(builder.finish(), piece => file.extend(piece))
-  index_file.open(:memory(file))
+fn of_pages(pages: [Text]) -> Saved {
+  index_file.open(:memory(samples.index_file_of(samples.export(pages))))
 }
 
 // Returns an article's title, and where each of its revisions starts.
@@ -24,7 +13,7 @@ fn history_of(built: Saved, number: Size) -> (Text, List<Number>) {
 }
 
 fn of_texts(texts: [Text]) -> Saved {
-  of_entries(List.filled_by(texts.size, i => entry("T", i, i, texts[i])))
+  of_pages(List.filled_by(texts.size, i => page("T", i, i, texts[i])))
 }
 
 fn check_against_plain_search(built: Saved, texts: [Text], phrase: Str) {
@@ -76,12 +65,12 @@ test "no character matches the gap between two revisions" {
 }
 
 test "a history is in order of time and then id, however its revisions arrive" {
-  built = of_entries([
-    entry("B", 9, 20, "x"),
-    entry("A", 4, 10, "x"),
-    entry("B", 8, 20, "x"),
-    entry("B", 9, 20, "x"),
-    entry("B", 50, 5, "x"),
+  built = of_pages([
+    page("B", 9, 20, "x"),
+    page("A", 4, 10, "x"),
+    page("B", 8, 20, "x"),
+    page("B", 9, 20, "x"),
+    page("B", 50, 5, "x"),
   ])
 
   expect built.totals().articles == 2
@@ -91,9 +80,9 @@ test "a history is in order of time and then id, however its revisions arrive" {
 }
 
 test "articles from two wikis are kept apart" {
-  first = entry("T", 1, 0, "x")
-  second = Entry { ..first, article: ArticleName { wiki: "other", title: "T" } }
-  expect of_entries([first, second]).totals().articles == 2
+  first = page("T", 1, 0, "x")
+  expect of_pages([first, "<siteinfo><dbname>other</dbname></siteinfo>", first]).totals().articles
+    == 2
 }
 
 test "revisions that change nothing add no runs" {

@@ -199,6 +199,15 @@ pub fn Cutter.outline(edit self, opening: u8, text: [u8], closing: u8) -> List<u
   copy @ids
 }
 
+pub fn Cutter.text_size(self, outline: [u8]) -> Int {
+  var span = 0
+  for at in 0..outline.size by id_size {
+    span += @stores[@stores.size - 1].span(outline.load_le32(at))
+  }
+
+  span - 1
+}
+
 // Changes an outline to that of its text with from..to replaced.
 pub fn Cutter.splice(edit self, edit outline: List<u8>, from: Int, to: Int, inserted: [u8]) {
   @ids.clear()

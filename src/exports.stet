@@ -1,20 +1,21 @@
 // Reads the revisions in a MediaWiki export, from Special:Export or a history dump.
 import time
+import ./catalog { Record }
+import ./cutter { Cutter, separator }
+import ./edits { Base, Hunk }
 import ./elements { Element }
-
-pub data Revision {
-  id: Int,
-  parent: Int?,  // The revision that was edited to make this one, or none for a new page.
-  time: Moment,
-  editor: Text?,  // This is none if the wiki has hidden the name.
-  comment: Text,
-  has_text: Bool,  // This is false if the wiki has hidden the text, or the export leaves it out.
-}
+import ./window { Window }
 
 // Different wikis may have articles with the same title.
 pub data ArticleName { wiki: Text, title: Text }
 
-pub data Entry { article: ArticleName, revision: Revision, text: Text }
+// Consecutive revisions of one article. Their records don't have a `start` yet.
+pub data Page {
+  article: ArticleName,
+  records: catalog.Writer = catalog.Writer(""),
+  outlines: List<u8> = [],  // Revision k's is between bounds k and k + 1.
+  bounds: List<Int> = [0],
+}
 
 pub type Invalid = untitled_page | bad_field(title: Text, field: Text)
 
@@ -27,79 +28,156 @@ Invalid is Shown {
   }
 }
 
-// Calls `visit` with each revision. `source` returns the export's next bytes, or none at its end.
-pub fn each_entry<E>(source: fn() -> List<u8>? fails E, visit: fn(Entry) fails E) {
-  var reader = elements.Reader("mediawiki"), fields = Fields {}, unread = List<u8>()
-  while source() is some(chunk) {
-    unread.extend(chunk)
-    progress = reader.read(unread, element => fields.add(element, visit))
-    unread.remove_range(0, progress.size)
+// `opening` is the marker before the first revision, and `source` is as for `Window.fill`.
+pub fn read<E>(
+  edit cutter: Cutter,
+  opening: u8,
+  source: fn(edit [u8]) -> Int fails E,
+) -> List<Page> {
+  var reader = Reader { fields: Fields { opening }, base: Base.empty(edit cutter) }
+  reader.read(edit cutter, source)
+  reader.xml.finish(reader.window.unread())
+  take reader.fields.pages
+}
+
+type Reader {
+  window: Window = Window(32_768),  // It keeps the base's bytes.
+  xml: elements.Reader = elements.Reader("mediawiki", "mediawiki/page/revision/text"),
+  fields: Fields,
+  base: Base,
+  is_base_latest: Bool = true,
+  hunks: List<Hunk> = [],
+}
+
+fn Reader.read<E>(edit self, edit cutter: Cutter, source: fn(edit [u8]) -> Int fails E) {
+  loop {
+    edit fields = @fields
+    progress = @xml.read(@window.unread(), element => fields.add(edit cutter, element))
+    @window.skip(progress.size)
+    if progress.has_paused {
+      @read_as_edit(edit cutter, source)
+    } else if not @window.fill_more(source) {
+      return
+    }
+  }
+}
+
+// Few edits add or remove more than this.
+const large_edit = 1024
+
+// Reads a revision's text by comparing it with the base. Anything unusual, such as CDATA or a
+// mistake, is left for the XML reader.
+fn Reader.read_as_edit<E>(edit self, edit cutter: Cutter, source: fn(edit [u8]) -> Int fails E) {
+  if @fields.opening != separator { return }
+  size = @compare(source) else return
+  _ = @window.fill(size + 2, source)
+  if size == 0 or not @window.unread()[size..].starts_with("</") { return }
+
+  // A large removal is usually undone at once, so the next text is compared with the one before it.
+  (old, text) = (@window.kept(), @window.unread()[..size])
+  held = if @is_base_latest and size < old.size - large_edit { some(copy @base) } else { none }
+  if @base.apply(edit cutter, old, text, @hunks) is none {
+    @base = Base.empty(edit cutter)
+    @window.keep(0)
+    return
   }
 
-  reader.finish(unread)
+  @fields.edited = @base.outline
+  @is_base_latest = held is none
+  if take held is some(base) { @base = base } else { @window.keep(size) }
+  @window.skip(size)
+  @xml.skip(size)
+}
+
+// Sets `hunks`, and returns the size of the text, unless the input ends first.
+fn Reader.compare<E>(edit self, source: fn(edit [u8]) -> Int fails E) -> Size? {
+  _ = @window.fill(@window.kept().size + large_edit, source)
+  loop {
+    if edits.compare(@window.kept(), @window.unread(), edit @hunks) is some(size) { return size }
+    if not @window.fill_more(source) { return none }
+  }
 }
 
 // What has been read of the open wiki, page and revision.
-type Fields { wiki: Text = "", title: Text? = none, draft: Draft = Draft {} }
-
-type Draft {
-  id: Text = "",
-  parent: Text = "0",
-  timestamp: Text = "",
-  editor: Text? = none,
-  comment: Text = "",
-  text: Text? = none,
+type Fields {
+  opening: u8,
+  wiki: Text = "",
+  title: Text? = none,
+  draft: Draft = Draft {},
+  edited: List<u8>? = none,  // The outline of the open <text>, if that was read as an edit.
+  pages: List<Page> = [],
 }
 
-fn Fields.add<E>(edit self, element: Element, visit: fn(Entry) fails E) {
+type Draft {
+  id: Int? = none,
+  parent: Int? = 0,
+  time: Moment? = none,
+  editor: Text? = none,
+  comment: Text = "",
+  outline: List<u8>? = none,
+}
+
+fn Fields.add(edit self, edit cutter: Cutter, element: Element) {
   if element.path.strip_prefix("mediawiki/page/revision/") is some(field) {
-    @draft.set(field, element)
+    @set(edit cutter, field, element)
     return
   }
 
   match element.path {
     "mediawiki/siteinfo/dbname" => @wiki = element.text
     "mediawiki/page/title" => @title = element.text
-    "mediawiki/page/revision" => {
-      title = @title else fail Invalid.untitled_page
-      visit(replace(edit @draft, Draft {}).finish(ArticleName { wiki: @wiki, title }))
-    }
+    "mediawiki/page/revision" => @finish_revision(edit cutter)
     "mediawiki/page" => @title = none
     "mediawiki" => @wiki = ""
     else => {}
   }
 }
 
-fn Draft.set(edit self, field: [u8], element: Element) {
+fn Fields.set(edit self, edit cutter: Cutter, field: [u8], element: Element) {
+  (edited, value) = (@edited.take(), element.text)
   if element.attribute("deleted") is not none { return }
-  value = element.text
   match field {
-    "id" => @id = value
-    "parentid" => @parent = value
-    "timestamp" => @timestamp = value
-    "contributor/username" | "contributor/ip" => @editor = value
-    "comment" => @comment = value
+    "id" => @draft.id = value.trim().parse_digits(10)
+    "parentid" => @draft.parent = value.trim().parse_digits(10)
+    "timestamp" => @draft.time = time.parse(value.trim())
+    "contributor/username" | "contributor/ip" => @draft.editor = value
+    "comment" => @draft.comment = value
+    "text" if edited is not none => @draft.outline = edited
     "text" => {
       // A stub dump gives only a text's size, which mustn't be mistaken for a blanked page.
       is_stub = value.is_empty() and element.attribute("bytes") is some(size) and size != "0"
-      if not is_stub { @text = value }
+      if not is_stub { @draft.outline = cutter.outline(@opening, value, separator) }
     }
     else => {}
   }
 }
 
-fn Draft.finish(take self, take article: ArticleName) -> Entry {
-  id = @id.trim().parse_digits(10) else fail Invalid.bad_field(article.title, "id")
-  parent = @parent.trim().parse_digits(10) else fail Invalid.bad_field(article.title, "parentid")
-  saved = time.parse(@timestamp.trim()) else fail Invalid.bad_field(article.title, "timestamp")
-  revision = Revision {
+fn Fields.finish_revision(edit self, edit cutter: Cutter) {
+  draft = replace(edit @draft, Draft {})
+  title = @title else fail Invalid.untitled_page
+  id = draft.id else fail Invalid.bad_field(title, "id")
+  parent = draft.parent else fail Invalid.bad_field(title, "parentid")
+  saved = draft.time else fail Invalid.bad_field(title, "timestamp")
+  has_text = draft.outline is not none
+  outline = take draft.outline else cutter.outline(@opening, "", separator)
+  @opening = separator
+
+  if not (@pages.last() is some(last)
+      and last.article.wiki == @wiki
+      and last.article.title == title) {
+    @pages.push(Page { article: ArticleName { wiki: @wiki, title } })
+  }
+
+  edit page = @pages[@pages.size - 1]
+  page.outlines.extend(outline)
+  page.bounds.push(page.outlines.size)
+  page.records.add(Record {
     id,
     parent: if parent == 0 { none } else { parent },
     time: saved,
-    editor: take @editor,
-    comment: take @comment,
-    has_text: @text is not none,
-  }
-
-  Entry { article, revision, text: take @text else "" }
+    editor: draft.editor?.bytes,
+    comment: draft.comment,
+    has_text,
+    size: cutter.text_size(outline),
+  })
 }

@@ -1,8 +1,30 @@
-import streams
+import ./cutter { Settings }
+import ./samples
+
+// A revision's record is kept as `catalog` encodes it.
+data Entry { article: ArticleName, record: List<u8>, has_text: Bool, text: Text }
+
+fn Entry.of(article: ArticleName, record: Record, text: Str) -> Entry {
+  encoded = catalog.encode(catalog.Article { title: "", records: [record] })
+  Entry { article, record: encoded, has_text: record.has_text, text }
+}
 
 fn entries_of(export: [u8]) -> List<Entry> {
-  var entries = List<Entry>(), at: Size = 0
-  each_entry(() => streams.next_from(export, edit at), entry => entries.push(entry))
+  var own = Cutter(Settings {}), at = 0, entries = List<Entry>()
+  pages = read(edit own, separator, (edit buffer) => samples.supply(export, edit at, edit buffer))
+  stores = own.finish()
+  for page in pages {
+    for k, record in (catalog.decode(page.records.bytes) else panic("no records")).records {
+      var text = copy page.outlines[page.bounds[k]..page.bounds[k + 1]]
+      for store in reverse stores {
+        pieces = text.load_le32s(id => store.piece(id))
+        text = pieces.flat_map(piece => copy piece[..piece.size - cutter.overlap])
+      }
+
+      entries.push(Entry.of(page.article, record, text[1..].utf8_lossy()))
+    }
+  }
+
   entries
 }
 
@@ -25,38 +47,37 @@ test "a revision's fields aren't confused with those of its page, its editor or 
     + "</page></mediawiki>"
 
   article = ArticleName { wiki: "enwiki", title: "Q&A" }
-  first = Revision {
+  first = Record {
     id: 71,
     parent: 70,
     time: Moment.from_seconds(60),
-    editor: "Ann",
+    editor: "Ann".bytes,
     comment: "c",
+    size: 6,
     has_text: true,
   }
 
-  second = Revision {
+  second = Record {
     id: 72,
     parent: none,
     time: Moment.from_seconds(120),
-    editor: "192.0.2.1",
+    editor: "192.0.2.1".bytes,
     comment: "",
     has_text: true,
   }
 
-  expect entries_of(export) == [
-    Entry { article, revision: first, text: " <b>\n " },
-    Entry { article, revision: second, text: "" },
-  ]
+  expect entries_of(export) == [Entry.of(article, first, " <b>\n "), Entry.of(article, second, "")]
 }
 
 test "a text that's hidden or left out isn't taken for an empty one" {
   text = each("<text deleted='deleted'/>", "<text bytes='12' id='3'/>", "")
-  expect not entries_of(with_fields(required + text))[0].revision.has_text
+  expect not entries_of(with_fields(required + text))[0].has_text
 }
 
 test "a hidden editor has no name" {
   hidden = "<contributor deleted='deleted'/><comment deleted='deleted'/><text>t</text>"
-  expect entries_of(with_fields(required + hidden))[0].revision.editor is none
+  entries = entries_of(with_fields(required + hidden))
+  expect catalog.decode(entries[0].record) is some(saved) and saved.records[0].editor is none
 }
 
 test "a revision that can't be placed in a history is refused" {
@@ -68,4 +89,26 @@ test "a revision that can't be placed in a history is refused" {
   expect entries_of(
     with_fields(required).replace("</page>", second_page)
   ) fails Invalid.untitled_page
+}
+
+test "a history's texts read back, through blankings and many refills" (seed: u64) {
+  texts = samples.revisions(seed, 12, first_size: if seed % 8 == 0 { 20_000 } else { 2000 })
+  export = samples.export(texts.map(text => samples.page("T", 1, 0, text.replace("c", "<"))))
+  expect entries_of(export).map(entry => entry.text.replace("<", "c")) == texts
+}
+
+test "a text that can't be read as an edit is read in full" {
+  texts = ["x lt;", "x &lt;", "x <![CDATA[&]]>", "x <!-- -->y", "x y"]
+  export = texts.map(text => with_fields("{required}<text>{text}</text>")).join("")
+  expect entries_of(export).map(entry => entry.text) == ["x lt;", "x <", "x &", "x y", "x y"]
+}
+
+test "a mistake in an edit is reported at the same byte as in a first revision" {
+  sound = with_fields("{required}<text>é &lt;</text>")
+  start = sound.size + (sound.find_bytes("é") else 0)
+  expect entries_of(sound + sound.replace("lt", "lx")) fails elements.Malformed(found)
+    and found == elements.Malformed { offset: start, problem: :bad_reference }
+  expect entries_of(concat([sound, sound.bytes.replace([0xa9], "!")])) fails elements.Malformed(
+    other
+  ) and other == elements.Malformed { offset: start + 7, problem: :not_utf8 }
 }

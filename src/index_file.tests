@@ -1,28 +1,14 @@
 import crc
 import ./answers { Damaged }
-import ./builder { Builder }
-import ./exports { ArticleName, Entry, Revision }
 import ./report { Question }
+import ./samples
 import ./walks
 
 fn sample_file() -> List<u8> {
-  var builder = Builder()
-  for id, text in ["a banana", "a bandana", ""] {
-    revision = Revision {
-      id,
-      parent: none,
-      time: Moment.epoch(),
-      editor: "Ann",
-      comment: "c",
-      has_text: true,
-    }
-
-    builder.add(Entry { article: ArticleName { wiki: "w", title: "T" }, revision, text })
-  }
-
-  var file = List<u8>()
-  container.write(builder.finish(), piece => file.extend(piece))
-  file
+  texts = ["a banana", "a bandana", ""]
+  samples.index_file_of(
+    samples.export(List.filled_by(3, id => samples.page("T", id, 0, texts[id])))
+  )
 }
 
 // The first release built this from the same revisions.

@@ -3,7 +3,6 @@ import io
 import system
 import ./builder { Builder }
 import ./container { Source }
-import ./exports
 import ./index_file
 import ./report { Phrase, Question }
 
@@ -80,7 +79,12 @@ fn may_replace(path: Path) -> Bool {
 
 fn add_export(edit builder: Builder, path: Path?) {
   var reader = io.reader_or_stdin(path)
-  exports.each_entry(() => reader.next(), entry => builder.add(entry))
+  builder.add_stream((edit buffer) => {
+    size = min(reader.fill(1), buffer.size)
+    buffer[..size].copy_from(reader.buffered()[..size])
+    reader.skip(size)
+    size
+  })
 }
 
 fn query(file: cli.File, question: Question) fails Failure {

@@ -1,5 +1,7 @@
 // Texts for the other tests, which look like an article's history.
 import random
+import ./builder { Builder }
+import ./container
 import ./cutter { Settings }
 import ./runs { Run }
 
@@ -55,4 +57,31 @@ pub fn plain_runs(body: [u8]) -> List<Run> {
   }
 
   runs
+}
+
+// Fills the buffer from the input, as a file would.
+pub fn supply(input: [u8], edit at: Int, edit buffer: [u8]) -> Int {
+  size = min(input.size - at, buffer.size)
+  buffer[..size].copy_from(input[at..at + size])
+  at += size
+  size
+}
+
+// Returns a page with one revision, which was saved at this second.
+pub fn page(title: Str, id: Int, second: Int, text: Str) -> Text {
+  escaped = text.replace("&", "&amp;").replace("<", "&lt;").replace("\r", "&#13;")
+  "<page><title>{title}</title><revision><id>{id}</id>"
+    + "<timestamp>{Moment.from_seconds(second)}</timestamp>"
+    + "<contributor><username>Ann</username></contributor><comment>c</comment>"
+    + "<text>{escaped}</text></revision></page>"
+}
+
+pub fn export(pages: [Text]) -> Text { "<mediawiki>{pages.join("")}</mediawiki>" }
+
+pub fn index_file_of(input: [u8]) -> List<u8> {
+  var builder = Builder(Settings { byte_spacing: 4, id_spacing: 2, batch_size: 50 })
+  var at = 0, file = List<u8>()
+  builder.add_stream((edit buffer) => supply(input, edit at, edit buffer))
+  container.write(builder.finish(), piece => file.extend(piece))
+  file
 }

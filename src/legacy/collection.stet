@@ -5,9 +5,18 @@
 import bytes { Bytes }
 import ../catalog { Record }
 import ../columns { Number }
-import ../exports { Revision }
 import ./index { Index }
 import ../answers { Damaged, Places, Totals, Wanted }
+
+// The fields are as in a Record.
+pub data Revision {
+  id: Int,
+  parent: Int?,
+  time: Moment,
+  editor: Text?,
+  comment: Text,
+  has_text: Bool,
+}
 
 // A revision's *slot* is its place in the joined text. The history lists slots, oldest first.
 pub data Article { title: Text, history: List<Size> }
