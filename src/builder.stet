@@ -1,13 +1,15 @@
 // Collects revisions, and makes the parts of their index file.
 import bytes
+import io
 import parallel
 import ./catalog { Article, Record }
 import ./collection { Contents, Summary }
 import ./columns { Number, Packed }
-import ./cutter { Cutter, Settings, Store, TooLarge, id_size, separator, terminator }
+import ./cutter { Cutter, Positive, Settings, Store, TooLarge, id_size, separator, terminator }
 import ./dictionary { Names }
 import ./exports { ArticleName, Page }
 import ./packing { Stretch, TextSize }
+import ./ranges
 import ./runs
 
 // This covers both phrases and revisions, since each is made of Strs.
@@ -23,8 +25,8 @@ pub type Builder {
   pages: List<(Size, Page)> = [],  // Each is with the number of the cutter that made its outlines.
 }
 
-pub fn Builder.new(settings: Settings = Settings {}) -> Builder {
-  Builder { settings, cutters: [Cutter(settings)] }
+pub fn Builder.new(settings: Settings = Settings {}, core_count: Positive = 1) -> Builder {
+  Builder { settings, cutters: List.filled(core_count, Cutter(settings)) }
 }
 
 fn Builder.opening(self) -> u8 {
@@ -35,6 +37,19 @@ fn Builder.opening(self) -> u8 {
 pub fn Builder.add_stream<E>(edit self, source: fn(edit [u8]) -> Int fails E) {
   opening = @opening()
   for page in take exports.read(edit @cutters[0], opening, source) { @pages.push((0, page)) }
+}
+
+// Reads a large export on all cores. If this returns false, it has to be read in order instead.
+pub fn Builder.add_file(
+  edit self,
+  size: Size,
+  read_at: concurrent fn(Int, edit [u8]) fails io.Error,
+) -> Bool {
+  if size <= @settings.shortest_range { return false }
+  bounds = ranges.choose_bounds(size, @settings.shortest_range, read_at)
+  opening = @opening()
+  @pages.append(ranges.read(edit @cutters, opening, bounds, read_at) else return false)
+  true
 }
 
 // Returns the parts for `container.write`.
@@ -97,7 +112,8 @@ fn arrange(take pages: List<(Size, Page)>, names: Names) -> Arranged {
     }
 
     records.sort_by(record => (record.time, record.id))
-    catalog.encode(Article { title: articles[number].key.title, records })
+    title = articles[number].key.title else panic("the first range has a title to pass on")
+    catalog.encode(Article { title, records })
   })
 
   summary = summarize(chosen, places.map(place => Number(place.0)), page_starts, bounds)
@@ -156,13 +172,20 @@ fn summarize(
     }
   }
 
+  var starts = List<Number>(), owners = List<Number>()
+  for k, owner in page_owners {
+    if owners.last() == owner { continue }
+    starts.push(page_starts[k])
+    owners.push(owner)
+  }
+
   end = bounds[bounds.size - 1]
   Summary {
     articles: chosen.size,
     revisions,
     without_text,
     text_bytes: end - (bounds.size - 1),
-    bounds: Packed.of(page_starts + [end]),
-    owners: Packed.of(page_owners),
+    bounds: Packed.of(starts + [end]),
+    owners: Packed.of(owners),
   }
 }

@@ -6,8 +6,15 @@ import ./edits { Base, Hunk }
 import ./elements { Element }
 import ./window { Window }
 
-// Different wikis may have articles with the same title.
-pub data ArticleName { wiki: Text, title: Text }
+// Different wikis may have articles with the same title. In a range of an export, a name is none if
+// it was given before the range's start.
+pub data ArticleName { wiki: Text?, title: Text? }
+
+pub const inherited = ArticleName { wiki: none, title: none }
+
+pub fn ArticleName.inherit(self, earlier: ArticleName) -> ArticleName {
+  ArticleName { wiki: @wiki else earlier.wiki, title: @title else earlier.title }
+}
 
 // Consecutive revisions of one article. Their records don't have a `start` yet.
 pub data Page {
@@ -38,6 +45,40 @@ pub fn read<E>(
   reader.read(edit cutter, source)
   reader.xml.finish(reader.window.unread())
   take reader.fields.pages
+}
+
+// A range starts with the export, whose first revision follows this marker, or with a <revision>.
+pub type Start = export(opening: u8) | revision
+
+// A range's pages, and the name of the one that's open at its end.
+pub data Reading { pages: List<Page>, open: ArticleName }
+
+// Unless the range is the last, it has to end between two revisions of a page that has a title.
+pub fn read_range<E>(
+  edit cutter: Cutter,
+  start: Start,
+  is_last: Bool,
+  source: fn(edit [u8]) -> Int fails E,
+) -> Reading? {
+  fields = match start {
+    :export(opening) => Fields { opening }
+    :revision => Fields { opening: separator, name: inherited, has_title: true }
+  }
+
+  var reader = Reader { fields, base: Base.empty(edit cutter) }
+  if start is :revision {
+    for name in ["mediawiki", "page"] { reader.xml.enter(name) }
+  }
+
+  reader.read(edit cutter, source)
+  unread = reader.window.unread()
+  if is_last {
+    reader.xml.finish(unread)
+  } else if not (reader.fields.has_title and reader.xml.is_between_tags("mediawiki/page", unread)) {
+    return none
+  }
+
+  Reading { pages: take reader.fields.pages, open: reader.fields.name }
 }
 
 type Reader {
@@ -101,8 +142,8 @@ fn Reader.compare<E>(edit self, source: fn(edit [u8]) -> Int fails E) -> Size? {
 // What has been read of the open wiki, page and revision.
 type Fields {
   opening: u8,
-  wiki: Text = "",
-  title: Text? = none,
+  name: ArticleName = ArticleName { wiki: "", title: none },
+  has_title: Bool = false,
   draft: Draft = Draft {},
   edited: List<u8>? = none,  // The outline of the open <text>, if that was read as an edit.
   pages: List<Page> = [],
@@ -124,11 +165,14 @@ fn Fields.add(edit self, edit cutter: Cutter, element: Element) {
   }
 
   match element.path {
-    "mediawiki/siteinfo/dbname" => @wiki = element.text
-    "mediawiki/page/title" => @title = element.text
+    "mediawiki/siteinfo/dbname" => @name.wiki = element.text
+    "mediawiki/page/title" => {
+      @name.title = element.text
+      @has_title = true
+    }
     "mediawiki/page/revision" => @finish_revision(edit cutter)
-    "mediawiki/page" => @title = none
-    "mediawiki" => @wiki = ""
+    "mediawiki/page" => @has_title = false
+    "mediawiki" => @name.wiki = ""
     else => {}
   }
 }
@@ -154,7 +198,8 @@ fn Fields.set(edit self, edit cutter: Cutter, field: [u8], element: Element) {
 
 fn Fields.finish_revision(edit self, edit cutter: Cutter) {
   draft = replace(edit @draft, Draft {})
-  title = @title else fail Invalid.untitled_page
+  if not @has_title { fail Invalid.untitled_page }
+  title = @name.title else ""
   id = draft.id else fail Invalid.bad_field(title, "id")
   parent = draft.parent else fail Invalid.bad_field(title, "parentid")
   saved = draft.time else fail Invalid.bad_field(title, "timestamp")
@@ -162,10 +207,8 @@ fn Fields.finish_revision(edit self, edit cutter: Cutter) {
   outline = take draft.outline else cutter.outline(@opening, "", separator)
   @opening = separator
 
-  if not (@pages.last() is some(last)
-      and last.article.wiki == @wiki
-      and last.article.title == title) {
-    @pages.push(Page { article: ArticleName { wiki: @wiki, title } })
+  if not (@pages.last() is some(last) and last.article == @name) {
+    @pages.push(Page { article: @name })
   }
 
   edit page = @pages[@pages.size - 1]

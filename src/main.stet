@@ -1,4 +1,5 @@
 import cli
+import cores
 import io
 import system
 import ./builder { Builder }
@@ -57,7 +58,7 @@ fn build(sources: [cli.FileOrDash], out: cli.File) fails Failure {
     fail Failure.refused("{out.text()}: won't replace a file that isn't an index")
   }
 
-  var builder = Builder()
+  var builder = Builder(core_count: cores.count())
   for source in sources {
     add_export(edit builder, source.path()) catch e {
       if e is io.Error(problem) { fail Failure.refused(problem.unquoted()) }
@@ -78,7 +79,18 @@ fn may_replace(path: Path) -> Bool {
 }
 
 fn add_export(edit builder: Builder, path: Path?) {
-  var reader = io.reader_or_stdin(path)
+  file = (if path is some(named) { some(io.open(named)) } else { io.open_stdin() })
+    else return add_stream(edit builder, io.stdin())
+
+  stat = file.stat()
+  is_added = stat.kind is :file and builder.add_file(stat.size, (at, edit buffer) => {
+    if file.read_at(at, edit buffer) < buffer.size { fail file.error(:busy) }  // It has shrunk.
+  })
+
+  if not is_added { add_stream(edit builder, file.into_reader()) }
+}
+
+fn add_stream(edit builder: Builder, take reader: io.Reader) {
   builder.add_stream((edit buffer) => {
     size = min(reader.fill(1), buffer.size)
     buffer[..size].copy_from(reader.buffered()[..size])

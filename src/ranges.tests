@@ -1,0 +1,55 @@
+import sim
+import ./builder { Builder }
+import ./cutter { Settings, terminator }
+import ./samples { export, page }
+
+const settings = Settings { byte_spacing: 4, shortest_range: 100 }
+
+fn in_order(input: [u8]) -> List<List<u8>> {
+  var built = Builder(settings), at = 0
+  built.add_stream((edit buffer) => samples.supply(input, edit at, edit buffer))
+  built.finish()
+}
+
+fn in_ranges(input: [u8]) -> List<List<u8>> {
+  var built = Builder(settings, 3)
+  if not built.add_file(
+    input.size,
+    (at, edit buffer) => buffer.copy_from(input[at..][..buffer.size]),
+  ) {
+    return []
+  }
+
+  built.finish()
+}
+
+// Two wikis' exports, each with pages of several revisions.
+fn sample(seed: u64) -> Text {
+  texts = samples.revisions(seed, 12)
+  pages = List.filled_by(texts.size, i => page("T{i / 4}", i % 7, i, texts[i]))
+  whole = export(pages).replace("</page><page><title>T1</title>", "")
+  whole.replace("<mediawiki>", "<mediawiki><siteinfo><dbname>w</dbname></siteinfo>") + whole
+}
+
+test "ranges give the index that reading in order does" (seed: u64) {
+  expect in_ranges(sample(seed)) == in_order(sample(seed))
+}
+
+test "they do whichever core takes each range" {
+  expected = in_order(sample(1))
+  simulate(() => { expect in_ranges(sample(1)) == expected })
+}
+
+test "an export that the ranges would misread is left to be read in order" {
+  (first, padding) = (page("T", 1, 1, "a"), " ".repeat(200))
+  expect not in_ranges(export([first, padding, first])).is_empty()
+  for pages in [
+    [first, "<!--{padding}{first}-->"],
+    [padding, first],
+    [first + padding, first.replace("<title>T</title>", "")],
+    [first + padding, first.replace("page>", "upload>")],
+    [first + padding, first.replace("</page>", "")],
+  ] {
+    expect in_ranges(export(pages)).is_empty()
+  }
+}
