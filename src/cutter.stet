@@ -26,11 +26,11 @@ pub type Positive = Int where it >= 1
 // These affect a build's time and memory, but not its result.
 pub data Settings {
   levels: Positive = 4,
-  byte_spacing: Positive = 16,         // The average distance between cuts, at the first level.
-  id_spacing: Positive = 8,            // The same at the others.
-  batch_size: Positive = 16_000,       // How many strings a core sorts at a time.
+  byte_spacing: Positive = 16,  // The average distance between cuts, at the first level.
+  id_spacing: Positive = 8,  // The same at the others.
+  batch_size: Positive = 16_000,  // How many strings a core sorts at a time.
   shortest_range: Positive = 1 << 23,  // The fewest bytes of a file that a core is given.
-  long_piece: Positive = 256,          // How many bytes of two tails are compared directly.
+  long_piece: Int where 1 <= it < 255 = 254,  // How many bytes of two tails are compared directly.
 }
 
 // There's more text, or there are more different pieces, than a build can number.

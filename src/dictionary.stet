@@ -3,8 +3,6 @@ import parallel
 import ./cutter { Settings, Store, TooLarge }
 import ./sorting { Batches, Grouped }
 
-pub const offset_bits = 33
-
 // Spare bytes at each end make room for eight-byte loads.
 const margin = 8
 
@@ -18,9 +16,14 @@ pub data Spelling {
 
 const of_text = Spelling { symbol_size: 1, bits: 8, overlap: cutter.overlap }
 
+// A piece has at least two symbols, and equal pieces need three equal bytes to share a batch.
 fn Spelling.of_names(count: Size) -> Spelling {
-  bits = max(u32(count).bit_width(), 1)
+  bits = max(u32(count).bit_width(), 9)
   Spelling { symbol_size: bits.ceil_div(8), bits, overlap: bits.ceil_div(8) }
+}
+
+pub inline fn Spelling.symbol_before(self, bytes: [u8], offset: Int) -> u32 {
+  bytes.load_be32(offset - @symbol_size) >> (32 - @bits)
 }
 
 // One level's different pieces, in order. Piece k is between bounds k and k + 1.
@@ -29,7 +32,7 @@ pub data Dictionary { spelling: Spelling, bytes: List<u8>, bounds: List<Int>, sp
 pub fn Dictionary.count(self) -> Size { @spans.size }
 
 pub inline fn Dictionary.symbol_before(self, offset: Int) -> u32 {
-  @bytes.load_be32(offset - @spelling.symbol_size) >> (32 - @spelling.bits)
+  @spelling.symbol_before(@bytes, offset)
 }
 
 // For each cutter, the name of each of its ids.
@@ -60,7 +63,7 @@ fn merge(stores: [Store], spelling: Spelling, settings: Settings) -> (Dictionary
   var prefixes = List<u32>()
   for store in stores {
     for id in 0..store.count() by settings.batch_size / 64 + 1 {
-      prefixes.push(store.piece(id).load_be16(0))
+      prefixes.push(sorting.prefix_at(store.bytes, store.bounds[id]))
     }
   }
 
@@ -133,7 +136,6 @@ fn join(sorted: [Sorted], spelling: Spelling) -> Dictionary {
     spans.extend(batch.spans)
   }
 
-  if bytes.size >= 1 << offset_bits { fail TooLarge {} }
   bytes.grow_by(margin, 0)
   Dictionary { spelling, bytes, bounds, spans }
 }

@@ -58,6 +58,7 @@ fn build(sources: [cli.FileOrDash], out: cli.File) fails Failure {
     fail Failure.refused("{out.text()}: won't replace a file that isn't an index")
   }
 
+  cores.use_huge_pages()
   var builder = Builder(core_count: cores.count())
   for source in sources {
     add_export(edit builder, source.path()) catch e {

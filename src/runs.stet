@@ -7,9 +7,10 @@
 import parallel
 import ./cutter { Settings, TooLarge }
 import ./dictionary { Dictionary }
+import ./shards { Batch, Rows }
 import ./sorting { Batches }
 import ./suffixes
-import ./tails { Rows, Shard }
+import ./tails
 
 // Consecutive rows whose suffixes follow the same symbol, with the text positions of the first and
 // the last. The terminator is at the end of the text, and counts as preceding position 0.
@@ -36,7 +37,7 @@ pub fn of<T: Owned>(
     })
   }
 
-  expand(levels[0], none, upper, settings, (edit runs) => {
+  expand(levels.remove(0), none, upper, settings, (edit runs) => {
     for edit run in runs {
       (run.first, run.last) = (as_end(run.first, text_size) - 1, as_end(run.last, text_size) - 1)
     }
@@ -74,29 +75,30 @@ fn top_runs(take outlines: List<u32>, spans: [Int], settings: Settings) -> List<
 
 // Turns the runs of a level's pieces into runs of the symbols that those are made of.
 fn expand<T: Owned>(
-  dictionary: Dictionary,
+  take dictionary: Dictionary,
   spans: [Int]?,
   take upper: List<List<Rows>>,
   settings: Settings,
   pack: pure fn(edit [Run]) -> T,
 ) -> List<T> {
   batches = choose_batches(dictionary, settings)
-  (shards, ranks) = parallel.both_complete(
-    () => tails.shards(dictionary, spans, upper, batches, settings),
+  (found, ranks) = parallel.both_complete(
+    () => tails.find(dictionary, spans, upper, batches, settings),
     () => Ranks.of(dictionary, settings.long_piece),
   )
 
+  spelling = copy dictionary.spelling
   preceding = Preceding.of(dictionary, upper)
   var whole_rows_before = List.filled(batches.count + 1, 0)
-  for shard in shards {
+  for shard in found {
     for batch, count in shard.whole_rows { whole_rows_before[batch + 1] += count }
   }
 
   for batch in 0..batches.count { whole_rows_before[batch + 1] += whole_rows_before[batch] }
 
   packed = parallel.filled_by(batches.count, batch => {
-    var runs =
-      sort_batch(dictionary, ranks, shards, batch, preceding.from(whole_rows_before[batch]))
+    cursor = preceding.from(whole_rows_before[batch])
+    var runs = sort_batch(Batch.of(found, batch, spelling), ranks, cursor)
     if runs.is_empty() { none } else { some(pack(edit runs)) }
   })
 
@@ -114,7 +116,7 @@ fn choose_batches(dictionary: Dictionary, settings: Settings) -> Batches {
   var prefixes = List<u32>()
   for name in spacing / 2..dictionary.count() by spacing {
     for at in bounds[name]..bounds[name + 1] - spelling.overlap by spelling.symbol_size {
-      prefixes.push(bytes.load_be16(at))
+      prefixes.push(sorting.prefix_at(bytes, at))
     }
   }
 
@@ -122,51 +124,27 @@ fn choose_batches(dictionary: Dictionary, settings: Settings) -> Batches {
   Batches.of(prefixes, wanted)
 }
 
-// How many tails ahead `sort_batch` asks for the memory that it will read.
-const lookahead = 16
-
-fn sort_batch(
-  dictionary: Dictionary,
-  ranks: Ranks,
-  shards: [Shard],
-  batch: Int,
-  take preceding: Cursor,
-) -> List<Run> {
-  var found = List<(Int, [Rows])>()
-  found.reserve_exact(shards.sum(shard => Int(shard.tails.group(batch).size)))
-  for shard in shards {
-    for tail in shard.tails.group(batch) {
-      dictionary.bytes.prefetch(tail.offset())
-      found.push((tail.offset(), shard.rows[tail.first_rows()..]))
-    }
-  }
-
+fn sort_batch(batch: Batch, ranks: Ranks, take preceding: Cursor) -> List<Run> {
   order = sorting.order(
-    found.size,
-    (i, depth) => dictionary.bytes.load_be64(found[i].0 + depth),
-    (i, depth) => if depth >= ranks.depth { ranks.of_tail(found[i].0) } else { none },
+    batch.starts.size,
+    (i, depth) => batch.key(i, depth),
+    (i, depth) => {
+      if depth < ranks.depth { none } else { some(ranks.of_tail(try batch.long_offset(i))) }
+    },
   )
 
-  var writer = Writer(found.size)
-  for k, i in order {
-    if order.get(k + lookahead) is some(soon) { found[soon].1.prefetch(0) }
-    (offset, onward) = found[i]
-    rows = onward[0]
-    match rows.kind {
-      :uniform => {
-        shift = u32.wrap(offset) -% rows.symbol
-        writer.add(
-          dictionary.bytes[offset - 1],
-          rows.length(),
-          rows.first() + shift,
-          rows.last() + shift,
-        )
-      }
-      :whole => preceding.copy_to(edit writer, rows)
-      :run | :last_run => for run in onward {
-        writer.add(run.symbol, run.length(), run.first(), run.last())
-        if run.kind is :last_run { break }
-      }
+  (rows, starts) = (batch.rows[..], order.map(i => batch.starts[i]))
+  var writer = Writer(rows.size)
+  for k, start in starts {
+    if starts.get(k + 12) is some(soon) { rows.prefetch(soon) }
+    if rows[start].kind is :whole {
+      preceding.copy_to(edit writer, rows[start])
+      continue
+    }
+
+    for run in rows[start..] {
+      writer.add(run.symbol, run.length(), run.first(), run.last())
+      if run.kind is not :run { break }
     }
   }
 
@@ -194,19 +172,19 @@ fn Ranks.of(dictionary: Dictionary, long_piece: Int) -> Ranks {
   if joined.size > suffixes.max_size { fail TooLarge {} }
   var ranks = List.filled(joined.size, u32(0))
   for rank, start in suffixes.sort_bytes(joined) { ranks[start] = u32(rank) }
-  Ranks { depth: long_piece / 16, pieces, ranks }
+  Ranks { depth: long_piece / 8, pieces, ranks }
 }
 
-fn Ranks.of_tail(self, offset: Int) -> u32? {
-  (start, _, first) = try @pieces.get(@pieces.partition_point(piece => piece.1 <= offset))
-  if offset < start { none } else { @ranks[first + offset - start] }
+fn Ranks.of_tail(self, offset: Int) -> u32 {
+  (start, _, first) = @pieces[@pieces.partition_point(piece => piece.1 <= offset)]
+  @ranks[first + offset - start]
 }
 
 // The runs of the level above, with each piece replaced by its last symbol before the overlap. So
 // these are the runs of the suffixes that start with a whole piece.
 type Preceding { stretches: List<List<Rows>>, first_rows: List<Int> }
 
-fn Preceding.of(dictionary: Dictionary, take stretches: List<List<Rows>>) -> Preceding {
+fn Preceding.of(take dictionary: Dictionary, take stretches: List<List<Rows>>) -> Preceding {
   symbols = parallel.filled_by(dictionary.count(), name => {
     dictionary.symbol_before(dictionary.bounds[name + 1] - dictionary.spelling.overlap)
   })

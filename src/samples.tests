@@ -37,7 +37,7 @@ pub fn settings(seed: u64) -> Settings {
     byte_spacing: [1, 3, 10, 128][rng.below(4)],
     id_spacing: [1, 2, 3, 8][rng.below(4)],
     batch_size: [8, 50, 16_000][rng.below(3)],
-    long_piece: [1, 12, 256][rng.below(3)],
+    long_piece: [1, 12, 254][rng.below(3)],
   }
 }
 

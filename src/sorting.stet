@@ -1,4 +1,4 @@
-// Sorts millions of short strings on all cores. They're dealt into batches by their first two
+// Sorts millions of short strings on all cores. They're dealt into batches by their first three
 // bytes, and each batch is small enough to be sorted in one core's cache.
 import sorted/numbers
 
@@ -80,26 +80,48 @@ inline fn sort_tie(edit items: [u64], tie: Tie, number_mask: u64, edit ties: [Ti
 }
 
 // Says which batch a string belongs in. All of one batch's strings sort before all of the next's.
-pub type Batches { pub readonly count: Size, by_prefix: List<u16> } where by_prefix.size == 1 << 16
+pub type Batches {
+  pub readonly count: Size,
+
+  // For each pair of bytes, a place in `numbers`, above a mask for the third byte to add to that.
+  // The mask is 0 unless a batch ends among the strings that start with the pair.
+  by_pair: List<u32>,
+  numbers: List<u16>,
+} where by_pair.size == 1 << 16
+
+pub inline fn prefix_at(bytes: [u8], start: Int) -> u32 { bytes.load_be32(start) >> 8 }
 
 // Shares out the strings that start with these prefixes evenly, into about `wanted` batches.
 pub fn Batches.of(take prefixes: List<u32>, wanted: Size) -> Batches {
   numbers.sort_u32s(edit prefixes)
-  share = prefixes.size / wanted.clamp(1, 4096) + 1
+  share = prefixes.size / wanted.clamp(1, 8192) + 1
 
-  var by_prefix = List<u16>(), count = 0, at = share
+  var lasts = List<u32>(), at = share
   while prefixes.get(at) is some(prefix) {
-    by_prefix.grow_to(Int(prefix) + 1, u16(count))
-    count += 1
+    lasts.push(prefix)
     at = prefixes.partition_point(other => other <= prefix) + share
   }
 
-  by_prefix.grow_to(1 << 16, u16(count))
-  Batches { count: count + 1, by_prefix }
+  var by_pair = List<u32>(), listed: List<u16> = [0], count = 0
+  while lasts.get(count) is some(last) {
+    by_pair.grow_to(last >> 8, u32(listed.size - 1) << 8)
+    by_pair.push((u32(listed.size) << 8) | 0xff)
+    for prefix in Int(last & ~u32(0xff))..=(last | 0xff) {
+      listed.push(u16(count))
+      if lasts.get(count) == u32(prefix) { count += 1 }
+    }
+
+    listed.push(u16(count))
+  }
+
+  by_pair.grow_to(1 << 16, u32(listed.size - 1) << 8)
+  Batches { count: count + 1, by_pair, numbers: listed }
 }
 
 pub inline fn Batches.of_string(self, bytes: [u8], start: Int) -> Int {
-  @by_prefix[bytes.load_be16(start)]
+  prefix = prefix_at(bytes, start)
+  entry = @by_pair[prefix >> 8]
+  @numbers[(entry >> 8) + (entry & prefix & 0xff)]
 }
 
 // Items that are sorted into numbered groups, and are otherwise in their first order.

@@ -13,9 +13,11 @@ test "strings are ordered as by comparing them whole" (seed: u64) {
   expect found.sorted() == List.filled_by(count, i => u32(i))
 }
 
-test "batches are in the order of their strings" (prefixes: List<u16>, wanted: u8) {
-  batches = Batches.of(prefixes.map(prefix => u32(prefix)), wanted)
-  found = (prefixes + [0, 0xffff]).sorted().map(prefix => batches.of_string(prefix.be_bytes(), 0))
+test "batches are in the order of their strings" (words: List<u32>, wanted: u8) {
+  prefixes = words + words.map(word => word ^ 0x100)
+  batches = Batches.of(prefixes.map(prefix => prefix >> 8), wanted)
+  found =
+    (prefixes + [0, 0xffff_ffff]).sorted().map(prefix => batches.of_string(prefix.be_bytes(), 0))
   expect found.is_sorted() and found[found.size - 1] < batches.count
 }
 

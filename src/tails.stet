@@ -5,50 +5,14 @@
 // of the runs in the level above. So this visits those runs, and never a single occurrence.
 import parallel
 import sorted/numbers
-import ./cutter { Settings, TooLarge }
-import ./dictionary { Dictionary, offset_bits }
+import ./cutter { Settings }
+import ./dictionary { Dictionary }
+import ./shards { Kind, Rows, Shard, Writer }
 import ./sorting { Batches, Grouped }
 
-pub type Kind =
-  | run       // A run. If it's a tail's, another follows.
-  | last_run  // The last of a tail's runs.
-
-  // All the rows of several tails of the text, which each follow one byte wherever they occur. The
-  // symbol is the low bits of one tail's offset in the dictionary, and the positions are that
-  // one's.
-  | uniform
-
-  // All the rows of a whole piece. What precedes each depends on the piece before.
-  | whole
-
-// Consecutive rows, with the text positions of the first and the last. There are millions, so the
-// numbers take 40 bits each. Positions count the terminator as being in front of the text.
-pub type Rows { pub symbol: u32, lows: [u32; 3], highs: [u8; 3], pub kind: Kind }
-
-pub inline fn Rows.new(kind: Kind, symbol: u32, length: Int, first: Int, last: Int) -> Rows {
-  lows = [u32.wrap(length), u32.wrap(first), u32.wrap(last)]
-  Rows { symbol, lows, highs: [u8(length >> 32), u8(first >> 32), u8(last >> 32)], kind }
-}
-
-pub inline fn Rows.length(self) -> Int { (Int(@highs[0]) << 32) + @lows[0] }
-pub inline fn Rows.first(self) -> Int { (Int(@highs[1]) << 32) + @lows[1] }
-pub inline fn Rows.last(self) -> Int { (Int(@highs[2]) << 32) + @lows[2] }
-
-// Where a tail's rows start in its shard, above the tail's offset in the dictionary.
-pub type Tail { bits: u64 = 0 }
-
-pub inline fn Tail.offset(self) -> Int { Int(@bits & ((1 << offset_bits) - 1)) }
-pub inline fn Tail.first_rows(self) -> Int { Int(@bits >> offset_bits) }
-
-// The tails of some of the pieces. Pieces that share a tail are in the same shard.
-pub data Shard {
-  rows: List<Rows>,
-  tails: Grouped<Tail>,   // by batch
-  whole_rows: List<Int>,  // For each batch, how many rows start with a whole piece.
-}
-
 // `spans` are those of the level below, and `upper` has the runs of the level above, in order.
-pub fn shards(
+// Pieces that share a tail go in the same shard.
+pub fn find(
   dictionary: Dictionary,
   spans: [Int]?,
   upper: [List<Rows>],
@@ -77,7 +41,9 @@ pub fn shards(
       for i in dealt[k].group(shard) { own.push(runs[i]) }
     }
 
-    Tree.of(dictionary, own).walk(spans).finish(dictionary, batches)
+    var writer = Writer(dictionary.spelling, batches, settings.long_piece)
+    Tree.of(dictionary, own).walk(spans, edit writer)
+    writer.finish()
   })
 }
 
@@ -97,7 +63,7 @@ type Member { run: u32 = 0, place: u32 = 0 }
 
 // The pieces from..to, which are all those that end with the same `size` bytes and one more symbol.
 // Their members are in the order of their rows, in one half of the tree's list.
-type Family { from: Int, to: Int, half: Int, size: Int, span: Int }
+type Family { from: Int, to: Int, half: Int, size: Int }
 
 // The pieces' endings form a tree, which is walked from its root, dividing the runs at each fork.
 type Tree {
@@ -159,24 +125,14 @@ inline fn shared_ending(dictionary: Dictionary, end: Int, other_end: Int) -> Int
   }
 }
 
-// The tails that start at `count` consecutive offsets, and share their Rows.
-type Edge { tail: Tail, count: u32 }
+// Writes a stem for each family, which is all the bytes that its pieces end with.
+fn Tree.walk(take self, spans: [Int]?, edit writer: Writer) {
+  if @runs.is_empty() { return }
 
-type Found { rows: List<Rows> = [], edges: List<Edge> = [] }
-
-// Says that the next Rows to be added are those of these tails.
-inline fn Found.start(edit self, offset: Int, count: Int = 1) {
-  if @rows.size >= 1 << (64 - offset_bits) { fail TooLarge {} }
-  tail = Tail { bits: (u64(@rows.size) << offset_bits) | u64(offset) }
-  @edges.push(Edge { tail, count: u32.of(count) else fail TooLarge {} })
-}
-
-fn Tree.walk(take self, spans: [Int]?) -> Found {
   (step, overlap) = (@dictionary.spelling.symbol_size, @dictionary.spelling.overlap)
-  var found = Found {}, waiting = List<Family>(), fork = Fork.of(@pieces.size)
-  if @runs.is_empty() { return found }
-
-  root = Family { from: 0, to: @pieces.size - 1, half: 0, size: overlap, span: 0 }
+  var waiting = List<Family>(), fork = Fork.of(@pieces.size)
+  var tail_spans: List<Int> = [0]  // The latest stem's, which start with those of its ancestors.
+  root = Family { from: 0, to: @pieces.size - 1, half: 0, size: overlap }
   @divide(root, edit fork, edit waiting)
   while waiting.pop() is some(family) {
     (piece, after) = (@pieces[family.from], @pieces[family.to])
@@ -184,38 +140,34 @@ fn Tree.walk(take self, spans: [Int]?) -> Found {
     (first, last) = (@runs[members[0].run].first(), @runs[members[members.size - 1].run].last())
     length = after.rows_before - piece.rows_before
 
-    // The tails that are shorter than all that the family shares each follow just one symbol.
-    var shared = piece.size, span = family.span
+    var shared = piece.size
     for other in @pieces[family.from + 1..family.to] { shared = min(shared, other.shared) }
+
+    is_fork = family.to - family.from > 1
+    rows = Rows(if is_fork { :run } else { :whole }, 0, length, first, last)
+    writer.start_stem(
+      @dictionary.bytes,
+      piece.end - shared,
+      piece.end,
+      (shared - family.size) / step,
+      rows,
+    )
     if spans is some(below) {
-      var size = family.size
-      loop {
-        span += below[@dictionary.symbol_before(piece.end - size)]
-        size += step
-        if size == shared { break }
-        found.start(piece.end - size)
+      tail_spans.truncate(family.size / step)
+      for size in family.size..shared by step {
         symbol = @dictionary.symbol_before(piece.end - size)
-        found.rows.push(Rows(:last_run, symbol, length, first - span, last - span))
+        tail_spans.push(tail_spans[tail_spans.size - 1] + below[symbol])
       }
-    } else {
-      span = shared - overlap
-      if shared - family.size > 1 {
-        offset = piece.end - shared + 1
-        found.start(offset, shared - family.size - 1)
-        found.rows.push(Rows(:uniform, u32.wrap(offset), length, first - span + 1, last - span + 1))
-      }
+
+      for span in tail_spans[1..] { writer.add_span(span) }
     }
 
-    found.start(piece.end - shared)
-    if family.to - family.from == 1 {
-      found.rows.push(Rows(:whole, 0, length, first - span, last - span))
-    } else {
-      @divide(Family { ..family, size: shared, span }, edit fork, edit waiting)
-      @add_runs(family, fork, span, edit found.rows)
+    writer.start_runs(is_fork)
+    if is_fork {
+      @divide(Family { ..family, size: shared }, edit fork, edit waiting)
+      @add_runs(family, fork, edit writer)
     }
   }
-
-  found
 }
 
 // The branches into which a family was last divided.
@@ -251,7 +203,7 @@ inline fn Tree.divide(edit self, family: Family, edit fork: Fork, edit waiting: 
 }
 
 // Adds the runs of the tail at which the family has just been divided.
-inline fn Tree.add_runs(self, family: Family, fork: Fork, span: Int, edit rows: List<Rows>) {
+inline fn Tree.add_runs(self, family: Family, fork: Fork, edit writer: Writer) {
   var at = family.half + @pieces[family.from].runs_before
   end = family.half + @pieces[family.to].runs_before
   while at < end {
@@ -264,29 +216,7 @@ inline fn Tree.add_runs(self, family: Family, fork: Fork, span: Int, edit rows: 
     }
 
     last = @runs[@members[at - 1].run].last()
-    rows.push(Rows(:run, fork.symbols[branch], length, first - span, last - span))
+    kind = if at < end { Kind.run } else { :last_run }
+    writer.add_run(Rows(kind, fork.symbols[branch], length, first, last))
   }
-
-  rows[rows.size - 1].kind = :last_run
-}
-
-fn Found.finish(take self, dictionary: Dictionary, batches: Batches) -> Shard {
-  tails = Grouped.of(batches.count, Tail {}, add => {
-    for Edge { tail, count } in @edges {
-      for i in 0..count {
-        add(batches.of_string(dictionary.bytes, tail.offset() + i), Tail {
-          bits: tail.bits + u64(i),
-        })
-      }
-    }
-  })
-
-  var whole_rows = List.filled(batches.count, 0)
-  for Edge { tail, .. } in @edges {
-    rows = @rows[tail.first_rows()]
-    batch = batches.of_string(dictionary.bytes, tail.offset())
-    whole_rows[batch] += Int(rows.kind is :whole) * rows.length()
-  }
-
-  Shard { rows: copy @rows[..], tails, whole_rows }
 }
