@@ -9,6 +9,7 @@
 // The pieces' ids, which take four bytes each, are cut in the same way to make the next *level*,
 // and so on. That leaves a revision as a few ids, its *outline*. Cuts depend only on what's in
 // them, so an edit changes only a piece or two at each level, however long the revision is.
+import masks
 
 pub const overlap = 4
 pub const id_size = 4
@@ -25,10 +26,10 @@ pub type Positive = Int where it >= 1
 
 // These affect a build's time and memory, but not its result.
 pub data Settings {
-  levels: Positive = 4,
+  levels: Positive = 5,
   byte_spacing: Positive = 16,  // The average distance between cuts, at the first level.
-  id_spacing: Positive = 8,  // The same at the others.
-  batch_size: Positive = 16_000,  // How many strings a core sorts at a time.
+  id_spacing: Positive = 7,  // The same at the others.
+  batch_size: Positive = 12_000,  // How many strings a core sorts at a time.
   shortest_range: Positive = 1 << 23,  // The fewest bytes of a file that a core is given.
   long_piece: Int where 1 <= it < 255 = 254,  // How many bytes of two tails are compared directly.
 }
@@ -44,7 +45,10 @@ TooLarge is Shown {
 
 const hash_bits = 24
 
-// The different pieces of one level, end to end. Piece k is between bounds k and k + 1.
+// The follower is the place of the piece that most recently came after this one.
+type Known { id: u32, follower: u32 }
+
+// The pieces of one level, end to end. Piece k is between bounds k and k + 1.
 pub type Store {
   pub readonly bytes: List<u8> = [],
   pub readonly bounds: List<Int> = [0],
@@ -52,7 +56,9 @@ pub type Store {
   // Each piece's span, above a hash of its text that doesn't depend on any ids.
   digests: List<u64> = [],
 
-  // A hash table. Each slot is empty, or has a hash of a piece's bytes above its id.
+  // The pieces that can be looked up, and a hash table of them. Each slot is empty, or has a hash
+  // of a piece's bytes above its place in `known`.
+  known: List<Known> = [],
   slots: List<u64> = List.filled(256, 0),
 }
 
@@ -68,6 +74,12 @@ inline fn Store.hash(self, id: Int) -> u64 { @digests[id] & ((1 << hash_bits) - 
 inline fn digest(span: Int, hash: u64) -> u64 {
   if span >= 1 << (64 - hash_bits) { fail TooLarge {} }
   (u64(span) << hash_bits) | (hash >> (64 - hash_bits))
+}
+
+inline fn digest_of_text(piece: [u8]) -> u64 {
+  span = piece.size - overlap
+  ends = (u64(piece.load_le32(1)) << 32) | piece.load_le32(span - 1)
+  digest(span, mix(mix(ends) ^ (u64(span) <<% 32) ^ piece.load_le32(span / 2)))
 }
 
 // Returns the digest of a piece of the next level, which is made of this one's ids.
@@ -94,28 +106,35 @@ inline fn hash_bytes(piece: [u8]) -> u32 {
   max(u32.wrap(mix(hash ^ ending)), 1)
 }
 
-// Returns the piece's id, after adding it if it's new.
-inline fn Store.identify(
-  edit self,
-  piece: [u8],
-  hash: u32,
-  new_digest: fn() -> u64 fails TooLarge,
-) -> u32 {
+// Adds a piece, whether or not it's here already, and returns its id.
+inline fn Store.add(edit self, piece: [u8], below: read Store?) -> u32 {
+  if @count() >= no_id { fail TooLarge {} }
+  @bytes.extend(piece)
+  @bounds.push(@bytes.size)
+  @digests.push(match below {
+    some(store) => store.digest_of_ids(piece)
+    none => digest_of_text(piece)
+  })
+
+  u32(@count() - 1)
+}
+
+// Returns the piece's place in `known`, after adding it if it's new.
+inline fn Store.identify(edit self, piece: [u8], below: read Store?) -> u32 {
+  hash = hash_bytes(piece)
   var at = Int(hash) & (@slots.size - 1)
   while @slots[at] != 0 {
-    known = u32.wrap(@slots[at])
-    if @slots[at] >> 32 == u64(hash) and @piece(known) == piece { return known }
+    place = u32.wrap(@slots[at])
+    if @slots[at] >> 32 == u64(hash) and @piece(@known[place].id) == piece { return place }
     at = (at + 1) & (@slots.size - 1)
   }
 
-  if @count() >= no_id { fail TooLarge {} }
-  id = u32(@count())
-  @slots[at] = (u64(hash) << 32) | id
-  @bytes.extend(piece)
-  @bounds.push(@bytes.size)
-  @digests.push(new_digest())
-  if 2 * @count() > @slots.size { @grow_table() }
-  id
+  place = u32(@known.size)
+  @slots[at] = (u64(hash) << 32) | place
+  id = @add(piece, below)
+  @known.push(Known { id, follower: place })
+  if 2 * @known.size > @slots.size { @grow_table() }
+  place
 }
 
 fn Store.grow_table(edit self) {
@@ -165,23 +184,29 @@ fn Store.spell(self, ids: [u8], edit spelled: List<u8>) {
   for at in id_size..ids.size by id_size { spelled.extend(@piece(ids.load_le32(at))[overlap..]) }
 }
 
+// The largest hash of a cut.
+type Limits { of_text: u32, of_ids: u64 }
+
+// An edit is small if it adds less than this.
+const small_edit = 512
+
 pub type Cutter {
   stores: List<Store>,  // by level
-  byte_limit: u32,      // The largest hash of a cut, at the first level.
-  id_limit: u64,        // The same at the others.
+  limits: Limits,
 
   // The rest are scratch space. `cut` turns `uncut` into `ids`.
   uncut: List<u8> = [],
   ids: List<u8> = [],
   before: List<u8> = [],
-  cuts: List<(Int, u32)> = [],
 }
 
 pub fn Cutter.new(settings: Settings) -> Cutter {
   Cutter {
     stores: List.filled(settings.levels, Store {}),
-    byte_limit: u32(0xffff_ffff / settings.byte_spacing),
-    id_limit: u64((1 << hash_bits) / settings.id_spacing),
+    limits: Limits {
+      of_text: u32(0xffff_ffff / settings.byte_spacing),
+      of_ids: u64((1 << hash_bits) / settings.id_spacing),
+    },
   }
 }
 
@@ -194,7 +219,7 @@ pub fn Cutter.outline(edit self, opening: u8, text: [u8], closing: u8) -> List<u
     swap(edit @ids, edit @uncut)
 
     @uncut.grow_by(overlap, if level == 0 { closing } else { u8.wrap(no_id) })
-    @cut(level)
+    @cut(level, false)
   }
 
   copy @ids
@@ -227,7 +252,7 @@ pub fn Cutter.splice(edit self, edit outline: List<u8>, from: Int, to: Int, inse
     }
 
     @replace(old)
-    @cut(level)
+    @cut(level, inserted.size < small_edit)
     (start, end) = (touched.start, touched.end)
   }
 
@@ -258,62 +283,95 @@ fn Cutter.replace(edit self, part: Cover) {
   @uncut.extend(@before[part.to..])
 }
 
-fn Cutter.cut(edit self, level: Int) {
-  @cuts.clear()
-  if level == 0 {
-    find_byte_cuts(@uncut, @byte_limit, edit @cuts)
-  } else {
-    for at in id_size..@uncut.size - overlap by id_size {
-      if @stores[level - 1].hash(@uncut.load_le32(at)) <= @id_limit { @cuts.push((at, 0)) }
-    }
-  }
-
-  @cuts.push((@uncut.size - overlap, 0))
-
-  // Hashing comes first, so that the table's cache misses overlap.
-  var start = 0
-  for edit cut in @cuts {
-    cut.1 = hash_bytes(@uncut[start..cut.0 + overlap])
-    @stores[level].slots.prefetch(Int(cut.1) & (@stores[level].slots.size - 1))
-    start = cut.0
-  }
-
+// A small edit's pieces are nearly all new, and looking them up would only miss the cache. Any that
+// aren't are merged later.
+fn Cutter.cut(edit self, level: Int, is_small_edit: Bool) {
   @ids.clear()
-  identify_all(edit @stores[level], @stores[..level], @uncut, @cuts, edit @ids)
-}
-
-fn identify_all(
-  edit store: Store,
-  lower: [Store],
-  uncut: [u8],
-  cuts: [(Int, u32)],
-  edit ids: List<u8>,
-) {
-  var start = 0
-  for (next, hash) in cuts {
-    piece = uncut[start..next + overlap]
-    ids.put_le32(store.identify(piece, hash, () => match lower.last() {
-      some(below) => below.digest_of_ids(piece)
-      none => digest(piece.size - overlap, u64(hash) << 32)
-    }))
-
-    start = next
-  }
-}
-
-// Adds where each cut starts, apart from one at the very start or end.
-simd fn find_byte_cuts(text: [u8], limit: u32, edit cuts: List<(Int, u32)>) {
-  for base in 1..text.size - overlap by 64 {
-    var found: u64 = 0
-    for at in reverse base..min(base + 64, text.size - overlap) {
-      found = (found <<% 1) | u64(text.load_le32(at) *% 0x9e37_79b1 <= limit)
+  (limits, uncut) = (@limits, @uncut[..])
+  edit ids = @ids
+  @stores.edit_item(level, (edit lower, edit store, edit _) => {
+    if is_small_edit {
+      store.add_all(Uncut { bytes: uncut, below: lower.last(), limits }, edit ids)
+    } else {
+      store.identify_all(Uncut { bytes: uncut, below: lower.last(), limits }, edit ids)
     }
+  })
+}
 
+fn Store.add_all(edit self, uncut: Uncut, edit ids: List<u8>) {
+  var start = 0
+  for base in 1..=uncut.last_cut() by 32 {
+    var found = uncut.cuts_from(base)
     while found != 0 {
-      cuts.push((base + found.trailing_zeros(), 0))
+      next = base + found.trailing_zeros()
+      ids.put_le32(@add(uncut.bytes[start..next + overlap], uncut.below))
+      start = next
       found &= found - 1
     }
   }
+}
+
+fn Store.identify_all(edit self, uncut: Uncut, edit ids: List<u8>) {
+  var start = 0, previous: u32? = none
+  while start < uncut.last_cut() {
+    var base = start + 1, found = uncut.cuts_from(base)
+    while found == 0 {
+      base += 32
+      found = uncut.cuts_from(base)
+    }
+
+    next = base + found.trailing_zeros()
+    var place = @identify(uncut.bytes[start..next + overlap], uncut.below)
+    if previous is some(before) { @known[before].follower = place }
+    ids.put_le32(@known[place].id)
+    start = next
+
+    // Most text repeats an earlier revision, where one comparison finds both the cut and the id.
+    loop {
+      id = @known[@known[place].follower].id
+      if not uncut.bytes[start..].starts_with(@piece(id)) { break }
+      ids.put_le32(id)
+      start += @piece(id).size - overlap
+      place = @known[place].follower
+    }
+
+    previous = place
+  }
+}
+
+// Text, or ids of the level below, from the start of one piece to the end of another.
+type Uncut { bytes: [u8], below: read Store?, limits: Limits }
+
+inline fn Uncut.last_cut(self) -> Int { @bytes.size - overlap }
+
+// Returns a bit for each of the 32 offsets from `base`, which is set if a cut starts there.
+inline fn Uncut.cuts_from(self, base: Int) -> u32 {
+  count = min(@last_cut() - base, 32)
+  var found = u32.wrap(1 << count)
+  if @below is some(store) {
+    for k in (-base) & (id_size - 1)..count by id_size {
+      found |= u32(store.hash(@bytes.load_le32(base + k)) <= @limits.of_ids) << k
+    }
+  } else if count == 32 {
+    found = text_cuts(@bytes[base..base + 32 + overlap], @limits.of_text)
+  } else {
+    for k in 0..count {
+      found |= u32(is_text_cut(@bytes.load_le32(base + k), @limits.of_text)) << k
+    }
+  }
+
+  found
+}
+
+inline fn is_text_cut(window: u32, limit: u32) -> Bool { window *% 0x9e37_79b1 <= limit }
+
+simd fn text_cuts(text: [u8], limit: u32) -> u32 {
+  require text.size == 32 + overlap
+
+  masks.bitmask_x32(k => {
+    low = u32(text[k]) | (u32(text[k + 1]) << 8)
+    is_text_cut(low | (u32(text[k + 2]) << 16) | (u32(text[k + 3]) << 24), limit)
+  })
 }
 
 // Returns each level's pieces, which can no longer be added to. Eight bytes can be loaded from

@@ -16,7 +16,8 @@ test "an outline spells its text, and a splice gives the edited text's" (seed: u
     cutter.splice(edit outline, from, to, inserted)
     text = text[..from] + inserted + text[to..]
     expect spelled(cutter, outline) == concat([[separator], text, [separator; overlap]])
-    expect cutter.outline(separator, text, separator) == outline
+    whole = cutter.outline(separator, text, separator)
+    expect samples.are_alike(cutter, samples.settings(seed), whole, outline)
   }
 }
 

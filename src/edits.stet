@@ -10,8 +10,8 @@ pub data Hunk { from: Int, to: Int, new_from: Int, new_to: Int }
 // How many equal bytes show that two texts are in step again.
 const anchor_size = 64
 
-// Applying a hunk takes time that grows with the text, so the last one takes all that's left.
-const max_hunks = 512
+// Each hunk leaves some pieces that only lead up to the next, so more than this become one.
+const max_hunks = 16
 
 // Compares the base with the input's text, which ends at its first `<`, and returns that text's
 // size. Returns none if there's no `<` yet. The base mustn't have one.
@@ -24,8 +24,14 @@ pub simd fn compare(base: [u8], input: [u8], edit hunks: List<Hunk>) -> Size? {
     new_from += same
     if from == base.size and (try input.get(new_from)) == '<' { return new_from }
 
+    is_scattered = hunks.size == max_hunks
+    if is_scattered {
+      (from, new_from) = (hunks[0].from, hunks[0].new_from)
+      hunks.clear()
+    }
+
     (before, after) = (base[from..], input[new_from..])
-    found = if hunks.size < max_hunks { find_anchor(before, after) } else { none }
+    found = if is_scattered { none } else { find_anchor(before, after) }
     (skipped, new_skipped) = found else (before.size, try after.find('<'))
     back = common_suffix_size(before[..skipped], after[..new_skipped])
     hunks.push(Hunk {

@@ -32,8 +32,9 @@ test "an edited text has the outline of a plain reading, or is turned down" (see
 
     var next = copy base
     if next.apply(edit own, bytes, text, hunks) is none { continue }
-    expect plainly_read(text) is some(plain)
-      and own.outline(separator, plain, separator) == next.outline
+    expect plainly_read(text) is not none
+    whole = own.outline(separator, plainly_read(text) else "", separator)
+    expect samples.are_alike(own, samples.settings(seed), whole, next.outline)
     (base, bytes) = (next, text)
     accepted += 1
   }
@@ -46,4 +47,11 @@ test "edits that are far apart are separate hunks" {
   var hunks = List<Hunk>()
   expect compare("a cat {middle} sat", "a dog {middle} sits<", edit hunks) == middle.size + 11
   expect hunks.map(hunk => (hunk.to - hunk.from, hunk.new_to - hunk.new_from)) == [(3, 3), (2, 3)]
+}
+
+test "edits all through a text are one hunk" {
+  text = List.filled_by(40, i => "{i} {"word ".repeat(100)}.").join("")
+  var hunks = List<Hunk>()
+  expect compare(text, text.replace(".", "!") + "<", edit hunks) == text.size
+  expect hunks == [Hunk { from: 502, to: text.size, new_from: 502, new_to: text.size }]
 }

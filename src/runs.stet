@@ -232,16 +232,21 @@ inline fn Cursor.copy_to(edit self, edit writer: Writer, whole: Rows) {
   }
 }
 
+const growth = 128
 const no_run = Run { symbol: 0, length: 0, first: 0, last: 0 }
 
 // Takes the rows in order, and joins them into runs. About half start a new one, which is too
 // irregular to branch on.
 type Writer { runs: List<Run>, current: Int = -1, symbol: Int = -1, length: Int = 0 }
 
-fn Writer.new(room: Size) -> Writer { Writer { runs: List.filled(room, no_run) } }
+fn Writer.new(room: Size) -> Writer {
+  var runs = List<Run>()
+  runs.reserve(room + growth)
+  Writer { runs }
+}
 
 inline fn Writer.add(edit self, symbol: u32, length: Int, first: Int, last: Int) {
-  if @current + 1 >= @runs.size { @runs.grow_by(@runs.size / 4 + 1, no_run) }
+  if @current + 1 >= @runs.size { @runs.grow_by(growth, no_run) }
   @runs[@current + 1].first = first
 
   is_new = Int(symbol != @symbol)

@@ -2,7 +2,8 @@
 import random
 import ./builder { Builder }
 import ./container
-import ./cutter { Settings }
+import ./cutter { Cutter, Settings }
+import ./dictionary
 import ./runs { Run }
 
 // Returns versions of a text, each made from the one before by an edit, a revert or a blanking.
@@ -84,4 +85,10 @@ pub fn index_file_of(input: [u8]) -> List<u8> {
   builder.add_stream((edit buffer) => supply(input, edit at, edit buffer))
   container.write(builder.finish(), piece => file.extend(piece))
   file
+}
+
+// Whether two outlines are cut alike at every level. Equal pieces may have different ids.
+pub fn are_alike(own: Cutter, used: Settings, first: [u8], second: [u8]) -> Bool {
+  (_, names) = dictionary.merge_levels([own.finish()], used)
+  first.load_le32s(id => names[0][id]) == second.load_le32s(id => names[0][id])
 }

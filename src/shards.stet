@@ -156,6 +156,8 @@ pub fn Batch.of(shards: [Shard], number: Int, spelling: Spelling) -> Batch {
     owners.grow_to(tails.size, u16(s))
   }
 
+  // In eighths of a tail's size, how far it is to the end of its span.
+  reach = if spelling.symbol_size > 1 { 8 + 8 * number_size / spelling.symbol_size } else { 8 }
   all_stems = shards.map(shard => shard.stems[..])
   var heads = List.filled(tails.size, Head {}), starts = List.filled(tails.size, u32(0))
   var rows = List<Rows>()
@@ -165,6 +167,7 @@ pub fn Batch.of(shards: [Shard], number: Int, spelling: Spelling) -> Batch {
       later = all_stems[owners[i + lookahead]]
       later.prefetch(soon.offset() - 1)
       later.prefetch(soon.offset() + soon.bytes[4] + 20)
+      later.prefetch(soon.offset() + Int(soon.bytes[4]) * reach / 8 + 20)
     }
 
     (stems, offset) = (all_stems[owners[i]], tail.offset())
