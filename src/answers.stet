@@ -39,9 +39,24 @@ pub inline fn Places.each_within(self, start: Number, size: Number, visit: fn([u
   for cluster in @clusters[@clusters.partition_point(cluster => cluster.start + span <= start)..] {
     shift = cluster.start - start
     if shift >= size { break }
-    later = cluster.offsets[cluster.offsets.partition_point(offset => shift + offset < 0)..]
-    visit(later[..later.partition_point(offset => shift + offset < size)], shift)
+    from = count_below(cluster.offsets, -shift)
+    to = count_below(cluster.offsets, size - shift)
+    if from < to { visit(cluster.offsets[from..to], shift) }
   }
+}
+
+// A binary search with no branches to mispredict.
+inline fn count_below(offsets: [u32], limit: Int) -> Size {
+  if offsets.is_empty() { return 0 }
+
+  var from = 0, size = Int(offsets.size)
+  while size > 1 {
+    half = size >> 1
+    from += half * Int(offsets[from + half - 1] < limit)
+    size -= half
+  }
+
+  from + Int(offsets[from] < limit)
 }
 
 pub fn Places.count_within(self, start: Number, size: Number) -> Int {

@@ -40,12 +40,6 @@ pub inline fn Packed.get(self, index: Int) -> Number {
   low_bits(Int.wrap(@bits.load_le64(first_bit / 8) >> (first_bit % 8)), @width)
 }
 
-pub inline fn Packed.prefetch(self, index: Int) {
-  require 0 <= index < @size
-
-  @bits.prefetch(index * @width / 8)
-}
-
 // Returns which range has the number, where range k is from item k up to item k + 1.
 pub fn Packed.range_with(self, number: Number) -> Size? {
   claim if result is some(k) { k + 1 < @size and @get(k) <= number < @get(k + 1) }

@@ -45,6 +45,13 @@ pub inline fn Layout.previous(self, segment: Segment, position: Number, count: S
   // Rows that are neighbors in a run stay neighbors when its symbol is put in front of both. So the
   // row before this one is as far away in the text as it is at the latest sampled position.
   jump = if count > 0 { segment.jumps.get(count - 1) } else { @carried.get(position / span) }
+  @advance(position, jump)
+}
+
+// Moves forward by a boundary's jump, going around the end of the text if need be.
+pub inline fn Layout.advance(self, position: Number, jump: Number) -> Number {
+  claim if succeeds { result < @text_size }
+
   target = position + jump - Int(position + jump >= @text_size) * @text_size
   if target >= @text_size { fail Damaged {} }
   target

@@ -10,6 +10,7 @@ import ./columns { Number }
 import ./container { Source }
 import ./history { Change }
 import ./index_file { Saved }
+import ./lines { Lines }
 import ./answers { Damaged, Places, Totals }
 
 pub type Phrase = Text
@@ -141,14 +142,14 @@ fn Listing.of(saved: Saved, take places: Places) -> Listing {
 
 fn Listing.print(self) {
   // One core fills the next pages while another prints.
-  var buffers = List.filled(8, List<u8>())
+  var buffers = List.filled(8, Lines {})
   _ = buffers.pipeline(
     @pages.size,
     (i, edit lines) => {
       @pages[i].fill(@places, edit lines)
       true
     },
-    (_, edit lines) => print(lines),
+    (_, edit lines) => print(lines.buffer[..lines.size]),
   )
 }
 
@@ -177,16 +178,15 @@ fn pages_of(article: Article, places: Places) -> List<Page> {
   pages
 }
 
-fn Page.fill(self, places: Places, edit lines: List<u8>) {
-  lines.clear()
+fn Page.fill(self, places: Places, edit lines: Lines) {
+  lines.size = 0
+  var prefix = concat([@title, "\t"])
   for revision in @revisions {
-    prefix = "{@title}\t{revision.id}\t"
+    prefix.truncate(@title.size + 1)
+    prefix.extend_number(revision.id, 10)
+    prefix.push('\t')
     places.each_within(revision.start, revision.size, (offsets, shift) => {
-      for offset in offsets {
-        lines.extend(prefix)
-        lines.extend_number(shift + offset, 10)
-        lines.push('\n')
-      }
+      lines.add(prefix, offsets, shift)
     })
   }
 }

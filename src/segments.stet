@@ -74,10 +74,34 @@ pub inline fn Marks.count_up_to(self, offset: Offset) -> Size {
   from + min(later.trailing_zeros(), to - from)
 }
 
-// Asks for the memory that `count_up_to` will read.
-pub inline fn Marks.prefetch(self, offset: Offset) {
-  from = 2 * Int(@buckets[offset >> bucket_bits])
-  for line in 0..3 { @lows.prefetch(from + 64 * line) }
+// The offsets from..to, which have `count` marks at or before them.
+pub data Gap { from: u32 = 0, to: u32 = 0, count: u32 = 0 }
+
+// Returns the gaps that are at least this long, including any at the ends of the segment.
+pub simd fn Marks.long_gaps(self, shortest: u32) -> List<Gap> {
+  var offsets = List.filled(@size() + 2 + 32, u32(span)), gaps = List<Gap>()
+  offsets[0] = 0
+  for bucket in 0..bucket_count {
+    (from, to) = (Int(@buckets[bucket]), Int(@buckets[bucket + 1]))
+    for first in from..to by 32 {
+      (lows, high) = (@lows[2 * first..2 * (first + 32)], u32(bucket << bucket_bits))
+      edit wide = offsets[first + 1..first + 33]
+      for k in 0..32 { wide[k] = high | lows.load_le16(2 * k) }
+    }
+  }
+
+  offsets[@size() + 1..].fill(u32(span))
+  for first in 0..=@size() by 32 {
+    window = offsets[first..first + 33]
+    var found = masks.bitmask_x32(k => window[k] +% shortest <= window[k + 1])
+    while found != 0 {
+      k = found.trailing_zeros()
+      gaps.push(Gap { from: window[k], to: window[k + 1], count: u32(first + k) })
+      found &= found - 1
+    }
+  }
+
+  gaps
 }
 
 pub data Segment {

@@ -1,5 +1,6 @@
 // Lists the positions of a phrase's matches, by walking from each row to the one before it.
 import cores
+import hint
 import parallel
 import sorted/numbers
 import ./answers { Cluster, Damaged, Places, Wanted }
@@ -7,6 +8,7 @@ import ./columns { Number }
 import ./index { Index, Matches }
 import ./packing { Layout }
 import ./segments { Segment, span }
+import ./shortcuts { Shortcuts }
 
 // What to keep of the matches of a phrase of this size.
 pub data Request { wanted: Wanted, size: Size }
@@ -55,6 +57,8 @@ fn cluster(number: Size, take offsets: List<u32>) -> Cluster {
   Cluster { start: number * span, offsets }
 }
 
+type Loaded { shortcuts: Shortcuts, segment: Segment }
+
 // The matches in `count` rows, the last of which is at this position.
 type Walk { position: Number, count: Size }
 
@@ -62,11 +66,17 @@ type Walk { position: Number, count: Size }
 pub fn many(index: Index, matches: Matches, request: Request, spacing: Size = 2048) -> Places {
   if matches.count == 0 { return Places {} }
 
-  loaded = cores.map(List.filled_by(index.segment_count(), i => Size(i)), i => index.segment(i))
+  cores.use_huge_pages()
+  loaded = cores.map(List.filled_by(index.segment_count(), i => Size(i)), number => {
+    segment = index.segment(number)
+    carried = index.layout.carried.get(number)
+    Loaded { shortcuts: Shortcuts.of(segment, number * span, carried, request.size), segment }
+  })
+
   var walks = List<Walk>(), covered: Size = 0
   for anchor in index.anchors(matches, spacing) {
     if not (covered <= anchor.row + 1 <= matches.count) { fail Damaged {} }
-    position = anchor.position(loaded.get(anchor.segment) else fail Damaged {})
+    position = anchor.position((loaded.get(anchor.segment) else fail Damaged {}).segment)
     walks.push(Walk { position, count: anchor.row + 1 - covered })
     covered = anchor.row + 1
   }
@@ -77,80 +87,93 @@ pub fn many(index: Index, matches: Matches, request: Request, spacing: Size = 20
   var shares = List.filled(max(cores.count(), 1), List<Walk>())
   for i, walk in walks.sorted_by(walk => walk.count) { shares[i % shares.size].push(walk) }
   layout = index.layout
-  kept = parallel.map(shares, share => walk_together(layout, loaded, share, request))
+  found = parallel.map(shares, share => walk_together(layout, loaded, share, request))
 
-  var clusters =
-    parallel.filled_by(loaded.size, number => { cluster(number, concat_all(kept, number)) })
+  var clusters = parallel.filled_by(loaded.size, number => {
+    cluster(number, gather(found, number, loaded[number].shortcuts))
+  })
 
   clusters.retain(one => not one.offsets.is_empty())
   Places { clusters }
 }
 
-fn concat_all(kept: [List<List<u32>>], number: Size) -> List<u32> {
-  var all = List<u32>()
-  all.reserve_exact(kept.sum(by_segment => by_segment[number].size))
-  for by_segment in kept { all.extend(by_segment[number]) }
-  all
+// What one core has found in one segment. If one place for each revision will do, a match in a
+// shortcut's gap just sets that gap's bit.
+type Found { offsets: List<u32> = [], gaps: List<u64> = [] }
+
+fn gather(by_core: [List<Found>], number: Size, shortcuts: Shortcuts) -> List<u32> {
+  var offsets = List<u32>(), gaps = List<u64>()
+  offsets.reserve_exact(by_core.sum(found => Int(found[number].offsets.size)))
+  for found in by_core {
+    offsets.extend(found[number].offsets)
+    gaps.grow_to(found[number].gaps.size, 0)
+    for i, word in found[number].gaps { gaps[i] |= word }
+  }
+
+  if not gaps.is_empty() {
+    shortcuts.add_cells(edit offsets, gap => (gaps[gap / 64] >> (gap % 64)) & 1 != 0)
+  }
+
+  offsets
 }
 
-// Each step misses the cache twice, so a core takes steps of this many walks in turn.
+// Most steps miss the cache, so a core takes steps of this many walks in turn.
 const lane_count = 24
 
-// A segment's matches are kept this many at a time, while its cells are in the cache.
-const batch_size = 64
-
-// Returns what to keep in each segment. It takes the walks from the end of the list.
+// Returns what it finds in each segment. It takes the walks from the end of the list.
 simd fn walk_together(
   layout: Layout,
-  loaded: [Segment],
+  loaded: [Loaded],
   take waiting: List<Walk>,
   request: Request,
-) -> List<List<u32>> {
-  var kept = List.filled(loaded.size, List<u32>())
-  var batches = List.filled(loaded.size, [u32(0); batch_size])
-  var sizes = List.filled(loaded.size, u8(0))
-  var lanes = List<Walk>(), counts = [Size(0); lane_count]
+) -> List<Found> {
+  var lanes = List<Walk>()
+  var found = loaded.map(here => match request.wanted {
+    :every_match => Found {}
+    :one_per_revision => Found { gaps: List.filled(here.shortcuts.size().ceil_div(64), 0) }
+  })
+
   loop {
     while lanes.size < lane_count and waiting.pop() is some(walk) { lanes.push(walk) }
-    steps = lanes.min_by(lane => lane.count)?.count else break
+    steps = lanes.min_by(lane => lane.count)?.count else return found
     for _ in 0..steps {
-      for k, lane in lanes {
-        (number, offset) = (lane.position / span, lane.position % span)
-        segment = loaded.get(number) else fail Damaged {}
-        counts[k] = segment.firsts.count_up_to(offset)
-        if counts[k] > 0 { segment.jumps.prefetch(counts[k] - 1) }
-
-        batches[number][sizes[number]] = u32(offset)
-        sizes[number] += 1
-        if sizes[number] == batch_size {
-          keep_all(edit kept[number], segment, number, batches[number], request)
-          sizes[number] = 0
-        }
+      for edit lane in lanes {
+        number = lane.position / span
+        here = loaded.get(number) else fail Damaged {}
+        lane.position = step(layout, here, lane.position, request, edit found[number])
+        loaded[lane.position / span].shortcuts.prefetch_bucket(lane.position % span)
       }
 
-      for k, edit lane in lanes {
-        lane.position = layout.previous(loaded[lane.position / span], lane.position, counts[k])
-        loaded[lane.position / span].firsts.prefetch(lane.position % span)
+      for lane in lanes {
+        loaded[lane.position / span].shortcuts.prefetch(lane.position % span)
       }
     }
 
     for edit lane in lanes { lane.count -= steps }
     lanes.retain(lane => lane.count > 0)
   }
-
-  for number, segment in loaded {
-    keep_all(edit kept[number], segment, number, batches[number][..sizes[number]], request)
-  }
-
-  kept
 }
 
-simd fn keep_all(
-  edit kept: List<u32>,
-  segment: Segment,
-  number: Size,
-  offsets: [u32],
+// Records a match, and returns the position of the row before it.
+inline fn step(
+  layout: Layout,
+  here: Loaded,
+  position: Number,
   request: Request,
-) {
-  for offset in offsets { keep(edit kept, segment, number * span + offset, request) }
+  edit found: Found,
+) -> Number {
+  offset = position % span
+  gap = here.shortcuts.find(offset) else {
+    hint.cold_path()
+    if here.segment.cell_of(position, request.size) is none { fail Damaged {} }
+    found.offsets.push(u32(offset))
+    return layout.previous(here.segment, position, here.segment.firsts.count_up_to(offset))
+  }
+
+  match request.wanted {
+    :every_match => found.offsets.push(u32(offset))
+    :one_per_revision => found.gaps[gap / 64] |= u64(1) << (gap % 64)
+  }
+
+  layout.advance(position, here.shortcuts.jump(gap))
 }
