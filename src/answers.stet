@@ -33,34 +33,61 @@ pub fn Places.push(edit self, position: Number) {
   @clusters[@clusters.size - 1].offsets.push(u32(position - start))
 }
 
+// The places from a position on. It's quickest when each range starts just after the last one's
+// end, as an article's revisions usually do.
+pub type Finder {
+  all: [Cluster],
+  position: Int = -2,
+  start: Number = 0,  // That of the cluster from which these offsets are left.
+  offsets: [u32] = [],
+  later: [Cluster] = [],
+}
+
+pub fn Places.finder(self) -> Finder { Finder { all: @clusters } }
+
 // Calls `visit` with the places in the `size` bytes from `start`, a cluster at a time. It also gets
 // what to add to each offset to measure it from `start`.
-pub inline fn Places.each_within(self, start: Number, size: Number, visit: fn([u32], Int)) {
-  for cluster in @clusters[@clusters.partition_point(cluster => cluster.start + span <= start)..] {
-    shift = cluster.start - start
-    if shift >= size { break }
-    from = count_below(cluster.offsets, -shift)
-    to = count_below(cluster.offsets, size - shift)
-    if from < to { visit(cluster.offsets[from..to], shift) }
-  }
+pub inline fn Finder.each_within(edit self, start: Number, size: Number, visit: fn([u32], Int)) {
+  if not (@position <= start <= @position + 1) { @seek(start) }
+  @advance(start, (_, _) => {})
+  @advance(start + size, (offsets, cluster_start) => visit(offsets, cluster_start - start))
 }
 
-// A binary search with no branches to mispredict.
-inline fn count_below(offsets: [u32], limit: Int) -> Size {
-  if offsets.is_empty() { return 0 }
-
-  var from = 0, size = Int(offsets.size)
-  while size > 1 {
-    half = size >> 1
-    from += half * Int(offsets[from + half - 1] < limit)
-    size -= half
-  }
-
-  from + Int(offsets[from] < limit)
-}
-
-pub fn Places.count_within(self, start: Number, size: Number) -> Int {
+pub fn Finder.count_within(edit self, start: Number, size: Number) -> Int {
   var count = 0
   @each_within(start, size, (offsets, _) => count += offsets.size)
   count
+}
+
+pub fn Finder.has_any_within(edit self, start: Number, size: Number) -> Bool {
+  @seek(start)
+  @advance(start, (_, _) => {})
+  @offsets.first() is some(offset) and @start + offset < start + size
+}
+
+fn Finder.seek(edit self, position: Number) {
+  @later = @all[@all.partition_point(cluster => cluster.start + span <= position)..]
+  (@position, @offsets) = (position, [])
+  if @next_cluster() {
+    @offsets = @offsets[@offsets.partition_point(offset => @start + offset < position)..]
+  }
+}
+
+// Passes on the places before `end`, with their cluster's start.
+inline fn Finder.advance(edit self, end: Int, visit: fn([u32], Number)) {
+  @position = end
+  loop {
+    limit = end - @start
+    count = @offsets.find_where(offset => offset >= limit) else @offsets.size
+    if count > 0 { visit(@offsets[..count], @start) }
+    @offsets = @offsets[count..]
+    if not @offsets.is_empty() or not @next_cluster() { return }
+  }
+}
+
+fn Finder.next_cluster(edit self) -> Bool {
+  rest = @later
+  if rest.is_empty() { return false }
+  (@start, @offsets, @later) = (rest[0].start, rest[0].offsets[..], rest[1..])
+  true
 }

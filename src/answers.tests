@@ -6,12 +6,20 @@ test "the places in a range are those of a plain filter" (
   size: Near,
 ) {
   all = (positions + [start, span - 1, span]).sorted()
-  var places = Places {}, found = List<Int>()
+  var places = Places {}
   for position in all { places.push(position) }
-  places.each_within(start, size, (offsets, shift) => {
-    for offset in offsets { found.push(start + shift + offset) }
-  })
 
-  expect found == all.filter(position => start <= position < start + size).map(near => Int(near))
-  expect places.count_within(start, size) == found.size
+  var finder = places.finder()
+  for from in [Int(start), start + size + 1, start / 2] {
+    var found = List<Int>()
+    finder.each_within(from, size, (offsets, shift) => {
+      for offset in offsets { found.push(from + shift + offset) }
+    })
+
+    expect found == all.filter(position => from <= position < from + size).map(near => Int(near))
+
+    var other = places.finder()
+    expect other.count_within(from, size) == found.size
+    expect other.has_any_within(from, size) == (found.size > 0)
+  }
 }

@@ -23,15 +23,15 @@ fn check_against_plain_search(built: Saved, texts: [Text], phrase: Str) {
 
   every_match = built.places(phrase, :every_match)
   one_each = built.places(phrase, :one_per_revision)
-  var start = 0
+  var start = 0, every_finder = every_match.finder(), one_finder = one_each.finder()
   for i, text in texts {
     var found = List<Int>()
-    every_match.each_within(start, text.size + 1, (offsets, shift) => {
+    every_finder.each_within(start, text.size + 1, (offsets, shift) => {
       found += offsets.map(offset => shift + offset)
     })
 
     expect found == expected[i]
-    expect (one_each.count_within(start, text.size) == 0) == expected[i].is_empty()
+    expect (one_finder.count_within(start, text.size) == 0) == expected[i].is_empty()
     start += text.size + 1
   }
 

@@ -59,10 +59,10 @@ pub fn Collection.places(self, phrase: Str, wanted: Wanted) -> Places {
 // Returns the numbers of the articles that have any of the places, in ascending order.
 pub fn Collection.articles_with(self, places: Places) -> List<Size> {
   Summary { bounds, owners, .. } = @summary
-  var numbers = List<Size>()
+  var numbers = List<Size>(), finder = places.finder()
   for i in 0..owners.size {
     size = Number.of(bounds.get(i + 1) - bounds.get(i)) else fail Damaged {}
-    if places.count_within(bounds.get(i), size) > 0 { numbers.push(owners.get(i)) }
+    if finder.has_any_within(bounds.get(i), size) { numbers.push(owners.get(i)) }
   }
 
   numbers.sort()

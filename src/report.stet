@@ -73,8 +73,9 @@ fn edits(saved: Saved, places: Places) -> Text {
 type Section { text: Text, is_uncertain: Bool }
 
 fn section(article: Article, places: Places) -> Section {
+  var finder = places.finder()
   revisions = article.records
-  has_phrase = revisions.map(revision => places.count_within(revision.start, revision.size) > 0)
+  has_phrase = revisions.map(revision => finder.count_within(revision.start, revision.size) > 0)
   if not has_phrase.has(true) { fail Damaged {} }
 
   var rows = List<List<Text>>(), is_uncertain = false
@@ -141,15 +142,31 @@ fn Listing.of(saved: Saved, take places: Places) -> Listing {
 }
 
 fn Listing.print(self) {
-  // One core fills the next pages while another prints.
-  var buffers = List.filled(8, Lines {})
+  // A short listing isn't worth starting the other cores for.
+  if @pages.size <= pages_at_once {
+    var lines = Lines {}
+    for page in @pages {
+      page.fill(@places, edit lines)
+      print(lines.buffer[..lines.size])
+      lines.size = 0
+    }
+
+    return
+  }
+
+  // The other cores fill the next pages while one prints.
+  var buffers = List.filled(2, List.filled(pages_at_once, Lines {}))
   _ = buffers.pipeline(
-    @pages.size,
-    (i, edit lines) => {
-      @pages[i].fill(@places, edit lines)
+    @pages.size.ceil_div(pages_at_once),
+    (round, edit filled) => {
+      filled.parallel_each((i, edit lines) => {
+        lines.size = 0
+        if @pages.get(round * pages_at_once + i) is some(page) { page.fill(@places, edit lines) }
+      })
+
       true
     },
-    (_, edit lines) => print(lines.buffer[..lines.size]),
+    (_, edit filled) => for lines in filled { print(lines.buffer[..lines.size]) },
   )
 }
 
@@ -158,13 +175,14 @@ type Page { title: Text, revisions: List<Matched> = [] }
 type Matched { id: Int, start: Number, size: Number }
 
 // A page ends with the revision that brings it to this many lines.
-const page_lines = 4096
+const page_lines = 2048
+const pages_at_once = 12
 
 fn pages_of(article: Article, places: Places) -> List<Page> {
   title = printf.replace_control_chars(article.title)
-  var pages = List<Page>(), line_count = page_lines
+  var pages = List<Page>(), line_count = page_lines, finder = places.finder()
   for Record { id, start, size, .. } in article.records {
-    count = places.count_within(start, size)
+    count = finder.count_within(start, size)
     if count == 0 { continue }
     if line_count >= page_lines {
       pages.push(Page { title })
@@ -179,13 +197,12 @@ fn pages_of(article: Article, places: Places) -> List<Page> {
 }
 
 fn Page.fill(self, places: Places, edit lines: Lines) {
-  lines.size = 0
-  var prefix = concat([@title, "\t"])
+  var prefix = concat([@title, "\t"]), finder = places.finder()
   for revision in @revisions {
     prefix.truncate(@title.size + 1)
     prefix.extend_number(revision.id, 10)
     prefix.push('\t')
-    places.each_within(revision.start, revision.size, (offsets, shift) => {
+    finder.each_within(revision.start, revision.size, (offsets, shift) => {
       lines.add(prefix, offsets, shift)
     })
   }
