@@ -16,11 +16,13 @@ pub data Spelling {
 
 const of_text = Spelling { symbol_size: 1, bits: 8, overlap: cutter.overlap }
 
-// A piece has at least two symbols, and equal pieces need three equal bytes to share a batch.
+// Names take at least two bytes, so that every tail has the three that choose its batch.
 fn Spelling.of_names(count: Size) -> Spelling {
   bits = max(u32(count).bit_width(), 9)
   Spelling { symbol_size: bits.ceil_div(8), bits, overlap: bits.ceil_div(8) }
 }
+
+pub inline fn Spelling.is_text(self) -> Bool { @symbol_size == 1 }
 
 pub inline fn Spelling.symbol_before(self, bytes: [u8], offset: Int) -> u32 {
   bytes.load_be32(offset - @symbol_size) >> (32 - @bits)

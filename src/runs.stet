@@ -82,13 +82,13 @@ fn expand<T: Owned>(
   pack: pure fn(edit [Run]) -> T,
 ) -> List<T> {
   batches = choose_batches(dictionary, settings)
-  (found, ranks) = parallel.both_complete(
+  var (found, ranks) = parallel.both_complete(
     () => tails.find(dictionary, spans, upper, batches, settings),
     () => Ranks.of(dictionary, settings.long_piece),
   )
 
   spelling = copy dictionary.spelling
-  preceding = Preceding.of(dictionary, upper)
+  var preceding = Preceding.of(dictionary, upper)
   var whole_rows_before = List.filled(batches.count + 1, 0)
   for shard in found {
     for batch, count in shard.whole_rows { whole_rows_before[batch + 1] += count }
@@ -96,15 +96,22 @@ fn expand<T: Owned>(
 
   for batch in 0..batches.count { whole_rows_before[batch + 1] += whole_rows_before[batch] }
 
-  packed = parallel.filled_by(batches.count, batch => {
-    cursor = preceding.from(whole_rows_before[batch])
-    var runs = sort_batch(Batch.of(found, batch, spelling), ranks, cursor)
-    if runs.is_empty() { none } else { some(pack(edit runs)) }
-  })
-
   var stretches = List<T>()
-  for one in take packed {
-    if take one is some(stretch) { stretches.push(stretch) }
+  round_size = shards.round_size_for(batches, spelling)
+  for first in 0..batches.count by round_size {
+    end = min(first + round_size, batches.count)
+    packed = parallel.filled_by(end - first, i => {
+      cursor = preceding.from(whole_rows_before[first + i])
+      var runs = sort_batch(Batch.of(found, first + i, spelling), ranks, cursor)
+      if runs.is_empty() { none } else { some(pack(edit runs)) }
+    })
+
+    for one in take packed {
+      if take one is some(stretch) { stretches.push(stretch) }
+    }
+
+    for edit shard in found { shard.end_round() }
+    preceding.drop_before(whole_rows_before[end])
   }
 
   stretches
@@ -199,6 +206,12 @@ fn Preceding.of(take dictionary: Dictionary, take stretches: List<List<Rows>>) -
   }
 
   Preceding { stretches, first_rows }
+}
+
+fn Preceding.drop_before(edit self, row: Int) {
+  for k, edit runs in @stretches {
+    if @first_rows[k + 1] <= row { runs = [] }
+  }
 }
 
 // The runs that are left, of which the first has had `used` of its rows copied.

@@ -47,11 +47,17 @@ type Tail { bytes: [u8; 5] = [0; 5] }
 
 inline fn Tail.offset(self) -> Int { @bytes.load_le32(0) }
 
+// The largest level's batches are sorted in rounds, so that each can reuse what the last has freed.
+pub fn round_size_for(batches: Batches, spelling: Spelling) -> Int {
+  if spelling.is_text() { batches.count.ceil_div(5) } else { batches.count }
+}
+
 // The tails of some of the pieces.
 pub type Shard {
   stems: List<u8>,
   long_stems: List<LongStem>,
-  tails: Grouped<Tail>,                // by batch
+  round_size: Int,
+  tails: List<Grouped<Tail>>,          // For each round that's left, by batch.
   pub readonly whole_rows: List<Int>,  // For each batch, how many rows start with a whole piece.
 }
 
@@ -126,10 +132,19 @@ pub fn Writer.finish(take self) -> Shard {
     }
   })
 
+  round_size = round_size_for(@batches, @spelling)
   @stems.grow_by(head_size, 0)  // This makes room for the last loads.
   stems = copy @stems[..]       // This leaves no spare capacity.
-  Shard { stems, long_stems: take @long_stems, tails, whole_rows: take @whole_rows }
+  Shard {
+    stems,
+    long_stems: take @long_stems,
+    round_size,
+    tails: tails.split(round_size),
+    whole_rows: take @whole_rows,
+  }
 }
+
+pub fn Shard.end_round(edit self) { @tails.remove(0) }
 
 fn Shard.long_stem(self, offset: Int) -> LongStem? {
   stem = try @long_stems.get(@long_stems.partition_point(stem => stem.end <= offset))
@@ -149,15 +164,16 @@ pub type Batch {
 // How many tails ahead `Batch.of` asks for the memory that it will read.
 const lookahead = 16
 
+// The batch has to be in the current round.
 pub fn Batch.of(shards: [Shard], number: Int, spelling: Spelling) -> Batch {
   var tails = List<Tail>(), owners = List<u16>()
   for s, shard in shards {
-    tails.extend(shard.tails.group(number))
+    tails.extend(shard.tails[0].group(number % shard.round_size))
     owners.grow_to(tails.size, u16(s))
   }
 
   // In eighths of a tail's size, how far it is to the end of its span.
-  reach = if spelling.symbol_size > 1 { 8 + 8 * number_size / spelling.symbol_size } else { 8 }
+  reach = if spelling.is_text() { 8 } else { 8 + 8 * number_size / spelling.symbol_size }
   all_stems = shards.map(shard => shard.stems[..])
   var heads = List.filled(tails.size, Head {}), starts = List.filled(tails.size, u32(0))
   var rows = List<Rows>()
@@ -200,7 +216,7 @@ inline fn add_rows(
   edit rows: List<Rows>,
 ) {
   var at = end + numbers_size + 1, span = end - start - spelling.overlap
-  if spelling.symbol_size > 1 {
+  if not spelling.is_text() {
     at += number_size * (span / spelling.symbol_size)
     span = load_number(stems, at - number_size)
   }

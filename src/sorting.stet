@@ -143,9 +143,20 @@ pub inline fn Grouped.of<T: Plain>(
     bounds[group + 1] += 1
   })
 
+  bounds.pop()
   Grouped { items, bounds }
 }
 
 pub inline fn Grouped.group<T: Plain>(self, number: Int) -> [T] {
   @items[@bounds[number]..@bounds[number + 1]]
+}
+
+// Cuts it into parts of this many groups, which can be freed one by one.
+pub fn Grouped.split<T: Plain>(self, size: Int) -> List<Grouped<T>> {
+  group_count = @bounds.size - 1
+  List.filled_by(group_count.ceil_div(size), part => {
+    bounds = @bounds[part * size..=min((part + 1) * size, group_count)]
+    items = copy @items[bounds[0]..bounds[bounds.size - 1]]
+    Grouped { items, bounds: bounds.map(bound => bound - bounds[0]) }
+  })
 }

@@ -25,5 +25,6 @@ test "each group has its items in their first order" (items: List<u8>) {
   grouped = Grouped.of(3, u8(0), add => for item in items { add(item % 3, item) })
   for group in 0..3 {
     expect grouped.group(group) == items.filter(item => item % 3 == group)
+    expect grouped.split(2)[group / 2].group(group % 2) == grouped.group(group)
   }
 }
