@@ -311,7 +311,7 @@ fn Store.add_all(edit self, uncut: Uncut, edit ids: List<u8>) {
   }
 }
 
-fn Store.identify_all(edit self, uncut: Uncut, edit ids: List<u8>) {
+simd fn Store.identify_all(edit self, uncut: Uncut, edit ids: List<u8>) {
   var start = 0, previous: u32? = none
   while start < uncut.last_cut() {
     var base = start + 1, found = uncut.cuts_from(base)
@@ -329,7 +329,10 @@ fn Store.identify_all(edit self, uncut: Uncut, edit ids: List<u8>) {
     // Most text repeats an earlier revision, where one comparison finds both the cut and the id.
     loop {
       id = @known[@known[place].follower].id
-      if not uncut.bytes[start..].starts_with(@piece(id)) { break }
+      if not starts_with_piece(uncut.bytes[start..], @bytes[@bounds[id]..], @piece(id).size) {
+        break
+      }
+
       ids.put_le32(id)
       start += @piece(id).size - overlap
       place = @known[place].follower
@@ -337,6 +340,12 @@ fn Store.identify_all(edit self, uncut: Uncut, edit ids: List<u8>) {
 
     previous = place
   }
+}
+
+// The piece is the first `size` bytes of `onward`.
+inline fn starts_with_piece(text: [u8], onward: [u8], size: Size) -> Bool {
+  if size > 64 or min(text.size, onward.size) < 64 { return text.starts_with(onward[..size]) }
+  masks.bitmask_x64(k => text[k] != onward[k]).trailing_zeros() >= size
 }
 
 // Text, or ids of the level below, from the start of one piece to the end of another.

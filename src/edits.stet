@@ -100,6 +100,12 @@ pub fn Base.empty(edit cutter: Cutter) -> Base {
 // Makes the new text the base. It returns none, and is then of no use, if a hunk isn't valid by
 // itself. The text may still be valid then, so the caller has to read it in full.
 pub fn Base.apply(edit self, edit cutter: Cutter, base: [u8], text: [u8], hunks: [Hunk]) -> ()? {
+  // If little of the base is left, it's quicker to start from nothing than to take it apart.
+  if hunks.sum(hunk => hunk.to - hunk.from) > base.size / 2 + milestone_spacing {
+    self = Base.empty(edit cutter)
+    return @apply(edit cutter, "", text, [Hunk { from: 0, to: 0, new_from: 0, new_to: text.size }])
+  }
+
   // Going backward leaves the offsets of the hunks that remain as they were.
   var limit = base.size
   for i, tight in reverse hunks {

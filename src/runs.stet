@@ -135,9 +135,7 @@ fn sort_batch(batch: Batch, ranks: Ranks, take preceding: Cursor) -> List<Run> {
   order = sorting.order(
     batch.starts.size,
     (i, depth) => batch.key(i, depth),
-    (i, depth) => {
-      if depth < ranks.depth { none } else { some(ranks.of_tail(try batch.long_offset(i))) }
-    },
+    (i, _) => { some(ranks.of_tail(try batch.long_offset(i))) },
   )
 
   (rows, starts) = (batch.rows[..], order.map(i => batch.starts[i]))
@@ -160,12 +158,7 @@ fn sort_batch(batch: Batch, ranks: Ranks, take preceding: Cursor) -> List<Run> {
 
 // The order of the long pieces' tails. In text such as "aaa…", comparing them would take quadratic
 // time.
-type Ranks {
-  depth: Int,  // How far tails tie before it's worth looking for them here.
-  // Each one's start and end in the dictionary, and start in `ranks`.
-  pieces: List<(Int, Int, Int)>,
-  ranks: List<u32>,
-}
+type Ranks { pieces: List<(Int, Int, Int)>, ranks: List<u32> }
 
 fn Ranks.of(dictionary: Dictionary, long_piece: Int) -> Ranks {
   var pieces = List<(Int, Int, Int)>(), joined = List<u8>()
@@ -179,7 +172,7 @@ fn Ranks.of(dictionary: Dictionary, long_piece: Int) -> Ranks {
   if joined.size > suffixes.max_size { fail TooLarge {} }
   var ranks = List.filled(joined.size, u32(0))
   for rank, start in suffixes.sort_bytes(joined) { ranks[start] = u32(rank) }
-  Ranks { depth: long_piece / 8, pieces, ranks }
+  Ranks { pieces, ranks }
 }
 
 fn Ranks.of_tail(self, offset: Int) -> u32 {

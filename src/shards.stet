@@ -151,7 +151,12 @@ fn Shard.long_stem(self, offset: Int) -> LongStem? {
   if offset < stem.start { none } else { stem }
 }
 
-type Head { bytes: [u8; head_size] = [0; head_size], shard: u16 = 0, offset: u32 = 0 }
+type Head {
+  bytes: [u8; head_size] = [0; head_size],
+  is_long: Bool = false,
+  shard: u8 = 0,
+  offset: u32 = 0,
+}
 
 // One batch's tails, copied from all the shards. Tail k's rows start at `starts[k]`.
 pub type Batch {
@@ -166,10 +171,10 @@ const lookahead = 16
 
 // The batch has to be in the current round.
 pub fn Batch.of(shards: [Shard], number: Int, spelling: Spelling) -> Batch {
-  var tails = List<Tail>(), owners = List<u16>()
+  var tails = List<Tail>(), owners = List<u8>()
   for s, shard in shards {
     tails.extend(shard.tails[0].group(number % shard.round_size))
-    owners.grow_to(tails.size, u16(s))
+    owners.grow_to(tails.size, u8(s))
   }
 
   // In eighths of a tail's size, how far it is to the end of its span.
@@ -189,7 +194,7 @@ pub fn Batch.of(shards: [Shard], number: Int, spelling: Spelling) -> Batch {
     (stems, offset) = (all_stems[owners[i]], tail.offset())
     edit head = heads[i]
     head.bytes.copy_from(stems[offset..offset + head_size])
-    (head.shard, head.offset) = (owners[i], u32(offset))
+    (head.is_long, head.shard, head.offset) = (tail.bytes[4] == long, owners[i], u32(offset))
     starts[i] = u32(rows.size)
 
     var end = offset + tail.bytes[4], is_longest = false
@@ -249,8 +254,9 @@ pub inline fn Batch.key(self, tail: Int, depth: Int) -> u64 {
 }
 
 // Returns where a tail is in the dictionary, if its stem is long.
-pub fn Batch.long_offset(self, tail: Int) -> Int? {
+pub inline fn Batch.long_offset(self, tail: Int) -> Int? {
   head = @heads[tail]
+  if not head.is_long { return none }
   stem = try @shards[head.shard].long_stem(head.offset)
   stem.dictionary_end - (stem.end - head.offset)
 }
