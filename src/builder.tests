@@ -90,3 +90,13 @@ test "revisions that change nothing add no runs" {
   expect of_texts(List.filled(200, text)).totals().runs
     == of_texts(List.filled(3, text)).totals().runs
 }
+
+test "matches are found across segments, whether they're few or many" {
+  set_time_limit(120s)
+  filler = List.filled_by(6000, i => "word {i} ").join("")
+  texts = List.filled_by(90, i => if i % 9 == 4 { "" } else { "{i} {filler[i..]}" })
+  built = of_texts(texts)
+  expect built.totals().text_bytes > 1 << 22
+  expect built.is_common("word 5") and not built.is_common("d 512 ")
+  for phrase in ["word 5", "d 512 "] { check_against_plain_search(built, texts, phrase) }
+}

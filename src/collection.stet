@@ -50,6 +50,8 @@ pub fn Collection.is_common(self, phrase: Str) -> Bool {
 pub fn Collection.places(self, phrase: Str, wanted: Wanted) -> Places {
   require not phrase.is_empty()
 
+  tested claim never panics  // It's proved of `walks.few`, but not yet of `walks.many`.
+
   matches = @index.find(phrase)
   request = Request { wanted, size: phrase.size }
   if walks.are_many(@index, matches) { return walks.many(@index, matches, request) }

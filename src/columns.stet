@@ -33,7 +33,7 @@ fn pack(numbers: [Number], width: Width) -> Packed {
 
 fn low_bits(number: Int, width: Width) -> Number { number & ((1 << width) - 1) }
 
-pub inline fn Packed.get(self, index: Int) -> Number {
+pub fn Packed.get(self, index: Int) -> Number {
   require 0 <= index < @size
 
   first_bit = index * @width

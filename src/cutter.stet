@@ -24,7 +24,7 @@ pub const terminator: u8 = 0xfe
 
 pub type Positive = Int where it >= 1
 
-// These affect a build's time and memory, but not its result.
+// These affect a build's time and memory, but not its runs or their samples.
 pub data Settings {
   levels: Positive = 5,
   byte_spacing: Positive = 16,  // The average distance between cuts, at the first level.
@@ -387,7 +387,7 @@ simd fn text_cuts(text: [u8], limit: u32) -> u32 {
 // anywhere in one.
 pub fn Cutter.finish(take self) -> List<Store> {
   for edit store in @stores {
-    store.slots = []
+    (store.known, store.slots) = ([], [])
     store.bytes.grow_by(8, 0)
   }
 

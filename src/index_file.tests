@@ -1,4 +1,5 @@
 import crc
+import random
 import ./answers { Damaged }
 import ./report { Question }
 import ./samples
@@ -61,4 +62,17 @@ fn search_every_way(file: [u8], phrase: Str) {
   request = walks.Request { wanted: :one_per_revision, size: phrase.size }
   found = walks.many(saved.index, saved.index.find(phrase), request, 0) catch Damaged {} { return }
   expect found.clusters.size <= saved.index.segment_count()
+}
+
+test "nor can one whose revisions are long enough to have shortcuts" (seed: u64) {
+  text = "a banana {"and so on ".repeat(40)}"
+  file =
+    samples.index_file_of(samples.export(List.filled_by(4, id => samples.page("T", id, 0, text))))
+  var rng = random.new(seed)
+  for _ in 0..20 {
+    var forged = copy file[..file.size - 4]
+    forged[rng.between(signature_size, forged.size - 1)] = u8(rng.below(256))
+    forged.put_le32(crc.crc32c(0, crc.crc32c(0, forged).le_bytes()))
+    search_every_way(forged, "an")
+  }
 }

@@ -63,6 +63,8 @@ pub inline fn Marks.count_up_to(self, offset: Offset) -> Size {
   low = u16.wrap(offset)
   var from = Int(@buckets[offset >> bucket_bits]), to = Int(@buckets[(offset >> bucket_bits) + 1])
   while to - from >= lanes {
+    invariant 0 <= from <= to <= @size()
+
     middle = (from + to) >> 1
     is_before = Int(@lows.load_le16(2 * middle) <= low)
     from += is_before * (middle - from)

@@ -1,6 +1,5 @@
 // Lists the positions of a phrase's matches, by walking from each row to the one before it.
 import cores
-import hint
 import parallel
 import sorted/numbers
 import ./answers { Cluster, Damaged, Places, Wanted }
@@ -20,9 +19,11 @@ pub fn are_many(index: Index, matches: Matches) -> Bool {
 
 // Walks on one core, and reads each segment when it's first reached.
 pub simd fn few(index: Index, matches: Matches, request: Request) -> Places {
+  claim never panics
+
   if matches.count == 0 { return Places {} }
 
-  var reached = Map<Size, Reached>(), position = index.last_position(matches)
+  var reached = Map<SegmentNumber, Reached>(), position = index.last_position(matches)
   for _ in 0..matches.count {
     number = position / span
     edit here = reached.get_or_insert_by(number, () => Reached { segment: index.segment(number) })
@@ -34,6 +35,8 @@ pub simd fn few(index: Index, matches: Matches, request: Request) -> Places {
   clusters = reached.map((number, here) => cluster(number, here.kept))
   Places { clusters: clusters.sorted_by(one => one.start) }
 }
+
+type SegmentNumber = Int where 0 <= it < (1 << 56) / span
 
 type Reached { segment: Segment, kept: List<u32> = [] }
 
@@ -51,7 +54,7 @@ inline fn keep(edit kept: List<u32>, segment: Segment, position: Number, request
   }
 }
 
-fn cluster(number: Size, take offsets: List<u32>) -> Cluster {
+fn cluster(number: SegmentNumber, take offsets: List<u32>) -> Cluster {
   numbers.sort_u32s(edit offsets)
   offsets.truncate(offsets.partition_point(offset => offset != no_match))
   Cluster { start: number * span, offsets }
@@ -164,7 +167,6 @@ inline fn step(
 ) -> Number {
   offset = position % span
   gap = here.shortcuts.find(offset) else {
-    hint.cold_path()
     if here.segment.cell_of(position, request.size) is none { fail Damaged {} }
     found.offsets.push(u32(offset))
     return layout.previous(here.segment, position, here.segment.firsts.count_up_to(offset))

@@ -3,6 +3,8 @@
 
 For a longer run, or to keep the export for timing: PROGRAM=... large.py ARTICLES REVISIONS
 """
+import collections
+import filecmp
 import itertools
 import os
 import random
@@ -17,7 +19,7 @@ rng = random.Random(1)
 vocabulary = ["".join(rng.choices("eeettaaoinshrdlucmfwypé", k=rng.randint(2, 9))) for _ in range(30000)]
 vocabulary[10:14] = ["<ref>", "</ref>", '"quoted"', "R&D"]
 weights = list(itertools.accumulate(1 / rank for rank in range(1, len(vocabulary) + 1)))
-PHRASES = [HOAX, "R&D <ref>", vocabulary[200], vocabulary[9000], "not there"]
+PHRASES = [HOAX, "R&D <ref>", "<ref>", vocabulary[200], vocabulary[9000], "not there"]
 
 
 def words(count):
@@ -86,6 +88,16 @@ for phrase, lines in matches.items():
 
 report = run("history", "large.index", HOAX)
 assert [" ".join(line.split()) for line in report if line.startswith(" ")] == edits
+
+# A common phrase takes another path through the index.
+with_ref = collections.Counter(title for title, _ in {tuple(line.split("\t")[:2]) for line in matches["<ref>"]})
+report = run("history", "large.index", "<ref>")
+headings = {line.split(" of ")[0] for line in report if line.startswith("Article")}
+assert headings == {f"{title}: in {count:,}" for title, count in with_ref.items()}
+
+# A file is read on all cores and a pipe in order, which has to give the same index.
+subprocess.run('cat large.xml | "$PROGRAM" build -o piped.index -', shell=True, check=True)
+assert filecmp.cmp("large.index", "piped.index", shallow=False)
 
 rows = (line.rsplit(None, 1) for line in run("stats", "large.index"))
 stats = {name: int(number.replace(",", "")) for name, number in rows}

@@ -9,6 +9,7 @@ cat <<'END' | "$PROGRAM" build -o index -
 </page></mediawiki>
 END
 test "$("$PROGRAM" count index région)" = 2
+test "$(cat index | "$PROGRAM" count /dev/stdin région)" = 2
 
 # This phrase has the byte that separates revisions inside the index.
 code=0
