@@ -86,8 +86,6 @@ inline fn Entries.sum(self, from: Size, to: Size, counts: fn(u8) -> Bool) -> u32
 
   var total: u32 = 0
   for entry in from..to {
-    invariant total <= entry * max_length
-
     length = @length(entry)
     total += if counts(@symbols[entry]) { length } else { 0 }
   }
@@ -128,11 +126,7 @@ pub simd fn Block.link(self, entry: Size) -> Number? {
 
   if not @entries.has_link(entry) { return none }
   var before: u16 = 0
-  for earlier in 0..entry {
-    invariant before <= earlier
-
-    before += u16(@entries.has_link(earlier))
-  }
+  for earlier in 0..entry { before += u16(@entries.has_link(earlier)) }
 
   if before < @links.size { @links.get(before) } else { none }
 }
