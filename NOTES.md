@@ -3,6 +3,7 @@
 ## Open questions
 - **What is the input?** SPEC.md doesn't say. We read MediaWiki's XML exports, since that's what a volunteer can download.
 - **Who is credited when the revision before an edit can't be seen?** Its text may be hidden, or it may not be in the exports. We can't tell that it lacked the phrase, so nobody is credited. The report says "present by" or "gone by" that edit instead.
+- **Must every search check the whole index?** SPEC.md doesn't say. It does today, so that damage anywhere is refused (rule 6), and that's most of a rare search's time. Checking only the parts that it reads would give the same answers, but would miss damage elsewhere.
 
 ## Rules that must always hold
 1. A count is what I'd get by searching every revision separately, and the places listed are those same matches.
@@ -24,4 +25,5 @@
 - "The latest" in a report is the latest revision that was indexed.
 - Control characters in titles, names and summaries are printed as U+FFFD.
 - `build` replaces only an index or an empty file. It can't add to an index.
-- `build` refuses input with over 4 GB of different pieces, or over 4 billion pieces in all (about 500 GB of text), since its sorts use 32-bit positions.
+- `build` refuses over 1 TB of text, since positions take 40 bits. It also refuses input that outgrows its sorts' 32-bit numbers, which takes gigabytes of text that doesn't repeat.
+- A run of over 32,767 rows is saved as several entries, with no more samples. That adds at most 3 bytes to the index for each 32 KB of text.
