@@ -64,6 +64,8 @@ pub fn encode(article: Article) -> List<u8> {
 }
 
 pub fn decode(bytes: [u8]) -> Article? {
+  claim never panics
+
   var at = 0, records = List<Record>(), id = 0, seconds = 0, end = 0
   title = try (try read_text(bytes, edit at)).utf8()
   while bytes.get(at) is some(flags) {

@@ -92,17 +92,27 @@ fn slot_of(bounds: [Size], position: Size, size: Size) -> Int? {
 pub fn Collection.places(self, phrase: Str, wanted: Wanted) -> Places {
   require not phrase.is_empty()
 
+  claim never panics
+
   var places = Places {}
   match wanted {
     :every_match => for slot, offsets in @locate(phrase) {
-      for offset in offsets { places.push(@bounds[slot] + offset) }
+      for offset in offsets {
+        places.push(position_in(@bounds, slot, offset) else fail Damaged {})
+      }
     }
     :one_per_revision => for slot, count in @count_by_slot(phrase) {
-      if count > 0 { places.push(@bounds[slot]) }
+      if count > 0 {
+        places.push(position_in(@bounds, slot, 0) else fail Damaged {})
+      }
     }
   }
 
   places
+}
+
+fn position_in(bounds: [Size], slot: Int, offset: Int) -> Number? {
+  Number.of(try offset.checked_add(try bounds.get(slot)))
 }
 
 pub fn Collection.articles_with(self, places: Places) -> List<Size> {
