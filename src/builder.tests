@@ -100,3 +100,12 @@ test "matches are found across segments, whether they're few or many" {
   expect built.is_common("word 5") and not built.is_common("d 512 ")
   for phrase in ["word 5", "d 512 "] { check_against_plain_search(built, texts, phrase) }
 }
+
+// Only the record is that large. slow/too_large.py sends the real text.
+test "a text that's one byte too long for 40-bit positions is refused" {
+  var builder = Builder(), page = Page { article: ArticleName { wiki: "", title: "T" } }
+  page.records.add(Record { id: 1, size: (1 << 40) - 2 })
+  page.bounds.push(0)
+  builder.pages.push((0, page))
+  expect builder.finish() fails TooLarge {}
+}

@@ -26,6 +26,7 @@ test "ascending numbers read back, and are counted as in a plain list" (numbers:
 }
 
 test "so are crowded ones, with repeats and empty buckets between them" (gaps: List<u8>) {
+  set_time_limit(120s)
   var numbers = List<Number>(), number = 0
   for gap in gaps {
     for i in 0..5 { numbers.push(number + i / 2) }

@@ -30,3 +30,9 @@ test "repeating a text adds no pieces" {
   for _ in 0..20 { _ = cutter.outline(separator, text, separator) }
   expect cutter.stores == once
 }
+
+test "a piece's span is kept whole, or refused" {
+  longest = (1 << 40) - 1
+  expect Store { digests: [digest(longest, u64.max_value())] }.span(0) == longest
+  expect digest(longest + 1, 0) fails TooLarge {}
+}

@@ -35,3 +35,14 @@ test "a run that's too long for an entry or a block still has one pair of sample
   expect parts.blocks.size == 2
   expect numbers_in(parts.layout.samples).last() == 2
 }
+
+test "a sample keeps both of its positions, in a text of any size" (
+  drawn: (TextSize, TextSize, TextSize),
+) {
+  text_size = each(drawn.0, (1 << 32) + 1, (1 << 40) - 1)
+  (last, first) = (drawn.1 % text_size, text_size - 1 - drawn.2 % text_size)
+  run = Run { symbol: 0, length: 1, first, last }
+  (zone, sample) = sample_between(run, run, 0, text_size)
+  expect (Int(zone) << zone_bits(text_size)) + sample.offset == first
+  expect (first + sample.jump()) % text_size == last
+}
