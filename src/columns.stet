@@ -1,5 +1,7 @@
 // Compact lists of numbers. They're read in the form in which they're saved, so an index takes no
 // more memory than its file, and has nothing to rebuild when it's opened.
+part proofs/columns
+
 import bytes { Bytes }
 
 // A number of this many bits can be read with one 64-bit load, wherever in a byte it starts.
@@ -15,20 +17,45 @@ pub type Packed { pub readonly size: Size, width: Width, bits: List<u8> }
 pub Packed is Bytes
 
 pub fn Packed.of(numbers: [Number]) -> Packed {
-  pack(numbers, max(u64(numbers.max() else 0).bit_width(), 1))
+  claim result.size == numbers.size
+  claim every i, number in numbers { result.get(i) == number }
+
+  width = max(u64(numbers.max() else 0).bit_width(), 1)
+  prove every number in numbers { low_bits(number, width) == number } by {
+    prove number < 1 << width
+  }
+
+  pack(numbers, width)
 }
 
 // Keeps the low `width` bits of each number.
 fn pack(numbers: [Number], width: Width) -> Packed {
+  claim result.size == numbers.size
+  claim every i, number in numbers { result.get(i) == low_bits(number, width) }
+
   var bits = List.filled(numbers.size * width / 8 + 8, u8(0)), pending = u64(0), pending_bits = 0
   for i, number in numbers {
+    invariant bits.size == numbers.size * width / 8 + 8 and pending_bits == i * width % 8
+    invariant pending == u64(bits[i * width / 8]) and pending < 1 << pending_bits
+    invariant every k in 0..i { field(bits, k * width, width) == low_bits(numbers[k], width) }
+
+    spec before = bits
+    spec low = pending
     pending |= u64(low_bits(number, width)) << pending_bits
     bits.store_le64(i * width / 8, pending)
+    proof word_takes_field(low, pending_bits, number, width)
+    prove bits.load_le64(i * width / 8) == pending
+    proof fields_are_kept(before, bits, i, width)
+
+    prove (i + 1) * width / 8 == i * width / 8 + (pending_bits + width) / 8
+    proof loaded_word_has_bytes(bits, i * width / 8)
     pending >>= (pending_bits + width) / 8 * 8
     pending_bits = (pending_bits + width) % 8
   }
 
-  Packed { size: numbers.size, width, bits }
+  packed = Packed { size: numbers.size, width, bits }
+  prove every i in 0..numbers.size { packed.get(i) == field(packed.bits, i * width, width) }
+  packed
 }
 
 fn low_bits(number: Int, width: Width) -> Number { number & ((1 << width) - 1) }

@@ -24,11 +24,13 @@ pub fn Index.sample_count(self) -> Int {
 }
 
 pub fn Index.segment(self, number: Size) -> Segment {
+  claim if succeeds { result.starts.ascend() }
+
   if number >= @segment_count() { fail Damaged {} }
   part = @container.part(@block_count() + number)
   segment = bytes.try_decode<Segment>(part) else fail Damaged {}
   runs = @layout.samples.get(number + 1) - @layout.samples.get(number)
-  if segment.firsts.size() != runs { fail Damaged {} }
+  if segment.firsts.size() != runs or not segment.starts.check_order() { fail Damaged {} }
   segment
 }
 

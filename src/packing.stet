@@ -3,6 +3,8 @@
 // The runs come in the order of their rows, and their samples are needed in the order of the text.
 // So each block's samples are first grouped into a few hundred *zones* of the text, and then each
 // zone's are gathered and sorted by one core.
+part proofs/packing
+
 import bytes
 import parallel
 import sorted/numbers
@@ -250,10 +252,9 @@ fn pack_zone(drafts: [Draft], number: Int, bounds: [Number], text_size: TextSize
   zone_start = number << zone_bits(text_size)
   for start in zone_start..min(zone_start + (1 << zone_bits(text_size)), text_size) by span {
     own = rest[..rest.partition_point(key => zone_start + Int(key >> 32) < start + span)]
-    firsts = Marks.of(own.size, i => Int(own[i] >> 32) % span)
+    firsts = Marks.of(own.map(key => Offset(Int(key >> 32) % span)))
     jumps = own.map(key => gathered[u32.wrap(key)].jump())
-    (starts, limits) = cells(bounds, start)
-    encoded = encode_tightly(Segment { firsts, jumps: Packed.of(jumps), starts, limits })
+    encoded = encode_tightly(segment_of(firsts, jumps, bounds, start))
     zone.segments.push(Encoded { bytes: encoded, sample_count: own.size, last_jump: jumps.last() })
     rest = rest[own.size..]
   }
@@ -275,14 +276,57 @@ fn choose_links(keys: [u64]) -> List<u64> {
   linked
 }
 
-// Returns the `starts` and `limits` of the segment that starts at this position.
-fn cells(bounds: [Number], start: Int) -> (Marks, Packed) {
-  later = bounds[bounds.partition_point(bound => bound <= start)..]
+// Whether some revision's text has all `size` bytes from this position.
+spec fn is_in_one_revision(bounds: [Number], position: Int, size: Int) -> Bool {
+  any k in 1..bounds.size { bounds[k - 1] <= position and position + size < bounds[k] }
+}
+
+// Returns the segment that starts at this position, with a cell for each revision there.
+fn segment_of(take firsts: Marks, jumps: [Number], bounds: [Number], start: Int) -> Segment {
+  require start >= 0, start % span == 0
+
+  // A search accepts a match just if it starts and ends within one revision.
+  claim if bounds.first() == 0 and bounds.is_sorted() {
+    result.starts.ascend() and every position in start..start + span {
+      every size: Size {
+        result.has_room(position, size) == is_in_one_revision(bounds, position, size)
+      }
+    }
+  }
+
+  earlier = bounds.partition_point(bound => bound <= start)
+  later = bounds[earlier..]
   count = later.partition_point(bound => bound < start + span)
 
   // The cell after the last bound has only the terminator, so nothing fits in it.
   limits: List<Number> = List.filled_by(count + 1, cell => later.get(cell) else 0)
-  (Marks.of(count, cell => Offset(later[cell] - start)), Packed.of(limits))
+  offsets = later[..count].map(bound => Offset(bound - start))
+  segment = Segment {
+    firsts,
+    jumps: Packed.of(jumps),
+    starts: Marks.of(offsets),
+    limits: Packed.of(limits),
+  }
+
+  prove every position in start..start + span {
+    every size: Size {
+      if bounds.first() == 0 and bounds.is_sorted() {
+        segment.has_room(position, size) == is_in_one_revision(bounds, position, size)
+      }
+    }
+  } by {
+    prove position % span == position - start
+    segments.rank_is_gap(segment.starts, position - start)
+    cell = segment.cell_at(position)
+    prove cell == 0 or segment.starts.mark(cell - 1) == bounds[earlier + cell - 1] - start
+    prove cell == count or segment.starts.mark(cell) == bounds[earlier + cell] - start
+    prove earlier > 0 and bounds[earlier + cell - 1] <= position
+    prove earlier + cell == bounds.size or position < bounds[earlier + cell]
+    prove segment.limits.get(cell) == (bounds.get(earlier + cell) else 0)
+    revision_around(bounds, earlier + cell, position, size)
+  }
+
+  segment
 }
 
 // How many blocks a core finishes at a time.

@@ -1,5 +1,5 @@
 fn check_marks(offsets: [Offset]) {
-  marks = Marks.of(offsets.size, i => offsets[i])
+  marks = Marks.of(offsets)
   expect List.filled_by(marks.size(), i => marks.get(i)) == offsets
   for near in offsets + [0, span - 1] {
     for offset in max(near - 1, 0)..min(near + 2, span) {
@@ -19,13 +19,18 @@ test "so are crowded ones, on both sides of a bucket's end" {
 
 test "a match has a cell only if it ends before its revision's separator" {
   segment = Segment {
-    firsts: Marks.of(0, _ => 0),
+    firsts: Marks.of([]),
     jumps: Packed.of([]),
-    starts: Marks.of(1, _ => 10),
+    starts: Marks.of([10]),
     limits: Packed.of([span + 10, 3 * span]),
   }
 
   expect segment.cell_of(span + 5, 4) == 0
   expect segment.cell_of(span + 5, 5) is none
   expect segment.cell_of(span + 10, span) == 1
+}
+
+test "marks that aren't in order are noticed" {
+  expect Marks.of([1, 1, 2, span - 1]).check_order()
+  expect not Marks.of([2, 1]).check_order()
 }

@@ -8,9 +8,9 @@ test "a shortcut gives the segment's own jump, and only to a match within one re
 ) {
   (firsts, starts) = (drawn.sorted(), drawn_starts.sorted())
   segment = Segment {
-    firsts: Marks.of(firsts.size, i => firsts[i]),
+    firsts: Marks.of(firsts),
     jumps: Packed.of(List.filled_by(firsts.size, i => Number(i + 1))),
-    starts: Marks.of(starts.size, i => starts[i]),
+    starts: Marks.of(starts),
     limits: Packed.of(starts.map(start => Number(span + start)) + [2 * span + 9]),
   }
 
