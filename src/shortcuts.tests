@@ -1,5 +1,4 @@
 import ./columns { Packed }
-import ./segments { Marks }
 
 test "a shortcut gives the segment's own jump, and only to a match within one revision" (
   drawn: List<Offset>,
