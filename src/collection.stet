@@ -50,7 +50,7 @@ pub fn Collection.is_common(self, phrase: Str) -> Bool {
 pub fn Collection.places(self, phrase: Str, wanted: Wanted) -> Places {
   require not phrase.is_empty()
 
-  tested claim never panics  // It's proved of `walks.few`, but not yet of `walks.many`.
+  claim never panics
 
   matches = @index.find(phrase)
   request = Request { wanted, size: phrase.size }

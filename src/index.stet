@@ -136,6 +136,8 @@ fn Index.row_of(self, clue: Clue) -> Number {
 
 // Steps back in the text from a row that starts a run, until it reaches one that's linked.
 fn Index.anchor_for_run(self, first_row: Number) -> Anchor {
+  claim if succeeds { result.distance < link_spacing }
+
   var cursor = @cursor(0), row = first_row
   for distance in 0..link_spacing {
     spot = @seek(edit cursor, row)
@@ -165,7 +167,7 @@ pub fn Anchor.position(self, segment: Segment) -> Number {
 
 // Some of the matches, from the one numbered `first`, which all follow the same `distance` bytes.
 // With those put in front, they're the rows from `from`.
-type Detour { first: Int, from: Int, count: Int, distance: Size }
+type Detour { first: Number, from: Number, count: Number, distance: Size }
 
 fn is_longer(a: Detour, b: Detour) -> Bool { a.count > b.count }
 
@@ -174,7 +176,9 @@ const max_detours = 256
 
 // Returns matches whose positions are known, so that many walks can run side by side. Their rows
 // are numbered from the first match, in ascending order, and few are under `spacing` apart.
-pub fn Index.anchors(self, matches: Matches, spacing: Size) -> List<Anchor> {
+pub fn Index.anchors(self, matches: Matches, spacing: u16) -> List<Anchor> {
+  claim never panics
+
   var cursor = @cursor(0), anchors = List<Anchor>(), detours = Heap<Detour>()
   detours.push(
     Detour { first: 0, from: matches.from, count: matches.count, distance: 0 },
@@ -182,15 +186,19 @@ pub fn Index.anchors(self, matches: Matches, spacing: Size) -> List<Anchor> {
   )
 
   // A long run has no samples inside it, but its rows part further back in the text.
-  for _ in 0..max_detours {
+  for round in 0..max_detours {
+    invariant every waiting in detours.items() { waiting.distance <= round }
+
     detour = detours.pop(is_longer) else break
     for next in @explore(
       edit cursor,
       detour,
       spacing,
-      4 * spacing + matches.count / 128,
+      4 * Int(spacing) + matches.count / 128,
       edit anchors,
     ) {
+      invariant every waiting in detours.items() { waiting.distance <= round + 1 }
+
       if next.count > matches.count / max_detours { detours.push(next, is_longer) }
     }
   }
@@ -204,15 +212,28 @@ fn Index.explore(
   self,
   edit cursor: Cursor,
   detour: Detour,
-  spacing: Size,
+  spacing: u16,
   patience: Size,
   edit anchors: List<Anchor>,
 ) -> List<Detour> {
-  var further = List<Detour>(), done = 0, due = spacing
+  require detour.distance < max_detours
+
+  claim never panics
+  claim if succeeds {
+    every next in result { next.distance == detour.distance + 1 }
+  }
+
+  var further = List<Detour>(), done: Number = 0, due: Int = spacing
   while done < detour.count {
+    invariant 0 <= due <= done + spacing
+    invariant every next in further { next.distance == detour.distance + 1 }
+
     var spot = @seek(edit cursor, detour.from + done)
     entries = cursor.block.entries
     while done < detour.count and spot.entry < entries.size() {
+      invariant 0 <= due <= done + spacing
+      invariant every next in further { next.distance == detour.distance + 1 }
+
       first = Number.of(detour.first + done) else fail Damaged {}
       if done >= due and spot.offset == 0 and cursor.block.link(spot.entry) is some(sample) {
         anchors.push(@anchor(first, sample, detour.distance))
@@ -225,7 +246,7 @@ fn Index.explore(
 
       count = min(Int(entries.length(spot.entry)) - spot.offset, detour.count - done)
       if count <= 0 { fail Damaged {} }
-      if count > 2 * spacing {
+      if count > 2 * Int(spacing) {
         from = @step(cursor.block, spot, entries.symbols[spot.entry])
         add_detour(edit further, Detour { first, from, count, distance: detour.distance + 1 })
       }
@@ -240,9 +261,13 @@ fn Index.explore(
 
 // Joins the entries of one run again.
 fn add_detour(edit detours: List<Detour>, next: Detour) {
+  proved require every detour in detours { detour.distance == next.distance }
+
+  claim every detour in detours { detour.distance == next.distance }
+
   if edit detours.last() is some(last)
       and (last.first + last.count, last.from + last.count) == (next.first, next.from) {
-    last.count += next.count
+    last.count = Number.of(last.count + next.count) else fail Damaged {}
   } else {
     detours.push(next)
   }

@@ -66,18 +66,43 @@ type Loaded { shortcuts: Shortcuts, segment: Segment }
 type Walk { position: Number, count: Size }
 
 // Cuts the rows into walks of `spacing` or more, and shares those among the cores.
-pub fn many(index: Index, matches: Matches, request: Request, spacing: Size = 2048) -> Places {
+pub fn many(index: Index, matches: Matches, request: Request, spacing: u16 = 2048) -> Places {
+  claim never panics
+
   if matches.count == 0 { return Places {} }
 
   cores.use_huge_pages()
-  loaded = cores.map(List.filled_by(index.segment_count(), i => Size(i)), number => {
-    segment = index.segment(number)
-    carried = index.layout.carried.get(number)
-    Loaded { shortcuts: Shortcuts.of(segment, number * span, carried, request.size), segment }
+  loaded = load_all(index, request.size)
+  walks = plan(index, matches, loaded, spacing)
+  walk_all(index.layout, loaded, share_out(walks, cores.count()), request)
+}
+
+fn load_all(index: Index, size: Size) -> List<Loaded> {
+  claim never panics
+  claim if succeeds { result.size == index.segment_count() }
+
+  cores.map(List.filled_by(index.segment_count(), i => SegmentNumber(i)), number => {
+    load(index, number, size)
   })
+}
+
+fn load(index: Index, number: SegmentNumber, size: Size) -> Loaded {
+  claim never panics
+
+  segment = index.segment(number)
+  carried = index.layout.carried.get(number)
+  Loaded { shortcuts: Shortcuts.of(segment, number * span, carried, size), segment }
+}
+
+fn plan(index: Index, matches: Matches, loaded: [Loaded], spacing: u16) -> List<Walk> {
+  require matches.count > 0
+
+  claim never panics
 
   var walks = List<Walk>(), covered: Size = 0
   for anchor in index.anchors(matches, spacing) {
+    invariant covered <= matches.count
+
     if not (covered <= anchor.row + 1 <= matches.count) { fail Damaged {} }
     position = anchor.position((loaded.get(anchor.segment) else fail Damaged {}).segment)
     walks.push(Walk { position, count: anchor.row + 1 - covered })
@@ -85,15 +110,27 @@ pub fn many(index: Index, matches: Matches, request: Request, spacing: Size = 20
   }
 
   walks.push(Walk { position: index.last_position(matches), count: matches.count - covered })
+  walks
+}
 
-  // The longest go first, so that no core ends on one long walk by itself.
-  var shares = List.filled(max(cores.count(), 1), List<Walk>())
+// The longest go first, so that no core ends on one long walk by itself.
+fn share_out(walks: [Walk], core_count: Int) -> List<List<Walk>> {
+  claim never panics
+
+  var shares = List.filled(max(core_count, 1), List<Walk>())
   for i, walk in walks.sorted_by(walk => walk.count) { shares[i % shares.size].push(walk) }
-  layout = index.layout
-  found = parallel.map(shares, share => walk_together(layout, loaded, share, request))
+  shares
+}
 
+fn walk_all(layout: Layout, loaded: [Loaded], shares: [List<Walk>], request: Request) -> Places {
+  require loaded.size == layout.carried.size
+
+  claim never panics
+
+  found = parallel.map(shares, share => walk_together(layout, loaded, share, request))
+  prove every by_segment in found { has_room_for(by_segment, loaded, request.wanted) }
   var clusters = parallel.filled_by(loaded.size, number => {
-    cluster(number, gather(found, number, loaded[number].shortcuts))
+    cluster(number, gather(found, number, loaded[number].shortcuts, request.wanted))
   })
 
   clusters.retain(one => not one.offsets.is_empty())
@@ -104,16 +141,39 @@ pub fn many(index: Index, matches: Matches, request: Request, spacing: Size = 20
 // shortcut's gap just sets that gap's bit.
 type Found { offsets: List<u32> = [], gaps: List<u64> = [] }
 
-fn gather(by_core: [List<Found>], number: Size, shortcuts: Shortcuts) -> List<u32> {
-  var offsets = List<u32>(), gaps = List<u64>()
-  offsets.reserve_exact(by_core.sum(found => Int(found[number].offsets.size)))
+fn word_count(shortcuts: Shortcuts, wanted: Wanted) -> Size {
+  match wanted {
+    :every_match => 0
+    :one_per_revision => shortcuts.size().ceil_div(64)
+  }
+}
+
+spec fn has_room_for(found: [Found], loaded: [Loaded], wanted: Wanted) -> Bool {
+  found.size == loaded.size and every number, here in found {
+    here.gaps.size == word_count(loaded[number].shortcuts, wanted)
+  }
+}
+
+fn gather(by_core: [List<Found>], number: Size, shortcuts: Shortcuts, wanted: Wanted) -> List<u32> {
+  proved require every found in by_core {
+    number < found.size and found[number].gaps.size == word_count(shortcuts, wanted)
+  }
+
+  claim never panics
+
+  var total: Size = 0
+  for found in by_core {
+    total = Size.of(total + found[number].offsets.size) else fail Damaged {}
+  }
+
+  var offsets = List<u32>(), gaps = List.filled(word_count(shortcuts, wanted), u64(0))
+  offsets.reserve_exact(total)
   for found in by_core {
     offsets.extend(found[number].offsets)
-    gaps.grow_to(found[number].gaps.size, 0)
     for i, word in found[number].gaps { gaps[i] |= word }
   }
 
-  if not gaps.is_empty() {
+  if wanted is :one_per_revision {
     shortcuts.add_cells(edit offsets, gap => (gaps[gap / 64] >> (gap % 64)) & 1 != 0)
   }
 
@@ -130,30 +190,75 @@ simd fn walk_together(
   take waiting: List<Walk>,
   request: Request,
 ) -> List<Found> {
+  require loaded.size == layout.carried.size
+
+  claim never panics
+  claim terminates
+  claim if succeeds { has_room_for(result, loaded, request.wanted) }
+
   var lanes = List<Walk>()
-  var found = loaded.map(here => match request.wanted {
-    :every_match => Found {}
-    :one_per_revision => Found { gaps: List.filled(here.shortcuts.size().ceil_div(64), 0) }
-  })
-
+  var found =
+    loaded.map(here => Found { gaps: List.filled(word_count(here.shortcuts, request.wanted), 0) })
   loop {
-    while lanes.size < lane_count and waiting.pop() is some(walk) { lanes.push(walk) }
-    steps = lanes.min_by(lane => lane.count)?.count else return found
-    for _ in 0..steps {
-      for edit lane in lanes {
-        number = lane.position / span
-        here = loaded.get(number) else fail Damaged {}
-        lane.position = step(layout, here, lane.position, request, edit found[number])
-        loaded[lane.position / span].shortcuts.prefetch_bucket(lane.position % span)
-      }
+    invariant has_room_for(found, loaded, request.wanted)
+    decreases lanes.size + waiting.size
 
-      for lane in lanes {
-        loaded[lane.position / span].shortcuts.prefetch(lane.position % span)
-      }
+    spec left = lanes.size + waiting.size
+    while lanes.size < lane_count and waiting.pop() is some(walk) {
+      invariant lanes.size + waiting.size == left
+
+      lanes.push(walk)
     }
 
-    for edit lane in lanes { lane.count -= steps }
+    steps = lanes[lanes.find_min_by(lane => lane.count) else return found].count
+    spec before = lanes
+    for done in 0..steps {
+      invariant has_room_for(found, loaded, request.wanted)
+      invariant lanes.size == before.size
+      invariant every i, lane in lanes { lane.count == before[i].count - done }
+
+      advance_all(layout, loaded, edit lanes, request, edit found)
+    }
+
+    prove any lane in lanes { lane.count == 0 }
     lanes.retain(lane => lane.count > 0)
+  }
+}
+
+// Takes one step of each walk.
+inline fn advance_all(
+  layout: Layout,
+  loaded: [Loaded],
+  edit lanes: [Walk],
+  request: Request,
+  edit found: [Found],
+) {
+  require loaded.size == layout.carried.size
+  proved require has_room_for(found, loaded, request.wanted)
+  proved require every lane in lanes { lane.count > 0 }
+
+  claim never panics
+  claim if succeeds { has_room_for(found, loaded, request.wanted) }
+  claim if succeeds {
+    every i, lane in lanes { lane.count == (old lanes)[i].count - 1 }
+  }
+
+  for at, edit lane in lanes {
+    invariant has_room_for(found, loaded, request.wanted)
+    invariant every i in 0..lanes.size {
+      lanes[i].count == (old lanes)[i].count - Int(i < at)
+        and (i >= at or lanes[i].position < layout.text_size)
+    }
+
+    number = lane.position / span
+    here = loaded.get(number) else fail Damaged {}
+    lane.position = step(layout, here, lane.position, request, edit found[number])
+    lane.count -= 1
+    loaded[lane.position / span].shortcuts.prefetch_bucket(lane.position % span)
+  }
+
+  for lane in lanes {
+    loaded[lane.position / span].shortcuts.prefetch(lane.position % span)
   }
 }
 
@@ -165,6 +270,12 @@ inline fn step(
   request: Request,
   edit found: Found,
 ) -> Number {
+  proved require found.gaps.size == word_count(here.shortcuts, request.wanted)
+
+  claim never panics
+  claim found.gaps.size == old found.gaps.size
+  claim if succeeds { result < layout.text_size }
+
   offset = position % span
   gap = here.shortcuts.find(offset) else {
     if here.segment.cell_of(position, request.size) is none { fail Damaged {} }

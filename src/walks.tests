@@ -20,7 +20,7 @@ fn positions(index: Index, phrase: Str) -> List<Int> {
   request = Request { wanted: :every_match, size: phrase.size }
   found = few(index, index.find(phrase), request)
   for spacing in [0, 3] {
-    expect many(index, index.find(phrase), request, spacing) == found
+    expect many(index, index.find(phrase), request, u16(spacing)) == found
   }
 
   listed(found)
