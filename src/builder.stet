@@ -12,13 +12,6 @@ import ./packing { Stretch, TextSize }
 import ./ranges
 import ./runs
 
-// This covers both phrases and revisions, since each is made of Strs.
-pub proof fn no_text_has_a_marker(text: Str) {
-  claim every byte in text.bytes { byte != separator and byte != terminator }
-
-  prove is_utf8(text.bytes)
-}
-
 pub type Builder {
   settings: Settings,
   cutters: List<Cutter>,

@@ -5,11 +5,19 @@ import ./answers { Damaged }
 import ./blocks { Block, Spot }
 import ./columns { Number }
 import ./container { Container }
+import ./model { Model }
 import ./packing { Layout, link_spacing }
 import ./segments { Segment, span }
 
 // The container's first parts are the blocks, and then come the segments.
-pub data Index { container: Container, layout: Layout }
+pub data Index {
+  container: Container,
+  layout: Layout,
+
+  // The program never works this out. Each claim is proved whatever it is, so each holds for the
+  // text that was really indexed.
+  model: ProofOnly<Model> = proof_only(Model {}),
+}
 
 pub fn Index.block_count(self) -> Size { @layout.rows.size - 1 }
 
