@@ -51,43 +51,76 @@ pub fn Entries.mark_linked(edit self, entry: Int) {
 // A row, as its entry and the number of rows before it in that entry.
 pub data Spot { entry: Size, offset: u16 }
 
+// How many rows the first entries have. With a symbol, only the rows that have it are counted.
+pub spec fn Entries.total(self, count: Int, wanted: u8?) -> Int {
+  claim result >= 0
+
+  if not (0 < count <= @size()) { return 0 }
+  @total(count - 1, wanted) + @counted(count - 1, wanted)
+}
+
+pub inline fn Entries.counted(self, entry: Int, wanted: u8?) -> u16 {
+  require 0 <= entry < @size()
+
+  length = @length(entry)
+  if (wanted else @symbols[entry]) == @symbols[entry] { length } else { 0 }
+}
+
+// Whether the spot is a counted row, with this many others before it.
+pub spec fn Entries.is_spot(self, spot: Spot, rows: Int, wanted: u8?) -> Bool {
+  spot.entry < @size()
+    and spot.offset < @counted(spot.entry, wanted)
+    and @total(spot.entry, wanted) + spot.offset == rows
+}
+
 // Finds the row that has `rows` rows before it in the block.
 pub simd fn Entries.seek(self, rows: Size) -> Spot? {
   claim if result is some(spot) { spot.entry < @size() }
+  claim if result is some(spot) { @is_spot(spot, rows, none) }
 
-  @seek_by(rows, _ => true)
+  @seek_by(rows, none)
 }
 
 // The same, counting only the rows that have this symbol.
 pub simd fn Entries.seek_symbol(self, rows: Size, symbol: u8) -> Spot? {
   claim if result is some(spot) { spot.entry < @size() }
+  claim if result is some(spot) { @is_spot(spot, rows, symbol) }
 
-  @seek_by(rows, other => other == symbol)
+  @seek_by(rows, symbol)
 }
 
-inline fn Entries.seek_by(self, rows: Size, counts: fn(u8) -> Bool) -> Spot? {
+inline fn Entries.seek_by(self, rows: Size, wanted: u8?) -> Spot? {
+  claim if result is some(spot) { @is_spot(spot, rows, wanted) }
+
   var from: Size = 0, left: Size = rows
   while from + 128 <= @size() {
-    left = Size.of(left - @sum(from, from + 128, counts)) else break
+    invariant from <= @size() and left + @total(from, wanted) == rows
+
+    left = Size.of(left - @sum(from, from + 128, wanted)) else break
     from += 128
   }
 
   for entry in from..@size() {
-    if not counts(@symbols[entry]) { continue }
-    if left < @length(entry) { return Spot { entry, offset: u16(left) } }
-    left -= @length(entry)
+    invariant left + @total(entry, wanted) == rows
+
+    length = @counted(entry, wanted)
+    if left < length { return Spot { entry, offset: u16(left) } }
+    left -= length
   }
 
   none
 }
 
-inline fn Entries.sum(self, from: Size, to: Size, counts: fn(u8) -> Bool) -> u32 {
-  require to <= @size()
+inline fn Entries.sum(self, from: Size, to: Size, wanted: u8?) -> u32 {
+  require from <= to <= @size()
+
+  claim result == @total(to, wanted) - @total(from, wanted)
 
   var total: u32 = 0
   for entry in from..to {
-    length = @length(entry)
-    total += if counts(@symbols[entry]) { length } else { 0 }
+    invariant total == @total(entry, wanted) - @total(from, wanted)
+
+    total += @counted(entry, wanted)
   }
 
   total
@@ -97,15 +130,19 @@ inline fn Entries.sum(self, from: Size, to: Size, counts: fn(u8) -> Bool) -> u32
 pub simd fn Entries.rows_before(self, spot: Spot) -> Number {
   require spot.entry < @size()
 
-  Int(@sum(0, spot.entry, _ => true)) + spot.offset
+  claim result == @total(spot.entry, none) + spot.offset
+
+  Int(@sum(0, spot.entry, none)) + spot.offset
 }
 
 // Returns how many of those have this symbol.
 pub simd fn Entries.count_before(self, spot: Spot, symbol: u8) -> Number {
   require spot.entry < @size()
 
+  claim result == @total(spot.entry, symbol) + Int(@symbols[spot.entry] == symbol) * spot.offset
+
   in_entry = if @symbols[spot.entry] == symbol { spot.offset } else { 0 }
-  Int(@sum(0, spot.entry, other => other == symbol)) + in_entry
+  Int(@sum(0, spot.entry, symbol)) + in_entry
 }
 
 pub data Block {

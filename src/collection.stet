@@ -5,6 +5,7 @@ import ./answers { Damaged, Places, Totals, Wanted }
 import ./columns { Number, Packed }
 import ./container { Container }
 import ./index { Index }
+import ./model { plain_count }
 import ./packing { Layout }
 import ./walks { Request }
 
@@ -37,8 +38,16 @@ pub fn Collection.count(self, phrase: Str) -> Size {
   require not phrase.is_empty()
 
   claim never panics
+  claim if succeeds and @index.reads_are_right() {
+    result == plain_count(@index.model.text, phrase.bytes)
+  }
 
-  @index.find(phrase).count
+  matches = @index.find(phrase)
+  proof if @index.reads_are_right() {
+    @index.model.rows_are_count(phrase.bytes, matches.from, matches.from + matches.count)
+  }
+
+  matches.count
 }
 
 pub fn Collection.is_common(self, phrase: Str) -> Bool {

@@ -1,5 +1,7 @@
 // An r-index (Gagie, Navarro and Prezza). It counts and locates a phrase in a text that it doesn't
 // keep, and decodes only the blocks and segments that the phrase leads to.
+part proofs/index
+
 import bytes
 import ./answers { Damaged }
 import ./blocks { Block, Spot }
@@ -45,6 +47,41 @@ pub fn Index.segment(self, number: Size) -> Segment {
 // A block, with its rows from..to.
 type Cursor { block: Block, from: Number, to: Number }
 
+// Whether all that a call has read was saved from the model's text. The claims about a search's
+// answers rest on this, and index.tests checks it of what a build saves.
+pub spec fn Index.reads_are_right(self) -> Bool {
+  is_layout_right(@layout, @model)
+    and every Index.cursor(_, _) returned cursor { @is_block_right(cursor) }
+}
+
+pub spec fn is_layout_right(layout: Layout, model: Model) -> Bool {
+  model.is_sorted()
+    and layout.text_size == model.size()
+    and every byte in model.text { layout.alphabet.has(byte) }
+}
+
+spec fn Index.is_block_right(self, cursor: Cursor) -> Bool { cursor.has_rows_of(@model, @layout) }
+
+spec fn Cursor.has_rows_of(self, model: Model, layout: Layout) -> Bool {
+  opaque
+
+  Block { entries, targets, .. } = @block
+  (every entry in 0..entries.size() {
+    @row(entry + 1) <= model.size()
+      and every row in @row(entry)..@row(entry + 1) { model.symbol(row) == entries.symbols[entry] }
+  })
+    and every column, symbol in layout.alphabet {
+      column < targets.size and targets.get(column) == model.target(symbol, @from)
+    }
+}
+
+// An entry's first row.
+spec fn Cursor.row(self, entry: Int) -> Int { @from + @block.entries.total(entry, none) }
+
+spec fn Cursor.has_spot(self, spot: Spot, row: Int) -> Bool {
+  @block.entries.is_spot(spot, row - @from, none)
+}
+
 fn Index.cursor(self, number: Size) -> Cursor {
   require number < @block_count()
 
@@ -55,6 +92,10 @@ fn Index.cursor(self, number: Size) -> Cursor {
 // Moves the cursor to the row's block, and finds the row there.
 fn Index.seek(self, edit cursor: Cursor, row: Int) -> Spot {
   claim if succeeds { result.entry < cursor.block.entries.size() }
+  claim if succeeds { cursor.has_spot(result, row) }
+  claim if succeeds and @reads_are_right() and @is_block_right(old cursor) {
+    @is_block_right(cursor)
+  }
 
   wanted = Number.of(row) else fail Damaged {}
   if not (cursor.from <= wanted < cursor.to) {
@@ -65,25 +106,38 @@ fn Index.seek(self, edit cursor: Cursor, row: Int) -> Spot {
   cursor.block.entries.seek(rows_before) else fail Damaged {}
 }
 
-fn Index.first_target(self, block: Block, symbol: u8) -> Number {
+fn Index.first_target(self, cursor: Cursor, symbol: u8) -> Number {
+  claim if succeeds and @is_block_right(cursor) { result == @model.target(symbol, cursor.from) }
+
   column = @layout.alphabet.find(symbol) else fail Damaged {}
-  if column >= block.targets.size { fail Damaged {} }
-  block.targets.get(column)
+  if column >= cursor.block.targets.size { fail Damaged {} }
+  cursor.block.targets.get(column)
 }
 
 // Returns how many suffixes sort before the one that's the symbol followed by this row's.
-fn Index.step(self, block: Block, spot: Spot, symbol: u8) -> Number {
-  require spot.entry < block.entries.size()
+fn Index.step(self, cursor: Cursor, spot: Spot, symbol: u8) -> Number {
+  require spot.entry < cursor.block.entries.size()
 
+  spec row = cursor.row(spot.entry) + spot.offset
   claim if succeeds { result <= @layout.text_size }
+  claim if succeeds and @is_block_right(cursor) and cursor.has_spot(spot, row) {
+    result == @model.target(symbol, row)
+      and row < @model.size()
+      and @model.symbol(row) == cursor.block.entries.symbols[spot.entry]
+  }
 
-  target = @first_target(block, symbol) + block.entries.count_before(spot, symbol)
+  proof spot_has_target(self, cursor, spot, symbol)
+  target = @first_target(cursor, symbol) + cursor.block.entries.count_before(spot, symbol)
   if target > @layout.text_size { fail Damaged {} }
   target
 }
 
 // The rows whose suffixes start with a phrase.
-pub type Matches { from: Number = 0, pub readonly count: Number = 0, clue: Clue = Clue {} }
+pub type Matches {
+  pub readonly from: Number = 0,
+  pub readonly count: Number = 0,
+  clue: Clue = Clue {},
+}
 
 // How to find the last match. It's `distance` bytes before the last row of some run, and putting
 // that run's symbol in front of that row leads to `target`.
@@ -93,15 +147,40 @@ type Clue { symbol: u8 = 0, target: Number = 0, distance: Size = 0 }
 pub fn Index.find(self, phrase: Str) -> Matches {
   require not phrase.is_empty()
 
+  claim if succeeds and @reads_are_right() {
+    @model.has_in_rows(phrase.bytes, result.from, result.from + result.count)
+  }
+
+  proof model.no_text_has_a_marker(phrase)
+  proof if @model.is_sorted() { @model.every_row_has_nothing() }
   var cursor = @cursor(0), from: Number = 0, count: Number = @layout.text_size, clue = Clue {}
   for at, symbol in reverse phrase.bytes {
-    if not @layout.alphabet.has(symbol) { return Matches {} }
+    invariant count > 0
+    invariant if @reads_are_right() {
+      @is_block_right(cursor) and @model.has_in_rows(phrase.bytes[at..], from, from + count)
+    }
+
+    if not @layout.alphabet.has(symbol) {
+      proof if @reads_are_right() { @model.lacks_longer(phrase.bytes, at, 0) }
+      return Matches {}
+    }
+
     first = @seek(edit cursor, from)
-    next_from = @step(cursor.block, first, symbol)
+    next_from = @step(cursor, first, symbol)
     last = @seek(edit cursor, from + count - 1)
     is_last_kept = cursor.block.entries.symbols[last.entry] == symbol
-    next_to = @step(cursor.block, last, symbol) + Int(is_last_kept)
-    if next_to == next_from { return Matches {} }
+    next_to = @step(cursor, last, symbol) + Int(is_last_kept)
+    prove if @reads_are_right() { @model.has_in_rows(phrase.bytes[at..], next_from, next_to) } by {
+      @model.next_target(symbol, from + count - 1)
+      prove phrase.bytes[at..][1..] == phrase.bytes[at + 1..]
+      @model.narrows(phrase.bytes[at..], from, from + count)
+    }
+
+    if next_to == next_from {
+      proof if @reads_are_right() { @model.lacks_longer(phrase.bytes, at, next_to) }
+      return Matches {}
+    }
+
     if not (next_from < next_to <= @layout.text_size) { fail Damaged {} }
 
     // The last row that has this symbol either is the last row, or ends a run. In the first step
@@ -132,14 +211,14 @@ fn Index.row_of(self, clue: Clue) -> Number {
   var low: Size = 0, high = @block_count()
   while high - low > 1 {
     middle = (low + high) / 2
-    is_reached = @first_target(@cursor(middle).block, clue.symbol) <= clue.target
+    is_reached = @first_target(@cursor(middle), clue.symbol) <= clue.target
     if is_reached { low = middle } else { high = middle }
   }
 
-  Cursor { block, from, .. } = @cursor(low)
-  rank = Size.of(clue.target - @first_target(block, clue.symbol)) else fail Damaged {}
-  spot = block.entries.seek_symbol(rank, clue.symbol) else fail Damaged {}
-  Number.of(from + block.entries.rows_before(spot)) else fail Damaged {}
+  cursor = @cursor(low)
+  rank = Size.of(clue.target - @first_target(cursor, clue.symbol)) else fail Damaged {}
+  spot = cursor.block.entries.seek_symbol(rank, clue.symbol) else fail Damaged {}
+  Number.of(cursor.from + cursor.block.entries.rows_before(spot)) else fail Damaged {}
 }
 
 // Steps back in the text from a row that starts a run, until it reaches one that's linked.
@@ -153,7 +232,7 @@ fn Index.anchor_for_run(self, first_row: Number) -> Anchor {
       return @anchor(first_row, sample, distance)
     }
 
-    row = @step(cursor.block, spot, cursor.block.entries.symbols[spot.entry])
+    row = @step(cursor, spot, cursor.block.entries.symbols[spot.entry])
   }
 
   fail Damaged {}
@@ -255,7 +334,7 @@ fn Index.explore(
       count = min(Int(entries.length(spot.entry)) - spot.offset, detour.count - done)
       if count <= 0 { fail Damaged {} }
       if count > 2 * Int(spacing) {
-        from = @step(cursor.block, spot, entries.symbols[spot.entry])
+        from = @step(cursor, spot, entries.symbols[spot.entry])
         add_detour(edit further, Detour { first, from, count, distance: detour.distance + 1 })
       }
 

@@ -1,0 +1,33 @@
+// The claims about a search assume that what it reads is right. These tests check that of what a
+// build saves, by the same definitions.
+import ./collection { Collection }
+import ./samples
+
+fn model_of(texts: [Text]) -> Model {
+  text = concat([texts.flat_map(one => concat([one, [0xff]])), [0xfe]])
+  var positions = List.filled_by(text.size, i => i), rows = List.filled(text.size, 0)
+  positions.sort_with((a, b) => text[a..] < text[b..])
+  for row, position in positions { rows[position] = row }
+  Model { text, positions, rows }
+}
+
+fn check_layout(layout: Layout, model: Model) {
+  tested claim is_layout_right(layout, model)
+}
+
+fn check_block(cursor: Cursor, layout: Layout, model: Model) {
+  tested claim cursor.has_rows_of(model, layout)
+}
+
+fn check_saved(texts: [Text]) {
+  pages = List.filled_by(texts.size, i => samples.page("T", i, i, texts[i]))
+  file = samples.index_file_of(samples.export(pages))
+  collection = Collection.open(Container.open(:memory(file)))
+  (index, model) = (collection.index, model_of(texts))
+  check_layout(index.layout, model)
+  for number in 0..index.block_count() { check_block(index.cursor(number), index.layout, model) }
+}
+
+test "a build saves what the claims about a search assume" (seed: u64) {
+  check_saved(samples.revisions(seed, 4, first_size: 20))
+}
