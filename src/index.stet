@@ -1,6 +1,6 @@
 // An r-index (Gagie, Navarro and Prezza). It counts and locates a phrase in a text that it doesn't
 // keep, and decodes only the blocks and segments that the phrase leads to.
-part proofs/index
+part assumptions, proofs/index
 
 import bytes
 import ./answers { Damaged }
@@ -9,7 +9,7 @@ import ./columns { Number }
 import ./container { Container }
 import ./model { Model }
 import ./packing { Layout, link_spacing }
-import ./segments { Segment, span }
+import ./segments { Offset, Segment, span }
 
 // The container's first parts are the blocks, and then come the segments.
 pub data Index {
@@ -46,37 +46,6 @@ pub fn Index.segment(self, number: Size) -> Segment {
 
 // A block, with its rows from..to.
 type Cursor { block: Block, from: Number, to: Number }
-
-// Whether all that a call has read was saved from the model's text. The claims about a search's
-// answers rest on this, and index.tests checks it of what a build saves.
-pub spec fn Index.reads_are_right(self) -> Bool {
-  is_layout_right(@layout, @model)
-    and every Index.cursor(_, _) returned cursor { @is_block_right(cursor) }
-}
-
-pub spec fn is_layout_right(layout: Layout, model: Model) -> Bool {
-  model.is_sorted()
-    and layout.text_size == model.size()
-    and every byte in model.text { layout.alphabet.has(byte) }
-}
-
-spec fn Index.is_block_right(self, cursor: Cursor) -> Bool { cursor.has_rows_of(@model, @layout) }
-
-spec fn Cursor.has_rows_of(self, model: Model, layout: Layout) -> Bool {
-  opaque
-
-  Block { entries, targets, .. } = @block
-  (every entry in 0..entries.size() {
-    @row(entry + 1) <= model.size()
-      and every row in @row(entry)..@row(entry + 1) { model.symbol(row) == entries.symbols[entry] }
-  })
-    and every column, symbol in layout.alphabet {
-      column < targets.size and targets.get(column) == model.target(symbol, @from)
-    }
-}
-
-// An entry's first row.
-spec fn Cursor.row(self, entry: Int) -> Int { @from + @block.entries.total(entry, none) }
 
 spec fn Cursor.has_spot(self, spot: Spot, row: Int) -> Bool {
   @block.entries.is_spot(spot, row - @from, none)
@@ -143,6 +112,17 @@ pub type Matches {
 // that run's symbol in front of that row leads to `target`.
 type Clue { symbol: u8 = 0, target: Number = 0, distance: Size = 0 }
 
+spec fn Clue.leads_to(self, model: Model, row: Int, remaining: Int) -> Bool {
+  0 <= @target < model.size()
+    and 0 <= model.position(@target) < model.size() - 1
+    and model.text[model.position(@target)] == @symbol
+    and model.position(row) == model.position(@target) + 1 + remaining - @distance
+}
+
+pub spec fn Matches.are_in(self, model: Model) -> Bool {
+  @count == 0 or (@from + @count <= model.size() and @clue.leads_to(model, @from + @count - 1, 0))
+}
+
 // Searches backward, narrowing the rows to those that start with more and more of the phrase's end.
 pub fn Index.find(self, phrase: Str) -> Matches {
   require not phrase.is_empty()
@@ -151,6 +131,8 @@ pub fn Index.find(self, phrase: Str) -> Matches {
     @model.has_in_rows(phrase.bytes, result.from, result.from + result.count)
   }
 
+  claim if succeeds and @reads_are_right() { result.are_in(@model) }
+
   proof model.no_text_has_a_marker(phrase)
   proof if @model.is_sorted() { @model.every_row_has_nothing() }
   var cursor = @cursor(0), from: Number = 0, count: Number = @layout.text_size, clue = Clue {}
@@ -158,6 +140,10 @@ pub fn Index.find(self, phrase: Str) -> Matches {
     invariant count > 0
     invariant if @reads_are_right() {
       @is_block_right(cursor) and @model.has_in_rows(phrase.bytes[at..], from, from + count)
+    }
+
+    invariant if @reads_are_right() and at < phrase.size {
+      from + count <= @model.size() and clue.leads_to(@model, from + count - 1, at)
     }
 
     if not @layout.alphabet.has(symbol) {
@@ -189,6 +175,13 @@ pub fn Index.find(self, phrase: Str) -> Matches {
       clue = Clue { symbol, target: next_to - 1, distance: at + 1 }
     }
 
+    prove if @reads_are_right() { clue.leads_to(@model, next_to - 1, at) } by {
+      @model.match_in_row(phrase.bytes[at..], next_from, next_to, next_to - 1)
+      @model.at_position(@model.position(next_to - 1))
+      @model.back_is_target(from + count - 1)
+      @model.at_row(from + count - 1)
+    }
+
     (from, count) = (next_from, next_to - next_from)
   }
 
@@ -199,15 +192,31 @@ pub fn Index.find(self, phrase: Str) -> Matches {
 pub fn Index.last_position(self, matches: Matches) -> Number {
   require matches.count > 0
 
-  anchor = @anchor_for_run((@row_of(matches.clue) + 1) % @layout.text_size)
-  after = anchor.position(@segment(anchor.segment))
+  claim if succeeds and @reads_are_right() and matches.are_in(@model) {
+    result == @model.position(matches.from + matches.count - 1)
+  }
+
+  row = @row_of(matches.clue)
+  next_row = if row + 1 < @layout.text_size { row + 1 } else { 0 }
+  anchor = @anchor_for_run(next_row)
+  sampled = @segment(anchor.segment)
+  after = anchor.position(sampled)
+  proof anchor_locates(self, anchor, sampled, next_row)
   segment = @segment(after / span)
-  end_of_run = @layout.previous(segment, after, segment.firsts.count_up_to(after % span))
+  end_of_run = @layout.previous(segment, after)
+  proof jump_is_right(self, segment, next_row)
+  proof if @reads_are_right() and matches.are_in(@model) { @model.at_row(row) }
   Number.of(end_of_run - matches.clue.distance) else fail Damaged {}
 }
 
 // Undoes the clue's step.
 fn Index.row_of(self, clue: Clue) -> Number {
+  claim if succeeds and @reads_are_right() {
+    result < @model.size()
+      and @model.back(result) == clue.target
+      and @model.symbol(result) == clue.symbol
+  }
+
   var low: Size = 0, high = @block_count()
   while high - low > 1 {
     middle = (low + high) / 2
@@ -218,21 +227,36 @@ fn Index.row_of(self, clue: Clue) -> Number {
   cursor = @cursor(low)
   rank = Size.of(clue.target - @first_target(cursor, clue.symbol)) else fail Damaged {}
   spot = cursor.block.entries.seek_symbol(rank, clue.symbol) else fail Damaged {}
-  Number.of(cursor.from + cursor.block.entries.rows_before(spot)) else fail Damaged {}
+  row = Number.of(cursor.from + cursor.block.entries.rows_before(spot)) else fail Damaged {}
+  proof spot_has_target(self, cursor, spot, clue.symbol)
+  proof if @reads_are_right() { @model.back_is_target(row) }
+  row
 }
 
 // Steps back in the text from a row that starts a run, until it reaches one that's linked.
 fn Index.anchor_for_run(self, first_row: Number) -> Anchor {
-  claim if succeeds { result.distance < link_spacing }
+  claim if succeeds { result.distance < link_spacing and result.row == first_row }
+  claim if succeeds and @reads_are_right() { @is_anchor_for(result, first_row) }
 
   var cursor = @cursor(0), row = first_row
   for distance in 0..link_spacing {
+    invariant if @reads_are_right() {
+      @is_block_right(cursor) and @model.locates(@model.position(row) + distance, first_row)
+    }
+
     spot = @seek(edit cursor, row)
     if spot.offset == 0 and cursor.block.link(spot.entry) is some(sample) {
+      proof link_is_right(self, cursor, spot.entry)
       return @anchor(first_row, sample, distance)
     }
 
-    row = @step(cursor, spot, cursor.block.entries.symbols[spot.entry])
+    earlier = @step(cursor, spot, cursor.block.entries.symbols[spot.entry])
+    proof if @reads_are_right() {
+      @model.back_is_target(row)
+      @model.at_row(row)
+    }
+
+    row = earlier
   }
 
   fail Damaged {}
@@ -241,20 +265,57 @@ fn Index.anchor_for_run(self, first_row: Number) -> Anchor {
 // A row whose position is a known distance after one of a segment's samples.
 pub data Anchor { row: Number, segment: Size, sample: Size, distance: Size }
 
+pub spec fn Index.is_anchor_for(self, anchor: Anchor, row: Int) -> Bool {
+  anchor.segment < @segment_count()
+    and @model.samples.get(@layout.samples.get(anchor.segment) + anchor.sample) is some(position)
+    and @model.locates(position + anchor.distance, row)
+}
+
 fn Index.anchor(self, row: Number, sample: Number, distance: Size) -> Anchor {
+  claim if succeeds {
+    result.row == row
+      and result.distance == distance
+      and result.segment < @segment_count()
+      and @layout.samples.get(result.segment) + result.sample == sample
+  }
+
   segment = @layout.samples.range_with(sample) else fail Damaged {}
   Anchor { row, segment, sample: sample - @layout.samples.get(segment), distance }
 }
 
 pub fn Anchor.position(self, segment: Segment) -> Number {
+  claim if succeeds { @is_at(segment, result) }
+
   if @sample >= segment.firsts.size() { fail Damaged {} }
   start = Number.of(@segment.checked_mul(span) else fail Damaged {}) else fail Damaged {}
   Number.of(start + segment.firsts.get(@sample) + @distance) else fail Damaged {}
 }
 
+pub spec fn Anchor.is_at(self, segment: Segment, position: Int) -> Bool {
+  @sample < segment.firsts.size()
+    and position == @segment * span + segment.firsts.mark(@sample) + @distance
+}
+
 // Some of the matches, from the one numbered `first`, which all follow the same `distance` bytes.
 // With those put in front, they're the rows from `from`.
 type Detour { first: Number, from: Number, count: Number, distance: Size }
+
+// `base` is the row of the first match.
+spec fn Detour.is_right(self, model: Model, base: Int) -> Bool {
+  opaque
+
+  every row in @from..@from + @count {
+    model.locates(model.position(row) + @distance, base + @first + row - @from)
+  }
+}
+
+spec fn are_right(detours: [Detour], model: Model, base: Int) -> Bool {
+  every detour in detours { detour.is_right(model, base) }
+}
+
+pub spec fn Index.are_anchors(self, anchors: [Anchor], base: Int) -> Bool {
+  every anchor in anchors { @is_anchor_for(anchor, base + anchor.row) }
+}
 
 fn is_longer(a: Detour, b: Detour) -> Bool { a.count > b.count }
 
@@ -265,26 +326,26 @@ const max_detours = 256
 // are numbered from the first match, in ascending order, and few are under `spacing` apart.
 pub fn Index.anchors(self, matches: Matches, spacing: u16) -> List<Anchor> {
   claim never panics
+  claim if succeeds and @reads_are_right() { @are_anchors(result, matches.from) }
 
   var cursor = @cursor(0), anchors = List<Anchor>(), detours = Heap<Detour>()
-  detours.push(
-    Detour { first: 0, from: matches.from, count: matches.count, distance: 0 },
-    is_longer,
-  )
+  whole = Detour { first: 0, from: matches.from, count: matches.count, distance: 0 }
+  prove whole.is_right(@model, matches.from)
+  detours.push(whole, is_longer)
 
   // A long run has no samples inside it, but its rows part further back in the text.
   for round in 0..max_detours {
     invariant every waiting in detours.items() { waiting.distance <= round }
+    invariant if @reads_are_right() {
+      @is_block_right(cursor)
+        and @are_anchors(anchors, matches.from)
+        and are_right(detours.items(), @model, matches.from)
+    }
 
     detour = detours.pop(is_longer) else break
-    for next in @explore(
-      edit cursor,
-      detour,
-      spacing,
-      4 * Int(spacing) + matches.count / 128,
-      edit anchors,
-    ) {
+    for next in @explore(edit cursor, matches, detour, spacing, edit anchors) {
       invariant every waiting in detours.items() { waiting.distance <= round + 1 }
+      invariant if @reads_are_right() { are_right(detours.items(), @model, matches.from) }
 
       if next.count > matches.count / max_detours { detours.push(next, is_longer) }
     }
@@ -293,49 +354,72 @@ pub fn Index.anchors(self, matches: Matches, spacing: u16) -> List<Anchor> {
   anchors.sorted_by(anchor => anchor.row)
 }
 
-// Adds the anchors among the detour's rows, and returns a detour for each long run there. A run
-// without a link costs more, so it's used only after `patience` rows with none.
+// Adds the anchors among the detour's rows, and returns a detour for each long run there.
 fn Index.explore(
   self,
   edit cursor: Cursor,
+  matches: Matches,
   detour: Detour,
   spacing: u16,
-  patience: Size,
   edit anchors: List<Anchor>,
 ) -> List<Detour> {
   require detour.distance < max_detours
+
+  spec starts_right = @is_block_right(old cursor)
+    and detour.is_right(@model, matches.from)
+    and @are_anchors(old anchors, matches.from)
 
   claim never panics
   claim if succeeds {
     every next in result { next.distance == detour.distance + 1 }
   }
 
+  claim if succeeds and starts_right and @reads_are_right() {
+    @is_block_right(cursor)
+      and @are_anchors(anchors, matches.from)
+      and are_right(result, @model, matches.from)
+  }
+
+  // A run without a link costs more, so it's used only after this many rows with none.
+  patience = 4 * Int(spacing) + matches.count / 128
   var further = List<Detour>(), done: Number = 0, due: Int = spacing
   while done < detour.count {
     invariant 0 <= due <= done + spacing
     invariant every next in further { next.distance == detour.distance + 1 }
+    invariant if starts_right and @reads_are_right() {
+      @is_block_right(cursor)
+        and @are_anchors(anchors, matches.from)
+        and are_right(further, @model, matches.from)
+    }
 
     var spot = @seek(edit cursor, detour.from + done)
     entries = cursor.block.entries
     while done < detour.count and spot.entry < entries.size() {
       invariant 0 <= due <= done + spacing
+      invariant done >= detour.count or cursor.row(spot.entry) + spot.offset == detour.from + done
       invariant every next in further { next.distance == detour.distance + 1 }
+      invariant if starts_right and @reads_are_right() {
+        @are_anchors(anchors, matches.from) and are_right(further, @model, matches.from)
+      }
 
-      first = Number.of(detour.first + done) else fail Damaged {}
-      if done >= due and spot.offset == 0 and cursor.block.link(spot.entry) is some(sample) {
-        anchors.push(@anchor(first, sample, detour.distance))
-        due = done + spacing
-      } else if done > due + patience and entries.starts_new_symbol(spot.entry) {
-        found = @anchor_for_run(Number.of(detour.from + done) else fail Damaged {})
-        anchors.push(Anchor { ..found, row: first, distance: found.distance + detour.distance })
+      if done >= due
+          and @anchor_at(cursor, spot, detour, done, done > due + patience) is some(anchor) {
+        proof detour_at(@model, matches.from, detour, detour.from + done)
+        anchors.push(anchor)
         due = done + spacing
       }
 
       count = min(Int(entries.length(spot.entry)) - spot.offset, detour.count - done)
       if count <= 0 { fail Damaged {} }
       if count > 2 * Int(spacing) {
+        first = Number.of(detour.first + done) else fail Damaged {}
         from = @step(cursor, spot, entries.symbols[spot.entry])
-        add_detour(edit further, Detour { first, from, count, distance: detour.distance + 1 })
+        next = Detour { first, from, count, distance: detour.distance + 1 }
+        prove if starts_right and @reads_are_right() { next.is_right(@model, matches.from) } by {
+          detour_goes_on(self, cursor, spot, matches.from, detour, next)
+        }
+
+        add_detour(edit further, next)
       }
 
       done += count
@@ -346,11 +430,52 @@ fn Index.explore(
   further
 }
 
+// Returns an anchor for the row that's `done` into the detour, if it has a link. If one is overdue,
+// any row that starts a run will do.
+inline fn Index.anchor_at(
+  self,
+  cursor: Cursor,
+  spot: Spot,
+  detour: Detour,
+  done: Number,
+  is_overdue: Bool,
+) -> Anchor? {
+  require spot.entry < cursor.block.entries.size(), detour.distance < max_detours
+  proved require cursor.row(spot.entry) + spot.offset == detour.from + done
+
+  claim never panics
+  claim if succeeds and result is some(anchor) and @is_block_right(cursor) and @reads_are_right() {
+    anchor.row == detour.first + done
+      and anchor.distance >= detour.distance
+      and @is_anchor_for(
+        Anchor { ..anchor, distance: anchor.distance - detour.distance },
+        detour.from + done,
+      )
+  }
+
+  row = Number.of(detour.first + done) else fail Damaged {}
+  if spot.offset == 0 and cursor.block.link(spot.entry) is some(sample) {
+    proof link_is_right(self, cursor, spot.entry)
+    return @anchor(row, sample, detour.distance)
+  }
+
+  if not (is_overdue and cursor.block.entries.starts_new_symbol(spot.entry)) { return none }
+  found = @anchor_for_run(Number.of(detour.from + done) else fail Damaged {})
+  Anchor { ..found, row, distance: found.distance + detour.distance }
+}
+
 // Joins the entries of one run again.
 fn add_detour(edit detours: List<Detour>, next: Detour) {
   proved require every detour in detours { detour.distance == next.distance }
 
   claim every detour in detours { detour.distance == next.distance }
+  claim every model: Model {
+    every base: Number {
+      if are_right(old detours, model, base) and next.is_right(model, base) {
+        are_right(detours, model, base)
+      }
+    }
+  }
 
   if edit detours.last() is some(last)
       and (last.first + last.count, last.from + last.count) == (next.first, next.from) {

@@ -8,7 +8,8 @@ fn model_of(texts: [Text]) -> Model {
   var positions = List.filled_by(text.size, i => i), rows = List.filled(text.size, 0)
   positions.sort_with((a, b) => text[a..] < text[b..])
   for row, position in positions { rows[position] = row }
-  Model { text, positions, rows }
+  sampled = samples.plain_runs(text[..text.size - 1]).map(run => run.first).sorted()
+  Model { text, positions, rows, samples: sampled }
 }
 
 fn check_layout(layout: Layout, model: Model) {
@@ -19,12 +20,17 @@ fn check_block(cursor: Cursor, layout: Layout, model: Model) {
   tested claim cursor.has_rows_of(model, layout)
 }
 
+fn check_segment(segment: Segment, layout: Layout, model: Model) {
+  tested claim has_samples_of(segment, 0, model, layout)
+}
+
 fn check_saved(texts: [Text]) {
   pages = List.filled_by(texts.size, i => samples.page("T", i, i, texts[i]))
   file = samples.index_file_of(samples.export(pages))
   collection = Collection.open(Container.open(:memory(file)))
   (index, model) = (collection.index, model_of(texts))
   check_layout(index.layout, model)
+  check_segment(index.segment(0), index.layout, model)
   for number in 0..index.block_count() { check_block(index.cursor(number), index.layout, model) }
 }
 

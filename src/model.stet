@@ -5,7 +5,12 @@ part proofs/model
 import ./cutter { separator, terminator }
 
 // Each *row* has one suffix. `positions` says where each row's starts, and `rows` is the reverse.
-pub data Model { text: List<u8> = [], positions: List<Int> = [], rows: List<Int> = [] }
+pub data Model {
+  text: List<u8> = [],
+  positions: List<Int> = [],
+  rows: List<Int> = [],
+  samples: List<Int> = [],  // The positions that are sampled, by their numbers.
+}
 
 pub spec fn Model.size(self) -> Int { @text.size }
 
@@ -70,6 +75,32 @@ pub spec fn Model.target(self, symbol: Int, row: Int) -> Int {
   claim 0 <= result <= @size()
 
   range_list(0, @size()).count(own => @precedes(own, symbol, row))
+}
+
+// Whether the position's row is the first of a run.
+pub spec fn Model.starts_run(self, position: Int) -> Bool {
+  row = @row(position)
+  row == 0 or @symbol(row) != @symbol(row - 1)
+}
+
+// How far forward it is from a position to that of the row before, going around the end.
+pub spec fn Model.jump(self, position: Int) -> Int {
+  opaque
+
+  above = @position(@before(@row(position)))
+  if above >= position { above - position } else { above + @size() - position }
+}
+
+// The number of the revision that has a position.
+pub spec fn Model.revision(self, position: Int) -> Int {
+  opaque
+
+  if 0 <= position <= @size() { @text[..position].count_of(separator) } else { -1 }
+}
+
+// Whether it's the row's position. One that's past the end will do too, as a search refuses that.
+pub spec fn Model.locates(self, position: Int, row: Int) -> Bool {
+  position == @position(row) or position >= @size()
 }
 
 // Whether the rows from..to are just those whose suffixes start with the phrase.

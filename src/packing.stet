@@ -35,28 +35,34 @@ pub data Layout {
     samples.size == carried.size + 1,
     samples.get(carried.size) == run_count
 
-// Returns the position of the row before this position's. `count` is how many of the segment's
-// boundaries are at the position or before it.
-pub inline fn Layout.previous(self, segment: Segment, position: Number, count: Size) -> Number {
-  require count <= segment.jumps.size
-
-  claim if succeeds { result < @text_size }
+// Returns the position of the row before this position's, which has to be in the segment.
+pub inline fn Layout.previous(self, segment: Segment, position: Number) -> Number {
+  claim if succeeds { result < @text_size and position < @text_size }
+  claim if succeeds and segment.firsts.ascend() {
+    result == @around(position + segment.jump_at(position % span, @carried.get(position / span)))
+  }
 
   if position >= @text_size { fail Damaged {} }
 
   // Rows that are neighbors in a run stay neighbors when its symbol is put in front of both. So the
   // row before this one is as far away in the text as it is at the latest sampled position.
+  count = segment.firsts.count_up_to(position % span)
   jump = if count > 0 { segment.jumps.get(count - 1) } else { @carried.get(position / span) }
   @advance(position, jump)
 }
 
 // Moves forward by a boundary's jump, going around the end of the text if need be.
 pub inline fn Layout.advance(self, position: Number, jump: Number) -> Number {
-  claim if succeeds { result < @text_size }
+  claim if succeeds { result < @text_size and position < @text_size }
+  claim if succeeds { result == @around(position + jump) }
 
   target = position + jump - Int(position + jump >= @text_size) * @text_size
-  if target >= @text_size { fail Damaged {} }
+  if max(position, target) >= @text_size { fail Damaged {} }
   target
+}
+
+pub spec fn Layout.around(self, position: Int) -> Int {
+  if position < @text_size { position } else { position - @text_size }
 }
 
 pub data Parts { layout: Layout, blocks: List<List<u8>>, segments: List<List<u8>> }

@@ -28,8 +28,7 @@ pub simd fn few(index: Index, matches: Matches, request: Request) -> Places {
     number = position / span
     edit here = reached.get_or_insert_by(number, () => Reached { segment: index.segment(number) })
     keep(edit here.kept, here.segment, position, request)
-    count = here.segment.firsts.count_up_to(position % span)
-    position = index.layout.previous(here.segment, position, count)
+    position = index.layout.previous(here.segment, position)
   }
 
   clusters = reached.map((number, here) => cluster(number, here.kept))
@@ -280,7 +279,7 @@ inline fn step(
   gap = here.shortcuts.find(offset) else {
     if here.segment.cell_of(position, request.size) is none { fail Damaged {} }
     found.offsets.push(u32(offset))
-    return layout.previous(here.segment, position, here.segment.firsts.count_up_to(offset))
+    return layout.previous(here.segment, position)
   }
 
   match request.wanted {

@@ -50,3 +50,139 @@ proof fn spot_has_target(index: Index, cursor: Cursor, spot: Spot, symbol: u8) {
     entry_has_symbol(index, cursor, spot.entry, row)
   }
 }
+
+proof fn link_is_right(index: Index, cursor: Cursor, entry: Size) {
+  require entry < cursor.block.entries.size()
+
+  claim if index.is_block_right(cursor) and cursor.block.link(entry) is some(sample) {
+    index.model.samples.get(sample) == index.model.position(cursor.row(entry))
+  }
+}
+
+pub proof fn anchor_locates(index: Index, anchor: Anchor, segment: Segment, row: Int) {
+  claim if index.is_anchor_for(anchor, row)
+      and index.is_segment_right(segment, anchor.segment)
+      and anchor.sample < segment.firsts.size() {
+    index.model.locates(
+      anchor.segment * span + segment.firsts.mark(anchor.sample) + anchor.distance,
+      row,
+    )
+  }
+}
+
+// The jump stays the same from `sampled`, which may be in an earlier segment, to the next mark.
+proof fn jump_lasts(index: Index, segment: Segment, number: Int, sampled: Int, offset: Int) {
+  spec start = number * span
+
+  require index.model.is_sorted(), index.is_segment_right(segment, number)
+  require -1 <= sampled <= offset < span, start + offset < index.model.size()
+  require every i in 0..segment.firsts.size() { not (sampled < segment.firsts.mark(i) <= offset) }
+
+  claim start + sampled >= 0 or sampled == offset
+  claim index.model.jump(start + offset) == index.model.jump(start + sampled)
+
+  if sampled < offset {
+    jump_lasts(index, segment, number, sampled, offset - 1)
+    prove number >= 0 and not index.model.starts_run(start + offset)
+    index.model.keeps_jump(start + offset)
+  }
+}
+
+proof fn jump_is_saved(index: Index, segment: Segment, number: Int, offset: Offset) {
+  require index.model.is_sorted(), index.is_segment_right(segment, number)
+  require number * span + offset < index.model.size()
+
+  claim 0 <= number < index.layout.carried.size and segment.firsts.ascend()
+  claim segment.jump_at(offset, index.layout.carried.get(number))
+    == index.model.jump(number * span + offset)
+
+  segments.rank_is_gap(segment.firsts, offset)
+  segments.marks_ascend(segment.firsts)
+  count = segment.firsts.rank(offset)
+  jump_lasts(
+    index,
+    segment,
+    number,
+    if count > 0 { segment.firsts.mark(count - 1) } else { -1 },
+    offset,
+  )
+}
+
+// A step by the saved samples leads to the row before.
+pub proof fn jump_is_right(index: Index, segment: Segment, row: Int) {
+  spec model = index.model
+  spec position = model.position(row)
+  claim if is_layout_right(index.layout, model)
+      and 0 <= row < model.size()
+      and index.is_segment_right(segment, position / span) {
+    0 <= position < model.size()
+      and segment.firsts.ascend()
+      and model.position(model.before(row)) == index.layout.around(
+        position + segment.jump_at(position % span, index.layout.carried.get(position / span))
+      )
+  }
+
+  if is_layout_right(index.layout, model)
+      and 0 <= row < model.size()
+      and index.is_segment_right(segment, position / span) {
+    model.at_row(row)
+    model.jumps_to_row_before(row)
+    jump_is_saved(index, segment, position / span, position % span)
+  }
+}
+
+pub proof fn cell_is_revision(index: Index, segment: Segment, number: Int, position: Int) {
+  claim if index.is_segment_right(segment, number)
+      and number * span <= position < min((number + 1) * span, index.model.size()) {
+    index.model.revision(position)
+      == index.model.revision(number * span) + segment.cell_at(position)
+  }
+}
+
+proof fn detour_at(model: Model, base: Int, detour: Detour, row: Int) {
+  claim if detour.is_right(model, base) and detour.from <= row < detour.from + detour.count {
+    model.locates(model.position(row) + detour.distance, base + detour.first + row - detour.from)
+  }
+}
+
+// The rows of one entry stay together after a step back.
+proof fn detour_goes_on(
+  index: Index,
+  cursor: Cursor,
+  spot: Spot,
+  base: Int,
+  detour: Detour,
+  next: Detour,
+) {
+  spec entries = cursor.block.entries
+  spec first_row = cursor.row(spot.entry) + spot.offset
+
+  require index.model.is_sorted(), index.is_block_right(cursor), detour.is_right(index.model, base)
+  require spot.entry < entries.size(), spot.offset + next.count <= entries.length(spot.entry)
+  require detour.from <= first_row, first_row + next.count <= detour.from + detour.count
+  require next.first - detour.first == first_row - detour.from, next.distance == detour.distance + 1
+  require next.from == index.model.target(entries.symbols[spot.entry], first_row)
+
+  claim next.is_right(index.model, base)
+
+  prove every row in next.from..next.from + next.count {
+    index.model.locates(
+      index.model.position(row) + next.distance,
+      base + next.first + row - next.from,
+    )
+  } by {
+    own = first_row + row - next.from
+    entry_has_targets(index, cursor, spot.entry, spot.offset, entries.symbols[spot.entry])
+    entry_has_targets(
+      index,
+      cursor,
+      spot.entry,
+      own - cursor.row(spot.entry),
+      entries.symbols[spot.entry],
+    )
+    entry_has_symbol(index, cursor, spot.entry, own)
+    index.model.back_is_target(own)
+    index.model.at_row(own)
+    detour_at(index.model, base, detour, own)
+  }
+}

@@ -251,3 +251,43 @@ pub proof fn Model.rows_are_count(self, phrase: [u8], from: Int, to: Int) {
     at => from <= @row(at) < to,
   )
 }
+
+// A jump changes only where a run starts.
+pub proof fn Model.keeps_jump(self, position: Int) {
+  require @is_sorted(), 0 <= position < @size(), not @starts_run(position)
+
+  claim position > 0 and @jump(position) == @jump(position - 1)
+
+  @at_position(position)
+  row = @row(position)
+  @at_row(row)
+  @at_row(row - 1)
+  @back_is_target(row)
+  @back_is_target(row - 1)
+  @next_target(@symbol(row), row - 1)
+  prove position > 0
+  @at_position(position - 1)
+  @at_row(@back(row))
+  prove @row(position - 1) == @back(row) and @back(row) == @back(row - 1) + 1
+}
+
+pub proof fn Model.jumps_to_row_before(self, row: Int) {
+  require @is_sorted(), 0 <= row < @size()
+
+  spec landing = @position(row) + @jump(@position(row))
+  claim @position(@before(row)) == if landing < @size() { landing } else { landing - @size() }
+
+  @at_row(row)
+  @at_row(@before(row))
+}
+
+// What a row that has the phrase says about the text.
+pub proof fn Model.match_in_row(self, phrase: [u8], from: Int, to: Int, row: Int) {
+  require @is_sorted(), @has_in_rows(phrase, from, to), from <= row < to, phrase.size > 0
+
+  claim 0 <= @position(row) < @size() and @text[@position(row)] == phrase[0]
+
+  @is_match(phrase, from, to, @position(row))
+  @at_row(row)
+  prove @text[@position(row) + 0] == phrase[0]
+}
