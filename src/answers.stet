@@ -1,5 +1,6 @@
 // What a report gets from an index, whichever format it was saved in.
 import ./columns { Number }
+import ./model { Model }
 import ./segments { span }
 
 // The index fails its checksum, or its parts contradict each other.
@@ -26,6 +27,47 @@ pub data Cluster { start: Number, offsets: List<u32> }
 
 // Positions in the text, in ascending order.
 pub data Places { clusters: List<Cluster> = [] }
+
+pub spec fn Places.has(self, position: Int) -> Bool {
+  any cluster in @clusters {
+    any offset in cluster.offsets { cluster.start + offset == position }
+  }
+}
+
+pub spec fn Places.are_in_order(self) -> Bool {
+  (every cluster in @clusters { cluster.is_in_order() }) and every j in 0..@clusters.size {
+    every i in 0..j { @clusters[i].start < @clusters[j].start }
+  }
+}
+
+pub spec fn Cluster.is_in_order(self) -> Bool {
+  @start % span == 0 and @offsets.is_sorted() and every offset in @offsets { offset < span }
+}
+
+// Whether these are the places that a plain search for the phrase would give.
+pub spec fn Places.are_for(self, model: Model, phrase: [u8], wanted: Wanted) -> Bool {
+  match wanted {
+    :every_match => (every at: Size { @has(at) == model.has_match(phrase, at) })
+      and every cluster in @clusters {
+        every offset in cluster.offsets { cluster.offsets.count_of(offset) == 1 }
+      }
+    :one_per_revision => (every at: Size {
+      if @has(at) { leads_to_match(model, phrase, at) }
+    })
+      and every at in 0..model.size() {
+        if model.has_match(phrase, at) {
+          any place: Size { @has(place) and model.revision(place) == model.revision(at) }
+        }
+      }
+  }
+}
+
+// Whether there's a match at the place, or later in the same revision.
+pub spec fn leads_to_match(model: Model, phrase: [u8], place: Int) -> Bool {
+  any at in place..model.size() {
+    model.has_match(phrase, at) and model.revision(at) == model.revision(place)
+  }
+}
 
 pub fn Places.push(edit self, position: Number) {
   start = position - position % span

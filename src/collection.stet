@@ -62,7 +62,7 @@ pub fn Collection.places(self, phrase: Str, wanted: Wanted) -> Places {
   claim never panics
 
   matches = @index.find(phrase)
-  request = Request { wanted, size: phrase.size }
+  request = Request { wanted, size: phrase.size, phrase: proof_only(phrase.bytes) }
   if walks.are_many(@index, matches) { return walks.many(@index, matches, request) }
   walks.few(@index, matches, request)
 }

@@ -111,6 +111,12 @@ pub spec fn Model.has_in_rows(self, phrase: [u8], from: Int, to: Int) -> Bool {
     and every at in 0..@size() { appears_at(@text, phrase, at) == (from <= @row(at) < to) }
 }
 
+pub spec fn Model.has_match(self, phrase: [u8], position: Int) -> Bool {
+  opaque
+
+  position < @size() and appears_at(@text, phrase, position)
+}
+
 // What a plain search counts. Matches may overlap.
 pub spec fn plain_count(text: [u8], phrase: [u8]) -> Int {
   range_list(0, text.size).count(at => appears_at(text, phrase, at))

@@ -1,61 +1,193 @@
 // Lists the positions of a phrase's matches, by walking from each row to the one before it.
+part proofs/walks
+
 import cores
 import parallel
 import sorted/numbers
 import ./answers { Cluster, Damaged, Places, Wanted }
 import ./columns { Number }
 import ./index { Index, Matches }
+import ./model { Model }
 import ./packing { Layout }
-import ./segments { Segment, span }
+import ./segments { Marks, Segment, span }
 import ./shortcuts { Shortcuts }
 
 // What to keep of the matches of a phrase of this size.
-pub data Request { wanted: Wanted, size: Size }
+pub data Request { wanted: Wanted, size: Size, phrase: ProofOnly<List<u8>> = proof_only([]) }
 
 // Whether it's quicker to load every segment and walk on all cores.
 pub fn are_many(index: Index, matches: Matches) -> Bool {
   matches.count / 64 > index.segment_count() + 256
 }
 
+// Whether the matches are the rows that have the phrase.
+pub spec fn Request.has_matches(self, matches: Matches, model: Model) -> Bool {
+  model.has_in_rows(@phrase, matches.from, matches.from + matches.count) and matches.are_in(model)
+}
+
 // Walks on one core, and reads each segment when it's first reached.
 pub simd fn few(index: Index, matches: Matches, request: Request) -> Places {
+  spec model = index.model
   claim never panics
+  claim if succeeds { result.are_in_order() }
+  claim if succeeds and index.reads_are_right() and request.has_matches(matches, model) {
+    result.are_for(model, request.phrase, request.wanted)
+  }
+
+  spec end = matches.from + matches.count
+  proof if request.has_matches(matches, model) {
+    model.matches_by_row(request.phrase, matches.from, end)
+  }
 
   if matches.count == 0 { return Places {} }
 
   var reached = Map<SegmentNumber, Reached>(), position = index.last_position(matches)
-  for _ in 0..matches.count {
+  for done in 0..matches.count {
+    invariant every _, here in reached { here.is_valid(request.wanted) }
+    invariant if index.reads_are_right() and request.has_matches(matches, model) {
+      (done == matches.count or position == model.position(end - 1 - done))
+        and have_visited(reached, index, end - done, end)
+    }
+
+    spec before = reached
     number = position / span
     edit here = reached.get_or_insert_by(number, () => Reached { segment: index.segment(number) })
-    keep(edit here.kept, here.segment, position, request)
-    position = index.layout.previous(here.segment, position)
+    here.keep(position, request)
+    next = index.layout.previous(here.segment, position)
+    proof index.jump_is_right(here.segment, end - 1 - done)
+    prove if index.reads_are_right() and request.has_matches(matches, model) {
+      have_visited(reached, index, end - done - 1, end)
+    } by {
+      visits_one_more(before, reached, index, end - done, end)
+    }
+
+    position = next
   }
 
-  clusters = reached.map((number, here) => cluster(number, here.kept))
-  Places { clusters: clusters.sorted_by(one => one.start) }
+  prove if index.reads_are_right() and request.has_matches(matches, model) {
+    are_complete(reached, model, request)
+  } by {
+    visited_all(reached, index, matches, request)
+  }
+
+  places_of(reached, request, index.model)
+}
+
+fn places_of(
+  reached: Map<SegmentNumber, Reached>,
+  request: Request,
+  model: ProofOnly<Model>,
+) -> Places {
+  proved require every _, here in reached { here.is_valid(request.wanted) }
+
+  claim never panics
+  claim result.are_in_order()
+  claim if are_complete(reached, model, request) {
+    result.are_for(model, request.phrase, request.wanted)
+  }
+
+  entries = reached.keys().sorted()
+  var places = Places {}
+  for at, number in entries {
+    invariant places.clusters.size == at
+    invariant every i, one in places.clusters {
+      one.start == entries[i] * span
+        and one.is_in_order()
+        and if are_complete(reached, model, request) {
+          request.is_met_by(one.offsets, one.start, model)
+        }
+    }
+
+    places.clusters.push(cluster(number, reached[number].kept, request, model))
+  }
+
+  prove every j in 0..entries.size {
+    every i in 0..j { entries[i] < entries[j] }
+  }
+
+  prove if are_complete(reached, model, request) {
+    places.are_for(model, request.phrase, request.wanted)
+  } by {
+    prove every at in 0..model.size() {
+      if model.has_match(request.phrase, at) {
+        any one in places.clusters { one.start == at / span * span }
+      }
+    } by {
+      prove entries.has(at / span)
+      if entries.find(at / span) is some(i) { prove places.clusters[i].start == at / span * span }
+    }
+
+    clusters_suffice(places, request, model)
+  }
+
+  places
 }
 
 type SegmentNumber = Int where 0 <= it < (1 << 56) / span
 
-type Reached { segment: Segment, kept: List<u32> = [] }
+// `visited` has the offset of each match that the walk has met in the segment.
+type Reached {
+  segment: Segment,
+  kept: List<u32> = [],
+  visited: ProofOnly<List<u32>> = proof_only([]),
+}
 
 // With one place for each revision, `kept` has an item for each cell, and this marks an empty one.
 const no_match = u32.max_value()
 
-inline fn keep(edit kept: List<u32>, segment: Segment, position: Number, request: Request) {
-  cell = segment.cell_of(position, request.size) else fail Damaged {}
+spec fn Reached.is_valid(self, wanted: Wanted) -> Bool {
+  starts = @segment.starts
+  starts.ascend() and (every offset in @visited { offset < span }) and match wanted {
+    :every_match => @kept == @visited
+    :one_per_revision => (every cell, offset in @kept {
+      offset == no_match or (@visited.has(offset) and starts.rank(offset) == cell)
+    })
+      and every offset in @visited {
+        starts.rank(offset) < @kept.size and @kept[starts.rank(offset)] != no_match
+      }
+  }
+}
+
+inline fn Reached.keep(edit self, position: Number, request: Request) {
+  proved require @is_valid(request.wanted)
+
+  // Whatever the file holds, a match is kept only if it's within one revision.
+  claim if succeeds { @segment.has_room(position, request.size) }
+  claim never panics
+  claim if succeeds {
+    @is_valid(request.wanted) and @visited == old @visited + [u32(position % span)]
+  }
+
+  cell = @segment.cell_of(position, request.size) else fail Damaged {}
+  offset = u32(position % span)
+  @visited = proof_only(@visited + [offset])
   match request.wanted {
-    :every_match => kept.push(u32(position % span))
+    :every_match => @kept.push(offset)
     :one_per_revision => {
-      if cell >= kept.size { kept.grow_to(segment.limits.size, no_match) }
-      kept[cell] = u32(position % span)
+      if cell >= @kept.size { @kept.grow_to(@segment.limits.size, no_match) }
+      @kept[cell] = offset
     }
   }
 }
 
-fn cluster(number: SegmentNumber, take offsets: List<u32>) -> Cluster {
+fn cluster(
+  number: SegmentNumber,
+  take offsets: List<u32>,
+  request: Request,
+  model: ProofOnly<Model>,
+) -> Cluster {
+  proved require every offset in offsets { offset < span or offset == no_match }
+
+  claim never panics
+  claim result.start == number * span and result.is_in_order()
+  claim if request.is_met_by(old offsets, result.start, model) {
+    request.is_met_by(result.offsets, result.start, model)
+  }
+
   numbers.sort_u32s(edit offsets)
+  spec sorted = offsets
   offsets.truncate(offsets.partition_point(offset => offset != no_match))
+  proof tidying_keeps(old offsets, sorted, offsets.size, request, number * span, model)
   Cluster { start: number * span, offsets }
 }
 
@@ -73,7 +205,7 @@ pub fn many(index: Index, matches: Matches, request: Request, spacing: u16 = 204
   cores.use_huge_pages()
   loaded = load_all(index, request.size)
   walks = plan(index, matches, loaded, spacing)
-  walk_all(index.layout, loaded, share_out(walks, cores.count()), request)
+  walk_all(index.layout, loaded, share_out(walks, cores.count()), request, index.model)
 }
 
 fn load_all(index: Index, size: Size) -> List<Loaded> {
@@ -121,7 +253,13 @@ fn share_out(walks: [Walk], core_count: Int) -> List<List<Walk>> {
   shares
 }
 
-fn walk_all(layout: Layout, loaded: [Loaded], shares: [List<Walk>], request: Request) -> Places {
+fn walk_all(
+  layout: Layout,
+  loaded: [Loaded],
+  shares: [List<Walk>],
+  request: Request,
+  model: ProofOnly<Model>,
+) -> Places {
   require loaded.size == layout.carried.size
 
   claim never panics
@@ -129,7 +267,7 @@ fn walk_all(layout: Layout, loaded: [Loaded], shares: [List<Walk>], request: Req
   found = parallel.map(shares, share => walk_together(layout, loaded, share, request))
   prove every by_segment in found { has_room_for(by_segment, loaded, request.wanted) }
   var clusters = parallel.filled_by(loaded.size, number => {
-    cluster(number, gather(found, number, loaded[number].shortcuts, request.wanted))
+    cluster(number, gather(found, number, loaded[number].shortcuts, request.wanted), request, model)
   })
 
   clusters.retain(one => not one.offsets.is_empty())

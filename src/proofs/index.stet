@@ -59,11 +59,11 @@ proof fn link_is_right(index: Index, cursor: Cursor, entry: Size) {
   }
 }
 
-pub proof fn anchor_locates(index: Index, anchor: Anchor, segment: Segment, row: Int) {
-  claim if index.is_anchor_for(anchor, row)
-      and index.is_segment_right(segment, anchor.segment)
+pub proof fn Index.anchor_locates(self, anchor: Anchor, segment: Segment, row: Int) {
+  claim if @is_anchor_for(anchor, row)
+      and @is_segment_right(segment, anchor.segment)
       and anchor.sample < segment.firsts.size() {
-    index.model.locates(
+    @model.locates(
       anchor.segment * span + segment.firsts.mark(anchor.sample) + anchor.distance,
       row,
     )
@@ -109,33 +109,32 @@ proof fn jump_is_saved(index: Index, segment: Segment, number: Int, offset: Offs
 }
 
 // A step by the saved samples leads to the row before.
-pub proof fn jump_is_right(index: Index, segment: Segment, row: Int) {
-  spec model = index.model
+pub proof fn Index.jump_is_right(self, segment: Segment, row: Int) {
+  spec model = @model
   spec position = model.position(row)
-  claim if is_layout_right(index.layout, model)
+  claim if is_layout_right(@layout, model)
       and 0 <= row < model.size()
-      and index.is_segment_right(segment, position / span) {
+      and @is_segment_right(segment, position / span) {
     0 <= position < model.size()
       and segment.firsts.ascend()
-      and model.position(model.before(row)) == index.layout.around(
-        position + segment.jump_at(position % span, index.layout.carried.get(position / span))
+      and model.position(model.before(row)) == @layout.around(
+        position + segment.jump_at(position % span, @layout.carried.get(position / span))
       )
   }
 
-  if is_layout_right(index.layout, model)
+  if is_layout_right(@layout, model)
       and 0 <= row < model.size()
-      and index.is_segment_right(segment, position / span) {
+      and @is_segment_right(segment, position / span) {
     model.at_row(row)
     model.jumps_to_row_before(row)
-    jump_is_saved(index, segment, position / span, position % span)
+    jump_is_saved(self, segment, position / span, position % span)
   }
 }
 
-pub proof fn cell_is_revision(index: Index, segment: Segment, number: Int, position: Int) {
-  claim if index.is_segment_right(segment, number)
-      and number * span <= position < min((number + 1) * span, index.model.size()) {
-    index.model.revision(position)
-      == index.model.revision(number * span) + segment.cell_at(position)
+pub proof fn Index.cell_is_revision(self, segment: Segment, number: Int, position: Int) {
+  claim if @is_segment_right(segment, number)
+      and number * span <= position < min((number + 1) * span, @model.size()) {
+    @model.revision(position) == @model.revision(number * span) + segment.cell_at(position)
   }
 }
 

@@ -291,3 +291,14 @@ pub proof fn Model.match_in_row(self, phrase: [u8], from: Int, to: Int, row: Int
   @at_row(row)
   prove @text[@position(row) + 0] == phrase[0]
 }
+
+pub proof fn Model.matches_by_row(self, phrase: [u8], from: Int, to: Int) {
+  require @has_in_rows(phrase, from, to)
+
+  claim 0 <= from <= to <= @size()
+  claim every at: Size {
+    @has_match(phrase, at) == (at < @size() and from <= @row(at) < to)
+  } by {
+    @is_match(phrase, from, to, at)
+  }
+}
