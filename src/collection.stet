@@ -60,6 +60,10 @@ pub fn Collection.places(self, phrase: Str, wanted: Wanted) -> Places {
   require not phrase.is_empty()
 
   claim never panics
+  claim if succeeds { result.are_in_order() }
+  claim if succeeds and walks.reads_are_right(@index) {
+    result.are_for(@index.model, phrase.bytes, wanted)
+  }
 
   matches = @index.find(phrase)
   request = Request { wanted, size: phrase.size, phrase: proof_only(phrase.bytes) }

@@ -204,7 +204,7 @@ pub fn Index.last_position(self, matches: Matches) -> Number {
   proof @anchor_locates(anchor, sampled, next_row)
   segment = @segment(after / span)
   end_of_run = @layout.previous(segment, after)
-  proof @jump_is_right(segment, next_row)
+  proof jump_is_right(segment, @model, @layout, next_row)
   proof if @reads_are_right() and matches.are_in(@model) { @model.at_row(row) }
   Number.of(end_of_run - matches.clue.distance) else fail Damaged {}
 }

@@ -22,6 +22,8 @@ const lanes = 8
 // What a gap stands for: the offsets from..to, which are in one bucket, and their jump.
 pub spec data Meaning { from: Int, to: Int, jump: Int }
 
+pub spec fn Meaning.has(self, offset: Int) -> Bool { @from <= offset < @to }
+
 pub type Shortcuts {
   buckets: [u16; bucket_count + 1],  // Where each bucket starts, and then the number of gaps.
 
@@ -56,7 +58,7 @@ spec fn encodes(word: u64, meaning: Meaning) -> Bool {
 pub data Cell { offset: u32, from: u16, to: u16 }
 
 // Whether the cells have all the gaps between them, in order.
-spec fn divide_up(cells: [Cell], count: Int) -> Bool {
+pub spec fn divide_up(cells: [Cell], count: Int) -> Bool {
   count == (if cells.size == 0 { 0 } else { cells[cells.size - 1].to }) and every i, cell in cells {
     cell.offset < span
       and cell.from <= cell.to <= count
@@ -83,7 +85,7 @@ pub spec fn have_own_gaps(cells: [Cell], meanings: [Meaning], starts: Marks) -> 
   every cell in cells {
     cell.to <= meanings.size and every gap in cell.from..cell.to {
       every offset in meanings[gap].from..meanings[gap].to {
-        starts.rank(offset) == starts.rank(cell.offset)
+        cell.offset <= offset and starts.rank(offset) == starts.rank(cell.offset)
       }
     }
   }
@@ -305,11 +307,56 @@ pub inline fn Shortcuts.jump(self, gap: Size) -> Number {
   Int(@gaps[gap] & ((1 << jump_bits) - 1))
 }
 
+// Whether a gap is in a set that has a bit for each.
+pub spec fn is_in(chosen: [u64], gap: Int) -> Bool {
+  opaque
+
+  0 <= gap < 64 * chosen.size and has_bit(chosen[gap / 64], gap % 64)
+}
+
+pub spec fn Cell.has_any(self, chosen: [u64]) -> Bool {
+  any gap in @from..@to { is_in(chosen, gap) }
+}
+
 // Adds an offset for each cell that has any of the chosen gaps.
-pub inline fn Shortcuts.add_cells(self, edit offsets: List<u32>, is_chosen: fn(Size) -> Bool) {
-  for cell in @cells {
-    var gap = cell.from
-    while gap < cell.to and not is_chosen(gap) { gap += 1 }
-    if gap < cell.to { offsets.push(cell.offset) }
+pub fn Shortcuts.add_cells(self, edit offsets: List<u32>, chosen: [u64]) {
+  require chosen.size == @size().ceil_div(64)
+
+  claim never panics
+  claim (old offsets).is_prefix_of(offsets)
+  claim every i in old offsets.size..offsets.size {
+    any cell in @cells { cell.offset == offsets[i] and cell.has_any(chosen) }
   }
+
+  claim every cell in @cells {
+    if cell.has_any(chosen) { offsets.has(cell.offset) }
+  }
+
+  for at, cell in @cells {
+    invariant (old offsets).is_prefix_of(offsets)
+    invariant every i in old offsets.size..offsets.size {
+      any own in @cells { own.offset == offsets[i] and own.has_any(chosen) }
+    }
+
+    invariant every own in @cells[..at] {
+      if own.has_any(chosen) { offsets.has(own.offset) }
+    }
+
+    if cell.check_any(chosen) { offsets.push(cell.offset) }
+  }
+}
+
+inline fn Cell.check_any(self, chosen: [u64]) -> Bool {
+  require @to <= 64 * chosen.size
+
+  claim result == @has_any(chosen)
+
+  for gap in Int(@from)..@to {
+    invariant every earlier in @from..gap { not is_in(chosen, earlier) }
+
+    prove is_in(chosen, gap) == ((chosen[gap / 64] >> (gap % 64)) & 1 == 1)
+    if (chosen[gap / 64] >> (gap % 64)) & 1 == 1 { return true }
+  }
+
+  false
 }

@@ -29,8 +29,9 @@ test "a shortcut gives the segment's own jump, and only to a match within one re
 
   for offset in 0..span by 99_991 {
     wanted = table.find(offset) else continue
-    var offsets = List<u32>()
-    table.add_cells(edit offsets, gap => gap == wanted)
+    var offsets = List<u32>(), chosen = List.filled(table.size().ceil_div(64), u64(0))
+    chosen[wanted / 64] = u64(1) << (wanted % 64)
+    table.add_cells(edit offsets, chosen)
     expect offsets.map(found => segment.cell_of(span + found, size))
       == [segment.cell_of(span + offset, size)]
   }

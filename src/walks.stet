@@ -1,16 +1,16 @@
 // Lists the positions of a phrase's matches, by walking from each row to the one before it.
-part proofs/walks
+part proofs/walks, proofs/many
 
 import cores
 import parallel
 import sorted/numbers
 import ./answers { Cluster, Damaged, Places, Wanted }
 import ./columns { Number }
-import ./index { Index, Matches }
+import ./index { Index, Matches, cell_is_revision, has_samples_of, is_layout_right, jump_is_right }
 import ./model { Model }
 import ./packing { Layout }
-import ./segments { Marks, Segment, span }
-import ./shortcuts { Shortcuts }
+import ./segments { Marks, Offset, Segment, span }
+import ./shortcuts { Shortcuts, is_in }
 
 // What to keep of the matches of a phrase of this size.
 pub data Request { wanted: Wanted, size: Size, phrase: ProofOnly<List<u8>> = proof_only([]) }
@@ -54,7 +54,7 @@ pub simd fn few(index: Index, matches: Matches, request: Request) -> Places {
     edit here = reached.get_or_insert_by(number, () => Reached { segment: index.segment(number) })
     here.keep(position, request)
     next = index.layout.previous(here.segment, position)
-    proof index.jump_is_right(here.segment, end - 1 - done)
+    proof jump_is_right(here.segment, model, index.layout, end - 1 - done)
     prove if index.reads_are_right() and request.has_matches(matches, model) {
       have_visited(reached, index, end - done - 1, end)
     } by {
@@ -191,30 +191,69 @@ fn cluster(
   Cluster { start: number * span, offsets }
 }
 
-type Loaded { shortcuts: Shortcuts, segment: Segment }
+// A segment, with its shortcuts for a phrase of this size.
+type Loaded {
+  shortcuts: Shortcuts,
+  segment: Segment,
+  number: SegmentNumber,
+  carried: Number,
+  size: Size,
+}
+  claim @has_own_shortcuts()
 
-// The matches in `count` rows, the last of which is at this position.
-type Walk { position: Number, count: Size }
+// The matches in `count` rows from `first_row`, the last of which is at this position.
+type Walk { position: Number, count: Size, first_row: ProofOnly<Int> }
 
 // Cuts the rows into walks of `spacing` or more, and shares those among the cores.
 pub fn many(index: Index, matches: Matches, request: Request, spacing: u16 = 2048) -> Places {
+  spec model = index.model
   claim never panics
+  claim if succeeds { result.are_in_order() }
+  claim if succeeds and reads_are_right(index) and request.has_matches(matches, model) {
+    result.are_for(model, request.phrase, request.wanted)
+  }
+
+  proof if request.has_matches(matches, model) {
+    model.matches_by_row(request.phrase, matches.from, matches.from + matches.count)
+  }
 
   if matches.count == 0 { return Places {} }
 
   cores.use_huge_pages()
   loaded = load_all(index, request.size)
   walks = plan(index, matches, loaded, spacing)
-  walk_all(index.layout, loaded, share_out(walks, cores.count()), request, index.model)
+  shares = share_out(walks, cores.count(), index.model)
+  course = Course { layout: index.layout, loaded, request, model: index.model }
+  prove if reads_are_right(index) and request.has_matches(matches, model) {
+    course.is_covered_by(shares)
+  }
+
+  course.walk_all(shares)
+}
+
+// A proof doesn't follow the reads on other cores, so this assumes the same of their results.
+pub spec fn reads_are_right(index: Index) -> Bool {
+  index.reads_are_right()
+    and every load_all(_, _) returned loaded { are_right(loaded, index.layout, index.model) }
 }
 
 fn load_all(index: Index, size: Size) -> List<Loaded> {
   claim never panics
-  claim if succeeds { result.size == index.segment_count() }
+  claim if succeeds {
+    result.size == index.segment_count() and are_for(result, index.layout, size)
+  }
 
-  cores.map(List.filled_by(index.segment_count(), i => SegmentNumber(i)), number => {
+  loaded = cores.map(List.filled_by(index.segment_count(), i => SegmentNumber(i)), number => {
     load(index, number, size)
   })
+
+  // A proof can't see which of the other cores' results is which.
+  is_in_place = every number, here in loaded {
+    (here.number, here.carried, here.size) == (number, index.layout.carried.get(number), size)
+  }
+
+  if not is_in_place { fail Damaged {} }
+  loaded
 }
 
 fn load(index: Index, number: SegmentNumber, size: Size) -> Loaded {
@@ -222,61 +261,116 @@ fn load(index: Index, number: SegmentNumber, size: Size) -> Loaded {
 
   segment = index.segment(number)
   carried = index.layout.carried.get(number)
-  Loaded { shortcuts: Shortcuts.of(segment, number * span, carried, size), segment }
+  Loaded {
+    shortcuts: Shortcuts.of(segment, number * span, carried, size),
+    segment,
+    number,
+    carried,
+    size,
+  }
 }
 
 fn plan(index: Index, matches: Matches, loaded: [Loaded], spacing: u16) -> List<Walk> {
   require matches.count > 0
 
+  spec model = index.model
+  spec starts_right = matches.are_in(model) and are_right(loaded, index.layout, model)
   claim never panics
+  claim if succeeds and starts_right and index.reads_are_right() {
+    divide_rows(result, model, matches.from, matches.from + matches.count)
+  }
 
   var walks = List<Walk>(), covered: Size = 0
   for anchor in index.anchors(matches, spacing) {
     invariant covered <= matches.count
+    invariant if starts_right and index.reads_are_right() {
+      divide_rows(walks, model, matches.from, matches.from + covered)
+    }
 
     if not (covered <= anchor.row + 1 <= matches.count) { fail Damaged {} }
-    position = anchor.position((loaded.get(anchor.segment) else fail Damaged {}).segment)
-    walks.push(Walk { position, count: anchor.row + 1 - covered })
+    segment = (loaded.get(anchor.segment) else fail Damaged {}).segment
+    proof index.anchor_locates(anchor, segment, matches.from + anchor.row)
+    walk = Walk {
+      position: anchor.position(segment),
+      count: anchor.row + 1 - covered,
+      first_row: proof_only(matches.from + covered),
+    }
+
+    proof walk_goes_on(walks, walk, model, matches.from)
+    walks.push(walk)
     covered = anchor.row + 1
   }
 
-  walks.push(Walk { position: index.last_position(matches), count: matches.count - covered })
+  last = Walk {
+    position: index.last_position(matches),
+    count: matches.count - covered,
+    first_row: proof_only(matches.from + covered),
+  }
+
+  proof walk_goes_on(walks, last, model, matches.from)
+  walks.push(last)
   walks
 }
 
 // The longest go first, so that no core ends on one long walk by itself.
-fn share_out(walks: [Walk], core_count: Int) -> List<List<Walk>> {
+fn share_out(walks: [Walk], core_count: Int, model: ProofOnly<Model>) -> List<List<Walk>> {
   claim never panics
+  claim every at: Size {
+    result.sum(share => pending(share, model, at)) == pending(walks, model, at)
+  }
+
+  claim if are_on_course(walks, model) {
+    every share in result { are_on_course(share, model) }
+  }
 
   var shares = List.filled(max(core_count, 1), List<Walk>())
-  for i, walk in walks.sorted_by(walk => walk.count) { shares[i % shares.size].push(walk) }
+  sorted = walks.sorted_by(walk => walk.count)
+  for i, walk in sorted {
+    invariant shares.size > 0
+    invariant every at: Size {
+      shares.sum(share => pending(share, model, at)) == pending(sorted[..i], model, at)
+    }
+
+    invariant if are_on_course(walks, model) {
+      every share in shares { are_on_course(share, model) }
+    }
+
+    shares[i % shares.size].push(walk)
+  }
+
   shares
 }
 
-fn walk_all(
-  layout: Layout,
-  loaded: [Loaded],
-  shares: [List<Walk>],
-  request: Request,
-  model: ProofOnly<Model>,
-) -> Places {
-  require loaded.size == layout.carried.size
+// What all the cores' walks have in common.
+type Course { layout: read Layout, loaded: [Loaded], request: Request, model: ProofOnly<Model> }
+  where loaded.size == layout.carried.size
+  claim are_for(@loaded, @layout, @request.size)
 
+fn Course.walk_all(self, shares: [List<Walk>]) -> Places {
   claim never panics
+  claim if succeeds { result.are_in_order() }
+  claim if succeeds and @is_covered_by(shares) {
+    result.are_for(@model, @request.phrase, @request.wanted)
+  }
 
-  found = parallel.map(shares, share => walk_together(layout, loaded, share, request))
-  prove every by_segment in found { has_room_for(by_segment, loaded, request.wanted) }
-  var clusters = parallel.filled_by(loaded.size, number => {
-    cluster(number, gather(found, number, loaded[number].shortcuts, request.wanted), request, model)
-  })
-
+  found = parallel.map(shares, share => @walk_together(share))
+  prove every i, by_segment in found { @has_walked(shares[i], by_segment) }
+  var clusters = parallel.filled_by(@loaded.size, number => @cluster_of(number, shares, found))
+  prove every number, one in clusters { @is_cluster(one, number, shares) }
+  spec all = clusters
   clusters.retain(one => not one.offsets.is_empty())
-  Places { clusters }
+  places = Places { clusters }
+  proof @nothing_is_dropped(all, places, shares)
+  places
 }
 
 // What one core has found in one segment. If one place for each revision will do, a match in a
 // shortcut's gap just sets that gap's bit.
-type Found { offsets: List<u32> = [], gaps: List<u64> = [] }
+type Found {
+  offsets: List<u32> = [],
+  gaps: List<u64> = [],
+  visited: ProofOnly<List<u32>> = proof_only([]),
+}
 
 fn word_count(shortcuts: Shortcuts, wanted: Wanted) -> Size {
   match wanted {
@@ -285,145 +379,251 @@ fn word_count(shortcuts: Shortcuts, wanted: Wanted) -> Size {
   }
 }
 
-spec fn has_room_for(found: [Found], loaded: [Loaded], wanted: Wanted) -> Bool {
-  found.size == loaded.size and every number, here in found {
-    here.gaps.size == word_count(loaded[number].shortcuts, wanted)
-  }
+fn Found.new(shortcuts: Shortcuts, wanted: Wanted) -> Found {
+  claim result.visited == [] and result.is_valid(shortcuts, wanted)
+
+  gaps = List.filled(word_count(shortcuts, wanted), u64(0))
+  prove every gap in 0..shortcuts.meanings.size { not is_in(gaps, gap) }
+  Found { gaps }
 }
 
-fn gather(by_core: [List<Found>], number: Size, shortcuts: Shortcuts, wanted: Wanted) -> List<u32> {
+fn Course.cluster_of(self, number: Int, shares: [List<Walk>], by_core: [List<Found>]) -> Cluster {
+  require 0 <= number < @loaded.size
+  proved require by_core.size == shares.size
+    and every i, found in by_core { @has_walked(shares[i], found) }
+
+  claim never panics
+  claim @is_cluster(result, number, shares)
+
+  here = @loaded[number]
+  all = gather(by_core, number, here.shortcuts, @request.wanted)
+  spec visited = all.visited
+  spec gathered = all
+  var offsets = take all.offsets
+  if @request.wanted is :one_per_revision { here.shortcuts.add_cells(edit offsets, all.gaps) }
+  proof cells_stand_for(gathered, offsets, here, @request.wanted)
+  prove if @is_covered_by(shares) { @request.is_met_by(offsets, number * span, @model) } by {
+    @visits_add_up(number, shares, by_core, visited)
+    cells_are_true(here.segment, number, @model, @layout)
+    visits_suffice(offsets, visited, here.segment.starts, number * span, @request, @model)
+  }
+
+  cluster(number, offsets, @request, @model)
+}
+
+// Returns all that the cores found in one segment.
+fn gather(by_core: [List<Found>], number: Size, shortcuts: Shortcuts, wanted: Wanted) -> Found {
   proved require every found in by_core {
-    number < found.size and found[number].gaps.size == word_count(shortcuts, wanted)
+    number < found.size and found[number].is_valid(shortcuts, wanted)
   }
 
   claim never panics
-
-  var total: Size = 0
-  for found in by_core {
-    total = Size.of(total + found[number].offsets.size) else fail Damaged {}
+  claim result.is_valid(shortcuts, wanted)
+  claim every offset in 0..span {
+    result.visited.count_of(u32(offset))
+      == by_core.sum(found => times(found, number * span + offset))
   }
 
-  var offsets = List<u32>(), gaps = List.filled(word_count(shortcuts, wanted), u64(0))
-  offsets.reserve_exact(total)
-  for found in by_core {
-    offsets.extend(found[number].offsets)
-    for i, word in found[number].gaps { gaps[i] |= word }
+  // Only a forged index leads to more than one match at an offset.
+  var total: Int = 0
+  for found in by_core { total = min(total + found[number].offsets.size, span) }
+
+  var all = Found(shortcuts, wanted)
+  all.offsets.reserve_exact(total)
+  for at, found in by_core {
+    invariant all.is_valid(shortcuts, wanted)
+    invariant every offset in 0..span {
+      all.visited.count_of(u32(offset))
+        == by_core[..at].sum(own => times(own, number * span + offset))
+    }
+
+    all.merge(found[number], shortcuts, wanted)
   }
 
-  if wanted is :one_per_revision {
-    shortcuts.add_cells(edit offsets, gap => (gaps[gap / 64] >> (gap % 64)) & 1 != 0)
+  all
+}
+
+fn Found.merge(edit self, other: Found, shortcuts: Shortcuts, wanted: Wanted) {
+  proved require @is_valid(shortcuts, wanted) and other.is_valid(shortcuts, wanted)
+
+  claim never panics
+  claim @is_valid(shortcuts, wanted) and @visited == old @visited + other.visited
+
+  @offsets.extend(other.offsets)
+  @visited = proof_only(@visited + other.visited)
+  for i, word in other.gaps {
+    invariant @gaps.size == other.gaps.size
+    invariant every k, own in @gaps {
+      own == if k < i { (old @gaps)[k] | other.gaps[k] } else { (old @gaps)[k] }
+    }
+
+    @gaps[i] |= word
   }
 
-  offsets
+  prove every gap in 0..shortcuts.meanings.size {
+    is_in(@gaps, gap) == (is_in(old @gaps, gap) or is_in(other.gaps, gap))
+  }
+
+  proof merging_is_valid(old self, other, self, shortcuts, wanted)
 }
 
 // Most steps miss the cache, so a core takes steps of this many walks in turn.
 const lane_count = 24
 
 // Returns what it finds in each segment. It takes the walks from the end of the list.
-simd fn walk_together(
-  layout: Layout,
-  loaded: [Loaded],
-  take waiting: List<Walk>,
-  request: Request,
-) -> List<Found> {
-  require loaded.size == layout.carried.size
-
+simd fn Course.walk_together(self, share: [Walk]) -> List<Found> {
   claim never panics
   claim terminates
-  claim if succeeds { has_room_for(result, loaded, request.wanted) }
+  claim if succeeds { @has_walked(share, result) }
 
-  var lanes = List<Walk>()
-  var found =
-    loaded.map(here => Found { gaps: List.filled(word_count(here.shortcuts, request.wanted), 0) })
+  var lanes = List<Walk>(), waiting: Size = share.size
+  var found = @loaded.map(here => Found(here.shortcuts, @request.wanted))
   loop {
-    invariant has_room_for(found, loaded, request.wanted)
-    decreases lanes.size + waiting.size
+    invariant waiting <= share.size and @are_valid(found)
+    invariant if @is_right() and are_on_course(share, @model) {
+      are_on_course(lanes, @model) and @add_up(found, lanes, share[waiting..])
+    }
 
-    spec left = lanes.size + waiting.size
-    while lanes.size < lane_count and waiting.pop() is some(walk) {
-      invariant lanes.size + waiting.size == left
+    decreases lanes.size + waiting
 
-      lanes.push(walk)
+    spec left = lanes.size + waiting
+    while lanes.size < lane_count and waiting > 0 {
+      invariant waiting <= share.size and lanes.size + waiting == left
+      invariant if @is_right() and are_on_course(share, @model) {
+        are_on_course(lanes, @model) and @add_up(found, lanes, share[waiting..])
+      }
+
+      waiting -= 1
+      prove share[waiting..] == [share[waiting]] + share[waiting + 1..]
+      lanes.push(share[waiting])
     }
 
     steps = lanes[lanes.find_min_by(lane => lane.count) else return found].count
     spec before = lanes
     for done in 0..steps {
-      invariant has_room_for(found, loaded, request.wanted)
-      invariant lanes.size == before.size
+      invariant @are_valid(found) and lanes.size == before.size
       invariant every i, lane in lanes { lane.count == before[i].count - done }
+      invariant if @is_right() and are_on_course(share, @model) {
+        are_on_course(lanes, @model) and @add_up(found, lanes, share[waiting..])
+      }
 
-      advance_all(layout, loaded, edit lanes, request, edit found)
+      @advance_all(edit lanes, edit found)
     }
 
     prove any lane in lanes { lane.count == 0 }
+    proof finished_walks_can_go(lanes, @model)
     lanes.retain(lane => lane.count > 0)
   }
 }
 
 // Takes one step of each walk.
-inline fn advance_all(
-  layout: Layout,
-  loaded: [Loaded],
-  edit lanes: [Walk],
-  request: Request,
-  edit found: [Found],
-) {
-  require loaded.size == layout.carried.size
-  proved require has_room_for(found, loaded, request.wanted)
-  proved require every lane in lanes { lane.count > 0 }
+inline fn Course.advance_all(self, edit lanes: [Walk], edit found: [Found]) {
+  proved require @are_valid(found) and every lane in lanes { lane.count > 0 }
 
+  spec starts_right = @is_right() and are_on_course(old lanes, @model)
   claim never panics
-  claim if succeeds { has_room_for(found, loaded, request.wanted) }
+  claim if succeeds { @are_valid(found) }
   claim if succeeds {
     every i, lane in lanes { lane.count == (old lanes)[i].count - 1 }
   }
 
-  for at, edit lane in lanes {
-    invariant has_room_for(found, loaded, request.wanted)
-    invariant every i in 0..lanes.size {
-      lanes[i].count == (old lanes)[i].count - Int(i < at)
-        and (i >= at or lanes[i].position < layout.text_size)
+  claim if succeeds and starts_right {
+    are_on_course(lanes, @model) and @keep_total(old found, old lanes, found, lanes)
+  }
+
+  for at in 0..lanes.size {
+    invariant @are_valid(found)
+    invariant every i, lane in lanes {
+      lane.count == (old lanes)[i].count - Int(i < at)
+        and (i >= at or lane.position < @layout.text_size)
     }
 
-    number = lane.position / span
-    here = loaded.get(number) else fail Damaged {}
-    lane.position = step(layout, here, lane.position, request, edit found[number])
-    lane.count -= 1
-    loaded[lane.position / span].shortcuts.prefetch_bucket(lane.position % span)
+    invariant if starts_right {
+      are_on_course(lanes, @model) and @keep_total(old found, old lanes, found, lanes)
+    }
+
+    spec found_before = found[..]
+    spec lanes_before = lanes[..]
+    position = lanes[at].position
+    if position / span >= @loaded.size { fail Damaged {} }
+    next = @step(position, edit found[position / span])
+    lanes[at].position = next
+    lanes[at].count -= 1
+    prove if starts_right {
+      are_on_course(lanes, @model) and @keep_total(found_before, lanes_before, found, lanes)
+    } by {
+      @step_keeps_total(found_before, lanes_before, found, lanes, at)
+    }
+
+    @loaded[next / span].shortcuts.prefetch_bucket(next % span)
   }
 
   for lane in lanes {
-    loaded[lane.position / span].shortcuts.prefetch(lane.position % span)
+    @loaded[lane.position / span].shortcuts.prefetch(lane.position % span)
   }
 }
 
 // Records a match, and returns the position of the row before it.
-inline fn step(
-  layout: Layout,
-  here: Loaded,
-  position: Number,
-  request: Request,
-  edit found: Found,
-) -> Number {
-  proved require found.gaps.size == word_count(here.shortcuts, request.wanted)
+inline fn Course.step(self, position: Number, edit found: Found) -> Number {
+  require position / span < @loaded.size
+  proved require found.is_valid(@loaded[position / span].shortcuts, @request.wanted)
+
+  spec own = @loaded[position / span]
+
+  // Whatever the file holds, a match is kept only if it's within one revision.
+  claim if succeeds { own.segment.has_room(position, @request.size) }
+  claim never panics
+  claim if succeeds { result < @layout.text_size and position < @layout.text_size }
+  claim if succeeds {
+    found.is_valid(own.shortcuts, @request.wanted)
+      and found.visited == old found.visited + [u32(position % span)]
+  }
+
+  claim if succeeds and own.segment.firsts.ascend() { result == @after_step(position) }
+
+  (here, offset) = (@loaded[position / span], position % span)
+  prove here.has_own_shortcuts()
+  gap = here.shortcuts.find(offset) else {
+    if here.segment.cell_of(position, @request.size) is none { fail Damaged {} }
+    found.add(offset, here.shortcuts, @request.wanted)
+    return @layout.previous(here.segment, position)
+  }
+
+  prove here.shortcuts.meanings[gap].agrees_with(
+    here.segment,
+    position / span * span,
+    @layout.carried.get(position / span),
+    @request.size,
+  )
+  match @request.wanted {
+    :every_match => found.add(offset, here.shortcuts, :every_match)
+    :one_per_revision => found.add_gap(gap, offset, here.shortcuts)
+  }
+
+  @layout.advance(position, here.shortcuts.jump(gap))
+}
+
+inline fn Found.add(edit self, offset: Offset, shortcuts: Shortcuts, wanted: Wanted) {
+  proved require @is_valid(shortcuts, wanted)
+
+  claim @is_valid(shortcuts, wanted) and @visited == old @visited + [u32(offset)]
+
+  @offsets.push(u32(offset))
+  @visited = proof_only(@visited + [u32(offset)])
+}
+
+inline fn Found.add_gap(edit self, gap: Size, offset: Offset, shortcuts: Shortcuts) {
+  proved require @is_valid(shortcuts, :one_per_revision) and gap < shortcuts.meanings.size
+  proved require shortcuts.meanings[gap].has(offset)
 
   claim never panics
-  claim found.gaps.size == old found.gaps.size
-  claim if succeeds { result < layout.text_size }
+  claim @is_valid(shortcuts, :one_per_revision) and @visited == old @visited + [u32(offset)]
 
-  offset = position % span
-  gap = here.shortcuts.find(offset) else {
-    if here.segment.cell_of(position, request.size) is none { fail Damaged {} }
-    found.offsets.push(u32(offset))
-    return layout.previous(here.segment, position)
+  @gaps[gap / 64] |= u64(1) << (gap % 64)
+  @visited = proof_only(@visited + [u32(offset)])
+  prove every other in 0..shortcuts.meanings.size {
+    is_in(@gaps, other) == (is_in(old @gaps, other) or other == gap)
+  } by {
+    set_bit_if((old @gaps)[gap / 64], gap % 64, true)
   }
-
-  match request.wanted {
-    :every_match => found.offsets.push(u32(offset))
-    :one_per_revision => found.gaps[gap / 64] |= u64(1) << (gap % 64)
-  }
-
-  layout.advance(position, here.shortcuts.jump(gap))
 }

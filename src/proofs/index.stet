@@ -71,71 +71,85 @@ pub proof fn Index.anchor_locates(self, anchor: Anchor, segment: Segment, row: I
 }
 
 // The jump stays the same from `sampled`, which may be in an earlier segment, to the next mark.
-proof fn jump_lasts(index: Index, segment: Segment, number: Int, sampled: Int, offset: Int) {
+proof fn jump_lasts(
+  segment: Segment,
+  number: Int,
+  model: Model,
+  layout: Layout,
+  sampled: Int,
+  offset: Int,
+) {
   spec start = number * span
 
-  require index.model.is_sorted(), index.is_segment_right(segment, number)
-  require -1 <= sampled <= offset < span, start + offset < index.model.size()
+  require model.is_sorted(), has_samples_of(segment, number, model, layout)
+  require -1 <= sampled <= offset < span, start + offset < model.size()
   require every i in 0..segment.firsts.size() { not (sampled < segment.firsts.mark(i) <= offset) }
 
   claim start + sampled >= 0 or sampled == offset
-  claim index.model.jump(start + offset) == index.model.jump(start + sampled)
+  claim model.jump(start + offset) == model.jump(start + sampled)
 
   if sampled < offset {
-    jump_lasts(index, segment, number, sampled, offset - 1)
-    prove number >= 0 and not index.model.starts_run(start + offset)
-    index.model.keeps_jump(start + offset)
+    jump_lasts(segment, number, model, layout, sampled, offset - 1)
+    prove number >= 0 and not model.starts_run(start + offset)
+    model.keeps_jump(start + offset)
   }
 }
 
-proof fn jump_is_saved(index: Index, segment: Segment, number: Int, offset: Offset) {
-  require index.model.is_sorted(), index.is_segment_right(segment, number)
-  require number * span + offset < index.model.size()
+proof fn jump_is_saved(
+  segment: Segment,
+  number: Int,
+  model: Model,
+  layout: Layout,
+  offset: Offset,
+) {
+  require model.is_sorted(), has_samples_of(segment, number, model, layout)
+  require number * span + offset < model.size()
 
-  claim 0 <= number < index.layout.carried.size and segment.firsts.ascend()
-  claim segment.jump_at(offset, index.layout.carried.get(number))
-    == index.model.jump(number * span + offset)
+  claim 0 <= number < layout.carried.size and segment.firsts.ascend()
+  claim segment.jump_at(offset, layout.carried.get(number)) == model.jump(number * span + offset)
 
   segments.rank_is_gap(segment.firsts, offset)
   segments.marks_ascend(segment.firsts)
   count = segment.firsts.rank(offset)
-  jump_lasts(
-    index,
-    segment,
-    number,
-    if count > 0 { segment.firsts.mark(count - 1) } else { -1 },
-    offset,
-  )
+  sampled = if count > 0 { segment.firsts.mark(count - 1) } else { -1 }
+  jump_lasts(segment, number, model, layout, sampled, offset)
 }
 
 // A step by the saved samples leads to the row before.
-pub proof fn Index.jump_is_right(self, segment: Segment, row: Int) {
-  spec model = @model
+pub proof fn jump_is_right(segment: Segment, model: Model, layout: Layout, row: Int) {
   spec position = model.position(row)
-  claim if is_layout_right(@layout, model)
-      and 0 <= row < model.size()
-      and @is_segment_right(segment, position / span) {
+  spec is_right = is_layout_right(layout, model)
+    and 0 <= row < model.size()
+    and has_samples_of(segment, position / span, model, layout)
+
+  claim if is_right {
     0 <= position < model.size()
       and segment.firsts.ascend()
-      and model.position(model.before(row)) == @layout.around(
-        position + segment.jump_at(position % span, @layout.carried.get(position / span))
+      and model.position(model.before(row)) == layout.around(
+        position + segment.jump_at(position % span, layout.carried.get(position / span))
       )
   }
 
-  if is_layout_right(@layout, model)
-      and 0 <= row < model.size()
-      and @is_segment_right(segment, position / span) {
+  if is_right {
     model.at_row(row)
     model.jumps_to_row_before(row)
-    jump_is_saved(self, segment, position / span, position % span)
+    jump_is_saved(segment, position / span, model, layout, position % span)
   }
 }
 
-pub proof fn Index.cell_is_revision(self, segment: Segment, number: Int, position: Int) {
-  claim if @is_segment_right(segment, number)
-      and number * span <= position < min((number + 1) * span, @model.size()) {
-    @model.revision(position) == @model.revision(number * span) + segment.cell_at(position)
-  }
+pub proof fn cell_is_revision(
+  segment: Segment,
+  number: Int,
+  model: Model,
+  layout: Layout,
+  offset: Offset,
+) {
+  require has_samples_of(segment, number, model, layout), number * span + offset < model.size()
+
+  claim model.revision(number * span + offset)
+    == model.revision(number * span) + segment.starts.rank(offset)
+
+  prove segment.cell_at(number * span + offset) == segment.starts.rank(offset)
 }
 
 proof fn detour_at(model: Model, base: Int, detour: Detour, row: Int) {

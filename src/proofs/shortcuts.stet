@@ -24,3 +24,19 @@ proof fn buckets_have_own_gaps(meanings: [Meaning], buckets: [u16]) {
     ends_ascend(buckets, bucket_of(meanings[meanings.size - 1]) + 1, bucket_count)
   }
 }
+
+proof fn some_cell_has(cells: [Cell], count: Int, gap: Int, last: Int) {
+  require divide_up(cells, count), 0 <= last < cells.size, 0 <= gap < cells[last].to
+
+  claim any cell in cells { cell.from <= gap < cell.to }
+
+  if gap < cells[last].from { some_cell_has(cells, count, gap, last - 1) }
+}
+
+pub proof fn Shortcuts.has_cell_for(self, gap: Int) {
+  require 0 <= gap < @meanings.size
+
+  claim any cell in @cells { cell.from <= gap < cell.to }
+
+  some_cell_has(@cells, @meanings.size, gap, @cells.size - 1)
+}

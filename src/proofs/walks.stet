@@ -241,18 +241,18 @@ spec fn are_complete(reached: Map<SegmentNumber, Reached>, model: Model, request
     }
 }
 
-proof fn cells_are_true(index: Index, segment: Segment, number: Int) {
-  require index.is_segment_right(segment, number)
+proof fn cells_are_true(segment: Segment, number: Int, model: Model, layout: Layout) {
+  require has_samples_of(segment, number, model, layout)
 
-  claim has_true_cells(segment.starts, number * span, index.model)
+  claim has_true_cells(segment.starts, number * span, model)
 
   prove every offset in 0..span {
-    if number * span + offset < index.model.size() {
-      index.model.revision(number * span + offset)
-        == index.model.revision(number * span) + segment.starts.rank(offset)
+    if number * span + offset < model.size() {
+      model.revision(number * span + offset)
+        == model.revision(number * span) + segment.starts.rank(offset)
     }
   } by {
-    index.cell_is_revision(segment, number, number * span + offset)
+    cell_is_revision(segment, number, model, layout, offset)
   }
 }
 
@@ -274,7 +274,7 @@ proof fn visited_all(
   prove every number, here in reached {
     request.is_met_by(here.kept, number * span, index.model)
   } by {
-    cells_are_true(index, here.segment, number)
+    cells_are_true(here.segment, number, index.model, index.layout)
     prove here.is_valid(request.wanted)
     prove stand_for(here.kept, here.visited, here.segment.starts, request.wanted)
     visits_suffice(
