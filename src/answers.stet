@@ -1,5 +1,8 @@
 // What a report gets from an index, whichever format it was saved in.
+part proofs/answers
+
 import ./columns { Number }
+import ./cutter
 import ./model { Model }
 import ./segments { span }
 
@@ -32,6 +35,10 @@ pub spec fn Places.has(self, position: Int) -> Bool {
   any cluster in @clusters {
     any offset in cluster.offsets { cluster.start + offset == position }
   }
+}
+
+pub spec fn Places.has_any(self, from: Int, to: Int) -> Bool {
+  any at in from..to { @has(at) }
 }
 
 pub spec fn Places.are_in_order(self) -> Bool {
@@ -77,21 +84,22 @@ pub fn Places.push(edit self, position: Number) {
 
 // The places from a position on. It's quickest when each range starts just after the last one's
 // end, as an article's revisions usually do.
-pub type Finder {
-  all: [Cluster],
-  position: Int = -2,
-  start: Number = 0,  // That of the cluster from which these offsets are left.
-  offsets: [u32] = [],
-  later: [Cluster] = [],
-}
+pub type Finder { pub readonly all: read Places, position: Int = -2, rest: Rest = Rest {} }
+  claim @position == -2 or if @all.are_in_order() { @rest.is_from(@all, @position) }
 
-pub fn Places.finder(self) -> Finder { Finder { all: @clusters } }
+// What's left of the cluster that has this start, and the clusters after it.
+type Rest { start: Number = 0, offsets: [u32] = [], later: [Cluster] = [] }
+
+pub fn Places.finder(self) -> Finder {
+  claim result.all == self
+
+  Finder { all: self }
+}
 
 // Calls `visit` with the places in the `size` bytes from `start`, a cluster at a time. It also gets
 // what to add to each offset to measure it from `start`.
 pub inline fn Finder.each_within(edit self, start: Number, size: Number, visit: fn([u32], Int)) {
-  if not (@position <= start <= @position + 1) { @seek(start) }
-  @advance(start, (_, _) => {})
+  @move_to(start)
   @advance(start + size, (offsets, cluster_start) => visit(offsets, cluster_start - start))
 }
 
@@ -102,34 +110,73 @@ pub fn Finder.count_within(edit self, start: Number, size: Number) -> Int {
 }
 
 pub fn Finder.has_any_within(edit self, start: Number, size: Number) -> Bool {
-  @seek(start)
-  @advance(start, (_, _) => {})
-  @offsets.first() is some(offset) and @start + offset < start + size
+  claim @all == old @all
+  claim if @all.are_in_order() { result == @all.has_any(start, start + size) }
+
+  @move_to(start)
+  proof first_is_least(@rest, @all, start, start + size)
+  @rest.offsets.first() is some(offset) and @rest.start + offset < start + size
 }
 
-fn Finder.seek(edit self, position: Number) {
-  @later = @all[@all.partition_point(cluster => cluster.start + span <= position)..]
-  (@position, @offsets) = (position, [])
-  if @next_cluster() {
-    @offsets = @offsets[@offsets.partition_point(offset => @start + offset < position)..]
+// Passes over the places before `end`, so that the next range needs no search.
+pub inline fn Finder.skip_to(edit self, end: Int) {
+  claim @all == old @all
+
+  if 0 <= @position <= end {
+    @advance(end, (_, _) => {})
   }
+}
+
+inline fn Finder.move_to(edit self, start: Number) {
+  claim @all == old @all and @position == start and @rest.is_at_a_place()
+
+  if not (@position <= start <= @position + 1) {
+    (@position, @rest) = (start, Rest.from(@all, start))
+  }
+
+  @advance(start, (_, _) => {})
 }
 
 // Passes on the places before `end`, with their cluster's start.
 inline fn Finder.advance(edit self, end: Int, visit: fn([u32], Number)) {
-  @position = end
+  proved require -1 <= @position <= end
+
+  claim @all == old @all and @position == end and @rest.is_at_a_place()
+
+  var rest = @rest
   loop {
-    limit = end - @start
-    count = @offsets.find_where(offset => offset >= limit) else @offsets.size
-    if count > 0 { visit(@offsets[..count], @start) }
-    @offsets = @offsets[count..]
-    if not @offsets.is_empty() or not @next_cluster() { return }
+    invariant if @all.are_in_order() { rest.has_all_from(@all, end) }
+
+    limit = end - rest.start
+    count = rest.offsets.find_where(offset => offset >= limit) else rest.offsets.size
+    if count > 0 { visit(rest.offsets[..count], rest.start) }
+    proof skipping_keeps(rest, count, @all, end)
+    rest.offsets = rest.offsets[count..]
+    if not rest.offsets.is_empty() or rest.later.is_empty() { break }
+    proof entering_keeps(rest.later, @all, end)
+    rest = Rest.of(rest.later)
   }
+
+  (@position, @rest) = (end, rest)
 }
 
-fn Finder.next_cluster(edit self) -> Bool {
-  rest = @later
-  if rest.is_empty() { return false }
-  (@start, @offsets, @later) = (rest[0].start, rest[0].offsets[..], rest[1..])
-  true
+fn Rest.from(places: read Places, position: Number) -> Rest {
+  claim if places.are_in_order() { result.is_from(places, position) }
+
+  all = places.clusters[..]
+  skipped = all.partition_point(cluster => cluster.start + span <= position)
+  if skipped == all.size { return Rest {} }
+
+  proof later_clusters_suffice(places, skipped, position)
+  proof entering_keeps(all[skipped..], places, position)
+  rest = Rest.of(all[skipped..])
+  count = rest.offsets.partition_point(offset => rest.start + offset < position)
+  proof skipping_keeps(rest, count, places, position)
+  Rest { ..rest, offsets: rest.offsets[count..] }
+}
+
+inline fn Rest.of(clusters: [Cluster]) -> Rest {
+  require clusters.size > 0
+
+  Rest { start: clusters[0].start, offsets: clusters[0].offsets[..], later: clusters[1..] }
 }

@@ -73,9 +73,22 @@ pub fn Collection.places(self, phrase: Str, wanted: Wanted) -> Places {
 
 // Returns the numbers of the articles that have any of the places, in ascending order.
 pub fn Collection.articles_with(self, places: Places) -> List<Size> {
+  claim if succeeds and places.are_in_order() {
+    every i in 0..@summary.owners.size {
+      if @has_place_in(i, places) { result.has(@summary.owners.get(i)) }
+    }
+  }
+
   Summary { bounds, owners, .. } = @summary
   var numbers = List<Size>(), finder = places.finder()
   for i in 0..owners.size {
+    invariant finder.all == places
+    invariant if places.are_in_order() {
+      every k in 0..i {
+        if @has_place_in(k, places) { numbers.has(owners.get(k)) }
+      }
+    }
+
     size = Number.of(bounds.get(i + 1) - bounds.get(i)) else fail Damaged {}
     if finder.has_any_within(bounds.get(i), size) { numbers.push(owners.get(i)) }
   }
@@ -83,6 +96,11 @@ pub fn Collection.articles_with(self, places: Places) -> List<Size> {
   numbers.sort()
   numbers.dedup()
   numbers
+}
+
+spec fn Collection.has_place_in(self, range: Int, places: Places) -> Bool {
+  0 <= range < @summary.owners.size
+    and places.has_any(@summary.bounds.get(range), @summary.bounds.get(range + 1))
 }
 
 // Returns an article, for `catalog.decode`.

@@ -98,6 +98,14 @@ pub spec fn Model.revision(self, position: Int) -> Int {
   if 0 <= position <= @size() { @text[..position].count_of(separator) } else { -1 }
 }
 
+// Whether start..end is one revision's whole text.
+pub spec fn Model.is_revision(self, start: Int, end: Int) -> Bool {
+  0 <= start <= end < @size()
+    and (start == 0 or @text[start - 1] == separator)
+    and @text[end] == separator
+    and every at in start..end { @text[at] != separator }
+}
+
 // Whether it's the row's position. One that's past the end will do too, as a search refuses that.
 pub spec fn Model.locates(self, position: Int, row: Int) -> Bool {
   position == @position(row) or position >= @size()

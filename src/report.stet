@@ -73,9 +73,8 @@ fn edits(saved: Saved, places: Places) -> Text {
 type Section { text: Text, is_uncertain: Bool }
 
 fn section(article: Article, places: Places) -> Section {
-  var finder = places.finder()
   revisions = article.records
-  has_phrase = revisions.map(revision => finder.count_within(revision.start, revision.size) > 0)
+  has_phrase = which_have(revisions, places)
   if not has_phrase.has(true) { fail Damaged {} }
 
   var rows = List<List<Text>>(), is_uncertain = false
@@ -87,6 +86,29 @@ fn section(article: Article, places: Places) -> Section {
 
   text = heading(article.title, revisions, has_phrase) + unicode.format_table(rows, [])
   Section { text, is_uncertain }
+}
+
+// Returns whether each revision has any of the places.
+fn which_have(revisions: [Record], places: Places) -> List<Bool> {
+  claim result.size == revisions.size
+  claim if places.are_in_order() { say_which_have(result, revisions, places) }
+
+  var has_phrase = List<Bool>(), finder = places.finder()
+  for at, Record { start, size, .. } in revisions {
+    invariant finder.all == places and has_phrase.size == at
+    invariant if places.are_in_order() { say_which_have(has_phrase, revisions[..at], places) }
+
+    has_phrase.push(finder.has_any_within(start, size))
+    finder.skip_to(start + size)
+  }
+
+  has_phrase
+}
+
+spec fn say_which_have(has_phrase: [Bool], revisions: [Record], places: Places) -> Bool {
+  has_phrase.size == revisions.size and every at, revision in revisions {
+    has_phrase[at] == places.has_any(revision.start, revision.start + revision.size)
+  }
 }
 
 fn heading(title: Str, revisions: [Record], has_phrase: [Bool]) -> Text {

@@ -302,3 +302,47 @@ pub proof fn Model.matches_by_row(self, phrase: [u8], from: Int, to: Int) {
     @is_match(phrase, from, to, at)
   }
 }
+
+proof fn Model.revisions_ascend(self, first: Int, second: Int) {
+  require 0 <= first <= second <= @size()
+
+  claim @revision(second) == @revision(first) + @text[first..second].count_of(separator)
+
+  prove @text[..second] == @text[..first] + @text[first..second]
+}
+
+proof fn Model.is_in_revision(self, start: Int, end: Int, at: Int) {
+  require @is_revision(start, end), 0 <= at < @size()
+
+  claim (@revision(at) == @revision(start)) == (start <= at <= end)
+
+  if at < start {
+    @revisions_ascend(at, start)
+    prove @text[at..start][start - 1 - at] == separator
+  } else {
+    @revisions_ascend(start, at)
+    if at > end { prove @text[start..at][end - start] == separator }
+  }
+}
+
+proof fn Model.match_is_in_revision(self, phrase: [u8], start: Int, end: Int, at: Int) {
+  require @is_revision(start, end), phrase.size > 0, not phrase.has(separator), start <= at <= end
+
+  claim @has_match(phrase, at) == appears_at(@text[start..end], phrase, at - start)
+
+  if end < at + phrase.size { prove @text[at + (end - at)] != phrase[end - at] }
+}
+
+pub proof fn Model.matches_in_revision(self, phrase: [u8], start: Int, end: Int) {
+  require @is_revision(start, end), phrase.size > 0, not phrase.has(separator)
+
+  claim every at in 0..@size() { (@revision(at) == @revision(start)) == (start <= at <= end) } by {
+    @is_in_revision(start, end, at)
+  }
+
+  claim every at in start..end + 1 {
+    @has_match(phrase, at) == appears_at(@text[start..end], phrase, at - start)
+  } by {
+    @match_is_in_revision(phrase, start, end, at)
+  }
+}
