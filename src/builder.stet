@@ -104,9 +104,8 @@ fn arrange(take pages: List<(Size, Page)>, names: Names) -> Arranged {
       records += listed(records_of(pages[k].1), chosen[number][place], page_starts[k])
     }
 
-    records.sort_by(record => (record.time, record.id))
     title = articles[number].key.title else panic("the first range has a title to pass on")
-    catalog.encode(Article { title, records })
+    catalog.encode(Article { title, records: catalog.oldest_first(records) })
   })
 
   summary = summarize(chosen, places.map(place => Number(place.0)), page_starts, bounds)

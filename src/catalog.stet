@@ -18,6 +18,29 @@ pub data Record {
 // The records are oldest first.
 pub data Article { title: Str, records: List<Record> }
 
+// Edits that were saved in the same second are in the order of their ids.
+pub spec fn are_oldest_first(records: [Record]) -> Bool {
+  every i in 1..records.size {
+    (earlier, later) = (records[i - 1], records[i])
+    earlier.time < later.time or (earlier.time == later.time and earlier.id <= later.id)
+  }
+}
+
+pub fn oldest_first(take records: List<Record>) -> List<Record> {
+  claim are_oldest_first(result) and is_permutation(result, old records)
+
+  records.sort_by(record => (record.time, record.id))
+  records
+}
+
+pub fn check_order(records: [Record]) -> Bool {
+  claim result == are_oldest_first(records)
+
+  every i in 1..records.size {
+    (records[i - 1].time, records[i - 1].id) <= (records[i].time, records[i].id)
+  }
+}
+
 const has_parent = 1
 const has_editor = 2
 const has_text = 4

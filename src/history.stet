@@ -69,7 +69,7 @@ fn can_see_before(revisions: [Record], at: Size) -> Bool {
   revisions[at - 1].has_text and (parent is none or parent == revisions[at - 1].id)
 }
 
-spec fn expected_change(revisions: [Record], has_phrase: [Bool], at: Int) -> Change? {
+pub spec fn expected_change(revisions: [Record], has_phrase: [Bool], at: Int) -> Change? {
   if not (0 <= at < revisions.size == has_phrase.size) or not revisions[at].has_text { return none }
 
   is_new_page = at == 0 and revisions[at].parent is none

@@ -109,7 +109,7 @@ table Version | text: Str? {
 }
 
 // Returns the words of each line that history should print for "ab", by SPEC.md and NOTES.md.
-fn expected_edits(versions: [Version]) -> List<Text> {
+fn expected_edits(versions: [Version], ids: [Int]) -> List<Text> {
   states = versions.map(version => version.text.map(text => text.contains("ab")))
   var lines = List<Text>()
   for i, state in states {
@@ -123,10 +123,17 @@ fn expected_edits(versions: [Version]) -> List<Text> {
       else => continue
     }
 
-    lines.push("{word} revision {i + 1}" + if before is none { "" } else { " E{i + 1}" })
+    lines.push("{word} revision {ids[i]}" + if before is none { "" } else { " E{ids[i]}" })
   }
 
   lines
+}
+
+// Returns the same words of the real history, which leaves out the times.
+fn printed_edits() -> List<Text> {
+  printed = run_command("history index ab").stdout
+  rows = printed.lines().filter(line => line.starts_with("  "))
+  rows.map(row => row.words().filter(word => not word.ends_with("Z")).join(" "))
 }
 
 test "the commands match a plain model, though the exports overlap and are out of order" (
@@ -142,10 +149,49 @@ test "the commands match a plain model, though the exports overlap and are out o
   with_tool(() => {
     expect run_command("build -o index -", input: input) == CommandResult {}
     expect run_command("count index ab").stdout == "{count}\n"
-    printed = run_command("history index ab").stdout
-    rows = printed.lines().filter(line => line.starts_with("  "))
-    expect rows.map(row => row.words().filter(word => not word.starts_with("2020-")).join(" "))
-      == expected_edits(versions)
+    expect printed_edits() == expected_edits(versions, List.filled_by(versions.size, i => i + 1))
+  })
+}
+
+// Many edits share a second, and one is far in the future.
+table Saved | time: Str {
+  early     | "2001-01-15T00:00:00Z"
+  later     | "2001-01-15T00:00:01Z"
+  future    | "9999-12-31T23:59:59Z"
+}
+
+type Title = one | two
+type Edits = List<(Title, Saved, Version)> where it.size <= 24
+
+test "so they do for interleaved articles, whose ids aren't in the order of their times" (
+  drawn: Edits,
+) with scenarios {
+  edits = drawn.filter(one => one.2 != :unexported)
+  var input = "<mediawiki/>", titles = List<Title>()
+  for i, (title, saved, version) in edits {
+    element = revision(0, 0, "E{99 - i}", version.text).replace("<id>0<", "<id>{99 - i}<")
+    input += export(title.name, [element.replace("2020-01-01T00:00:00Z", saved.time)])
+    titles.push_unique(title)
+  }
+
+  var located = "", credits = List<Text>()
+  for title in titles {
+    own = List.filled_by(edits.size, i => i).filter(i => edits[i].0 == title)
+    ordered = own.sorted_by(i => (Int(edits[i].1), 99 - i))
+    for i in ordered {
+      text = edits[i].2.text else ""
+      for at in 0..text.size {
+        if text[at..].starts_with("ab") { located += "{title.name}\t{99 - i}\t{at}\n" }
+      }
+    }
+
+    credits += expected_edits(ordered.map(i => edits[i].2), ordered.map(i => 99 - i))
+  }
+
+  with_tool(() => {
+    expect run_command("build -o index -", input: input) == CommandResult {}
+    expect run_command("locate index ab").stdout == located
+    expect printed_edits() == credits
   })
 }
 

@@ -73,19 +73,22 @@ fn edits(saved: Saved, places: Places) -> Text {
 type Section { text: Text, is_uncertain: Bool }
 
 fn section(article: Article, places: Places) -> Section {
-  revisions = article.records
-  has_phrase = which_have(revisions, places)
-  if not has_phrase.has(true) { fail Damaged {} }
-
-  var rows = List<List<Text>>(), is_uncertain = false
-  for at, found in history.changes(revisions, has_phrase) {
-    change = found else continue
-    rows.push(edit_row(change, revisions[at]))
-    if change is :present_by | :gone_by { is_uncertain = true }
+  // The credits come from this article's revisions, oldest first, and from their own places.
+  claim before edit_rows(listed, has) {
+    listed == article.records
+      and catalog.are_oldest_first(listed)
+      and if places.are_in_order() { say_which_have(has, listed, places) }
   }
 
+  claim if succeeds { edit_rows returned _ }
+
+  revisions = article.records
+  has_phrase = which_have(revisions, places)
+  if not has_phrase.has(true) or not catalog.check_order(revisions) { fail Damaged {} }
+
+  rows = edit_rows(revisions, has_phrase)
   text = heading(article.title, revisions, has_phrase) + unicode.format_table(rows, [])
-  Section { text, is_uncertain }
+  Section { text, is_uncertain: rows.any(row => row.size <= name_column) }
 }
 
 // Returns whether each revision has any of the places.
@@ -135,7 +138,69 @@ table label(change: Change) -> Str {
   :gone_by      => "gone by"
 }
 
+// A row has a change, a time and a revision, and then perhaps a name and an edit summary.
+const name_column = 3
+
+// Returns a row for each edit that changed whether the phrase is there, oldest first.
+fn edit_rows(revisions: [Record], has_phrase: [Bool]) -> List<List<Text>> {
+  require has_phrase.size == revisions.size
+
+  spec changed = changed_before(revisions, has_phrase, revisions.size)
+  claim result.size == changed.size
+  claim every k, at in changed {
+    0 <= at < revisions.size
+      and history.expected_change(revisions, has_phrase, at) is some(change)
+      and shows(result[k], change, revisions[at])
+  }
+
+  // A name is printed only beside that editor's own revision, and only if it changed the phrase.
+  claim every row in result {
+    if row.size > name_column {
+      any at, revision in revisions {
+        row[name_column] == editor_name(revision)
+          and row[2] == "revision {revision.id}"
+          and has_phrase[at] != (at > 0 and has_phrase[at - 1])
+          and has_phrase[at] == (row[0] != "  removed")
+      }
+    }
+  }
+
+  var rows = List<List<Text>>()
+  for at, found in history.changes(revisions, has_phrase) {
+    invariant rows.size == changed_before(revisions, has_phrase, at).size
+    invariant every k, done in changed_before(revisions, has_phrase, at) {
+      0 <= done < revisions.size
+        and history.expected_change(revisions, has_phrase, done) is some(change)
+        and shows(rows[k], change, revisions[done])
+    }
+
+    if found is some(change) { rows.push(edit_row(change, revisions[at])) }
+  }
+
+  rows
+}
+
+// Which of the first revisions made a change.
+spec fn changed_before(revisions: [Record], has_phrase: [Bool], count: Int) -> [Int] {
+  if count <= 0 { return [] }
+  is_change = history.expected_change(revisions, has_phrase, count - 1) is not none
+  changed_before(revisions, has_phrase, count - 1) + if is_change { [count - 1] } else { [] }
+}
+
+spec fn shows(row: [Text], change: Change, revision: Record) -> Bool {
+  row.size >= name_column
+    and row[0] == "  {label(change)}"
+    and row[2] == "revision {revision.id}"
+    and match change {
+      :present_by | :gone_by => row.size == name_column
+      :added | :brought_back | :removed =>
+        row.size > name_column and row[name_column] == editor_name(revision)
+    }
+}
+
 fn edit_row(change: Change, revision: Record) -> List<Text> {
+  claim shows(result, change, revision)
+
   var row: List<Text> = [
     "  {label(change)}",
     "{time.Timestamp.of(revision.time)}",
@@ -144,9 +209,15 @@ fn edit_row(change: Change, revision: Record) -> List<Text> {
 
   // A name beside an uncertain change would read as an accusation.
   if change is :present_by | :gone_by { return row }
-  row.push((revision.editor else "(name hidden)").utf8_lossy())
+  row.push(editor_name(revision))
   if not revision.comment.is_empty() { row.push(revision.comment.utf8_lossy()) }
   row
+}
+
+fn editor_name(revision: Record) -> Text {
+  claim if revision.editor is some(name) and is_utf8(name) { result.bytes == name }
+
+  (revision.editor else "(name hidden)").utf8_lossy()
 }
 
 // A line for each match, with tabs between its article, its revision and its offset.
