@@ -58,7 +58,7 @@ pub fn Builder.finish(take self) -> List<List<u8>> {
   text_size = TextSize.of(bounds[bounds.size - 1] + 1) else fail TooLarge {}
   stretches = runs.of(levels, top, settings, found => Stretch.of(found, text_size))
 
-  packing.Parts { layout, blocks, segments } = packing.pack(stretches, bounds)
+  packing.Parts { layout, blocks, segments, .. } = packing.pack(stretches, bounds)
   var parts = take blocks
   parts.append(segments)
   parts.append(articles)

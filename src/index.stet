@@ -35,6 +35,7 @@ pub fn Index.sample_count(self) -> Int {
 
 pub fn Index.segment(self, number: Size) -> Segment {
   claim if succeeds { result.starts.ascend() }
+  claim if succeeds { @layout.lists(result, number) }
 
   if number >= @segment_count() { fail Damaged {} }
   part = @container.part(@block_count() + number)

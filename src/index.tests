@@ -1,6 +1,7 @@
 // The claims about a search assume that what it reads is right. These tests check that of what a
 // build saves, by the same definitions.
 import ./collection { Collection }
+import ./columns { Packed }
 import ./samples
 
 fn model_of(texts: [Text]) -> Model {
@@ -32,6 +33,14 @@ fn check_saved(texts: [Text]) {
   check_layout(index.layout, model)
   check_segment(index.segment(0), index.layout, model)
   for number in 0..index.block_count() { check_block(index.cursor(number), index.layout, model) }
+}
+
+test "a segment that has more samples than the layout lists is refused" {
+  file = samples.index_file_of(samples.export([samples.page("T", 1, 0, "banana")]))
+  collection = Collection.open(Container.open(:memory(file)))
+  layout = Layout { ..collection.index.layout, run_count: 5, samples: Packed.of([0, 5]) }
+  expect collection.index.segment(0).jumps.size == 6
+  expect Index { container: Container.open(:memory(file)), layout }.segment(0) fails Damaged {}
 }
 
 test "a build saves what the claims about a search assume" (seed: u64) {

@@ -35,6 +35,22 @@ pub data Layout {
     samples.size == carried.size + 1,
     samples.get(carried.size) == run_count
 
+// Whether the segment has as many samples as the layout says.
+pub spec fn Layout.lists(self, segment: Segment, number: Int) -> Bool {
+  0 <= number < @carried.size
+    and segment.sample_count() == 2 * (@samples.get(number + 1) - @samples.get(number))
+}
+
+// `Index.segment` refuses any that isn't as listed, so this holds of all that a file can give.
+pub proof fn at_most_two_samples_per_run(layout: Layout, segments: [Segment]) {
+  require segments.size == layout.carried.size
+  require every number, segment in segments { layout.lists(segment, number) }
+
+  claim segments.sum(segment => segment.sample_count()) <= 2 * layout.run_count
+
+  samples_add_up(layout, segments, segments.size)
+}
+
 // Returns the position of the row before this position's, which has to be in the segment.
 pub inline fn Layout.previous(self, segment: Segment, position: Number) -> Number {
   claim if succeeds { result < @text_size and position < @text_size }
@@ -65,7 +81,16 @@ pub spec fn Layout.around(self, position: Int) -> Int {
   if position < @text_size { position } else { position - @text_size }
 }
 
-pub data Parts { layout: Layout, blocks: List<List<u8>>, segments: List<List<u8>> }
+pub data Parts {
+  layout: Layout,
+  blocks: List<List<u8>>,
+  segments: List<List<u8>>,
+  decoded: ProofOnly<List<Segment>>,  // what `segments` holds
+}
+
+spec fn spell(encoded: [List<u8>], decoded: [Segment]) -> Bool {
+  encoded.size == decoded.size and every k, part in encoded { bytes.spells(part, decoded[k]) }
+}
 
 const zone_count = 256
 
@@ -121,7 +146,7 @@ fn Draft.add_sample(edit self, zone: u8, sample: Sample) {
 }
 
 // Some consecutive runs. Its first and last may carry on in the neighboring stretches.
-pub type Stretch { drafts: List<Draft>, run_count: Size, head: Run, tail: Run }
+pub type Stretch { drafts: List<Draft>, head: Run, tail: Run }
 
 // Neighbors among the runs have to have different symbols.
 pub fn Stretch.of(runs: [Run], text_size: TextSize) -> Stretch {
@@ -152,7 +177,7 @@ pub fn Stretch.of(runs: [Run], text_size: TextSize) -> Stretch {
   }
 
   if not symbols.is_empty() { drafts.push(Draft.of(symbols, lengths, zoned)) }
-  Stretch { drafts, run_count: runs.size, head: runs[0], tail: runs[runs.size - 1] }
+  Stretch { drafts, head: runs[0], tail: runs[runs.size - 1] }
 }
 
 // The stretches have to have all the runs of one text, in order. `bounds` lists where each revision
@@ -160,9 +185,14 @@ pub fn Stretch.of(runs: [Run], text_size: TextSize) -> Stretch {
 pub fn pack(take stretches: List<Stretch>, bounds: [Number]) -> Parts {
   require bounds.size > 0
 
+  // The bytes to be saved have two samples for each run.
+  claim spell(result.segments, result.decoded)
+  claim result.decoded.sum(segment => segment.sample_count()) == 2 * result.layout.run_count
+  claim any count_runs returned counted { result.layout.run_count == counted }
+
   text_size = TextSize(bounds[bounds.size - 1] + 1)
-  run_count = count_runs(stretches)
   var drafts = join(stretches, text_size)
+  run_count = count_runs(drafts)
   zones = parallel.filled_by(text_size.ceil_div(1 << zone_bits(text_size)), zone => {
     pack_zone(drafts, zone, bounds, text_size)
   })
@@ -171,13 +201,22 @@ pub fn pack(take stretches: List<Stretch>, bounds: [Number]) -> Parts {
 
   var encoded = List<List<u8>>(), samples: List<Number> = [0], links = List<(Number, List<Link>)>()
   var carried = List<Number>(), latest_jump: Number = 0
+  var decoded: ProofOnly<List<Segment>> = proof_only([])
   for zone in take zones {
+    invariant spell(encoded, decoded) and samples.size == carried.size + 1
+    invariant decoded.sum(one => one.sample_count()) == 2 * samples[samples.size - 1]
+
     links.push((samples[samples.size - 1], take zone.links))
     for segment in take zone.segments {
+      invariant spell(encoded, decoded) and samples.size == carried.size + 1
+      invariant decoded.sum(one => one.sample_count()) == 2 * samples[samples.size - 1]
+
+      decoded = proof_only(decoded + [segment.decoded])
       samples.push(samples[samples.size - 1] + segment.sample_count)
       carried.push(latest_jump)
       latest_jump = segment.last_jump else latest_jump
-      encoded.push(take segment.bytes)
+      Encoded { bytes: saved, .. } = take segment
+      encoded.push(saved)
     }
   }
 
@@ -196,16 +235,41 @@ pub fn pack(take stretches: List<Stretch>, bounds: [Number]) -> Parts {
     carried: Packed.of(carried),
   }
 
-  Parts { layout, blocks: finished, segments: encoded }
+  Parts { layout, blocks: finished, segments: encoded, decoded }
 }
 
-fn count_runs(stretches: [Stretch]) -> Number {
-  var count = stretches.sum(stretch => Int(stretch.run_count))
-  for i in 1..stretches.size {
-    count -= Int(stretches[i - 1].tail.symbol == stretches[i].head.symbol)
+// Counts the runs from the entries themselves, and not from where samples were taken. A Layout then
+// checks that the two agree.
+fn count_runs(drafts: [Draft]) -> Number {
+  claim result == runs_in(drafts.flat_map(draft => draft.entries.symbols))
+
+  var count: Number = 0, latest: u8? = none
+  for at, draft in drafts {
+    spec done = drafts[..at].flat_map(own => own.entries.symbols)
+
+    invariant count == runs_in(done) and latest == done.last()
+
+    symbols = draft.entries.symbols
+    prove drafts[..at + 1].flat_map(own => own.entries.symbols) == done + symbols
+    if symbols.is_empty() { continue }
+    count += Int(latest != symbols[0])
+    prove done + symbols[..1] == done + [symbols[0]]
+    for i in 1..symbols.size {
+      invariant count == runs_in(done + symbols[..i])
+
+      prove (done + symbols[..i + 1])[..done.size + i] == done + symbols[..i]
+      count += Int(symbols[i - 1] != symbols[i])
+    }
+
+    latest = symbols.last()
   }
 
   count
+}
+
+spec fn runs_in(symbols: [u8]) -> Int {
+  if symbols.size <= 1 { return symbols.size }
+  runs_in(symbols[..symbols.size - 1]) + Int(symbols[symbols.size - 2] != symbols[symbols.size - 1])
 }
 
 // Returns all the drafts, with a sample added wherever a run ends between two stretches.
@@ -230,7 +294,24 @@ type Link { block: u32, entry: u16, sample: u32 }
 // The links are in the order of their blocks.
 type Zone { segments: List<Encoded> = [], links: List<Link> = [] }
 
-type Encoded { bytes: List<u8>, sample_count: Size, last_jump: Number? }
+// The count is of pairs.
+type Encoded {
+  bytes: List<u8>,
+  sample_count: Size,
+  last_jump: Number?,
+  decoded: ProofOnly<Segment>,
+}
+  claim bytes.spells(@bytes, @decoded) and @decoded.sample_count() == 2 * @sample_count
+
+fn Encoded.of(segment: Segment) -> Encoded {
+  count = segment.jumps.size
+  Encoded {
+    bytes: encode_tightly(segment),
+    sample_count: count,
+    last_jump: if count > 0 { segment.jumps.get(count - 1) } else { none },
+    decoded: proof_only(segment),
+  }
+}
 
 fn pack_zone(drafts: [Draft], number: Int, bounds: [Number], text_size: TextSize) -> Zone {
   var gathered = List<Sample>(), owners = List<u32>()
@@ -260,8 +341,7 @@ fn pack_zone(drafts: [Draft], number: Int, bounds: [Number], text_size: TextSize
     own = rest[..rest.partition_point(key => zone_start + Int(key >> 32) < start + span)]
     firsts = Marks.of(own.map(key => Offset(Int(key >> 32) % span)))
     jumps = own.map(key => gathered[u32.wrap(key)].jump())
-    encoded = encode_tightly(segment_of(firsts, jumps, bounds, start))
-    zone.segments.push(Encoded { bytes: encoded, sample_count: own.size, last_jump: jumps.last() })
+    zone.segments.push(Encoded.of(segment_of(firsts, jumps, bounds, start)))
     rest = rest[own.size..]
   }
 

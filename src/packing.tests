@@ -36,6 +36,10 @@ test "a run that's too long for an entry or a block still has one pair of sample
   expect numbers_in(parts.layout.samples).last() == 2
 }
 
+test "a run that's cut in two is still counted once" {
+  expect count_runs(Stretch.of(banana, 7).drafts) == 4
+}
+
 test "a sample keeps both of its positions, in a text of any size" (
   drawn: (TextSize, TextSize, TextSize),
 ) {

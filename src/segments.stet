@@ -296,6 +296,8 @@ pub data Segment {
 
 pub Segment is Bytes { is_saved = true }
 
+pub spec fn Segment.sample_count(self) -> Int { @firsts.size() + @jumps.size }
+
 pub spec fn Segment.cell_at(self, position: Int) -> Int { @starts.rank(position % span) }
 
 // Whether a match ends before the separator of the revision in which it starts.
