@@ -58,6 +58,12 @@ pub fn Builder.finish(take self) -> List<List<u8>> {
   text_size = TextSize.of(bounds[bounds.size - 1] + 1) else fail TooLarge {}
   stretches = runs.of(levels, top, settings, found => Stretch.of(found, text_size))
 
+  // A slip in cutting or splicing could let a match span two revisions, or hide one.
+  markers = [separator, terminator].map(marker => stretches.sum(one => one.count_of(marker)))
+  if markers != [bounds.size - 1, 1] {
+    panic("each revision has one separator, and no other marker")
+  }
+
   packing.Parts { layout, blocks, segments, .. } = packing.pack(stretches, bounds)
   var parts = take blocks
   parts.append(segments)

@@ -22,6 +22,10 @@ const no_id: u32 = 0xffff_ffff
 pub const separator: u8 = 0xff
 pub const terminator: u8 = 0xfe
 
+pub spec fn has_no_marker(text: [u8]) -> Bool {
+  every byte in text { byte < terminator }
+}
+
 pub type Positive = Int where it >= 1
 
 // These affect a build's time and memory, but not its runs or their samples.
@@ -210,8 +214,9 @@ pub fn Cutter.new(settings: Settings) -> Cutter {
   }
 }
 
-// Returns the outline of a text that's between two markers.
-pub fn Cutter.outline(edit self, opening: u8, text: [u8], closing: u8) -> List<u8> {
+// Returns the outline of a text that's between two markers. Texts come in only as Strs, here and in
+// `splice`, so none can bring a marker of its own.
+pub fn Cutter.outline(edit self, opening: u8, text: Str, closing: u8) -> List<u8> {
   @ids.clear()
   @ids.push(opening)
   @ids.extend(text)
@@ -235,7 +240,7 @@ pub fn Cutter.text_size(self, outline: [u8]) -> Int {
 }
 
 // Changes an outline to that of its text with from..to replaced.
-pub fn Cutter.splice(edit self, edit outline: List<u8>, from: Int, to: Int, inserted: [u8]) {
+pub fn Cutter.splice(edit self, edit outline: List<u8>, from: Int, to: Int, inserted: Str) {
   @ids.clear()
   @ids.extend(inserted)
 

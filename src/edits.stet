@@ -1,11 +1,30 @@
 // Makes a revision's outline from that of an earlier one, the *base*. The two texts are compared as
 // they are in the export, so only what differs is unescaped, checked and cut.
+part proofs/edits
+
 import masks
-import ./cutter { Cutter, separator }
+import ./cutter { Cutter, has_no_marker, separator }
 import ./elements
+import ./model
 
 // The base's bytes from..to became the new text's new_from..new_to.
 pub data Hunk { from: Int, to: Int, new_from: Int, new_to: Int }
+
+// Whether the hunks have all that differs between base[..end] and text[..new_end], in order.
+pub spec fn cover_changes(hunks: [Hunk], base: [u8], text: [u8], end: Int, new_end: Int) -> Bool {
+  last = hunks.last() else return are_same(base, 0, end, text, 0, new_end)
+  last.from <= last.to
+    and last.new_from <= last.new_to
+    and are_same(base, last.to, end, text, last.new_to, new_end)
+    and cover_changes(hunks[..hunks.size - 1], base, text, last.from, last.new_from)
+}
+
+spec fn are_same(base: [u8], from: Int, to: Int, text: [u8], new_from: Int, new_to: Int) -> Bool {
+  0 <= from <= to <= base.size
+    and 0 <= new_from <= new_to <= text.size
+    and to - from == new_to - new_from
+    and every at in new_from..new_to { text[at] == base[at - new_from + from] }
+}
 
 // How many equal bytes show that two texts are in step again.
 const anchor_size = 64
@@ -16,16 +35,24 @@ const max_hunks = 16
 // Compares the base with the input's text, which ends at its first `<`, and returns that text's
 // size. Returns none if there's no `<` yet. The base mustn't have one.
 pub simd fn compare(base: [u8], input: [u8], edit hunks: List<Hunk>) -> Size? {
+  claim if result is some(size) {
+    size <= input.size and cover_changes(hunks, base, input, base.size, size)
+  }
+
   hunks.clear()
   var from = 0, new_from = 0
   loop {
+    invariant cover_changes(hunks, base, input, from, new_from)
+
     same = common_prefix_size(base[from..], input[new_from..])
+    proof same_bytes_extend(hunks, base, input, from, new_from, same)
     from += same
     new_from += same
     if from == base.size and (try input.get(new_from)) == '<' { return new_from }
 
     is_scattered = hunks.size == max_hunks
     if is_scattered {
+      proof start_is_same(hunks, base, input, from, new_from)
       (from, new_from) = (hunks[0].from, hunks[0].new_from)
       hunks.clear()
     }
@@ -34,12 +61,18 @@ pub simd fn compare(base: [u8], input: [u8], edit hunks: List<Hunk>) -> Size? {
     found = if is_scattered { none } else { find_anchor(before, after) }
     (skipped, new_skipped) = found else (before.size, try after.find('<'))
     back = common_suffix_size(before[..skipped], after[..new_skipped])
-    hunks.push(Hunk {
-      from,
-      to: from + skipped - back,
-      new_from,
-      new_to: new_from + new_skipped - back,
-    })
+    hunk = Hunk { from, to: from + skipped - back, new_from, new_to: new_from + new_skipped - back }
+    prove are_same(base, hunk.to, from + skipped, input, hunk.new_to, new_from + new_skipped) by {
+      prove every at in hunk.new_to..new_from + new_skipped {
+        input[at] == base[at - hunk.new_to + hunk.to]
+      } by {
+        k = new_from + new_skipped - at
+        prove before[..skipped][skipped - k] == after[..new_skipped][new_skipped - k]
+      }
+    }
+
+    prove (hunks + [hunk])[..hunks.size] == hunks
+    hunks.push(hunk)
 
     from += skipped
     new_from += new_skipped
@@ -59,11 +92,22 @@ fn find_anchor(base: [u8], input: [u8]) -> (Int, Int)? {
 }
 
 inline fn common_prefix_size(first: [u8], second: [u8]) -> Size {
+  claim result <= min(first.size, second.size) and every i in 0..result { first[i] == second[i] }
+
   size = min(first.size, second.size)
   var at: Size = 0
   while at + 128 <= size {
+    invariant at <= size and every i in 0..at { first[i] == second[i] }
+
     (a, b) = (first[at..at + 128], second[at..at + 128])
     if masks.bitmask_x64(k => (a[k] ^ b[k]) | (a[k + 64] ^ b[k + 64]) != 0) != 0 { break }
+    prove every k in 0..64 { (a[k] ^ b[k]) | (a[k + 64] ^ b[k + 64]) == 0 }
+    prove every k in 0..64 { a[k] == b[k] and a[k + 64] == b[k + 64] }
+    prove every i in at..at + 128 { first[i] == second[i] } by {
+      k = (i - at) % 64
+      prove a[k] == b[k] and a[k + 64] == b[k + 64]
+    }
+
     at += 128
   }
 
@@ -71,14 +115,25 @@ inline fn common_prefix_size(first: [u8], second: [u8]) -> Size {
 }
 
 inline fn common_suffix_size(first: [u8], second: [u8]) -> Int {
+  claim end_alike(first, second, result)
+
   var a = first, b = second
   while min(a.size, b.size) >= 8 {
+    invariant a.is_prefix_of(first) and b.is_prefix_of(second)
+    invariant first.size - a.size == second.size - b.size
+      and end_alike(first, second, first.size - a.size)
+
     difference = a.load_le64(a.size - 8) ^ b.load_le64(b.size - 8)
+    proof words_end_alike(a, b)
+    proof endings_join(first, second, a, b, difference.leading_zeros() / 8)
     if difference != 0 { return first.size - a.size + difference.leading_zeros() / 8 }
     (a, b) = (a[..a.size - 8], b[..b.size - 8])
   }
 
-  first.size - a.size + a.common_suffix(b).size
+  rest = a.common_suffix(b).size
+  proof equal_endings(a, b, rest)
+  proof endings_join(first, second, a, b, rest)
+  first.size - a.size + rest
 }
 
 // An offset in the escaped text, and the same place in the text itself.
@@ -97,18 +152,35 @@ pub fn Base.empty(edit cutter: Cutter) -> Base {
   Base { outline: cutter.outline(separator, "", separator) }
 }
 
+spec fn Hunk.is_checked(self, text: [u8]) -> Bool {
+  every at, byte in text {
+    if @new_from <= at < @new_to { byte < cutter.terminator }
+  }
+}
+
+pub spec fn are_checked(hunks: [Hunk], text: [u8]) -> Bool {
+  every hunk in hunks { hunk.is_checked(text) }
+}
+
 // Makes the new text the base. It returns none, and is then of no use, if a hunk isn't valid by
 // itself. The text may still be valid then, so the caller has to read it in full.
 pub fn Base.apply(edit self, edit cutter: Cutter, base: [u8], text: [u8], hunks: [Hunk]) -> ()? {
+  claim if succeeds and result is not none { are_checked(hunks, text) }
+
   // If little of the base is left, it's quicker to start from nothing than to take it apart.
   if hunks.sum(hunk => hunk.to - hunk.from) > base.size / 2 + milestone_spacing {
     self = Base.empty(edit cutter)
-    return @apply(edit cutter, "", text, [Hunk { from: 0, to: 0, new_from: 0, new_to: text.size }])
+    whole = [Hunk { from: 0, to: 0, new_from: 0, new_to: text.size }]
+    try @apply(edit cutter, "", text, whole)
+    prove whole[0].is_checked(text)
+    return ()
   }
 
   // Going backward leaves the offsets of the hunks that remain as they were.
   var limit = base.size
   for i, tight in reverse hunks {
+    invariant are_checked(hunks[i..], text)
+
     (from, to) = (safe_start(base, tight.from), safe_end(base, tight.to))
     if to > limit or (i > 0 and from <= hunks[i - 1].to) { return none }
     limit = from - 1
@@ -118,7 +190,16 @@ pub fn Base.apply(edit self, edit cutter: Cutter, base: [u8], text: [u8], hunks:
     escaped = text[tight.new_from - (tight.from - from)..tight.new_to + (to - tight.to)]
     @unescaped.clear()
     try elements.unescape(escaped, edit @unescaped)
-    cutter.splice(edit @outline, start, end, try @unescaped.utf8())
+    inserted = try @unescaped.utf8()
+    proof model.no_text_has_a_marker(inserted)
+    prove has_no_marker(escaped)
+    prove tight.is_checked(text) by {
+      prove every at in tight.new_from..tight.new_to {
+        text[at] == escaped[at - tight.new_from + tight.from - from]
+      }
+    }
+
+    cutter.splice(edit @outline, start, end, inserted)
 
     growth = Milestone {
       escaped: escaped.size - (to - from),
@@ -152,6 +233,8 @@ fn Base.plain_offset(edit self, base: [u8], escaped: Int) -> Int {
 
 // Moves an offset back out of any reference or character, or line ending that an edit may join.
 fn safe_start(text: [u8], offset: Int) -> Int {
+  claim result <= offset
+
   var at = reference_around(text, offset) else offset
   while continues_character(text, at) { at -= 1 }
   at - Int(text[..at].ends_with("\r"))
@@ -159,6 +242,8 @@ fn safe_start(text: [u8], offset: Int) -> Int {
 
 // The same, moving forward.
 fn safe_end(text: [u8], offset: Int) -> Int {
+  claim result >= offset
+
   var at = offset
   if reference_around(text, at) is not none { at += text[at..].find_or_end(';') + 1 }
   while continues_character(text, at) { at += 1 }

@@ -42,6 +42,20 @@ test "an edited text has the outline of a plain reading, or is turned down" (see
   expect accepted > 1
 }
 
+test "a marker is turned down, wherever an edit puts it" {
+  base = "a &amp; é\r\n{"word ".repeat(60)}&#233;".bytes
+  (marker, replaced) = (u8(each(0xfe, 0xff)), each(0, 1))
+  var own = Cutter(cutter.Settings {}), hunks = List<Hunk>(), read = Base.empty(edit own)
+  _ = compare("", concat([base, "<"]), edit hunks)
+  expect read.apply(edit own, "", base, hunks) is not none
+  for at in 0..=base.size - replaced {
+    text = concat([base[..at], [marker], base[at + replaced..]])
+    expect compare(base, concat([text, "<"]), edit hunks) == text.size
+    var next = copy read
+    expect next.apply(edit own, base, text, hunks) is none
+  }
+}
+
 test "edits that are far apart are separate hunks" {
   middle = List.filled_by(200, i => "{i} ").join("")
   var hunks = List<Hunk>()

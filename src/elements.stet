@@ -193,9 +193,19 @@ const special = ascii_set("&\r")
 
 // Appends the text with its references replaced, and with LF for each line ending, as XML requires.
 pub fn unescape(escaped: [u8], edit text: List<u8>) -> ()? {
+  // So a check of the text covers each of the export's bytes that isn't ASCII.
+  claim if result is not none {
+    every byte in escaped { byte < 128 or text.has(byte) }
+  }
+
   text.reserve(escaped.size)
   var rest = escaped
   while rest.find_in(special) is some(at) {
+    invariant rest.size <= escaped.size and rest == escaped[escaped.size - rest.size..]
+    invariant every i in 0..escaped.size - rest.size { escaped[i] < 128 or text.has(escaped[i]) }
+
+    spec before = rest
+    spec written = text
     text.extend(rest[..at])
     if rest[at] == '\r' {
       text.push('\n')
@@ -209,6 +219,11 @@ pub fn unescape(escaped: [u8], edit text: List<u8>) -> ()? {
         text.extend("{try numbered_char(name)}")
       }
     }
+
+    prove every i in at..before.size - rest.size { before[i] < 128 }
+    prove (written + before[..at]).is_prefix_of(text)
+    prove every i in 0..at { text[written.size + i] == before[i] }
+    prove every i in 0..before.size - rest.size { before[i] < 128 or text.has(before[i]) }
   }
 
   text.extend(rest)
@@ -216,6 +231,10 @@ pub fn unescape(escaped: [u8], edit text: List<u8>) -> ()? {
 }
 
 fn named_byte(name: [u8]) -> u8? {
+  claim if result is not none {
+    every byte in name { byte < 128 }
+  }
+
   match name {
     "lt" => '<'
     "gt" => '>'
@@ -227,6 +246,10 @@ fn named_byte(name: [u8]) -> u8? {
 }
 
 fn numbered_char(name: [u8]) -> Char? {
+  claim if result is not none {
+    every byte in name { byte < 128 }
+  }
+
   digits = try name.strip_prefix("#")
   code = if digits.strip_prefix("x") is some(hex) {
     hex.parse_digits(16)

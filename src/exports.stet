@@ -1,7 +1,7 @@
 // Reads the revisions in a MediaWiki export, from Special:Export or a history dump.
 import time
 import ./catalog { Record }
-import ./cutter { Cutter, separator }
+import ./cutter { Cutter, has_no_marker, separator }
 import ./edits { Base, Hunk }
 import ./elements { Element }
 import ./window { Window }
@@ -41,6 +41,8 @@ pub fn read<E>(
   opening: u8,
   source: fn(edit [u8]) -> Int fails E,
 ) -> List<Page> {
+  claim never uses elements.Reader.skip except [Reader.pass_over_text]
+
   var reader = Reader { fields: Fields { opening }, base: Base.empty(edit cutter) }
   reader.read(edit cutter, source)
   reader.xml.finish(reader.window.unread())
@@ -60,6 +62,8 @@ pub fn read_range<E>(
   is_last: Bool,
   source: fn(edit [u8]) -> Int fails E,
 ) -> Reading? {
+  claim never uses elements.Reader.skip except [Reader.pass_over_text]
+
   fields = match start {
     :export(opening) => Fields { opening }
     :revision => Fields { opening: separator, name: inherited, has_title: true }
@@ -89,6 +93,7 @@ type Reader {
   is_base_latest: Bool = true,
   hunks: List<Hunk> = [],
 }
+  claim has_no_marker(@window.kept())
 
 fn Reader.read<E>(edit self, edit cutter: Cutter, source: fn(edit [u8]) -> Int fails E) {
   loop {
@@ -111,27 +116,42 @@ const large_edit = 1024
 fn Reader.read_as_edit<E>(edit self, edit cutter: Cutter, source: fn(edit [u8]) -> Int fails E) {
   if @fields.opening != separator { return }
   size = @compare(source) else return
+  spec compared = @window.unread()
   _ = @window.fill(size + 2, source)
   if size == 0 or not @window.unread()[size..].starts_with("</") { return }
 
   // A large removal is usually undone at once, so the next text is compared with the one before it.
-  (old, text) = (@window.kept(), @window.unread()[..size])
-  held = if @is_base_latest and size < old.size - large_edit { some(copy @base) } else { none }
-  if @base.apply(edit cutter, old, text, @hunks) is none {
+  (earlier, text) = (@window.kept(), @window.unread()[..size])
+  held = if @is_base_latest and size < earlier.size - large_edit { some(copy @base) } else { none }
+  if @base.apply(edit cutter, earlier, text, @hunks) is none {
     @base = Base.empty(edit cutter)
     @window.keep(0)
     return
   }
 
+  prove text == compared[..size]
+  proof edits.hunks_are_enough(@hunks, earlier, compared, size, earlier.size, size)
   @fields.edited = @base.outline
   @is_base_latest = held is none
   if take held is some(base) { @base = base } else { @window.keep(size) }
+  @pass_over_text(size)
+}
+
+// The XML reader checks that each text is UTF-8, apart from those that are passed over here.
+fn Reader.pass_over_text(edit self, size: Size) {
+  proved require size <= @window.unread().size and has_no_marker(@window.unread()[..size])
+
   @window.skip(size)
   @xml.skip(size)
 }
 
 // Sets `hunks`, and returns the size of the text, unless the input ends first.
 fn Reader.compare<E>(edit self, source: fn(edit [u8]) -> Int fails E) -> Size? {
+  claim if succeeds and result is some(size) {
+    size <= @window.unread().size
+      and edits.cover_changes(@hunks, @window.kept(), @window.unread(), @window.kept().size, size)
+  }
+
   _ = @window.fill(@window.kept().size + large_edit, source)
   loop {
     if edits.compare(@window.kept(), @window.unread(), edit @hunks) is some(size) { return size }

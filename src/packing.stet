@@ -180,6 +180,8 @@ pub fn Stretch.of(runs: [Run], text_size: TextSize) -> Stretch {
   Stretch { drafts, head: runs[0], tail: runs[runs.size - 1] }
 }
 
+pub fn Stretch.count_of(self, symbol: u8) -> Int { @drafts.sum(draft => Int(draft.counts[symbol])) }
+
 // The stretches have to have all the runs of one text, in order. `bounds` lists where each revision
 // starts, and then where the last one's separator ends.
 pub fn pack(take stretches: List<Stretch>, bounds: [Number]) -> Parts {

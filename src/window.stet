@@ -12,8 +12,14 @@ pub type Window {
   is_kept_in_spare: Bool = true,
   has_ended: Bool = false,
 }
+  claim @start <= @end <= @current.size
+  claim @kept_start <= @kept_end <= if @is_kept_in_spare { @spare.size } else { @end }
 
-pub fn Window.new(read_size: Size) -> Window { Window { read_size } }
+pub fn Window.new(read_size: Size) -> Window {
+  claim result.kept().is_empty()
+
+  Window { read_size }
+}
 
 pub fn Window.unread(self) -> [u8] { @current[@start..@end] }
 
@@ -21,23 +27,40 @@ pub fn Window.kept(self) -> [u8] {
   if @is_kept_in_spare { @spare[@kept_start..@kept_end] } else { @current[@kept_start..@kept_end] }
 }
 
-pub fn Window.skip(edit self, size: Size) { @start += size }
+pub fn Window.skip(edit self, size: Size) {
+  require size <= @unread().size
+
+  claim @kept() == old @kept()
+
+  @start += size
+}
 
 // Keeps the first bytes of what's unread, in place of what was kept.
 pub fn Window.keep(edit self, size: Size) {
+  require size <= @unread().size
+
+  claim @kept() == (old @unread())[..size] and @unread() == old @unread()
+
   (@kept_start, @kept_end, @is_kept_in_spare) = (@start, @start + size, false)
 }
 
 // Reads until `wanted` bytes are unread, or the input ends, and returns whether it got any. `read`
 // fills the start of a buffer and returns how much it filled, which is 0 only at the input's end.
 pub fn Window.fill<E>(edit self, wanted: Int, read: fn(edit [u8]) -> Int fails E) -> Bool {
+  claim @kept() == old @kept() and (old @unread()).is_prefix_of(@unread())
+
   had = @end - @start
   if had >= wanted or @has_ended { return false }
   if @start + wanted > @current.size { @make_room(wanted) }
 
   while @end - @start < wanted and not @has_ended {
+    invariant @start <= @end <= @current.size and @start + wanted <= @current.size
+    invariant @kept_end <= if @is_kept_in_spare { @spare.size } else { @end }
+    invariant @kept() == old @kept() and (old @unread()).is_prefix_of(@unread())
+
     limit = min(max(@start + wanted, @end + @read_size), @current.size)
     size = read(edit @current[@end..limit])
+    if not (0 <= size <= limit - @end) { panic("a read fills no more than its buffer") }
     @end += size
     @has_ended = size == 0
   }
@@ -47,10 +70,16 @@ pub fn Window.fill<E>(edit self, wanted: Int, read: fn(edit [u8]) -> Int fails E
 
 // Doubling what's unread keeps the time linear, however long a token is.
 pub fn Window.fill_more<E>(edit self, read: fn(edit [u8]) -> Int fails E) -> Bool {
+  claim @kept() == old @kept()
+
   @fill(2 * (@end - @start) + 1, read)
 }
 
 fn Window.make_room(edit self, wanted: Int) {
+  require wanted > @end - @start
+
+  claim @kept() == old @kept() and @unread() == old @unread() and @start + wanted <= @current.size
+
   (size, capacity) = (@end - @start, wanted + 2 * @read_size)
   if @is_kept_in_spare {
     @current.copy_items(@start, 0, size)
