@@ -5,6 +5,8 @@
 // follows from that of the valleys, and the valleys are sorted by solving a problem that's at most
 // half as large.
 
+part proofs/suffixes
+
 // Positions take 32 bits, which halves the memory that the sort moves.
 pub const max_size = 0xffff_ffff
 
@@ -12,13 +14,79 @@ pub const max_size = 0xffff_ffff
 pub fn sort_bytes(text: [u8]) -> List<u32> {
   require text.size <= max_size
 
-  sort(text, 256, byte => Int(byte))
+  claim is_suffix_order(text, result)
+
+  order = sort(text, 256, byte => Int(byte))
+  if not check_order(text, order) { panic("induced sorting orders the suffixes") }
+  order
 }
 
 // The same, for a string of numbers that are all below `alphabet_size`.
 pub fn sort_numbers(text: [u32], alphabet_size: Size) -> List<u32> {
   require text.size <= max_size
 
+  claim is_suffix_order(text, result)
+
+  order = sort_names(text, alphabet_size)
+  if not check_order(text, order) { panic("induced sorting orders the suffixes") }
+  order
+}
+
+// There are as many starts as suffixes, and none is repeated, so each suffix is there.
+pub spec fn is_suffix_order<T: Exact + Ordered>(text: [T], order: [u32]) -> Bool {
+  order.size == text.size
+    and (every start in order { start < text.size })
+    and every j in 0..order.size {
+      every i in 0..j { sorts_before(text, order[i], order[j]) }
+    }
+}
+
+// Compares two suffixes as a dictionary would.
+spec fn sorts_before<T: Exact + Ordered>(text: [T], a: Int, b: Int) -> Bool {
+  decreases text.size - a
+
+  if not (0 <= a and 0 <= b < text.size) { return false }
+  a >= text.size or text[a] < text[b] or (text[a] == text[b] and sorts_before(text, a + 1, b + 1))
+}
+
+// It's enough that neighbors are in the order of their first symbols, and then of the places of the
+// suffixes after those (Burkhardt and Kärkkäinen).
+fn check_order<T: Plain + Ordered>(text: [T], order: [u32]) -> Bool {
+  require text.size <= max_size
+
+  claim if result { is_suffix_order(text, order) }
+
+  if order.size != text.size { return false }
+
+  // Places count from 1, which leaves 0 for the empty suffix.
+  var places = List.filled(text.size + 1, u32(0))
+  for at, start in order {
+    invariant places.size == text.size + 1 and places[text.size] == 0
+
+    if start >= text.size { return false }
+    places[start] = u32(at + 1)
+  }
+
+  for start in 0..text.size {
+    invariant every earlier in 0..start { is_placed(order, places, earlier) }
+
+    if order.get(Int(places[start]) - 1) != u32(start) { return false }
+  }
+
+  for at in 1..order.size {
+    invariant every i in 1..at { is_step_up(text, places, order[i - 1], order[i]) }
+
+    (a, b) = (Int(order[at - 1]), Int(order[at]))
+    if not (text[a] < text[b] or (text[a] == text[b] and places[a + 1] < places[b + 1])) {
+      return false
+    }
+  }
+
+  proof neighbors_suffice(text, order, places)
+  true
+}
+
+fn sort_names(text: [u32], alphabet_size: Size) -> List<u32> {
   sort(text, alphabet_size, number => Int(number))
 }
 
@@ -37,7 +105,7 @@ fn sort<T: Plain + Ordered>(text: [T], alphabet_size: Size, bucket: fn(T) -> Int
 
   (names, name_count) = name_valleys(text, valleys, sorted_valleys, edit order)
   if name_count < valleys.size {
-    for i, valley in sort_numbers(names, name_count) { sorted_valleys[i] = valleys[valley] }
+    for i, valley in sort_names(names, name_count) { sorted_valleys[i] = valleys[valley] }
   }
 
   induce(text, bounds, bucket, sorted_valleys, edit order, _ => {})

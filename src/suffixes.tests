@@ -25,3 +25,12 @@ test "a Fibonacci string, which needs the deepest recursion, is sorted" {
   while longer.size < 1500 { (shorter, longer) = (longer, longer + shorter) }
   expect sort_bytes(longer) == plainly_sorted(longer.bytes)
 }
+
+test "the check passes only the right order" {
+  for code in 0..5.pow(4) {
+    order = List.filled_by(4, i => u32(code / 5.pow(i) % 5))
+    for text in ["abab", "aaaa", "baab"] {
+      expect check_order(text.bytes, order) == (order == plainly_sorted(text.bytes))
+    }
+  }
+}
