@@ -150,10 +150,8 @@ inline fn Finder.advance(edit self, end: Int, visit: fn([u32], Number)) {
     limit = end - rest.start
     count = rest.offsets.find_where(offset => offset >= limit) else rest.offsets.size
     if count > 0 { visit(rest.offsets[..count], rest.start) }
-    proof skipping_keeps(rest, count, @all, end)
     rest.offsets = rest.offsets[count..]
     if not rest.offsets.is_empty() or rest.later.is_empty() { break }
-    proof entering_keeps(rest.later, @all, end)
     rest = Rest.of(rest.later)
   }
 
@@ -167,11 +165,8 @@ fn Rest.from(places: read Places, position: Number) -> Rest {
   skipped = all.partition_point(cluster => cluster.start + span <= position)
   if skipped == all.size { return Rest {} }
 
-  proof later_clusters_suffice(places, skipped, position)
-  proof entering_keeps(all[skipped..], places, position)
   rest = Rest.of(all[skipped..])
   count = rest.offsets.partition_point(offset => rest.start + offset < position)
-  proof skipping_keeps(rest, count, places, position)
   Rest { ..rest, offsets: rest.offsets[count..] }
 }
 

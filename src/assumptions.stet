@@ -1,5 +1,6 @@
 // What the claims about a search's answers assume: that a build saved the true runs and samples of
-// its text. index.tests checks that by these same definitions.
+// its text. index.tests checks that by these same definitions. `walks.reads_are_right` adds the
+// segments that are read on other cores.
 part of index
 
 // Whether all that a call has read is right for the model's text.

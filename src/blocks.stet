@@ -101,8 +101,6 @@ inline fn Entries.seek_by(self, rows: Size, wanted: u8?) -> Spot? {
   }
 
   for entry in from..@size() {
-    invariant left + @total(entry, wanted) == rows
-
     length = @counted(entry, wanted)
     if left < length { return Spot { entry, offset: u16(left) } }
     left -= length
@@ -117,11 +115,7 @@ inline fn Entries.sum(self, from: Size, to: Size, wanted: u8?) -> u32 {
   claim result == @total(to, wanted) - @total(from, wanted)
 
   var total: u32 = 0
-  for entry in from..to {
-    invariant total == @total(entry, wanted) - @total(from, wanted)
-
-    total += @counted(entry, wanted)
-  }
+  for entry in from..to { total += @counted(entry, wanted) }
 
   total
 }

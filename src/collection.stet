@@ -82,7 +82,6 @@ pub fn Collection.articles_with(self, places: Places) -> List<Size> {
   Summary { bounds, owners, .. } = @summary
   var numbers = List<Size>(), finder = places.finder()
   for i in 0..owners.size {
-    invariant finder.all == places
     invariant if places.are_in_order() {
       every k in 0..i {
         if @has_place_in(k, places) { numbers.has(owners.get(k)) }

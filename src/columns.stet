@@ -44,11 +44,8 @@ fn pack(numbers: [Number], width: Width) -> Packed {
     pending |= u64(low_bits(number, width)) << pending_bits
     bits.store_le64(i * width / 8, pending)
     proof word_takes_field(low, pending_bits, number, width)
-    prove bits.load_le64(i * width / 8) == pending
     proof fields_are_kept(before, bits, i, width)
 
-    prove (i + 1) * width / 8 == i * width / 8 + (pending_bits + width) / 8
-    proof loaded_word_has_bytes(bits, i * width / 8)
     pending >>= (pending_bits + width) / 8 * 8
     pending_bits = (pending_bits + width) % 8
   }

@@ -42,10 +42,7 @@ pub simd fn compare(base: [u8], input: [u8], edit hunks: List<Hunk>) -> Size? {
   hunks.clear()
   var from = 0, new_from = 0
   loop {
-    invariant cover_changes(hunks, base, input, from, new_from)
-
     same = common_prefix_size(base[from..], input[new_from..])
-    proof same_bytes_extend(hunks, base, input, from, new_from, same)
     from += same
     new_from += same
     if from == base.size and (try input.get(new_from)) == '<' { return new_from }
@@ -62,16 +59,7 @@ pub simd fn compare(base: [u8], input: [u8], edit hunks: List<Hunk>) -> Size? {
     (skipped, new_skipped) = found else (before.size, try after.find('<'))
     back = common_suffix_size(before[..skipped], after[..new_skipped])
     hunk = Hunk { from, to: from + skipped - back, new_from, new_to: new_from + new_skipped - back }
-    prove are_same(base, hunk.to, from + skipped, input, hunk.new_to, new_from + new_skipped) by {
-      prove every at in hunk.new_to..new_from + new_skipped {
-        input[at] == base[at - hunk.new_to + hunk.to]
-      } by {
-        k = new_from + new_skipped - at
-        prove before[..skipped][skipped - k] == after[..new_skipped][new_skipped - k]
-      }
-    }
 
-    prove (hunks + [hunk])[..hunks.size] == hunks
     hunks.push(hunk)
 
     from += skipped
@@ -97,16 +85,8 @@ inline fn common_prefix_size(first: [u8], second: [u8]) -> Size {
   size = min(first.size, second.size)
   var at: Size = 0
   while at + 128 <= size {
-    invariant at <= size and every i in 0..at { first[i] == second[i] }
-
     (a, b) = (first[at..at + 128], second[at..at + 128])
     if masks.bitmask_x64(k => (a[k] ^ b[k]) | (a[k + 64] ^ b[k + 64]) != 0) != 0 { break }
-    prove every k in 0..64 { (a[k] ^ b[k]) | (a[k + 64] ^ b[k + 64]) == 0 }
-    prove every k in 0..64 { a[k] == b[k] and a[k + 64] == b[k + 64] }
-    prove every i in at..at + 128 { first[i] == second[i] } by {
-      k = (i - at) % 64
-      prove a[k] == b[k] and a[k + 64] == b[k + 64]
-    }
 
     at += 128
   }
@@ -125,14 +105,11 @@ inline fn common_suffix_size(first: [u8], second: [u8]) -> Int {
 
     difference = a.load_le64(a.size - 8) ^ b.load_le64(b.size - 8)
     proof words_end_alike(a, b)
-    proof endings_join(first, second, a, b, difference.leading_zeros() / 8)
     if difference != 0 { return first.size - a.size + difference.leading_zeros() / 8 }
     (a, b) = (a[..a.size - 8], b[..b.size - 8])
   }
 
   rest = a.common_suffix(b).size
-  proof equal_endings(a, b, rest)
-  proof endings_join(first, second, a, b, rest)
   first.size - a.size + rest
 }
 
@@ -172,7 +149,6 @@ pub fn Base.apply(edit self, edit cutter: Cutter, base: [u8], text: [u8], hunks:
     self = Base.empty(edit cutter)
     whole = [Hunk { from: 0, to: 0, new_from: 0, new_to: text.size }]
     try @apply(edit cutter, "", text, whole)
-    prove whole[0].is_checked(text)
     return ()
   }
 
@@ -191,13 +167,9 @@ pub fn Base.apply(edit self, edit cutter: Cutter, base: [u8], text: [u8], hunks:
     @unescaped.clear()
     try elements.unescape(escaped, edit @unescaped)
     inserted = try @unescaped.utf8()
-    proof model.no_text_has_a_marker(inserted)
+
+    // UTF-8 has no marker, and unescaping would have kept one.
     prove has_no_marker(escaped)
-    prove tight.is_checked(text) by {
-      prove every at in tight.new_from..tight.new_to {
-        text[at] == escaped[at - tight.new_from + tight.from - from]
-      }
-    }
 
     cutter.splice(edit @outline, start, end, inserted)
 

@@ -201,11 +201,6 @@ pub fn unescape(escaped: [u8], edit text: List<u8>) -> ()? {
   text.reserve(escaped.size)
   var rest = escaped
   while rest.find_in(special) is some(at) {
-    invariant rest.size <= escaped.size and rest == escaped[escaped.size - rest.size..]
-    invariant every i in 0..escaped.size - rest.size { escaped[i] < 128 or text.has(escaped[i]) }
-
-    spec before = rest
-    spec written = text
     text.extend(rest[..at])
     if rest[at] == '\r' {
       text.push('\n')
@@ -219,11 +214,6 @@ pub fn unescape(escaped: [u8], edit text: List<u8>) -> ()? {
         text.extend("{try numbered_char(name)}")
       }
     }
-
-    prove every i in at..before.size - rest.size { before[i] < 128 }
-    prove (written + before[..at]).is_prefix_of(text)
-    prove every i in 0..at { text[written.size + i] == before[i] }
-    prove every i in 0..before.size - rest.size { before[i] < 128 or text.has(before[i]) }
   }
 
   text.extend(rest)

@@ -252,10 +252,7 @@ fn Index.anchor_for_run(self, first_row: Number) -> Anchor {
     }
 
     earlier = @step(cursor, spot, cursor.block.entries.symbols[spot.entry])
-    proof if @reads_are_right() {
-      @model.back_is_target(row)
-      @model.at_row(row)
-    }
+    proof if @reads_are_right() { @model.back_is_target(row) }
 
     row = earlier
   }
@@ -331,7 +328,6 @@ pub fn Index.anchors(self, matches: Matches, spacing: u16) -> List<Anchor> {
 
   var cursor = @cursor(0), anchors = List<Anchor>(), detours = Heap<Detour>()
   whole = Detour { first: 0, from: matches.from, count: matches.count, distance: 0 }
-  prove whole.is_right(@model, matches.from)
   detours.push(whole, is_longer)
 
   // A long run has no samples inside it, but its rows part further back in the text.
@@ -345,7 +341,6 @@ pub fn Index.anchors(self, matches: Matches, spacing: u16) -> List<Anchor> {
 
     detour = detours.pop(is_longer) else break
     for next in @explore(edit cursor, matches, detour, spacing, edit anchors) {
-      invariant every waiting in detours.items() { waiting.distance <= round + 1 }
       invariant if @reads_are_right() { are_right(detours.items(), @model, matches.from) }
 
       if next.count > matches.count / max_detours { detours.push(next, is_longer) }
@@ -385,8 +380,6 @@ fn Index.explore(
   patience = 4 * Int(spacing) + matches.count / 128
   var further = List<Detour>(), done: Number = 0, due: Int = spacing
   while done < detour.count {
-    invariant 0 <= due <= done + spacing
-    invariant every next in further { next.distance == detour.distance + 1 }
     invariant if starts_right and @reads_are_right() {
       @is_block_right(cursor)
         and @are_anchors(anchors, matches.from)
@@ -396,16 +389,13 @@ fn Index.explore(
     var spot = @seek(edit cursor, detour.from + done)
     entries = cursor.block.entries
     while done < detour.count and spot.entry < entries.size() {
-      invariant 0 <= due <= done + spacing
       invariant done >= detour.count or cursor.row(spot.entry) + spot.offset == detour.from + done
-      invariant every next in further { next.distance == detour.distance + 1 }
       invariant if starts_right and @reads_are_right() {
         @are_anchors(anchors, matches.from) and are_right(further, @model, matches.from)
       }
 
       if done >= due
           and @anchor_at(cursor, spot, detour, done, done > due + patience) is some(anchor) {
-        proof detour_at(@model, matches.from, detour, detour.from + done)
         anchors.push(anchor)
         due = done + spacing
       }
@@ -456,7 +446,6 @@ inline fn Index.anchor_at(
 
   row = Number.of(detour.first + done) else fail Damaged {}
   if spot.offset == 0 and cursor.block.link(spot.entry) is some(sample) {
-    proof link_is_right(self, cursor, spot.entry)
     return @anchor(row, sample, detour.distance)
   }
 

@@ -152,5 +152,4 @@ pub proof fn no_match_spans_two(revisions: [Text], phrase: Str) {
 
   no_text_has_a_marker(phrase)
   counts_add_up(revisions, phrase.bytes, [terminator])
-  prove not appears_at([terminator], phrase.bytes, 0)
 }

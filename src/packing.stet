@@ -210,7 +210,6 @@ pub fn pack(take stretches: List<Stretch>, bounds: [Number]) -> Parts {
 
     links.push((samples[samples.size - 1], take zone.links))
     for segment in take zone.segments {
-      invariant spell(encoded, decoded) and samples.size == carried.size + 1
       invariant decoded.sum(one => one.sample_count()) == 2 * samples[samples.size - 1]
 
       decoded = proof_only(decoded + [segment.decoded])
@@ -252,14 +251,11 @@ fn count_runs(drafts: [Draft]) -> Number {
     invariant count == runs_in(done) and latest == done.last()
 
     symbols = draft.entries.symbols
-    prove drafts[..at + 1].flat_map(own => own.entries.symbols) == done + symbols
     if symbols.is_empty() { continue }
     count += Int(latest != symbols[0])
-    prove done + symbols[..1] == done + [symbols[0]]
     for i in 1..symbols.size {
       invariant count == runs_in(done + symbols[..i])
 
-      prove (done + symbols[..i + 1])[..done.size + i] == done + symbols[..i]
       count += Int(symbols[i - 1] != symbols[i])
     }
 
@@ -406,11 +402,6 @@ fn segment_of(take firsts: Marks, jumps: [Number], bounds: [Number], start: Int)
     prove position % span == position - start
     segments.rank_is_gap(segment.starts, position - start)
     cell = segment.cell_at(position)
-    prove cell == 0 or segment.starts.mark(cell - 1) == bounds[earlier + cell - 1] - start
-    prove cell == count or segment.starts.mark(cell) == bounds[earlier + cell] - start
-    prove earlier > 0 and bounds[earlier + cell - 1] <= position
-    prove earlier + cell == bounds.size or position < bounds[earlier + cell]
-    prove segment.limits.get(cell) == (bounds.get(earlier + cell) else 0)
     revision_around(bounds, earlier + cell, position, size)
   }
 

@@ -97,10 +97,7 @@ fn which_have(revisions: [Record], places: Places) -> List<Bool> {
   claim if places.are_in_order() { say_which_have(result, revisions, places) }
 
   var has_phrase = List<Bool>(), finder = places.finder()
-  for at, Record { start, size, .. } in revisions {
-    invariant finder.all == places and has_phrase.size == at
-    invariant if places.are_in_order() { say_which_have(has_phrase, revisions[..at], places) }
-
+  for Record { start, size, .. } in revisions {
     has_phrase.push(finder.has_any_within(start, size))
     finder.skip_to(start + size)
   }

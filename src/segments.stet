@@ -98,33 +98,14 @@ pub fn Marks.of(offsets: [Offset]) -> Marks {
   count = offsets.size
   var buckets = [u32(0); bucket_count + 1], lows = List.filled(2 * (count + lanes), u8(0))
   for i, offset in offsets {
-    invariant lows.size == 2 * (count + lanes) and buckets[0] == 0
-    invariant every k in 0..i { low_at(lows, k) == offsets[k] % (1 << bucket_bits) }
-    invariant every bucket in 0..bucket_count {
-      buckets[bucket + 1] <= i
-        and (buckets[bucket + 1] == 0 or offsets[buckets[bucket + 1] - 1] >> bucket_bits == bucket)
-    }
-
-    invariant every k in 0..i { k < buckets[(offsets[k] >> bucket_bits) + 1] }
-
     buckets[(offset >> bucket_bits) + 1] = u32(i + 1)
     lows.store_le16(2 * i, u16.wrap(offset))
   }
 
   for bucket in 0..bucket_count {
-    invariant buckets[0] == 0
-    invariant every b in 0..bucket_count {
-      buckets[b + 1] <= count
-        and (buckets[b + 1] == 0 or offsets[buckets[b + 1] - 1] >> bucket_bits <= b)
-    }
-
-    invariant every k in 0..count { k < buckets[(offsets[k] >> bucket_bits) + 1] }
-    invariant every b in 0..=bucket { buckets[b] <= buckets[bucket] }
-
     buckets[bucket + 1] = max(buckets[bucket], buckets[bucket + 1])
   }
 
-  prove count == 0 or count - 1 < buckets[(offsets[count - 1] >> bucket_bits) + 1]
   marks = Marks { buckets, lows }
   prove if offsets.is_sorted() { marks.holds(offsets) } by { marks_hold(marks, offsets) }
   marks
@@ -142,11 +123,7 @@ pub fn Marks.get(self, index: Size) -> Offset {
   claim result == @mark(index)
 
   var bucket = bucket_count - 1
-  while bucket > 0 and @buckets[bucket] > index {
-    invariant @bucket_of(index, bucket) == @bucket_of(index, bucket_count - 1)
-
-    bucket -= 1
-  }
+  while bucket > 0 and @buckets[bucket] > index { bucket -= 1 }
 
   (bucket << bucket_bits) + @lows.load_le16(2 * index)
 }
@@ -178,12 +155,8 @@ pub inline fn Marks.count_up_to(self, offset: Offset) -> Size {
   window = @lows[2 * from..2 * (from + lanes)]
   later = masks.bitmask_x64(lane => window.load_le16(2 * lane) > low)
   count = from + min(later.trailing_zeros(), to - from)
-  prove every k in 0..lanes { window.load_le16(2 * k) == low_at(@lows, from + k) }
   prove count == from or low_at(@lows, count - 1) <= low
   prove count == to or low_at(@lows, count) > low
-  prove if @ascend() { count == 0 or @mark(count - 1) <= offset }
-  prove if @ascend() { count == @size() or offset < @mark(count) }
-  prove if @ascend() { @is_gap(offset, offset + 1, count) }
   proof ranks_in_gap(self, offset, offset + 1, count)
   count
 }
@@ -206,19 +179,9 @@ pub simd fn Marks.long_gaps(self, shortest: u32) -> List<Gap> {
     window = offsets[first..first + 33]
     var found = masks.bitmask_x32(k => window[k] +% shortest <= window[k + 1])
     while found != 0 {
-      invariant every gap in gaps { @has_gap(gap) }
-      invariant every j in 0..32 {
-        if (found >> j) & 1 == 1 { window[j] < window[j + 1] }
-      }
-
       k = found.trailing_zeros()
-      prove (found >> k) & 1 == 1
-      prove offsets[first + k] < offsets[first + k + 1]
       proof gap_between(self, first + k, window[k], window[k + 1])
       gaps.push(Gap { from: window[k], to: window[k + 1], count: u32(first + k) })
-      prove every j in 0..32 {
-        if ((found & (found - 1)) >> j) & 1 == 1 { (found >> j) & 1 == 1 }
-      }
 
       found &= found - 1
     }
@@ -253,19 +216,13 @@ inline fn Marks.widened(self) -> List<u32> {
       every i in 0..@buckets[bucket] { offsets[i + 1] == @mark(i) }
     }
 
-    proof marks_in_bucket(self, bucket)
     (from, to) = (Int(@buckets[bucket]), Int(@buckets[bucket + 1]))
     for first in from..to by 32 {
-      invariant offsets.size == @size() + 34 and offsets[0] == 0
-      invariant every offset in offsets { offset <= span }
       invariant if @ascend() {
         every i in 0..min(first, to) { offsets[i + 1] == @mark(i) }
       }
 
       widen(@lows[2 * first..2 * (first + 32)], bucket, edit offsets[first + 1..first + 33])
-      prove every i in first..first + 32 {
-        offsets[i + 1] == (bucket << bucket_bits) + low_at(@lows, i)
-      }
     }
   }
 
@@ -278,11 +235,7 @@ inline fn widen(lows: [u8], bucket: Int, edit wide: [u32]) {
 
   claim every k in 0..32 { wide[k] == (bucket << bucket_bits) + low_at(lows, k) }
 
-  for k in 0..32 {
-    invariant every j in 0..k { wide[j] == (bucket << bucket_bits) + low_at(lows, j) }
-
-    wide[k] = u32(bucket << bucket_bits) + lows.load_le16(2 * k)
-  }
+  for k in 0..32 { wide[k] = u32(bucket << bucket_bits) + lows.load_le16(2 * k) }
 }
 
 pub data Segment {

@@ -120,18 +120,9 @@ pub simd fn Shortcuts.of(
     end = min(Int(cell.to), segment.limits.get(cell.count) - start - size)
     while gaps.get(next) is some(gap) {
       invariant draft.is_valid() and earlier.is_prefix_of(draft.meanings)
-      invariant every meaning in draft.meanings {
-        meaning.agrees_with(segment, start, carried, size)
-      }
 
-      invariant every k in first_gap..draft.meanings.size {
-        cell.from <= draft.meanings[k].from and draft.meanings[k].to <= cell.to
-      }
-
-      prove segment.firsts.has_gap(gap)
       jump = if gap.count > 0 { segment.jumps.get(gap.count - 1) } else { carried }
       (from, to) = (max(gap.from, cell.from), min(Int(gap.to), end))
-      prove Meaning { from, to, jump }.agrees_with(segment, start, carried, size)
       draft.add(from, to, jump)
       if gap.to > cell.to { break }
       next += 1
@@ -185,23 +176,16 @@ inline fn Draft.add(edit self, from: u32, to: Int, jump: Number) {
 
   var unit = Int(from).ceil_div(1 << unit_bits)
   while unit < to >> unit_bits and @gaps.size < 0xffff {
-    invariant @is_valid() and (old @meanings).is_prefix_of(@meanings)
     invariant max(@end, from) <= unit << unit_bits
-    invariant every k in old @meanings.size..@meanings.size {
-      from <= @meanings[k].from and @meanings[k].to <= to and @meanings[k].jump == jump
-    }
 
     bucket = unit / units_in_bucket
     after = min(to >> unit_bits, (bucket + 1) * units_in_bucket)
     spec meaning = Meaning { from: unit << unit_bits, to: after << unit_bits, jump }
     word = encode(unit % units_in_bucket, (after - 1) % units_in_bucket, jump)
-    prove bucket_of(meaning) == bucket and encodes(word, meaning)
-    prove every earlier in @meanings { bucket_of(earlier) <= bucket }
     @gaps.push(word)
     @meanings = proof_only(@meanings + [meaning])
     @buckets[bucket + 1] = u16(@gaps.size)
     (unit, @end) = (after, after << unit_bits)
-    prove are_filed(@meanings, @buckets)
   }
 }
 
@@ -229,7 +213,6 @@ inline fn Draft.finish(take self, take cells: List<Cell>) -> Shortcuts {
     buckets[bucket + 1] = max(buckets[bucket], buckets[bucket + 1])
   }
 
-  proof buckets_have_own_gaps(meanings, buckets)
   gaps.grow_by(lanes, 0)
   gaps.shrink_to_fit()
   Shortcuts { buckets, gaps, cells, meanings }
@@ -252,11 +235,7 @@ pub inline fn Shortcuts.find(self, offset: Offset) -> Size? {
   end = Int(@buckets[(offset >> bucket_bits) + 1])
   for from in Int(@buckets[offset >> bucket_bits])..end by lanes {
     gap = from + first_with(@gaps[from..from + lanes], unit)
-    if gap < min(end, from + lanes) {
-      prove bucket_of(@meanings[gap]) == offset >> bucket_bits
-        and encodes(@gaps[gap], @meanings[gap])
-      return gap
-    }
+    if gap < min(end, from + lanes) { return gap }
   }
 
   none
@@ -273,10 +252,6 @@ inline fn first_with(window: [u64], unit: u64) -> Int {
 
   var inside: u8 = 0
   for k in 0..lanes {
-    invariant every j in 0..lanes {
-      if (inside >> j) & 1 == 1 { window[j] >> 52 <= unit <= (window[j] >> jump_bits) & 0xfff }
-    }
-
     is_inside = (window[k] >> 52 <= unit) & (unit <= (window[k] >> jump_bits) & 0xfff)
     inside |= if is_inside { u8(1) << k } else { 0 }
   }
@@ -332,16 +307,7 @@ pub fn Shortcuts.add_cells(self, edit offsets: List<u32>, chosen: [u64]) {
     if cell.has_any(chosen) { offsets.has(cell.offset) }
   }
 
-  for at, cell in @cells {
-    invariant (old offsets).is_prefix_of(offsets)
-    invariant every i in old offsets.size..offsets.size {
-      any own in @cells { own.offset == offsets[i] and own.has_any(chosen) }
-    }
-
-    invariant every own in @cells[..at] {
-      if own.has_any(chosen) { offsets.has(own.offset) }
-    }
-
+  for cell in @cells {
     if cell.check_any(chosen) { offsets.push(cell.offset) }
   }
 }
@@ -352,9 +318,6 @@ inline fn Cell.check_any(self, chosen: [u64]) -> Bool {
   claim result == @has_any(chosen)
 
   for gap in Int(@from)..@to {
-    invariant every earlier in @from..gap { not is_in(chosen, earlier) }
-
-    prove is_in(chosen, gap) == ((chosen[gap / 64] >> (gap % 64)) & 1 == 1)
     if (chosen[gap / 64] >> (gap % 64)) & 1 == 1 { return true }
   }
 

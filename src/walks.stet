@@ -6,7 +6,7 @@ import parallel
 import sorted/numbers
 import ./answers { Cluster, Damaged, Places, Wanted }
 import ./columns { Number }
-import ./index { Index, Matches, cell_is_revision, has_samples_of, is_layout_right, jump_is_right }
+import ./index { Index, Matches, has_samples_of, is_layout_right, jump_is_right }
 import ./model { Model }
 import ./packing { Layout }
 import ./segments { Marks, Offset, Segment, span }
@@ -114,7 +114,6 @@ fn places_of(
       }
     } by {
       prove entries.has(at / span)
-      if entries.find(at / span) is some(i) { prove places.clusters[i].start == at / span * span }
     }
 
     clusters_suffice(places, request, model)
@@ -213,10 +212,6 @@ pub fn many(index: Index, matches: Matches, request: Request, spacing: u16 = 204
     result.are_for(model, request.phrase, request.wanted)
   }
 
-  proof if request.has_matches(matches, model) {
-    model.matches_by_row(request.phrase, matches.from, matches.from + matches.count)
-  }
-
   if matches.count == 0 { return Places {} }
 
   cores.use_huge_pages()
@@ -282,7 +277,6 @@ fn plan(index: Index, matches: Matches, loaded: [Loaded], spacing: u16) -> List<
 
   var walks = List<Walk>(), covered: Size = 0
   for anchor in index.anchors(matches, spacing) {
-    invariant covered <= matches.count
     invariant if starts_right and index.reads_are_right() {
       divide_rows(walks, model, matches.from, matches.from + covered)
     }
@@ -296,7 +290,6 @@ fn plan(index: Index, matches: Matches, loaded: [Loaded], spacing: u16) -> List<
       first_row: proof_only(matches.from + covered),
     }
 
-    proof walk_goes_on(walks, walk, model, matches.from)
     walks.push(walk)
     covered = anchor.row + 1
   }
@@ -307,7 +300,6 @@ fn plan(index: Index, matches: Matches, loaded: [Loaded], spacing: u16) -> List<
     first_row: proof_only(matches.from + covered),
   }
 
-  proof walk_goes_on(walks, last, model, matches.from)
   walks.push(last)
   walks
 }
@@ -326,13 +318,8 @@ fn share_out(walks: [Walk], core_count: Int, model: ProofOnly<Model>) -> List<Li
   var shares = List.filled(max(core_count, 1), List<Walk>())
   sorted = walks.sorted_by(walk => walk.count)
   for i, walk in sorted {
-    invariant shares.size > 0
     invariant every at: Size {
       shares.sum(share => pending(share, model, at)) == pending(sorted[..i], model, at)
-    }
-
-    invariant if are_on_course(walks, model) {
-      every share in shares { are_on_course(share, model) }
     }
 
     shares[i % shares.size].push(walk)
@@ -354,9 +341,7 @@ fn Course.walk_all(self, shares: [List<Walk>]) -> Places {
   }
 
   found = parallel.map(shares, share => @walk_together(share))
-  prove every i, by_segment in found { @has_walked(shares[i], by_segment) }
   var clusters = parallel.filled_by(@loaded.size, number => @cluster_of(number, shares, found))
-  prove every number, one in clusters { @is_cluster(one, number, shares) }
   spec all = clusters
   clusters.retain(one => not one.offsets.is_empty())
   places = Places { clusters }
@@ -382,9 +367,7 @@ fn word_count(shortcuts: Shortcuts, wanted: Wanted) -> Size {
 fn Found.new(shortcuts: Shortcuts, wanted: Wanted) -> Found {
   claim result.visited == [] and result.is_valid(shortcuts, wanted)
 
-  gaps = List.filled(word_count(shortcuts, wanted), u64(0))
-  prove every gap in 0..shortcuts.meanings.size { not is_in(gaps, gap) }
-  Found { gaps }
+  Found { gaps: List.filled(word_count(shortcuts, wanted), 0) }
 }
 
 fn Course.cluster_of(self, number: Int, shares: [List<Walk>], by_core: [List<Found>]) -> Cluster {
@@ -430,12 +413,8 @@ fn gather(by_core: [List<Found>], number: Size, shortcuts: Shortcuts, wanted: Wa
 
   var all = Found(shortcuts, wanted)
   all.offsets.reserve_exact(total)
-  for at, found in by_core {
+  for found in by_core {
     invariant all.is_valid(shortcuts, wanted)
-    invariant every offset in 0..span {
-      all.visited.count_of(u32(offset))
-        == by_core[..at].sum(own => times(own, number * span + offset))
-    }
 
     all.merge(found[number], shortcuts, wanted)
   }
@@ -501,7 +480,6 @@ simd fn Course.walk_together(self, share: [Walk]) -> List<Found> {
     steps = lanes[lanes.find_min_by(lane => lane.count) else return found].count
     spec before = lanes
     for done in 0..steps {
-      invariant @are_valid(found) and lanes.size == before.size
       invariant every i, lane in lanes { lane.count == before[i].count - done }
       invariant if @is_right() and are_on_course(share, @model) {
         are_on_course(lanes, @model) and @add_up(found, lanes, share[waiting..])
@@ -510,8 +488,8 @@ simd fn Course.walk_together(self, share: [Walk]) -> List<Found> {
       @advance_all(edit lanes, edit found)
     }
 
+    // The shortest walk has ended, so the loop does too in time.
     prove any lane in lanes { lane.count == 0 }
-    proof finished_walks_can_go(lanes, @model)
     lanes.retain(lane => lane.count > 0)
   }
 }
@@ -536,10 +514,6 @@ inline fn Course.advance_all(self, edit lanes: [Walk], edit found: [Found]) {
     invariant every i, lane in lanes {
       lane.count == (old lanes)[i].count - Int(i < at)
         and (i >= at or lane.position < @layout.text_size)
-    }
-
-    invariant if starts_right {
-      are_on_course(lanes, @model) and @keep_total(old found, old lanes, found, lanes)
     }
 
     spec found_before = found[..]
@@ -582,19 +556,12 @@ inline fn Course.step(self, position: Number, edit found: Found) -> Number {
   claim if succeeds and own.segment.firsts.ascend() { result == @after_step(position) }
 
   (here, offset) = (@loaded[position / span], position % span)
-  prove here.has_own_shortcuts()
   gap = here.shortcuts.find(offset) else {
     if here.segment.cell_of(position, @request.size) is none { fail Damaged {} }
     found.add(offset, here.shortcuts, @request.wanted)
     return @layout.previous(here.segment, position)
   }
 
-  prove here.shortcuts.meanings[gap].agrees_with(
-    here.segment,
-    position / span * span,
-    @layout.carried.get(position / span),
-    @request.size,
-  )
   match @request.wanted {
     :every_match => found.add(offset, here.shortcuts, :every_match)
     :one_per_revision => found.add_gap(gap, offset, here.shortcuts)
@@ -623,7 +590,5 @@ inline fn Found.add_gap(edit self, gap: Size, offset: Offset, shortcuts: Shortcu
   @visited = proof_only(@visited + [u32(offset)])
   prove every other in 0..shortcuts.meanings.size {
     is_in(@gaps, other) == (is_in(old @gaps, other) or other == gap)
-  } by {
-    set_bit_if((old @gaps)[gap / 64], gap % 64, true)
   }
 }

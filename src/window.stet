@@ -54,10 +54,6 @@ pub fn Window.fill<E>(edit self, wanted: Int, read: fn(edit [u8]) -> Int fails E
   if @start + wanted > @current.size { @make_room(wanted) }
 
   while @end - @start < wanted and not @has_ended {
-    invariant @start <= @end <= @current.size and @start + wanted <= @current.size
-    invariant @kept_end <= if @is_kept_in_spare { @spare.size } else { @end }
-    invariant @kept() == old @kept() and (old @unread()).is_prefix_of(@unread())
-
     limit = min(max(@start + wanted, @end + @read_size), @current.size)
     size = read(edit @current[@end..limit])
     if not (0 <= size <= limit - @end) { panic("a read fills no more than its buffer") }

@@ -13,13 +13,6 @@ spec fn ascend(clusters: [Cluster]) -> Bool {
   }
 }
 
-// Whether the clusters have just the places from a position on, and perhaps some before it.
-spec fn suffice(clusters: [Cluster], places: Places, from: Int) -> Bool {
-  ascend(clusters) and every at: Int {
-    if at >= from { has_place(clusters, at) == places.has(at) }
-  }
-}
-
 spec fn Rest.has(self, position: Int) -> Bool {
   (any offset in @offsets { @start + offset == position }) or has_place(@later, position)
 }
@@ -40,30 +33,6 @@ spec fn Rest.is_from(self, places: Places, from: Int) -> Bool {
 }
 
 spec fn Rest.is_at_a_place(self) -> Bool { @offsets.size > 0 or @later.size == 0 }
-
-proof fn later_clusters_suffice(places: Places, skipped: Int, from: Int) {
-  require 0 <= skipped <= places.clusters.size
-
-  claim if places.are_in_order()
-      and (skipped == 0 or places.clusters[skipped - 1].start + span <= from) {
-    suffice(places.clusters[skipped..], places, from)
-  }
-}
-
-proof fn entering_keeps(clusters: [Cluster], places: Places, from: Int) {
-  require clusters.size > 0
-
-  claim if suffice(clusters, places, from) { Rest.of(clusters).has_all_from(places, from) }
-}
-
-proof fn skipping_keeps(rest: Rest, count: Int, places: Places, from: Int) {
-  require 0 <= count <= rest.offsets.size
-
-  claim if rest.has_all_from(places, from)
-      and (count == 0 or rest.start + rest.offsets[count - 1] < from) {
-    Rest { ..rest, offsets: rest.offsets[count..] }.has_all_from(places, from)
-  }
-}
 
 proof fn first_is_least(rest: Rest, places: Places, from: Number, to: Int) {
   claim if rest.is_from(places, from) and rest.is_at_a_place() {
@@ -90,27 +59,12 @@ pub proof fn a_place_means_a_match(
     == any at in 0..end - start { appears_at(model.text[start..end], phrase, at) }
 
   model.matches_in_revision(phrase, start, end)
-  if range_list(start, end).first_where(at => places.has(at)) is some(place) {
-    prove leads_to_match(model, phrase, place)
-    if range_list(place, model.size()).first_where(
-      at => model.has_match(phrase, at) and model.revision(at) == model.revision(place)
-    ) is some(at) {
-      prove start <= at < end and appears_at(model.text[start..end], phrase, at - start)
-    }
-  }
 
   if range_list(start, end).first_where(at => model.has_match(phrase, at)) is some(at) {
     prove every place: Size {
       if places.has(place) and model.revision(place) == model.revision(at) {
         places.has_any(start, end)
       }
-    } by {
-      prove leads_to_match(model, phrase, place)
-      prove start <= place < end
-    }
-  } else {
-    prove every at in 0..end - start { not appears_at(model.text[start..end], phrase, at) } by {
-      prove not model.has_match(phrase, start + at)
     }
   }
 }

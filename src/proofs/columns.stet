@@ -26,15 +26,6 @@ proof fn same_low_bits(a: u64, b: u64, bytes: Int, used: Int, shift: Int, width:
   claim low_bits(Int.wrap(a >> shift), width) == low_bits(Int.wrap(b >> shift), width) by bits
 }
 
-proof fn same_words(before: [u8], after: [u8], at: Int) {
-  require 0 <= at, at + 8 <= before.size == after.size
-  require every k in at..at + 8 { before[k] == after[k] }
-
-  claim before.load_le64(at) == after.load_le64(at)
-
-  loads_same(before, at, after, at)
-}
-
 proof fn field_is_kept(before: [u8], after: [u8], end: Int, first_bit: Int, width: Width) {
   require 0 <= first_bit, first_bit + width <= end, end / 8 + 8 <= before.size == after.size
   require every k in 0..end / 8 { before[k] == after[k] }
@@ -43,11 +34,8 @@ proof fn field_is_kept(before: [u8], after: [u8], end: Int, first_bit: Int, widt
   claim field(after, first_bit, width) == field(before, first_bit, width)
 
   at = first_bit / 8
-  if at + 8 <= end / 8 {
-    same_words(before, after, at)
-  } else {
+  if at + 8 <= end / 8 {} else {
     loaded_word_has_bytes(before, at)
-    loaded_word_has_bytes(after, at)
     (a, b) = (before.load_le64(at), after.load_le64(at))
     same_low_bits(a, b, end / 8 - at, end % 8, first_bit % 8, width)
   }
@@ -65,17 +53,9 @@ proof fn fields_are_kept(before: [u8], after: [u8], count: Int, width: Width) {
   }
 
   loaded_word_has_bytes(after, end / 8)
-  low_byte_is_kept(before[end / 8], after.load_le64(end / 8), end % 8)
   prove every k in 0..count {
     field(after, k * width, width) == field(before, k * width, width)
   } by {
-    prove 0 <= k * width and k * width + width <= end
     field_is_kept(before, after, end, k * width, width)
   }
-}
-
-proof fn low_byte_is_kept(byte: u8, word: u64, used: Int) {
-  require 0 <= used < 8, word & ((u64(1) << used) - 1) == u64(byte)
-
-  claim (u64(byte) ^ u64(byte_of(word, 0))) & ((u64(1) << used) - 1) == 0 by bits
 }

@@ -15,27 +15,7 @@ pub proof fn hunks_are_enough(
   claim 0 <= new_end and has_no_marker(input[..new_end])
 
   if hunks.last() is some(last) {
-    prove last.is_checked(input[..size])
     hunks_are_enough(hunks[..hunks.size - 1], base, input, size, last.from, last.new_from)
-  }
-}
-
-proof fn same_bytes_extend(
-  hunks: [Hunk],
-  base: [u8],
-  text: [u8],
-  end: Int,
-  new_end: Int,
-  same: Int,
-) {
-  require cover_changes(hunks, base, text, end, new_end)
-  require 0 <= end, 0 <= new_end, 0 <= same, end + same <= base.size, new_end + same <= text.size
-  require every i in 0..same { base[end..][i] == text[new_end..][i] }
-
-  claim cover_changes(hunks, base, text, end + same, new_end + same)
-
-  prove every at in new_end..new_end + same { text[at] == base[at - new_end + end] } by {
-    prove base[end..][at - new_end] == text[new_end..][at - new_end]
   }
 }
 
@@ -54,23 +34,6 @@ spec fn end_alike(first: [u8], second: [u8], size: Int) -> Bool {
   0 <= size <= min(first.size, second.size) and every at in first.size - size..first.size {
     first[at] == second[at - first.size + second.size]
   }
-}
-
-proof fn equal_endings(a: [u8], b: [u8], size: Int) {
-  require 0 <= size <= min(a.size, b.size), a[a.size - size..] == b[b.size - size..]
-
-  claim end_alike(a, b, size)
-
-  prove every at in a.size - size..a.size { a[at] == b[at - a.size + b.size] } by {
-    prove a[a.size - size..][at - a.size + size] == b[b.size - size..][at - a.size + size]
-  }
-}
-
-proof fn endings_join(first: [u8], second: [u8], a: [u8], b: [u8], size: Int) {
-  require a.is_prefix_of(first), b.is_prefix_of(second), first.size - a.size == second.size - b.size
-  require end_alike(first, second, first.size - a.size), end_alike(a, b, size)
-
-  claim end_alike(first, second, first.size - a.size + size)
 }
 
 proof fn high_byte_is_same(a: u64, b: u64, k: Int) {

@@ -29,8 +29,6 @@ proof fn entry_has_symbol(index: Index, cursor: Cursor, entry: Int, row: Int) {
   require cursor.row(entry) <= row < cursor.row(entry) + entries.length(entry)
 
   claim row < index.model.size() and index.model.symbol(row) == entries.symbols[entry]
-
-  prove row < cursor.row(entry + 1)
 }
 
 proof fn spot_has_target(index: Index, cursor: Cursor, spot: Spot, symbol: u8) {
@@ -47,7 +45,6 @@ proof fn spot_has_target(index: Index, cursor: Cursor, spot: Spot, symbol: u8) {
 
   if index.is_block_right(cursor) and cursor.has_spot(spot, row) {
     entry_has_targets(index, cursor, spot.entry, spot.offset, symbol)
-    entry_has_symbol(index, cursor, spot.entry, row)
   }
 }
 
@@ -90,7 +87,6 @@ proof fn jump_lasts(
 
   if sampled < offset {
     jump_lasts(segment, number, model, layout, sampled, offset - 1)
-    prove number >= 0 and not model.starts_run(start + offset)
     model.keeps_jump(start + offset)
   }
 }
@@ -131,30 +127,7 @@ pub proof fn jump_is_right(segment: Segment, model: Model, layout: Layout, row: 
   }
 
   if is_right {
-    model.at_row(row)
-    model.jumps_to_row_before(row)
     jump_is_saved(segment, position / span, model, layout, position % span)
-  }
-}
-
-pub proof fn cell_is_revision(
-  segment: Segment,
-  number: Int,
-  model: Model,
-  layout: Layout,
-  offset: Offset,
-) {
-  require has_samples_of(segment, number, model, layout), number * span + offset < model.size()
-
-  claim model.revision(number * span + offset)
-    == model.revision(number * span) + segment.starts.rank(offset)
-
-  prove segment.cell_at(number * span + offset) == segment.starts.rank(offset)
-}
-
-proof fn detour_at(model: Model, base: Int, detour: Detour, row: Int) {
-  claim if detour.is_right(model, base) and detour.from <= row < detour.from + detour.count {
-    model.locates(model.position(row) + detour.distance, base + detour.first + row - detour.from)
   }
 }
 
@@ -195,7 +168,5 @@ proof fn detour_goes_on(
     )
     entry_has_symbol(index, cursor, spot.entry, own)
     index.model.back_is_target(own)
-    index.model.at_row(own)
-    detour_at(index.model, base, detour, own)
   }
 }

@@ -58,20 +58,6 @@ spec fn divide_rows(walks: [Walk], model: Model, from: Int, to: Int) -> Bool {
   }
 }
 
-proof fn walk_goes_on(walks: [Walk], walk: Walk, model: Model, from: Int) {
-  claim if from <= walk.first_row
-      and divide_rows(walks, model, from, walk.first_row)
-      and walk.is_on_course(model) {
-    divide_rows(walks + [walk], model, from, walk.first_row + walk.count)
-  }
-}
-
-proof fn finished_walks_can_go(walks: [Walk], model: Model) {
-  claim every at: Size {
-    pending(walks.filter(walk => walk.count > 0), model, at) == pending(walks, model, at)
-  }
-}
-
 spec fn Course.is_covered_by(self, shares: [List<Walk>]) -> Bool {
   @is_right() and (every share in shares { are_on_course(share, @model) }) and every at: Size {
     shares.sum(share => pending(share, @model, at)) == Int(@model.has_match(@request.phrase, at))
@@ -116,11 +102,6 @@ proof fn merging_is_valid(
   }
 
   claim both.records(table, wanted)
-
-  prove every offset in first.visited { both.visited.has(offset) }
-  prove every offset in second.visited { both.visited.has(offset) }
-  prove every offset in first.offsets { both.offsets.has(offset) }
-  prove every offset in second.offsets { both.offsets.has(offset) }
 }
 
 proof fn cells_stand_for(found: Found, offsets: [u32], here: Loaded, wanted: Wanted) {
@@ -237,19 +218,7 @@ proof fn Course.step_keeps_total(
   claim are_on_course(later_lanes, @model) and @keep_total(found, lanes, later_found, later_lanes)
 
   row = walk.first_row + walk.count - 1
-  prove walk.is_on_course(@model) and walk.position == @model.position(row)
   jump_is_right(@loaded[number].segment, @model, @layout, row)
-  only_in_row(@model, row)
-  prove later.is_on_course(@model)
-  prove every at: Size {
-    times(later_found, at) == times(found, at) + Int(at == walk.position)
-  }
-
-  prove every at: Size {
-    pending(later_lanes, @model, at) == pending(lanes, @model, at) - Int(at == walk.position)
-  } by {
-    count_with(lanes, lane, later, one => one.covers(@model, at))
-  }
 }
 
 spec fn Course.has_walked(self, share: [Walk], found: [Found]) -> Bool {
@@ -306,8 +275,6 @@ proof fn match_is_listed(one: Cluster, at: Int, request: Request, model: Model) 
   require model.has_match(request.phrase, at)
 
   claim not one.offsets.is_empty()
-
-  if request.wanted is :every_match { prove one.offsets.count_of(u32(at - one.start)) == 1 }
 }
 
 proof fn Course.nothing_is_dropped(self, all: [Cluster], places: Places, shares: [List<Walk>]) {
@@ -317,12 +284,6 @@ proof fn Course.nothing_is_dropped(self, all: [Cluster], places: Places, shares:
   claim places.are_in_order()
   claim if @is_covered_by(shares) { places.are_for(@model, @request.phrase, @request.wanted) }
 
-  prove every j in 0..all.size {
-    every i in 0..j { all[i].start < all[j].start }
-  }
-
-  prove places.are_in_order()
-
   if @is_covered_by(shares) {
     prove every at in 0..@model.size() {
       if @model.has_match(@request.phrase, at) {
@@ -330,7 +291,6 @@ proof fn Course.nothing_is_dropped(self, all: [Cluster], places: Places, shares:
       }
     } by {
       match_is_listed(all[at / span], at, @request, @model)
-      prove places.clusters.has(all[at / span])
     }
 
     clusters_suffice(places, @request, @model)

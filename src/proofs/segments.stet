@@ -1,29 +1,6 @@
 // Why the buckets and the low bits together are a list in ascending order.
 part of segments
 
-proof fn buckets_ascend(marks: Marks, first: Int, second: Int) {
-  require 0 <= first <= second <= bucket_count
-
-  claim marks.buckets[first] <= marks.buckets[second]
-
-  if first < second { buckets_ascend(marks, first, second - 1) }
-}
-
-proof fn mark_in_bucket(marks: Marks, bucket: Int, i: Int) {
-  require marks.ascend(), 0 <= bucket < bucket_count, 0 <= i < marks.size()
-
-  claim (i < marks.buckets[bucket]) == (marks.mark(i) < bucket << bucket_bits)
-  claim (i < marks.buckets[bucket + 1]) == (marks.mark(i) < (bucket + 1) << bucket_bits)
-  claim if marks.buckets[bucket] <= i < marks.buckets[bucket + 1] {
-    marks.mark(i) == (bucket << bucket_bits) + low_at(marks.lows, i)
-  }
-
-  own = marks.bucket_of(i, bucket_count - 1)
-  prove marks.mark(i) == (own << bucket_bits) + low_at(marks.lows, i)
-  if own < bucket { buckets_ascend(marks, own + 1, bucket) }
-  if own > bucket { buckets_ascend(marks, bucket + 1, own) }
-}
-
 proof fn marks_in_bucket(marks: Marks, bucket: Int) {
   require 0 <= bucket < bucket_count
 
@@ -37,8 +14,6 @@ proof fn marks_in_bucket(marks: Marks, bucket: Int) {
         marks.mark(i) >= (bucket + 1) << bucket_bits
       }
     }
-  } by {
-    mark_in_bucket(marks, bucket, i)
   }
 }
 
@@ -47,12 +22,7 @@ proof fn two_marks_ascend(marks: Marks, first: Int, second: Int) {
 
   claim marks.mark(first) <= marks.mark(second)
 
-  if first < second {
-    two_marks_ascend(marks, first, second - 1)
-    bucket = marks.bucket_of(second, bucket_count - 1)
-    mark_in_bucket(marks, bucket, second)
-    mark_in_bucket(marks, bucket, second - 1)
-  }
+  if first < second { two_marks_ascend(marks, first, second - 1) }
 }
 
 pub proof fn marks_ascend(marks: Marks) {
@@ -114,14 +84,6 @@ proof fn marks_hold(marks: Marks, offsets: [Offset]) {
 
   prove every b in 0..bucket_count {
     every k in marks.buckets[b]..marks.buckets[b + 1] { offsets[k] >> bucket_bits == b }
-  } by {
-    prove offsets[k] <= offsets[marks.buckets[b + 1] - 1]
-    if offsets[k] >> bucket_bits < b { buckets_ascend(marks, (offsets[k] >> bucket_bits) + 1, b) }
-  }
-
-  prove marks.ascend()
-  prove every k, offset in offsets { marks.mark(k) == offset } by {
-    mark_in_bucket(marks, marks.bucket_of(k, bucket_count - 1), k)
   }
 }
 
@@ -135,7 +97,6 @@ proof fn find_gap(marks: Marks, offset: Int, count: Int) {
     find_gap(marks, offset, count - 1)
   } else {
     marks_ascend(marks)
-    prove marks.is_gap(offset, offset + 1, count)
     count_in_gap(marks, offset, count, marks.size())
   }
 }

@@ -21,16 +21,6 @@ spec fn passes<T: Exact + Ordered>(text: [T], order: [u32], places: [u32]) -> Bo
     and every i in 1..order.size { is_step_up(text, places, order[i - 1], order[i]) }
 }
 
-proof fn steps_add_up<T: Exact + Ordered>(text: [T], order: [u32], places: [u32], i: Int, j: Int) {
-  require passes(text, order, places), 0 <= i < j < order.size
-
-  claim is_step_up(text, places, order[i], order[j])
-
-  prove is_step_up(text, places, order[j - 1], order[j])
-
-  if i < j - 1 { steps_add_up(text, order, places, i, j - 1) }
-}
-
 proof fn step_up_sorts<T: Exact + Ordered>(text: [T], order: [u32], places: [u32], a: Int, b: Int) {
   require passes(text, order, places), is_step_up(text, places, a, b)
   decreases text.size - a
@@ -38,14 +28,7 @@ proof fn step_up_sorts<T: Exact + Ordered>(text: [T], order: [u32], places: [u32
   claim sorts_before(text, a, b)
 
   if not (text[a] < text[b]) {
-    prove b + 1 < text.size and is_placed(order, places, b + 1)
-    if a + 1 < text.size {
-      prove is_placed(order, places, a + 1)
-      steps_add_up(text, order, places, places[a + 1] - 1, places[b + 1] - 1)
-      step_up_sorts(text, order, places, a + 1, b + 1)
-    }
-
-    prove sorts_before(text, a + 1, b + 1)
+    if a + 1 < text.size { step_up_sorts(text, order, places, a + 1, b + 1) }
   }
 }
 
@@ -57,7 +40,6 @@ proof fn neighbors_suffice<T: Exact + Ordered>(text: [T], order: [u32], places: 
   prove every j in 0..order.size {
     every i in 0..j { sorts_before(text, order[i], order[j]) }
   } by {
-    steps_add_up(text, order, places, i, j)
     step_up_sorts(text, order, places, order[i], order[j])
   }
 }

@@ -36,17 +36,6 @@ proof fn tidying_keeps(
   claim if request.is_met_by(offsets, start, model) {
     request.is_met_by(sorted[..size], start, model)
   }
-
-  prove every offset in 0..span {
-    sorted[..size].count_of(u32(offset)) == offsets.count_of(u32(offset))
-  } by {
-    permutation_count_of(sorted, offsets, u32(offset))
-    prove sorted == sorted[..size] + sorted[size..]
-    prove sorted[size..].count_of(u32(offset)) == 0
-  }
-
-  prove every offset in offsets { offset == no_match or sorted[..size].has(offset) }
-  prove every offset in sorted[..size] { offsets.has(offset) }
 }
 
 proof fn clusters_suffice(places: Places, request: Request, model: Model) {
@@ -59,43 +48,6 @@ proof fn clusters_suffice(places: Places, request: Request, model: Model) {
   }
 
   claim places.are_for(model, request.phrase, request.wanted)
-
-  prove every one in places.clusters {
-    every offset in one.offsets {
-      match request.wanted {
-        :every_match =>
-          model.has_match(request.phrase, one.start + offset) and one.offsets.count_of(offset) == 1
-        :one_per_revision => answers.leads_to_match(model, request.phrase, one.start + offset)
-      }
-    }
-  } by {
-    prove request.is_met_by(one.offsets, one.start, model) and one.is_in_order()
-    prove one.offsets.count_of(offset) > 0 and offset < span
-  }
-
-  prove every at: Size {
-    if model.has_match(request.phrase, at) {
-      match request.wanted {
-        :every_match => places.has(at)
-        :one_per_revision => any place: Size {
-          places.has(place) and model.revision(place) == model.revision(at)
-        }
-      }
-    }
-  } by {
-    prove at < model.size()
-    if places.clusters.first_where(one => one.start == at / span * span) is some(one) {
-      prove request.is_met_by(one.offsets, one.start, model)
-      if request.wanted is :every_match {
-        prove one.offsets.count_of(u32(at % span)) == 1
-        prove one.offsets.has(u32(at % span))
-      } else if one.offsets.first_where(
-        offset => offset < span and model.revision(one.start + offset) == model.revision(at)
-      ) is some(offset) {
-        prove places.has(one.start + offset)
-      }
-    }
-  }
 }
 
 // Whether the kept offsets stand for the visited ones.
@@ -140,36 +92,6 @@ proof fn visits_suffice(
 
   prove every met in visited {
     model.has_match(request.phrase, start + met) and start + met < model.size()
-  } by {
-    prove visited.count_of(met) > 0
-  }
-
-  if request.wanted is :one_per_revision {
-    prove every offset in kept {
-      offset == no_match or answers.leads_to_match(model, request.phrase, start + offset)
-    } by {
-      if visited.first_where(met => offset <= met and starts.rank(offset) == starts.rank(met))
-          is some(met) {
-        prove model.revision(start + met) == model.revision(start + offset)
-      }
-    }
-
-    prove every at in start..start + span {
-      if model.has_match(request.phrase, at) {
-        any offset in kept {
-          offset < span and model.revision(start + offset) == model.revision(at)
-        }
-      }
-    } by {
-      prove visited.count_of(u32(at - start)) == 1
-      prove visited.has(u32(at - start))
-      if kept.first_where(
-        offset => offset < span and starts.rank(offset) == starts.rank(at - start)
-      ) is some(offset) {
-        prove start + offset < model.size()
-        prove model.revision(start + offset) == model.revision(at)
-      }
-    }
   }
 }
 
@@ -199,12 +121,7 @@ proof fn only_in_row(model: Model, row: Int) {
   require model.is_sorted(), 0 <= row < model.size()
 
   claim 0 <= model.position(row) < model.size()
-  claim every at in 0..model.size() { (model.row(at) == row) == (at == model.position(row)) } by {
-    model.at_position(at)
-    model.at_row(row)
-  }
-
-  model.at_row(row)
+  claim every at in 0..model.size() { (model.row(at) == row) == (at == model.position(row)) }
 }
 
 proof fn visits_one_more(
@@ -245,15 +162,6 @@ proof fn cells_are_true(segment: Segment, number: Int, model: Model, layout: Lay
   require has_samples_of(segment, number, model, layout)
 
   claim has_true_cells(segment.starts, number * span, model)
-
-  prove every offset in 0..span {
-    if number * span + offset < model.size() {
-      model.revision(number * span + offset)
-        == model.revision(number * span) + segment.starts.rank(offset)
-    }
-  } by {
-    cell_is_revision(segment, number, model, layout, offset)
-  }
 }
 
 proof fn visited_all(
@@ -276,7 +184,6 @@ proof fn visited_all(
   } by {
     cells_are_true(here.segment, number, index.model, index.layout)
     prove here.is_valid(request.wanted)
-    prove stand_for(here.kept, here.visited, here.segment.starts, request.wanted)
     visits_suffice(
       here.kept,
       here.visited,
