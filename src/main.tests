@@ -224,6 +224,15 @@ test "a revision is searched if any export has its text, whichever comes first" 
   })
 }
 
+test "nobody is blamed for blanking a page because an old stub dump lacks its text" with scenarios {
+  with_tool(() => {
+    stub = revision(2, 1, "Bob", "").replace("<text></text>", "<text id='55' />")
+    input = export("T", [revision(1, 0, "Ann", "ab"), stub, revision(3, 2, "Cy", "ab")])
+    expect run_command("build -o index -", input: input) == CommandResult {}
+    expect printed_edits() == ["added revision 1 Ann"]
+  })
+}
+
 test "a bad command line or a missing file is refused" with scenarios {
   with_tool(() => {
     expect run_command("count index ''").exit_code == 2
