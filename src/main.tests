@@ -233,6 +233,39 @@ test "nobody is blamed for blanking a page because an old stub dump lacks its te
   })
 }
 
+// The ways in which an export leaves out a text. N stands for the text's size.
+table Stub | element: Str {
+  id_only  | "<text id='55' />"
+  sized    | "<text id='55' bytes='N' />"
+  located  | "<text bytes='N' sha1='x' location='tt:55' id='55' />"
+  unloaded | "<text bytes='N' xml:space='preserve'></text>"
+  hidden   | "<text deleted='deleted' />"
+  absent   | ""
+}
+
+test "stubs change no answer, whether they come before the full export or after it" (
+  drawn: List<(Version, Stub)>,
+  are_first: Bool,
+) with scenarios {
+  var full = List<Text>(), stubs = List<Text>(), count = 0
+  for i, (version, stub) in drawn {
+    if version == :unexported { continue }
+    full.push(revision(i + 1, i, "E{i + 1}", version.text))
+    element = stub.element.replace("N", "{(version.text else "secret").size}")
+    stubs.push(revision(i + 1, i, "E{i + 1}", "").replace("<text></text>", element))
+    count += (version.text else "").count("ab")
+  }
+
+  (first, second) = if are_first { (stubs, full) } else { (full, stubs) }
+  expected = expected_edits(drawn.map(one => one.0), List.filled_by(drawn.size, i => i + 1))
+  with_tool(() => {
+    input = export("T", first) + export("T", second)
+    expect run_command("build -o index -", input: input) == CommandResult {}
+    expect run_command("count index ab").stdout == "{count}\n"
+    expect printed_edits() == expected
+  })
+}
+
 test "a bad command line or a missing file is refused" with scenarios {
   with_tool(() => {
     expect run_command("count index ''").exit_code == 2
