@@ -207,12 +207,17 @@ fn Fields.set(edit self, edit cutter: Cutter, field: [u8], element: Element) {
     "contributor/username" | "contributor/ip" => @draft.editor = value
     "comment" => @draft.comment = value
     "text" if edited is not none => @draft.outline = edited
-    "text" => {
-      // A stub dump gives only a text's size, which mustn't be mistaken for a blanked page.
-      is_stub = value.is_empty() and element.attribute("bytes") is some(size) and size != "0"
-      if not is_stub { @draft.outline = cutter.outline(@opening, value, separator) }
-    }
+    "text" if value.is_empty() and is_stub(element) => {}
+    "text" => @draft.outline = cutter.outline(@opening, value, separator)
     else => {}
+  }
+}
+
+// A stub dump gives only a text's size or its id, which mustn't be mistaken for a blanked page.
+fn is_stub(empty_text: Element) -> Bool {
+  match empty_text.attribute("bytes") {
+    some(size) => size != "0"
+    none => empty_text.attribute("id") is not none
   }
 }
 
