@@ -285,6 +285,22 @@ test "a damaged export is refused, and the old index is kept" with scenarios {
   })
 }
 
+test "so is one that's well-formed XML, if a text in it would be lost" with scenarios {
+  with_tool(() => {
+    (first, second) = (revision(1, 0, "Ann", "hoax"), revision(2, 1, "Bob", "hoax"))
+    input = export(
+      "T",
+      each(
+        [first, revision(2, 1, "Bob", "<b>hoax</b>")],
+        [first.replace("</revision>", ""), second.replace("<revision>", "")],
+        [first, "<upload>{second}</upload>"],
+      ),
+    )
+
+    expect run_command("build -o index -", input: input).exit_code == 1
+  })
+}
+
 test "a damaged index is refused, and can be built again" with scenarios {
   with_tool(() => {
     write_file("index", (read_file_bytes("index") else [])[..100])
