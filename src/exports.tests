@@ -91,6 +91,51 @@ test "a revision that can't be placed in a history is refused" {
   ) fails Invalid.untitled_page
 }
 
+// An export's tags and values, one to an item. Each value in a revision has a "~".
+fn tokens_of_export() -> List<Text> {
+  var spelled = "<mediawiki> <siteinfo> <dbname> w </dbname> </siteinfo>"
+  for title in ["A", "B"] {
+    spelled += " <page> <title> {title} </title> <id> 7 </id>"
+    for editor in ["username", "ip"] {
+      spelled += " <revision> <id> 1 </id> <timestamp> 2020-01-01T00:00:00Z </timestamp>"
+        + " <contributor> <{editor}> ~ </{editor}> </contributor>"
+        + " <comment> ~ </comment> <text> ~ </text> </revision>"
+    }
+
+    spelled += " </page>"
+  }
+
+  (spelled + " </mediawiki>").words().map(token => "{token}")
+}
+
+fn check_refused_or_all_read(export: Str) {
+  entries = entries_of(export) catch _ { return }
+  expect entries.size == export.count("<timestamp>")
+  expect entries.sum(entry => entry.record.count(byte => byte == '~') + entry.text.count("~"))
+    == export.count("~")
+  for entry in entries {
+    expect entry.article.title is some(title) and export.contains("<title>{title}</title>")
+    expect entry.article.wiki is some(wiki) and export.contains("<dbname>{wiki}</dbname>")
+      or not export.contains("<dbname>")
+  }
+}
+
+test "whatever is lost from an export or misplaced in it, it's refused or all the rest is read" {
+  tokens = tokens_of_export()
+  expect entries_of(tokens.join("")).size == 4
+  for from, first in tokens {
+    for to in from + 1..=tokens.size {
+      (before, after) = (tokens[..from].join(""), tokens[to..].join(""))
+      check_refused_or_all_read(before + after)
+
+      // An unknown element may hold fields of its own, as <content> does, but nothing else of ours.
+      if first == "<page>" or first == "<revision>" or not first.starts_with("<") {
+        check_refused_or_all_read("{before}<x>{tokens[from..to].join("")}</x>{after}")
+      }
+    }
+  }
+}
+
 test "a history's texts read back, through blankings and many refills" (seed: u64) {
   texts = samples.revisions(seed, 12, first_size: if seed % 8 == 0 { 20_000 } else { 2000 })
   export = samples.export(texts.map(text => samples.page("T", 1, 0, text.replace("c", "<"))))
