@@ -19,6 +19,7 @@
 - Articles are listed in the order in which they were first read. Their revisions are ordered by time, and then by id.
 - An article is known by its wiki and its title, so one that was renamed between two exports counts as two.
 - A revision that's in several exports is indexed once, from the first that has its text.
+- An export is malformed if a revision isn't directly in a page or repeats a field, or if a field holds elements. Elements that aren't read, such as `<upload>`, may hold anything else.
 - A revision whose text is hidden or left out has no matches, and doesn't count as removing a phrase.
 - If a revision names a parent that isn't the one before it, as after a history merge, the revision before it counts as missing.
 - The first revision of a new page adds all that it has.

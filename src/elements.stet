@@ -3,7 +3,7 @@
 // DOCTYPE.
 
 // The path is like "mediawiki/page/title". An element that holds others has no attributes or text.
-pub type Element { pub readonly path: [u8], attributes: [u8], pub readonly text: Str }
+pub type Element { pub readonly path: [u8], attributes: [u8], pub readonly text: Str? }
 
 pub fn Element.attribute(self, wanted: Str) -> Text? {
   if not @attributes.contains(wanted) { return none }
@@ -151,7 +151,12 @@ fn Reader.close<E>(edit self, name: [u8], visit: fn(Element) fails E) {
 
   if @has_child { @discard_blank_text() }
   text = @text.utf8() else fail @malformed(:not_utf8)
-  visit(Element { path: @path, attributes: @attributes, text })
+  visit(Element {
+    path: @path,
+    attributes: @attributes,
+    text: if @has_child { none } else { text },
+  })
+
   @path.truncate(parent)
   @attributes.clear()
   @text.clear()

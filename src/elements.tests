@@ -7,7 +7,7 @@ fn lines_of(input: [u8], chunk_size: Int = 1000) -> List<Text> {
   for chunk in input.chunks(chunk_size) {
     unread.extend(chunk)
     progress = reader.read(unread, element => {
-      lines.push(line(element.path, element.text, name => element.attribute(name)))
+      lines.push(line(element.path, element.text else "", name => element.attribute(name)))
     })
 
     unread.remove_range(0, progress.size)

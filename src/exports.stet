@@ -24,13 +24,21 @@ pub data Page {
   bounds: List<Int> = [0],
 }
 
-pub type Invalid = untitled_page | bad_field(title: Text, field: Text)
+pub type Invalid =
+  | untitled_page
+  | stray_revision
+  | holds_elements(path: Text)
+  | bad_field(title: Text, field: Text)
+  | repeated_field(title: Text, field: Text)
 
 Invalid is Shown {
   fn text(self) -> Text {
     match self {
       :untitled_page => "a page has no title before its revisions"
+      :stray_revision => "a revision isn't directly inside a page"
+      :holds_elements(path) => "<{path}> holds elements, where it should have text"
       :bad_field(title, field) => "a revision of \"{title}\" has no valid <{field}>"
+      :repeated_field(title, field) => "a revision of \"{title}\" has more than one <{field}>"
     }
   }
 }
@@ -169,7 +177,11 @@ type Fields {
   pages: List<Page> = [],
 }
 
+// The parts of a revision that are read.
+type Field = id | parentid | timestamp | contributor | comment | text
+
 type Draft {
+  seen: u8 = 0,  // A bit for each Field.
   id: Int? = none,
   parent: Int? = 0,
   time: Moment? = none,
@@ -179,37 +191,53 @@ type Draft {
 }
 
 fn Fields.add(edit self, edit cutter: Cutter, element: Element) {
-  if element.path.strip_prefix("mediawiki/page/revision/") is some(field) {
-    @set(edit cutter, field, element)
-    return
-  }
-
   match element.path {
-    "mediawiki/siteinfo/dbname" => @name.wiki = element.text
+    "mediawiki/siteinfo/dbname" => @name.wiki = text_of(element)
     "mediawiki/page/title" => {
-      @name.title = element.text
+      @name.title = text_of(element)
       @has_title = true
     }
     "mediawiki/page/revision" => @finish_revision(edit cutter)
     "mediawiki/page" => @has_title = false
     "mediawiki" => @name.wiki = ""
-    else => {}
+    path if path.ends_with("/revision") => fail Invalid.stray_revision
+    path => if field_at(path) is some(field) { @set(edit cutter, field, element) }
   }
 }
 
-fn Fields.set(edit self, edit cutter: Cutter, field: [u8], element: Element) {
-  (edited, value) = (@edited.take(), element.text)
+fn text_of(element: Element) -> Str {
+  element.text else fail Invalid.holds_elements(element.path.utf8_lossy())
+}
+
+fn field_at(path: [u8]) -> Field? {
+  match try path.strip_prefix("mediawiki/page/revision/") {
+    "id" => :id
+    "parentid" => :parentid
+    "timestamp" => :timestamp
+    "contributor/username" | "contributor/ip" => :contributor
+    "comment" => :comment
+    "text" => :text
+    else => none
+  }
+}
+
+fn Fields.set(edit self, edit cutter: Cutter, field: Field, element: Element) {
+  // Two revisions run together if the lines between them are lost.
+  bit = u8(1) << Int(field)
+  if @draft.seen & bit != 0 { fail Invalid.repeated_field(@name.title else "", field.name) }
+  @draft.seen |= bit
+
+  (edited, value) = (@edited.take(), text_of(element))
   if element.attribute("deleted") is not none { return }
   match field {
-    "id" => @draft.id = value.trim().parse_digits(10)
-    "parentid" => @draft.parent = value.trim().parse_digits(10)
-    "timestamp" => @draft.time = time.parse(value.trim())
-    "contributor/username" | "contributor/ip" => @draft.editor = value
-    "comment" => @draft.comment = value
-    "text" if edited is not none => @draft.outline = edited
-    "text" if value.is_empty() and is_stub(element) => {}
-    "text" => @draft.outline = cutter.outline(@opening, value, separator)
-    else => {}
+    :id => @draft.id = value.trim().parse_digits(10)
+    :parentid => @draft.parent = value.trim().parse_digits(10)
+    :timestamp => @draft.time = time.parse(value.trim())
+    :contributor => @draft.editor = value
+    :comment => @draft.comment = value
+    :text if edited is not none => @draft.outline = edited
+    :text if value.is_empty() and is_stub(element) => {}
+    :text => @draft.outline = cutter.outline(@opening, value, separator)
   }
 }
 

@@ -91,6 +91,14 @@ test "a revision that can't be placed in a history is refused" {
   ) fails Invalid.untitled_page
 }
 
+test "a misshapen revision is refused, with what's wrong" {
+  expect entries_of(with_fields(required + required)) fails Invalid.repeated_field("T", "id")
+  expect entries_of(with_fields("<revision/>")) fails Invalid.stray_revision
+  expect entries_of(with_fields("<text><b/></text>")) fails Invalid.holds_elements(
+    "mediawiki/page/revision/text"
+  )
+}
+
 // An export's tags and values, one to an item. Each value in a revision has a "~".
 fn tokens_of_export() -> List<Text> {
   var spelled = "<mediawiki> <siteinfo> <dbname> w </dbname> </siteinfo>"
