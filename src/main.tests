@@ -233,6 +233,23 @@ test "nobody is blamed for blanking a page because an old stub dump lacks its te
   })
 }
 
+fn page_with_id(title: Str, id: Int, revisions: [Text]) -> Text {
+  export(title, revisions).replace("</title>", "</title><id>{id}</id>")
+}
+
+test "an article that's renamed between two exports is counted once" with scenarios {
+  with_tool(() => {
+    (first, renaming) = (revision(1, 0, "Ann", "ab"), revision(2, 1, "Bob", "ab"))
+    input = page_with_id("Old", 7, [first])
+      + page_with_id("New", 7, [first, renaming])
+      + page_with_id("Old", 8, [revision(3, 0, "Bob", "#REDIRECT [[New]]")])
+
+    expect run_command("build -o index -", input: input) == CommandResult {}
+    expect run_command("locate index ab").stdout == "New\t1\t0\nNew\t2\t0\n"
+    expect printed_edits() == ["added revision 1 Ann"]
+  })
+}
+
 // The ways in which an export leaves out a text. N stands for the text's size.
 table Stub | element: Str {
   id_only  | "<text id='55' />"
