@@ -250,6 +250,69 @@ test "an article that's renamed between two exports is counted once" with scenar
   })
 }
 
+type Name = first | second | third
+type Event = save(Name, Version) | rename(Name, to: Name) | download
+type Events = List<Event> where it.size <= 24
+
+// A rename may replace a redirect, and leaves one behind.
+type WikiPage { id: Int, revisions: List<Text> = [], latest: Int = 0, is_redirect: Bool = false }
+
+fn WikiPage.save(edit self, id: Int, text: Str?) {
+  @revisions.push(revision(id, @latest, "E{id}", text))
+  @latest = id
+}
+
+// Returns each export of a wiki in which these things happen, and then one more.
+fn exports_of(events: [Event]) -> List<Text> {
+  var wiki = Map<Name, WikiPage>(), downloads = List<Text>()
+  for i, event in events + [Event.download] {
+    id = 2 * i + 1
+    match event {
+      :save(name, version) => {
+        edit page = wiki.get_or_insert(name, WikiPage { id })
+        page.save(id, version.text)
+        page.is_redirect = false
+      }
+      :rename(from, to) => {
+        if from == to or wiki.get(to)?.is_redirect == false { continue }
+        var page = wiki.swap_remove(from) else continue
+        page.save(id, "ab")
+        page.is_redirect = false
+        wiki[to] = page
+        wiki[from] = WikiPage { id, is_redirect: true }
+        wiki[from].save(id + 1, "#REDIRECT")
+      }
+      :download => {
+        pages = wiki.map((name, page) => page_with_id(name.name, page.id, page.revisions))
+        downloads.push("<mediawiki/>" + pages.join(""))
+      }
+    }
+  }
+
+  downloads
+}
+
+// The articles are sorted, since they're printed in the order in which they were read.
+fn answers_for(input: Str) -> List<List<Text>> {
+  expect run_command("build -o index -", input: input) == CommandResult {}
+  located = run_command("locate index ab").stdout
+  history = run_command("history index ab").stdout
+  [located.split_text("\n"), history.split_text("\n\n")].map(
+    parts => parts.map(part => "{part.trim()}").sorted()
+  )
+}
+
+test "earlier exports of a wiki change no answer, however its pages were renamed" (
+  events: Events,
+  is_newest_first: Bool,
+) with scenarios {
+  downloads = exports_of(events)
+  input = (if is_newest_first { downloads.reversed() } else { downloads }).join("")
+  with_tool(() => {
+    expect answers_for(input) == answers_for(downloads[downloads.size - 1])
+  })
+}
+
 // The ways in which an export leaves out a text. N stands for the text's size.
 table Stub | element: Str {
   id_only  | "<text id='55' />"
