@@ -17,7 +17,7 @@
 - Matches may overlap, so "aa" is in "aaa" twice. A phrase that's empty or isn't UTF-8 is refused.
 - Only a revision's main text is searched, and not its title or its edit summary.
 - Articles are listed in the order in which they were first read. Their revisions are ordered by time, and then by id.
-- An article is known by its wiki and its title, so one that was renamed between two exports counts as two.
+- An article is known by its wiki, its title and its page's id, or by the first two if an export gives no id. If just the title or just the id changes between exports that have a revision in common, it's still one article, under its newest title.
 - A revision that's in several exports is indexed once, from the first that has its text.
 - An export is malformed if a revision isn't directly in a page or repeats a field, or if a field holds elements. Elements that aren't read, such as `<upload>`, may hold anything else.
 - A revision whose text is hidden or left out has no matches, and doesn't count as removing a phrase.

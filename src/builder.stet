@@ -2,12 +2,13 @@
 import bytes
 import io
 import parallel
+import ./articles
 import ./catalog { Article, Record }
 import ./collection { Contents, Summary }
 import ./columns { Number, Packed }
 import ./cutter { Cutter, Positive, Settings, Store, TooLarge, id_size, separator, terminator }
 import ./dictionary { Names }
-import ./exports { ArticleName, Page }
+import ./exports { Page }
 import ./packing { Stretch, TextSize }
 import ./ranges
 import ./runs
@@ -53,7 +54,7 @@ pub fn Builder.finish(take self) -> List<List<u8>> {
   for own in take cutters { stores.push(own.finish()) }
 
   (levels, names) = dictionary.merge_levels(stores, settings)
-  Arranged { articles, summary, bounds, outlines } = arrange(pages, names)
+  Arranged { histories, summary, bounds, outlines } = arrange(pages, names)
   top = outlines + ending.load_le32s(id => names[0][id])
   text_size = TextSize.of(bounds[bounds.size - 1] + 1) else fail TooLarge {}
   stretches = runs.of(levels, top, settings, found => Stretch.of(found, text_size))
@@ -67,13 +68,13 @@ pub fn Builder.finish(take self) -> List<List<u8>> {
   packing.Parts { layout, blocks, segments, .. } = packing.pack(stretches, bounds)
   var parts = take blocks
   parts.append(segments)
-  parts.append(articles)
+  parts.append(histories)
   parts.push(bytes.encode(Contents { layout, summary }))
   parts
 }
 
 type Arranged {
-  articles: List<List<u8>>,
+  histories: List<List<u8>>,  // Each article, encoded.
   summary: Summary,
   // Where each revision starts, and then where the last one's separator ends.
   bounds: List<Number>,
@@ -82,15 +83,13 @@ type Arranged {
 
 // Gives each revision that's to be indexed its place in the text.
 fn arrange(take pages: List<(Size, Page)>, names: Names) -> Arranged {
-  var by_name = Map<ArticleName, List<Int>>()
-  for k, (_, page) in pages { by_name.get_or_insert(page.article, []).push(k) }
-  articles = by_name.entry_list()
-  chosen = parallel.map(articles, article => choose(article.value.map(k => records_of(pages[k].1))))
+  groups = articles.of(pages)
+  chosen = parallel.map(groups, group => choose(group.pages.map(k => pages[k].1.decoded())))
 
   // For each page, its article and its place among that article's pages.
   var places = List.filled(pages.size, (0, 0))
-  for number, article in articles {
-    for place, k in article.value { places[k] = (number, place) }
+  for number, group in groups {
+    for place, k in group.pages { places[k] = (number, place) }
   }
 
   var bounds: List<Number> = [0], outlines = List<u32>(), page_starts = List<Number>()
@@ -104,22 +103,17 @@ fn arrange(take pages: List<(Size, Page)>, names: Names) -> Arranged {
     }
   }
 
-  encoded = parallel.filled_by(articles.size, number => {
+  encoded = parallel.filled_by(groups.size, number => {
     var records = List<Record>()
-    for place, k in articles[number].value {
-      records += listed(records_of(pages[k].1), chosen[number][place], page_starts[k])
+    for place, k in groups[number].pages {
+      records += listed(pages[k].1.decoded(), chosen[number][place], page_starts[k])
     }
 
-    title = articles[number].key.title else panic("the first range has a title to pass on")
-    catalog.encode(Article { title, records: catalog.oldest_first(records) })
+    catalog.encode(Article { title: groups[number].title, records: catalog.oldest_first(records) })
   })
 
   summary = summarize(chosen, places.map(place => Number(place.0)), page_starts, bounds)
-  Arranged { articles: encoded, summary, bounds, outlines }
-}
-
-fn records_of(page: Page) -> List<Record> {
-  take (catalog.decode(page.records.bytes) else panic("a Writer made them")).records
+  Arranged { histories: encoded, summary, bounds, outlines }
 }
 
 // One of a page's revisions that has a place in the text.

@@ -1,3 +1,4 @@
+import ./exports { ArticleName }
 import ./index_file { Saved }
 import ./samples { page }
 

@@ -6,15 +6,22 @@ import ./edits { Base, Hunk }
 import ./elements { Element }
 import ./window { Window }
 
-// Different wikis may have articles with the same title. In a range of an export, a name is none if
-// it was given before the range's start.
-pub data ArticleName { wiki: Text?, title: Text? }
+// Different wikis may have articles with the same title. The wiki and the page's id are empty if
+// the export lacks them. In a range of an export, a part is none if it came before the range's
+// start.
+pub data ArticleName { wiki: Text?, title: Text?, id: Text? = "" }
 
-pub const inherited = ArticleName { wiki: none, title: none }
+pub const inherited = ArticleName { wiki: none, title: none, id: none }
 
 pub fn ArticleName.inherit(self, earlier: ArticleName) -> ArticleName {
-  ArticleName { wiki: @wiki else earlier.wiki, title: @title else earlier.title }
+  ArticleName {
+    wiki: @wiki else earlier.wiki,
+    title: @title else earlier.title,
+    id: @id else earlier.id,
+  }
 }
+
+pub fn ArticleName.has_id(self) -> Bool { @id != "" }
 
 // Consecutive revisions of one article. Their records don't have a `start` yet.
 pub data Page {
@@ -22,6 +29,10 @@ pub data Page {
   records: catalog.Writer = catalog.Writer(""),
   outlines: List<u8> = [],  // Revision k's is between bounds k and k + 1.
   bounds: List<Int> = [0],
+}
+
+pub fn Page.decoded(self) -> List<Record> {
+  take (catalog.decode(@records.bytes) else panic("a Writer made them")).records
 }
 
 pub type Invalid =
@@ -198,7 +209,8 @@ fn Fields.add(edit self, edit cutter: Cutter, element: Element) {
       @has_title = true
     }
     "mediawiki/page/revision" => @finish_revision(edit cutter)
-    "mediawiki/page" => @has_title = false
+    "mediawiki/page/id" => @name.id = text_of(element).trim()
+    "mediawiki/page" => (@has_title, @name.id) = (false, "")
     "mediawiki" => @name.wiki = ""
     path if path.ends_with("/revision") => fail Invalid.stray_revision
     path => if field_at(path) is some(field) { @set(edit cutter, field, element) }

@@ -46,7 +46,7 @@ test "a revision's fields aren't confused with those of its page, its editor or 
     + "<contributor><ip>192.0.2.1</ip></contributor><text bytes='0'/></revision>"
     + "</page></mediawiki>"
 
-  article = ArticleName { wiki: "enwiki", title: "Q&A" }
+  article = ArticleName { wiki: "enwiki", title: "Q&A", id: "5" }
   first = Record {
     id: 71,
     parent: 70,

@@ -27,7 +27,9 @@ fn in_ranges(input: [u8]) -> List<List<u8>> {
 fn sample(seed: u64) -> Text {
   texts = samples.revisions(seed, 12)
   pages = List.filled_by(texts.size, i => page("T{i / 4}", i % 7, i, texts[i]))
-  whole = export(pages).replace("</page><page><title>T1</title>", "")
+  whole = export(pages)
+    .replace("</page><page><title>T1</title>", "")
+    .replace("T0</title>", "T0</title><id>1</id>")
   whole.replace("<mediawiki>", "<mediawiki><siteinfo><dbname>w</dbname></siteinfo>") + whole
 }
 
