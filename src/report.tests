@@ -5,3 +5,19 @@ test "a history whose revisions aren't in order is refused" {
   expect section(Article { title: "T", records: [first, second] }, places) succeeds
   expect section(Article { title: "T", records: [second, first] }, places) fails Damaged {}
 }
+
+// Returns what each page of an article's listing prints.
+fn printed_pages(records: [Record], places: Places) -> List<Text> {
+  pages_of(Article { title: "T", records }, places).map(page => {
+    var lines = Lines {}
+    page.fill(places, edit lines)
+    lines.buffer[..lines.size].utf8_lossy()
+  })
+}
+
+test "the lines for a revision that's full of matches aren't all held at once" {
+  var places = Places {}
+  for at in 0..100_000 { places.push(at) }
+  pages = printed_pages([Record { id: 1, size: 100_000 }], places)
+  expect pages.all(page => page.count("\n") < 2 * page_lines)
+}
