@@ -103,12 +103,6 @@ pub inline fn Finder.each_within(edit self, start: Number, size: Number, visit: 
   @advance(start + size, (offsets, cluster_start) => visit(offsets, cluster_start - start))
 }
 
-pub fn Finder.count_within(edit self, start: Number, size: Number) -> Int {
-  var count = 0
-  @each_within(start, size, (offsets, _) => count += offsets.size)
-  count
-}
-
 pub fn Finder.has_any_within(edit self, start: Number, size: Number) -> Bool {
   claim @all == old @all
   claim if @all.are_in_order() { result == @all.has_any(start, start + size) }

@@ -32,7 +32,7 @@ fn check_against_plain_search(built: Saved, texts: [Text], phrase: Str) {
     })
 
     expect found == expected[i]
-    expect (one_finder.count_within(start, text.size) == 0) == expected[i].is_empty()
+    expect one_finder.has_any_within(start, text.size) != expected[i].is_empty()
     start += text.size + 1
   }
 

@@ -260,11 +260,13 @@ fn Listing.print(self) {
   )
 }
 
-// Some of an article's revisions that have matches, which are printed together.
-type Page { title: Text, revisions: List<Matched> = [] }
-type Matched { id: Int, start: Number, size: Number }
+// Stretches of an article's revisions that have matches, which are printed together.
+type Page { title: Text, stretches: List<Matched> = [] }
 
-// A page ends with the revision that brings it to this many lines.
+// The offsets from..to in the revision that has this start.
+type Matched { id: Int, start: Number, from: Number, to: Number }
+
+// A page ends with the stretch that brings it to this many lines, and no stretch has more.
 const page_lines = 2048
 const pages_at_once = 12
 
@@ -272,15 +274,20 @@ fn pages_of(article: Article, places: Places) -> List<Page> {
   title = printf.replace_control_chars(article.title)
   var pages = List<Page>(), line_count = page_lines, finder = places.finder()
   for Record { id, start, size, .. } in article.records {
-    count = finder.count_within(start, size)
-    if count == 0 { continue }
-    if line_count >= page_lines {
-      pages.push(Page { title })
-      line_count = 0
-    }
+    finder.each_within(
+      start,
+      size,
+      (offsets, shift) => for chunk in offsets.chunks(page_lines) {
+        if line_count >= page_lines {
+          pages.push(Page { title })
+          line_count = 0
+        }
 
-    pages[pages.size - 1].revisions.push(Matched { id, start, size })
-    line_count += count
+        (from, to) = (shift + chunk[0], shift + chunk[chunk.size - 1] + 1)
+        pages[pages.size - 1].stretches.push(Matched { id, start, from, to })
+        line_count += chunk.size
+      },
+    )
   }
 
   pages
@@ -288,12 +295,12 @@ fn pages_of(article: Article, places: Places) -> List<Page> {
 
 fn Page.fill(self, places: Places, edit lines: Lines) {
   var prefix = concat([@title, "\t"]), finder = places.finder()
-  for revision in @revisions {
+  for Matched { id, start, from, to } in @stretches {
     prefix.truncate(@title.size + 1)
-    prefix.extend_number(revision.id, 10)
+    prefix.extend_number(id, 10)
     prefix.push('\t')
-    finder.each_within(revision.start, revision.size, (offsets, shift) => {
-      lines.add(prefix, offsets, shift)
+    finder.each_within(start + from, to - from, (offsets, shift) => {
+      lines.add(prefix, offsets, from + shift)
     })
   }
 }
