@@ -9,17 +9,26 @@ import ./report { Phrase, Question }
 
 // Searches every revision of a wiki's articles, and shows when a phrase appeared and vanished.
 type Command =
-  | build(exports: Exports, Build)            // index MediaWiki XML exports (- is standard input)
-  | count(index: cli.File, phrase: Phrase)    // count the matches in all the revisions
-  | locate(index: cli.File, phrase: Phrase)   // list each match's article, revision and byte offset
-  | history(index: cli.File, phrase: Phrase)  // show the edits that added and removed a phrase
-  | stats(index: cli.File)                    // show what an index holds, and its size
+  | build(exports: Exports, Build)           // index MediaWiki XML exports (- is standard input)
+  | count(index: cli.File, phrase: Typed)    // count the matches in all the revisions
+  | locate(index: cli.File, phrase: Typed)   // list each match's article, revision and byte offset
+  | history(index: cli.File, phrase: Typed)  // show the edits that added and removed a phrase
+  | stats(index: cli.File)                   // show what an index holds, and its size
 
 data Build {
   out: cli.File,  // where to save the index
 }
 
 type Exports = List<cli.FileOrDash> where it.size > 0
+
+// A phrase as it comes from the command line, where some bytes are escaped.
+type Typed = Text
+  where not it.is_empty(), "can't be empty",
+    system.raw_name_bytes(it).utf8() is not none, "must be UTF-8"
+
+fn phrase_of(typed: Typed) -> Phrase {
+  Phrase(system.raw_name_bytes(typed).into_text() else panic("its type has checked that"))
+}
 
 Command is cli.Cli
 Build is cli.Cli { out as "-o --out INDEX" }
@@ -45,9 +54,9 @@ fn main() -> u8 {
 fn run(command: Command) fails Failure {
   match command {
     :build(sources, options) => build(sources, options.out)
-    :count(file, phrase) => query(file, :count(phrase))
-    :locate(file, phrase) => query(file, :locate(phrase))
-    :history(file, phrase) => query(file, :history(phrase))
+    :count(file, phrase) => query(file, :count(phrase_of(phrase)))
+    :locate(file, phrase) => query(file, :locate(phrase_of(phrase)))
+    :history(file, phrase) => query(file, :history(phrase_of(phrase)))
     :stats(file) => query(file, :stats)
   }
 }

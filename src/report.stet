@@ -2,7 +2,6 @@
 import cores
 import io
 import printf
-import system
 import time
 import unicode
 import ./catalog { Article, Record }
@@ -13,8 +12,7 @@ import ./index_file { Saved }
 import ./lines { Lines }
 import ./answers { Damaged, Places, Totals }
 
-pub type Phrase = Text
-  where not it.is_empty(), "can't be empty", system.raw_name_bytes(it) == it.bytes, "must be UTF-8"
+pub type Phrase = Text where not it.is_empty()
 
 pub type Question = count(Phrase) | locate(Phrase) | history(Phrase) | stats
 
