@@ -398,6 +398,23 @@ test "a build doesn't replace an export" with scenarios {
   })
 }
 
+// Builds Brie's index from a pipe, and calls `meanwhile` once the build is waiting for its input.
+fn build_slowly(out: Str, meanwhile: fn()) -> Int? {
+  process = start_command("build -o {out} -")
+  if process.wait_for_exit(1s) is some(code) { return code }
+  meanwhile()
+  process.type_text(brie)
+  process.close_input()
+  process.wait_for_exit(1m)
+}
+
+test "nor does it replace one that's downloaded while it reads" with scenarios {
+  with_tool(() => {
+    expect build_slowly("new.xml", () => write_file("new.xml", brie)) == 2
+    expect read_file("new.xml") == brie
+  })
+}
+
 test "whatever fails, the index is the old one or the new one" with scenarios {
   with_tool(() => check_all_or_nothing("build -o index moon.xml", reads: ["count index cheese"]))
 }
