@@ -415,6 +415,36 @@ test "nor does it replace one that's downloaded while it reads" with scenarios {
   })
 }
 
+type Occupant = nothing | empty | index | export | short_note
+
+test "only an index or an empty file is replaced, whenever it's put there" with scenarios {
+  with_tool(() => {
+    (before, meanwhile) = (each(Occupant.all), each(Occupant.all))
+    occupy("out", before)
+    exit_code = build_slowly("out", () => occupy("out", meanwhile))
+    last = if before is :export | :short_note or meanwhile is :nothing { before } else { meanwhile }
+    if last is :export | :short_note {
+      expect exit_code == 2 and read_file_bytes("out") == contents_of(last)
+    } else {
+      expect exit_code == 0 and run_command("count out cheese").stdout == "1\n"
+    }
+  })
+}
+
+fn occupy(path: Str, occupant: Occupant) {
+  if contents_of(occupant) is some(contents) { write_file(path, contents) }
+}
+
+fn contents_of(occupant: Occupant) -> List<u8>? {
+  match occupant {
+    :nothing => none
+    :empty => List<u8>()
+    :index => read_file_bytes("index")
+    :export => copy moon.bytes
+    :short_note => copy "rev".bytes
+  }
+}
+
 test "whatever fails, the index is the old one or the new one" with scenarios {
   with_tool(() => check_all_or_nothing("build -o index moon.xml", reads: ["count index cheese"]))
 }
