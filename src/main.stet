@@ -62,11 +62,7 @@ fn run(command: Command) fails Failure {
 }
 
 fn build(sources: [cli.FileOrDash], out: cli.File) fails Failure {
-  is_safe = may_replace(out.path()) catch e { fail Failure.refused(e.unquoted()) }
-  if not is_safe {
-    fail Failure.refused("{out.text()}: won't replace a file that isn't an index")
-  }
-
+  check_output(out)
   cores.use_huge_pages()
   var builder = Builder(core_count: cores.count())
   for source in sources {
@@ -77,8 +73,16 @@ fn build(sources: [cli.FileOrDash], out: cli.File) fails Failure {
   }
 
   parts = builder.finish() catch e { fail Failure.bad_data("{e}") }
+  check_output(out)  // Reading may have taken hours.
   io.save_with(out.path(), add => container.write(parts, add)) catch e {
     fail Failure.write_failed(e.unquoted())
+  }
+}
+
+fn check_output(out: cli.File) fails Failure {
+  is_safe = may_replace(out.path()) catch e { fail Failure.refused(e.unquoted()) }
+  if not is_safe {
+    fail Failure.refused("{out.text()}: won't replace a file that isn't an index")
   }
 }
 
