@@ -54,10 +54,12 @@ pub spec fn has_samples_of(segment: Segment, number: Int, model: Model, layout: 
       model.samples.get(layout.samples.get(number) + i) == start + firsts.mark(i)
         and segment.jumps.get(i) == model.jump(start + firsts.mark(i))
     })
-    and every position in start..min(start + span, model.size()) {
-      model.revision(position) == model.revision(start) + segment.cell_at(position)
-        and if model.starts_run(position) {
-          any i in 0..firsts.size() { start + firsts.mark(i) == position }
-        }
+    and every position in start..model.size() {
+      if position < start + span {
+        model.revision(position) == model.revision(start) + segment.cell_at(position)
+          and if model.starts_run(position) {
+            any i in 0..firsts.size() { start + firsts.mark(i) == position }
+          }
+      }
     }
 }
