@@ -36,6 +36,10 @@ pub data Settings {
   batch_size: Positive = 12_000,  // How many strings a core sorts at a time.
   shortest_range: Positive = 1 << 23,  // The fewest bytes of a file that a core is given.
   long_piece: Int where 1 <= it < 255 = 254,  // How many bytes of two tails are compared directly.
+
+  // The fewest bits in a piece's name. With two bytes, every tail has the three that choose its
+  // batch.
+  name_bits: Int where 9 <= it <= 32 = 9,
 }
 
 // There's more text, or there are more different pieces, than a build can number.

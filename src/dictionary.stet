@@ -16,9 +16,8 @@ pub data Spelling {
 
 const of_text = Spelling { symbol_size: 1, bits: 8, overlap: cutter.overlap }
 
-// Names take at least two bytes, so that every tail has the three that choose its batch.
-fn Spelling.of_names(count: Size) -> Spelling {
-  bits = max(u32(count).bit_width(), 9)
+fn Spelling.of_names(count: Size, settings: Settings) -> Spelling {
+  bits = max(u32(count).bit_width(), settings.name_bits)
   Spelling { symbol_size: bits.ceil_div(8), bits, overlap: bits.ceil_div(8) }
 }
 
@@ -47,7 +46,7 @@ pub fn merge_levels(take cut: List<List<Store>>, settings: Settings) -> (List<Di
     var stores = List<Store>(), spelling = of_text
     for edit own in cut { stores.push(own.remove(0)) }
     if level > 0 {
-      spelling = Spelling.of_names(levels[level - 1].count())
+      spelling = Spelling.of_names(levels[level - 1].count(), settings)
       stores.parallel_each((i, edit store) => {
         store.respell(spelling.symbol_size, id => names[i][id] << (32 - spelling.bits))
       })

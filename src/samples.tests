@@ -39,6 +39,7 @@ pub fn settings(seed: u64) -> Settings {
     id_spacing: [1, 2, 3, 8][rng.below(4)],
     batch_size: [8, 50, 16_000][rng.below(3)],
     long_piece: [1, 12, 254][rng.below(3)],
+    name_bits: [9, 16, 17, 24, 25, 32][rng.below(6)],
   }
 }
 
