@@ -3,6 +3,10 @@
 ## Open questions
 - **What is the input?** SPEC.md doesn't say. We read MediaWiki's XML exports, since that's what a volunteer can download.
 - **Who is credited when the revision before an edit can't be seen?** Its text may be hidden, or it may not be in the exports. We can't tell that it lacked the phrase, so nobody is credited. The report says "present by" or "gone by" that edit instead.
+- **Can a revision that names no parent remove a phrase?** Today one in the middle of a history is compared with the revision before it in time, since older exports never name parents. After a history merge it may really have started a separate page, and its editor is still named. The alternative is "gone by", whenever the article's other revisions name their parents.
+- **How far should revisions be matched across exports?** We go by the wiki's `<dbname>`, and by a page's title or id. So a revision counts twice if both of those changed between exports, as in a history merge, or if only one export has a `<dbname>`. Two wikis with the same `<dbname>`, or none, count as one, and a revision is skipped if its page and id match one in the other. The alternatives are to trust revision ids across a whole wiki, or to refuse a mix. Reports don't name the wiki either.
+- **Does a copy of a sample count toward two per run?** Each 4 MB of text has a copy of one earlier sample's jump, so that a search needn't read earlier segments. We don't count it, though in very repetitive text the copies can outnumber the runs. Dropping them would need a new format.
+- **Should a search say that some texts were missing?** Today only `stats` does. So on an index of a stub dump, `history` just says that no revision has the phrase.
 - **Must every search check the whole index?** SPEC.md doesn't say. It does today, so that damage anywhere is refused (rule 6), and that's most of a rare search's time. Checking only the parts that it reads would give the same answers, but would miss damage elsewhere.
 
 ## Rules that must always hold
@@ -27,4 +31,4 @@
 - Control characters in titles, names and summaries are printed as U+FFFD.
 - `build` replaces only an index or an empty file. It can't add to an index.
 - `build` refuses over 1 TB of text, since positions take 40 bits. It also refuses input that outgrows its sorts' 32-bit numbers, which takes gigabytes of text that doesn't repeat.
-- A run of over 32,767 rows is saved as several entries, with no more samples. That adds at most 3 bytes to the index for each 32 KB of text.
+- A run of over 32,767 rows is saved as several entries, with no more samples. That adds at most 3 bytes to the index for each 32 KB of text. Each 4 MB of text adds about 800 bytes too, and each revision adds its record, even if nothing changed.
