@@ -86,6 +86,28 @@ test "history names nobody for a change that it can't be sure of" with scenarios
   })
 }
 
+test "starting a page that's later merged into an article doesn't remove a phrase" with scenarios {
+  with_tool(() => {
+    input = export("Moon", [
+      revision(1, 0, "Ann", "rock"),
+      revision(2, 1, "Bob", "cheese"),
+      revision(3, 0, "Cat", "dust", "new page"),
+      revision(4, 3, "Dan", "dust and cheese"),
+    ])
+
+    expect run_command("build -o index -", input: input) == CommandResult {}
+    expect run_command("history index cheese").stdout == """
+      Moon: in 2 of 4 revisions, including the latest
+        added         2020-01-01T00:02:00Z  revision 2  Bob
+        gone by       2020-01-01T00:03:00Z  revision 3
+        brought back  2020-01-01T00:04:00Z  revision 4  Dan
+
+      "Present by" and "gone by" credit nobody, as the revision before is hidden or missing.
+
+      """
+  })
+}
+
 test "an editor can't forge a line of the report, or control the terminal" with scenarios {
   with_tool(() => {
     input = export("T&#9;U", [revision(1, 0, "A&#27;[2J", "hoax", "c&#10;  added")])
