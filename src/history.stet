@@ -34,6 +34,13 @@ pub fn changes(revisions: [Record], has_phrase: [Bool]) -> List<Change?> {
     }
   }
 
+  // Or for removing it from a text that they didn't edit.
+  claim every at, change in result {
+    if change is some(:removed) and revisions.any(other => other.parent is not none) {
+      parent_had_phrase(revisions, has_phrase, revisions[at])
+    }
+  }
+
   var found = List<Change?>(), was_present = false, was_ever_present = false
   for at, revision in revisions {
     invariant was_present == was_last_seen(revisions, has_phrase, at)
@@ -86,6 +93,13 @@ pub spec fn expected_change(revisions: [Record], has_phrase: [Bool], at: Int) ->
   if has_phrase[at] == had_phrase { return none }
   if had_phrase { return :removed }
   if was_ever_seen(revisions, has_phrase, at) { :brought_back } else { :added }
+}
+
+// Whether a revision names a parent that's known to have had the phrase.
+spec fn parent_had_phrase(revisions: [Record], has_phrase: [Bool], child: Record) -> Bool {
+  has_phrase.size == revisions.size and any at, revision in revisions {
+    child.parent == revision.id and revision.has_text and has_phrase[at]
+  }
 }
 
 // Whether the latest visible revision before this one has the phrase.
