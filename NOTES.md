@@ -3,7 +3,6 @@
 ## Open questions
 - **What is the input?** SPEC.md doesn't say. We read MediaWiki's XML exports, since that's what a volunteer can download.
 - **Who is credited when the revision before an edit can't be seen?** Its text may be hidden, or it may not be in the exports. We can't tell that it lacked the phrase, so nobody is credited. The report says "present by" or "gone by" that edit instead.
-- **Can a revision that names no parent remove a phrase?** Today one in the middle of a history is compared with the revision before it in time, since older exports never name parents. After a history merge it may really have started a separate page, and its editor is still named. The alternative is "gone by", whenever the article's other revisions name their parents.
 - **How far should revisions be matched across exports?** We go by the wiki's `<dbname>`, and by a page's title or id. So a revision counts twice if both of those changed between exports, as in a history merge, or if only one export has a `<dbname>`. Two wikis with the same `<dbname>`, or none, count as one, and a revision is skipped if its page and id match one in the other. The alternatives are to trust revision ids across a whole wiki, or to refuse a mix. Reports don't name the wiki either.
 - **Does a copy of a sample count toward two per run?** Each 4 MB of text has a copy of one earlier sample's jump, so that a search needn't read earlier segments. We don't count it, though in very repetitive text the copies can outnumber the runs. Dropping them would need a new format.
 - **Should a search say that some texts were missing?** Today only `stats` does. So on an index of a stub dump, `history` just says that no revision has the phrase.
@@ -12,7 +11,7 @@
 ## Rules that must always hold
 1. A count is what I'd get by searching every revision separately, and the places listed are those same matches.
 2. A match never spans two revisions.
-3. Nobody is credited with adding a phrase, or bringing it back, unless the revision before theirs lacked it. Nobody is credited with removing one unless the revision before theirs had it.
+3. Nobody is credited with adding a phrase, or bringing it back, unless the revision before theirs lacked it. Nobody is credited with removing one unless the revision before theirs had it. Where an article's revisions name their parents, that has to be their own revision's parent.
 4. No edit that added, removed or brought back the phrase is missing from the report.
 5. The index keeps at most two position samples per run, so its size follows how much changed.
 6. A malformed or incomplete export is refused, and so is a damaged index. A build that fails leaves my old index as it was.
@@ -26,6 +25,7 @@
 - An export is malformed if a revision isn't directly in a page or repeats a field, or if a field holds elements. Elements that aren't read, such as `<upload>`, may hold anything else.
 - A revision whose text is hidden or left out has no matches, and doesn't count as removing a phrase.
 - If a revision names a parent that isn't the one before it, as after a history merge, the revision before it counts as missing.
+- A revision that names no parent is compared with the one before it in time. But if any revision of its article names a parent, it's never credited with removing a phrase, and its row says "gone by". It can still add the phrase or bring it back.
 - The first revision of a new page adds all that it has.
 - "The latest" in a report is the latest revision that was indexed.
 - Control characters in titles, names and summaries are printed as U+FFFD.

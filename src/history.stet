@@ -41,6 +41,7 @@ pub fn changes(revisions: [Record], has_phrase: [Bool]) -> List<Change?> {
     }
   }
 
+  names_parents = revisions.any(revision => revision.parent is not none)
   var found = List<Change?>(), was_present = false, was_ever_present = false
   for at, revision in revisions {
     invariant was_present == was_last_seen(revisions, has_phrase, at)
@@ -51,7 +52,10 @@ pub fn changes(revisions: [Record], has_phrase: [Bool]) -> List<Change?> {
       continue
     }
 
-    found.push(classify(can_see_before(revisions, at), has_phrase[at], was_ever_present))
+    // It may have started a page that was merged into this one, and so had nothing to remove.
+    may_be_new_page = names_parents and revision.parent is none
+    is_certain = can_see_before(revisions, at) and (has_phrase[at] or not may_be_new_page)
+    found.push(classify(is_certain, has_phrase[at], was_ever_present))
     was_present = has_phrase[at]
     was_ever_present = true
   }
@@ -59,7 +63,7 @@ pub fn changes(revisions: [Record], has_phrase: [Bool]) -> List<Change?> {
   found
 }
 
-table classify(can_see_before: Bool, is_present: Bool, was_ever_present: Bool) -> Change {
+table classify(is_certain: Bool, is_present: Bool, was_ever_present: Bool) -> Change {
   true  | true  | false => :added
   true  | true  | true  => :brought_back
   true  | false | _     => :removed
@@ -91,7 +95,11 @@ pub spec fn expected_change(revisions: [Record], has_phrase: [Bool], at: Int) ->
 
   had_phrase = follows_visible and has_phrase[at - 1]
   if has_phrase[at] == had_phrase { return none }
-  if had_phrase { return :removed }
+  if had_phrase {
+    is_orphan = revisions[at].parent is none and any other in revisions { other.parent is not none }
+    return if is_orphan { :gone_by } else { :removed }
+  }
+
   if was_ever_seen(revisions, has_phrase, at) { :brought_back } else { :added }
 }
 

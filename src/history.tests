@@ -1,11 +1,12 @@
 // Each character is a revision: x has the phrase, . lacks it, ? is hidden, and _ wasn't exported.
+// X and O have it and lack it too, but name no parent.
 fn changes_in(picture: Str) -> List<Change?> {
   var revisions = List<Record>(), has_phrase = List<Bool>()
   for id, mark in picture.bytes {
     if mark == '_' { continue }
-    parent = if id == 0 { none } else { id - 1 }
+    parent = if id == 0 or mark is 'X' | 'O' { none } else { id - 1 }
     revisions.push(Record { id, parent, has_text: mark != '?' })
-    has_phrase.push(mark == 'x')
+    has_phrase.push(mark is 'x' | 'X')
   }
 
   changes(revisions, has_phrase)
@@ -29,4 +30,14 @@ test "nobody is credited with a change that a hidden or missing edit may have ma
   expect changes_in(".?x?.") == [none, none, :present_by, none, :gone_by]
   expect changes_in("._x_.") == [none, :present_by, :gone_by]
   expect changes_in(".?.x") == [none, none, none, :added]
+}
+
+test "a revision without a parent removes nothing, if any other names one" {
+  expect changes_in(".xO") == [none, :added, :gone_by]
+  expect changes_in("XO?") == [:added, :gone_by, none]
+  expect changes_in("..X.X") == [none, none, :added, :removed, :brought_back]
+}
+
+test "if none names a parent, each follows the one before it" {
+  expect changes_in("XOXO") == [:added, :removed, :brought_back, :removed]
 }
