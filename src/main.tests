@@ -335,6 +335,38 @@ test "earlier exports of a wiki change no answer, however its pages were renamed
   })
 }
 
+// The later export has the draft's revisions under another title and page id, and lacks one's text.
+const draft = page_with_id("Draft:Mars", 7, [
+  revision(11, 0, "Eve", "red cheese"),
+  revision(12, 11, "Fay", "very red cheese"),
+])
+
+const mars = page_with_id("Mars", 9, [
+  revision(11, 0, "Eve", "red cheese"),
+  revision(12, 11, "Fay", none),
+  revision(13, 12, "Gus", "very red"),
+])
+
+test "a revision whose title and page id both changed is counted once" with scenarios {
+  with_tool(() => {
+    redirect = page_with_id("Draft:Mars", 7, [revision(14, 0, "Hal", "#REDIRECT [[Mars]]")])
+    expect run_command("build -o index -", input: draft + mars + redirect) == CommandResult {}
+    expect run_command("count index cheese").stdout == "2\n"
+    expect run_command("locate index cheese").stdout == "Mars\t11\t4\nMars\t12\t9\n"
+    expect run_command("history index cheese").stdout == """
+      Mars: in 2 of 3 revisions, but not the latest
+        added    2020-01-01T00:11:00Z  revision 11  Eve
+        removed  2020-01-01T00:13:00Z  revision 13  Gus
+
+      """
+    expect run_command("history index REDIRECT").stdout == """
+      Draft:Mars: in 1 of 1 revision, including the latest
+        added  2020-01-01T00:14:00Z  revision 14  Hal
+
+      """
+  })
+}
+
 // The ways in which an export leaves out a text. N stands for the text's size.
 table Stub | element: Str {
   id_only  | "<text id='55' />"
