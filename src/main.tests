@@ -367,6 +367,90 @@ test "a revision whose title and page id both changed is counted once" with scen
   })
 }
 
+table Wiki | siteinfo: Str {
+  unnamed  | ""
+  named    | "<siteinfo><dbname>my_wiki</dbname></siteinfo>"
+}
+
+// One copy of a revision, in an export of its own. Each title has its own page id, so a wiki and a
+// title make an article.
+type Sighting { wiki: Wiki, title: Name, id: SmallId, saved: Saved, version: Version }
+type SmallId = Int where 1 <= it <= 3
+type Sightings = List<Sighting> where it.size <= 24
+
+fn Sighting.article(self) -> (Wiki, Name) { (@wiki, @title) }
+
+fn Sighting.identity(self) -> (Wiki, SmallId, Saved) { (@wiki, @id, @saved) }
+
+fn Sighting.contradicts(self, other: Sighting) -> Bool {
+  @article() == other.article() and @id == other.id and @saved != other.saved
+}
+
+fn Sighting.exported(self) -> Text {
+  element =
+    revision(@id, 0, "E{@id}", @version.text).replace("2020-01-01T00:0{@id}:00Z", @saved.time)
+  page_with_id(@title.name, Int(@title) + 1, [element]).replace("<page>", "{@wiki.siteinfo}<page>")
+}
+
+fn build_from(copies: [Sighting]) -> CommandResult {
+  run_command(
+    "build -o index -",
+    input: "<mediawiki/>" + copies.map(one => one.exported()).join(""),
+  )
+}
+
+// Returns each article's revisions, oldest first, by NOTES.md.
+fn expected_articles(copies: [Sighting]) -> List<List<Sighting>> {
+  var by_article = Map<(Wiki, Name), List<Sighting>>()
+  for i, one in copies {
+    edit own = by_article.get_or_insert(one.article(), [])
+    if copies[i + 1..].any(later => later.identity() == one.identity()) { continue }
+    full = copies.first_where(
+      other => other.identity() == one.identity() and other.version.text is not none
+    )
+    own.push(Sighting { ..one, version: full?.version else :hidden })
+  }
+
+  by_article.values()
+    .filter(own => not own.is_empty())
+    .map(own => own.sorted_by(one => (Int(one.saved), one.id)))
+}
+
+fn check_against_model(copies: [Sighting]) {
+  histories = expected_articles(copies)
+  var located = "", credits = List<Text>(), revisions = 0, without_text = 0
+  for own in histories {
+    for one in own {
+      text = one.version.text else ""
+      for at in 0..text.size {
+        if text[at..].starts_with("ab") { located += "{one.title.name}\t{one.id}\t{at}\n" }
+      }
+    }
+
+    credits += expected_edits(own.map(one => one.version), own.map(one => Int(one.id)))
+    revisions += own.size
+    without_text += own.count(one => one.version.text is none)
+  }
+
+  expect build_from(copies) == CommandResult {}
+  expect run_command("count index ab").stdout == "{located.lines().size}\n"
+  expect run_command("locate index ab").stdout == located
+  expect printed_edits() == credits
+  totals = run_command("stats index").stdout.words().filter_map(word => word.to_int())
+  expect totals[..3] == [histories.size, revisions, without_text]
+}
+
+test "each revision is indexed once, in the article that had it last, wherever its copies are" (
+  drawn: Sightings,
+) with scenarios {
+  var copies = List<Sighting>()
+  for one in drawn {
+    if not copies.any(earlier => earlier.contradicts(one)) { copies.push(one) }
+  }
+
+  with_tool(() => check_against_model(copies))
+}
+
 // The ways in which an export leaves out a text. N stands for the text's size.
 table Stub | element: Str {
   id_only  | "<text id='55' />"
