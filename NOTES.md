@@ -3,7 +3,7 @@
 ## Open questions
 - **What is the input?** SPEC.md doesn't say. We read MediaWiki's XML exports, since that's what a volunteer can download.
 - **Who is credited when the revision before an edit can't be seen?** Its text may be hidden, or it may not be in the exports. We can't tell that it lacked the phrase, so nobody is credited. The report says "present by" or "gone by" that edit instead.
-- **How far should revisions be matched across exports?** We go by the wiki's `<dbname>`, and by a page's title or id. So a revision counts twice if both of those changed between exports, as in a history merge, or if only one export has a `<dbname>`. Two wikis with the same `<dbname>`, or none, count as one, and a revision is skipped if its page and id match one in the other. The alternatives are to trust revision ids across a whole wiki, or to refuse a mix. Reports don't name the wiki either.
+- **How should two wikis with the same `<dbname>`, or none, be told apart?** They count as one, and their pages may be taken for the same article.
 - **Does a copy of a sample count toward two per run?** Each 4 MB of text has a copy of one earlier sample's jump, so that a search needn't read earlier segments. We don't count it, though in very repetitive text the copies can outnumber the runs. Dropping them would need a new format.
 - **Should a search say that some texts were missing?** Today only `stats` does. So on an index of a stub dump, `history` just says that no revision has the phrase.
 - **Must every search check the whole index?** SPEC.md doesn't say. It does today, so that damage anywhere is refused (rule 6), and that's most of a rare search's time. Checking only the parts that it reads would give the same answers, but would miss damage elsewhere.
@@ -21,7 +21,8 @@
 - Only a revision's main text is searched, and not its title or its edit summary.
 - Articles are listed in the order in which they were first read. Their revisions are ordered by time, and then by id.
 - An article is known by its wiki, its title and its page's id, or by the first two if an export gives no id. If just the title or just the id changes between exports that have a revision in common, it's still one article, under its newest title.
-- A revision that's in several exports is indexed once, from the first that has its text.
+- Within a wiki, copies with the same revision id and time are one revision, whatever their pages. Its text, editor and summary come from the first copy that has its text.
+- A revision that's in several articles belongs only to the one in which it was read last. The others keep the rest of their revisions, and one that's left with none is no longer an article, in `stats` too.
 - An export is malformed if a revision isn't directly in a page or repeats a field, or if a field holds elements. Elements that aren't read, such as `<upload>`, may hold anything else.
 - A revision whose text is hidden or left out has no matches, and doesn't count as removing a phrase.
 - If a revision names a parent that isn't the one before it, as after a history merge, the revision before it counts as missing.

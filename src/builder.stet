@@ -6,6 +6,7 @@ import ./articles
 import ./catalog { Article, Record }
 import ./collection { Contents, Summary }
 import ./columns { Number, Packed }
+import ./copies { Slot }
 import ./cutter { Cutter, Positive, Settings, Store, TooLarge, id_size, separator, terminator }
 import ./dictionary { Names }
 import ./exports { Page }
@@ -84,100 +85,98 @@ type Arranged {
 // Gives each revision that's to be indexed its place in the text.
 fn arrange(take pages: List<(Size, Page)>, names: Names) -> Arranged {
   groups = articles.of(pages)
-  chosen = parallel.map(groups, group => choose(group.pages.map(k => pages[k].1.decoded())))
-
-  // For each page, its article and its place among that article's pages.
-  var places = List.filled(pages.size, (0, 0))
+  var article_of = List.filled(pages.size, Size(0))
   for number, group in groups {
-    for place, k in group.pages { places[k] = (number, place) }
+    for k in group.pages { article_of[k] = number }
   }
 
+  chosen = copies.choose(pages, article_of)
   var bounds: List<Number> = [0], outlines = List<u32>(), page_starts = List<Number>()
+  var moved_to = List.filled(groups.size, List<Record>())
   for k, (cutter_number, page) in pages {
     page_starts.push(bounds[bounds.size - 1])
-    for slot in chosen[places[k].0][places[k].1] {
+    for slot in chosen[k] {
       bounds.push(bounds[bounds.size - 1] + slot.size + 1)
       for at in page.bounds[slot.index]..page.bounds[slot.index + 1] by id_size {
         outlines.push(names[cutter_number][page.outlines.load_le32(at)])
       }
     }
+
+    // Decoded records are large, so only those that leave their page's article are held here.
+    if chosen[k].all(slot => slot.article == article_of[k]) { continue }
+    for (article, record) in listed(page, chosen[k], page_starts[k]) {
+      if article != article_of[k] { moved_to[article].push(record) }
+    }
   }
 
-  encoded = parallel.filled_by(groups.size, number => {
-    var records = List<Record>()
-    for place, k in groups[number].pages {
-      records += listed(pages[k].1.decoded(), chosen[number][place], page_starts[k])
+  remaining = articles_with_revisions(chosen, groups.size)
+  histories = parallel.map(remaining, number => {
+    var records = copy moved_to[number]
+    for k in groups[number].pages {
+      for (article, record) in listed(pages[k].1, chosen[k], page_starts[k]) {
+        if article == number { records.push(record) }
+      }
     }
 
     catalog.encode(Article { title: groups[number].title, records: catalog.oldest_first(records) })
   })
 
-  summary = summarize(chosen, places.map(place => Number(place.0)), page_starts, bounds)
-  Arranged { histories: encoded, summary, bounds, outlines }
+  Arranged { histories, summary: summarize(chosen, remaining), bounds, outlines }
 }
 
-// One of a page's revisions that has a place in the text.
-type Slot { index: Size, size: Number, has_text: Bool, is_replaced: Bool = false }
-
-// Takes all of an article's pages, and returns each one's slots. Revisions may come in any order.
-// Exports often overlap, so one that came before is skipped, unless only the new copy has its text.
-// The old copy's slot is then empty, and in no history.
-fn choose(pages: [List<Record>]) -> List<List<Slot>> {
-  var slots = List.filled(pages.size, List<Slot>()), by_id = Map<Int, (Int, Int)>()
-  for place, records in pages {
-    for index, Record { id, size, has_text, .. } in records {
-      if by_id.get(id) is some((page, k)) {
-        if slots[page][k].has_text or not has_text { continue }
-        slots[page][k].is_replaced = true
-      }
-
-      by_id[id] = (place, slots[place].size)
-      slots[place].push(Slot { index, size, has_text })
-    }
-  }
-
-  slots
-}
-
-// Returns the records that a page adds to its history, if its text starts at this position.
-fn listed(records: [Record], slots: [Slot], page_start: Number) -> List<Record> {
-  var found = List<Record>(), start = page_start
+// Returns the records that a page adds to histories, each with its article, if the page's text
+// starts at this position.
+fn listed(page: Page, slots: [Slot], page_start: Number) -> List<(Size, Record)> {
+  records = page.decoded()
+  var found = List<(Size, Record)>(), start = page_start
   for slot in slots {
-    if not slot.is_replaced { found.push(Record { ..records[slot.index], start }) }
+    if not slot.is_replaced {
+      found.push((slot.article, Record { ..records[slot.index], start }))
+    }
+
     start += slot.size + 1
   }
 
   found
 }
 
-fn summarize(
-  chosen: [List<List<Slot>>],
-  page_owners: [Number],
-  page_starts: [Number],
-  bounds: [Number],
-) -> Summary {
-  var revisions = 0, without_text = 0
-  for pages in chosen {
-    for slots in pages {
-      revisions += slots.count(slot => not slot.is_replaced)
-      without_text += slots.count(slot => not slot.is_replaced and not slot.has_text)
+// Only these are saved, and they're numbered again by their places in the result.
+fn articles_with_revisions(chosen: [List<Slot>], count: Size) -> List<Size> {
+  var has_any = List.filled(count, false)
+  for slots in chosen {
+    for slot in slots {
+      if not slot.is_replaced { has_any[slot.article] = true }
     }
   }
 
-  var starts = List<Number>(), owners = List<Number>()
-  for k, owner in page_owners {
-    if owners.last() == owner { continue }
-    starts.push(page_starts[k])
-    owners.push(owner)
+  List.filled_by(count, number => Size(number)).filter(number => has_any[number])
+}
+
+fn summarize(chosen: [List<Slot>], remaining: [Size]) -> Summary {
+  var revisions = 0, without_text = 0, text_bytes = 0
+  var starts = List<Number>(), owners = List<Size>(), position: Number = 0
+  for slots in chosen {
+    for slot in slots {
+      if not slot.is_replaced and owners.last() != slot.article {
+        starts.push(position)
+        owners.push(slot.article)
+      }
+
+      position += slot.size + 1
+      text_bytes += slot.size
+    }
+
+    revisions += slots.count(slot => not slot.is_replaced)
+    without_text += slots.count(slot => not slot.is_replaced and not slot.has_text)
   }
 
-  end = bounds[bounds.size - 1]
+  renumbered = owners.map(owner => Number(remaining.partition_point(number => number < owner)))
   Summary {
-    articles: chosen.size,
+    articles: remaining.size,
     revisions,
     without_text,
-    text_bytes: end - (bounds.size - 1),
-    bounds: Packed.of(starts + [end]),
-    owners: Packed.of(owners),
+    text_bytes,
+    bounds: Packed.of(starts + [position]),
+    owners: Packed.of(renumbered),
   }
 }

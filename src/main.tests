@@ -367,6 +367,15 @@ test "a revision whose title and page id both changed is counted once" with scen
   })
 }
 
+test "an article that loses all its revisions is no longer an article" with scenarios {
+  with_tool(() => {
+    expect run_command("build -o index -", input: draft + brie + mars) == CommandResult {}
+    expect run_command("stats index").stdout.words().list()[..4]
+      == ["articles", "2", "revisions", "4"]
+    expect run_command("locate index cheese").stdout == "Brie\t3\t2\nMars\t11\t4\nMars\t12\t9\n"
+  })
+}
+
 table Wiki | siteinfo: Str {
   unnamed  | ""
   named    | "<siteinfo><dbname>my_wiki</dbname></siteinfo>"

@@ -1,0 +1,40 @@
+// Decides which copy of each revision is indexed, and which article it belongs to. Exports often
+// overlap, and a history merge moves revisions from one article to another.
+import ./catalog { Record }
+import ./columns { Number }
+import ./exports { Page }
+
+// One of a page's revisions that has a place in the text. Its article needn't be the page's.
+pub data Slot {
+  index: Size,
+  size: Number,
+  article: Size,
+  has_text: Bool,
+  is_replaced: Bool = false,
+}
+
+// Returns each page's slots, given each page's article. A copy of a revision that came before is
+// skipped, unless only the new copy has its text. The old copy's slot is then empty, and in no
+// history. Either way, the revision moves to the new copy's article.
+pub fn choose(pages: [(Size, Page)], article_of: [Size]) -> List<List<Slot>> {
+  var slots = List.filled(pages.size, List<Slot>())
+  var by_wiki = Map<Text?, Map<(Int, Moment), (Int, Int)>>()
+  for k, (_, page) in pages {
+    edit known = by_wiki.get_or_insert(page.article.wiki, Map())
+    for index, Record { id, time, size, has_text, .. } in page.decoded() {
+      next: (Int, Int) = (k, slots[k].size)
+      edit place = known.get_or_insert((id, time), next)
+      if place != next {
+        edit earlier = slots[place.0][place.1]
+        earlier.article = article_of[k]
+        if earlier.has_text or not has_text { continue }
+        earlier.is_replaced = true
+        place = next
+      }
+
+      slots[k].push(Slot { index, size, article: article_of[k], has_text })
+    }
+  }
+
+  slots
+}
