@@ -460,6 +460,29 @@ test "each revision is indexed once, in the article that had it last, wherever i
   with_tool(() => check_against_model(copies))
 }
 
+test "two wikis that have the same name and reuse an article's revision id are refused"
+    with scenarios {
+  with_tool(() => {
+    other_first = revision(1, 0, "Bob", "cheese").replace("2020-01-01", "2019-01-05")
+    pages = page_with_id("Main Page", 1, [revision(1, 0, "Ann", "rock")])
+      + page_with_id("Main Page", 1, [other_first, revision(2, 1, "Cat", "cheese.")])
+
+    before = read_file_bytes("index")
+    expect run_command(
+      "build -o index -",
+      input: pages.replace("<page>", "{Wiki.named.siteinfo}<page>"),
+    ) == contradiction("Main Page", 1)
+    expect read_file_bytes("index") == before
+  })
+}
+
+fn contradiction(title: Str, id: Int) -> CommandResult {
+  failure(
+    1,
+    "revision {id} of \"{title}\" has two different times, so the exports may mix two wikis",
+  )
+}
+
 // The ways in which an export leaves out a text. N stands for the text's size.
 table Stub | element: Str {
   id_only  | "<text id='55' />"
