@@ -483,6 +483,16 @@ fn contradiction(title: Str, id: Int) -> CommandResult {
   )
 }
 
+test "whatever the copies' times, each revision is indexed once or the build is refused" (
+  copies: Sightings,
+) with scenarios {
+  disputed = copies.filter(one => copies.any(other => other.contradicts(one)))
+  with_tool(() => {
+    if disputed.is_empty() { return check_against_model(copies) }
+    expect disputed.map(one => contradiction(one.title.name, one.id)).has(build_from(copies))
+  })
+}
+
 // The ways in which an export leaves out a text. N stands for the text's size.
 table Stub | element: Str {
   id_only  | "<text id='55' />"
