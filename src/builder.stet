@@ -85,6 +85,8 @@ type Arranged {
 // Gives each revision that's to be indexed its place in the text.
 fn arrange(take pages: List<(Size, Page)>, names: Names) -> Arranged {
   groups = articles.of(pages)
+  _ = parallel.map(groups, group => copies.check_times(pages, group))
+
   var article_of = List.filled(pages.size, Size(0))
   for number, group in groups {
     for k in group.pages { article_of[k] = number }

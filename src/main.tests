@@ -476,6 +476,19 @@ test "two wikis that have the same name and reuse an article's revision id are r
   })
 }
 
+test "an id with two times is two revisions in two articles, unless one has had both"
+    with scenarios {
+  with_tool(() => {
+    first = revision(1, 0, "Ann", "cheese")
+    second = first.replace("2020", "2021")
+    apart = export("A", [first]) + export("B", [second])
+    expect run_command("build -o index -", input: apart) == CommandResult {}
+    expect run_command("locate index cheese").stdout == "A\t1\t0\nB\t1\t0\n"
+    expect run_command("build -o index -", input: export("A", [second]) + apart)
+      == contradiction("A", 1)
+  })
+}
+
 fn contradiction(title: Str, id: Int) -> CommandResult {
   failure(
     1,

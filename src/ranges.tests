@@ -23,10 +23,11 @@ fn in_ranges(input: [u8]) -> List<List<u8>> {
   built.finish()
 }
 
-// Two wikis' exports, each with pages of several revisions.
+// Two wikis' exports, each with pages of several revisions. The eighth is a copy of the first.
 fn sample(seed: u64) -> Text {
   texts = samples.revisions(seed, 12)
-  pages = List.filled_by(texts.size, i => page("T{i / 4}", i % 7, i, texts[i]))
+  pages =
+    List.filled_by(texts.size, i => page("T{i / 4}", i % 7, if i == 7 { 0 } else { i }, texts[i]))
   whole = export(pages)
     .replace("</page><page><title>T1</title>", "")
     .replace("T0</title>", "T0</title><id>1</id>")
