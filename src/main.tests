@@ -108,6 +108,15 @@ test "starting a page that's later merged into an article doesn't remove a phras
   })
 }
 
+test "a revision's parent counts, even if an older export doesn't name it" with scenarios {
+  with_tool(() => {
+    older = export("T", [revision(1, 0, "Ann", "ab"), revision(3, 0, "Cat", "b")])
+    newer = export("T", [revision(3, 2, "Cat", "b")])
+    expect run_command("build -o index -", input: older + newer) == CommandResult {}
+    expect printed_edits() == ["added revision 1 Ann", "gone by revision 3"]
+  })
+}
+
 test "an editor can't forge a line of the report, or control the terminal" with scenarios {
   with_tool(() => {
     input = export("T&#9;U", [revision(1, 0, "A&#27;[2J", "hoax", "c&#10;  added")])
