@@ -548,6 +548,30 @@ test "stubs change no answer, whether they come before the full export or after 
   })
 }
 
+// What one copy of a revision leaves out.
+type Omission = parent | text | both
+
+test "a revision's parent and its text count, whichever of its copies have them" (
+  drawn: List<(Version, Omission, Bool)>,
+) with scenarios {
+  var copies = List<Text>()
+  for i, (version, first, is_text_next) in drawn {
+    if version == :unexported { continue }
+    rest = if is_text_next { [Omission.parent, :text] } else { [Omission.text, :parent] }
+    for omission in [first, rest[0], rest[1]] {
+      parent = if omission is :text { i } else { 0 }
+      text = if omission is :parent { version.text } else { none }
+      copies.push(revision(i + 1, parent, "E{i + 1}", text))
+    }
+  }
+
+  expected = expected_edits(drawn.map(one => one.0), List.filled_by(drawn.size, i => i + 1))
+  with_tool(() => {
+    expect run_command("build -o index -", input: export("T", copies)) == CommandResult {}
+    expect printed_edits() == expected
+  })
+}
+
 test "a bad command line or a missing file is refused" with scenarios {
   with_tool(() => {
     expect run_command("count index ''").exit_code == 2
