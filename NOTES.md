@@ -21,7 +21,7 @@
 - Only a revision's main text is searched, and not its title or its edit summary.
 - Articles are listed in the order in which they were first read. Their revisions are ordered by time, and then by id.
 - An article is known by its wiki, its title and its page's id, or by the first two if an export gives no id. If just the title or just the id changes between exports that have a revision in common, it's still one article, under its newest title.
-- Within a wiki, copies with the same revision id and time are one revision, whatever their pages. Its text, editor and summary come from the first copy that has its text.
+- Within a wiki, copies with the same revision id and time are one revision, whatever their pages. Its text, editor and summary come from the first copy that has its text. So does its parent, unless that copy names none and another does.
 - A revision that's in several articles belongs only to the one in which it was read last. The others keep the rest of their revisions, and one that's left with none is no longer an article, in `stats` too.
 - If an article's pages give one revision id two different times, the build is refused, naming the article's title and the id. That goes even if one of the two was read last in another article. In different articles, they're two revisions.
 - Reports don't name an article's wiki.

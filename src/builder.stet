@@ -133,7 +133,7 @@ fn listed(page: Page, slots: [Slot], page_start: Number) -> List<(Size, Record)>
   var found = List<(Size, Record)>(), start = page_start
   for slot in slots {
     if not slot.is_replaced {
-      found.push((slot.article, Record { ..records[slot.index], start }))
+      found.push((slot.article, Record { ..records[slot.index], parent: slot.parent, start }))
     }
 
     start += slot.size + 1

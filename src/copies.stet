@@ -28,6 +28,7 @@ pub data Slot {
   index: Size,
   size: Number,
   article: Size,
+  parent: Int?,  // Older exports name no parents, so this may be from another copy.
   has_text: Bool,
   is_replaced: Bool = false,
 }
@@ -40,18 +41,21 @@ pub fn choose(pages: [(Size, Page)], article_of: [Size]) -> List<List<Slot>> {
   var by_wiki = Map<Text?, Map<(Int, Moment), (Int, Int)>>()
   for k, (_, page) in pages {
     edit known = by_wiki.get_or_insert(page.article.wiki, Map())
-    for index, Record { id, time, size, has_text, .. } in page.decoded() {
+    for index, Record { id, parent, time, size, has_text, .. } in page.decoded() {
+      var slot = Slot { index, size, article: article_of[k], parent, has_text }
       next: (Int, Int) = (k, slots[k].size)
       edit place = known.get_or_insert((id, time), next)
       if place != next {
         edit earlier = slots[place.0][place.1]
-        earlier.article = article_of[k]
+        earlier.article = slot.article
+        earlier.parent = earlier.parent else parent
         if earlier.has_text or not has_text { continue }
         earlier.is_replaced = true
+        slot.parent = parent else earlier.parent
         place = next
       }
 
-      slots[k].push(Slot { index, size, article: article_of[k], has_text })
+      slots[k].push(slot)
     }
   }
 
