@@ -264,6 +264,21 @@ test "nobody is blamed for blanking a page because an old stub dump lacks its te
   })
 }
 
+fn warning(share: Str) -> Text {
+  "revsearch: not searched, as the text is hidden or left out: {share}\n"
+}
+
+test "a search of a stub dump says that it saw no text" with scenarios {
+  with_tool(() => {
+    stub = revision(1, 0, "Ann", "").replace("<text></text>", "<text bytes='9' id='5'/>")
+    expect run_command("build -o index -", input: export("T", [stub])) == CommandResult {}
+    expect run_command("history index hoax") == CommandResult {
+      stdout: "No revision has the phrase.\n",
+      stderr: warning("1 of 1 revision"),
+    }
+  })
+}
+
 fn page_with_id(title: Str, id: Int, revisions: [Text]) -> Text {
   export(title, revisions).replace("</title>", "</title><id>{id}</id>")
 }
