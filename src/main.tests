@@ -279,6 +279,26 @@ test "a search of a stub dump says that it saw no text" with scenarios {
   })
 }
 
+test "every search says how many texts it couldn't see, if any, whatever it finds" (
+  versions: List<Version>,
+) with scenarios {
+  input =
+    export("T", List.filled_by(versions.size, i => revision(i + 1, i, "Ann", versions[i].text)))
+  unseen = versions.count(version => version.text is none)
+  plural = if versions.size == 1 { "" } else { "s" }
+  expected = if unseen == 0 { "" } else { warning("{unseen} of {versions.size} revision{plural}") }
+  with_tool(() => {
+    expect run_command("build -o index -", input: input) == CommandResult {}
+    expect run_command("stats index").stderr == ""
+    for search in ["count", "locate", "history"] {
+      for phrase in ["ab", "hoax"] {
+        printed = run_command("{search} index {phrase}")
+        expect printed.exit_code == 0 and printed.stderr == expected
+      }
+    }
+  })
+}
+
 fn page_with_id(title: Str, id: Int, revisions: [Text]) -> Text {
   export(title, revisions).replace("</title>", "</title><id>{id}</id>")
 }
