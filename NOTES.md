@@ -4,7 +4,6 @@
 - **What is the input?** SPEC.md doesn't say. We read MediaWiki's XML exports, since that's what a volunteer can download.
 - **Who is credited when the revision before an edit can't be seen?** Its text may be hidden, or it may not be in the exports. We can't tell that it lacked the phrase, so nobody is credited. The report says "present by" or "gone by" that edit instead.
 - **Does a copy of a sample count toward two per run?** Each 4 MB of text has a copy of one earlier sample's jump, so that a search needn't read earlier segments. We don't count it, though in very repetitive text the copies can outnumber the runs. Dropping them would need a new format.
-- **Should a search say that some texts were missing?** Today only `stats` does. So on an index of a stub dump, `history` just says that no revision has the phrase.
 - **Must every search check the whole index?** SPEC.md doesn't say. It does today, so that damage anywhere is refused (rule 6), and that's most of a rare search's time. Checking only the parts that it reads would give the same answers, but would miss damage elsewhere.
 
 ## Rules that must always hold
@@ -15,6 +14,7 @@
 5. The index keeps at most two position samples per run, so its size follows how much changed.
 6. A malformed or incomplete export is refused, and so is a damaged index. A build that fails leaves my old index as it was.
 7. Each revision in my exports is indexed exactly once, or the build is refused.
+8. A search that couldn't see every revision's text says so.
 
 ## Other rules
 - Matches may overlap, so "aa" is in "aaa" twice. A phrase that's empty or isn't UTF-8 is refused.
@@ -26,7 +26,7 @@
 - If an article's pages give one revision id two different times, the build is refused, naming the article's title and the id. That goes even if one of the two was read last in another article. In different articles, they're two revisions.
 - Reports don't name an article's wiki.
 - An export is malformed if a revision isn't directly in a page or repeats a field, or if a field holds elements. Elements that aren't read, such as `<upload>`, may hold anything else.
-- A revision whose text is hidden or left out has no matches, and doesn't count as removing a phrase.
+- A revision whose text is hidden or left out has no matches, and doesn't count as removing a phrase. A search's line about such revisions comes after its output, so one that fails, or whose reader goes away, doesn't write it.
 - If a revision names a parent that isn't the one before it, as after a history merge, the revision before it counts as missing.
 - A revision that names no parent is compared with the one before it in time. But if any revision of its article names a parent, it's never credited with removing a phrase, and its row says "gone by". It can still add the phrase or bring it back.
 - The first revision of a new page adds all that it has.

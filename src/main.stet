@@ -122,4 +122,6 @@ fn query(file: cli.File, question: Question) fails Failure {
   answer.print() catch e {
     fail Failure.write_failed("the output is incomplete: {e.text()}")
   }
+
+  if answer.warning is some(warning) { io.print_error("revsearch: {warning}") }
 }

@@ -16,8 +16,11 @@ pub type Phrase = Text where not it.is_empty()
 
 pub type Question = count(Phrase) | locate(Phrase) | history(Phrase) | stats
 
+// A search has a warning if it couldn't see every revision's text.
+pub type Report { output: Output, pub readonly warning: Text? }
+
 // A listing may be far larger than its places, so its lines are made only as they're printed.
-pub type Report = text(Text) | listing(Listing)
+type Output = text(Text) | listing(Listing)
 
 // Most questions take less time than the file's checksum, so one core answers while the others
 // check.
@@ -25,15 +28,27 @@ pub fn of(take source: Source, question: Question) -> Report {
   file_size = source.size()
   saved = index_file.open(source)
   quick = saved.check_while(() => answer_if_quick(saved, file_size, question))
-  quick else answer(saved, file_size, question)
+  Report {
+    output: take quick else answer(saved, file_size, question),
+    warning: if question is :stats { none } else { missing_text_warning(saved.totals()) },
+  }
 }
 
-fn answer_if_quick(saved: Saved, file_size: Size, question: Question) -> Report? {
+fn missing_text_warning(totals: Totals) -> Text? {
+  if totals.without_text == 0 { return none }
+  "not searched, as the text is hidden or left out: {share(totals.without_text, totals.revisions)}"
+}
+
+fn share(part: Int, revisions: Int) -> Text {
+  "{part.with_commas()} of {revisions.with_noun("revision")}"
+}
+
+fn answer_if_quick(saved: Saved, file_size: Size, question: Question) -> Output? {
   if question is :locate(phrase) | :history(phrase) and saved.is_common(phrase) { return none }
   answer(saved, file_size, question)
 }
 
-fn answer(saved: Saved, file_size: Size, question: Question) -> Report {
+fn answer(saved: Saved, file_size: Size, question: Question) -> Output {
   match question {
     :count(phrase) => :text("{saved.count(phrase)}\n")
     :locate(phrase) => :listing(Listing.of(saved, saved.places(phrase, :every_match)))
@@ -43,7 +58,7 @@ fn answer(saved: Saved, file_size: Size, question: Question) -> Report {
 }
 
 pub fn Report.print(self) {
-  match self {
+  match @output {
     :text(text) => print(text)
     :listing(listing) => listing.print()
   }
@@ -121,8 +136,8 @@ fn heading(title: Str, revisions: [Record], has_phrase: [Bool]) -> Text {
     "but not the latest"
   }
 
-  share = "{has_phrase.count(has => has).with_commas()} of {revisions.size.with_noun("revision")}"
-  "{printf.replace_control_chars(title)}: in {share}, {state}\n"
+  found_in = share(has_phrase.count(has => has), revisions.size)
+  "{printf.replace_control_chars(title)}: in {found_in}, {state}\n"
 }
 
 table label(change: Change) -> Str {

@@ -6,6 +6,12 @@ test "a history whose revisions aren't in order is refused" {
   expect section(Article { title: "T", records: [second, first] }, places) fails Damaged {}
 }
 
+test share {
+  1, 1         => "1 of 1 revision"
+  1, 14        => "1 of 14 revisions"
+  1200, 140000 => "1,200 of 140,000 revisions"
+}
+
 // Returns what each page of an article's listing prints.
 fn printed_pages(records: [Record], places: Places) -> List<Text> {
   pages_of(Article { title: "T", records }, places).map(page => {
