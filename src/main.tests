@@ -676,6 +676,15 @@ test "nor does it replace one that's downloaded while it reads" with scenarios {
   })
 }
 
+test "a missing output folder is reported before any export is read" with scenarios {
+  with_tool(() => {
+    expect run_command(
+      "build -o missing/index -",
+      input: "This isn't an export, but it's never read.\n",
+    ) == failure(3, "missing/index: no such file or folder")
+  })
+}
+
 type Occupant = nothing | empty | index | export | short_note
 
 test "only an index or an empty file is replaced, whenever it's put there" with scenarios {
