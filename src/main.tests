@@ -685,6 +685,24 @@ test "a missing output folder is reported before any export is read" with scenar
   })
 }
 
+test "a build waits for its input just if it can save the index" with scenarios {
+  with_tool(() => {
+    write_file("kept/note", "")
+    folder = each("", "./", "kept/", "kept/../", "lost/", "lost/deep/", "kept/lost/", "lost/../")
+    out = folder + each("new", "new/")
+    process = start_command("build -o {out} -")
+    can_save = not out.contains("lost") and not out.ends_with("/")
+    expect process.wait_for_exit(1s) == if can_save { none } else { 3 }
+    expect read_file_bytes("new") is none and read_file_bytes("kept/new") is none
+    if can_save {
+      process.type_text(brie)
+      process.close_input()
+      expect process.wait_for_exit(1m) == 0
+      expect run_command("count {out} cheese").stdout == "1\n"
+    }
+  })
+}
+
 type Occupant = nothing | empty | index | export | short_note
 
 test "only an index or an empty file is replaced, whenever it's put there" with scenarios {
