@@ -33,5 +33,6 @@
 - "The latest" in a report is the latest revision that was indexed.
 - Control characters in titles, names and summaries are printed as U+FFFD.
 - `build` replaces only an index or an empty file. It can't add to an index.
+- If the index can't be saved where it's to go, as when its folder doesn't exist or can't be written to, `build` fails before it reads any export.
 - `build` refuses over 1 TB of text, since positions take 40 bits. It also refuses input that outgrows its sorts' 32-bit numbers, which takes gigabytes of text that doesn't repeat.
 - A run of over 32,767 rows is saved as several entries, with no more samples. That adds at most 3 bytes to the index for each 32 KB of text. Each 4 MB of text adds about 800 bytes too, and each revision adds its record, even if nothing changed.

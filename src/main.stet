@@ -63,6 +63,7 @@ fn run(command: Command) fails Failure {
 
 fn build(sources: [cli.FileOrDash], out: cli.File) fails Failure {
   check_output(out)
+  check_can_save(out.path()) catch e { fail Failure.write_failed(e.unquoted()) }
   cores.use_huge_pages()
   var builder = Builder(core_count: cores.count())
   for source in sources {
@@ -90,6 +91,14 @@ fn check_output(out: cli.File) fails Failure {
 fn may_replace(path: Path) -> Bool {
   file = io.open(path) catch io.Error { reason: :missing, .. } { return true }
   file.size() == 0 or index_file.is_signature(file.read_exact(0, index_file.signature_size) else [])
+}
+
+type Abandoned {}
+
+// Begins a save and abandons it, so that a mistyped folder doesn't waste a whole download. That
+// changes no file, and fails just as the real save would.
+fn check_can_save(path: Path) {
+  io.save_with(path, _ => fail Abandoned {}) catch Abandoned {} {}
 }
 
 fn add_export(edit builder: Builder, path: Path?) {
