@@ -420,6 +420,58 @@ test "an article that loses all its revisions is no longer an article" with scen
   })
 }
 
+test "merged histories, moved revisions and a missing text are reported together" with scenarios {
+  merged = page_with_id("Moon", 1, [
+    revision(1, 0, "Ann", "rock"),
+    revision(2, 1, "Bob", "cheese"),
+    revision(3, 0, "Cat", "dust", "new page"),
+    revision(4, 3, "Dan", "dust and cheese"),
+  ])
+
+  redirect = page_with_id("Draft:Mars", 7, [revision(14, 0, "Hal", "#REDIRECT [[Mars]]")])
+  venus =
+    page_with_id("Venus", 3, [revision(21, 0, "Ida", "cheese"), revision(22, 0, "Jon", "cloud")])
+  pluto = page_with_id("Pluto", 4, [
+    revision(31, 0, "Kim", "ice"),
+    revision(32, 31, "Lou", none),
+    revision(33, 32, "Max", "ice."),
+    revision(34, 0, "Ned", "iced cheese"),
+  ])
+
+  with_tool(() => {
+    write_file("old.xml", merged + draft)
+    write_file("new.xml", mars + redirect + venus + pluto)
+    expect run_command("build -o index old.xml new.xml") == CommandResult {}
+
+    stderr = warning("1 of 14 revisions")
+    expect run_command("count index cheese") == CommandResult { stdout: "6\n", stderr }
+    expect run_command("history index hoax")
+      == CommandResult { stdout: "No revision has the phrase.\n", stderr }
+    expect run_command("locate index cheese").stdout
+      == "Moon\t2\t0\nMoon\t4\t9\nMars\t11\t4\nMars\t12\t9\nVenus\t21\t0\nPluto\t34\t5\n"
+    expect run_command("history index cheese").stdout == """
+      Moon: in 2 of 4 revisions, including the latest
+        added         2020-01-01T00:02:00Z  revision 2  Bob
+        gone by       2020-01-01T00:03:00Z  revision 3
+        brought back  2020-01-01T00:04:00Z  revision 4  Dan
+
+      Mars: in 2 of 3 revisions, but not the latest
+        added    2020-01-01T00:11:00Z  revision 11  Eve
+        removed  2020-01-01T00:13:00Z  revision 13  Gus
+
+      Venus: in 1 of 2 revisions, but not the latest
+        added    2020-01-01T00:21:00Z  revision 21  Ida
+        removed  2020-01-01T00:22:00Z  revision 22  Jon
+
+      Pluto: in 1 of 4 revisions, including the latest
+        added  2020-01-01T00:34:00Z  revision 34  Ned
+
+      "Present by" and "gone by" credit nobody, as the revision before is hidden or missing.
+
+      """
+  })
+}
+
 table Wiki | siteinfo: Str {
   unnamed  | ""
   named    | "<siteinfo><dbname>my_wiki</dbname></siteinfo>"
