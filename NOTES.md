@@ -1,22 +1,24 @@
 # Notes
 
 ## Open questions
-- **What is the input?** SPEC.md doesn't say. We read MediaWiki's XML exports, since that's what a volunteer can download.
-- **Who is credited when the revision before an edit can't be seen?** Its text may be hidden, or it may not be in the exports. We can't tell that it lacked the phrase, so nobody is credited. The report says "present by" or "gone by" that edit instead.
-- **Does a copy of a sample count toward two per run?** Each 4 MB of text has a copy of one earlier sample's jump, so that a search needn't read earlier segments. We don't count it, though in very repetitive text the copies can outnumber the runs. Dropping them would need a new format.
-- **Must every search check the whole index?** SPEC.md doesn't say. It does today, so that damage anywhere is refused (rule 6), and that's most of a rare search's time. Checking only the parts that it reads would give the same answers, but would miss damage elsewhere.
+- **Should a revision that has left an article still show that the article names parents?** Today it doesn't, since it belongs only to its new article. So if all that's left is a page's first revision and a redirect that was made later, neither names a parent, and the redirect's editor is named as removing the phrase. Saying "gone by" there would need the index to save something new.
+- **Which parent counts if two copies of a revision name different ones?** Today it's that of the copy whose text is indexed. The alternatives are the newest export's, or crediting nobody.
 
 ## Rules that must always hold
 1. A count is what I'd get by searching every revision separately, and the places listed are those same matches.
 2. A match never spans two revisions.
 3. Nobody is credited with adding a phrase, or bringing it back, unless the revision before theirs lacked it. Nobody is credited with removing one unless the revision before theirs had it. Where an article's revisions name their parents, that has to be their own revision's parent.
 4. No edit that added, removed or brought back the phrase is missing from the report.
-5. The index keeps at most two position samples per run, so its size follows how much changed.
+5. The index keeps at most two position samples per run, so its size follows how much changed. The one copied sample for each 4 MB of text doesn't count.
 6. A malformed or incomplete export is refused, and so is a damaged index. A build that fails leaves my old index as it was.
 7. Each revision in my exports is indexed exactly once, or the build is refused.
 8. A search that couldn't see every revision's text says so.
 
 ## Other rules
+- The input is MediaWiki XML.
+- "Present by" and "gone by" name nobody.
+- Every search checks the whole index, so damage anywhere in it is refused.
+- Long repeats may take far more memory than other text, so long as README.md says how much.
 - Matches may overlap, so "aa" is in "aaa" twice. A phrase that's empty or isn't UTF-8 is refused.
 - Only a revision's main text is searched, and not its title or its edit summary.
 - Articles are listed in the order in which they were first read. Their revisions are ordered by time, and then by id.
@@ -24,7 +26,7 @@
 - Within a wiki, copies with the same revision id and time are one revision, whatever their pages. Its text, editor and summary come from the first copy that has its text. So does its parent, unless that copy names none and another does.
 - A revision that's in several articles belongs only to the one in which it was read last. The others keep the rest of their revisions, and one that's left with none is no longer an article, in `stats` too.
 - If an article's pages give one revision id two different times, the build is refused, naming the article's title and the id. That goes even if one of the two was read last in another article. In different articles, they're two revisions.
-- Reports don't name an article's wiki.
+- All the exports without a `<dbname>` are one wiki. Reports don't name an article's wiki.
 - An export is malformed if a revision isn't directly in a page or repeats a field, or if a field holds elements. Elements that aren't read, such as `<upload>`, may hold anything else.
 - A revision whose text is hidden or left out has no matches, and doesn't count as removing a phrase. A search's line about such revisions comes after its output, so one that fails, or whose reader goes away, doesn't write it.
 - If a revision names a parent that isn't the one before it, as after a history merge, the revision before it counts as missing.
