@@ -1,18 +1,19 @@
 # Notes
 
 ## Open questions
-- **Should a revision that has left an article still show that the article names parents?** Today it doesn't, since it belongs only to its new article. So if all that's left is a page's first revision and a redirect that was made later, neither names a parent, and the redirect's editor is named as removing the phrase. Saying "gone by" there would need the index to save something new.
-- **Which parent counts if two copies of a revision name different ones?** Today it's that of the copy whose text is indexed. The alternatives are the newest export's, or crediting nobody.
+- **Does a parent join two pages if the child's own page has a revision with that id too?** Today it doesn't, since that revision is taken to be the parent. Joining them would refuse two unnamed wikis that merely reuse the same numbers, and those build today.
+- **Should a parent join two pages that have different titles and no ids?** Today it doesn't, just as a revision in common doesn't, since nothing shows that only the title changed.
 
 ## Rules that must always hold
 1. A count is what I'd get by searching every revision separately, and the places listed are those same matches.
 2. A match never spans two revisions.
 3. Nobody is credited with adding a phrase, or bringing it back, unless the revision before theirs lacked it. Nobody is credited with removing one unless the revision before theirs had it. Where an article's revisions name their parents, that has to be their own revision's parent.
 4. No edit that added, removed or brought back the phrase is missing from the report.
-5. The index keeps at most two position samples per run, so its size follows how much changed. The one copied sample for each 4 MB of text doesn't count.
-6. A malformed or incomplete export is refused, and so is a damaged index. A build that fails leaves my old index as it was.
-7. Each revision in my exports is indexed exactly once, or the build is refused.
+5. The index keeps at most two position samples per run, so its size follows how much changed. The one copied sample for each 4 MB of text doesn't count. That holds however often it's updated.
+6. A malformed or incomplete export is refused, and so is a damaged index. A build that fails, or an update that's refused or can't be saved, leaves my old index as it was.
+7. Each revision in my exports is indexed exactly once, or the build or update is refused.
 8. A search that couldn't see every revision's text says so.
+9. An updated index answers just as one built from all the same exports in the same order.
 
 ## Other rules
 - The input is MediaWiki XML.
@@ -22,10 +23,10 @@
 - Matches may overlap, so "aa" is in "aaa" twice. A phrase that's empty or isn't UTF-8 is refused.
 - Only a revision's main text is searched, and not its title or its edit summary.
 - Articles are listed in the order in which they were first read. Their revisions are ordered by time, and then by id.
-- An article is known by its wiki, its title and its page's id, or by the first two if an export gives no id. If just the title or just the id changes between exports that have a revision in common, it's still one article, under its newest title.
-- Within a wiki, copies with the same revision id and time are one revision, whatever their pages. Its text, editor and summary come from the first copy that has its text. So does its parent, unless that copy names none and another does.
-- A revision that's in several articles belongs only to the one in which it was read last. The others keep the rest of their revisions, and one that's left with none is no longer an article, in `stats` too.
-- If an article's pages give one revision id two different times, the build is refused, naming the article's title and the id. That goes even if one of the two was read last in another article. In different articles, they're two revisions.
+- An article is known by its wiki, its title and its page's id, or by the first two if an export gives no id. Pages that differ in just the title or just the id are still one article, under its newest title, if they have a revision in common, or if a revision of one names a revision of the other as its parent.
+- Within a wiki, copies with the same revision id and time are one revision, whatever their pages. Its text, editor and summary come from the first copy that has its text. So does its parent, unless that copy names none and another does. Only that parent counts, for credits, renames and gaps alike.
+- A revision that's in several articles belongs only to the one in which it was read last. The others keep the rest of their revisions, and one that's left with none is no longer an article, in `stats` too. A revision that has left an article no longer shows that the article names parents.
+- If an article's pages give one revision id two different times, the build or update is refused, naming the article's title and the id. That goes even if one of the two was read last in another article. In different articles, they're two revisions.
 - All the exports without a `<dbname>` are one wiki. Reports don't name an article's wiki.
 - An export is malformed if a revision isn't directly in a page or repeats a field, or if a field holds elements. Elements that aren't read, such as `<upload>`, may hold anything else.
 - A revision whose text is hidden or left out has no matches, and doesn't count as removing a phrase. A search's line about such revisions comes after its output, so one that fails, or whose reader goes away, doesn't write it.
@@ -34,7 +35,14 @@
 - The first revision of a new page adds all that it has.
 - "The latest" in a report is the latest revision that was indexed.
 - Control characters in titles, names and summaries are printed as U+FFFD.
-- `build` replaces only an index or an empty file. It can't add to an index.
+- `build` replaces only an index or an empty file.
+- `update` never creates an index. It refuses one that was built before there were updates, with exit code 1.
+- An update reports a bad index, or one that can't be saved where it is, before it reads any export. It takes all of its exports or none.
+- A revision is new if the index had no copy of it, so one that only moves isn't. A text is filled in if the index had its revision without text, and now has the text.
+- Each new revision whose parent its article lacks after the update gets a gap line, in `locate`'s order. Gaps aren't failures. If only printing the report fails, the update stands.
+- Updates of one index take turns, and each keeps its turn while it reads its exports. A build waits for its turn only to save, and a search never waits.
+- If something else replaces or removes the index during an update, the update saves nothing, and exits with 3.
+- Repeating an update doesn't grow the index.
 - If the index can't be saved where it's to go, as when its folder doesn't exist or can't be written to, `build` fails before it reads any export.
-- `build` refuses over 1 TB of text, since positions take 40 bits. It also refuses input that outgrows its sorts' 32-bit numbers, which takes gigabytes of text that doesn't repeat.
+- `build` and `update` refuse over 1 TB of text, since positions take 40 bits. They also refuse input that outgrows their sorts' 32-bit numbers, which takes gigabytes of text that doesn't repeat.
 - A run of over 32,767 rows is saved as several entries, with no more samples. That adds at most 3 bytes to the index for each 32 KB of text. Each 4 MB of text adds about 800 bytes too, and each revision adds its record, even if nothing changed.
