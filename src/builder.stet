@@ -2,14 +2,14 @@
 import bytes
 import io
 import parallel
-import ./articles
 import ./catalog { Article, Record }
 import ./collection { Contents, Summary }
 import ./columns { Number, Packed }
-import ./copies { Slot }
+import ./copies { Listed }
 import ./cutter { Cutter, Positive, Settings, Store, TooLarge, id_size, separator, terminator }
 import ./dictionary { Names }
 import ./exports { Page }
+import ./filing { Filing }
 import ./packing { Stretch, TextSize }
 import ./ranges
 import ./runs
@@ -55,7 +55,8 @@ pub fn Builder.finish(take self) -> List<List<u8>> {
   for own in take cutters { stores.push(own.finish()) }
 
   (levels, names) = dictionary.merge_levels(stores, settings)
-  Arranged { histories, summary, bounds, outlines } = arrange(pages, names)
+  filed = Filing.of(pages)
+  Arranged { histories, summary, bounds, outlines } = arrange(pages, filed, names)
   top = outlines + ending.load_le32s(id => names[0][id])
   text_size = TextSize.of(bounds[bounds.size - 1] + 1) else fail TooLarge {}
   stretches = runs.of(levels, top, settings, found => Stretch.of(found, text_size))
@@ -83,100 +84,98 @@ type Arranged {
 }
 
 // Gives each revision that's to be indexed its place in the text.
-fn arrange(take pages: List<(Size, Page)>, names: Names) -> Arranged {
-  groups = articles.of(pages)
-  _ = parallel.map(groups, group => copies.check_times(pages, group))
-
-  var article_of = List.filled(pages.size, Size(0))
-  for number, group in groups {
-    for k in group.pages { article_of[k] = number }
-  }
-
-  chosen = copies.choose(pages, article_of)
+fn arrange(take pages: List<(Size, Page)>, take filed: Filing, names: Names) -> Arranged {
   var bounds: List<Number> = [0], outlines = List<u32>(), page_starts = List<Number>()
-  var moved_to = List.filled(groups.size, List<Record>())
+  var moved_to = List.filled(filed.groups.size, List<Record>())
   for k, (cutter_number, page) in pages {
     page_starts.push(bounds[bounds.size - 1])
-    for slot in chosen[k] {
-      bounds.push(bounds[bounds.size - 1] + slot.size + 1)
-      for at in page.bounds[slot.index]..page.bounds[slot.index + 1] by id_size {
+    for index, one in filed.chosen.by_page[k] {
+      if one.role is :skipped { continue }
+      bounds.push(bounds[bounds.size - 1] + one.size + 1)
+      for at in page.bounds[index]..page.bounds[index + 1] by id_size {
         outlines.push(names[cutter_number][page.outlines.load_le32(at)])
       }
     }
 
     // Decoded records are large, so only those that leave their page's article are held here.
-    if chosen[k].all(slot => slot.article == article_of[k]) { continue }
-    for (article, record) in listed(page, chosen[k], page_starts[k]) {
-      if article != article_of[k] { moved_to[article].push(record) }
+    own = filed.article_of_page[k]
+    if filed.chosen.by_page[k].all(one => filed.article_of(one.revision) == own) { continue }
+    for (article, record) in records_of(page, filed.chosen.by_page[k], filed, page_starts[k]) {
+      if article != own { moved_to[article].push(record) }
     }
   }
 
-  remaining = articles_with_revisions(chosen, groups.size)
+  remaining = articles_with_revisions(filed)
   histories = parallel.map(remaining, number => {
     var records = copy moved_to[number]
-    for k in groups[number].pages {
-      for (article, record) in listed(pages[k].1, chosen[k], page_starts[k]) {
+    for k in filed.groups[number].pages {
+      for (article, record) in records_of(
+        pages[k].1,
+        filed.chosen.by_page[k],
+        filed,
+        page_starts[k],
+      ) {
         if article == number { records.push(record) }
       }
     }
 
-    catalog.encode(Article { title: groups[number].title, records: catalog.oldest_first(records) })
+    title = filed.groups[number].title
+    catalog.encode(Article { title, records: catalog.oldest_first(records) })
   })
 
-  Arranged { histories, summary: summarize(chosen, remaining), bounds, outlines }
+  Arranged { histories, summary: summarize(filed, remaining), bounds, outlines }
 }
 
 // Returns the records that a page adds to histories, each with its article, if the page's text
 // starts at this position.
-fn listed(page: Page, slots: [Slot], page_start: Number) -> List<(Size, Record)> {
-  records = page.decoded()
+fn records_of(
+  page: Page,
+  listed: [Listed],
+  filed: Filing,
+  page_start: Number,
+) -> List<(Size, Record)> {
   var found = List<(Size, Record)>(), start = page_start
-  for slot in slots {
-    if not slot.is_replaced {
-      found.push((slot.article, Record { ..records[slot.index], parent: slot.parent, start }))
+  for index, record in page.decoded() {
+    Listed { revision, role, size } = listed[index]
+    if role is :indexed {
+      parent = filed.chosen.revisions[revision].parent
+      found.push((filed.article_of(revision), Record { ..record, parent, start }))
     }
 
-    start += slot.size + 1
+    if role is not :skipped { start += size + 1 }
   }
 
   found
 }
 
 // Only these are saved, and they're numbered again by their places in the result.
-fn articles_with_revisions(chosen: [List<Slot>], count: Size) -> List<Size> {
-  var has_any = List.filled(count, false)
-  for slots in chosen {
-    for slot in slots {
-      if not slot.is_replaced { has_any[slot.article] = true }
-    }
-  }
+fn articles_with_revisions(filed: Filing) -> List<Size> {
+  var has_any = List.filled(filed.groups.size, false)
+  for revision in 0..filed.chosen.revisions.size { has_any[filed.article_of(revision)] = true }
 
-  List.filled_by(count, number => Size(number)).filter(number => has_any[number])
+  List.filled_by(has_any.size, number => Size(number)).filter(number => has_any[number])
 }
 
-fn summarize(chosen: [List<Slot>], remaining: [Size]) -> Summary {
-  var revisions = 0, without_text = 0, text_bytes = 0
-  var starts = List<Number>(), owners = List<Size>(), position: Number = 0
-  for slots in chosen {
-    for slot in slots {
-      if not slot.is_replaced and owners.last() != slot.article {
+fn summarize(filed: Filing, remaining: [Size]) -> Summary {
+  var starts = List<Number>(), owners = List<Size>(), position: Number = 0, text_bytes = 0
+  for listed in filed.chosen.by_page {
+    for Listed { revision, role, size } in listed {
+      if role is :skipped { continue }
+      if role is :indexed and owners.last() != filed.article_of(revision) {
         starts.push(position)
-        owners.push(slot.article)
+        owners.push(filed.article_of(revision))
       }
 
-      position += slot.size + 1
-      text_bytes += slot.size
+      position += size + 1
+      text_bytes += size
     }
-
-    revisions += slots.count(slot => not slot.is_replaced)
-    without_text += slots.count(slot => not slot.is_replaced and not slot.has_text)
   }
 
   renumbered = owners.map(owner => Number(remaining.partition_point(number => number < owner)))
   Summary {
     articles: remaining.size,
-    revisions,
-    without_text,
+    revisions: filed.chosen.revisions.size,
+    without_text: filed.chosen.revisions.count(revision => not revision.has_text),
     text_bytes,
     bounds: Packed.of(starts + [position]),
     owners: Packed.of(renumbered),

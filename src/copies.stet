@@ -1,8 +1,9 @@
-// Decides which copy of each revision is indexed, and which article it belongs to. Exports often
+// Decides which copy of each revision is indexed, and which page had it last. Exports often
 // overlap, and a history merge moves revisions from one article to another.
 import ./articles { Group }
 import ./catalog { Record }
 import ./columns { Number }
+import ./cutter { TooLarge }
 import ./exports { Page }
 
 pub data Contradiction { title: Text, id: Int }
@@ -23,41 +24,56 @@ pub fn check_times(pages: [(Size, Page)], article: Group) {
   }
 }
 
-// One of a page's revisions that has a place in the text. Its article needn't be the page's.
-pub data Slot {
-  index: Size,
-  size: Number,
-  article: Size,
-  parent: Int?,  // Older exports name no parents, so this may be from another copy.
+// What all the copies of a revision come to.
+pub data Revision {
+  id: Int,
+  time: Moment,
+  parent: Int?,  // Older exports name no parents, so this may not be from the indexed copy.
   has_text: Bool,
-  is_replaced: Bool = false,
+  last_page: Size,  // It belongs to this page's article.
 }
 
-// Returns each page's slots, given each page's article. A copy of a revision that came before is
-// skipped, unless only the new copy has its text. The old copy's slot is then empty, and in no
-// history. Either way, the revision moves to the new copy's article.
-pub fn choose(pages: [(Size, Page)], article_of: [Size]) -> List<List<Slot>> {
-  var slots = List.filled(pages.size, List<Slot>())
+pub type Role =
+  | indexed
+  | replaced  // A later copy brought the text. This one's place in the text is empty.
+  | skipped   // It has no place in the text.
+
+// One of a page's revisions, with its number in `Chosen.revisions`.
+pub data Listed { revision: u32, role: Role, size: Number }
+
+// The revisions are in the order in which they were first read.
+pub data Chosen { revisions: List<Revision>, by_page: List<List<Listed>> }
+
+// A copy of a revision that came before is skipped, unless only the new copy has its text.
+pub fn choose(pages: [(Size, Page)]) -> Chosen {
+  var revisions = List<Revision>(), by_page = List.filled(pages.size, List<Listed>())
   var by_wiki = Map<Text?, Map<(Int, Moment), (Int, Int)>>()
   for k, (_, page) in pages {
     edit known = by_wiki.get_or_insert(page.article.wiki, Map())
     for index, Record { id, parent, time, size, has_text, .. } in page.decoded() {
-      var slot = Slot { index, size, article: article_of[k], parent, has_text }
-      next: (Int, Int) = (k, slots[k].size)
-      edit place = known.get_or_insert((id, time), next)
-      if place != next {
-        edit earlier = slots[place.0][place.1]
-        earlier.article = slot.article
-        earlier.parent = earlier.parent else parent
-        if earlier.has_text or not has_text { continue }
-        earlier.is_replaced = true
-        slot.parent = parent else earlier.parent
-        place = next
+      here: (Int, Int) = (k, index)
+      first = copy known.get_or_insert((id, time), here)
+      if first == here {
+        number = u32.of(revisions.size) else fail TooLarge {}
+        by_page[k].push(Listed { revision: number, role: :indexed, size })
+        revisions.push(Revision { id, time, parent, has_text, last_page: k })
+        continue
       }
 
-      slots[k].push(slot)
+      var listed = Listed { revision: by_page[first.0][first.1].revision, role: :skipped, size }
+      edit revision = revisions[listed.revision]
+      revision.last_page = k
+      if has_text and not revision.has_text {
+        by_page[first.0][first.1].role = :replaced
+        listed.role = :indexed
+        (revision.has_text, revision.parent) = (true, parent else revision.parent)
+      } else {
+        revision.parent = revision.parent else parent
+      }
+
+      by_page[k].push(listed)
     }
   }
 
-  slots
+  Chosen { revisions, by_page }
 }

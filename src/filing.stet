@@ -1,0 +1,26 @@
+// Files every revision that has been read under one article.
+import parallel
+import ./articles { Group }
+import ./copies { Chosen }
+import ./exports { Page }
+
+// An article's number is its place in `groups`.
+pub data Filing { chosen: Chosen, groups: List<Group>, article_of_page: List<Size> }
+
+// Fails if the pages contradict each other.
+pub fn Filing.of(pages: [(Size, Page)]) -> Filing {
+  chosen = copies.choose(pages)
+  groups = articles.of(pages)
+  _ = parallel.map(groups, group => copies.check_times(pages, group))
+
+  var article_of_page = List.filled(pages.size, Size(0))
+  for number, group in groups {
+    for k in group.pages { article_of_page[k] = number }
+  }
+
+  Filing { chosen, groups, article_of_page }
+}
+
+pub fn Filing.article_of(self, revision: Size) -> Size {
+  @article_of_page[@chosen.revisions[revision].last_page]
+}
