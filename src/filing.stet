@@ -10,7 +10,7 @@ pub data Filing { chosen: Chosen, groups: List<Group>, article_of_page: List<Siz
 // Fails if the pages contradict each other.
 pub fn Filing.of(pages: [(Size, Page)]) -> Filing {
   chosen = copies.choose(pages)
-  groups = articles.of(pages)
+  groups = articles.of(pages, chosen)
   _ = parallel.map(groups, group => copies.check_times(pages, group))
 
   var article_of_page = List.filled(pages.size, Size(0))

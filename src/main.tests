@@ -316,6 +316,17 @@ test "an article that's renamed between two exports is counted once" with scenar
   })
 }
 
+test "it's one article even if the exports don't overlap" with scenarios {
+  with_tool(() => {
+    input = page_with_id("Old", 7, [revision(1, 0, "Ann", "ab")])
+      + page_with_id("New", 7, [revision(2, 1, "Bob", "b")])
+
+    expect run_command("build -o index -", input: input) == CommandResult {}
+    expect run_command("locate index ab").stdout == "New\t1\t0\n"
+    expect printed_edits() == ["added revision 1 Ann", "removed revision 2 Bob"]
+  })
+}
+
 type Name = first | second | third
 type Event = save(Name, Version) | rename(Name, to: Name) | download
 type Events = List<Event> where it.size <= 24
