@@ -28,7 +28,8 @@ pub spec fn has_no_marker(text: [u8]) -> Bool {
 
 pub type Positive = Int where it >= 1
 
-// These affect a build's time and memory, but not its runs or their samples.
+// These affect a build's time and memory, but not its runs or their samples. An index keeps its
+// pieces for updates, so the first three, and the hashes that find cuts, are part of its format.
 pub data Settings {
   levels: Positive = 5,
   byte_spacing: Positive = 16,  // The average distance between cuts, at the first level.
@@ -233,6 +234,23 @@ pub fn Cutter.outline(edit self, opening: u8, text: Str, closing: u8) -> List<u8
 
   copy @ids
 }
+
+// Adds a stretch of one level's overlapping pieces, as if they were all new. If they close a text,
+// `chain` lacks the last one's overlap.
+pub fn Cutter.add_chain(edit self, level: Int, chain: [u8], is_closing: Bool) {
+  @uncut.clear()
+  @uncut.extend(chain)
+  if is_closing {
+    @uncut.grow_by(overlap, if level == 0 { separator } else { u8.wrap(no_id) })
+  }
+
+  @cut(level, true)
+}
+
+pub fn Cutter.level_count(self) -> Size { @stores.size }
+
+// Returns how many pieces the level below this one has, if there is one.
+pub fn Cutter.count_below(self, level: Size) -> Size? { @stores[..level].last()?.count() }
 
 pub fn Cutter.text_size(self, outline: [u8]) -> Int {
   var span = 0
