@@ -1,0 +1,59 @@
+import ./cutter { Settings, separator }
+
+// A copy of a revision, in a page of its own.
+type Sighting { title: Few, page_id: Few, id: Few, parent: Few?, has_text: Bool }
+type Few = Int where 0 <= it <= 2
+
+// Page id 0 stands for none.
+fn pages_of(sightings: [Sighting], outline: [u8]) -> List<(Size, Page)> {
+  sightings.map(one => {
+    id = if one.page_id == 0 { "" } else { "{one.page_id}" }
+    var page = Page { article: ArticleName { wiki: "w", title: "T{one.title}", id } }
+    page.records.add(Record { id: one.id, parent: one.parent, has_text: one.has_text })
+    page.outlines.extend(outline)
+    page.bounds.push(outline.size)
+    (Size(0), page)
+  })
+}
+
+// Returns the articles as a build would save them, if every text is empty.
+fn articles_of(filed: Filing) -> List<Article> {
+  var articles = filed.groups.map(group => Article { title: group.title, records: [] }), start = 0
+  for one in filed.chosen.by_page.flatten() {
+    revision = filed.chosen.revisions[one.revision]
+    record = Record { id: revision.id, parent: revision.parent, has_text: revision.has_text, start }
+    if one.role is :indexed {
+      articles[filed.article_of(one.revision)].records.push(record)
+    }
+
+    if one.role is not :skipped { start += 1 }
+  }
+
+  articles
+}
+
+test "restored pages are as good as the first ones, whatever follows them" (
+  earlier: List<Sighting>,
+  later: List<Sighting>,
+) {
+  var own = Cutter(Settings {})
+  empty = own.outline(separator, "", separator)
+  (pages, more) = (pages_of(earlier, empty), pages_of(later, empty))
+  filed = Filing.of(pages)
+  outlines =
+    List.filled(filed.chosen.by_page.flatten().count(one => one.role is not :skipped), empty)
+  restored =
+    Ledger.of(pages, filed).restore(articles_of(filed), outlines, own).map(page => (Size(0), page))
+
+  (resumed, whole) = (Filing.of(restored + more), Filing.of(pages + more))
+  expect articles_of(resumed) == articles_of(whole)
+  expect Ledger.of(restored + more, resumed) == Ledger.of(pages + more, whole)
+}
+
+test "reading the latest pages again adds nothing" (
+  earlier: List<Sighting>,
+  later: List<Sighting>,
+) {
+  (once, twice) = (pages_of(earlier + later, []), pages_of(earlier + later + later, []))
+  expect Ledger.of(twice, Filing.of(twice)) == Ledger.of(once, Filing.of(once))
+}
