@@ -1,7 +1,8 @@
 // Collects revisions, and makes the parts of their index file.
-import bytes
+import bytes { Bytes }
 import io
 import parallel
+import ./answers { Damaged }
 import ./catalog { Article, Record }
 import ./collection { Contents, Summary }
 import ./columns { Number, Packed }
@@ -10,9 +11,17 @@ import ./cutter { Cutter, Positive, Settings, Store, TooLarge, id_size, separato
 import ./dictionary { Names }
 import ./exports { Page }
 import ./filing { Filing }
+import ./index_file { Saved }
+import ./ledger { Ledger }
 import ./packing { Stretch, TextSize }
 import ./ranges
 import ./runs
+import ./texts { Texts }
+
+// What an index keeps of its exports, beside its articles, so that a build can carry on from it.
+data Sources { texts: Texts, ledger: Ledger }
+
+Sources is Bytes { is_saved = true }
 
 pub type Builder {
   settings: Settings,
@@ -22,6 +31,36 @@ pub type Builder {
 
 pub fn Builder.new(settings: Settings = Settings {}, core_count: Positive = 1) -> Builder {
   Builder { settings, cutters: List.filled(core_count, Cutter(settings)) }
+}
+
+pub data TooOld {}
+
+TooOld is Shown {
+  fn text(self) -> Text {
+    "an index from before there were updates can't take one, so build it again"
+  }
+}
+
+// Returns a builder that's as good as one that has read all of the index's exports.
+pub fn Builder.resume(
+  saved: Saved,
+  settings: Settings = Settings {},
+  core_count: Positive = 1,
+) -> Builder {
+  part = saved.check_while(() => saved.sources()) else fail TooOld {}
+  Sources { texts, ledger } = bytes.try_decode<Sources>(part) else fail Damaged {}
+
+  var encoded = List<List<u8>>()
+  for number in 0..saved.totals().articles { encoded.push(saved.article(number)) }
+  articles = encoded.map(one => catalog.decode(one) else fail Damaged {})
+
+  var builder = Builder(settings, core_count)
+  outlines = texts.restore(edit builder.cutters[0])
+  for page in take ledger.restore(articles, outlines, builder.cutters[0]) {
+    builder.pages.push((0, page))
+  }
+
+  builder
 }
 
 fn Builder.opening(self) -> u8 {
@@ -56,7 +95,9 @@ pub fn Builder.finish(take self) -> List<List<u8>> {
 
   (levels, names) = dictionary.merge_levels(stores, settings)
   filed = Filing.of(pages)
+  ledger = Ledger.of(pages, filed)
   Arranged { histories, summary, bounds, outlines } = arrange(pages, filed, names)
+  sources = bytes.encode(Sources { texts: Texts.of(levels, outlines), ledger })
   top = outlines + ending.load_le32s(id => names[0][id])
   text_size = TextSize.of(bounds[bounds.size - 1] + 1) else fail TooLarge {}
   stretches = runs.of(levels, top, settings, found => Stretch.of(found, text_size))
@@ -71,6 +112,7 @@ pub fn Builder.finish(take self) -> List<List<u8>> {
   var parts = take blocks
   parts.append(segments)
   parts.append(histories)
+  parts.push(sources)
   parts.push(bytes.encode(Contents { layout, summary }))
   parts
 }

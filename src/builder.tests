@@ -1,6 +1,7 @@
+import random
 import ./exports { ArticleName }
-import ./index_file { Saved }
 import ./samples { page }
+import ./container
 
 fn of_pages(pages: [Text]) -> Saved {
   index_file.open(:memory(samples.index_file_of(samples.export(pages))))
@@ -109,4 +110,40 @@ test "a text that's one byte too long for 40-bit positions is refused" {
   page.bounds.push(0)
   builder.pages.push((0, page))
   expect builder.finish() fails TooLarge {}
+}
+
+// Returns the file that results from adding the export to this index, or to none.
+fn extended(file: List<u8>?, input: [u8], settings: Settings) -> List<u8> {
+  var builder = match file {
+    some(saved) => Builder.resume(index_file.open(:memory(saved)), settings)
+    none => Builder(settings)
+  }
+
+  var at = 0, result = List<u8>()
+  builder.add_stream((edit buffer) => samples.supply(input, edit at, edit buffer))
+  container.write(builder.finish(), piece => result.extend(piece))
+  result
+}
+
+test "a build that's resumed makes the same file, however its exports overlap" (seed: u64) {
+  var rng = random.new(seed), file: List<u8>? = none, all = ""
+  (texts, settings) = (samples.revisions(seed, 24, first_size: 100), samples.settings(seed))
+  for day in texts.chunks(6) {
+    // A copy's text may differ from the first one's, and then none of its pieces is used.
+    pages = day[..rng.below(7)].map(text => page("T{rng.below(3)}", rng.below(12), 0, text))
+    input = samples.export(pages).replace("<text></text>", "")
+    all += input
+    file = extended(file, input, settings)
+    expect file == extended(none, all, settings)
+  }
+}
+
+// The second release built this from the same revisions as the first release's.
+const before_updates: [u8] = embed "legacy/banana2.index"
+const first_release: [u8] = embed "legacy/banana.index"
+
+test "an index from before updates answers as it did, but can't be resumed" {
+  saved = index_file.open(:memory(each(before_updates, first_release)))
+  expect saved.count("ana") == 3 and history_of(saved, 0) == ("T", [0, 9, 19])
+  expect Builder.resume(saved) fails TooOld {}
 }

@@ -20,7 +20,8 @@ pub data Summary {
   owners: Packed,
 } where bounds.size == owners.size + 1
 
-// The container has the index's parts, then one for each article, and then this.
+// The container has the index's parts, then one for each article, then one for updates unless it's
+// from before those, and then this.
 pub data Contents { layout: Layout, summary: Summary }
 
 pub Contents is Bytes { is_saved = true }
@@ -106,6 +107,12 @@ spec fn Collection.has_place_in(self, range: Int, places: Places) -> Bool {
 pub fn Collection.article(self, number: Size) -> List<u8> {
   if number >= @summary.articles { fail Damaged {} }
   @index.container.part(@index.block_count() + @index.segment_count() + number)
+}
+
+// Returns the part for `Builder.resume`.
+pub fn Collection.sources(self) -> List<u8>? {
+  number = @index.block_count() + @index.segment_count() + @summary.articles
+  if number == @index.container.part_count() - 1 { none } else { @index.container.part(number) }
 }
 
 pub fn Collection.totals(self) -> Totals {

@@ -74,6 +74,13 @@ pub fn Saved.article(self, number: Size) -> List<u8> {
   }
 }
 
+pub fn Saved.sources(self) -> List<u8>? {
+  match self {
+    :current(saved) => saved.sources()
+    :legacy(_) => none
+  }
+}
+
 pub fn Saved.totals(self) -> Totals {
   match self {
     :current(saved) => saved.totals()

@@ -81,7 +81,7 @@ fn expand<T: Owned>(
   settings: Settings,
   pack: pure fn(edit [Run]) -> T,
 ) -> List<T> {
-  batches = choose_batches(dictionary, settings)
+  batches = choose_batches(dictionary, upper, settings)
   var (found, ranks) = parallel.both_complete(
     () => tails.find(dictionary, spans, upper, batches, settings),
     () => Ranks.of(dictionary, settings.long_piece),
@@ -117,11 +117,21 @@ fn expand<T: Owned>(
   stretches
 }
 
-fn choose_batches(dictionary: Dictionary, settings: Settings) -> Batches {
+// Batches decide where an index's blocks end. They go only by the pieces that the text uses, so
+// that the same text gives the same file, whatever else was read.
+fn choose_batches(dictionary: Dictionary, upper: [List<Rows>], settings: Settings) -> Batches {
+  var is_used = List.filled(dictionary.count(), false)
+  for runs in upper {
+    for run in runs { is_used[run.symbol] = true }
+  }
+
   Dictionary { spelling, bytes, bounds, .. } = dictionary
   spacing = settings.batch_size / 64 + 1
-  var prefixes = List<u32>()
-  for name in spacing / 2..dictionary.count() by spacing {
+  var prefixes = List<u32>(), due = spacing / 2 + 1
+  for name in 0..dictionary.count() {
+    due -= Int(is_used[name])
+    if due > 0 { continue }
+    due = spacing
     for at in bounds[name]..bounds[name + 1] - spelling.overlap by spelling.symbol_size {
       prefixes.push(sorting.prefix_at(bytes, at))
     }
