@@ -12,7 +12,11 @@ const chunk_size = 1 << 20
 // A repeat of fewer bytes would save next to nothing.
 const shortest = 6
 
-pub fn squeeze_bytes(plain: [u8]) -> List<u8> {
+// In text such as "aaabaab…", the latest match is seldom the longest. But a long repeat of that
+// text gives a repeat of its steps, so those are squeezed again.
+pub fn squeeze_bytes(plain: [u8]) -> List<u8> { squeeze_once(squeeze_once(plain)) }
+
+fn squeeze_once(plain: [u8]) -> List<u8> {
   parallel.map(plain.chunks(chunk_size).list(), chunk => squeeze_chunk(chunk)).flatten()
 }
 
@@ -68,7 +72,9 @@ fn put_repeat(edit squeezed: List<u8>, length: Int, distance: Int) {
   leb128.put(edit squeezed, u64(distance))
 }
 
-pub fn restore_bytes(squeezed: [u8]) -> List<u8> {
+pub fn restore_bytes(squeezed: [u8]) -> List<u8> { restore_once(restore_once(squeezed)) }
+
+fn restore_once(squeezed: [u8]) -> List<u8> {
   var plain = List<u8>(), at = 0
   while at < squeezed.size {
     length = read_step(squeezed, edit at, edit plain)

@@ -28,6 +28,6 @@ test "ids cost only what changed" {
 }
 
 test "a step that reaches outside what's there is refused" {
-  expect restore_bytes(each([4, 'a'], [2, 'a', 3, 2], [2, 'a', 3, 0], [2, 'a', 3])) fails Damaged {}
+  expect restore_once(each([4, 'a'], [2, 'a', 3, 2], [2, 'a', 3, 0], [2, 'a', 3])) fails Damaged {}
   expect restore_ids(each([2, 3, 2], [3, 1], [0x80])) fails Damaged {}
 }

@@ -1,3 +1,4 @@
+import random
 import ./cutter { Settings, separator }
 import ./dictionary
 import ./samples
@@ -54,6 +55,16 @@ test "a small edit takes little room, even in a long repeat" {
   var texts: List<Text> = [first]
   for i in 0..50 { texts.push(texts[i][..500 * i] + "#" + texts[i][500 * i..]) }
   expect saved_size(texts) < saved_size([first]) + 50 * 100
+}
+
+test "so does each of many edits that pile up in one piece" {
+  var texts: List<Text> = ["a".repeat(10_000)], rng = random.new(1)
+  for i in 0..300 {
+    at = rng.below(10_000)
+    texts.push(texts[i][..at] + "b" + texts[i][at + 1..])
+  }
+
+  expect saved_size(texts) < 300 * 50
 }
 
 test "pieces that a cutter can't hold are refused" {
