@@ -9,11 +9,12 @@ import ./report { Phrase, Question }
 
 // Searches every revision of a wiki's articles, and shows when a phrase appeared and vanished.
 type Command =
-  | build(exports: Exports, Build)           // index MediaWiki XML exports (- is standard input)
-  | count(index: cli.File, phrase: Typed)    // count the matches in all the revisions
-  | locate(index: cli.File, phrase: Typed)   // list each match's article, revision and byte offset
+  | build(exports: Exports, Build)  // index MediaWiki XML exports (- is standard input)
+  | update(index: cli.File, exports: Exports)  // add the revisions of more exports to an index
+  | count(index: cli.File, phrase: Typed)  // count the matches in all the revisions
+  | locate(index: cli.File, phrase: Typed)  // list each match's article, revision and byte offset
   | history(index: cli.File, phrase: Typed)  // show the edits that added and removed a phrase
-  | stats(index: cli.File)                   // show what an index holds, and its size
+  | stats(index: cli.File)  // show what an index holds, and its size
 
 data Build {
   out: cli.File,  // where to save the index
@@ -54,6 +55,7 @@ fn main() -> u8 {
 fn run(command: Command) fails Failure {
   match command {
     :build(sources, options) => build(sources, options.out)
+    :update(file, sources) => update(file, sources)
     :count(file, phrase) => query(file, :count(phrase_of(phrase)))
     :locate(file, phrase) => query(file, :locate(phrase_of(phrase)))
     :history(file, phrase) => query(file, :history(phrase_of(phrase)))
@@ -63,19 +65,36 @@ fn run(command: Command) fails Failure {
 
 fn build(sources: [cli.FileOrDash], out: cli.File) fails Failure {
   check_output(out)
-  check_can_save(out.path()) catch e { fail Failure.write_failed(e.unquoted()) }
+  check_can_save(out.path())
   cores.use_huge_pages()
   var builder = Builder(core_count: cores.count())
-  for source in sources {
-    add_export(edit builder, source.path()) catch e {
-      if e is io.Error(problem) { fail Failure.refused(problem.unquoted()) }
-      fail Failure.bad_data("{source.text()}: {e}")
-    }
-  }
-
+  add_exports(edit builder, sources)
   parts = builder.finish() catch e { fail Failure.bad_data("{e}") }
   check_output(out)  // Reading may have taken hours.
-  io.save_with(out.path(), add => container.write(parts, add)) catch e {
+  save(out.path(), parts)
+}
+
+fn update(index: cli.File, sources: [cli.FileOrDash]) fails Failure {
+  cores.use_huge_pages()
+  var builder = resume(index)
+  check_can_save(index.path())
+  add_exports(edit builder, sources)
+  parts = builder.finish() catch e { fail Failure.bad_data("{e}") }
+  save(index.path(), parts)
+}
+
+fn resume(index: cli.File) -> Builder fails Failure {
+  Builder.resume(
+    index_file.open(Source.of(io.open(index.path()))),
+    core_count: cores.count(),
+  ) catch e {
+    if e is io.Error(problem) { fail Failure.refused(problem.unquoted()) }
+    fail Failure.bad_data("{index.text()}: {e}")
+  }
+}
+
+fn save(path: Path, parts: [List<u8>]) fails Failure {
+  io.save_with(path, add => container.write(parts, add)) catch e {
     fail Failure.write_failed(e.unquoted())
   }
 }
@@ -97,8 +116,19 @@ type Abandoned {}
 
 // Begins a save and abandons it, so that a mistyped folder doesn't waste a whole download. That
 // changes no file, and fails just as the real save would.
-fn check_can_save(path: Path) {
-  io.save_with(path, _ => fail Abandoned {}) catch Abandoned {} {}
+fn check_can_save(path: Path) fails Failure {
+  io.save_with(path, _ => fail Abandoned {}) catch e {
+    if e is io.Error(problem) { fail Failure.write_failed(problem.unquoted()) }
+  }
+}
+
+fn add_exports(edit builder: Builder, sources: [cli.FileOrDash]) fails Failure {
+  for source in sources {
+    add_export(edit builder, source.path()) catch e {
+      if e is io.Error(problem) { fail Failure.refused(problem.unquoted()) }
+      fail Failure.bad_data("{source.text()}: {e}")
+    }
+  }
 }
 
 fn add_export(edit builder: Builder, path: Path?) {

@@ -670,6 +670,50 @@ test "a revision's parent and its text count, whichever of its copies have them"
   })
 }
 
+// A copy of a revision that may be under any name, in a wiki where any title or id may be reused.
+type Stray {
+  wiki: Wiki,
+  title: Name,
+  page_id: Few,
+  id: Few,
+  parent: Few,
+  luck: u8,
+  version: Version,
+}
+
+type Few = Int where 0 <= it <= 4
+type Day = List<Stray> where it.size <= 5
+type Days = List<Day> where it.size <= 5
+
+// Page id 0 stands for none. A few copies have the wrong time.
+fn Stray.exported(self) -> Text {
+  element = revision(@id + 1, @parent, "E{@page_id}", @version.text)
+    .replace("2020", if @luck % 16 == 7 { "2019" } else { "2020" })
+  page_with_id(@title.name, @page_id, [element])
+    .replace("</title><id>0</id>", "</title>")
+    .replace("<page>", "{@wiki.siteinfo}<page>")
+}
+
+test "updates make the index that one build does, or are refused just as it is" (days: Days)
+    with scenarios {
+  with_tool(() => {
+    var taken = "<mediawiki/>"
+    expect run_command("build -o index -", input: taken) == CommandResult {}
+    for day in days {
+      input = "<mediawiki/>" + day.map(one => one.exported()).join("")
+      updated = run_command("update index -", input: input)
+      built = run_command("build -o whole -", input: taken + input)
+      expect (updated.exit_code, updated.stderr) == (built.exit_code, built.stderr)
+      if built.exit_code == 0 { taken += input }
+
+      expect run_command("build -o whole -", input: taken) == CommandResult {}
+      expect read_file_bytes("index") == read_file_bytes("whole")
+      _ = run_command("update index -", input: input)
+      expect read_file_bytes("index") == read_file_bytes("whole")
+    }
+  })
+}
+
 test "a bad command line or a missing file is refused" with scenarios {
   with_tool(() => {
     expect run_command("count index ''").exit_code == 2
@@ -798,6 +842,85 @@ fn contents_of(occupant: Occupant) -> List<u8>? {
 
 test "whatever fails, the index is the old one or the new one" with scenarios {
   with_tool(() => check_all_or_nothing("build -o index moon.xml", reads: ["count index cheese"]))
+}
+
+const more_moon = export("Moon", [revision(6, 5, "Cy", "It is dust.")])
+
+test "an update adds revisions without the earlier exports" with scenarios {
+  with_tool(() => {
+    write_file("moon.xml", "")
+    write_file("more.xml", more_moon)
+    input = export("Feta", [revision(7, 0, "Di", "dust")])
+    expect run_command("update index more.xml -", input: input).exit_code == 0
+    expect run_command("locate index dust").stdout == "Moon\t6\t6\nFeta\t7\t0\n"
+    expect run_command("count index cheese").stdout == "4\n"
+  })
+}
+
+test "an update that's refused takes none of its exports" with scenarios {
+  with_tool(() => {
+    before = read_file_bytes("index")
+    write_file("more.xml", more_moon)
+    write_file("cut.xml", "<mediawiki><page>")
+    write_file("mixed.xml", brie.replace("2020", "2021"))
+    write_file("other.xml", more_moon.replace("2020", "2021"))
+    for (last, expected) in [
+      ("cut.xml", failure(1, "cut.xml: at byte 17: the export is cut short")),
+      ("mixed.xml", contradiction("Brie", 3)),
+      ("other.xml", contradiction("Moon", 6)),
+      ("lost", failure(2, "lost: no such file or folder")),
+    ] {
+      expect run_command("update index more.xml {last}") == expected
+      expect read_file_bytes("index") == before
+    }
+
+    expect run_command("update index").exit_code == 2
+  })
+}
+
+const before_updates: [u8] = embed "legacy/banana2.index"
+const first_release: [u8] = embed "legacy/banana.index"
+
+test "a bad index is reported before any export is read, and left as it is" with scenarios {
+  with_tool(() => {
+    sound = read_file_bytes("index") else []
+    var flipped = copy sound
+    flipped[20] ^= 1
+    too_old = "an index from before there were updates can't take one, so build it again"
+    (contents, message) = each(
+      (flipped[..], "the index is damaged, so build it again"),
+      (sound[..100], "the index is damaged, so build it again"),
+      (moon.bytes, "this isn't an index"),
+      (sound[..0], "this isn't an index"),
+      (before_updates, too_old),
+      (first_release, too_old),
+    )
+
+    write_file("bad", contents)
+    expect run_command("update bad lost.xml") == failure(1, "bad: {message}")
+    expect read_file_bytes("bad") == contents
+  })
+}
+
+test "an update never creates an index" with scenarios {
+  with_tool(() => {
+    name = each("lost", "lost/index")
+    expect run_command("update {name} moon.xml") == failure(2, "{name}: no such file or folder")
+    expect read_file_bytes(name) is none
+  })
+}
+
+test "an index that can't be saved is reported before any export is read" with scenarios {
+  with_tool(() => {
+    scenarios.main_host().edit_disk(disk => disk.failing_changes = [0])
+    expect run_command("update index lost.xml").exit_code == 3
+  })
+}
+
+test "whatever fails in an update, the index is the old one or the new one" with scenarios {
+  with_tool(() => {
+    check_all_or_nothing("update index -", input: more_moon, reads: ["history index cheese"])
+  })
 }
 
 table Concurrent | arguments: Str {
