@@ -13,6 +13,7 @@ import ./exports { Page }
 import ./filing { Filing }
 import ./index_file { Saved }
 import ./ledger { Ledger }
+import ./news { Before }
 import ./packing { Stretch, TextSize }
 import ./ranges
 import ./runs
@@ -27,6 +28,7 @@ pub type Builder {
   settings: Settings,
   cutters: List<Cutter>,
   pages: List<(Size, Page)> = [],  // Each is with the number of the cutter that made its outlines.
+  before: Before = Before {},      // What the index that it resumed from had.
 }
 
 pub fn Builder.new(settings: Settings = Settings {}, core_count: Positive = 1) -> Builder {
@@ -50,11 +52,14 @@ pub fn Builder.resume(
   part = saved.check_while(() => saved.sources()) else fail TooOld {}
   Sources { texts, ledger } = bytes.try_decode<Sources>(part) else fail Damaged {}
 
+  totals = saved.totals()
   var encoded = List<List<u8>>()
-  for number in 0..saved.totals().articles { encoded.push(saved.article(number)) }
+  for number in 0..totals.articles { encoded.push(saved.article(number)) }
   articles = encoded.map(one => catalog.decode(one) else fail Damaged {})
+  if totals.revisions != articles.sum(article => Int(article.records.size)) { fail Damaged {} }
 
   var builder = Builder(settings, core_count)
+  builder.before = Before { revisions: totals.revisions, without_text: totals.without_text }
   outlines = texts.restore(edit builder.cutters[0])
   for page in take ledger.restore(articles, outlines, builder.cutters[0]) {
     builder.pages.push((0, page))
@@ -88,13 +93,24 @@ pub fn Builder.add_file(
 
 // Returns the parts for `container.write`.
 pub fn Builder.finish(take self) -> List<List<u8>> {
+  filed = Filing.of(@pages)
+  @parts(filed)
+}
+
+// Returns those parts, and a report of what has been added since the builder was resumed.
+pub fn Builder.finish_update(take self) -> (List<List<u8>>, Text) {
+  filed = Filing.of(@pages)
+  report = news.report(filed, @before)
+  (@parts(filed), report)
+}
+
+fn Builder.parts(take self, take filed: Filing) -> List<List<u8>> {
   ending = @cutters[0].outline(@opening(), "", terminator)
-  Builder { settings, cutters, pages } = take self
+  Builder { settings, cutters, pages, .. } = take self
   var stores = List<List<Store>>()
   for own in take cutters { stores.push(own.finish()) }
 
   (levels, names) = dictionary.merge_levels(stores, settings)
-  filed = Filing.of(pages)
   ledger = Ledger.of(pages, filed)
   Arranged { histories, summary, bounds, outlines } = arrange(pages, filed, names)
   sources = bytes.encode(Sources { texts: Texts.of(levels, outlines), ledger })

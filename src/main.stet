@@ -79,8 +79,11 @@ fn update(index: cli.File, sources: [cli.FileOrDash]) fails Failure {
   var builder = resume(index)
   check_can_save(index.path())
   add_exports(edit builder, sources)
-  parts = builder.finish() catch e { fail Failure.bad_data("{e}") }
+  (parts, news) = builder.finish_update() catch e { fail Failure.bad_data("{e}") }
   save(index.path(), parts)
+  io.with_stdout(add => add(news)) catch e {
+    fail Failure.write_failed("the index was updated, but the report is incomplete: {e.text()}")
+  }
 }
 
 fn resume(index: cli.File) -> Builder fails Failure {

@@ -851,9 +851,147 @@ test "an update adds revisions without the earlier exports" with scenarios {
     write_file("moon.xml", "")
     write_file("more.xml", more_moon)
     input = export("Feta", [revision(7, 0, "Di", "dust")])
-    expect run_command("update index more.xml -", input: input).exit_code == 0
+    expect run_command("update index more.xml -", input: input)
+      == CommandResult { stdout: "2 new revisions, 0 texts filled in\n" }
     expect run_command("locate index dust").stdout == "Moon\t6\t6\nFeta\t7\t0\n"
     expect run_command("count index cheese").stdout == "4\n"
+  })
+}
+
+// Returns what an update of "index" prints.
+fn update_with(input: Str) -> Text {
+  result = run_command("update index -", input: input)
+  expect result.exit_code == 0 and result.stderr == ""
+  result.stdout
+}
+
+// A revision that's saved on this day of January 2024.
+fn on_day(day: Int, id: Int, parent: Int, editor: Str, text: Str?) -> Text {
+  revision(0, parent, editor, text)
+    .replace("<id>0<", "<id>{id}<")
+    .replace("2020-01-01", "2024-01-{day.zero_pad(2)}")
+}
+
+test "updates bring renames, moves, gaps, older revisions and missing texts" with scenarios {
+  first = page_with_id("Moon", 1, [
+    on_day(1, 1, 0, "Ann", "rock"),
+    on_day(2, 2, 1, "Bob", none),
+    on_day(3, 3, 2, "Cat", "rock and cheese"),
+  ])
+    + page_with_id("Draft:Mars", 7, [on_day(4, 11, 0, "Eve", "red cheese")])
+    + page_with_id("Venus", 3, [on_day(5, 21, 0, "Ida", "cloud")])
+
+  day = page_with_id("The Moon", 1, [on_day(8, 24, 3, "Dan", "rock")])
+    + page_with_id("Mars", 8, [on_day(4, 11, 0, "Eve", none), on_day(9, 25, 11, "Fay", "red")])
+    + page_with_id("Venus", 3, [on_day(7, 23, 22, "Kim", "cloud of cheese")])
+
+  older = page_with_id("Moon", 1, [on_day(2, 2, 1, "Bob", "cheese")])
+    + page_with_id("Venus", 3, [on_day(6, 22, 21, "Jon", "cheese, cheese")])
+
+  with_tool(() => {
+    expect run_command("build -o index -", input: first) == CommandResult {}
+    expect update_with(day) == """
+      3 new revisions, 0 texts filled in
+      gap in Venus: revision 23 follows 22, which is missing
+
+      """
+    with_gaps = run_command("history index cheese")
+    expect with_gaps.stderr == warning("1 of 8 revisions")
+    expect with_gaps.stdout == """
+      The Moon: in 1 of 4 revisions, but not the latest
+        present by  2024-01-03T00:00:00Z  revision 3
+        removed     2024-01-08T00:00:00Z  revision 24  Dan
+
+      Venus: in 1 of 2 revisions, including the latest
+        present by  2024-01-07T00:00:00Z  revision 23
+
+      Mars: in 1 of 2 revisions, but not the latest
+        added    2024-01-04T00:00:00Z  revision 11  Eve
+        removed  2024-01-09T00:00:00Z  revision 25  Fay
+
+      "Present by" and "gone by" credit nobody, as the revision before is hidden or missing.
+
+      """
+
+    expect update_with(older) == "1 new revision, 1 text filled in\n"
+    write_file("good.xml", page_with_id("The Moon", 1, [on_day(10, 26, 24, "Lee", "more cheese")]))
+    write_file("other.xml", page_with_id("Venus", 3, [on_day(11, 21, 0, "Max", "cheese")]))
+    expect run_command("update index good.xml other.xml") == contradiction("Venus", 21)
+    expect update_with(day) == "0 new revisions, 0 texts filled in\n"
+    expect run_command("history index cheese").stdout == """
+      The Moon: in 2 of 4 revisions, but not the latest
+        added    2024-01-02T00:00:00Z  revision 2   Bob
+        removed  2024-01-08T00:00:00Z  revision 24  Dan
+
+      Venus: in 2 of 3 revisions, including the latest
+        added  2024-01-06T00:00:00Z  revision 22  Jon
+
+      Mars: in 1 of 2 revisions, but not the latest
+        added    2024-01-04T00:00:00Z  revision 11  Eve
+        removed  2024-01-09T00:00:00Z  revision 25  Fay
+
+      """
+    expect run_command("locate index cheese") == CommandResult {
+      stdout: "The Moon\t2\t0\nThe Moon\t3\t9\nVenus\t22\t0\nVenus\t22\t8\nVenus\t23\t9\nMars\t11\t4\n",
+    }
+  })
+}
+
+test "gaps are in locate's order, and only a new revision has one" with scenarios {
+  with_tool(() => {
+    input = export("A&#9;Z", [on_day(1, 1000, 5, "Ann", "")])
+      + export("Brie", [on_day(2, 30, 29, "Ann", ""), on_day(1, 41, 4000, "Ann", none)])
+      + export("Brie", [on_day(1, 40, 39, "Ann", ""), on_day(3, 50, 3, "Ann", "")])
+      + export("Feta", [revision(4, 2, "Ann", none)])
+      + export("Moon", [on_day(9, 60, 4, "Ann", "")])
+
+    expect update_with(input) == """
+      6 new revisions, 0 texts filled in
+      gap in Moon: revision 60 follows 4, which is missing
+      gap in Brie: revision 40 follows 39, which is missing
+      gap in Brie: revision 41 follows 4000, which is missing
+      gap in Brie: revision 30 follows 29, which is missing
+      gap in A\u{fffd}Z: revision 1000 follows 5, which is missing
+
+      """
+  })
+}
+
+test "the report's counts take commas" with scenarios {
+  with_tool(() => {
+    stubs = export("T", List.filled_by(1001, i => revision(i + 10, 0, "Ann", none)))
+    expect update_with(stubs) == "1,001 new revisions, 0 texts filled in\n"
+    expect update_with(stubs.replace("deleted='deleted'", ""))
+      == "0 new revisions, 1,001 texts filled in\n"
+  })
+}
+
+fn has_text_of(copies: [Sighting], one: Sighting) -> Bool {
+  copies.any(other => other.identity() == one.identity() and other.version.text is not none)
+}
+
+test "the report counts each revision once, wherever its copies are" (drawn: Sightings)
+    with scenarios {
+  copies = drawn.map(one => Sighting { ..one, saved: :early })
+  (earlier, later) = (copies[..copies.size / 2], copies[copies.size / 2..])
+  known = Set.of(earlier.map(one => one.identity()))
+  added = Set.of(later.map(one => one.identity())).difference(known)
+  filled_in = earlier.filter(one => has_text_of(later, one) and not has_text_of(earlier, one))
+  with_tool(() => {
+    expect build_from(earlier) == CommandResult {}
+    printed = update_with("<mediawiki/>" + later.map(one => one.exported()).join(""))
+    expect printed.words().filter_map(word => word.to_int())
+      == [added.size, Set.of(filled_in.map(one => one.identity())).size]
+  })
+}
+
+test "an update stands if nobody reads its report" with scenarios {
+  with_tool(() => {
+    write_file("more.xml", more_moon)
+    process = start_command("update index more.xml")
+    process.close_output()
+    expect process.wait_for_exit(1m) == 141
+    expect run_command("count index dust").stdout == "1\n"
   })
 }
 
