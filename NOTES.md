@@ -41,7 +41,7 @@
 - A revision is new if the index had no copy of it, so one that only moves isn't. A text is filled in if the index had its revision without text, and now has the text.
 - Each new revision whose parent its article lacks after the update gets a gap line, in `locate`'s order. Gaps aren't failures. If only printing the report fails, the update stands.
 - Updates of one index take turns, and each keeps its turn while it reads its exports. A build waits for its turn only to save, and a search never waits.
-- If something else replaces or removes the index during an update, the update saves nothing, and exits with 3.
+- If another program changes or removes the index during an update, the update saves nothing, and exits with 3.
 - Repeating an update doesn't grow the index.
 - If the index can't be saved where it's to go, as when its folder doesn't exist or can't be written to, `build` fails before it reads any export.
 - `build` and `update` refuse over 1 TB of text, since positions take 40 bits. They also refuse input that outgrows their sorts' 32-bit numbers, which takes gigabytes of text that doesn't repeat.

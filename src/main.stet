@@ -70,29 +70,69 @@ fn build(sources: [cli.FileOrDash], out: cli.File) fails Failure {
   var builder = Builder(core_count: cores.count())
   add_exports(edit builder, sources)
   parts = builder.finish() catch e { fail Failure.bad_data("{e}") }
-  check_output(out)  // Reading may have taken hours.
+  _turn = wait_for_turn(out.path())  // Otherwise an update could save over this.
+  check_output(out)                  // Reading may have taken hours.
   save(out.path(), parts)
 }
 
 fn update(index: cli.File, sources: [cli.FileOrDash]) fails Failure {
-  cores.use_huge_pages()
-  var builder = resume(index)
+  read_index(index, _ => {})
   check_can_save(index.path())
-  add_exports(edit builder, sources)
-  (parts, news) = builder.finish_update() catch e { fail Failure.bad_data("{e}") }
-  save(index.path(), parts)
+  news = update_in_turn(index, sources)
   io.with_stdout(add => add(news)) catch e {
     fail Failure.write_failed("the index was updated, but the report is incomplete: {e.text()}")
   }
 }
 
-fn resume(index: cli.File) -> Builder fails Failure {
-  Builder.resume(
-    index_file.open(Source.of(io.open(index.path()))),
-    core_count: cores.count(),
-  ) catch e {
+// Returns the report, which is printed after the turn so that a slow reader holds up nobody.
+fn update_in_turn(index: cli.File, sources: [cli.FileOrDash]) -> Text fails Failure {
+  turn = wait_for_turn(index.path())
+  cores.use_huge_pages()
+  var builder = read_index(index, saved => Builder.resume(saved, core_count: cores.count()))
+  add_exports(edit builder, sources)
+  (parts, news) = builder.finish_update() catch e { fail Failure.bad_data("{e}") }
+  check_unchanged(index, turn)
+  save(index.path(), parts)
+  news
+}
+
+fn read_index<T: Owned, E: Shown>(index: cli.File, use: fn(index_file.Saved) -> T fails E) -> T
+    fails Failure {
+  use(index_file.open(Source.of(io.open(index.path())))) catch e {
     if e is io.Error(problem) { fail Failure.refused(problem.unquoted()) }
     fail Failure.bad_data("{index.text()}: {e}")
+  }
+}
+
+// The right to replace a file, which lasts until this is dropped.
+type Turn { locked: io.File, stat: io.Stat }
+
+// Returns none if there's no file. The lock is on the index itself, so nothing is left beside it.
+// A save puts a new file in its place, and then whoever was waiting has to lock that one.
+fn wait_for_turn(path: Path) -> Turn? fails Failure {
+  {
+    while io.stat(path) is some(found) and found.kind is :file {
+      file = io.open_to_write(path, create: false)
+      file.lock()
+      stat = file.stat()
+      if io.stat(path) is some(now) and now.is_same_file(stat) {
+        return Turn { locked: file, stat }
+      }
+    }
+  } catch e {
+    fail Failure.write_failed(e.unquoted())
+  }
+
+  none
+}
+
+// Other programs don't wait for a turn.
+fn check_unchanged(index: cli.File, turn: Turn?) fails Failure {
+  now = io.stat(index.path()) catch e { fail Failure.write_failed(e.unquoted()) }
+  if now is none or now != turn?.stat {
+    fail Failure.write_failed(
+      "{index.text()}: something else changed it, so the update wasn't saved"
+    )
   }
 }
 

@@ -1064,6 +1064,8 @@ test "whatever fails in an update, the index is the old one or the new one" with
 table Concurrent | arguments: Str {
   build_moon     | "build -o index moon.xml"
   build_brie     | "build -o index brie.xml"
+  update_moon    | "update index more_moon.xml"
+  update_brie    | "update index more_brie.xml"
   count          | "count index cheese"
 }
 
@@ -1071,7 +1073,47 @@ test "two commands at once act as if one ran after the other" (
   first: Concurrent,
   second: Concurrent,
 ) with scenarios {
-  with_tool(() => check_concurrent(first.arguments, second.arguments))
+  with_tool(() => {
+    write_file("more_moon.xml", more_moon)
+    write_file("more_brie.xml", export("Brie", [revision(7, 3, "Di", "cheese")]))
+    check_concurrent(first.arguments, second.arguments)
+  })
+}
+
+test "updates take turns and lose nothing, while a search answers at once" with scenarios {
+  with_tool(() => {
+    slow = start_command("update index -")
+    expect slow.wait_for_exit(1s) is none
+    waiting = List.filled_by(3, i => {
+      write_file("{i}.xml", export("T", [revision(10 + i, 0, "Ann", "dust")]))
+      start_command("update index {i}.xml")
+    })
+
+    for process in waiting { expect process.wait_for_exit(1s) is none }
+    expect run_command("count index dust") == CommandResult { stdout: "0\n" }
+    slow.type_text(more_moon)
+    slow.close_input()
+    for process in waiting { expect process.wait_for_exit(1m) == 0 }
+    expect slow.wait_for_exit(1m) == 0
+    expect run_command("count index dust").stdout == "4\n"
+  })
+}
+
+test "an update saves nothing if another program changes or removes the index" with scenarios {
+  with_tool(() => {
+    process = start_command("update index -")
+    expect process.wait_for_exit(1s) is none
+    is_removed = each(false, true)
+    write_file("index", moon)
+    if is_removed {
+      scenarios.main_host().edit_disk(disk => _ = disk.files.swap_remove("index"))
+    }
+
+    process.type_text(more_moon)
+    process.close_input()
+    expect process.wait_for_exit(1m) == 3
+    expect read_file("index") == if is_removed { none } else { moon }
+  })
 }
 
 test "a reader that goes away ends the tool with 141" with scenarios {
