@@ -3,6 +3,7 @@
 Usage: python3 watchlist.py FOLDER [SHARE]
 
 The export has 200 articles, about 140,000 revisions and 6 GB of text, or that share of them.
+day01.xml to day30.xml, for updates.py, each have the next three edits of every article.
 """
 import itertools
 import json
@@ -46,7 +47,7 @@ def versions(count):
     """Yields an article's sentences after each edit."""
     sentences = [sentence() for _ in range(22)]
     final_size = min(900, 330 + count // 3)
-    for _ in range(count):
+    while True:
         yield sentences
         at = rng.randrange(len(sentences))
         if rng.random() < 1 / 14:
@@ -82,13 +83,15 @@ def write_revision(export, number, parent, text):
 folder, share = Path(sys.argv[1]), float((sys.argv[2:] or [1])[0])
 counts = [8000, 7500, 7000, 6000, 5500, 5000, 4000, 3500, 3000, 2500] + [rng.randint(200, 730) for _ in range(190)]
 rng.shuffle(counts)
-phrases, number = [], 10**8
+phrases, number, articles = [], 10**8, []
+opening = b'<mediawiki version="0.11">\n  <siteinfo>\n    <dbname>enwiki</dbname>\n  </siteinfo>\n'
 with open(folder / "watchlist.xml", "wb") as export:
-    export.write(b'<mediawiki version="0.11">\n  <siteinfo>\n    <dbname>enwiki</dbname>\n  </siteinfo>\n')
+    export.write(opening)
     for page, count in enumerate(counts[:round(200 * share)]):
-        export.write(f"  <page>\n    <title>{words(2, 3).title()} {page}</title>\n    <id>{page}</id>\n".encode())
-        parent, quoted = 0, rng.randrange(count)
-        for i, sentences in enumerate(itertools.islice(versions(count), count)):
+        heading = f"  <page>\n    <title>{words(2, 3).title()} {page}</title>\n    <id>{page}</id>\n".encode()
+        export.write(heading)
+        parent, quoted, history = 0, rng.randrange(count), versions(count)
+        for i, sentences in enumerate(itertools.islice(history, count)):
             number += rng.randint(1, 9999)
             write_revision(export, number, parent, b"".join(sentences))
             parent = number
@@ -98,7 +101,20 @@ with open(folder / "watchlist.xml", "wb") as export:
                 size = rng.randint(2, 10)
                 phrases.append(" ".join(found[:size + 2 * (len(" ".join(found[:size])) < 12)]))
         export.write(b"  </page>\n")
+        articles.append((heading, history, [parent]))
     export.write(b"</mediawiki>\n")
+
+for day in range(1, 31):
+    with open(folder / f"day{day:02}.xml", "wb") as export:
+        export.write(opening)
+        for heading, history, ids in articles:
+            export.write(heading)
+            for sentences in itertools.islice(history, 3):
+                number += rng.randint(1, 9999)
+                write_revision(export, number, ids[-1], b"".join(sentences))
+                ids.append(number)
+            export.write(b"  </page>\n")
+        export.write(b"</mediawiki>\n")
 
 common = ["{{citation needed", "<ref>", "{{cite web", "which", " were ", "<ref name=", "from"]
 commands = itertools.cycle(["history", "count", "history", "locate", "history"])
