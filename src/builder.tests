@@ -147,3 +147,14 @@ test "an index from before updates answers as it did, but can't be resumed" {
   expect saved.count("ana") == 3 and history_of(saved, 0) == ("T", [0, 9, 19])
   expect Builder.resume(saved) fails TooOld {}
 }
+
+// The first release that had updates built this. If a change to the cutter breaks this test, saved
+// pieces no longer fit new ones, so indexes need a new format.
+const with_pieces: [u8] = embed "legacy/words.index"
+
+test "an index that's already saved can still be resumed" {
+  text = List.filled_by(500, i => "word {i} ").join("")
+  (first, second) = (page("T", 1, 0, text), page("T", 2, 0, text.replace("77", "7")))
+  expect extended(copy with_pieces, samples.export([second]), Settings {})
+    == extended(none, samples.export([first, second]), Settings {})
+}

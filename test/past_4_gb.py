@@ -77,3 +77,9 @@ assert len(matches[COMMON]) > 250_000
 headings = [line for line in run("history", "index", COMMON) if line and not line.startswith(" ")]
 assert headings == [f"{title}: in {len(articles[title]):,} of {len(articles[title]):,} revisions, including the latest"
                     for title in ["Early", "Late"]]
+
+# An update restores all those texts, and adds one after them.
+export = (f"<mediawiki><page><title>Late</title><revision><id>{revision + 1}</id>"
+          f"<timestamp>2020-01-01T00:00:00Z</timestamp><text>{HOAX}</text></revision></page></mediawiki>")
+subprocess.run([PROGRAM, "update", "index", "-"], input=export.encode(), check=True)
+assert run("locate", "index", HOAX) == matches[HOAX] + [f"Late\t{revision + 1}\t0"]
