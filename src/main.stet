@@ -76,6 +76,10 @@ fn build(sources: [cli.FileOrDash], out: cli.File) fails Failure {
 }
 
 fn update(index: cli.File, sources: [cli.FileOrDash]) fails Failure {
+  // No export is read unless the index could be saved, and nothing is printed unless it has been.
+  claim before update_in_turn(_, _) { check_can_save returned _ }
+  claim before io.with_stdout(_) { update_in_turn returned _ }
+
   read_index(index, _ => {})
   check_can_save(index.path())
   news = update_in_turn(index, sources)
@@ -86,14 +90,30 @@ fn update(index: cli.File, sources: [cli.FileOrDash]) fails Failure {
 
 // Returns the report, which is printed after the turn so that a slow reader holds up nobody.
 fn update_in_turn(index: cli.File, sources: [cli.FileOrDash]) -> Text fails Failure {
+  // The index is read in this update's turn, and is known to be sound before any export is read.
+  claim before resume(_) { wait_for_turn returned _ }
+  claim before add_exports(_, _) { resume returned _ }
+
+  // Only a save changes it, and that comes after every export has been read and accepted.
+  claim never uses files except [files.read, wait_for_turn, save]
+  claim before save(_, _) {
+    add_exports returned _ and Builder.finish_update returned _ and check_unchanged returned _
+  }
+
+  claim if succeeds { save returned _ }
+
   turn = wait_for_turn(index.path())
   cores.use_huge_pages()
-  var builder = read_index(index, saved => Builder.resume(saved, core_count: cores.count()))
+  var builder = resume(index)
   add_exports(edit builder, sources)
   (parts, news) = builder.finish_update() catch e { fail Failure.bad_data("{e}") }
   check_unchanged(index, turn)
   save(index.path(), parts)
   news
+}
+
+fn resume(index: cli.File) -> Builder fails Failure {
+  read_index(index, saved => Builder.resume(saved, core_count: cores.count()))
 }
 
 fn read_index<T: Owned, E: Shown>(index: cli.File, use: fn(index_file.Saved) -> T fails E) -> T
@@ -137,6 +157,8 @@ fn check_unchanged(index: cli.File, turn: Turn?) fails Failure {
 }
 
 fn save(path: Path, parts: [List<u8>]) fails Failure {
+  claim if succeeds { io.save_with returned _ }
+
   io.save_with(path, add => container.write(parts, add)) catch e {
     fail Failure.write_failed(e.unquoted())
   }
@@ -166,6 +188,10 @@ fn check_can_save(path: Path) fails Failure {
 }
 
 fn add_exports(edit builder: Builder, sources: [cli.FileOrDash]) fails Failure {
+  claim if succeeds {
+    add_export.calls.size == sources.size and add_export never failed
+  }
+
   for source in sources {
     add_export(edit builder, source.path()) catch e {
       if e is io.Error(problem) { fail Failure.refused(problem.unquoted()) }

@@ -47,9 +47,19 @@ fn gaps(revisions: [Revision], articles: [Size], first_new: Size) -> List<Gap> {
   }
 
   var present = Set<(Size, Int)>(), found = List<Gap>()
-  for number, revision in revisions { present.add((articles[number], revision.id)) }
+  for number, revision in revisions {
+    invariant every key in present { has_revision(revisions, articles, key.0, key.1) }
+
+    present.add((articles[number], revision.id))
+  }
 
   for number in first_new..revisions.size {
+    invariant every done in first_new..number {
+      if revisions[done].parent is some(parent) {
+        found.has(Gap { number: done, parent }) or present.has((articles[done], parent))
+      }
+    }
+
     parent = revisions[number].parent else continue
     if not present.has((articles[number], parent)) { found.push(Gap { number, parent }) }
   }
