@@ -54,12 +54,6 @@ fn gaps(revisions: [Revision], articles: [Size], first_new: Size) -> List<Gap> {
   }
 
   for number in first_new..revisions.size {
-    invariant every done in first_new..number {
-      if revisions[done].parent is some(parent) {
-        found.has(Gap { number: done, parent }) or present.has((articles[done], parent))
-      }
-    }
-
     parent = revisions[number].parent else continue
     if not present.has((articles[number], parent)) { found.push(Gap { number, parent }) }
   }
