@@ -79,6 +79,7 @@ fn update(index: cli.File, sources: [cli.FileOrDash]) fails Failure {
   // No export is read unless the index could be saved, and nothing is printed unless it has been.
   claim before update_in_turn(_, _) { check_can_save returned _ }
   claim before io.with_stdout(_) { update_in_turn returned _ }
+  claim never uses files except [files.read, check_can_save, update_in_turn]
 
   read_index(index, _ => {})
   check_can_save(index.path())
