@@ -1,19 +1,20 @@
 # Notes
 
 ## Open questions
-- **Does a parent join two pages if the child's own page has a revision with that id too?** Today it doesn't, since that revision is taken to be the parent. Joining them would refuse two unnamed wikis that merely reuse the same numbers, and those build today.
-- **Should a parent join two pages that have different titles and no ids?** Today it doesn't, just as a revision in common doesn't, since nothing shows that only the title changed.
+- **With `--skip-blanks`, who removed a phrase that was there before a blanking and isn't there after it?** Today nobody is named: the blanking gets no row, and the revision after it says "gone by". The ticket compares that revision with the one before the blanking, which would credit its editor with the removal. But they edited an empty page, so rule 3 forbids it. The other way to keep rule 3 would be to report such a blanking after all.
 
 ## Rules that must always hold
 1. A count is what I'd get by searching every revision separately, and the places listed are those same matches.
 2. A match never spans two revisions.
 3. Nobody is credited with adding a phrase, or bringing it back, unless the revision before theirs lacked it. Nobody is credited with removing one unless the revision before theirs had it. Where an article's revisions name their parents, that has to be their own revision's parent.
-4. No edit that added, removed or brought back the phrase is missing from the report.
+4. No edit that added, removed or brought back the phrase is missing from the report. The only exception is that `--skip-blanks` leaves out a blanking that it passes over, and the edit just after it if that only restores the phrase.
 5. The index keeps at most two position samples per run, so its size follows how much changed. The one copied sample for each 4 MB of text doesn't count. That holds however often it's updated.
 6. A malformed or incomplete export is refused, and so is a damaged index. A build that fails, or an update that's refused or can't be saved, leaves my old index as it was.
 7. Each revision in my exports is indexed exactly once, or the build or update is refused.
 8. A search that couldn't see every revision's text says so.
 9. An updated index answers just as one built from all the same exports in the same order.
+10. `--skip-blanks` changes no row of an article that has no empty revision.
+11. A search or `stats` never changes a file, and a build changes only its output.
 
 ## Other rules
 - The input is MediaWiki XML.
@@ -24,6 +25,7 @@
 - Only a revision's main text is searched, and not its title or its edit summary.
 - Articles are listed in the order in which they were first read. Their revisions are ordered by time, and then by id.
 - An article is known by its wiki, its title and its page's id, or by the first two if an export gives no id. Pages that differ in just the title or just the id are still one article, under its newest title, if they have a revision in common, or if a revision of one names a revision of the other as its parent.
+- A parent doesn't join two pages if the child's own page has a revision with that id too. Neither a parent nor a revision in common joins pages that have different titles and no ids.
 - Within a wiki, copies with the same revision id and time are one revision, whatever their pages. Its text, editor and summary come from the first copy that has its text. So does its parent, unless that copy names none and another does. Only that parent counts, for credits, renames and gaps alike.
 - A revision that's in several articles belongs only to the one in which it was read last. The others keep the rest of their revisions, and one that's left with none is no longer an article, in `stats` too. A revision that has left an article no longer shows that the article names parents.
 - If an article's pages give one revision id two different times, the build or update is refused, naming the article's title and the id. That goes even if one of the two was read last in another article. In different articles, they're two revisions.
@@ -33,6 +35,10 @@
 - If a revision names a parent that isn't the one before it, as after a history merge, the revision before it counts as missing.
 - A revision that names no parent is compared with the one before it in time. But if any revision of its article names a parent, it's never credited with removing a phrase, and its row says "gone by". It can still add the phrase or bring it back.
 - The first revision of a new page adds all that it has.
+- A blanking is all the revisions in a row whose text is empty. A text that's hidden or left out isn't empty, and nor is a single space.
+- `history --skip-blanks` passes over a blanking just if the revisions on both sides of it have text that was searched, and each of its revisions, and the one after it, names the revision before as its parent or names none. Its revisions then get no rows, and the one after it is compared with the one before it.
+- With `--skip-blanks`, headings and the "not searched" line still count every revision. The columns' widths and the note on "present by" follow the rows that are printed.
+- `--skip-blanks` may stand anywhere after `history` and before `--`, and works on any saved index. The other commands refuse it, with exit code 2.
 - "The latest" in a report is the latest revision that was indexed.
 - Control characters in titles, names and summaries are printed as U+FFFD.
 - `build` replaces only an index or an empty file.
