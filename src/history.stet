@@ -2,18 +2,21 @@
 import ./catalog { Record }
 
 // The first three credit an edit. The others are for a revision that differs from the last one that
-// can be seen, when the one before it can't be, so that the change may be someone else's.
+// can be seen, when the one before it can't be or is passed over, so that the change may be someone
+// else's.
 pub type Change = added | brought_back | removed | present_by | gone_by
 
 // Returns the change that each of an article's revisions made, if any. They have to be oldest
 // first, and `has_phrase` says which have the phrase.
-pub fn changes(revisions: [Record], has_phrase: [Bool]) -> List<Change?> {
+pub fn changes(revisions: [Record], has_phrase: [Bool], skip_blanks: Bool) -> List<Change?> {
   require has_phrase.size == revisions.size
 
   claim result.size == revisions.size
 
   // Every revision gets exactly the change that the rules give it.
-  claim every at, change in result { change == expected_change(revisions, has_phrase, at) }
+  claim every at, change in result {
+    change == expected_change(revisions, has_phrase, skip_blanks, at)
+  }
 
   // Nobody is blamed for a phrase that was already there, or may have been.
   claim every at, change in result {
@@ -42,19 +45,24 @@ pub fn changes(revisions: [Record], has_phrase: [Bool]) -> List<Change?> {
   }
 
   names_parents = revisions.any(revision => revision.parent is not none)
+  is_skipped = if skip_blanks { passed_over(revisions) } else { List.filled(revisions.size, false) }
   var found = List<Change?>(), was_present = false, was_ever_present = false
   for at, revision in revisions {
-    invariant was_present == was_last_seen(revisions, has_phrase, at)
-    invariant was_ever_present == was_ever_seen(revisions, has_phrase, at)
+    invariant was_present == was_last_seen(revisions, has_phrase, skip_blanks, at)
+    invariant was_ever_present == was_ever_seen(revisions, has_phrase, skip_blanks, at)
 
-    if not revision.has_text or has_phrase[at] == was_present {
+    if not revision.has_text or is_skipped[at] or has_phrase[at] == was_present {
       found.push(none)
       continue
     }
 
     // It may have started a page that was merged into this one, and so had nothing to remove.
     may_be_new_page = names_parents and revision.parent is none
-    is_certain = can_see_before(revisions, at) and (has_phrase[at] or not may_be_new_page)
+
+    // If a phrase doesn't come back after a blanking, the next editor had nothing to remove either.
+    is_inherited = at > 0 and has_phrase[at] == has_phrase[at - 1]
+    is_certain =
+      can_see_before(revisions, at) and not is_inherited and (has_phrase[at] or not may_be_new_page)
     found.push(classify(is_certain, has_phrase[at], was_ever_present))
     was_present = has_phrase[at]
     was_ever_present = true
@@ -80,8 +88,67 @@ fn can_see_before(revisions: [Record], at: Size) -> Bool {
   revisions[at - 1].has_text and (parent is none or parent == revisions[at - 1].id)
 }
 
-pub spec fn expected_change(revisions: [Record], has_phrase: [Bool], at: Int) -> Change? {
-  if not (0 <= at < revisions.size == has_phrase.size) or not revisions[at].has_text { return none }
+// Returns whether each revision is in a blanking where the history is unbroken.
+fn passed_over(revisions: [Record]) -> List<Bool> {
+  claim result.size == revisions.size
+  claim every at, is_passed in result { is_passed == is_passed_over(revisions, at) }
+
+  var passed = List.filled(revisions.size, false)
+  var last_full: Size? = none  // It's forgotten if the history breaks after it.
+  for at, revision in revisions {
+    if not revision.has_text or not can_see_before(revisions, at) { last_full = none }
+    if revision.has_text and revision.size > 0 {
+      if last_full is some(before) { passed[before + 1..at].fill(true) }
+      last_full = at
+    }
+  }
+
+  passed
+}
+
+spec fn is_blank(revision: Record) -> Bool { revision.has_text and revision.size == 0 }
+
+// Whether all that's between two revisions is one whole blanking, or nothing, with no break.
+spec fn are_linked(revisions: [Record], before: Int, after: Int) -> Bool {
+  0 <= before < after < revisions.size
+    and revisions[before].has_text
+    and not is_blank(revisions[before])
+    and revisions[after].has_text
+    and not is_blank(revisions[after])
+    and (every at in before + 1..after { is_blank(revisions[at]) })
+    and every at in before + 1..after + 1 {
+      revisions[at].parent is none or revisions[at].parent == revisions[at - 1].id
+    }
+}
+
+spec fn is_passed_over(revisions: [Record], at: Int) -> Bool {
+  any before in 0..at {
+    any after in at + 1..revisions.size { are_linked(revisions, before, after) }
+  }
+}
+
+spec fn is_visible(revisions: [Record], skip_blanks: Bool, at: Int) -> Bool {
+  0 <= at < revisions.size
+    and revisions[at].has_text
+    and not (skip_blanks and is_passed_over(revisions, at))
+}
+
+pub spec fn expected_change(
+  revisions: [Record],
+  has_phrase: [Bool],
+  skip_blanks: Bool,
+  at: Int,
+) -> Change? {
+  if revisions.size != has_phrase.size or not is_visible(revisions, skip_blanks, at) { return none }
+
+  // After a blanking, only a difference from the revision before it counts, and the editor is
+  // credited with that only if their own edit made it.
+  if skip_blanks and is_passed_over(revisions, at - 1) {
+    if has_phrase[at] == was_last_seen(revisions, has_phrase, skip_blanks, at) { return none }
+    if has_phrase[at] == has_phrase[at - 1] {
+      return if has_phrase[at] { :present_by } else { :gone_by }
+    }
+  }
 
   is_new_page = at == 0 and revisions[at].parent is none
   follows_visible = at > 0
@@ -89,7 +156,7 @@ pub spec fn expected_change(revisions: [Record], has_phrase: [Bool], at: Int) ->
     and (revisions[at].parent else revisions[at - 1].id) == revisions[at - 1].id
 
   if not is_new_page and not follows_visible {
-    if has_phrase[at] == was_last_seen(revisions, has_phrase, at) { return none }
+    if has_phrase[at] == was_last_seen(revisions, has_phrase, skip_blanks, at) { return none }
     return if has_phrase[at] { :present_by } else { :gone_by }
   }
 
@@ -100,7 +167,7 @@ pub spec fn expected_change(revisions: [Record], has_phrase: [Bool], at: Int) ->
     return if is_orphan { :gone_by } else { :removed }
   }
 
-  if was_ever_seen(revisions, has_phrase, at) { :brought_back } else { :added }
+  if was_ever_seen(revisions, has_phrase, skip_blanks, at) { :brought_back } else { :added }
 }
 
 // Whether a revision names a parent that's known to have had the phrase.
@@ -111,18 +178,18 @@ spec fn parent_had_phrase(revisions: [Record], has_phrase: [Bool], child: Record
 }
 
 // Whether the latest visible revision before this one has the phrase.
-spec fn was_last_seen(revisions: [Record], has_phrase: [Bool], at: Int) -> Bool {
+spec fn was_last_seen(revisions: [Record], has_phrase: [Bool], skip_blanks: Bool, at: Int) -> Bool {
   if not (0 < at <= revisions.size == has_phrase.size) { return false }
-  if revisions[at - 1].has_text {
+  if is_visible(revisions, skip_blanks, at - 1) {
     has_phrase[at - 1]
   } else {
-    was_last_seen(revisions, has_phrase, at - 1)
+    was_last_seen(revisions, has_phrase, skip_blanks, at - 1)
   }
 }
 
 // Whether any visible revision before this one has it.
-spec fn was_ever_seen(revisions: [Record], has_phrase: [Bool], at: Int) -> Bool {
+spec fn was_ever_seen(revisions: [Record], has_phrase: [Bool], skip_blanks: Bool, at: Int) -> Bool {
   if not (0 < at <= revisions.size == has_phrase.size) { return false }
-  (revisions[at - 1].has_text and has_phrase[at - 1])
-    or was_ever_seen(revisions, has_phrase, at - 1)
+  (is_visible(revisions, skip_blanks, at - 1) and has_phrase[at - 1])
+    or was_ever_seen(revisions, has_phrase, skip_blanks, at - 1)
 }

@@ -54,7 +54,12 @@ test "a changed file with a correct checksum can't crash a search" {
 }
 
 fn search_every_way(file: [u8], phrase: Str) {
-  for question in [Question.locate(phrase), :history(phrase), :stats] {
+  for question in [
+    Question.locate(phrase),
+    :history(phrase, false),
+    :history(phrase, true),
+    :stats,
+  ] {
     _ = report.of(:memory(file), question) catch Damaged {} {}
   }
 

@@ -13,11 +13,16 @@ type Command =
   | update(index: cli.File, exports: Exports)  // add the revisions of more exports to an index
   | count(index: cli.File, phrase: Typed)  // count the matches in all the revisions
   | locate(index: cli.File, phrase: Typed)  // list each match's article, revision and byte offset
-  | history(index: cli.File, phrase: Typed)  // show the edits that added and removed a phrase
+  // show the edits that added and removed a phrase
+  | history(index: cli.File, phrase: Typed, History)
   | stats(index: cli.File)  // show what an index holds, and its size
 
 data Build {
   out: cli.File,  // where to save the index
+}
+
+data History {
+  skip_blanks: Bool,  // pass over the edits that blanked a page and restored it
 }
 
 type Exports = List<cli.FileOrDash> where it.size > 0
@@ -58,7 +63,7 @@ fn run(command: Command) fails Failure {
     :update(file, sources) => update(file, sources)
     :count(file, phrase) => query(file, :count(phrase_of(phrase)))
     :locate(file, phrase) => query(file, :locate(phrase_of(phrase)))
-    :history(file, phrase) => query(file, :history(phrase_of(phrase)))
+    :history(file, phrase, options) => query(file, :history(phrase_of(phrase), options.skip_blanks))
     :stats(file) => query(file, :stats)
   }
 }

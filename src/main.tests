@@ -1123,3 +1123,147 @@ test "a reader that goes away ends the tool with 141" with scenarios {
     expect process.wait_for_exit(1m) == 141
   })
 }
+
+const blanked = (
+  page_with_id("Moon", 1, [
+    on_day(1, 1, 0, "Ann", "rock"),
+    on_day(2, 2, 1, "Bob", "rock cheese"),
+    on_day(3, 3, 2, "Cat", ""),
+    on_day(4, 4, 3, "Dan", "rock cheese"),
+    on_day(5, 5, 4, "Eve", "rock"),
+  ])
+    + page_with_id("Mars", 2, [
+      on_day(1, 11, 0, "Fay", "cheese"),
+      on_day(2, 12, 11, "Gus", ""),
+      on_day(3, 13, 12, "Hal", ""),
+      on_day(4, 14, 13, "Ida", "red cheese"),
+      on_day(5, 15, 14, "Jon", " "),
+      on_day(6, 16, 15, "Kim", "red cheese"),
+      on_day(7, 17, 16, "Lee", ""),
+    ])
+    + page_with_id("Venus", 3, [
+      on_day(1, 21, 0, "Max", "cheese"),
+      on_day(2, 22, 21, "Ned", ""),
+      on_day(3, 23, 22, "Oli", none),
+      on_day(4, 24, 23, "Pam", "cheese"),
+      on_day(5, 25, 24, "Ray", ""),
+      on_day(7, 27, 26, "Sue", "cheese"),
+    ])
+    + page_with_id("Pluto", 4, [
+      on_day(1, 31, 0, "Tom", "ice"),
+      on_day(2, 32, 0, "Uma", ""),
+      on_day(3, 33, 0, "Val", "ice cheese"),
+    ])
+).replace("<text></text>", "<text bytes='0' />")
+
+test "history passes over a blanking on request, if the history is unbroken there" with scenarios {
+  with_tool(() => {
+    expect run_command("build -o index -", input: blanked) == CommandResult {}
+    skipped = run_command("history --skip-blanks index cheese")
+    expect skipped.exit_code == 0 and skipped.stderr == warning("1 of 21 revisions")
+    expect skipped.stdout == """
+      Moon: in 2 of 5 revisions, but not the latest
+        added    2024-01-02T00:00:00Z  revision 2  Bob
+        removed  2024-01-05T00:00:00Z  revision 5  Eve
+
+      Mars: in 3 of 7 revisions, but not the latest
+        added         2024-01-01T00:00:00Z  revision 11  Fay
+        removed       2024-01-05T00:00:00Z  revision 15  Jon
+        brought back  2024-01-06T00:00:00Z  revision 16  Kim
+        removed       2024-01-07T00:00:00Z  revision 17  Lee
+
+      Venus: in 3 of 6 revisions, including the latest
+        added       2024-01-01T00:00:00Z  revision 21  Max
+        removed     2024-01-02T00:00:00Z  revision 22  Ned
+        present by  2024-01-04T00:00:00Z  revision 24
+        removed     2024-01-05T00:00:00Z  revision 25  Ray
+        present by  2024-01-07T00:00:00Z  revision 27
+
+      Pluto: in 1 of 3 revisions, including the latest
+        added  2024-01-03T00:00:00Z  revision 33  Val
+
+      "Present by" and "gone by" credit nobody, as the revision before is hidden or missing.
+
+      """
+    expect run_command("history index rock").stdout == """
+      Moon: in 4 of 5 revisions, including the latest
+        added         2024-01-01T00:00:00Z  revision 1  Ann
+        removed       2024-01-03T00:00:00Z  revision 3  Cat
+        brought back  2024-01-04T00:00:00Z  revision 4  Dan
+
+      """
+    expect run_command("history index ice --skip-blanks").stdout == """
+      Pluto: in 2 of 3 revisions, including the latest
+        added  2024-01-01T00:00:00Z  revision 31  Tom
+
+      """
+  })
+}
+
+test "a blanking is passed over once an update has mended the history around it" with scenarios {
+  day = page_with_id("Mars", 2, [on_day(8, 18, 17, "Wes", "red cheese")])
+    + page_with_id("Venus", 3, [
+      on_day(3, 23, 22, "Oli", "cheese"),
+      on_day(6, 26, 25, "Xan", "cheese"),
+    ])
+
+  with_tool(() => {
+    expect run_command("build -o index -", input: blanked) == CommandResult {}
+    expect update_with(day) == "2 new revisions, 1 text filled in\n"
+    expect run_command("history index --skip-blanks cheese").stdout == """
+      Moon: in 2 of 5 revisions, but not the latest
+        added    2024-01-02T00:00:00Z  revision 2  Bob
+        removed  2024-01-05T00:00:00Z  revision 5  Eve
+
+      Mars: in 4 of 8 revisions, including the latest
+        added         2024-01-01T00:00:00Z  revision 11  Fay
+        removed       2024-01-05T00:00:00Z  revision 15  Jon
+        brought back  2024-01-06T00:00:00Z  revision 16  Kim
+
+      Venus: in 5 of 7 revisions, including the latest
+        added  2024-01-01T00:00:00Z  revision 21  Max
+
+      Pluto: in 1 of 3 revisions, including the latest
+        added  2024-01-03T00:00:00Z  revision 33  Val
+
+      """
+  })
+}
+
+test "whoever rewrites a blanked page isn't blamed for what it lost" with scenarios {
+  with_tool(() => {
+    input = export("T", [
+      revision(1, 0, "Ann", "ab"),
+      revision(2, 1, "Bob", ""),
+      revision(3, 2, "Cy", "b"),
+    ])
+    expect run_command("build -o index -", input: input) == CommandResult {}
+    expect run_command("history --skip-blanks index ab").stdout == """
+      T: in 1 of 3 revisions, but not the latest
+        added    2020-01-01T00:01:00Z  revision 1  Ann
+        gone by  2020-01-01T00:03:00Z  revision 3
+
+      "Present by" and "gone by" credit nobody, as the revision before is hidden or missing.
+
+      """
+  })
+}
+
+test "--skip-blanks is an option only after history and before --" with scenarios {
+  with_tool(() => {
+    expect run_command("history index -- --skip-blanks")
+      == CommandResult { stdout: "No revision has the phrase.\n" }
+    for arguments in [
+      "--skip-blanks history index cheese",
+      "history index -- cheese --skip-blanks",
+      "count --skip-blanks index cheese",
+      "locate index cheese --skip-blanks",
+      "stats --skip-blanks index",
+      "build --skip-blanks -o index moon.xml",
+      "update index moon.xml --skip-blanks",
+    ] {
+      refused = run_command(arguments)
+      expect refused.exit_code == 2 and refused.stdout == ""
+    }
+  })
+}

@@ -14,7 +14,7 @@ import ./answers { Damaged, Places, Totals }
 
 pub type Phrase = Text where not it.is_empty()
 
-pub type Question = count(Phrase) | locate(Phrase) | history(Phrase) | stats
+pub type Question = count(Phrase) | locate(Phrase) | history(Phrase, skip_blanks: Bool) | stats
 
 // A search has a warning if it couldn't see every revision's text.
 pub type Report { output: Output, pub readonly warning: Text? }
@@ -44,7 +44,7 @@ fn share(part: Int, revisions: Int) -> Text {
 }
 
 fn answer_if_quick(saved: Saved, file_size: Size, question: Question) -> Output? {
-  if question is :locate(phrase) | :history(phrase) and saved.is_common(phrase) { return none }
+  if question is :locate(phrase) | :history(phrase, _) and saved.is_common(phrase) { return none }
   answer(saved, file_size, question)
 }
 
@@ -52,7 +52,8 @@ fn answer(saved: Saved, file_size: Size, question: Question) -> Output {
   match question {
     :count(phrase) => :text("{saved.count(phrase)}\n")
     :locate(phrase) => :listing(Listing.of(saved, saved.places(phrase, :every_match)))
-    :history(phrase) => :text(edits(saved, saved.places(phrase, :one_per_revision)))
+    :history(phrase, skip_blanks) =>
+      :text(edits(saved, saved.places(phrase, :one_per_revision), skip_blanks))
     :stats => :text(stats(saved.totals(), file_size))
   }
 }
@@ -71,10 +72,10 @@ const uncertainty_note =
 
 // Returns a section for each article that has ever had the phrase, with the edits that changed
 // that.
-fn edits(saved: Saved, places: Places) -> Text {
+fn edits(saved: Saved, places: Places, skip_blanks: Bool) -> Text {
   found = cores.map(saved.articles_with(places), number => {
     encoded = saved.article(number)
-    section(catalog.decode(encoded) else fail Damaged {}, places)
+    section(catalog.decode(encoded) else fail Damaged {}, places, skip_blanks)
   })
 
   if found.is_empty() { return "No revision has the phrase.\n" }
@@ -85,10 +86,11 @@ fn edits(saved: Saved, places: Places) -> Text {
 
 type Section { text: Text, is_uncertain: Bool }
 
-fn section(article: Article, places: Places) -> Section {
+fn section(article: Article, places: Places, skip_blanks: Bool) -> Section {
   // The credits come from this article's revisions, oldest first, and from their own places.
-  claim before edit_rows(listed, has) {
+  claim before edit_rows(listed, has, skips) {
     listed == article.records
+      and skips == skip_blanks
       and catalog.are_oldest_first(listed)
       and if places.are_in_order() { say_which_have(has, listed, places) }
   }
@@ -99,7 +101,7 @@ fn section(article: Article, places: Places) -> Section {
   has_phrase = which_have(revisions, places)
   if not has_phrase.has(true) or not catalog.check_order(revisions) { fail Damaged {} }
 
-  rows = edit_rows(revisions, has_phrase)
+  rows = edit_rows(revisions, has_phrase, skip_blanks)
   text = heading(article.title, revisions, has_phrase) + unicode.format_table(rows, [])
   Section { text, is_uncertain: rows.any(row => row.size <= name_column) }
 }
@@ -152,14 +154,14 @@ table label(change: Change) -> Str {
 const name_column = 3
 
 // Returns a row for each edit that changed whether the phrase is there, oldest first.
-fn edit_rows(revisions: [Record], has_phrase: [Bool]) -> List<List<Text>> {
+fn edit_rows(revisions: [Record], has_phrase: [Bool], skip_blanks: Bool) -> List<List<Text>> {
   require has_phrase.size == revisions.size
 
-  spec changed = changed_before(revisions, has_phrase, revisions.size)
+  spec changed = changed_before(revisions, has_phrase, skip_blanks, revisions.size)
   claim result.size == changed.size
   claim every k, at in changed {
     0 <= at < revisions.size
-      and history.expected_change(revisions, has_phrase, at) is some(change)
+      and history.expected_change(revisions, has_phrase, skip_blanks, at) is some(change)
       and shows(result[k], change, revisions[at])
   }
 
@@ -176,11 +178,11 @@ fn edit_rows(revisions: [Record], has_phrase: [Bool]) -> List<List<Text>> {
   }
 
   var rows = List<List<Text>>()
-  for at, found in history.changes(revisions, has_phrase) {
-    invariant rows.size == changed_before(revisions, has_phrase, at).size
-    invariant every k, done in changed_before(revisions, has_phrase, at) {
+  for at, found in history.changes(revisions, has_phrase, skip_blanks) {
+    invariant rows.size == changed_before(revisions, has_phrase, skip_blanks, at).size
+    invariant every k, done in changed_before(revisions, has_phrase, skip_blanks, at) {
       0 <= done < revisions.size
-        and history.expected_change(revisions, has_phrase, done) is some(change)
+        and history.expected_change(revisions, has_phrase, skip_blanks, done) is some(change)
         and shows(rows[k], change, revisions[done])
     }
 
@@ -191,10 +193,16 @@ fn edit_rows(revisions: [Record], has_phrase: [Bool]) -> List<List<Text>> {
 }
 
 // Which of the first revisions made a change.
-spec fn changed_before(revisions: [Record], has_phrase: [Bool], count: Int) -> [Int] {
+spec fn changed_before(
+  revisions: [Record],
+  has_phrase: [Bool],
+  skip_blanks: Bool,
+  count: Int,
+) -> [Int] {
   if count <= 0 { return [] }
-  is_change = history.expected_change(revisions, has_phrase, count - 1) is not none
-  changed_before(revisions, has_phrase, count - 1) + if is_change { [count - 1] } else { [] }
+  is_change = history.expected_change(revisions, has_phrase, skip_blanks, count - 1) is not none
+  changed_before(revisions, has_phrase, skip_blanks, count - 1)
+    + if is_change { [count - 1] } else { [] }
 }
 
 spec fn shows(row: [Text], change: Change, revision: Record) -> Bool {
