@@ -161,8 +161,8 @@ fn expected_edits(versions: [Version], ids: [Int]) -> List<Text> {
 }
 
 // Returns the same words of the real history, which leaves out the times.
-fn printed_edits() -> List<Text> {
-  printed = run_command("history index ab").stdout
+fn printed_edits(options: Str = "") -> List<Text> {
+  printed = run_command("history {options} index ab").stdout
   rows = printed.lines().filter(line => line.starts_with("  "))
   rows.map(row => row.words().filter(word => not word.ends_with("Z")).join(" "))
 }
@@ -1265,5 +1265,70 @@ test "--skip-blanks is an option only after history and before --" with scenario
       refused = run_command(arguments)
       expect refused.exit_code == 2 and refused.stdout == ""
     }
+  })
+}
+
+// The first two releases built these. Bob blanks "ab" and then makes it a space, and Ann restores
+// it each time.
+const blanked_in_first_release: [u8] = embed "legacy/blanked.index"
+const blanked_before_updates: [u8] = embed "legacy/blanked2.index"
+
+test "blankings are passed over in an older release's index too" with scenarios {
+  with_tool(() => {
+    write_file("index", each(blanked_in_first_release, blanked_before_updates))
+    expect printed_edits("--skip-blanks")
+      == ["added revision 1 Ann", "removed revision 4 Bob", "brought back revision 5 Ann"]
+  })
+}
+
+// Half of these revisions are drawn empty. An unexported one is a gap, if the next names a parent.
+type Step { is_blanked: Bool, otherwise: Version, names_parent: Bool }
+type Steps = List<Step> where it.size <= 24
+
+type Exported { id: Int, parent: Int, text: Str? }
+
+// Returns the revision before the blanking that this one is in, if that's to be passed over.
+fn before_blanking(all: [Exported], at: Int) -> Exported? {
+  before = try all[..at].find_last_where(one => one.text != "")
+  after = at + try all[at..].find_where(one => one.text != "")
+  if after == at or all[before].text is none or all[after].text is none { return none }
+  for i in before + 1..=after {
+    if all[i].parent != 0 and all[i].parent != all[i - 1].id { return none }
+  }
+
+  all[before]
+}
+
+test "--skip-blanks changes only the rows of an unbroken blanking and the edit after it" (
+  steps: Steps,
+) with scenarios {
+  var all = List<Exported>()
+  for i, step in steps {
+    version = if step.is_blanked { Version.blank } else { step.otherwise }
+    parent = if step.names_parent { i } else { 0 }
+    if version != :unexported { all.push(Exported { id: i + 1, parent, text: version.text }) }
+  }
+
+  input = export("T", all.map(one => revision(one.id, one.parent, "E{one.id}", one.text)))
+  with_tool(() => {
+    expect run_command("build -o index -", input: input) == CommandResult {}
+    usual = printed_edits()
+    var expected = List<Text>()
+    for at, one in all {
+      if before_blanking(all, at) is not none { continue }
+      if at > 0
+          and before_blanking(all, at - 1)?.text is some(old_text)
+          and old_text.contains("ab") {
+        if not (one.text else "").contains("ab") { expected.push("gone by revision {one.id}") }
+      } else {
+        expected += usual.filter(row => row.words().has("{one.id}"))
+      }
+    }
+
+    expect printed_edits("--skip-blanks") == expected
+    (skipped, whole) =
+      (run_command("history --skip-blanks index ab"), run_command("history index ab"))
+    expect skipped.stdout.lines()[0] == whole.stdout.lines()[0] and skipped.stderr == whole.stderr
+    expect skipped.stdout.contains("credit nobody") == expected.any(row => row.contains(" by "))
   })
 }

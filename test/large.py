@@ -95,6 +95,14 @@ report = run("history", "large.index", "<ref>")
 headings = {line.split(" of ")[0] for line in report if line.startswith("Article")}
 assert headings == {f"{title}: in {count:,}" for title, count in with_ref.items()}
 
+# Only a blanking ever removes that phrase. Unless it's the latest revision, the page is restored.
+assert any(line.startswith("  brought back") for line in report)
+skipped = run("history", "--skip-blanks", "large.index", "<ref>")
+expected = []
+for heading in (line for line in report if line.startswith("Article")):
+    expected += [heading, "added"] + ["removed"] * heading.endswith("but not the latest")
+assert [line.split()[0] if line.startswith(" ") else line for line in skipped if line] == expected
+
 # A file is read on all cores and a pipe in order, which has to give the same index.
 subprocess.run('cat large.xml | "$PROGRAM" build -o piped.index -', shell=True, check=True)
 assert filecmp.cmp("large.index", "piped.index", shallow=False)
