@@ -42,6 +42,23 @@ Build is cli.Cli { out as "-o --out INDEX" }
 // Each case holds the message for the user.
 type Failure = bad_data(Text) | refused(Text) | write_failed(Text)
 
+// The limits can't tell commands apart, so they let any command write its first operand. These
+// claims narrow that. A file is changed only by a save, and is opened for writing only to lock it.
+claim never uses files except [files.read, io.save_with, io.open_to_write, io.File.lock]
+claim before io.save_with(path, _, _) { is_output(path) }
+claim before io.open_to_write(path, create, _) { is_output(path) and not create }
+
+// Whether the command line asks for this file to be written.
+spec fn is_output(path: Path) -> Bool {
+  any cli.read<Command>(_, _, _, _, _) returned command {
+    match command {
+      :build(_, options) => path == options.out.path()
+      :update(index, _) => path == index.path()
+      :count(_, _) | :locate(_, _) | :history(_, _, _) | :stats(_) => false
+    }
+  }
+}
+
 fn main() -> u8 {
   command = cli.read<Command>("revsearch") catch e { return cli.report(e) }
   run(command) catch failure {

@@ -1332,3 +1332,39 @@ test "--skip-blanks changes only the rows of an unbroken blanking and the edit a
     expect skipped.stdout.contains("credit nobody") == expected.any(row => row.contains(" by "))
   })
 }
+
+// Returns every file's contents, and how many writes, syncs and other changes have been tried.
+fn disk_state() -> (Map<Text, List<u8>>, Int) {
+  var state = (Map<Text, List<u8>>(), 0)
+  scenarios.main_host().edit_disk(disk => state = (copy disk.files, disk.changes_tried))
+  state
+}
+
+test "a search or stats never changes a file, whatever it's given" with scenarios {
+  with_tool(() => {
+    write_file("old", first_release)
+    write_file("cut", (read_file_bytes("index") else [])[..100])
+    write_file("empty", "")
+    before = disk_state()
+    for file in ["index", "old", "cut", "empty", "moon.xml", "lost"] {
+      _ = run_command("stats {file}")
+      for search in ["count", "locate", "history", "history --skip-blanks"] {
+        _ = run_command("{search} {file} a")
+      }
+    }
+
+    expect disk_state() == before
+  })
+}
+
+test "a build changes only its output, whatever its first export is" with scenarios {
+  with_tool(() => {
+    write_file("empty", "")
+    (before, _) = disk_state()
+    (first, exit_code) = each(("moon.xml", 0), ("index", 1), ("empty", 1), ("lost", 2))
+    expect run_command("build {first} -o out").exit_code == exit_code
+    var after = disk_state().0
+    expect (after.swap_remove("out") is not none) == (exit_code == 0)
+    expect after == before
+  })
+}
