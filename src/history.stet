@@ -96,9 +96,21 @@ fn passed_over(revisions: [Record]) -> List<Bool> {
   var passed = List.filled(revisions.size, false)
   var last_full: Size? = none  // It's forgotten if the history breaks after it.
   for at, revision in revisions {
+    invariant every before in 0..at {
+      (last_full == before) == starts_blanking(revisions, before, at)
+    }
+
+    invariant if last_full is some(before) { before < at }
+    invariant every k, is_passed in passed { is_passed == is_in_blanking(revisions, k, at) }
+
     if not revision.has_text or not can_see_before(revisions, at) { last_full = none }
     if revision.has_text and revision.size > 0 {
-      if last_full is some(before) { passed[before + 1..at].fill(true) }
+      if last_full is some(before) {
+        prove surround_blanking(revisions, before, at)
+        prove every k in before + 1..at { is_in_blanking(revisions, k, at + 1) }
+        passed[before + 1..at].fill(true)
+      }
+
       last_full = at
     }
   }
@@ -108,23 +120,38 @@ fn passed_over(revisions: [Record]) -> List<Bool> {
 
 spec fn is_blank(revision: Record) -> Bool { revision.has_text and revision.size == 0 }
 
-// Whether all that's between two revisions is one whole blanking, or nothing, with no break.
-spec fn are_linked(revisions: [Record], before: Int, after: Int) -> Bool {
-  0 <= before < after < revisions.size
-    and revisions[before].has_text
-    and not is_blank(revisions[before])
-    and revisions[after].has_text
-    and not is_blank(revisions[after])
-    and (every at in before + 1..after { is_blank(revisions[at]) })
-    and every at in before + 1..after + 1 {
-      revisions[at].parent is none or revisions[at].parent == revisions[at - 1].id
+spec fn is_full(revision: Record) -> Bool { revision.has_text and revision.size > 0 }
+
+spec fn follows(revision: Record, previous: Record) -> Bool {
+  revision.parent is none or revision.parent == previous.id
+}
+
+// Whether a revision has text, and all after it up to `end` are blank and follow one another.
+spec fn starts_blanking(revisions: [Record], before: Int, end: Int) -> Bool {
+  0 <= before < end <= revisions.size
+    and is_full(revisions[before])
+    and every at in before + 1..end {
+      is_blank(revisions[at]) and follows(revisions[at], revisions[at - 1])
     }
 }
 
-spec fn is_passed_over(revisions: [Record], at: Int) -> Bool {
+// Whether the revisions between these two, if any, are a whole blanking with an unbroken history.
+spec fn surround_blanking(revisions: [Record], before: Int, after: Int) -> Bool {
+  starts_blanking(revisions, before, after)
+    and after < revisions.size
+    and is_full(revisions[after])
+    and follows(revisions[after], revisions[after - 1])
+}
+
+// Whether a revision is in such a blanking, and the revision after that comes before `end`.
+spec fn is_in_blanking(revisions: [Record], at: Int, end: Int) -> Bool {
   any before in 0..at {
-    any after in at + 1..revisions.size { are_linked(revisions, before, after) }
+    any after in at + 1..end { surround_blanking(revisions, before, after) }
   }
+}
+
+spec fn is_passed_over(revisions: [Record], at: Int) -> Bool {
+  is_in_blanking(revisions, at, revisions.size)
 }
 
 spec fn is_visible(revisions: [Record], skip_blanks: Bool, at: Int) -> Bool {
@@ -192,4 +219,45 @@ spec fn was_ever_seen(revisions: [Record], has_phrase: [Bool], skip_blanks: Bool
   if not (0 < at <= revisions.size == has_phrase.size) { return false }
   (is_visible(revisions, skip_blanks, at - 1) and has_phrase[at - 1])
     or was_ever_seen(revisions, has_phrase, skip_blanks, at - 1)
+}
+
+// Skipping blanks changes nothing in an article that has no empty revision.
+pub proof fn only_blanks_are_skipped(revisions: [Record], has_phrase: [Bool], at: Int) {
+  require every revision in revisions { not is_blank(revision) }
+
+  claim expected_change(revisions, has_phrase, true, at)
+    == expected_change(revisions, has_phrase, false, at)
+
+  other_edits_are_kept(revisions, has_phrase, at)
+}
+
+// In any article, it changes nothing but a blanking that's passed over and the edit just after it,
+// and that edit only if the phrase was there before the blanking.
+pub proof fn other_edits_are_kept(revisions: [Record], has_phrase: [Bool], at: Int) {
+  require every k, revision in revisions {
+    if is_blank(revision) { has_phrase.get(k) != true }
+  }
+
+  require not is_passed_over(revisions, at)
+  require not (is_passed_over(revisions, at - 1) and was_last_seen(revisions, has_phrase, true, at))
+
+  claim expected_change(revisions, has_phrase, true, at)
+    == expected_change(revisions, has_phrase, false, at)
+
+  seen_alike(revisions, has_phrase, at)
+}
+
+proof fn seen_alike(revisions: [Record], has_phrase: [Bool], at: Int) {
+  require every k, revision in revisions {
+    if is_blank(revision) { has_phrase.get(k) != true }
+  }
+
+  claim was_ever_seen(revisions, has_phrase, true, at)
+    == was_ever_seen(revisions, has_phrase, false, at)
+  claim if not is_passed_over(revisions, at - 1) {
+    was_last_seen(revisions, has_phrase, true, at)
+      == was_last_seen(revisions, has_phrase, false, at)
+  }
+
+  if at > 0 { seen_alike(revisions, has_phrase, at - 1) }
 }
