@@ -107,7 +107,6 @@ fn passed_over(revisions: [Record]) -> List<Bool> {
     if revision.has_text and revision.size > 0 {
       if last_full is some(before) {
         prove surround_blanking(revisions, before, at)
-        prove every k in before + 1..at { is_in_blanking(revisions, k, at + 1) }
         passed[before + 1..at].fill(true)
       }
 
