@@ -49,3 +49,34 @@ Three slips were planted together in a scratch copy, and `stet prove` still pass
 - An update read only its first export.
 - The trial save wasn't abandoned, so it would have replaced the index with an empty file.
 - The words "present by" and "gone by" were swapped.
+
+## 2027-01-08, again, at ea1ccb5
+One small bug was found. The code hasn't changed since the review above, so its bug is still open too.
+
+**Tried,** on the built program, where that review hadn't looked:
+- 409 generated series of exports, against a plain search. Of their exports, 715 were over 8 MB, and so were cut into ranges. They had slots, uploads, stubs, several documents in a file, `<revision>` in comments and phrases of up to 25,000 characters. `locate` and the revisions in `history` agreed, from files, pipes and updates, and updates gave a build's bytes.
+- Every one-bit flip of a small index, and about 60,000 random overwrites of that and a larger one. All were refused, with no panic or hang. An index overwritten in place during 300 searches gave a true answer or a refusal.
+- 40,000 damaged copies of examples/moon.xml, against expat. The bug above is wider than zero bytes: other control characters, `&#0;`, `]]>` in a text and a repeated attribute are accepted too.
+- Three older releases, built from git. For each of 1,200 exports, their indexes gave the same lines as a new one, with and without `--skip-blanks`.
+- Russian, Chinese, JSON, source code, bots' scattered edits, shuffled lists, archived talk pages, tables being filled in and 2 MB vandalism. Counts were right, and no command took over 7 s. Nearly every Unicode character was searched for.
+- Closed and full standard streams, a limit on file size, one to four cores, 20,000 exports at once, odd file names and options in odd places.
+- Still not tried: files that the user may not write, since this review ran as root too.
+
+### Bug: a renamed page keeps its old title unless the later export has a newer revision
+A move saves a revision, but the later export may not reach it, as when it only fills in older history. A renamed namespace saves none.
+
+    sed 's/<title>Moon/<title>Luna/' examples/moon.xml > tmp/luna.xml
+    tmp/main build -o tmp/luna.index examples/moon.xml tmp/luna.xml
+    tmp/main history tmp/luna.index "green cheese"
+
+**The right answer** is headed "Luna", as it is from tmp/luna.xml alone. The exports are given oldest first, and NOTES.md puts an article "under its newest title". README.md says that adding earlier exports of the same revisions changes no answer, "even if their pages were renamed in between".
+
+**The program** prints "Moon: in 3 of 5 revisions, including the latest". If tmp/luna.xml comes as an update, `locate` still says "Moon" too. The counts and credits are right.
+
+### For the owner to decide
+NOTES.md allows each of these. Each was seen, and could hurt a user. The numbers carry on from the list above.
+
+9. **After a history split, should two live pages stay one article?** The first export has page 1, "A", with revisions 1 "clean", 2 "x" and 3 "hoax", whose parent is 2. In the next, page 1 is "B" with revision 1 and its child 4, and page 2 is "A" with revisions 2 and 3. That export alone gives "A: in 1 of 2 revisions, including the latest". As an update, it gives "B: in 1 of 4 revisions, but not the latest" and "gone by" revision 4. So a hoax that's still on A is reported as gone from B, which never had it. This also goes against README.md's sentence on earlier exports.
+10. **Should an export without page ids join all the pages that have had a title?** Page 1, "A", has "hoax" and is moved to "B", and page 2 is the redirect left at "A". Add an export of that redirect with no page id, and all three are one article, "A", in which the hoax is "gone by" the redirect. It's still on B.
+11. **Should copies whose texts differ give a warning?** In one export, pages "A" and "B" each have a revision 1 at the same time, as a converter that numbers each page from 1 might write. A's is "clean" and B's is "hoax", and `history` says "No revision has the phrase." With the texts swapped, it finds the hoax in B.
+12. **Should one revision that names a parent take away an old export's credits?** In an export that names no parents, revision 2 "removed" the phrase, with its editor's name. After an update brings revision 3 with parent 2, that row says "gone by" and names nobody. The note says that the revision before is hidden or missing, and it's neither.
