@@ -749,6 +749,18 @@ test "so is one that's well-formed XML, if a text in it would be lost" with scen
   })
 }
 
+test "so is one with zeroed bytes, or a reference to a control character" with scenarios {
+  with_tool(() => {
+    before = read_file_bytes("index")
+    (editor, text) = each(("Pat", "cloud of \u{0}\u{0}\u{0}"), ("Pat&#27;", "cloud of cheese"))
+    write_file("hole.xml", export("Moon", [revision(6, 5, editor, text)]))
+    refused = run_command(each("build -o index hole.xml", "update index hole.xml"))
+    expect refused.exit_code == 1 and refused.stdout == ""
+    expect refused.stderr.starts_with("revsearch: hole.xml: at byte ")
+    expect read_file_bytes("index") == before
+  })
+}
+
 test "a damaged index is refused, and can be built again" with scenarios {
   with_tool(() => {
     write_file("index", (read_file_bytes("index") else [])[..100])
