@@ -165,3 +165,51 @@ test "a mistake in an edit is reported at the same byte as in a first revision" 
     other
   ) and other == elements.Malformed { offset: start + 7, problem: :not_utf8 }
 }
+
+// This has every kind of XML that's accepted. Its second text is read as an edit of the first.
+const with_all_markup = "\u{feff}<?xml version='1.0'?> <!-- c --> "
+  + with_fields("{required} <x y = 'z' /> <comment><![CDATA[c]]></comment ><text>a &lt; b</text>")
+  + " <?p i?> "
+  + with_fields("{required}<!-- c --><text>a &lt; c</text>")
+  + " "
+
+test "an export is refused if a control character is put anywhere in it" {
+  sound = with_all_markup.bytes
+  expect entries_of(sound).size == 2
+  controls =
+    List.filled_by(32, code => u8(code)).filter(code => not samples.is_allowed_in_xml(Char(code)))
+  replaced = each(0, 1)
+  for at in 0..=sound.size - replaced {
+    // Some functions take a form feed for a space.
+    for control in [0, 12, controls[at % controls.size]] {
+      damaged = concat([sound[..at], [control], sound[at + replaced..]])
+      expect entries_of(damaged) fails elements.Malformed(_)
+    }
+  }
+}
+
+test "a character is accepted just if XML allows it, however and wherever it's written" {
+  place = each(
+    "<text>a ~</text>",
+    "<text>a &#10;</text></revision><revision>{required}<text>a ~</text>",
+    "<comment>~</comment>",
+    "<unread>~</unread>",
+    "<unread x='~'/>",
+  )
+
+  for code in u8(0)..=33 {
+    for written in ["{Char(code)}", "&#{code};", "&#00{code};", "&#x{code.hex(1)};"] {
+      export = with_fields(required + place.replace("~", written))
+      if samples.is_allowed_in_xml(Char(code)) {
+        expect entries_of(export) succeeds
+      } else {
+        expect entries_of(export) fails elements.Malformed(_)
+      }
+    }
+  }
+}
+
+test "what only looks like a reference to a control character is accepted" {
+  fields = "{required}<!-- &#0; --><?p &#0;?><text>&amp;#0; <![CDATA[&#0;]]></text>"
+  expect entries_of(with_fields(fields))[0].text == "&#0; &#0;"
+}

@@ -56,3 +56,14 @@ test "an export that the ranges would misread is left to be read in order" {
     expect in_ranges(export(pages)).is_empty()
   }
 }
+
+test "no range accepts a control character, even in the spaces where it ends" {
+  sound =
+    export(List.filled_by(3, i => page("T", i, i, "a"))).replace("<revision>", " <revision>").bytes
+
+  expect not in_ranges(sound).is_empty()
+  control = u8(each(0, 12))
+  for at in 0..=sound.size {
+    expect in_ranges(concat([sound[..at], [control], sound[at..]])).is_empty()
+  }
+}

@@ -93,3 +93,6 @@ pub fn are_alike(own: Cutter, used: Settings, first: [u8], second: [u8]) -> Bool
   (_, names) = dictionary.merge_levels([own.finish()], used)
   first.load_le32s(id => names[0][id]) == second.load_le32s(id => names[0][id])
 }
+
+// XML 1.0 allows no other character below a space.
+pub fn is_allowed_in_xml(char: Char) -> Bool { char is '\t' | '\n' | '\r' or Int(char) >= 32 }
