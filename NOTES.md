@@ -9,7 +9,7 @@
 3. Nobody is credited with adding a phrase, or bringing it back, unless the revision before theirs lacked it. Nobody is credited with removing one unless the revision before theirs had it. Where an article's revisions name their parents, that has to be their own revision's parent.
 4. No edit that added, removed or brought back the phrase is missing from the report. The only exception is that `--skip-blanks` leaves out a blanking that it passes over, and the edit just after it if that only restores the phrase.
 5. The index keeps at most two position samples per run, so its size follows how much changed. The one copied sample for each 4 MB of text doesn't count. That holds however often it's updated.
-6. A malformed or incomplete export is refused, and so is a damaged index. A build that fails, or an update that's refused or can't be saved, leaves my old index as it was.
+6. A malformed or incomplete export is refused, such as one with a zero byte anywhere, and so is a damaged index. The only exception is a slip that loses nothing, if README.md says so. A build that fails, or an update that's refused or can't be saved, leaves my old index as it was.
 7. Each revision in my exports is indexed exactly once, or the build or update is refused.
 8. A search that couldn't see every revision's text says so.
 9. An updated index answers just as one built from all the same exports in the same order.
@@ -30,7 +30,8 @@
 - A revision that's in several articles belongs only to the one in which it was read last. The others keep the rest of their revisions, and one that's left with none is no longer an article, in `stats` too. A revision that has left an article no longer shows that the article names parents.
 - If an article's pages give one revision id two different times, the build or update is refused, naming the article's title and the id. That goes even if one of the two was read last in another article. In different articles, they're two revisions.
 - All the exports without a `<dbname>` are one wiki. Reports don't name an article's wiki.
-- An export is malformed if a revision isn't directly in a page or repeats a field, or if a field holds elements. Elements that aren't read, such as `<upload>`, may hold anything else.
+- An export is malformed if it has a character below 32 anywhere, other than a tab, line feed or carriage return, or a reference to one in a text or an attribute. References aren't read in comments, CDATA or processing instructions. A saved index that has such a character still opens and takes updates.
+- An export is also malformed if a revision isn't directly in a page or repeats a field, or if a field holds elements. Elements that aren't read, such as `<upload>`, may hold anything else.
 - A revision whose text is hidden or left out has no matches, and doesn't count as removing a phrase. A search's line about such revisions comes after its output, so one that fails, or whose reader goes away, doesn't write it.
 - If a revision names a parent that isn't the one before it, as after a history merge, the revision before it counts as missing.
 - A revision that names no parent is compared with the one before it in time. But if any revision of its article names a parent, it's never credited with removing a phrase, and its row says "gone by". It can still add the phrase or bring it back.

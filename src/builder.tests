@@ -53,9 +53,13 @@ test "matches are those of searching every revision separately" (seed: u64) {
   }
 }
 
+fn without_controls(text: Str) -> Text {
+  text.char_list().filter(char => samples.is_allowed_in_xml(char)).map(char => "{char}").join("")
+}
+
 test "the same holds for any texts and phrase" (texts: List<Text>, phrase: Text) {
   if not phrase.is_empty() {
-    with_phrase = texts + [phrase + phrase]
+    with_phrase = (texts + [phrase + phrase]).map(text => without_controls(text))
     check_against_plain_search(of_texts(with_phrase), with_phrase, phrase)
   }
 }

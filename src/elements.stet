@@ -1,6 +1,6 @@
 // Reads XML as it arrives, and passes on each element when it closes. It's for data such as a
 // wiki's export, where an element holds text or other elements but not both, and there's no
-// DOCTYPE.
+// DOCTYPE. The caller ends the input at its first control character, which `find_control` finds.
 
 // The path is like "mediawiki/page/title". An element that holds others has no attributes or text.
 pub type Element { pub readonly path: [u8], attributes: [u8], pub readonly text: Str? }
@@ -21,6 +21,7 @@ pub table Problem | message: Str {
   bad_reference   | "an & doesn't start a known reference"
   not_utf8        | "the text before this isn't UTF-8"
   mixed_content   | "an element holds both text and elements"
+  control         | "XML doesn't allow this control character, so the export may be damaged"
 }
 
 pub data Malformed { offset: Int, problem: Problem }
@@ -81,6 +82,17 @@ pub fn Reader.finish(self, unread: [u8]) {
   if not @has_root { fail @malformed(:wrong_root) }
   if not @path.is_empty() or not unread.trim().is_empty() { fail @malformed(:cut_short) }
 }
+
+// Says what's wrong if a control character follows what's unread. A compressed file has them too.
+pub fn Reader.stopped_by_control(self, unread: [u8]) -> Malformed {
+  if not @has_root { return @malformed(:wrong_root) }
+  Malformed { offset: @offset + unread.size, problem: :control }
+}
+
+// XML allows these nowhere, whether they're written out or referred to.
+const controls = ascii_set_where(byte => byte < 32 and byte is not '\t' | '\n' | '\r')
+
+pub fn find_control(input: [u8]) -> Int? { input.find_in(controls) }
 
 fn Reader.malformed(self, problem: Problem) -> Malformed { Malformed { offset: @offset, problem } }
 
@@ -246,11 +258,13 @@ fn numbered_char(name: [u8]) -> Char? {
   }
 
   digits = try name.strip_prefix("#")
-  code = if digits.strip_prefix("x") is some(hex) {
+  number = if digits.strip_prefix("x") is some(hex) {
     hex.parse_digits(16)
   } else {
     digits.parse_digits(10)
   }
 
-  Char.of(try u32.of(try code))
+  code = try u32.of(try number)
+  if u8.of(code) is some(byte) and controls.has(byte) { return none }
+  Char.of(code)
 }

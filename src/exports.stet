@@ -114,7 +114,21 @@ type Reader {
 }
   claim has_no_marker(@window.kept())
 
+// Every byte is checked as it arrives, since the XML reader doesn't see them all. What's before a
+// control character is still read, so that an earlier mistake is the one that's reported.
 fn Reader.read<E>(edit self, edit cutter: Cutter, source: fn(edit [u8]) -> Int fails E) {
+  var control: Int? = none
+  @read_to_end(edit cutter, (edit buffer) => {
+    if control is not none { return 0 }
+    size = source(edit buffer)
+    control = elements.find_control(buffer[..size])
+    control else size
+  })
+
+  if control is not none { fail @xml.stopped_by_control(@window.unread()) }
+}
+
+fn Reader.read_to_end<E>(edit self, edit cutter: Cutter, source: fn(edit [u8]) -> Int fails E) {
   loop {
     edit fields = @fields
     progress = @xml.read(@window.unread(), element => fields.add(edit cutter, element))

@@ -119,13 +119,26 @@ test "a revision's parent counts, even if an older export doesn't name it" with 
 
 test "an editor can't forge a line of the report, or control the terminal" with scenarios {
   with_tool(() => {
-    input = export("T&#9;U", [revision(1, 0, "A&#27;[2J", "hoax", "c&#10;  added")])
+    input = export("T&#9;U", [revision(1, 0, "A&#155;2J", "hoax", "c&#10;  added")])
     expect run_command("build -o index -", input: input) == CommandResult {}
     expect run_command("locate index hoax").stdout == "T\u{fffd}U\t1\t0\n"
     expect run_command("history index hoax").stdout.lines() == [
       "T\u{fffd}U: in 1 of 1 revision, including the latest",
-      "  added  2020-01-01T00:01:00Z  revision 1  A\u{fffd}[2J  c\u{fffd}  added",
+      "  added  2020-01-01T00:01:00Z  revision 1  A\u{fffd}2J  c\u{fffd}  added",
     ]
+  })
+}
+
+// An earlier release built this. Its one revision is by "A&#27;[2J", and has the text "ab&#0;".
+const with_controls: [u8] = embed "legacy/controls.index"
+
+test "nor can one in a saved index, which still takes updates" with scenarios {
+  with_tool(() => {
+    write_file("index", with_controls)
+    expect printed_edits() == ["added revision 1 A\u{fffd}[2J"]
+    expect update_with(export("T", [revision(2, 1, "Bob", "b")]))
+      == "1 new revision, 0 texts filled in\n"
+    expect printed_edits() == ["added revision 1 A\u{fffd}[2J", "removed revision 2 Bob"]
   })
 }
 
@@ -758,6 +771,19 @@ test "so is one with zeroed bytes, or a reference to a control character" with s
     expect refused.exit_code == 1 and refused.stdout == ""
     expect refused.stderr.starts_with("revsearch: hole.xml: at byte ")
     expect read_file_bytes("index") == before
+  })
+}
+
+test "the first control character is reported, unless a mistake comes before it" with scenarios {
+  with_tool(() => {
+    control = "XML doesn't allow this control character, so the export may be damaged"
+    (input, message) = each(
+      ("<mediawiki><page>a\u{0}\u{0}", "18: {control}"),
+      ("<mediawiki></page>\u{0}", "11: a closing tag doesn't match the open element"),
+      ("\u{1f}gzip", "0: this isn't a wiki's XML export (unpack it first if it's compressed)"),
+    )
+
+    expect run_command("build -o index -", input: input) == failure(1, "-: at byte {message}")
   })
 }
 

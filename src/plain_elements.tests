@@ -1,5 +1,6 @@
 // The plain XML reader, which copies everything. The tests compare the fast one with it.
 import ./elements { Malformed, Problem }
+import ./samples
 
 // The path is like "mediawiki/page/title". An element that holds others has no attributes or text.
 pub data Element { path: Str, attributes: Map<Text, Text>, text: Text }
@@ -184,5 +185,6 @@ fn numbered_char(name: [u8]) -> Char? {
     digits.parse_digits(10)
   }
 
-  Char.of(try u32.of(try code))
+  char = try Char.of(try u32.of(try code))
+  if samples.is_allowed_in_xml(char) { char } else { none }
 }
