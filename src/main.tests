@@ -975,6 +975,53 @@ test "updates bring renames, moves, gaps, older revisions and missing texts" wit
   })
 }
 
+const before_split = on_wiki(
+  page_with_id("Moon", 1, [
+    on_day(1, 1, 0, "Ann", "rock"),
+    on_day(2, 2, 1, "Bob", "dust"),
+    on_day(3, 3, 2, "Cat", "dust and cheese"),
+  ]) + page_with_id("Ceres", 6, [on_day(1, 51, 0, "Kim", "cheese")])
+)
+
+// Ceres wasn't split. It was restored with a new id, and then renamed.
+const after_split = on_wiki(
+  page_with_id("Moon", 2, [
+    on_day(2, 2, 1, "Bob", "dust"),
+    on_day(3, 3, 2, "Cat", "dust and cheese"),
+  ])
+    + page_with_id("Moon rock", 1, [
+      on_day(1, 1, 0, "Ann", "rock"),
+      on_day(4, 4, 1, "Dan", "grey rock"),
+    ])
+    + page_with_id("Ceres", 7, [on_day(2, 52, 51, "Lee", "more cheese")])
+    + page_with_id("Dwarf planet", 7, [on_day(3, 53, 52, "Max", "salt")])
+)
+
+fn on_wiki(exports: Str) -> Text { exports.replace("<page>", "{Wiki.named.siteinfo}<page>") }
+
+test "a history that's split becomes two articles" with scenarios {
+  with_tool(() => {
+    expect run_command("build -o index -", input: before_split) == CommandResult {}
+    expect update_with(after_split) == "3 new revisions, 0 texts filled in\n"
+    expect run_command("history index cheese").stdout == """
+      Dwarf planet: in 2 of 3 revisions, but not the latest
+        added    2024-01-01T00:00:00Z  revision 51  Kim
+        removed  2024-01-03T00:00:00Z  revision 53  Max
+
+      Moon: in 1 of 2 revisions, including the latest
+        added  2024-01-03T00:00:00Z  revision 3  Cat
+
+      """
+    expect run_command("history index rock").stdout == """
+      Moon rock: in 2 of 2 revisions, including the latest
+        added  2024-01-01T00:00:00Z  revision 1  Ann
+
+      """
+    expect run_command("locate index r").stdout
+      == "Moon rock\t1\t0\nMoon rock\t4\t1\nMoon rock\t4\t5\nDwarf planet\t52\t2\n"
+  })
+}
+
 test "gaps are in locate's order, and only a new revision has one" with scenarios {
   with_tool(() => {
     input = export("A&#9;Z", [on_day(1, 1000, 5, "Ann", "")])
