@@ -1,3 +1,4 @@
+import random
 import ./catalog { Record }
 
 // Revision n is saved at second n, or a year later if the page is from another wiki.
@@ -65,4 +66,81 @@ test "a page's own revision is the parent, though another reuses its id" {
 test "if copies name different parents, only the one that counts joins pages" {
   (first, second) = (edits("C", "7", [(3, 1)]), edits("C", "7", [(3, 2)]))
   expect grouped([page("A", "7", [1]), page("B", "7", [2]), first, second]) == "C [0, 2, 3], B [1]"
+}
+
+// A copy of a revision, in a page of its own.
+type Sighting { name: ArticleName, id: Int, year: Int, parent: Int? }
+
+fn Sighting.drawn(edit rng: random.Rng) -> Sighting {
+  wiki = if rng.below(8) == 0 { "w" } else { "" }
+  id = if rng.below(12) == 0 { "" } else { "{rng.below(3)}" }
+  Sighting {
+    name: ArticleName { wiki, title: "T{rng.below(3)}", id },
+    id: rng.below(4),
+    year: Int(rng.below(8) == 0),
+    parent: if rng.below(2) == 0 { rng.below(4) } else { none },
+  }
+}
+
+fn Sighting.page(self) -> (Size, Page) {
+  var made = Page { article: @name }
+  time = Moment.from_seconds(@year * 31_536_000)
+  made.records.add(Record { id: @id, parent: @parent, time })
+  (0, made)
+}
+
+fn Sighting.is_copy_of(self, other: Sighting) -> Bool {
+  (@name.wiki, @id, @year) == (other.name.wiki, other.id, other.year)
+}
+
+// The functions from here on are a plain model of NOTES.md, which looks at every pair of pages.
+fn first_read(all: [Sighting], one: Sighting) -> Int {
+  all.find_where(other => other.name == one.name) else panic("it's one of them")
+}
+
+fn is_child(all: [Sighting], child: Sighting, parent: Sighting) -> Bool {
+  named = all.filter(one => one.is_copy_of(child)).filter_map(one => one.parent)
+  named.first() == parent.id and not all.any(one => one.name == child.name and one.id == parent.id)
+}
+
+fn are_joined(all: [Sighting], a: Sighting, b: Sighting) -> Bool {
+  if a.name.wiki != b.name.wiki { return false }
+  if a.name == b.name { return true }
+
+  wiki = all.filter(one => one.name.wiki == a.name.wiki)
+  are_connected = a.is_copy_of(b) or is_child(all, a, b) or is_child(all, b, a)
+  if a.name.title != b.name.title {
+    return a.name.id == b.name.id and a.name.id != "" and are_connected
+  }
+
+  if wiki.any(one => one.name.title == a.name.title and one.name.id == "") { return true }
+  earlier = if first_read(all, a) < first_read(all, b) { a } else { b }
+  are_connected and not wiki.any(one => {
+    one.name.id == earlier.name.id
+      and one.name.title != earlier.name.title
+      and first_read(all, one) > first_read(all, earlier)
+  })
+}
+
+fn expected_pages(all: [Sighting]) -> List<List<Size>> {
+  var groups = List<List<Size>>()
+  for k, one in all {
+    var own: List<Size> = [k], others = List<List<Size>>()
+    for group in groups {
+      if group.any(j => are_joined(all, all[j], one)) { own += group } else { others.push(group) }
+    }
+
+    groups = others + [own.sorted()]
+  }
+
+  groups.sorted()
+}
+
+test "any pages are grouped as the plain model groups them" (seed: u64) {
+  var rng = random.new(seed)
+  for _ in 0..50 {
+    all = List.filled_by(rng.between(2, 9), _ => Sighting.drawn(edit rng))
+    pages = all.map(one => one.page())
+    expect of(pages, copies.choose(pages)).map(group => group.pages) == expected_pages(all)
+  }
 }

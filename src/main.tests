@@ -403,6 +403,51 @@ test "earlier exports of a wiki change no answer, however its pages were renamed
   })
 }
 
+// A page is picked by its place among the wiki's pages, and a cut by its place in the history.
+type Upkeep = save(page: Few, Version) | split(page: Few, cut: Few) | download
+type Upkeeps = List<Upkeep> where it.size <= 24
+
+// Returns each export of a wiki that starts with one page, and then one more. No page goes back to
+// a title that it has had.
+fn exports_during(events: [Upkeep], is_reversed: Bool) -> List<Text> {
+  var wiki: List<(Text, WikiPage)> = [("T", WikiPage { id: 1 })], downloads = List<Text>()
+  for id in 1..=3 { wiki[0].1.save(id, Version.all[id].text) }
+  for i, event in [Upkeep.download] + events + [Upkeep.download] {
+    id = 2 * i + 4
+    match event {
+      :save(page, version) => wiki[page % wiki.size].1.save(id, version.text)
+      // The page moves away with its first revisions, and a new page takes its title and the rest.
+      :split(page, cut) => {
+        (title, whole) = copy wiki[page % wiki.size]
+        kept = min(cut + 1, whole.revisions.size)
+        var moved = WikiPage { ..whole, revisions: whole.revisions[..kept] }
+        var rest = WikiPage { ..whole, id, revisions: whole.revisions[kept..] }
+        moved.save(id, "b")
+        rest.save(id + 1, "ab")
+        wiki[page % wiki.size] = ("T{id}", moved)
+        wiki.push((title, rest))
+      }
+      :download => {
+        pages = wiki.map(((title, page)) => page_with_id(title, page.id, page.revisions))
+        downloads.push((if is_reversed { pages.reversed() } else { pages }).join(""))
+      }
+    }
+  }
+
+  downloads
+}
+
+test "nor do they if they're given oldest first, however its histories were split" (
+  events: Upkeeps,
+  is_reversed: Bool,
+  wiki: Wiki,
+) with scenarios {
+  downloads = exports_during(events, is_reversed).map(one => on_wiki(one, wiki))
+  with_tool(() => {
+    expect answers_for(downloads.join("")) == answers_for(downloads[downloads.size - 1])
+  })
+}
+
 // The later export has the draft's revisions under another title and page id, and lacks one's text.
 const draft = page_with_id("Draft:Mars", 7, [
   revision(11, 0, "Eve", "red cheese"),
@@ -499,6 +544,10 @@ test "merged histories, moved revisions and a missing text are reported together
 table Wiki | siteinfo: Str {
   unnamed  | ""
   named    | "<siteinfo><dbname>my_wiki</dbname></siteinfo>"
+}
+
+fn on_wiki(exports: Str, wiki: Wiki = :named) -> Text {
+  exports.replace("<page>", "{wiki.siteinfo}<page>")
 }
 
 // One copy of a revision, in an export of its own. Each title has its own page id, so a wiki and a
@@ -996,8 +1045,6 @@ const after_split = on_wiki(
     + page_with_id("Ceres", 7, [on_day(2, 52, 51, "Lee", "more cheese")])
     + page_with_id("Dwarf planet", 7, [on_day(3, 53, 52, "Max", "salt")])
 )
-
-fn on_wiki(exports: Str) -> Text { exports.replace("<page>", "{Wiki.named.siteinfo}<page>") }
 
 test "a history that's split becomes two articles" with scenarios {
   with_tool(() => {
