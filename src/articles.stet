@@ -1,5 +1,5 @@
 // Decides which of the exports' pages are the same article. Between two exports, a page may be
-// renamed, or be restored with a new id, and another page may take its title.
+// renamed, or be restored with a new id, and another page may take its title and some revisions.
 import graph { UnionFind }
 import ./copies { Chosen }
 import ./exports { ArticleName, Page }
@@ -9,13 +9,15 @@ pub data Group { title: Text, pages: List<Size> }
 
 // Articles, and each one's pages, are in the order in which they were read.
 pub fn of(pages: [(Size, Page)], chosen: Chosen) -> List<Group> {
-  var same = UnionFind()
-  for related in alike_in(pages, name => name.title) {
-    join_connected(pages, chosen, related, edit same)
+  var same = UnionFind(), renamed = Set<Size>()
+  for related in alike_in(pages, name => if name.has_id() { name.id } else { none }) {
+    join_connected(pages, chosen, related, Set(), edit same)
+    renamed.extend(under_earlier_titles(pages, related))
   }
 
-  for related in alike_in(pages, name => if name.has_id() { name.id } else { none }) {
-    join_connected(pages, chosen, related, edit same)
+  // A page that lives on under another title wasn't restored, so a later one was split from it.
+  for related in alike_in(pages, name => name.title) {
+    join_connected(pages, chosen, related, renamed, edit same)
   }
 
   var by_root = Map<Size, List<Size>>()
@@ -33,10 +35,22 @@ fn alike_in(pages: [(Size, Page)], part: fn(ArticleName) -> Text?) -> List<List<
   found.filter_map((_, related) => if related.size > 1 { related } else { none })
 }
 
+// Takes the pages that have one id. A title's place is where it was first read.
+fn under_earlier_titles(pages: [(Size, Page)], related: [Size]) -> List<Size> {
+  titles = Set.of(related.map(k => pages[k].1.article.title)).keys()
+  related.filter(k => pages[k].1.article.title != titles[titles.size - 1])
+}
+
 // Joins those of the pages that have the same name, a revision in common, or a revision and its
 // parent. Either a title or an id may be reused, so it isn't enough by itself, unless some page has
-// no id.
-fn join_connected(pages: [(Size, Page)], chosen: Chosen, related: [Size], edit same: UnionFind) {
+// no id. No revision joins a page in `closed` to one whose name was first read after its own.
+fn join_connected(
+  pages: [(Size, Page)],
+  chosen: Chosen,
+  related: [Size],
+  closed: Set<Size>,
+  edit same: UnionFind,
+) {
   first = pages[related[0]].1.article
   if related.all(k => pages[k].1.article == first)
       or related.any(k => not pages[k].1.article.has_id()) {
@@ -44,30 +58,36 @@ fn join_connected(pages: [(Size, Page)], chosen: Chosen, related: [Size], edit s
     return
   }
 
-  var by_name = Map<ArticleName, Size>(), by_revision = Map<u32, Size>()
-  var ids = Set<(Size, Int)>()  // The revision ids that each name has, by its first page.
-  for k in related {
-    namesake = by_name.get_or_insert(pages[k].1.article, k)
+  // The first page that has a name stands for them all, and the names are taken in that order.
+  var by_name = Map<ArticleName, Size>()
+  named = related.map(k => (by_name.get_or_insert(pages[k].1.article, k), k)).sorted()
+
+  var by_revision = Map<u32, Size>()
+  var ids = Set<(Size, Int)>()  // The revision ids that each name has.
+  for (namesake, k) in named {
     _ = same.union(k, namesake)
     for one in chosen.by_page[k] {
-      _ = same.union(k, by_revision.get_or_insert(one.revision, k))
       ids.add((namesake, chosen.revisions[one.revision].id))
+      if by_revision.get(one.revision) is some(earlier) {
+        _ = same.union(k, earlier)
+      } else if not closed.has(k) {
+        by_revision[one.revision] = k
+      }
     }
   }
 
   // A page that has the parent's id itself doesn't mean another's, as two wikis may reuse numbers.
-  var awaited = Map<Int, List<Size>>()
-  for k in related {
-    namesake = by_name[pages[k].1.article]
+  var awaited = Map<Int, Set<Size>>()
+  for (namesake, k) in named {
     for one in chosen.by_page[k] {
       parent = chosen.revisions[one.revision].parent else continue
-      if not ids.has((namesake, parent)) { awaited.get_or_insert(parent, []).push(k) }
+      if not ids.has((namesake, parent)) { awaited.get_or_insert(parent, Set()).add(namesake) }
     }
   }
 
-  for revision, k in by_revision {
-    for child in awaited.get(chosen.revisions[revision].id) else continue {
-      _ = same.union(k, child)
+  for (namesake, id) in ids {
+    for child in awaited.get(id) else continue {
+      if not closed.has(min(namesake, child)) { _ = same.union(namesake, child) }
     }
   }
 }
