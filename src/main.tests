@@ -1069,6 +1069,32 @@ test "a history that's split becomes two articles" with scenarios {
   })
 }
 
+const morning_star = page_with_id("Venus", 3, [on_day(1, 21, 0, "Eve", "cheese")])
+const evening_star = page_with_id("Evening star", 3, [on_day(5, 23, 22, "Fay", "cloud")])
+
+test "a page that's renamed across a gap is one article, if its wiki has a name" with scenarios {
+  with_tool(() => {
+    expect run_command("build -o index -", input: on_wiki(morning_star)) == CommandResult {}
+    expect update_with(on_wiki(evening_star)) == """
+      1 new revision, 0 texts filled in
+      gap in Evening star: revision 23 follows 22, which is missing
+
+      """
+    expect run_command("history index cheese").stdout.lines().first_items(3) == [
+      "Evening star: in 1 of 2 revisions, but not the latest",
+      "  added    2024-01-01T00:00:00Z  revision 21  Eve",
+      "  gone by  2024-01-05T00:00:00Z  revision 23",
+    ]
+
+    expect run_command("build -o index -", input: morning_star + evening_star) == CommandResult {}
+    expect run_command("history index cheese").stdout == """
+      Venus: in 1 of 1 revision, including the latest
+        added  2024-01-01T00:00:00Z  revision 21  Eve
+
+      """
+  })
+}
+
 test "gaps are in locate's order, and only a new revision has one" with scenarios {
   with_tool(() => {
     input = export("A&#9;Z", [on_day(1, 1000, 5, "Ann", "")])
