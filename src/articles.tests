@@ -71,8 +71,8 @@ test "if copies name different parents, only the one that counts joins pages" {
 // A copy of a revision, in a page of its own.
 type Sighting { name: ArticleName, id: Int, year: Int, parent: Int? }
 
-fn Sighting.drawn(edit rng: random.Rng) -> Sighting {
-  wiki = if rng.below(8) == 0 { "w" } else { "" }
+fn Sighting.drawn(edit rng: random.Rng, usual_wiki: Str) -> Sighting {
+  wiki = if rng.below(8) == 0 { "other" } else { usual_wiki }
   id = if rng.below(12) == 0 { "" } else { "{rng.below(3)}" }
   Sighting {
     name: ArticleName { wiki, title: "T{rng.below(3)}", id },
@@ -110,7 +110,7 @@ fn are_joined(all: [Sighting], a: Sighting, b: Sighting) -> Bool {
   wiki = all.filter(one => one.name.wiki == a.name.wiki)
   are_connected = a.is_copy_of(b) or is_child(all, a, b) or is_child(all, b, a)
   if a.name.title != b.name.title {
-    return a.name.id == b.name.id and a.name.id != "" and are_connected
+    return a.name.id == b.name.id and a.name.id != "" and (a.name.wiki != "" or are_connected)
   }
 
   if wiki.any(one => one.name.title == a.name.title and one.name.id == "") { return true }
@@ -138,8 +138,9 @@ fn expected_pages(all: [Sighting]) -> List<List<Size>> {
 
 test "any pages are grouped as the plain model groups them" (seed: u64) {
   var rng = random.new(seed)
-  for _ in 0..50 {
-    all = List.filled_by(rng.between(2, 9), _ => Sighting.drawn(edit rng))
+  for round in 0..50 {
+    wiki = if round % 2 == 0 { "w" } else { "" }
+    all = List.filled_by(rng.between(2, 9), _ => Sighting.drawn(edit rng, wiki))
     pages = all.map(one => one.page())
     expect of(pages, copies.choose(pages)).map(group => group.pages) == expected_pages(all)
   }

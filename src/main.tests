@@ -403,6 +403,31 @@ test "earlier exports of a wiki change no answer, however its pages were renamed
   })
 }
 
+// Each edit gives its page a title, which other pages may have had.
+type Retitling { page: SmallId, title: Name, version: Version }
+type Retitlings = List<Retitling> where it.size <= 24
+
+test "in a wiki that has a name, a page stays one article, whatever is renamed or missing" (
+  edits: Retitlings,
+) with scenarios {
+  var daily = "<mediawiki/>", pages = Map<SmallId, WikiPage>(), titles = Map<SmallId, Name>()
+  for i, Retitling { page, title, version } in edits {
+    edit own = pages.get_or_insert(page, WikiPage { id: page })
+    own.save(i + 1, version.text)
+    if version == :unexported {
+      _ = own.revisions.pop()
+    } else {
+      daily += page_with_id(title.name, page, own.revisions.last_items(1))
+      titles[page] = title
+    }
+  }
+
+  at_once = titles.map((page, title) => page_with_id(title.name, page, pages[page].revisions))
+  with_tool(() => {
+    expect answers_for(on_wiki(daily)) == answers_for(on_wiki("<mediawiki/>" + at_once.join("")))
+  })
+}
+
 // A page is picked by its place among the wiki's pages, and a cut by its place in the history.
 type Upkeep = save(page: Few, Version) | split(page: Few, cut: Few) | download
 type Upkeeps = List<Upkeep> where it.size <= 24
