@@ -24,14 +24,15 @@
 - Matches may overlap, so "aa" is in "aaa" twice. A phrase that's empty or isn't UTF-8 is refused.
 - Only a revision's main text is searched, and not its title or its edit summary.
 - Articles are listed in the order in which they were first read. Their revisions are ordered by time, and then by id.
-- An article is known by its wiki, its title and its page's id, or by the first two if an export gives no id. Pages that differ in just the title or just the id are still one article, under its newest title, if they have a revision in common, or if a revision of one names a revision of the other as its parent.
+- An article is known by its wiki, its title and its page's id, or by the first two if an export gives no id. In a wiki that has a `<dbname>`, pages with the same id are one article, whatever their titles and revisions. Other pages that differ in just the title or just the id are one article if they have a revision in common, or if a revision of one names a revision of the other as its parent.
+- An article is under its newest title.
 - Neither a revision in common nor a parent joins two pages with the same title if the earlier one's id turns up in a later page of that wiki, under another title. Earlier and later go by the order in which each title and id together were first read. A page without revisions isn't read at all.
 - If any page with a title has no id, all of that wiki's pages with the title are one article, even after a split.
 - A parent doesn't join two pages if the child's own page has a revision with that id too. Neither a parent nor a revision in common joins pages that have different titles and no ids.
 - Within a wiki, copies with the same revision id and time are one revision, whatever their pages. Its text, editor and summary come from the first copy that has its text. So does its parent, unless that copy names none and another does. Only that parent counts, for credits, renames and gaps alike.
 - A revision that's in several articles belongs only to the one in which it was read last. The others keep the rest of their revisions, and one that's left with none is no longer an article, in `stats` too. A revision that has left an article no longer shows that the article names parents.
 - If an article's pages give one revision id two different times, the build or update is refused, naming the article's title and the id. That goes even if one of the two was read last in another article. In different articles, they're two revisions.
-- All the exports without a `<dbname>` are one wiki. Reports don't name an article's wiki.
+- All the exports without a `<dbname>`, or with an empty one, are one wiki. Reports don't name an article's wiki.
 - An export is malformed if it has a character below 32 anywhere, other than a tab, line feed or carriage return, or a reference to one in a text or an attribute. References aren't read in comments, CDATA or processing instructions. A saved index that has such a character still opens and takes updates.
 - An export is also malformed if a revision isn't directly in a page or repeats a field, or if a field holds elements. Elements that aren't read, such as `<upload>`, may hold anything else.
 - A revision whose text is hidden or left out has no matches, and doesn't count as removing a phrase. A search's line about such revisions comes after its output, so one that fails, or whose reader goes away, doesn't write it.

@@ -11,7 +11,13 @@ pub data Group { title: Text, pages: List<Size> }
 pub fn of(pages: [(Size, Page)], chosen: Chosen) -> List<Group> {
   var same = UnionFind(), renamed = Set<Size>()
   for related in alike_in(pages, name => if name.has_id() { name.id } else { none }) {
-    join_connected(pages, chosen, related, Set(), edit same)
+    // Exports without a wiki's name may be from several wikis, which would each use the id.
+    if pages[related[0]].1.article.wiki == "" {
+      join_connected(pages, chosen, related, Set(), edit same)
+    } else {
+      join_all(related, edit same)
+    }
+
     renamed.extend(under_earlier_titles(pages, related))
   }
 
@@ -41,9 +47,13 @@ fn under_earlier_titles(pages: [(Size, Page)], related: [Size]) -> List<Size> {
   related.filter(k => pages[k].1.article.title != titles[titles.size - 1])
 }
 
+fn join_all(related: [Size], edit same: UnionFind) {
+  for k in related { _ = same.union(related[0], k) }
+}
+
 // Joins those of the pages that have the same name, a revision in common, or a revision and its
-// parent. Either a title or an id may be reused, so it isn't enough by itself, unless some page has
-// no id. No revision joins a page in `closed` to one whose name was first read after its own.
+// parent, or all of them if one has no id. No revision joins a page in `closed` to one whose name
+// was first read after its own.
 fn join_connected(
   pages: [(Size, Page)],
   chosen: Chosen,
@@ -54,8 +64,7 @@ fn join_connected(
   first = pages[related[0]].1.article
   if related.all(k => pages[k].1.article == first)
       or related.any(k => not pages[k].1.article.has_id()) {
-    for k in related { _ = same.union(related[0], k) }
-    return
+    return join_all(related, edit same)
   }
 
   // The first page that has a name stands for them all, and the names are taken in that order.

@@ -5,10 +5,10 @@ type Sighting { title: Few, page_id: Few, id: Few, parent: Few?, has_text: Bool 
 type Few = Int where 0 <= it <= 2
 
 // Page id 0 stands for none.
-fn pages_of(sightings: [Sighting], outline: [u8]) -> List<(Size, Page)> {
+fn pages_of(wiki: Str, sightings: [Sighting], outline: [u8]) -> List<(Size, Page)> {
   sightings.map(one => {
     id = if one.page_id == 0 { "" } else { "{one.page_id}" }
-    var page = Page { article: ArticleName { wiki: "w", title: "T{one.title}", id } }
+    var page = Page { article: ArticleName { wiki, title: "T{one.title}", id } }
     page.records.add(Record { id: one.id, parent: one.parent, has_text: one.has_text })
     page.outlines.extend(outline)
     page.bounds.push(outline.size)
@@ -38,7 +38,8 @@ test "restored pages are as good as the first ones, whatever follows them" (
 ) {
   var own = Cutter(Settings {})
   empty = own.outline(separator, "", separator)
-  (pages, more) = (pages_of(earlier, empty), pages_of(later, empty))
+  wiki = each("w", "")
+  (pages, more) = (pages_of(wiki, earlier, empty), pages_of(wiki, later, empty))
   filed = Filing.of(pages)
   outlines =
     List.filled(filed.chosen.by_page.flatten().count(one => one.role is not :skipped), empty)
@@ -54,6 +55,7 @@ test "reading the latest pages again adds nothing" (
   earlier: List<Sighting>,
   later: List<Sighting>,
 ) {
-  (once, twice) = (pages_of(earlier + later, []), pages_of(earlier + later + later, []))
+  wiki = each("w", "")
+  (once, twice) = (pages_of(wiki, earlier + later, []), pages_of(wiki, earlier + later + later, []))
   expect Ledger.of(twice, Filing.of(twice)) == Ledger.of(once, Filing.of(once))
 }
