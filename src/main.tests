@@ -1120,6 +1120,28 @@ test "a page that's renamed across a gap is one article, if its wiki has a name"
   })
 }
 
+const project_mars = page_with_id("Project:Mars", 4, [on_day(1, 31, 0, "Gus", "red cheese")])
+const wiki_mars = project_mars.replace("Project:", "Wiki:")
+
+test "a renamed page takes its new title, though it has no newer revision" with scenarios {
+  with_tool(() => {
+    expect run_command("build -o index -", input: on_wiki(project_mars)) == CommandResult {}
+    expect update_with(on_wiki(wiki_mars)) == "0 new revisions, 0 texts filled in\n"
+    expect run_command("locate index r").stdout == "Wiki:Mars\t31\t0\n"
+    expect run_command("history index cheese").stdout == """
+      Wiki:Mars: in 1 of 1 revision, including the latest
+        added  2024-01-01T00:00:00Z  revision 31  Gus
+
+      """
+
+    // Exports aren't dated, so older revisions rename nothing, and an old export undoes a rename.
+    _ = update_with(on_wiki(page_with_id("Mars", 4, [revision(30, 0, "Fay", "ice")])))
+    expect run_command("locate index r").stdout == "Wiki:Mars\t31\t0\n"
+    _ = update_with(on_wiki(project_mars))
+    expect run_command("locate index r").stdout == "Project:Mars\t31\t0\n"
+  })
+}
+
 test "gaps are in locate's order, and only a new revision has one" with scenarios {
   with_tool(() => {
     input = export("A&#9;Z", [on_day(1, 1000, 5, "Ann", "")])
