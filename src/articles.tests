@@ -136,12 +136,22 @@ fn expected_pages(all: [Sighting]) -> List<List<Size>> {
   groups.sorted()
 }
 
-test "any pages are grouped as the plain model groups them" (seed: u64) {
+// Returns none if all of the article's revisions have left it.
+fn expected_title(all: [Sighting], own: [Size]) -> Text? {
+  read_last = own.filter(k => not all[k + 1..].any(later => later.is_copy_of(all[k])))
+  all[try read_last.max_by(k => (all[k].year, all[k].id))].name.title
+}
+
+test "any pages are grouped and titled as the plain model has them" (seed: u64) {
   var rng = random.new(seed)
   for round in 0..50 {
     wiki = if round % 2 == 0 { "w" } else { "" }
     all = List.filled_by(rng.between(2, 9), _ => Sighting.drawn(edit rng, wiki))
     pages = all.map(one => one.page())
-    expect of(pages, copies.choose(pages)).map(group => group.pages) == expected_pages(all)
+    groups = of(pages, copies.choose(pages))
+    expect groups.map(group => group.pages) == expected_pages(all)
+    for group in groups {
+      if expected_title(all, group.pages) is some(title) { expect group.title == title }
+    }
   }
 }

@@ -429,7 +429,7 @@ test "in a wiki that has a name, a page stays one article, whatever is renamed o
 }
 
 // A page is picked by its place among the wiki's pages, and a cut by its place in the history.
-type Upkeep = save(page: Few, Version) | split(page: Few, cut: Few) | download
+type Upkeep = save(page: Few, Version) | split(page: Few, cut: Few) | retitle(page: Few) | download
 type Upkeeps = List<Upkeep> where it.size <= 24
 
 // Returns each export of a wiki that starts with one page, and then one more. No page goes back to
@@ -441,6 +441,7 @@ fn exports_during(events: [Upkeep], is_reversed: Bool) -> List<Text> {
     id = 2 * i + 4
     match event {
       :save(page, version) => wiki[page % wiki.size].1.save(id, version.text)
+      :retitle(page) => wiki[page % wiki.size].0 = "T{id}"  // This saves no revision.
       // The page moves away with its first revisions, and a new page takes its title and the rest.
       :split(page, cut) => {
         (title, whole) = copy wiki[page % wiki.size]
@@ -462,7 +463,7 @@ fn exports_during(events: [Upkeep], is_reversed: Bool) -> List<Text> {
   downloads
 }
 
-test "nor do they if they're given oldest first, however its histories were split" (
+test "earlier exports that come first change no answer, however pages were split or retitled" (
   events: Upkeeps,
   is_reversed: Bool,
   wiki: Wiki,
