@@ -25,7 +25,7 @@
 - Only a revision's main text is searched, and not its title or its edit summary.
 - Articles are listed in the order in which they were first read. Their revisions are ordered by time, and then by id.
 - An article is known by its wiki, its title and its page's id, or by the first two if an export gives no id. In a wiki that has a `<dbname>`, pages with the same id are one article, whatever their titles and revisions. Other pages that differ in just the title or just the id are one article if they have a revision in common, or if a revision of one names a revision of the other as its parent.
-- An article is under its newest title.
+- An article takes the title under which its latest revision was read last. Only revisions that still belong to it count.
 - Neither a revision in common nor a parent joins two pages with the same title if the earlier one's id turns up in a later page of that wiki, under another title. Earlier and later go by the order in which each title and id together were first read. A page without revisions isn't read at all.
 - If any page with a title has no id, all of that wiki's pages with the title are one article, even after a split.
 - A parent doesn't join two pages if the child's own page has a revision with that id too. Neither a parent nor a revision in common joins pages that have different titles and no ids.

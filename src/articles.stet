@@ -4,7 +4,7 @@ import graph { UnionFind }
 import ./copies { Chosen }
 import ./exports { ArticleName, Page }
 
-// An article's newest title, and the numbers of its pages.
+// An article's title, and the numbers of its pages.
 pub data Group { title: Text, pages: List<Size> }
 
 // Articles, and each one's pages, are in the order in which they were read.
@@ -28,7 +28,7 @@ pub fn of(pages: [(Size, Page)], chosen: Chosen) -> List<Group> {
 
   var by_root = Map<Size, List<Size>>()
   for k in 0..pages.size { by_root.get_or_insert(same.find(k), []).push(k) }
-  by_root.map((_, own) => Group { title: newest_title(pages, own), pages: own })
+  by_root.map((_, own) => Group { title: latest_title(pages, chosen, own), pages: own })
 }
 
 // Returns each set of two or more pages of one wiki that have this part of their names in common.
@@ -101,17 +101,24 @@ fn join_connected(
   }
 }
 
-// A rename is saved as a revision, so the page that has the newest one has the newest title.
-fn newest_title(pages: [(Size, Page)], own: [Size]) -> Text {
-  newest = if own.all(k => pages[k].1.article.title == pages[own[0]].1.article.title) {
+// Returns the title under which the article's latest revision was read last.
+fn latest_title(pages: [(Size, Page)], chosen: Chosen, own: [Size]) -> Text {
+  latest = if own.all(k => pages[k].1.article.title == pages[own[0]].1.article.title) {
     own[0]
   } else {
-    own.max_by(k => newest_revision(pages[k].1)) else panic("an article has a page")
+    own.max_by(k => latest_revision(chosen, k)) else panic("an article has a page")
   }
 
-  pages[newest].1.article.title else panic("the first range has a title to pass on")
+  pages[latest].1.article.title else panic("the first range has a title to pass on")
 }
 
-fn newest_revision(page: Page) -> (Moment, Int) {
-  page.decoded().map(record => (record.time, record.id)).max() else panic("a page has a revision")
+// A revision that was read last in this page outranks any that wasn't. Those count only in an
+// article that has lost them all, which still needs a title if its pages contradict each other.
+fn latest_revision(chosen: Chosen, page: Size) -> (Bool, Moment, Int) {
+  ranks = chosen.by_page[page].map(one => {
+    revision = chosen.revisions[one.revision]
+    (revision.last_page == page, revision.time, revision.id)
+  })
+
+  ranks.max() else panic("a page has a revision")
 }

@@ -22,6 +22,12 @@ test "pages that overlap are one article, under its newest title, if its title o
     == "B [0, 1, 2]"
 }
 
+test "a revision that has left an article gives it a title only if all have" {
+  (old_name, new_name) = (page("A", "7", [1]), page("B", "7", [1, 2]))
+  expect grouped([new_name, old_name, page("C", "8", [2])]) == "A [0, 1], C [2]"
+  expect grouped([new_name, old_name, page("C", "8", [1, 2])]) == "B [0, 1], C [2]"
+}
+
 test "pages with the same title needn't overlap, unless their ids differ" {
   expect grouped([page("A", "7", [1]), page("A", "8", [2]), page("A", "7", [3])])
     == "A [0, 2], A [1]"
