@@ -72,6 +72,9 @@ test "history shows each article's edits" with scenarios {
   })
 }
 
+const closing_note = `"Present by" and "gone by" credit nobody, as the revision before is hidden, `
+  + "missing, blank or not named as the parent."
+
 test "history names nobody for a change that it can't be sure of" with scenarios {
   with_tool(() => {
     input = export("T", [revision(2, 1, "Ann", "hoax", "comma"), revision(3, 2, "Bob", none)])
@@ -80,7 +83,7 @@ test "history names nobody for a change that it can't be sure of" with scenarios
       T: in 1 of 2 revisions, and the latest is hidden
         present by  2020-01-01T00:02:00Z  revision 2
 
-      "Present by" and "gone by" credit nobody, as the revision before is hidden or missing.
+      {closing_note}
 
       """
   })
@@ -102,7 +105,7 @@ test "starting a page that's later merged into an article doesn't remove a phras
         gone by       2020-01-01T00:03:00Z  revision 3
         brought back  2020-01-01T00:04:00Z  revision 4  Dan
 
-      "Present by" and "gone by" credit nobody, as the revision before is hidden or missing.
+      {closing_note}
 
       """
   })
@@ -561,7 +564,7 @@ test "merged histories, moved revisions and a missing text are reported together
       Pluto: in 1 of 4 revisions, including the latest
         added  2020-01-01T00:34:00Z  revision 34  Ned
 
-      "Present by" and "gone by" credit nobody, as the revision before is hidden or missing.
+      {closing_note}
 
       """
   })
@@ -1022,7 +1025,7 @@ test "updates bring renames, moves, gaps, older revisions and missing texts" wit
         added    2024-01-04T00:00:00Z  revision 11  Eve
         removed  2024-01-09T00:00:00Z  revision 25  Fay
 
-      "Present by" and "gone by" credit nobody, as the revision before is hidden or missing.
+      {closing_note}
 
       """
 
@@ -1388,7 +1391,7 @@ test "history passes over a blanking on request, if the history is unbroken ther
       Pluto: in 1 of 3 revisions, including the latest
         added  2024-01-03T00:00:00Z  revision 33  Val
 
-      "Present by" and "gone by" credit nobody, as the revision before is hidden or missing.
+      {closing_note}
 
       """
     expect run_command("history index rock").stdout == """
@@ -1449,7 +1452,7 @@ test "whoever rewrites a blanked page isn't blamed for what it lost" with scenar
         added    2020-01-01T00:01:00Z  revision 1  Ann
         gone by  2020-01-01T00:03:00Z  revision 3
 
-      "Present by" and "gone by" credit nobody, as the revision before is hidden or missing.
+      {closing_note}
 
       """
   })
