@@ -1496,6 +1496,20 @@ type Steps = List<Step> where it.size <= 24
 
 type Exported { id: Int, parent: Int, text: Str? }
 
+// Builds "index", and returns its revisions.
+fn build_steps(steps: [Step]) -> List<Exported> {
+  var all = List<Exported>()
+  for i, step in steps {
+    version = if step.is_blanked { Version.blank } else { step.otherwise }
+    parent = if step.names_parent { i } else { 0 }
+    if version != :unexported { all.push(Exported { id: i + 1, parent, text: version.text }) }
+  }
+
+  input = export("T", all.map(one => revision(one.id, one.parent, "E{one.id}", one.text)))
+  expect run_command("build -o index -", input: input) == CommandResult {}
+  all
+}
+
 // Returns the revision before the blanking that this one is in, if that's to be passed over.
 fn before_blanking(all: [Exported], at: Int) -> Exported? {
   before = try all[..at].find_last_where(one => one.text != "")
@@ -1511,16 +1525,8 @@ fn before_blanking(all: [Exported], at: Int) -> Exported? {
 test "--skip-blanks changes only the rows of an unbroken blanking and the edit after it" (
   steps: Steps,
 ) with scenarios {
-  var all = List<Exported>()
-  for i, step in steps {
-    version = if step.is_blanked { Version.blank } else { step.otherwise }
-    parent = if step.names_parent { i } else { 0 }
-    if version != :unexported { all.push(Exported { id: i + 1, parent, text: version.text }) }
-  }
-
-  input = export("T", all.map(one => revision(one.id, one.parent, "E{one.id}", one.text)))
   with_tool(() => {
-    expect run_command("build -o index -", input: input) == CommandResult {}
+    all = build_steps(steps)
     usual = printed_edits()
     var expected = List<Text>()
     for at, one in all {
@@ -1539,6 +1545,33 @@ test "--skip-blanks changes only the rows of an unbroken blanking and the edit a
       (run_command("history --skip-blanks index ab"), run_command("history index ab"))
     expect skipped.stdout.lines()[0] == whole.stdout.lines()[0] and skipped.stderr == whole.stderr
     expect skipped.stdout.contains("credit nobody") == expected.any(row => row.contains(" by "))
+  })
+}
+
+// Returns the words that are true of the revision before this one.
+fn state_before(all: [Exported], at: Int) -> List<Str> {
+  (before, parent) = (all[..at].last(), all[at].parent)
+  [
+    ("hidden", at > 0 and all[at - 1].text is none),
+    ("missing", parent != 0 and before?.id != parent),
+    ("blank", at > 0 and all[at - 1].text == ""),
+    ("not named as the parent", at > 0 and before?.id != parent),
+  ].filter_map(((words, is_true)) => if is_true { words } else { none })
+}
+
+test "the closing note gives a true reason for each row that credits nobody" (steps: Steps)
+    with scenarios {
+  with_tool(() => {
+    all = build_steps(steps)
+    for options in ["", "--skip-blanks"] {
+      note = run_command("history {options} index ab").stdout.lines().last() else ""
+      rows = printed_edits(options)
+      for at, one in all {
+        if rows.any(row => row.ends_with(" by revision {one.id}")) {
+          expect state_before(all, at).any(words => note.contains(words))
+        }
+      }
+    }
   })
 }
 
