@@ -1,7 +1,7 @@
 # Notes
 
 ## Open questions
-- **With `--skip-blanks`, who removed a phrase that was there before a blanking and isn't there after it?** Today nobody is named: the blanking gets no row, and the revision after it says "gone by". The ticket compares that revision with the one before the blanking, which would credit its editor with the removal. But they edited an empty page, so rule 3 forbids it. The other way to keep rule 3 would be to report such a blanking after all.
+None.
 
 ## Rules that must always hold
 1. A count is what I'd get by searching every revision separately, and the places listed are those same matches.
@@ -18,7 +18,7 @@
 
 ## Other rules
 - The input is MediaWiki XML.
-- "Present by" and "gone by" name nobody.
+- "Present by" and "gone by" name nobody. A report that has either ends with one note, which says that the revision before is hidden, missing, blank or not named as the parent.
 - Every search checks the whole index, so damage anywhere in it is refused.
 - Long repeats may take far more memory than other text, so long as README.md says how much.
 - Matches may overlap, so "aa" is in "aaa" twice. A phrase that's empty or isn't UTF-8 is refused.
@@ -40,7 +40,7 @@
 - A revision that names no parent is compared with the one before it in time. But if any revision of its article names a parent, it's never credited with removing a phrase, and its row says "gone by". It can still add the phrase or bring it back.
 - The first revision of a new page adds all that it has.
 - A blanking is all the revisions in a row whose text is empty. A text that's hidden or left out isn't empty, and nor is a single space.
-- `history --skip-blanks` passes over a blanking just if the revisions on both sides of it have text that was searched, and each of its revisions, and the one after it, names the revision before as its parent or names none. Its revisions then get no rows, and the one after it is compared with the one before it.
+- `history --skip-blanks` passes over a blanking just if the revisions on both sides of it have text that was searched, and each of its revisions, and the one after it, names the revision before as its parent or names none. Its revisions then get no rows, and the one after it is compared with the one before it. If the phrase doesn't come back, that one says "gone by", since its editor started from an empty page.
 - With `--skip-blanks`, headings and the "not searched" line still count every revision. The columns' widths and the note on "present by" follow the rows that are printed.
 - `--skip-blanks` may stand anywhere after `history` and before `--`, and works on any saved index. The other commands refuse it, with exit code 2.
 - "The latest" in a report is the latest revision that was indexed.

@@ -67,8 +67,8 @@ pub fn Report.print(self) {
 
 fn print(bytes: [u8]) { io.with_stdout(add => add(bytes)) }
 
-const uncertainty_note =
-  "\"Present by\" and \"gone by\" credit nobody, as the revision before is hidden or missing.\n"
+const uncertainty_note = "\"Present by\" and \"gone by\" credit nobody, as the revision before is "
+  + "hidden, missing, blank or not named as the parent.\n"
 
 // Returns a section for each article that has ever had the phrase, with the edits that changed
 // that.
