@@ -52,6 +52,7 @@ None.
 - Each new revision whose parent its article lacks after the update gets a gap line, in `locate`'s order. Gaps aren't failures. If only printing the report fails, the update stands.
 - Updates of one index take turns, and each keeps its turn while it reads its exports. A build waits for its turn only to save, and a search never waits.
 - If another program changes or removes the index during an update, the update saves nothing, and exits with 3.
+- An update joins and titles all of the index's pages by today's rules, even if it brings nothing new. It's refused if they then contradict each other.
 - Repeating an update doesn't grow the index.
 - If the index can't be saved where it's to go, as when its folder doesn't exist or can't be written to, `build` fails before it reads any export.
 - `build` and `update` refuse over 1 TB of text, since positions take 40 bits. They also refuse input that outgrows their sorts' 32-bit numbers, which takes gigabytes of text that doesn't repeat.

@@ -1146,6 +1146,52 @@ test "a renamed page takes its new title, though it has no newer revision" with 
   })
 }
 
+const before_changes = on_wiki(morning_star + project_mars)
+  + before_split
+  + page_with_id("Io", 9, [on_day(1, 61, 0, "Ned", "hot cheese")])
+  + page_with_id("Europa", 9, [on_day(2, 62, 0, "Oli", "water")])
+
+const after_changes = after_split + on_wiki(evening_star + wiki_mars)
+
+// A release that didn't follow splits and renames built this from both of those.
+const misfiled: [u8] = embed "legacy/misfiled.index"
+
+test "a saved index follows splits and renames at its next update, even an empty one"
+    with scenarios {
+  with_tool(() => {
+    write_file("index", misfiled)
+    expect run_command("locate index cheese").stdout.starts_with("Venus\t21\t0\nProject:Mars\t")
+    expect run_command("history index cheese").stdout.ends_with("{closing_note}\n")
+
+    expect update_with(each("<mediawiki/>", after_changes))
+      == "0 new revisions, 0 texts filled in\n"
+    expect run_command("history index cheese").stdout == """
+      Evening star: in 1 of 2 revisions, but not the latest
+        added    2024-01-01T00:00:00Z  revision 21  Eve
+        gone by  2024-01-05T00:00:00Z  revision 23
+
+      Wiki:Mars: in 1 of 1 revision, including the latest
+        added  2024-01-01T00:00:00Z  revision 31  Gus
+
+      Dwarf planet: in 2 of 3 revisions, but not the latest
+        added    2024-01-01T00:00:00Z  revision 51  Kim
+        removed  2024-01-03T00:00:00Z  revision 53  Max
+
+      Io: in 1 of 1 revision, including the latest
+        added  2024-01-01T00:00:00Z  revision 61  Ned
+
+      Moon: in 1 of 2 revisions, including the latest
+        added  2024-01-03T00:00:00Z  revision 3  Cat
+
+      {closing_note}
+
+      """
+    expect run_command("build -o whole -", input: before_changes + after_changes)
+      == CommandResult {}
+    expect read_file_bytes("index") == read_file_bytes("whole")
+  })
+}
+
 test "gaps are in locate's order, and only a new revision has one" with scenarios {
   with_tool(() => {
     input = export("A&#9;Z", [on_day(1, 1000, 5, "Ann", "")])
