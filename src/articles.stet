@@ -86,18 +86,35 @@ fn join_connected(
   }
 
   // A page that has the parent's id itself doesn't mean another's, as two wikis may reuse numbers.
-  var awaited = Map<Int, Set<Size>>()
+  var by_parent = Map<Int, List<Relative>>()
   for (namesake, k) in named {
     for one in chosen.by_page[k] {
       parent = chosen.revisions[one.revision].parent else continue
-      if not ids.has((namesake, parent)) { awaited.get_or_insert(parent, Set()).add(namesake) }
+      if ids.has((namesake, parent)) { continue }
+      by_parent.get_or_insert(parent, []).push(Relative { page: namesake, is_child: true })
     }
   }
 
   for (namesake, id) in ids {
-    for child in awaited.get(id) else continue {
-      if not closed.has(min(namesake, child)) { _ = same.union(namesake, child) }
-    }
+    edit family = by_parent.get(id) else continue
+    family.push(Relative { page: namesake, is_child: false })
+  }
+
+  for _, family in by_parent { join_family(family, closed, edit same) }
+}
+
+// A page that has a revision, or else a child of it.
+type Relative { page: Size, is_child: Bool }
+
+// Joins each page to the earlier ones of the other kind that aren't closed.
+fn join_family(family: [Relative], closed: Set<Size>, edit same: UnionFind) {
+  var parents = List<Size>(), children = List<Size>()
+  for Relative { page, is_child } in family.sorted_by(one => one.page) {
+    edit others = if is_child { parents } else { children }
+    for other in others { _ = same.union(page, other) }
+    others.truncate(1)  // One now stands for them all, which keeps the time linear.
+    if closed.has(page) { continue }
+    if is_child { children.push(page) } else { parents.push(page) }
   }
 }
 
