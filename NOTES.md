@@ -10,7 +10,7 @@ None.
 4. No edit that added, removed or brought back the phrase is missing from the report. The only exception is that `--skip-blanks` leaves out a blanking that it passes over, and the edit just after it if that only restores the phrase.
 5. The index keeps at most two position samples per run, so its size follows how much changed. The one copied sample for each 4 MB of text doesn't count. That holds however often it's updated.
 6. A malformed or incomplete export is refused, such as one with a zero byte anywhere, and so is a damaged index. The only exception is a slip that loses nothing, if README.md says so. A build that fails, or an update that's refused or can't be saved, leaves my old index as it was.
-7. Each revision in my exports is indexed exactly once, or the build or update is refused.
+7. Each revision in my exports is indexed exactly once, however its page was split or renamed, or the build or update is refused.
 8. A search that couldn't see every revision's text says so.
 9. An updated index answers just as one built from all the same exports in the same order.
 10. `--skip-blanks` changes no row of an article that has no empty revision.
@@ -25,10 +25,10 @@ None.
 - Only a revision's main text is searched, and not its title or its edit summary.
 - Articles are listed in the order in which they were first read. Their revisions are ordered by time, and then by id.
 - An article is known by its wiki, its title and its page's id, or by the first two if an export gives no id. In a wiki that has a `<dbname>`, pages with the same id are one article, whatever their titles and revisions. Other pages that differ in just the title or just the id are one article if they have a revision in common, or if a revision of one names a revision of the other as its parent.
-- An article takes the title under which its latest revision was read last. Only revisions that still belong to it count.
-- Neither a revision in common nor a parent joins two pages with the same title if the earlier one's id turns up in a later page of that wiki, under another title. Earlier and later go by the order in which each title and id together were first read. A page without revisions isn't read at all.
+- Neither a revision in common nor a parent joins two pages with the same title if the earlier one's id turns up in a later page of that wiki, under another title. Earlier and later go by the order in which each title and id together were first read. A page without revisions doesn't count.
 - If any page with a title has no id, all of that wiki's pages with the title are one article, even after a split.
 - A parent doesn't join two pages if the child's own page has a revision with that id too. Neither a parent nor a revision in common joins pages that have different titles and no ids.
+- An article takes the title under which its latest revision was read last. Only revisions that still belong to it count.
 - Within a wiki, copies with the same revision id and time are one revision, whatever their pages. Its text, editor and summary come from the first copy that has its text. So does its parent, unless that copy names none and another does. Only that parent counts, for credits, renames and gaps alike.
 - A revision that's in several articles belongs only to the one in which it was read last. The others keep the rest of their revisions, and one that's left with none is no longer an article, in `stats` too. A revision that has left an article no longer shows that the article names parents.
 - If an article's pages give one revision id two different times, the build or update is refused, naming the article's title and the id. That goes even if one of the two was read last in another article. In different articles, they're two revisions.

@@ -1,4 +1,5 @@
 # Reviews
+Both bugs below have since been fixed, and so have questions 4, 7 and 9, and the note in 12. The owner settled the rest as the program stands.
 
 ## 2027-01-08, at d829074
 One bug was found.
