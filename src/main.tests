@@ -1,19 +1,8 @@
 // These tests run the real main on a simulated machine.
 import server/scenarios { CommandResult, check_all_or_nothing, check_concurrent }
 import server/scenarios { read_file, read_file_bytes, run_command, start_command, write_file }
-
-// Revision n is saved n minutes into 2020. A text of none is hidden.
-fn revision(id: Int, parent: Int, editor: Str, text: Str?, comment: Str = "") -> Text {
-  element = if text is some(shown) { "<text>{shown}</text>" } else { "<text deleted='deleted'/>" }
-  "<revision><id>{id}</id><parentid>{parent}</parentid>"
-    + "<timestamp>2020-01-01T{(id / 60).zero_pad(2)}:{(id % 60).zero_pad(2)}:00Z</timestamp>"
-    + "<contributor><username>{editor}</username></contributor>"
-    + "<comment>{comment}</comment>{element}</revision>"
-}
-
-fn export(title: Str, revisions: [Text]) -> Text {
-  "<mediawiki><page><title>{title}</title>{revisions.join("")}</page></mediawiki>\n"
-}
+import ./commands/xml { Wiki, export, in_january, minutes_into, no_pages, on_day, on_wiki }
+import ./commands/xml { page_with_id, revision, revision_with }
 
 const moon = export("Moon", [
   revision(1, 0, "Ann", "It is rock."),
@@ -214,10 +203,9 @@ test "so they do for interleaved articles, whose ids aren't in the order of thei
   drawn: Edits,
 ) with scenarios {
   edits = drawn.filter(one => one.2 != :unexported)
-  var input = "<mediawiki/>", titles = List<Title>()
+  var input = no_pages, titles = List<Title>()
   for i, (title, saved, version) in edits {
-    element = revision(0, 0, "E{99 - i}", version.text).replace("<id>0<", "<id>{99 - i}<")
-    input += export(title.name, [element.replace("2020-01-01T00:00:00Z", saved.time)])
+    input += export(title.name, [revision(99 - i, 0, "E{99 - i}", version.text, time: saved.time)])
     titles.push_unique(title)
   }
 
@@ -273,7 +261,7 @@ test "a revision is searched if any export has its text, whichever comes first" 
 
 test "nobody is blamed for blanking a page because an old stub dump lacks its text" with scenarios {
   with_tool(() => {
-    stub = revision(2, 1, "Bob", "").replace("<text></text>", "<text id='55' />")
+    stub = revision_with("<text id='55' />", 2, 1, "Bob")
     input = export("T", [revision(1, 0, "Ann", "ab"), stub, revision(3, 2, "Cy", "ab")])
     expect run_command("build -o index -", input: input) == CommandResult {}
     expect printed_edits() == ["added revision 1 Ann"]
@@ -286,7 +274,7 @@ fn warning(share: Str) -> Text {
 
 test "a search of a stub dump says that it saw no text" with scenarios {
   with_tool(() => {
-    stub = revision(1, 0, "Ann", "").replace("<text></text>", "<text bytes='9' id='5'/>")
+    stub = revision_with("<text bytes='9' id='5'/>", 1, 0, "Ann")
     expect run_command("build -o index -", input: export("T", [stub])) == CommandResult {}
     expect run_command("history index hoax") == CommandResult {
       stdout: "No revision has the phrase.\n",
@@ -313,10 +301,6 @@ test "every search says how many texts it couldn't see, if any, whatever it find
       }
     }
   })
-}
-
-fn page_with_id(title: Str, id: Int, revisions: [Text]) -> Text {
-  export(title, revisions).replace("</title>", "</title><id>{id}</id>")
 }
 
 test "an article that's renamed between two exports is counted once" with scenarios {
@@ -377,7 +361,7 @@ fn exports_of(events: [Event]) -> List<Text> {
       }
       :download => {
         pages = wiki.map((name, page) => page_with_id(name.name, page.id, page.revisions))
-        downloads.push("<mediawiki/>" + pages.join(""))
+        downloads.push(no_pages + pages.join(""))
       }
     }
   }
@@ -413,21 +397,21 @@ type Retitlings = List<Retitling> where it.size <= 24
 test "in a wiki that has a name, a page stays one article, whatever is renamed or missing" (
   edits: Retitlings,
 ) with scenarios {
-  var daily = "<mediawiki/>", pages = Map<SmallId, WikiPage>(), titles = Map<SmallId, Name>()
+  var daily = no_pages, pages = Map<SmallId, WikiPage>(), titles = Map<SmallId, Name>()
   for i, Retitling { page, title, version } in edits {
     edit own = pages.get_or_insert(page, WikiPage { id: page })
     own.save(i + 1, version.text)
     if version == :unexported {
       _ = own.revisions.pop()
     } else {
-      daily += page_with_id(title.name, page, own.revisions.last_items(1))
+      daily += on_wiki(:named, title.name, page, own.revisions.last_items(1))
       titles[page] = title
     }
   }
 
-  at_once = titles.map((page, title) => page_with_id(title.name, page, pages[page].revisions))
+  at_once = titles.map((page, title) => on_wiki(:named, title.name, page, pages[page].revisions))
   with_tool(() => {
-    expect answers_for(on_wiki(daily)) == answers_for(on_wiki("<mediawiki/>" + at_once.join("")))
+    expect answers_for(daily) == answers_for(no_pages + at_once.join(""))
   })
 }
 
@@ -437,27 +421,27 @@ type Upkeeps = List<Upkeep> where it.size <= 24
 
 // Returns each export of a wiki that starts with one page, and then one more. No page goes back to
 // a title that it has had.
-fn exports_during(events: [Upkeep], is_reversed: Bool) -> List<Text> {
-  var wiki: List<(Text, WikiPage)> = [("T", WikiPage { id: 1 })], downloads = List<Text>()
-  for id in 1..=3 { wiki[0].1.save(id, Version.all[id].text) }
+fn exports_during(events: [Upkeep], is_reversed: Bool, wiki: Wiki) -> List<Text> {
+  var live: List<(Text, WikiPage)> = [("T", WikiPage { id: 1 })], downloads = List<Text>()
+  for id in 1..=3 { live[0].1.save(id, Version.all[id].text) }
   for i, event in [Upkeep.download] + events + [Upkeep.download] {
     id = 2 * i + 4
     match event {
-      :save(page, version) => wiki[page % wiki.size].1.save(id, version.text)
-      :retitle(page) => wiki[page % wiki.size].0 = "T{id}"  // This saves no revision.
+      :save(page, version) => live[page % live.size].1.save(id, version.text)
+      :retitle(page) => live[page % live.size].0 = "T{id}"  // This saves no revision.
       // The page moves away with its first revisions, and a new page takes its title and the rest.
       :split(page, cut) => {
-        (title, whole) = copy wiki[page % wiki.size]
+        (title, whole) = copy live[page % live.size]
         kept = min(cut + 1, whole.revisions.size)
         var moved = WikiPage { ..whole, revisions: whole.revisions[..kept] }
         var rest = WikiPage { ..whole, id, revisions: whole.revisions[kept..] }
         moved.save(id, "b")
         rest.save(id + 1, "ab")
-        wiki[page % wiki.size] = ("T{id}", moved)
-        wiki.push((title, rest))
+        live[page % live.size] = ("T{id}", moved)
+        live.push((title, rest))
       }
       :download => {
-        pages = wiki.map(((title, page)) => page_with_id(title, page.id, page.revisions))
+        pages = live.map(((title, page)) => on_wiki(wiki, title, page.id, page.revisions))
         downloads.push((if is_reversed { pages.reversed() } else { pages }).join(""))
       }
     }
@@ -471,7 +455,7 @@ test "earlier exports that come first change no answer, however pages were split
   is_reversed: Bool,
   wiki: Wiki,
 ) with scenarios {
-  downloads = exports_during(events, is_reversed).map(one => on_wiki(one, wiki))
+  downloads = exports_during(events, is_reversed, wiki)
   with_tool(() => {
     expect answers_for(downloads.join("")) == answers_for(downloads[downloads.size - 1])
   })
@@ -570,15 +554,6 @@ test "merged histories, moved revisions and a missing text are reported together
   })
 }
 
-table Wiki | siteinfo: Str {
-  unnamed  | ""
-  named    | "<siteinfo><dbname>my_wiki</dbname></siteinfo>"
-}
-
-fn on_wiki(exports: Str, wiki: Wiki = :named) -> Text {
-  exports.replace("<page>", "{wiki.siteinfo}<page>")
-}
-
 // One copy of a revision, in an export of its own. Each title has its own page id, so a wiki and a
 // title make an article.
 type Sighting { wiki: Wiki, title: Name, id: SmallId, saved: Saved, version: Version }
@@ -594,16 +569,12 @@ fn Sighting.contradicts(self, other: Sighting) -> Bool {
 }
 
 fn Sighting.exported(self) -> Text {
-  element =
-    revision(@id, 0, "E{@id}", @version.text).replace("2020-01-01T00:0{@id}:00Z", @saved.time)
-  page_with_id(@title.name, Int(@title) + 1, [element]).replace("<page>", "{@wiki.siteinfo}<page>")
+  element = revision(@id, 0, "E{@id}", @version.text, time: @saved.time)
+  on_wiki(@wiki, @title.name, Int(@title) + 1, [element])
 }
 
 fn build_from(copies: [Sighting]) -> CommandResult {
-  run_command(
-    "build -o index -",
-    input: "<mediawiki/>" + copies.map(one => one.exported()).join(""),
-  )
+  run_command("build -o index -", input: no_pages + copies.map(one => one.exported()).join(""))
 }
 
 // Returns each article's revisions, oldest first, by NOTES.md.
@@ -661,15 +632,12 @@ test "each revision is indexed once, in the article that had it last, wherever i
 test "two wikis that have the same name and reuse an article's revision id are refused"
     with scenarios {
   with_tool(() => {
-    other_first = revision(1, 0, "Bob", "cheese").replace("2020-01-01", "2019-01-05")
-    pages = page_with_id("Main Page", 1, [revision(1, 0, "Ann", "rock")])
-      + page_with_id("Main Page", 1, [other_first, revision(2, 1, "Cat", "cheese.")])
+    other_first = revision(1, 0, "Bob", "cheese", time: "2019-01-05T00:01:00Z")
+    input = on_wiki(:named, "Main Page", 1, [revision(1, 0, "Ann", "rock")])
+      + on_wiki(:named, "Main Page", 1, [other_first, revision(2, 1, "Cat", "cheese.")])
 
     before = read_file_bytes("index")
-    expect run_command(
-      "build -o index -",
-      input: pages.replace("<page>", "{Wiki.named.siteinfo}<page>"),
-    ) == contradiction("Main Page", 1)
+    expect run_command("build -o index -", input: input) == contradiction("Main Page", 1)
     expect read_file_bytes("index") == before
   })
 }
@@ -678,7 +646,7 @@ test "an id with two times is two revisions in two articles, unless one has had 
     with scenarios {
   with_tool(() => {
     first = revision(1, 0, "Ann", "cheese")
-    second = first.replace("2020", "2021")
+    second = revision(1, 0, "Ann", "cheese", time: minutes_into(2021, 1))
     apart = export("A", [first]) + export("B", [second])
     expect run_command("build -o index -", input: apart) == CommandResult {}
     expect run_command("locate index cheese").stdout == "A\t1\t0\nB\t1\t0\n"
@@ -723,7 +691,7 @@ test "stubs change no answer, whether they come before the full export or after 
     if version == :unexported { continue }
     full.push(revision(i + 1, i, "E{i + 1}", version.text))
     element = stub.element.replace("N", "{(version.text else "secret").size}")
-    stubs.push(revision(i + 1, i, "E{i + 1}", "").replace("<text></text>", element))
+    stubs.push(revision_with(element, i + 1, i, "E{i + 1}"))
     count += (version.text else "").count("ab")
   }
 
@@ -778,20 +746,18 @@ type Days = List<Day> where it.size <= 5
 
 // Page id 0 stands for none. A few copies have the wrong time.
 fn Stray.exported(self) -> Text {
-  element = revision(@id + 1, @parent, "E{@page_id}", @version.text)
-    .replace("2020", if @luck % 16 == 7 { "2019" } else { "2020" })
-  page_with_id(@title.name, @page_id, [element])
-    .replace("</title><id>0</id>", "</title>")
-    .replace("<page>", "{@wiki.siteinfo}<page>")
+  time = minutes_into(if @luck % 16 == 7 { 2019 } else { 2020 }, @id + 1)
+  element = revision(@id + 1, @parent, "E{@page_id}", @version.text, time: time)
+  on_wiki(@wiki, @title.name, if @page_id == 0 { none } else { @page_id }, [element])
 }
 
 test "updates make the index that one build does, or are refused just as it is" (days: Days)
     with scenarios {
   with_tool(() => {
-    var taken = "<mediawiki/>"
+    var taken = no_pages
     expect run_command("build -o index -", input: taken) == CommandResult {}
     for day in days {
-      input = "<mediawiki/>" + day.map(one => one.exported()).join("")
+      input = no_pages + day.map(one => one.exported()).join("")
       updated = run_command("update index -", input: input)
       built = run_command("build -o whole -", input: taken + input)
       expect (updated.exit_code, updated.stderr) == (built.exit_code, built.stderr)
@@ -981,13 +947,6 @@ fn update_with(input: Str) -> Text {
   result.stdout
 }
 
-// A revision that's saved on this day of January 2024.
-fn on_day(day: Int, id: Int, parent: Int, editor: Str, text: Str?) -> Text {
-  revision(0, parent, editor, text)
-    .replace("<id>0<", "<id>{id}<")
-    .replace("2020-01-01", "2024-01-{day.zero_pad(2)}")
-}
-
 test "updates bring renames, moves, gaps, older revisions and missing texts" with scenarios {
   first = page_with_id("Moon", 1, [
     on_day(1, 1, 0, "Ann", "rock"),
@@ -1053,27 +1012,23 @@ test "updates bring renames, moves, gaps, older revisions and missing texts" wit
   })
 }
 
-const before_split = on_wiki(
-  page_with_id("Moon", 1, [
-    on_day(1, 1, 0, "Ann", "rock"),
-    on_day(2, 2, 1, "Bob", "dust"),
-    on_day(3, 3, 2, "Cat", "dust and cheese"),
-  ]) + page_with_id("Ceres", 6, [on_day(1, 51, 0, "Kim", "cheese")])
-)
+const before_split = on_wiki(:named, "Moon", 1, [
+  on_day(1, 1, 0, "Ann", "rock"),
+  on_day(2, 2, 1, "Bob", "dust"),
+  on_day(3, 3, 2, "Cat", "dust and cheese"),
+]) + on_wiki(:named, "Ceres", 6, [on_day(1, 51, 0, "Kim", "cheese")])
 
 // Ceres wasn't split. It was restored with a new id, and then renamed.
-const after_split = on_wiki(
-  page_with_id("Moon", 2, [
-    on_day(2, 2, 1, "Bob", "dust"),
-    on_day(3, 3, 2, "Cat", "dust and cheese"),
+const after_split = on_wiki(:named, "Moon", 2, [
+  on_day(2, 2, 1, "Bob", "dust"),
+  on_day(3, 3, 2, "Cat", "dust and cheese"),
+])
+  + on_wiki(:named, "Moon rock", 1, [
+    on_day(1, 1, 0, "Ann", "rock"),
+    on_day(4, 4, 1, "Dan", "grey rock"),
   ])
-    + page_with_id("Moon rock", 1, [
-      on_day(1, 1, 0, "Ann", "rock"),
-      on_day(4, 4, 1, "Dan", "grey rock"),
-    ])
-    + page_with_id("Ceres", 7, [on_day(2, 52, 51, "Lee", "more cheese")])
-    + page_with_id("Dwarf planet", 7, [on_day(3, 53, 52, "Max", "salt")])
-)
+  + on_wiki(:named, "Ceres", 7, [on_day(2, 52, 51, "Lee", "more cheese")])
+  + on_wiki(:named, "Dwarf planet", 7, [on_day(3, 53, 52, "Max", "salt")])
 
 test "a history that's split becomes two articles" with scenarios {
   with_tool(() => {
@@ -1098,13 +1053,18 @@ test "a history that's split becomes two articles" with scenarios {
   })
 }
 
-const morning_star = page_with_id("Venus", 3, [on_day(1, 21, 0, "Eve", "cheese")])
-const evening_star = page_with_id("Evening star", 3, [on_day(5, 23, 22, "Fay", "cloud")])
+fn morning_star(wiki: Wiki) -> Text {
+  on_wiki(wiki, "Venus", 3, [on_day(1, 21, 0, "Eve", "cheese")])
+}
+
+fn evening_star(wiki: Wiki) -> Text {
+  on_wiki(wiki, "Evening star", 3, [on_day(5, 23, 22, "Fay", "cloud")])
+}
 
 test "a page that's renamed across a gap is one article, if its wiki has a name" with scenarios {
   with_tool(() => {
-    expect run_command("build -o index -", input: on_wiki(morning_star)) == CommandResult {}
-    expect update_with(on_wiki(evening_star)) == """
+    expect run_command("build -o index -", input: morning_star(:named)) == CommandResult {}
+    expect update_with(evening_star(:named)) == """
       1 new revision, 0 texts filled in
       gap in Evening star: revision 23 follows 22, which is missing
 
@@ -1115,7 +1075,8 @@ test "a page that's renamed across a gap is one article, if its wiki has a name"
       "  gone by  2024-01-05T00:00:00Z  revision 23",
     ]
 
-    expect run_command("build -o index -", input: morning_star + evening_star) == CommandResult {}
+    unnamed = morning_star(:unnamed) + evening_star(:unnamed)
+    expect run_command("build -o index -", input: unnamed) == CommandResult {}
     expect run_command("history index cheese").stdout == """
       Venus: in 1 of 1 revision, including the latest
         added  2024-01-01T00:00:00Z  revision 21  Eve
@@ -1124,13 +1085,13 @@ test "a page that's renamed across a gap is one article, if its wiki has a name"
   })
 }
 
-const project_mars = page_with_id("Project:Mars", 4, [on_day(1, 31, 0, "Gus", "red cheese")])
-const wiki_mars = project_mars.replace("Project:", "Wiki:")
+const project_mars = on_wiki(:named, "Project:Mars", 4, [on_day(1, 31, 0, "Gus", "red cheese")])
+const wiki_mars = on_wiki(:named, "Wiki:Mars", 4, [on_day(1, 31, 0, "Gus", "red cheese")])
 
 test "a renamed page takes its new title, though it has no newer revision" with scenarios {
   with_tool(() => {
-    expect run_command("build -o index -", input: on_wiki(project_mars)) == CommandResult {}
-    expect update_with(on_wiki(wiki_mars)) == "0 new revisions, 0 texts filled in\n"
+    expect run_command("build -o index -", input: project_mars) == CommandResult {}
+    expect update_with(wiki_mars) == "0 new revisions, 0 texts filled in\n"
     expect run_command("locate index r").stdout == "Wiki:Mars\t31\t0\n"
     expect run_command("history index cheese").stdout == """
       Wiki:Mars: in 1 of 1 revision, including the latest
@@ -1139,19 +1100,20 @@ test "a renamed page takes its new title, though it has no newer revision" with 
       """
 
     // Exports aren't dated, so older revisions rename nothing, and an old export undoes a rename.
-    _ = update_with(on_wiki(page_with_id("Mars", 4, [revision(30, 0, "Fay", "ice")])))
+    _ = update_with(on_wiki(:named, "Mars", 4, [revision(30, 0, "Fay", "ice")]))
     expect run_command("locate index r").stdout == "Wiki:Mars\t31\t0\n"
-    _ = update_with(on_wiki(project_mars))
+    _ = update_with(project_mars)
     expect run_command("locate index r").stdout == "Project:Mars\t31\t0\n"
   })
 }
 
-const before_changes = on_wiki(morning_star + project_mars)
+const before_changes = morning_star(:named)
+  + project_mars
   + before_split
   + page_with_id("Io", 9, [on_day(1, 61, 0, "Ned", "hot cheese")])
   + page_with_id("Europa", 9, [on_day(2, 62, 0, "Oli", "water")])
 
-const after_changes = after_split + on_wiki(evening_star + wiki_mars)
+const after_changes = after_split + evening_star(:named) + wiki_mars
 
 // A release that didn't follow splits and renames built this from both of those.
 const misfiled: [u8] = embed "legacy/misfiled.index"
@@ -1163,8 +1125,7 @@ test "a saved index follows splits and renames at its next update, even an empty
     expect run_command("locate index cheese").stdout.starts_with("Venus\t21\t0\nProject:Mars\t")
     expect run_command("history index cheese").stdout.ends_with("{closing_note}\n")
 
-    expect update_with(each("<mediawiki/>", after_changes))
-      == "0 new revisions, 0 texts filled in\n"
+    expect update_with(each(no_pages, after_changes)) == "0 new revisions, 0 texts filled in\n"
     expect run_command("history index cheese").stdout == """
       Evening star: in 1 of 2 revisions, but not the latest
         added    2024-01-01T00:00:00Z  revision 21  Eve
@@ -1216,8 +1177,8 @@ test "the report's counts take commas" with scenarios {
   with_tool(() => {
     stubs = export("T", List.filled_by(1001, i => revision(i + 10, 0, "Ann", none)))
     expect update_with(stubs) == "1,001 new revisions, 0 texts filled in\n"
-    expect update_with(stubs.replace("deleted='deleted'", ""))
-      == "0 new revisions, 1,001 texts filled in\n"
+    texts = export("T", List.filled_by(1001, i => revision_with("<text />", i + 10, 0, "Ann")))
+    expect update_with(texts) == "0 new revisions, 1,001 texts filled in\n"
   })
 }
 
@@ -1234,7 +1195,7 @@ test "the report counts each revision once, wherever its copies are" (drawn: Sig
   filled_in = earlier.filter(one => has_text_of(later, one) and not has_text_of(earlier, one))
   with_tool(() => {
     expect build_from(earlier) == CommandResult {}
-    printed = update_with("<mediawiki/>" + later.map(one => one.exported()).join(""))
+    printed = update_with(no_pages + later.map(one => one.exported()).join(""))
     expect printed.words().filter_map(word => word.to_int())
       == [added.size, Set.of(filled_in.map(one => one.identity())).size]
   })
@@ -1255,8 +1216,9 @@ test "an update that's refused takes none of its exports" with scenarios {
     before = read_file_bytes("index")
     write_file("more.xml", more_moon)
     write_file("cut.xml", "<mediawiki><page>")
-    write_file("mixed.xml", brie.replace("2020", "2021"))
-    write_file("other.xml", more_moon.replace("2020", "2021"))
+    next_year = "2021-01-01T00:00:00Z"
+    write_file("mixed.xml", export("Brie", [revision(3, 0, "Cy", "cheese", time: next_year)]))
+    write_file("other.xml", export("Moon", [revision(6, 5, "Cy", "dust", time: next_year)]))
     for (last, expected) in [
       ("cut.xml", failure(1, "cut.xml: at byte 17: the export is cut short")),
       ("mixed.xml", contradiction("Brie", 3)),
@@ -1379,37 +1341,40 @@ test "a reader that goes away ends the tool with 141" with scenarios {
   })
 }
 
-const blanked = (
-  page_with_id("Moon", 1, [
-    on_day(1, 1, 0, "Ann", "rock"),
-    on_day(2, 2, 1, "Bob", "rock cheese"),
-    on_day(3, 3, 2, "Cat", ""),
-    on_day(4, 4, 3, "Dan", "rock cheese"),
-    on_day(5, 5, 4, "Eve", "rock"),
+// A blanking, as MediaWiki writes it.
+fn blank_on_day(day: Int, id: Int, parent: Int, editor: Str) -> Text {
+  revision_with("<text bytes='0' />", id, parent, editor, time: in_january(day))
+}
+
+const blanked = page_with_id("Moon", 1, [
+  on_day(1, 1, 0, "Ann", "rock"),
+  on_day(2, 2, 1, "Bob", "rock cheese"),
+  blank_on_day(3, 3, 2, "Cat"),
+  on_day(4, 4, 3, "Dan", "rock cheese"),
+  on_day(5, 5, 4, "Eve", "rock"),
+])
+  + page_with_id("Mars", 2, [
+    on_day(1, 11, 0, "Fay", "cheese"),
+    blank_on_day(2, 12, 11, "Gus"),
+    blank_on_day(3, 13, 12, "Hal"),
+    on_day(4, 14, 13, "Ida", "red cheese"),
+    on_day(5, 15, 14, "Jon", " "),
+    on_day(6, 16, 15, "Kim", "red cheese"),
+    blank_on_day(7, 17, 16, "Lee"),
   ])
-    + page_with_id("Mars", 2, [
-      on_day(1, 11, 0, "Fay", "cheese"),
-      on_day(2, 12, 11, "Gus", ""),
-      on_day(3, 13, 12, "Hal", ""),
-      on_day(4, 14, 13, "Ida", "red cheese"),
-      on_day(5, 15, 14, "Jon", " "),
-      on_day(6, 16, 15, "Kim", "red cheese"),
-      on_day(7, 17, 16, "Lee", ""),
-    ])
-    + page_with_id("Venus", 3, [
-      on_day(1, 21, 0, "Max", "cheese"),
-      on_day(2, 22, 21, "Ned", ""),
-      on_day(3, 23, 22, "Oli", none),
-      on_day(4, 24, 23, "Pam", "cheese"),
-      on_day(5, 25, 24, "Ray", ""),
-      on_day(7, 27, 26, "Sue", "cheese"),
-    ])
-    + page_with_id("Pluto", 4, [
-      on_day(1, 31, 0, "Tom", "ice"),
-      on_day(2, 32, 0, "Uma", ""),
-      on_day(3, 33, 0, "Val", "ice cheese"),
-    ])
-).replace("<text></text>", "<text bytes='0' />")
+  + page_with_id("Venus", 3, [
+    on_day(1, 21, 0, "Max", "cheese"),
+    blank_on_day(2, 22, 21, "Ned"),
+    on_day(3, 23, 22, "Oli", none),
+    on_day(4, 24, 23, "Pam", "cheese"),
+    blank_on_day(5, 25, 24, "Ray"),
+    on_day(7, 27, 26, "Sue", "cheese"),
+  ])
+  + page_with_id("Pluto", 4, [
+    on_day(1, 31, 0, "Tom", "ice"),
+    blank_on_day(2, 32, 0, "Uma"),
+    on_day(3, 33, 0, "Val", "ice cheese"),
+  ])
 
 test "history passes over a blanking on request, if the history is unbroken there" with scenarios {
   with_tool(() => {
