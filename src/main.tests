@@ -13,6 +13,8 @@ const moon = export("Moon", [
 
 const brie = export("Brie", [revision(3, 0, "Cy", "A cheese &amp; a région.")])
 
+const more_moon = export("Moon", [revision(6, 5, "Cy", "It is dust.")])
+
 // Runs a test's commands on a machine that has both exports, and their index in the file "index".
 fn with_tool(scene: fn()) {
   scenarios.run(main, autostart: false, files: [("moon.xml", moon), ("brie.xml", brie)], () => {
@@ -21,9 +23,42 @@ fn with_tool(scene: fn()) {
   })
 }
 
+// Builds "index" from standard input.
+fn try_build(input: Str) -> CommandResult { run_command("build -o index -", input: input) }
+
+fn build_index(input: Str) { expect try_build(input) == CommandResult {} }
+
+// Returns what an update of "index" prints.
+fn update_with(input: Str) -> Text {
+  result = run_command("update index -", input: input)
+  expect result.exit_code == 0 and result.stderr == ""
+  result.stdout
+}
+
+// Returns the words of each row that history prints for "ab", apart from the times.
+fn printed_edits(options: Str = "") -> List<Text> {
+  printed = run_command("history {options} index ab").stdout
+  rows = printed.lines().filter(line => line.starts_with("  "))
+  rows.map(row => row.words().filter(word => not word.ends_with("Z")).join(" "))
+}
+
 fn failure(exit_code: Int, message: Str) -> CommandResult {
   CommandResult { exit_code, stderr: "revsearch: {message}\n" }
 }
+
+fn contradiction(title: Str, id: Int) -> CommandResult {
+  failure(
+    1,
+    "revision {id} of \"{title}\" has two different times, so the exports may mix two wikis",
+  )
+}
+
+fn warning(share: Str) -> Text {
+  "revsearch: not searched, as the text is hidden or left out: {share}\n"
+}
+
+const closing_note = `"Present by" and "gone by" credit nobody, as the revision before is hidden, `
+  + "missing, blank or not named as the parent."
 
 test "count prints the number of matches in all the revisions" with scenarios {
   with_tool(() => {
@@ -61,13 +96,10 @@ test "history shows each article's edits" with scenarios {
   })
 }
 
-const closing_note = `"Present by" and "gone by" credit nobody, as the revision before is hidden, `
-  + "missing, blank or not named as the parent."
-
 test "history names nobody for a change that it can't be sure of" with scenarios {
   with_tool(() => {
     input = export("T", [revision(2, 1, "Ann", "hoax", "comma"), revision(3, 2, "Bob", none)])
-    expect run_command("build -o index -", input: input) == CommandResult {}
+    build_index(input)
     expect run_command("history index hoax").stdout == """
       T: in 1 of 2 revisions, and the latest is hidden
         present by  2020-01-01T00:02:00Z  revision 2
@@ -87,7 +119,7 @@ test "starting a page that's later merged into an article doesn't remove a phras
       revision(4, 3, "Dan", "dust and cheese"),
     ])
 
-    expect run_command("build -o index -", input: input) == CommandResult {}
+    build_index(input)
     expect run_command("history index cheese").stdout == """
       Moon: in 2 of 4 revisions, including the latest
         added         2020-01-01T00:02:00Z  revision 2  Bob
@@ -104,7 +136,7 @@ test "a revision's parent counts, even if an older export doesn't name it" with 
   with_tool(() => {
     older = export("T", [revision(1, 0, "Ann", "ab"), revision(3, 0, "Cat", "b")])
     newer = export("T", [revision(3, 2, "Cat", "b")])
-    expect run_command("build -o index -", input: older + newer) == CommandResult {}
+    build_index(older + newer)
     expect printed_edits() == ["added revision 1 Ann", "gone by revision 3"]
   })
 }
@@ -112,7 +144,7 @@ test "a revision's parent counts, even if an older export doesn't name it" with 
 test "an editor can't forge a line of the report, or control the terminal" with scenarios {
   with_tool(() => {
     input = export("T&#9;U", [revision(1, 0, "A&#155;2J", "hoax", "c&#10;  added")])
-    expect run_command("build -o index -", input: input) == CommandResult {}
+    build_index(input)
     expect run_command("locate index hoax").stdout == "T\u{fffd}U\t1\t0\n"
     expect run_command("history index hoax").stdout.lines() == [
       "T\u{fffd}U: in 1 of 1 revision, including the latest",
@@ -124,7 +156,8 @@ test "an editor can't forge a line of the report, or control the terminal" with 
 // An earlier release built this. Its one revision is by "A&#27;[2J", and has the text "ab&#0;".
 const with_controls: [u8] = embed "legacy/controls.index"
 
-test "nor can one in a saved index, which still takes updates" with scenarios {
+test "a saved index's control characters are printed safely, and it still takes updates"
+    with scenarios {
   with_tool(() => {
     write_file("index", with_controls)
     expect printed_edits() == ["added revision 1 A\u{fffd}[2J"]
@@ -165,14 +198,7 @@ fn expected_edits(versions: [Version], ids: [Int]) -> List<Text> {
   lines
 }
 
-// Returns the same words of the real history, which leaves out the times.
-fn printed_edits(options: Str = "") -> List<Text> {
-  printed = run_command("history {options} index ab").stdout
-  rows = printed.lines().filter(line => line.starts_with("  "))
-  rows.map(row => row.words().filter(word => not word.ends_with("Z")).join(" "))
-}
-
-test "the commands match a plain model, though the exports overlap and are out of order" (
+test "searches match a plain model, though the exports overlap and are out of order" (
   versions: List<Version>,
 ) with scenarios {
   var exported = List<Text>(), count = 0
@@ -183,7 +209,7 @@ test "the commands match a plain model, though the exports overlap and are out o
 
   input = export("T", exported[exported.size / 2..]) + export("T", exported.reversed())
   with_tool(() => {
-    expect run_command("build -o index -", input: input) == CommandResult {}
+    build_index(input)
     expect run_command("count index ab").stdout == "{count}\n"
     expect printed_edits() == expected_edits(versions, List.filled_by(versions.size, i => i + 1))
   })
@@ -199,7 +225,7 @@ table Saved | time: Str {
 type Title = one | two
 type Edits = List<(Title, Saved, Version)> where it.size <= 24
 
-test "so they do for interleaved articles, whose ids aren't in the order of their times" (
+test "searches match a plain model, though articles interleave and ids aren't in order of time" (
   drawn: Edits,
 ) with scenarios {
   edits = drawn.filter(one => one.2 != :unexported)
@@ -224,7 +250,7 @@ test "so they do for interleaved articles, whose ids aren't in the order of thei
   }
 
   with_tool(() => {
-    expect run_command("build -o index -", input: input) == CommandResult {}
+    build_index(input)
     expect run_command("locate index ab").stdout == located
     expect printed_edits() == credits
   })
@@ -263,19 +289,15 @@ test "nobody is blamed for blanking a page because an old stub dump lacks its te
   with_tool(() => {
     stub = revision_with("<text id='55' />", 2, 1, "Bob")
     input = export("T", [revision(1, 0, "Ann", "ab"), stub, revision(3, 2, "Cy", "ab")])
-    expect run_command("build -o index -", input: input) == CommandResult {}
+    build_index(input)
     expect printed_edits() == ["added revision 1 Ann"]
   })
-}
-
-fn warning(share: Str) -> Text {
-  "revsearch: not searched, as the text is hidden or left out: {share}\n"
 }
 
 test "a search of a stub dump says that it saw no text" with scenarios {
   with_tool(() => {
     stub = revision_with("<text bytes='9' id='5'/>", 1, 0, "Ann")
-    expect run_command("build -o index -", input: export("T", [stub])) == CommandResult {}
+    build_index(export("T", [stub]))
     expect run_command("history index hoax") == CommandResult {
       stdout: "No revision has the phrase.\n",
       stderr: warning("1 of 1 revision"),
@@ -292,7 +314,7 @@ test "every search says how many texts it couldn't see, if any, whatever it find
   plural = if versions.size == 1 { "" } else { "s" }
   expected = if unseen == 0 { "" } else { warning("{unseen} of {versions.size} revision{plural}") }
   with_tool(() => {
-    expect run_command("build -o index -", input: input) == CommandResult {}
+    build_index(input)
     expect run_command("stats index").stderr == ""
     for search in ["count", "locate", "history"] {
       for phrase in ["ab", "hoax"] {
@@ -310,18 +332,18 @@ test "an article that's renamed between two exports is counted once" with scenar
       + page_with_id("New", 7, [first, renaming])
       + page_with_id("Old", 8, [revision(3, 0, "Bob", "#REDIRECT [[New]]")])
 
-    expect run_command("build -o index -", input: input) == CommandResult {}
+    build_index(input)
     expect run_command("locate index ab").stdout == "New\t1\t0\nNew\t2\t0\n"
     expect printed_edits() == ["added revision 1 Ann"]
   })
 }
 
-test "it's one article even if the exports don't overlap" with scenarios {
+test "a renamed page is one article, even if its exports don't overlap" with scenarios {
   with_tool(() => {
     input = page_with_id("Old", 7, [revision(1, 0, "Ann", "ab")])
       + page_with_id("New", 7, [revision(2, 1, "Bob", "b")])
 
-    expect run_command("build -o index -", input: input) == CommandResult {}
+    build_index(input)
     expect run_command("locate index ab").stdout == "New\t1\t0\n"
     expect printed_edits() == ["added revision 1 Ann", "removed revision 2 Bob"]
   })
@@ -371,7 +393,7 @@ fn exports_of(events: [Event]) -> List<Text> {
 
 // The articles are sorted, since they're printed in the order in which they were read.
 fn answers_for(input: Str) -> List<List<Text>> {
-  expect run_command("build -o index -", input: input) == CommandResult {}
+  build_index(input)
   located = run_command("locate index ab").stdout
   history = run_command("history index ab").stdout
   [located.split_text("\n"), history.split_text("\n\n")].map(
@@ -476,7 +498,7 @@ const mars = page_with_id("Mars", 9, [
 test "a revision whose title and page id both changed is counted once" with scenarios {
   with_tool(() => {
     redirect = page_with_id("Draft:Mars", 7, [revision(14, 0, "Hal", "#REDIRECT [[Mars]]")])
-    expect run_command("build -o index -", input: draft + mars + redirect) == CommandResult {}
+    build_index(draft + mars + redirect)
     expect run_command("count index cheese").stdout == "2\n"
     expect run_command("locate index cheese").stdout == "Mars\t11\t4\nMars\t12\t9\n"
     expect run_command("history index cheese").stdout == """
@@ -495,7 +517,7 @@ test "a revision whose title and page id both changed is counted once" with scen
 
 test "an article that loses all its revisions is no longer an article" with scenarios {
   with_tool(() => {
-    expect run_command("build -o index -", input: draft + brie + mars) == CommandResult {}
+    build_index(draft + brie + mars)
     expect run_command("stats index").stdout.words().list()[..4]
       == ["articles", "2", "revisions", "4"]
     expect run_command("locate index cheese").stdout == "Brie\t3\t2\nMars\t11\t4\nMars\t12\t9\n"
@@ -573,8 +595,8 @@ fn Sighting.exported(self) -> Text {
   on_wiki(@wiki, @title.name, Int(@title) + 1, [element])
 }
 
-fn build_from(copies: [Sighting]) -> CommandResult {
-  run_command("build -o index -", input: no_pages + copies.map(one => one.exported()).join(""))
+fn all_exported(copies: [Sighting]) -> Text {
+  no_pages + copies.map(one => one.exported()).join("")
 }
 
 // Returns each article's revisions, oldest first, by NOTES.md.
@@ -610,7 +632,7 @@ fn check_against_model(copies: [Sighting]) {
     without_text += own.count(one => one.version.text is none)
   }
 
-  expect build_from(copies) == CommandResult {}
+  build_index(all_exported(copies))
   expect run_command("count index ab").stdout == "{located.lines().size}\n"
   expect run_command("locate index ab").stdout == located
   expect printed_edits() == credits
@@ -637,7 +659,7 @@ test "two wikis that have the same name and reuse an article's revision id are r
       + on_wiki(:named, "Main Page", 1, [other_first, revision(2, 1, "Cat", "cheese.")])
 
     before = read_file_bytes("index")
-    expect run_command("build -o index -", input: input) == contradiction("Main Page", 1)
+    expect try_build(input) == contradiction("Main Page", 1)
     expect read_file_bytes("index") == before
   })
 }
@@ -648,18 +670,10 @@ test "an id with two times is two revisions in two articles, unless one has had 
     first = revision(1, 0, "Ann", "cheese")
     second = revision(1, 0, "Ann", "cheese", time: minutes_into(2021, 1))
     apart = export("A", [first]) + export("B", [second])
-    expect run_command("build -o index -", input: apart) == CommandResult {}
+    build_index(apart)
     expect run_command("locate index cheese").stdout == "A\t1\t0\nB\t1\t0\n"
-    expect run_command("build -o index -", input: export("A", [second]) + apart)
-      == contradiction("A", 1)
+    expect try_build(export("A", [second]) + apart) == contradiction("A", 1)
   })
-}
-
-fn contradiction(title: Str, id: Int) -> CommandResult {
-  failure(
-    1,
-    "revision {id} of \"{title}\" has two different times, so the exports may mix two wikis",
-  )
 }
 
 test "whatever the copies' times, each revision is indexed once or the build is refused" (
@@ -668,7 +682,9 @@ test "whatever the copies' times, each revision is indexed once or the build is 
   disputed = copies.filter(one => copies.any(other => other.contradicts(one)))
   with_tool(() => {
     if disputed.is_empty() { return check_against_model(copies) }
-    expect disputed.map(one => contradiction(one.title.name, one.id)).has(build_from(copies))
+    expect disputed
+      .map(one => contradiction(one.title.name, one.id))
+      .has(try_build(all_exported(copies)))
   })
 }
 
@@ -699,7 +715,7 @@ test "stubs change no answer, whether they come before the full export or after 
   expected = expected_edits(drawn.map(one => one.0), List.filled_by(drawn.size, i => i + 1))
   with_tool(() => {
     input = export("T", first) + export("T", second)
-    expect run_command("build -o index -", input: input) == CommandResult {}
+    build_index(input)
     expect run_command("count index ab").stdout == "{count}\n"
     expect printed_edits() == expected
   })
@@ -724,7 +740,7 @@ test "a revision's parent and its text count, whichever of its copies have them"
 
   expected = expected_edits(drawn.map(one => one.0), List.filled_by(drawn.size, i => i + 1))
   with_tool(() => {
-    expect run_command("build -o index -", input: export("T", copies)) == CommandResult {}
+    build_index(export("T", copies))
     expect printed_edits() == expected
   })
 }
@@ -755,7 +771,7 @@ test "updates make the index that one build does, or are refused just as it is" 
     with scenarios {
   with_tool(() => {
     var taken = no_pages
-    expect run_command("build -o index -", input: taken) == CommandResult {}
+    build_index(taken)
     for day in days {
       input = no_pages + day.map(one => one.exported()).join("")
       updated = run_command("update index -", input: input)
@@ -784,13 +800,12 @@ test "a bad command line or a missing file is refused" with scenarios {
 test "a damaged export is refused, and the old index is kept" with scenarios {
   with_tool(() => {
     before = read_file_bytes("index")
-    expect run_command("build -o index -", input: "<mediawiki><page>")
-      == failure(1, "-: at byte 17: the export is cut short")
+    expect try_build("<mediawiki><page>") == failure(1, "-: at byte 17: the export is cut short")
     expect read_file_bytes("index") == before
   })
 }
 
-test "so is one that's well-formed XML, if a text in it would be lost" with scenarios {
+test "a well-formed export is refused if a text in it would be lost" with scenarios {
   with_tool(() => {
     (first, second) = (revision(1, 0, "Ann", "hoax"), revision(2, 1, "Bob", "hoax"))
     input = export(
@@ -802,11 +817,12 @@ test "so is one that's well-formed XML, if a text in it would be lost" with scen
       ),
     )
 
-    expect run_command("build -o index -", input: input).exit_code == 1
+    expect try_build(input).exit_code == 1
   })
 }
 
-test "so is one with zeroed bytes, or a reference to a control character" with scenarios {
+test "an export with zeroed bytes, or a reference to a control character, is refused"
+    with scenarios {
   with_tool(() => {
     before = read_file_bytes("index")
     (editor, text) = each(("Pat", "cloud of \u{0}\u{0}\u{0}"), ("Pat&#27;", "cloud of cheese"))
@@ -827,7 +843,7 @@ test "the first control character is reported, unless a mistake comes before it"
       ("\u{1f}gzip", "0: this isn't a wiki's XML export (unpack it first if it's compressed)"),
     )
 
-    expect run_command("build -o index -", input: input) == failure(1, "-: at byte {message}")
+    expect try_build(input) == failure(1, "-: at byte {message}")
   })
 }
 
@@ -858,14 +874,14 @@ fn build_slowly(out: Str, meanwhile: fn()) -> Int? {
   process.wait_for_exit(1m)
 }
 
-test "nor does it replace one that's downloaded while it reads" with scenarios {
+test "a build doesn't replace an export that's downloaded while it reads" with scenarios {
   with_tool(() => {
     expect build_slowly("new.xml", () => write_file("new.xml", brie)) == 2
     expect read_file("new.xml") == brie
   })
 }
 
-test "a missing output folder is reported before any export is read" with scenarios {
+test "a build reports a missing output folder before it reads any export" with scenarios {
   with_tool(() => {
     expect run_command(
       "build -o missing/index -",
@@ -894,7 +910,7 @@ test "a build waits for its input just if it can save the index" with scenarios 
 
 type Occupant = nothing | empty | index | export | short_note
 
-test "only an index or an empty file is replaced, whenever it's put there" with scenarios {
+test "a build replaces only an index or an empty file, whenever it's put there" with scenarios {
   with_tool(() => {
     (before, meanwhile) = (each(Occupant.all), each(Occupant.all))
     occupy("out", before)
@@ -922,11 +938,9 @@ fn contents_of(occupant: Occupant) -> List<u8>? {
   }
 }
 
-test "whatever fails, the index is the old one or the new one" with scenarios {
+test "whatever fails in a build, the index is the old one or the new one" with scenarios {
   with_tool(() => check_all_or_nothing("build -o index moon.xml", reads: ["count index cheese"]))
 }
-
-const more_moon = export("Moon", [revision(6, 5, "Cy", "It is dust.")])
 
 test "an update adds revisions without the earlier exports" with scenarios {
   with_tool(() => {
@@ -938,13 +952,6 @@ test "an update adds revisions without the earlier exports" with scenarios {
     expect run_command("locate index dust").stdout == "Moon\t6\t6\nFeta\t7\t0\n"
     expect run_command("count index cheese").stdout == "4\n"
   })
-}
-
-// Returns what an update of "index" prints.
-fn update_with(input: Str) -> Text {
-  result = run_command("update index -", input: input)
-  expect result.exit_code == 0 and result.stderr == ""
-  result.stdout
 }
 
 test "updates bring renames, moves, gaps, older revisions and missing texts" with scenarios {
@@ -964,7 +971,7 @@ test "updates bring renames, moves, gaps, older revisions and missing texts" wit
     + page_with_id("Venus", 3, [on_day(6, 22, 21, "Jon", "cheese, cheese")])
 
   with_tool(() => {
-    expect run_command("build -o index -", input: first) == CommandResult {}
+    build_index(first)
     expect update_with(day) == """
       3 new revisions, 0 texts filled in
       gap in Venus: revision 23 follows 22, which is missing
@@ -1032,7 +1039,7 @@ const after_split = on_wiki(:named, "Moon", 2, [
 
 test "a history that's split becomes two articles" with scenarios {
   with_tool(() => {
-    expect run_command("build -o index -", input: before_split) == CommandResult {}
+    build_index(before_split)
     expect update_with(after_split) == "3 new revisions, 0 texts filled in\n"
     expect run_command("history index cheese").stdout == """
       Dwarf planet: in 2 of 3 revisions, but not the latest
@@ -1063,7 +1070,7 @@ fn evening_star(wiki: Wiki) -> Text {
 
 test "a page that's renamed across a gap is one article, if its wiki has a name" with scenarios {
   with_tool(() => {
-    expect run_command("build -o index -", input: morning_star(:named)) == CommandResult {}
+    build_index(morning_star(:named))
     expect update_with(evening_star(:named)) == """
       1 new revision, 0 texts filled in
       gap in Evening star: revision 23 follows 22, which is missing
@@ -1076,7 +1083,7 @@ test "a page that's renamed across a gap is one article, if its wiki has a name"
     ]
 
     unnamed = morning_star(:unnamed) + evening_star(:unnamed)
-    expect run_command("build -o index -", input: unnamed) == CommandResult {}
+    build_index(unnamed)
     expect run_command("history index cheese").stdout == """
       Venus: in 1 of 1 revision, including the latest
         added  2024-01-01T00:00:00Z  revision 21  Eve
@@ -1090,7 +1097,7 @@ const wiki_mars = on_wiki(:named, "Wiki:Mars", 4, [on_day(1, 31, 0, "Gus", "red 
 
 test "a renamed page takes its new title, though it has no newer revision" with scenarios {
   with_tool(() => {
-    expect run_command("build -o index -", input: project_mars) == CommandResult {}
+    build_index(project_mars)
     expect update_with(wiki_mars) == "0 new revisions, 0 texts filled in\n"
     expect run_command("locate index r").stdout == "Wiki:Mars\t31\t0\n"
     expect run_command("history index cheese").stdout == """
@@ -1173,7 +1180,7 @@ test "gaps are in locate's order, and only a new revision has one" with scenario
   })
 }
 
-test "the report's counts take commas" with scenarios {
+test "the counts in an update's report take commas" with scenarios {
   with_tool(() => {
     stubs = export("T", List.filled_by(1001, i => revision(i + 10, 0, "Ann", none)))
     expect update_with(stubs) == "1,001 new revisions, 0 texts filled in\n"
@@ -1186,7 +1193,7 @@ fn has_text_of(copies: [Sighting], one: Sighting) -> Bool {
   copies.any(other => other.identity() == one.identity() and other.version.text is not none)
 }
 
-test "the report counts each revision once, wherever its copies are" (drawn: Sightings)
+test "an update's report counts each revision once, wherever its copies are" (drawn: Sightings)
     with scenarios {
   copies = drawn.map(one => Sighting { ..one, saved: :early })
   (earlier, later) = (copies[..copies.size / 2], copies[copies.size / 2..])
@@ -1194,8 +1201,8 @@ test "the report counts each revision once, wherever its copies are" (drawn: Sig
   added = Set.of(later.map(one => one.identity())).difference(known)
   filled_in = earlier.filter(one => has_text_of(later, one) and not has_text_of(earlier, one))
   with_tool(() => {
-    expect build_from(earlier) == CommandResult {}
-    printed = update_with(no_pages + later.map(one => one.exported()).join(""))
+    build_index(all_exported(earlier))
+    printed = update_with(all_exported(later))
     expect printed.words().filter_map(word => word.to_int())
       == [added.size, Set.of(filled_in.map(one => one.identity())).size]
   })
@@ -1236,7 +1243,8 @@ test "an update that's refused takes none of its exports" with scenarios {
 const before_updates: [u8] = embed "legacy/banana2.index"
 const first_release: [u8] = embed "legacy/banana.index"
 
-test "a bad index is reported before any export is read, and left as it is" with scenarios {
+test "an update reports a bad index before it reads any export, and leaves it as it is"
+    with scenarios {
   with_tool(() => {
     sound = read_file_bytes("index") else []
     var flipped = copy sound
@@ -1265,7 +1273,7 @@ test "an update never creates an index" with scenarios {
   })
 }
 
-test "an index that can't be saved is reported before any export is read" with scenarios {
+test "an update reports that the index can't be saved before it reads any export" with scenarios {
   with_tool(() => {
     scenarios.main_host().edit_disk(disk => disk.failing_changes = [0])
     expect run_command("update index lost.xml").exit_code == 3
@@ -1378,7 +1386,7 @@ const blanked = page_with_id("Moon", 1, [
 
 test "history passes over a blanking on request, if the history is unbroken there" with scenarios {
   with_tool(() => {
-    expect run_command("build -o index -", input: blanked) == CommandResult {}
+    build_index(blanked)
     skipped = run_command("history --skip-blanks index cheese")
     expect skipped.exit_code == 0 and skipped.stderr == warning("1 of 21 revisions")
     expect skipped.stdout == """
@@ -1428,7 +1436,7 @@ test "a blanking is passed over once an update has mended the history around it"
     ])
 
   with_tool(() => {
-    expect run_command("build -o index -", input: blanked) == CommandResult {}
+    build_index(blanked)
     expect update_with(day) == "2 new revisions, 1 text filled in\n"
     expect run_command("history index --skip-blanks cheese").stdout == """
       Moon: in 2 of 5 revisions, but not the latest
@@ -1457,7 +1465,7 @@ test "whoever rewrites a blanked page isn't blamed for what it lost" with scenar
       revision(2, 1, "Bob", ""),
       revision(3, 2, "Cy", "b"),
     ])
-    expect run_command("build -o index -", input: input) == CommandResult {}
+    build_index(input)
     expect run_command("history --skip-blanks index ab").stdout == """
       T: in 1 of 3 revisions, but not the latest
         added    2020-01-01T00:01:00Z  revision 1  Ann
@@ -1517,7 +1525,7 @@ fn build_steps(steps: [Step]) -> List<Exported> {
   }
 
   input = export("T", all.map(one => revision(one.id, one.parent, "E{one.id}", one.text)))
-  expect run_command("build -o index -", input: input) == CommandResult {}
+  build_index(input)
   all
 }
 
