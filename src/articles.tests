@@ -50,7 +50,7 @@ fn edits(title: Str, id: Str, revisions: [(Int, Int)], wiki: Str = "") -> (Size,
   (0, made)
 }
 
-test "so are pages that don't overlap, if one has the parent of the other's revision" {
+test "pages that don't overlap are one article if one has the parent of the other's revision" {
   expect grouped([page("A", "7", [1]), edits("B", "7", [(2, 1)])]) == "B [0, 1]"
   expect grouped([edits("B", "7", [(2, 1)]), page("A", "7", [1])]) == "B [0, 1]"
   expect grouped([page("A", "7", [1]), edits("B", "8", [(3, 2)]), edits("A", "8", [(2, 1)])])

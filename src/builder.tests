@@ -57,7 +57,10 @@ fn without_controls(text: Str) -> Text {
   text.char_list().filter(char => samples.is_allowed_in_xml(char)).map(char => "{char}").join("")
 }
 
-test "the same holds for any texts and phrase" (texts: List<Text>, phrase: Text) {
+test "any phrase's matches in any texts are those of searching each text separately" (
+  texts: List<Text>,
+  phrase: Text,
+) {
   if not phrase.is_empty() {
     with_phrase = (texts + [phrase + phrase]).map(text => without_controls(text))
     check_against_plain_search(of_texts(with_phrase), with_phrase, phrase)

@@ -3,7 +3,7 @@ test "packed numbers read back" (numbers: List<Number>) {
   expect List.filled_by(packed.size, i => packed.get(i)) == numbers
 }
 
-test "they read back at every width, and take that many bits" {
+test "packed numbers read back at every width, and take that many bits" {
   width = each(1..=max_width)
   numbers: List<Number> = List.filled_by(64, i => if i % 3 == 0 { i % 2 } else { (1 << width) - 1 })
   packed = Packed.of(numbers)
@@ -25,7 +25,9 @@ test "ascending numbers read back, and are counted as in a plain list" (numbers:
   check_ascending(numbers.sorted())
 }
 
-test "so are crowded ones, with repeats and empty buckets between them" (gaps: List<u8>) {
+test "crowded ascending numbers are counted as in a plain list, with repeats and empty buckets" (
+  gaps: List<u8>,
+) {
   set_time_limit(120s)
   var numbers = List<Number>(), number = 0
   for gap in gaps {

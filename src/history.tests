@@ -39,7 +39,7 @@ test "a revision without a parent removes nothing, if any other names one" {
   expect changes_in("..X.X") == [none, none, :added, :removed, :brought_back]
 }
 
-test "if none names a parent, each follows the one before it" {
+test "if no revision names a parent, each follows the one before it" {
   expect changes_in("XOXO") == [:added, :removed, :brought_back, :removed]
 }
 
@@ -58,7 +58,7 @@ test "the edit after a blanking is credited with a phrase that wasn't there befo
   expect skipping("x.0x") == [:added, :removed, none, :brought_back]
 }
 
-test "but nobody is credited with removing a phrase from an empty page" {
+test "nobody is credited with removing a phrase from an empty page" {
   expect skipping("x0.") == [:added, none, :gone_by]
   expect skipping("XoO") == [:added, none, :gone_by]
   expect skipping("x00.x") == [:added, none, none, :gone_by, :brought_back]

@@ -69,7 +69,9 @@ fn search_every_way(file: [u8], phrase: Str) {
   expect found.clusters.size <= saved.index.segment_count()
 }
 
-test "nor can one whose revisions are long enough to have shortcuts" (seed: u64) {
+test "a changed file with a correct checksum can't crash a search that takes shortcuts" (
+  seed: u64,
+) {
   text = "a banana {"and so on ".repeat(40)}"
   file =
     samples.index_file_of(samples.export(List.filled_by(4, id => samples.page("T", id, 0, text))))

@@ -38,7 +38,7 @@ test "ranges give the index that reading in order does" (seed: u64) {
   expect in_ranges(sample(seed)) == in_order(sample(seed))
 }
 
-test "they do whichever core takes each range" {
+test "ranges give the same index whichever core takes each" {
   expected = in_order(sample(1))
   simulate(() => { expect in_ranges(sample(1)) == expected })
 }

@@ -4,7 +4,7 @@ test "any bytes are restored" (plain: List<u8>) {
   expect restore_bytes(squeeze_bytes(plain)) == plain
 }
 
-test "so are bytes that repeat" (seed: u64) {
+test "bytes that repeat are restored" (seed: u64) {
   plain = samples.revisions(seed, 12).join("")
   expect restore_bytes(squeeze_bytes(plain)) == plain.bytes
 }

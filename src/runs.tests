@@ -43,17 +43,17 @@ test "a history's runs are those of a plain sort, wherever it's cut" (seed: u64)
   }
 }
 
-test "so are those of a longer history" {
+test "a longer history's runs are those of a plain sort" {
   texts = samples.revisions(each(1, 2, 3), 40, first_size: 600)
   expect runs_of(texts, Settings { byte_spacing: 4, id_spacing: 4, batch_size: 100 })
     == plain_runs_of(texts)
 }
 
-test "so are those of any texts" (texts: List<Text>, seed: u64) {
+test "the runs of any texts are those of a plain sort" (texts: List<Text>, seed: u64) {
   expect runs_of(texts, samples.settings(seed)) == plain_runs_of(texts)
 }
 
-test "so are those of one byte repeated, which is all cuts or has none" {
+test "a repeated byte's runs are those of a plain sort, whether it's all cuts or has none" {
   text = each("\u{0}", "a").repeat(each(0, 1, 3, 4, 5, 7, 8, 9, 300))
   expect runs_of([text], Settings {}) == plain_runs_of([text])
 }

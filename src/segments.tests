@@ -12,7 +12,7 @@ test "marks read back, and are counted as in a plain list" (offsets: List<Offset
   check_marks(offsets.sorted())
 }
 
-test "so are crowded ones, on both sides of a bucket's end" {
+test "crowded marks are counted as in a plain list, on both sides of a bucket's end" {
   count = each(63, 64, 65, 130, 500)
   check_marks(List.filled_by(2 * count, i => (3 << bucket_bits) + 3 * (i - count)))
 }

@@ -40,7 +40,10 @@ test "a history is restored as just the pieces that it's cut into" (seed: u64) {
   check_restored(samples.revisions(seed, 10, first_size: 100), samples.settings(seed))
 }
 
-test "so are any texts" (texts: List<Text>, seed: u64) {
+test "any texts are restored as just the pieces that they're cut into" (
+  texts: List<Text>,
+  seed: u64,
+) {
   check_restored(texts, samples.settings(seed))
 }
 
@@ -57,7 +60,7 @@ test "a small edit takes little room, even in a long repeat" {
   expect saved_size(texts) < saved_size([first]) + 50 * 100
 }
 
-test "so does each of many edits that pile up in one piece" {
+test "each of many edits that pile up in one piece takes little room" {
   var texts: List<Text> = ["a".repeat(10_000)], rng = random.new(1)
   for i in 0..300 {
     at = rng.below(10_000)

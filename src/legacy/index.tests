@@ -85,7 +85,7 @@ test "phrases are found just where a plain search finds them" (seed: u64, start:
   }
 }
 
-test "so is each character of any text" (text: Text) {
+test "each character of any text is found just where a plain search finds it" (text: Text) {
   index = index_of(text)
   for letter in text.chars {
     expect positions(index, "{letter}") == plain_positions(text, "{letter}")
