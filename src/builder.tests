@@ -1,5 +1,6 @@
 import random
 import ./exports { ArticleName }
+import ./old_indexes { before_updates_banana, first_release_banana, first_updatable_words }
 import ./samples { page }
 import ./container
 
@@ -145,23 +146,17 @@ test "a build that's resumed makes the same file, however its exports overlap" (
   }
 }
 
-// The second release built this from the same revisions as the first release's.
-const before_updates: [u8] = embed "legacy/banana2.index"
-const first_release: [u8] = embed "legacy/banana.index"
-
 test "an index from before updates answers as it did, but can't be resumed" {
-  saved = index_file.open(:memory(each(before_updates, first_release)))
+  saved = index_file.open(:memory(each(before_updates_banana, first_release_banana)))
   expect saved.count("ana") == 3 and history_of(saved, 0) == ("T", [0, 9, 19])
   expect Builder.resume(saved) fails TooOld {}
 }
 
-// The first release that had updates built this. If a change to the cutter breaks this test, saved
-// pieces no longer fit new ones, so indexes need a new format.
-const with_pieces: [u8] = embed "legacy/words.index"
-
+// If a change to the cutter breaks this test, saved pieces no longer fit new ones, so indexes need
+// a new format.
 test "an index that's already saved can still be resumed" {
   text = List.filled_by(500, i => "word {i} ").join("")
   (first, second) = (page("T", 1, 0, text), page("T", 2, 0, text.replace("77", "7")))
-  expect extended(copy with_pieces, samples.export([second]), Settings {})
+  expect extended(copy first_updatable_words, samples.export([second]), Settings {})
     == extended(none, samples.export([first, second]), Settings {})
 }

@@ -1,10 +1,12 @@
 import crc
 import random
 import ./answers { Damaged }
+import ./old_indexes { first_release_banana }
 import ./report { Question }
 import ./samples
 import ./walks
 
+// This has the same revisions as `first_release_banana`.
 fn sample_file() -> List<u8> {
   texts = ["a banana", "a bandana", ""]
   samples.index_file_of(
@@ -12,11 +14,8 @@ fn sample_file() -> List<u8> {
   )
 }
 
-// The first release built this from the same revisions.
-const old_file: [u8] = embed "legacy/banana.index"
-
 test "a saved index reads back, in either format" {
-  (saved, old_saved) = (open(:memory(sample_file())), open(:memory(old_file)))
+  (saved, old_saved) = (open(:memory(sample_file())), open(:memory(first_release_banana)))
   expect saved.places("ana", :every_match).clusters[0].offsets == [3, 5, 15]
   expect old_saved.places("ana", :every_match) == saved.places("ana", :every_match)
   expect old_saved.articles_with(old_saved.places("d", :one_per_revision)) == [0]
@@ -25,7 +24,7 @@ test "a saved index reads back, in either format" {
 }
 
 test "a file that's changed or cut short anywhere is refused" {
-  file = each(sample_file(), copy old_file)
+  file = each(sample_file(), copy first_release_banana)
   for at in 0..file.size {
     var changed = copy file
     changed[at] ^= 1

@@ -3,6 +3,7 @@ import server/scenarios { CommandResult, check_all_or_nothing, check_concurrent 
 import server/scenarios { read_file, read_file_bytes, run_command, start_command, write_file }
 import ./commands/xml { Wiki, export, in_january, minutes_into, no_pages, on_day, on_wiki }
 import ./commands/xml { page_with_id, revision, revision_with }
+import ./old_indexes
 
 const moon = export("Moon", [
   revision(1, 0, "Ann", "It is rock."),
@@ -153,13 +154,10 @@ test "an editor can't forge a line of the report, or control the terminal" with 
   })
 }
 
-// An earlier release built this. Its one revision is by "A&#27;[2J", and has the text "ab&#0;".
-const with_controls: [u8] = embed "legacy/controls.index"
-
 test "a saved index's control characters are printed safely, and it still takes updates"
     with scenarios {
   with_tool(() => {
-    write_file("index", with_controls)
+    write_file("index", old_indexes.before_splits_controls)
     expect printed_edits() == ["added revision 1 A\u{fffd}[2J"]
     expect update_with(export("T", [revision(2, 1, "Bob", "b")]))
       == "1 new revision, 0 texts filled in\n"
@@ -1122,13 +1120,10 @@ const before_changes = morning_star(:named)
 
 const after_changes = after_split + evening_star(:named) + wiki_mars
 
-// A release that didn't follow splits and renames built this from both of those.
-const misfiled: [u8] = embed "legacy/misfiled.index"
-
 test "a saved index follows splits and renames at its next update, even an empty one"
     with scenarios {
   with_tool(() => {
-    write_file("index", misfiled)
+    write_file("index", old_indexes.before_splits_misfiled)
     expect run_command("locate index cheese").stdout.starts_with("Venus\t21\t0\nProject:Mars\t")
     expect run_command("history index cheese").stdout.ends_with("{closing_note}\n")
 
@@ -1240,9 +1235,6 @@ test "an update that's refused takes none of its exports" with scenarios {
   })
 }
 
-const before_updates: [u8] = embed "legacy/banana2.index"
-const first_release: [u8] = embed "legacy/banana.index"
-
 test "an update reports a bad index before it reads any export, and leaves it as it is"
     with scenarios {
   with_tool(() => {
@@ -1255,8 +1247,8 @@ test "an update reports a bad index before it reads any export, and leaves it as
       (sound[..100], "the index is damaged, so build it again"),
       (moon.bytes, "this isn't an index"),
       (sound[..0], "this isn't an index"),
-      (before_updates, too_old),
-      (first_release, too_old),
+      (old_indexes.before_updates_banana, too_old),
+      (old_indexes.first_release_banana, too_old),
     )
 
     write_file("bad", contents)
@@ -1496,14 +1488,9 @@ test "--skip-blanks is an option only after history and before --" with scenario
   })
 }
 
-// The first two releases built these. Bob blanks "ab" and then makes it a space, and Ann restores
-// it each time.
-const blanked_in_first_release: [u8] = embed "legacy/blanked.index"
-const blanked_before_updates: [u8] = embed "legacy/blanked2.index"
-
 test "blankings are passed over in an older release's index too" with scenarios {
   with_tool(() => {
-    write_file("index", each(blanked_in_first_release, blanked_before_updates))
+    write_file("index", each(old_indexes.first_release_blanked, old_indexes.before_updates_blanked))
     expect printed_edits("--skip-blanks")
       == ["added revision 1 Ann", "removed revision 4 Bob", "brought back revision 5 Ann"]
   })
@@ -1603,7 +1590,7 @@ fn disk_state() -> (Map<Text, List<u8>>, Int) {
 
 test "a search or stats never changes a file, whatever it's given" with scenarios {
   with_tool(() => {
-    write_file("old", first_release)
+    write_file("old", old_indexes.first_release_banana)
     write_file("cut", (read_file_bytes("index") else [])[..100])
     write_file("empty", "")
     before = disk_state()

@@ -1,12 +1,13 @@
-// The first release built this from "a banana", "a bandana" and an empty revision.
-const file: [u8] = embed "banana.index"
+import ../old_indexes { first_release_banana }
 
 test "a saved index reads back" {
+  file = first_release_banana
   expect decode(file).locate("ana") == [[3, 5], [6], []]
   expect bytes.encode(decode(file)) == file[signature.size..file.size - checksum_size]
 }
 
 test "a file that's changed or cut short anywhere is refused" {
+  file = first_release_banana
   for at in 0..file.size {
     var changed = copy file
     changed[at] ^= 1
@@ -16,6 +17,7 @@ test "a file that's changed or cut short anywhere is refused" {
 
 // Such a file may give wrong answers, since it may be another text's index.
 test "a changed file with a correct checksum can't crash a search" {
+  file = first_release_banana
   for at in signature.size..file.size - checksum_size {
     for bit in 0..8 {
       var forged = copy file[..file.size - checksum_size]
