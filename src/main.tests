@@ -1,23 +1,23 @@
-// These tests run the real main on a simulated machine.
-import server/scenarios { CommandResult, check_all_or_nothing, check_concurrent }
-import server/scenarios { read_file, read_file_bytes, run_command, start_command, write_file }
+// Runs the real main on a simulated machine, for the tests in commands/.
+import server/scenarios { CommandResult, check_all_or_nothing, check_concurrent, read_file }
+import server/scenarios { read_file_bytes, run_command, start_command, write_file }
+import ./commands/generated { Few, Name, Saved, SmallId, Version, expected_edits }
 import ./commands/xml { Wiki, export, in_january, minutes_into, no_pages, on_day, on_wiki }
 import ./commands/xml { page_with_id, revision, revision_with }
 import ./old_indexes
 
-const moon = export("Moon", [
+pub const moon = export("Moon", [
   revision(1, 0, "Ann", "It is rock."),
   revision(2, 1, "Bob", "It is cheese.", "typo"),
   revision(4, 2, "Ann", "It is rock.", "revert"),
   revision(5, 4, "Bob", "It is cheese, blue cheese."),
 ])
 
-const brie = export("Brie", [revision(3, 0, "Cy", "A cheese &amp; a région.")])
+pub const brie = export("Brie", [revision(3, 0, "Cy", "A cheese &amp; a région.")])
+pub const more_moon = export("Moon", [revision(6, 5, "Cy", "It is dust.")])
 
-const more_moon = export("Moon", [revision(6, 5, "Cy", "It is dust.")])
-
-// Runs a test's commands on a machine that has both exports, and their index in the file "index".
-fn with_tool(scene: fn()) {
+// Runs a test's commands on a machine that has moon.xml, brie.xml and their index, "index".
+pub fn with_tool(scene: fn()) {
   scenarios.run(main, autostart: false, files: [("moon.xml", moon), ("brie.xml", brie)], () => {
     expect run_command("build -o index moon.xml brie.xml") == CommandResult {}
     scene()
@@ -25,77 +25,42 @@ fn with_tool(scene: fn()) {
 }
 
 // Builds "index" from standard input.
-fn try_build(input: Str) -> CommandResult { run_command("build -o index -", input: input) }
+pub fn try_build(input: Str) -> CommandResult { run_command("build -o index -", input: input) }
 
-fn build_index(input: Str) { expect try_build(input) == CommandResult {} }
+pub fn build_index(input: Str) { expect try_build(input) == CommandResult {} }
 
 // Returns what an update of "index" prints.
-fn update_with(input: Str) -> Text {
+pub fn update_with(input: Str) -> Text {
   result = run_command("update index -", input: input)
   expect result.exit_code == 0 and result.stderr == ""
   result.stdout
 }
 
 // Returns the words of each row that history prints for "ab", apart from the times.
-fn printed_edits(options: Str = "") -> List<Text> {
+pub fn printed_edits(options: Str = "") -> List<Text> {
   printed = run_command("history {options} index ab").stdout
   rows = printed.lines().filter(line => line.starts_with("  "))
   rows.map(row => row.words().filter(word => not word.ends_with("Z")).join(" "))
 }
 
-fn failure(exit_code: Int, message: Str) -> CommandResult {
+pub fn failure(exit_code: Int, message: Str) -> CommandResult {
   CommandResult { exit_code, stderr: "revsearch: {message}\n" }
 }
 
-fn contradiction(title: Str, id: Int) -> CommandResult {
+pub fn contradiction(title: Str, id: Int) -> CommandResult {
   failure(
     1,
     "revision {id} of \"{title}\" has two different times, so the exports may mix two wikis",
   )
 }
 
-fn warning(share: Str) -> Text {
+pub fn warning(share: Str) -> Text {
   "revsearch: not searched, as the text is hidden or left out: {share}\n"
 }
 
-const closing_note = `"Present by" and "gone by" credit nobody, as the revision before is hidden, `
-  + "missing, blank or not named as the parent."
-
-test "count prints the number of matches in all the revisions" with scenarios {
-  with_tool(() => {
-    expect run_command("count index cheese") == CommandResult { stdout: "4\n" }
-    expect run_command("count index '& a ré'") == CommandResult { stdout: "1\n" }
-    expect run_command("count index .It") == CommandResult { stdout: "0\n" }
-    expect run_command("count index -- -x") == CommandResult { stdout: "0\n" }
-  })
-}
-
-test "locate lists the matches by article, revision and offset" with scenarios {
-  with_tool(() => {
-    expect run_command("locate index cheese")
-      == CommandResult { stdout: "Moon\t2\t6\nMoon\t5\t6\nMoon\t5\t19\nBrie\t3\t2\n" }
-    expect run_command("locate index chalk") == CommandResult {}
-  })
-}
-
-test "history shows each article's edits" with scenarios {
-  with_tool(() => {
-    expect run_command("history index cheese").stdout == """
-      Moon: in 2 of 4 revisions, including the latest
-        added         2020-01-01T00:02:00Z  revision 2  Bob  typo
-        removed       2020-01-01T00:04:00Z  revision 4  Ann  revert
-        brought back  2020-01-01T00:05:00Z  revision 5  Bob
-
-      Brie: in 1 of 1 revision, including the latest
-        added  2020-01-01T00:03:00Z  revision 3  Cy
-
-      """
-    expect run_command("history index rock").stdout
-      .starts_with("Moon: in 2 of 4 revisions, but not the latest\n")
-    expect run_command("history index chalk")
-      == CommandResult { stdout: "No revision has the phrase.\n" }
-  })
-}
+pub const closing_note =
+  `"Present by" and "gone by" credit nobody, as the revision before is hidden, `
+    + "missing, blank or not named as the parent."
 
 test "history names nobody for a change that it can't be sure of" with scenarios {
   with_tool(() => {
@@ -142,136 +107,6 @@ test "a revision's parent counts, even if an older export doesn't name it" with 
   })
 }
 
-test "an editor can't forge a line of the report, or control the terminal" with scenarios {
-  with_tool(() => {
-    input = export("T&#9;U", [revision(1, 0, "A&#155;2J", "hoax", "c&#10;  added")])
-    build_index(input)
-    expect run_command("locate index hoax").stdout == "T\u{fffd}U\t1\t0\n"
-    expect run_command("history index hoax").stdout.lines() == [
-      "T\u{fffd}U: in 1 of 1 revision, including the latest",
-      "  added  2020-01-01T00:01:00Z  revision 1  A\u{fffd}2J  c\u{fffd}  added",
-    ]
-  })
-}
-
-test "a saved index's control characters are printed safely, and it still takes updates"
-    with scenarios {
-  with_tool(() => {
-    write_file("index", old_indexes.before_splits_controls)
-    expect printed_edits() == ["added revision 1 A\u{fffd}[2J"]
-    expect update_with(export("T", [revision(2, 1, "Bob", "b")]))
-      == "1 new revision, 0 texts filled in\n"
-    expect printed_edits() == ["added revision 1 A\u{fffd}[2J", "removed revision 2 Bob"]
-  })
-}
-
-// The halves of the phrase "ab" often meet where one revision ends and the next starts.
-table Version | text: Str? {
-  both        | "b ab a"
-  twice       | "abab"
-  halves      | "b a"
-  blank       | ""
-  hidden      | none
-  unexported  | none
-}
-
-// Returns the words of each line that history should print for "ab", by SPEC.md and NOTES.md.
-fn expected_edits(versions: [Version], ids: [Int]) -> List<Text> {
-  states = versions.map(version => version.text.map(text => text.contains("ab")))
-  var lines = List<Text>()
-  for i, state in states {
-    seen = states[..i].filter_map(earlier => earlier)
-    before: Bool? = if i == 0 { false } else { states[i - 1] }
-    word = match (before, state) {
-      (some(false), some(true)) => if seen.has(true) { "brought back" } else { "added" }
-      (some(true), some(false)) => "removed"
-      (none, some(true)) if seen.last() != true => "present by"
-      (none, some(false)) if seen.last() == true => "gone by"
-      else => continue
-    }
-
-    lines.push("{word} revision {ids[i]}" + if before is none { "" } else { " E{ids[i]}" })
-  }
-
-  lines
-}
-
-test "searches match a plain model, though the exports overlap and are out of order" (
-  versions: List<Version>,
-) with scenarios {
-  var exported = List<Text>(), count = 0
-  for i, version in versions {
-    if version != :unexported { exported.push(revision(i + 1, i, "E{i + 1}", version.text)) }
-    count += (version.text else "").count("ab")
-  }
-
-  input = export("T", exported[exported.size / 2..]) + export("T", exported.reversed())
-  with_tool(() => {
-    build_index(input)
-    expect run_command("count index ab").stdout == "{count}\n"
-    expect printed_edits() == expected_edits(versions, List.filled_by(versions.size, i => i + 1))
-  })
-}
-
-// Many edits share a second, and one is far in the future.
-table Saved | time: Str {
-  early     | "2001-01-15T00:00:00Z"
-  later     | "2001-01-15T00:00:01Z"
-  future    | "9999-12-31T23:59:59Z"
-}
-
-type Title = one | two
-type Edits = List<(Title, Saved, Version)> where it.size <= 24
-
-test "searches match a plain model, though articles interleave and ids aren't in order of time" (
-  drawn: Edits,
-) with scenarios {
-  edits = drawn.filter(one => one.2 != :unexported)
-  var input = no_pages, titles = List<Title>()
-  for i, (title, saved, version) in edits {
-    input += export(title.name, [revision(99 - i, 0, "E{99 - i}", version.text, time: saved.time)])
-    titles.push_unique(title)
-  }
-
-  var located = "", credits = List<Text>()
-  for title in titles {
-    own = List.filled_by(edits.size, i => i).filter(i => edits[i].0 == title)
-    ordered = own.sorted_by(i => (Int(edits[i].1), 99 - i))
-    for i in ordered {
-      text = edits[i].2.text else ""
-      for at in 0..text.size {
-        if text[at..].starts_with("ab") { located += "{title.name}\t{99 - i}\t{at}\n" }
-      }
-    }
-
-    credits += expected_edits(ordered.map(i => edits[i].2), ordered.map(i => 99 - i))
-  }
-
-  with_tool(() => {
-    build_index(input)
-    expect run_command("locate index ab").stdout == located
-    expect printed_edits() == credits
-  })
-}
-
-test "stats shows what an index holds" with scenarios {
-  with_tool(() => {
-    input = export("T", [revision(1, 0, "Ann", "banana"), revision(2, 1, "Bob", none)])
-    expect run_command("build -o small -", input: input) == CommandResult {}
-    size = read_file_bytes("small")?.size else 0
-    expect run_command("stats small").stdout == """
-      articles                  1
-      revisions                 2
-      revisions without text    1
-      bytes of text             6
-      runs                      6
-      position samples         12
-      bytes of index          {size}
-
-      """
-  })
-}
-
 test "a revision is searched if any export has its text, whichever comes first" with scenarios {
   with_tool(() => {
     write_file("stub.xml", export("Moon", [revision(2, 1, "Bob", none)]))
@@ -289,37 +124,6 @@ test "nobody is blamed for blanking a page because an old stub dump lacks its te
     input = export("T", [revision(1, 0, "Ann", "ab"), stub, revision(3, 2, "Cy", "ab")])
     build_index(input)
     expect printed_edits() == ["added revision 1 Ann"]
-  })
-}
-
-test "a search of a stub dump says that it saw no text" with scenarios {
-  with_tool(() => {
-    stub = revision_with("<text bytes='9' id='5'/>", 1, 0, "Ann")
-    build_index(export("T", [stub]))
-    expect run_command("history index hoax") == CommandResult {
-      stdout: "No revision has the phrase.\n",
-      stderr: warning("1 of 1 revision"),
-    }
-  })
-}
-
-test "every search says how many texts it couldn't see, if any, whatever it finds" (
-  versions: List<Version>,
-) with scenarios {
-  input =
-    export("T", List.filled_by(versions.size, i => revision(i + 1, i, "Ann", versions[i].text)))
-  unseen = versions.count(version => version.text is none)
-  plural = if versions.size == 1 { "" } else { "s" }
-  expected = if unseen == 0 { "" } else { warning("{unseen} of {versions.size} revision{plural}") }
-  with_tool(() => {
-    build_index(input)
-    expect run_command("stats index").stderr == ""
-    for search in ["count", "locate", "history"] {
-      for phrase in ["ab", "hoax"] {
-        printed = run_command("{search} index {phrase}")
-        expect printed.exit_code == 0 and printed.stderr == expected
-      }
-    }
   })
 }
 
@@ -347,7 +151,6 @@ test "a renamed page is one article, even if its exports don't overlap" with sce
   })
 }
 
-type Name = first | second | third
 type Event = save(Name, Version) | rename(Name, to: Name) | download
 type Events = List<Event> where it.size <= 24
 
@@ -577,7 +380,6 @@ test "merged histories, moved revisions and a missing text are reported together
 // One copy of a revision, in an export of its own. Each title has its own page id, so a wiki and a
 // title make an article.
 type Sighting { wiki: Wiki, title: Name, id: SmallId, saved: Saved, version: Version }
-type SmallId = Int where 1 <= it <= 3
 type Sightings = List<Sighting> where it.size <= 24
 
 fn Sighting.article(self) -> (Wiki, Name) { (@wiki, @title) }
@@ -754,7 +556,6 @@ type Stray {
   version: Version,
 }
 
-type Few = Int where 0 <= it <= 4
 type Day = List<Stray> where it.size <= 5
 type Days = List<Day> where it.size <= 5
 
@@ -1333,14 +1134,6 @@ test "an update saves nothing if another program changes or removes the index" w
   })
 }
 
-test "a reader that goes away ends the tool with 141" with scenarios {
-  with_tool(() => {
-    process = start_command("stats index")
-    process.close_output()
-    expect process.wait_for_exit(1m) == 141
-  })
-}
-
 // A blanking, as MediaWiki writes it.
 fn blank_on_day(day: Int, id: Int, parent: Int, editor: Str) -> Text {
   revision_with("<text bytes='0' />", id, parent, editor, time: in_january(day))
@@ -1499,7 +1292,6 @@ test "blankings are passed over in an older release's index too" with scenarios 
 // Half of these revisions are drawn empty. An unexported one is a gap, if the next names a parent.
 type Step { is_blanked: Bool, otherwise: Version, names_parent: Bool }
 type Steps = List<Step> where it.size <= 24
-
 type Exported { id: Int, parent: Int, text: Str? }
 
 // Builds "index", and returns its revisions.
