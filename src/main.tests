@@ -39,6 +39,13 @@ pub fn printed_edits(options: Str = "") -> List<Text> {
   rows.map(row => row.words().filter(word => not word.ends_with("Z")).join(" "))
 }
 
+// Returns every file's contents, and how many writes, syncs and other changes have been tried.
+pub fn disk_state() -> (Map<Text, List<u8>>, Int) {
+  var state = (Map<Text, List<u8>>(), 0)
+  scenarios.main_host().edit_disk(disk => state = (copy disk.files, disk.changes_tried))
+  state
+}
+
 pub fn failure(exit_code: Int, message: Str) -> CommandResult {
   CommandResult { exit_code, stderr: "revsearch: {message}\n" }
 }

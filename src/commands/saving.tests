@@ -2,7 +2,7 @@
 import server/scenarios { CommandResult, check_all_or_nothing, check_concurrent, read_file }
 import server/scenarios { read_file_bytes, run_command, start_command, write_file }
 import ./xml { export, revision }
-import ../main { brie, failure, moon, more_moon, with_tool }
+import ../main { brie, disk_state, failure, moon, more_moon, with_tool }
 import ../old_indexes
 
 // Builds Brie's index from a pipe, and calls `meanwhile` once the build is waiting for its input.
@@ -13,13 +13,6 @@ fn build_slowly(out: Str, meanwhile: fn()) -> Int? {
   process.type_text(brie)
   process.close_input()
   process.wait_for_exit(1m)
-}
-
-// Returns every file's contents, and how many writes, syncs and other changes have been tried.
-fn disk_state() -> (Map<Text, List<u8>>, Int) {
-  var state = (Map<Text, List<u8>>(), 0)
-  scenarios.main_host().edit_disk(disk => state = (copy disk.files, disk.changes_tried))
-  state
 }
 
 type Occupant = nothing | empty | index | export | short_note
