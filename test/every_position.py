@@ -4,11 +4,10 @@
 The proofs assume that a build saves the right ones. src/index.tests checks that of short texts, and
 this of one that has several segments, with revisions that are empty, tiny, repetitive and long.
 """
-import os
 import random
-import subprocess
 
-PROGRAM = os.environ["PROGRAM"]
+from helpers import offsets, run
+
 LETTERS = "abcdefgh \n"
 rng = random.Random(1)
 
@@ -22,17 +21,6 @@ def versions(text, count):
         at, luck = rng.randint(0, len(text)), rng.random()
         text = text[:at] + scribble(rng.randrange(8)) + text[at + rng.randrange(8):]
         yield "" if luck < 0.05 else text[:at] + text[at:at + 50] * 20 if luck < 0.1 else text
-
-
-def run(*arguments):
-    return subprocess.check_output([PROGRAM, *arguments], encoding="utf-8")
-
-
-def offsets(text, phrase):
-    at = text.find(phrase)
-    while at >= 0:
-        yield at
-        at = text.find(phrase, at + 1)
 
 
 starts = [(scribble(30_000), 130), (scribble(3), 3000), ("a" * 100_000, 12), ("abc" * 9000, 30), (scribble(80_000), 45)]

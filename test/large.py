@@ -13,6 +13,8 @@ import sys
 import time
 from xml.sax.saxutils import escape
 
+from helpers import offsets, run
+
 ARTICLES, REVISIONS = map(int, sys.argv[1:] or (2, 2000))
 HOAX = "the moon is made of cheese"
 rng = random.Random(1)
@@ -40,16 +42,9 @@ def versions():
             yield text
 
 
-def offsets(text, phrase):
-    at = text.find(phrase)
-    while at >= 0:
-        yield at
-        at = text.find(phrase, at + 1)
-
-
-def run(*arguments):
+def timed_lines(*arguments):
     start = time.monotonic()
-    output = subprocess.check_output([os.environ["PROGRAM"], *arguments], encoding="utf-8")
+    output = run(*arguments)
     print(f"{time.monotonic() - start:6.2f} s  {' '.join(arguments)}")
     return output.splitlines()
 
@@ -81,23 +76,23 @@ with open("large.xml", "w", encoding="utf-8") as export:
         export.write("</page>\n")
     export.write("</mediawiki>\n")
 
-run("build", "-o", "large.index", "large.xml")
+timed_lines("build", "-o", "large.index", "large.xml")
 for phrase, lines in matches.items():
-    assert run("count", "large.index", phrase) == [str(len(lines))], phrase
-    assert run("locate", "large.index", phrase) == lines, phrase
+    assert timed_lines("count", "large.index", phrase) == [str(len(lines))], phrase
+    assert timed_lines("locate", "large.index", phrase) == lines, phrase
 
-report = run("history", "large.index", HOAX)
+report = timed_lines("history", "large.index", HOAX)
 assert [" ".join(line.split()) for line in report if line.startswith(" ")] == edits
 
 # A common phrase takes another path through the index.
 with_ref = collections.Counter(title for title, _ in {tuple(line.split("\t")[:2]) for line in matches["<ref>"]})
-report = run("history", "large.index", "<ref>")
+report = timed_lines("history", "large.index", "<ref>")
 headings = {line.split(" of ")[0] for line in report if line.startswith("Article")}
 assert headings == {f"{title}: in {count:,}" for title, count in with_ref.items()}
 
 # Only a blanking ever removes that phrase. Unless it's the latest revision, the page is restored.
 assert any(line.startswith("  brought back") for line in report)
-skipped = run("history", "--skip-blanks", "large.index", "<ref>")
+skipped = timed_lines("history", "--skip-blanks", "large.index", "<ref>")
 expected = []
 for heading in (line for line in report if line.startswith("Article")):
     expected += [heading, "added"] + ["removed"] * heading.endswith("but not the latest")
@@ -107,7 +102,7 @@ assert [line.split()[0] if line.startswith(" ") else line for line in skipped if
 subprocess.run('cat large.xml | "$PROGRAM" build -o piped.index -', shell=True, check=True)
 assert filecmp.cmp("large.index", "piped.index", shallow=False)
 
-rows = (line.rsplit(None, 1) for line in run("stats", "large.index"))
+rows = (line.rsplit(None, 1) for line in timed_lines("stats", "large.index"))
 stats = {name: int(number.replace(",", "")) for name, number in rows}
 print(stats)
 assert stats["position samples"] <= 2 * stats["runs"]

@@ -3,10 +3,7 @@
 
 Half of them have the same revision, and each of the others has a child of it.
 """
-import os
-import subprocess
-
-PROGRAM = os.environ["PROGRAM"]
+from helpers import run
 
 with open("pages.xml", "w") as export:
     export.write("<mediawiki>")
@@ -18,6 +15,5 @@ with open("pages.xml", "w") as export:
         )
     export.write("</mediawiki>")
 
-subprocess.run([PROGRAM, "build", "-o", "index", "pages.xml"], check=True, timeout=60)
-stats = subprocess.check_output([PROGRAM, "stats", "index"], encoding="utf-8")
-assert stats.split()[:4] == ["articles", "1", "revisions", "200,001"]
+run("build", "-o", "index", "pages.xml", timeout=60)
+assert run("stats", "index").split()[:4] == ["articles", "1", "revisions", "200,001"]

@@ -3,12 +3,12 @@
 
 Each article goes back and forth among a few texts, so each text has to be searched only once.
 """
-import os
 import random
 import subprocess
 import time
 
-PROGRAM = os.environ["PROGRAM"]
+from helpers import PROGRAM, offsets, run
+
 HOAX, CROSSING, COMMON = "made of cheese", "across the line", "citation needed"
 PHRASES = [HOAX, CROSSING, COMMON]
 rng = random.Random(1)
@@ -22,18 +22,6 @@ articles = {"Early": rng.choices(texts, k=2**32 // (len(body) + 100) - 2)}
 room = 2**32 - sum(len(text) + 1 for text in articles["Early"])
 articles["Crossing"] = ["a" * (room - 7) + CROSSING + " " + HOAX]
 articles["Late"] = rng.choices(texts, k=200)
-
-
-def offsets(text, phrase):
-    at = text.find(phrase)
-    while at >= 0:
-        yield at
-        at = text.find(phrase, at + 1)
-
-
-def run(*arguments):
-    return subprocess.check_output([PROGRAM, *arguments], encoding="utf-8").splitlines()
-
 
 found = {(text, phrase): list(offsets(text, phrase))
          for text in texts + articles["Crossing"] for phrase in PHRASES}
@@ -63,23 +51,24 @@ with build.stdin as export:
 assert build.wait() == 0
 
 for phrase, lines in matches.items():
-    assert run("count", "index", phrase) == [str(len(lines))], phrase
-    assert run("locate", "index", phrase) == lines, phrase
+    assert run("count", "index", phrase) == f"{len(lines)}\n", phrase
+    assert run("locate", "index", phrase).splitlines() == lines, phrase
 
 letters = {text: text.count("a") for text in texts + articles["Crossing"]}
 count = sum(letters[text] for versions in articles.values() for text in versions)
-assert count > 2**32 and run("count", "index", "a") == [str(count)]
+assert count > 2**32 and run("count", "index", "a") == f"{count}\n"
 
-assert [" ".join(line.split()) for line in run("history", "index", HOAX) if line.startswith(" ")] == edits
+report = run("history", "index", HOAX).splitlines()
+assert [" ".join(line.split()) for line in report if line.startswith(" ")] == edits
 
 # This phrase is common enough to be walked on all cores.
 assert len(matches[COMMON]) > 250_000
-headings = [line for line in run("history", "index", COMMON) if line and not line.startswith(" ")]
+headings = [line for line in run("history", "index", COMMON).splitlines() if line and not line.startswith(" ")]
 assert headings == [f"{title}: in {len(articles[title]):,} of {len(articles[title]):,} revisions, including the latest"
                     for title in ["Early", "Late"]]
 
 # An update restores all those texts, and adds one after them.
 export = (f"<mediawiki><page><title>Late</title><revision><id>{revision + 1}</id>"
           f"<timestamp>2020-01-01T00:00:00Z</timestamp><text>{HOAX}</text></revision></page></mediawiki>")
-subprocess.run([PROGRAM, "update", "index", "-"], input=export.encode(), check=True)
-assert run("locate", "index", HOAX) == matches[HOAX] + [f"Late\t{revision + 1}\t0"]
+run("update", "index", "-", input=export)
+assert run("locate", "index", HOAX).splitlines() == matches[HOAX] + [f"Late\t{revision + 1}\t0"]

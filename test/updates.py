@@ -1,14 +1,14 @@
 #!/usr/bin/env python3
 """Tests updates with real processes: at once, killed, unable to print, and read on all cores."""
 import filecmp
-import os
 import random
 import shutil
 import subprocess
 import time
 from pathlib import Path
 
-PROGRAM = os.environ["PROGRAM"]
+from helpers import PROGRAM, run
+
 rng = random.Random(1)
 texts = ["".join(rng.choices("abcdefgh ", k=50_000)) for _ in range(4)]
 latest = [0] * len(texts)
@@ -31,10 +31,6 @@ def export(name, edits):
             file.write("</page>")
         file.write("</mediawiki>")
     return name
-
-
-def run(*arguments):
-    return subprocess.check_output([PROGRAM, *arguments], encoding="utf-8")
 
 
 def start_update(index, name):
