@@ -8,11 +8,11 @@ import ./exports { ArticleName, Page }
 pub data Group { title: Text, pages: List<Size> }
 
 // Articles, and each one's pages, are in the order in which they were read.
-pub fn of(pages: [(Size, Page)], chosen: Chosen) -> List<Group> {
+pub fn of(pages: [Page], chosen: Chosen) -> List<Group> {
   var same = UnionFind(), renamed = Set<Size>()
   for related in alike_in(pages, name => if name.has_id() { name.id } else { none }) {
     // Exports without a wiki's name may be from several wikis, which would each use the id.
-    if pages[related[0]].1.article.wiki == "" {
+    if pages[related[0]].article.wiki == "" {
       join_connected(pages, chosen, related, Set(), edit same)
     } else {
       join_all(related, edit same)
@@ -32,9 +32,9 @@ pub fn of(pages: [(Size, Page)], chosen: Chosen) -> List<Group> {
 }
 
 // Returns each set of two or more pages of one wiki that have this part of their names in common.
-fn alike_in(pages: [(Size, Page)], part: fn(ArticleName) -> Text?) -> List<List<Size>> {
+fn alike_in(pages: [Page], part: fn(ArticleName) -> Text?) -> List<List<Size>> {
   var found = Map<(Text?, Text), List<Size>>()
-  for k, (_, page) in pages {
+  for k, page in pages {
     if part(page.article) is some(key) { found.get_or_insert((page.article.wiki, key), []).push(k) }
   }
 
@@ -42,9 +42,9 @@ fn alike_in(pages: [(Size, Page)], part: fn(ArticleName) -> Text?) -> List<List<
 }
 
 // Takes the pages that have one id. A title's place is where it was first read.
-fn under_earlier_titles(pages: [(Size, Page)], related: [Size]) -> List<Size> {
-  titles = Set.of(related.map(k => pages[k].1.article.title)).keys()
-  related.filter(k => pages[k].1.article.title != titles[titles.size - 1])
+fn under_earlier_titles(pages: [Page], related: [Size]) -> List<Size> {
+  titles = Set.of(related.map(k => pages[k].article.title)).keys()
+  related.filter(k => pages[k].article.title != titles[titles.size - 1])
 }
 
 fn join_all(related: [Size], edit same: UnionFind) {
@@ -55,21 +55,21 @@ fn join_all(related: [Size], edit same: UnionFind) {
 // parent, or all of them if one has no id. No revision joins a page in `closed` to one whose name
 // was first read after its own.
 fn join_connected(
-  pages: [(Size, Page)],
+  pages: [Page],
   chosen: Chosen,
   related: [Size],
   closed: Set<Size>,
   edit same: UnionFind,
 ) {
-  first = pages[related[0]].1.article
-  if related.all(k => pages[k].1.article == first)
-      or related.any(k => not pages[k].1.article.has_id()) {
+  first = pages[related[0]].article
+  if related.all(k => pages[k].article == first)
+      or related.any(k => not pages[k].article.has_id()) {
     return join_all(related, edit same)
   }
 
   // The first page that has a name stands for them all, and the names are taken in that order.
   var by_name = Map<ArticleName, Size>()
-  named = related.map(k => (by_name.get_or_insert(pages[k].1.article, k), k)).sorted()
+  named = related.map(k => (by_name.get_or_insert(pages[k].article, k), k)).sorted()
 
   var by_revision = Map<u32, Size>()
   var ids = Set<(Size, Int)>()  // The revision ids that each name has.
@@ -119,14 +119,14 @@ fn join_family(family: [Relative], closed: Set<Size>, edit same: UnionFind) {
 }
 
 // Returns the title under which the article's latest revision was read last.
-fn latest_title(pages: [(Size, Page)], chosen: Chosen, own: [Size]) -> Text {
-  latest = if own.all(k => pages[k].1.article.title == pages[own[0]].1.article.title) {
+fn latest_title(pages: [Page], chosen: Chosen, own: [Size]) -> Text {
+  latest = if own.all(k => pages[k].article.title == pages[own[0]].article.title) {
     own[0]
   } else {
     own.max_by(k => latest_revision(chosen, k)) else panic("an article has a page")
   }
 
-  pages[latest].1.article.title else panic("the first range has a title to pass on")
+  pages[latest].article.title else panic("the first range has a title to pass on")
 }
 
 // A revision that was read last in this page outranks any that wasn't. Those count only in an

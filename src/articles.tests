@@ -2,16 +2,16 @@ import random
 import ./catalog { Record }
 
 // Revision n is saved at second n, or a year later if the page is from another wiki.
-fn page(title: Str, id: Str, revisions: [Int], is_foreign: Bool = false) -> (Size, Page) {
+fn page(title: Str, id: Str, revisions: [Int], is_foreign: Bool = false) -> Page {
   var made = Page { article: ArticleName { wiki: "", title, id } }
   for n in revisions {
     made.records.add(Record { id: n, time: Moment.from_seconds(n + Int(is_foreign) * 31_536_000) })
   }
 
-  (0, made)
+  made
 }
 
-fn grouped(pages: [(Size, Page)]) -> Text {
+fn grouped(pages: [Page]) -> Text {
   of(pages, copies.choose(pages)).map(group => "{group.title} {group.pages}").join(", ")
 }
 
@@ -41,13 +41,13 @@ test "articles aren't merged just because their exports reuse numbers" {
 }
 
 // Each revision is an id and its parent's.
-fn edits(title: Str, id: Str, revisions: [(Int, Int)], wiki: Str = "") -> (Size, Page) {
+fn edits(title: Str, id: Str, revisions: [(Int, Int)], wiki: Str = "") -> Page {
   var made = Page { article: ArticleName { wiki, title, id } }
   for (n, parent) in revisions {
     made.records.add(Record { id: n, parent, time: Moment.from_seconds(n) })
   }
 
-  (0, made)
+  made
 }
 
 test "pages that don't overlap are one article if one has the parent of the other's revision" {
@@ -88,11 +88,11 @@ fn Sighting.drawn(edit rng: random.Rng, usual_wiki: Str) -> Sighting {
   }
 }
 
-fn Sighting.page(self) -> (Size, Page) {
+fn Sighting.page(self) -> Page {
   var made = Page { article: @name }
   time = Moment.from_seconds(@year * 31_536_000)
   made.records.add(Record { id: @id, parent: @parent, time })
-  (0, made)
+  made
 }
 
 fn Sighting.is_copy_of(self, other: Sighting) -> Bool {

@@ -27,8 +27,8 @@ Sources is Bytes { is_saved = true }
 pub type Builder {
   settings: Settings,
   cutters: List<Cutter>,
-  pages: List<(Size, Page)> = [],  // Each is with the number of the cutter that made its outlines.
-  before: Before = Before {},      // What the index that it resumed from had.
+  pages: List<Page> = [],
+  before: Before = Before {},  // What the index that it resumed from had.
 }
 
 pub fn Builder.new(settings: Settings = Settings {}, core_count: Positive = 1) -> Builder {
@@ -61,10 +61,7 @@ pub fn Builder.resume(
   var builder = Builder(settings, core_count)
   builder.before = Before { revisions: totals.revisions, without_text: totals.without_text }
   outlines = texts.restore(edit builder.cutters[0])
-  for page in take ledger.restore(articles, outlines, builder.cutters[0]) {
-    builder.pages.push((0, page))
-  }
-
+  builder.pages = ledger.restore(articles, outlines, builder.cutters[0])
   builder
 }
 
@@ -75,7 +72,7 @@ fn Builder.opening(self) -> u8 {
 // Reads an export in order. `source` is as for `Window.fill`.
 pub fn Builder.add_stream<E>(edit self, source: fn(edit [u8]) -> Int fails E) {
   opening = @opening()
-  for page in take exports.read(edit @cutters[0], opening, source) { @pages.push((0, page)) }
+  @pages.append(exports.read(edit @cutters[0], opening, source))
 }
 
 // Reads a large export on all cores. If this returns false, it has to be read in order instead.
@@ -142,16 +139,16 @@ type Arranged {
 }
 
 // Gives each revision that's to be indexed its place in the text.
-fn arrange(take pages: List<(Size, Page)>, take filed: Filing, names: Names) -> Arranged {
+fn arrange(take pages: List<Page>, take filed: Filing, names: Names) -> Arranged {
   var bounds: List<Number> = [0], outlines = List<u32>(), page_starts = List<Number>()
   var moved_to = List.filled(filed.groups.size, List<Record>())
-  for k, (cutter_number, page) in pages {
+  for k, page in pages {
     page_starts.push(bounds[bounds.size - 1])
     for index, one in filed.chosen.by_page[k] {
       if one.role is :skipped { continue }
       bounds.push(bounds[bounds.size - 1] + one.size + 1)
       for at in page.bounds[index]..page.bounds[index + 1] by id_size {
-        outlines.push(names[cutter_number][page.outlines.load_le32(at)])
+        outlines.push(names[page.cutter][page.outlines.load_le32(at)])
       }
     }
 
@@ -168,7 +165,7 @@ fn arrange(take pages: List<(Size, Page)>, take filed: Filing, names: Names) -> 
     var records = copy moved_to[number]
     for k in filed.groups[number].pages {
       for (article, record) in records_of(
-        pages[k].1,
+        pages[k],
         filed.chosen.by_page[k],
         filed,
         page_starts[k],

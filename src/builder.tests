@@ -116,7 +116,7 @@ test "a text that's one byte too long for 40-bit positions is refused" {
   var builder = Builder(), page = Page { article: ArticleName { wiki: "", title: "T" } }
   page.records.add(Record { id: 1, size: (1 << 40) - 2 })
   page.bounds.push(0)
-  builder.pages.push((0, page))
+  builder.pages.push(page)
   expect builder.finish() fails TooLarge {}
 }
 

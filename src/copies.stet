@@ -15,10 +15,10 @@ Contradiction is Shown {
 }
 
 // Fails if the article's pages give one id two times, even if either copy is to leave the article.
-pub fn check_times(pages: [(Size, Page)], article: Group) {
+pub fn check_times(pages: [Page], article: Group) {
   var times = Map<Int, Moment>()
   for k in article.pages {
-    for Record { id, time, .. } in pages[k].1.decoded() {
+    for Record { id, time, .. } in pages[k].decoded() {
       if times.get_or_insert(id, time) != time { fail Contradiction { title: article.title, id } }
     }
   }
@@ -45,10 +45,10 @@ pub data Listed { revision: u32, role: Role, size: Number }
 pub data Chosen { revisions: List<Revision>, by_page: List<List<Listed>> }
 
 // A copy of a revision that came before is skipped, unless only the new copy has its text.
-pub fn choose(pages: [(Size, Page)]) -> Chosen {
+pub fn choose(pages: [Page]) -> Chosen {
   var revisions = List<Revision>(), by_page = List.filled(pages.size, List<Listed>())
   var by_wiki = Map<Text?, Map<(Int, Moment), (Int, Int)>>()
-  for k, (_, page) in pages {
+  for k, page in pages {
     edit known = by_wiki.get_or_insert(page.article.wiki, Map())
     for index, Record { id, parent, time, size, has_text, .. } in page.decoded() {
       here: (Int, Int) = (k, index)

@@ -26,6 +26,7 @@ pub fn ArticleName.has_id(self) -> Bool { @id != "" }
 // Consecutive revisions of one article. Their records don't have a `start` yet.
 pub data Page {
   article: ArticleName,
+  cutter: Size = 0,  // Which of the builder's cutters made its outlines.
   records: catalog.Writer = catalog.Writer(""),
   outlines: List<u8> = [],  // Revision k's is between bounds k and k + 1.
   bounds: List<Int> = [0],

@@ -8,7 +8,7 @@ import ./exports { Page }
 pub data Filing { chosen: Chosen, groups: List<Group>, article_of_page: List<Size> }
 
 // Fails if the pages contradict each other.
-pub fn Filing.of(pages: [(Size, Page)]) -> Filing {
+pub fn Filing.of(pages: [Page]) -> Filing {
   chosen = copies.choose(pages)
   groups = articles.of(pages, chosen)
   _ = parallel.map(groups, group => copies.check_times(pages, group))

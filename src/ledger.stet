@@ -37,7 +37,7 @@ fn Copies.add(edit self, name: u32, revision: u32, is_indexed: Bool) {
 
 // Keeps each copy that has a place in the text, and each revision's first copy under each name.
 // Where those would leave a revision with the wrong name, it's listed once more at the end.
-pub fn Ledger.of(pages: [(Size, Page)], filed: Filing) -> Ledger {
+pub fn Ledger.of(pages: [Page], filed: Filing) -> Ledger {
   (names, name_of_page) = number_names(pages, filed)
   var kept = Copies {}, first_names = List<u32>(), last_names = List<u32>()
   var other_names = Set<(u32, u32)>()
@@ -69,9 +69,9 @@ pub fn Ledger.of(pages: [(Size, Page)], filed: Filing) -> Ledger {
 }
 
 // Returns the different names, and the number of each page's.
-fn number_names(pages: [(Size, Page)], filed: Filing) -> (Names, List<u32>) {
+fn number_names(pages: [Page], filed: Filing) -> (Names, List<u32>) {
   var names = Names {}, numbers = Map<read ArticleName, u32>(), name_of_page = List<u32>()
-  for k, (_, page) in pages {
+  for k, page in pages {
     name_of_page.push(numbers.get_or_insert(page.article, u32(numbers.size)))
     if names.all.size == numbers.size { continue }
     is_known = page.article.title

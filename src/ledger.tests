@@ -5,14 +5,14 @@ type Sighting { title: Few, page_id: Few, id: Few, parent: Few?, has_text: Bool 
 type Few = Int where 0 <= it <= 2
 
 // Page id 0 stands for none.
-fn pages_of(wiki: Str, sightings: [Sighting], outline: [u8]) -> List<(Size, Page)> {
+fn pages_of(wiki: Str, sightings: [Sighting], outline: [u8]) -> List<Page> {
   sightings.map(one => {
     id = if one.page_id == 0 { "" } else { "{one.page_id}" }
     var page = Page { article: ArticleName { wiki, title: "T{one.title}", id } }
     page.records.add(Record { id: one.id, parent: one.parent, has_text: one.has_text })
     page.outlines.extend(outline)
     page.bounds.push(outline.size)
-    (Size(0), page)
+    page
   })
 }
 
@@ -43,8 +43,7 @@ test "restored pages are as good as the first ones, whatever follows them" (
   filed = Filing.of(pages)
   outlines =
     List.filled(filed.chosen.by_page.flatten().count(one => one.role is not :skipped), empty)
-  restored =
-    Ledger.of(pages, filed).restore(articles_of(filed), outlines, own).map(page => (Size(0), page))
+  restored = Ledger.of(pages, filed).restore(articles_of(filed), outlines, own)
 
   (resumed, whole) = (Filing.of(restored + more), Filing.of(pages + more))
   expect articles_of(resumed) == articles_of(whole)

@@ -26,14 +26,14 @@ locked port Ranges = Remaining { start_one, abandon }
 // What one core has read, with the number of each range.
 type Worker { cutter: Cutter, readings: List<(Int, Reading)> = [] }
 
-// Returns the pages in order, each with the number of the cutter that made its outlines. There's a
-// core for each cutter. `read_at` has to fill its whole buffer from an offset in the export.
+// Returns the pages in order. There's a core for each cutter. `read_at` has to fill its whole
+// buffer from an offset in the export.
 pub fn read(
   edit cutters: List<Cutter>,
   opening: u8,
   bounds: [Int],
   read_at: concurrent fn(Int, edit [u8]) fails io.Error,
-) -> List<(Size, Page)>? {
+) -> List<Page>? {
   count = bounds.size - 1
   cutters.reverse()
   (workers, _) = with Ranges = Remaining { count } {
@@ -69,11 +69,11 @@ pub fn read(
   // Only the first range was told that its first revision follows the terminator.
   if opening != separator and readings[0].2.pages.is_empty() { return none }
 
-  var pages = List<(Size, Page)>(), open = exports.inherited
+  var pages = List<Page>(), open = exports.inherited
   for (_, number, reading) in take readings {
     for page in take reading.pages {
       article = page.article.inherit(open)
-      pages.push((number, Page { ..take page, article }))
+      pages.push(Page { ..take page, article, cutter: number })
     }
 
     open = reading.open.inherit(open)
