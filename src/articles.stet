@@ -2,7 +2,7 @@
 // renamed, or be restored with a new id, and another page may take its title and some revisions.
 import graph { UnionFind }
 import ./copies { Chosen }
-import ./exports { ArticleName, Page }
+import ./pages { Page, PageName }
 
 // An article's title, and the numbers of its pages.
 pub data Group { title: Text, pages: List<Size> }
@@ -12,7 +12,7 @@ pub fn of(pages: [Page], chosen: Chosen) -> List<Group> {
   var same = UnionFind(), renamed = Set<Size>()
   for related in alike_in(pages, name => if name.has_id() { name.id } else { none }) {
     // Exports without a wiki's name may be from several wikis, which would each use the id.
-    if pages[related[0]].article.wiki == "" {
+    if pages[related[0]].name.wiki == "" {
       join_connected(pages, chosen, related, Set(), edit same)
     } else {
       join_all(related, edit same)
@@ -32,10 +32,10 @@ pub fn of(pages: [Page], chosen: Chosen) -> List<Group> {
 }
 
 // Returns each set of two or more pages of one wiki that have this part of their names in common.
-fn alike_in(pages: [Page], part: fn(ArticleName) -> Text?) -> List<List<Size>> {
-  var found = Map<(Text?, Text), List<Size>>()
+fn alike_in(pages: [Page], part: fn(PageName) -> Text?) -> List<List<Size>> {
+  var found = Map<(Text, Text), List<Size>>()
   for k, page in pages {
-    if part(page.article) is some(key) { found.get_or_insert((page.article.wiki, key), []).push(k) }
+    if part(page.name) is some(key) { found.get_or_insert((page.name.wiki, key), []).push(k) }
   }
 
   found.filter_map((_, related) => if related.size > 1 { related } else { none })
@@ -43,8 +43,8 @@ fn alike_in(pages: [Page], part: fn(ArticleName) -> Text?) -> List<List<Size>> {
 
 // Takes the pages that have one id. A title's place is where it was first read.
 fn under_earlier_titles(pages: [Page], related: [Size]) -> List<Size> {
-  titles = Set.of(related.map(k => pages[k].article.title)).keys()
-  related.filter(k => pages[k].article.title != titles[titles.size - 1])
+  titles = Set.of(related.map(k => pages[k].name.title)).keys()
+  related.filter(k => pages[k].name.title != titles[titles.size - 1])
 }
 
 fn join_all(related: [Size], edit same: UnionFind) {
@@ -61,15 +61,14 @@ fn join_connected(
   closed: Set<Size>,
   edit same: UnionFind,
 ) {
-  first = pages[related[0]].article
-  if related.all(k => pages[k].article == first)
-      or related.any(k => not pages[k].article.has_id()) {
+  first = pages[related[0]].name
+  if related.all(k => pages[k].name == first) or related.any(k => not pages[k].name.has_id()) {
     return join_all(related, edit same)
   }
 
   // The first page that has a name stands for them all, and the names are taken in that order.
-  var by_name = Map<ArticleName, Size>()
-  named = related.map(k => (by_name.get_or_insert(pages[k].article, k), k)).sorted()
+  var by_name = Map<PageName, Size>()
+  named = related.map(k => (by_name.get_or_insert(pages[k].name, k), k)).sorted()
 
   var by_revision = Map<u32, Size>()
   var ids = Set<(Size, Int)>()  // The revision ids that each name has.
@@ -120,13 +119,13 @@ fn join_family(family: [Relative], closed: Set<Size>, edit same: UnionFind) {
 
 // Returns the title under which the article's latest revision was read last.
 fn latest_title(pages: [Page], chosen: Chosen, own: [Size]) -> Text {
-  latest = if own.all(k => pages[k].article.title == pages[own[0]].article.title) {
+  latest = if own.all(k => pages[k].name.title == pages[own[0]].name.title) {
     own[0]
   } else {
     own.max_by(k => latest_revision(chosen, k)) else panic("an article has a page")
   }
 
-  pages[latest].article.title else panic("the first range has a title to pass on")
+  pages[latest].name.title
 }
 
 // A revision that was read last in this page outranks any that wasn't. Those count only in an

@@ -3,9 +3,12 @@ import ./catalog { Record }
 
 // Revision n is saved at second n, or a year later if the page is from another wiki.
 fn page(title: Str, id: Str, revisions: [Int], is_foreign: Bool = false) -> Page {
-  var made = Page { article: ArticleName { wiki: "", title, id } }
+  var made = Page { name: PageName { wiki: "", title, id } }
   for n in revisions {
-    made.records.add(Record { id: n, time: Moment.from_seconds(n + Int(is_foreign) * 31_536_000) })
+    made.revisions.add(
+      Record { id: n, time: Moment.from_seconds(n + Int(is_foreign) * 31_536_000) },
+      [],
+    )
   }
 
   made
@@ -42,9 +45,9 @@ test "articles aren't merged just because their exports reuse numbers" {
 
 // Each revision is an id and its parent's.
 fn edits(title: Str, id: Str, revisions: [(Int, Int)], wiki: Str = "") -> Page {
-  var made = Page { article: ArticleName { wiki, title, id } }
+  var made = Page { name: PageName { wiki, title, id } }
   for (n, parent) in revisions {
-    made.records.add(Record { id: n, parent, time: Moment.from_seconds(n) })
+    made.revisions.add(Record { id: n, parent, time: Moment.from_seconds(n) }, [])
   }
 
   made
@@ -75,13 +78,13 @@ test "if copies name different parents, only the one that counts joins pages" {
 }
 
 // A copy of a revision, in a page of its own.
-type Sighting { name: ArticleName, id: Int, year: Int, parent: Int? }
+type Sighting { name: PageName, id: Int, year: Int, parent: Int? }
 
 fn Sighting.drawn(edit rng: random.Rng, usual_wiki: Str) -> Sighting {
   wiki = if rng.below(8) == 0 { "other" } else { usual_wiki }
   id = if rng.below(12) == 0 { "" } else { "{rng.below(3)}" }
   Sighting {
-    name: ArticleName { wiki, title: "T{rng.below(3)}", id },
+    name: PageName { wiki, title: "T{rng.below(3)}", id },
     id: rng.below(4),
     year: Int(rng.below(8) == 0),
     parent: if rng.below(2) == 0 { rng.below(4) } else { none },
@@ -89,9 +92,9 @@ fn Sighting.drawn(edit rng: random.Rng, usual_wiki: Str) -> Sighting {
 }
 
 fn Sighting.page(self) -> Page {
-  var made = Page { article: @name }
+  var made = Page { name: @name }
   time = Moment.from_seconds(@year * 31_536_000)
-  made.records.add(Record { id: @id, parent: @parent, time })
+  made.revisions.add(Record { id: @id, parent: @parent, time }, [])
   made
 }
 

@@ -9,12 +9,13 @@ import ./columns { Number, Packed }
 import ./copies { Listed }
 import ./cutter { Cutter, Positive, Settings, Store, TooLarge, id_size, separator, terminator }
 import ./dictionary { Names }
-import ./exports { Page }
+import ./exports
 import ./filing { Filing }
 import ./index_file { Saved }
 import ./ledger { Ledger }
 import ./news { Before }
 import ./packing { Stretch, TextSize }
+import ./pages { Page }
 import ./ranges
 import ./runs
 import ./texts { Texts }
@@ -147,8 +148,9 @@ fn arrange(take pages: List<Page>, take filed: Filing, names: Names) -> Arranged
     for index, one in filed.chosen.by_page[k] {
       if one.role is :skipped { continue }
       bounds.push(bounds[bounds.size - 1] + one.size + 1)
-      for at in page.bounds[index]..page.bounds[index + 1] by id_size {
-        outlines.push(names[page.cutter][page.outlines.load_le32(at)])
+      outline = page.revisions.outline(index)
+      for at in 0..outline.size by id_size {
+        outlines.push(names[page.cutter][outline.load_le32(at)])
       }
     }
 
@@ -190,7 +192,7 @@ fn records_of(
   page_start: Number,
 ) -> List<(Size, Record)> {
   var found = List<(Size, Record)>(), start = page_start
-  for index, record in page.decoded() {
+  for index, record in page.revisions.decoded() {
     Listed { revision, role, size } = listed[index]
     if role is :indexed {
       parent = filed.chosen.revisions[revision].parent

@@ -1,6 +1,6 @@
 import random
-import ./exports { ArticleName }
 import ./old_indexes { before_updates_banana, first_release_banana, first_updatable_words }
+import ./pages { PageName }
 import ./samples { page }
 import ./container
 
@@ -113,9 +113,8 @@ test "matches are found across segments, whether they're few or many" {
 
 // Only the record is that large. slow/too_large.py sends the real text.
 test "a text that's one byte too long for 40-bit positions is refused" {
-  var builder = Builder(), page = Page { article: ArticleName { wiki: "", title: "T" } }
-  page.records.add(Record { id: 1, size: (1 << 40) - 2 })
-  page.bounds.push(0)
+  var builder = Builder(), page = Page { name: PageName { wiki: "", title: "T" } }
+  page.revisions.add(Record { id: 1, size: (1 << 40) - 2 }, [])
   builder.pages.push(page)
   expect builder.finish() fails TooLarge {}
 }

@@ -4,7 +4,7 @@ import ./articles { Group }
 import ./catalog { Record }
 import ./columns { Number }
 import ./cutter { TooLarge }
-import ./exports { Page }
+import ./pages { Page }
 
 pub data Contradiction { title: Text, id: Int }
 
@@ -18,7 +18,7 @@ Contradiction is Shown {
 pub fn check_times(pages: [Page], article: Group) {
   var times = Map<Int, Moment>()
   for k in article.pages {
-    for Record { id, time, .. } in pages[k].decoded() {
+    for Record { id, time, .. } in pages[k].revisions.decoded() {
       if times.get_or_insert(id, time) != time { fail Contradiction { title: article.title, id } }
     }
   }
@@ -47,10 +47,10 @@ pub data Chosen { revisions: List<Revision>, by_page: List<List<Listed>> }
 // A copy of a revision that came before is skipped, unless only the new copy has its text.
 pub fn choose(pages: [Page]) -> Chosen {
   var revisions = List<Revision>(), by_page = List.filled(pages.size, List<Listed>())
-  var by_wiki = Map<Text?, Map<(Int, Moment), (Int, Int)>>()
+  var by_wiki = Map<Text, Map<(Int, Moment), (Int, Int)>>()
   for k, page in pages {
-    edit known = by_wiki.get_or_insert(page.article.wiki, Map())
-    for index, Record { id, parent, time, size, has_text, .. } in page.decoded() {
+    edit known = by_wiki.get_or_insert(page.name.wiki, Map())
+    for index, Record { id, parent, time, size, has_text, .. } in page.revisions.decoded() {
       here: (Int, Int) = (k, index)
       first = copy known.get_or_insert((id, time), here)
       if first == here {

@@ -4,37 +4,8 @@ import ./catalog { Record }
 import ./cutter { Cutter, has_no_marker, separator }
 import ./edits { Base, Hunk }
 import ./elements { Element }
+import ./pages { Page, PageName, Revisions }
 import ./window { Window }
-
-// Different wikis may have articles with the same title. The wiki and the page's id are empty if
-// the export lacks them. In a range of an export, a part is none if it came before the range's
-// start.
-pub data ArticleName { wiki: Text?, title: Text?, id: Text? = "" }
-
-pub const inherited = ArticleName { wiki: none, title: none, id: none }
-
-pub fn ArticleName.inherit(self, earlier: ArticleName) -> ArticleName {
-  ArticleName {
-    wiki: @wiki else earlier.wiki,
-    title: @title else earlier.title,
-    id: @id else earlier.id,
-  }
-}
-
-pub fn ArticleName.has_id(self) -> Bool { @id != "" }
-
-// Consecutive revisions of one article. Their records don't have a `start` yet.
-pub data Page {
-  article: ArticleName,
-  cutter: Size = 0,  // Which of the builder's cutters made its outlines.
-  records: catalog.Writer = catalog.Writer(""),
-  outlines: List<u8> = [],  // Revision k's is between bounds k and k + 1.
-  bounds: List<Int> = [0],
-}
-
-pub fn Page.decoded(self) -> List<Record> {
-  take (catalog.decode(@records.bytes) else panic("a Writer made them")).records
-}
 
 pub type Invalid =
   | untitled_page
@@ -55,7 +26,8 @@ Invalid is Shown {
   }
 }
 
-// `opening` is the marker before the first revision, and `source` is as for `Window.fill`.
+// `opening` is the marker before the first revision, and `source` is as for `Window.fill`. The
+// cutter has to be the builder's first.
 pub fn read<E>(
   edit cutter: Cutter,
   opening: u8,
@@ -66,14 +38,54 @@ pub fn read<E>(
   var reader = Reader { fields: Fields { opening }, base: Base.empty(edit cutter) }
   reader.read(edit cutter, source)
   reader.xml.finish(reader.window.unread())
-  take reader.fields.pages
+  var open = no_name
+  Reading.of(take reader.fields).into_pages(edit open, cutter: 0)
 }
 
 // A range starts with the export, whose first revision follows this marker, or with a <revision>.
 pub type Start = export(opening: u8) | revision
 
+// A page's name, as far as one range shows it. A part is none if it came before the range's start.
+type PartialName { wiki: Text?, title: Text?, id: Text? }
+
+const all_inherited = PartialName { wiki: none, title: none, id: none }
+
+// Returns the whole name, given the one that was open at the range's start.
+fn PartialName.complete(take self, earlier: PageName) -> PageName {
+  PartialName { wiki, title, id } = take self
+  PageName {
+    wiki: take wiki else earlier.wiki,
+    title: take title else earlier.title,
+    id: take id else earlier.id,
+  }
+}
+
+// What's open at an export's start.
+pub const no_name = PageName { wiki: "", title: "" }
+
+type PartialPage { name: PartialName, revisions: Revisions = Revisions() }
+
 // A range's pages, and the name of the one that's open at its end.
-pub data Reading { pages: List<Page>, open: ArticleName }
+pub type Reading { pages: List<PartialPage>, open: PartialName }
+
+fn Reading.of(take fields: Fields) -> Reading {
+  Reading { pages: take fields.pages, open: take fields.name }
+}
+
+pub fn Reading.is_empty(self) -> Bool { @pages.is_empty() }
+
+// `open` is the name that was open at the range's start, and becomes the one at its end. `cutter`
+// is the number of the one that read it.
+pub fn Reading.into_pages(take self, edit open: PageName, cutter: Size) -> List<Page> {
+  Reading { pages: partial, open: last_name } = take self
+  var whole = List<Page>()
+  for PartialPage { name, revisions } in take partial {
+    whole.push(Page { name: name.complete(open), revisions, cutter })
+  }
+
+  open = last_name.complete(open)
+  whole
+}
 
 // Unless the range is the last, it has to end between two revisions of a page that has a title.
 pub fn read_range<E>(
@@ -86,7 +98,7 @@ pub fn read_range<E>(
 
   fields = match start {
     :export(opening) => Fields { opening }
-    :revision => Fields { opening: separator, name: inherited, has_title: true }
+    :revision => Fields { opening: separator, name: all_inherited, has_title: true }
   }
 
   var reader = Reader { fields, base: Base.empty(edit cutter) }
@@ -102,7 +114,7 @@ pub fn read_range<E>(
     return none
   }
 
-  Reading { pages: take reader.fields.pages, open: reader.fields.name }
+  Reading.of(take reader.fields)
 }
 
 type Reader {
@@ -196,11 +208,11 @@ fn Reader.compare<E>(edit self, source: fn(edit [u8]) -> Int fails E) -> Size? {
 // What has been read of the open wiki, page and revision.
 type Fields {
   opening: u8,
-  name: ArticleName = ArticleName { wiki: "", title: none },
+  name: PartialName = PartialName { wiki: "", title: "", id: "" },
   has_title: Bool = false,
   draft: Draft = Draft {},
   edited: List<u8>? = none,  // The outline of the open <text>, if that was read as an edit.
-  pages: List<Page> = [],
+  pages: List<PartialPage> = [],
 }
 
 // The parts of a revision that are read.
@@ -287,14 +299,11 @@ fn Fields.finish_revision(edit self, edit cutter: Cutter) {
   outline = take draft.outline else cutter.outline(@opening, "", separator)
   @opening = separator
 
-  if not (@pages.last() is some(last) and last.article == @name) {
-    @pages.push(Page { article: @name })
+  if not (@pages.last() is some(last) and last.name == @name) {
+    @pages.push(PartialPage { name: @name })
   }
 
-  edit page = @pages[@pages.size - 1]
-  page.outlines.extend(outline)
-  page.bounds.push(page.outlines.size)
-  page.records.add(Record {
+  record = Record {
     id,
     parent: if parent == 0 { none } else { parent },
     time: saved,
@@ -302,5 +311,7 @@ fn Fields.finish_revision(edit self, edit cutter: Cutter) {
     comment: draft.comment,
     has_text,
     size: cutter.text_size(outline),
-  })
+  }
+
+  @pages[@pages.size - 1].revisions.add(record, outline)
 }

@@ -2,11 +2,11 @@ import ./cutter { Settings }
 import ./samples
 
 // A revision's record is kept as `catalog` encodes it.
-data Entry { article: ArticleName, record: List<u8>, has_text: Bool, text: Text }
+data Entry { name: PageName, record: List<u8>, has_text: Bool, text: Text }
 
-fn Entry.of(article: ArticleName, record: Record, text: Str) -> Entry {
+fn Entry.of(name: PageName, record: Record, text: Str) -> Entry {
   encoded = catalog.encode(catalog.Article { title: "", records: [record] })
-  Entry { article, record: encoded, has_text: record.has_text, text }
+  Entry { name, record: encoded, has_text: record.has_text, text }
 }
 
 fn entries_of(export: [u8]) -> List<Entry> {
@@ -14,14 +14,14 @@ fn entries_of(export: [u8]) -> List<Entry> {
   pages = read(edit own, separator, (edit buffer) => samples.supply(export, edit at, edit buffer))
   stores = own.finish()
   for page in pages {
-    for k, record in (catalog.decode(page.records.bytes) else panic("no records")).records {
-      var text = copy page.outlines[page.bounds[k]..page.bounds[k + 1]]
+    for k, record in page.revisions.decoded() {
+      var text = copy page.revisions.outline(k)
       for store in reverse stores {
         pieces = text.load_le32s(id => store.piece(id))
         text = pieces.flat_map(piece => copy piece[..piece.size - cutter.overlap])
       }
 
-      entries.push(Entry.of(page.article, record, text[1..].utf8_lossy()))
+      entries.push(Entry.of(page.name, record, text[1..].utf8_lossy()))
     }
   }
 
@@ -46,7 +46,7 @@ test "a revision's fields aren't confused with those of its page, its editor or 
     + "<contributor><ip>192.0.2.1</ip></contributor><text bytes='0'/></revision>"
     + "</page></mediawiki>"
 
-  article = ArticleName { wiki: "enwiki", title: "Q&A", id: "5" }
+  name = PageName { wiki: "enwiki", title: "Q&A", id: "5" }
   first = Record {
     id: 71,
     parent: 70,
@@ -66,7 +66,7 @@ test "a revision's fields aren't confused with those of its page, its editor or 
     has_text: true,
   }
 
-  expect entries_of(export) == [Entry.of(article, first, " <b>\n "), Entry.of(article, second, "")]
+  expect entries_of(export) == [Entry.of(name, first, " <b>\n "), Entry.of(name, second, "")]
 }
 
 test "a text that's hidden or left out isn't taken for an empty one" {
@@ -122,9 +122,8 @@ fn check_refused_or_all_read(export: Str) {
   expect entries.sum(entry => entry.record.count(byte => byte == '~') + entry.text.count("~"))
     == export.count("~")
   for entry in entries {
-    expect entry.article.title is some(title) and export.contains("<title>{title}</title>")
-    expect entry.article.wiki is some(wiki) and export.contains("<dbname>{wiki}</dbname>")
-      or not export.contains("<dbname>")
+    expect export.contains("<title>{entry.name.title}</title>")
+    expect export.contains("<dbname>{entry.name.wiki}</dbname>") or not export.contains("<dbname>")
   }
 }
 

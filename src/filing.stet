@@ -2,7 +2,7 @@
 import parallel
 import ./articles { Group }
 import ./copies { Chosen }
-import ./exports { Page }
+import ./pages { Page }
 
 // An article's number is its place in `groups`.
 pub data Filing { chosen: Chosen, groups: List<Group>, article_of_page: List<Size> }

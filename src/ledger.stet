@@ -7,8 +7,8 @@ import bytes { Bytes }
 import ./answers { Damaged }
 import ./catalog { Article, Record }
 import ./cutter { Cutter }
-import ./exports { ArticleName, Page }
 import ./filing { Filing }
+import ./pages { Page, PageName }
 import ./repeats
 
 // All of these are squeezed. The last three have an item for each copy.
@@ -21,8 +21,23 @@ pub data Ledger {
 
 pub Ledger is Bytes
 
-// A name has no title if that's the title of the article that has its first revision.
-data Names { all: List<ArticleName> = [] }
+// A page's name. Its title is left out if that's the title of the article that has its first
+// revision. The other parts are optional only in the file's format, and are always there.
+data SavedName { wiki: Text?, title: Text?, id: Text? = "" }
+
+fn SavedName.of(name: PageName, article_title: Str) -> SavedName {
+  title = if name.title == article_title { none } else { name.title }
+  SavedName { wiki: name.wiki, title, id: name.id }
+}
+
+// The first call is for the name's first revision, and so it settles the title.
+fn SavedName.restore(edit self, article_title: Str) -> PageName {
+  if @title is none { @title = article_title }
+  (some(wiki), some(title), some(id)) = (@wiki, @title, @id) else fail Damaged {}
+  PageName { wiki, title, id }
+}
+
+data Names { all: List<SavedName> = [] }
 
 Names is Bytes { is_saved = true }
 
@@ -70,16 +85,12 @@ pub fn Ledger.of(pages: [Page], filed: Filing) -> Ledger {
 
 // Returns the different names, and the number of each page's.
 fn number_names(pages: [Page], filed: Filing) -> (Names, List<u32>) {
-  var names = Names {}, numbers = Map<read ArticleName, u32>(), name_of_page = List<u32>()
+  var names = Names {}, numbers = Map<read PageName, u32>(), name_of_page = List<u32>()
   for k, page in pages {
-    name_of_page.push(numbers.get_or_insert(page.article, u32(numbers.size)))
+    name_of_page.push(numbers.get_or_insert(page.name, u32(numbers.size)))
     if names.all.size == numbers.size { continue }
-    is_known = page.article.title
-      == filed.groups[filed.article_of(filed.chosen.by_page[k][0].revision)].title
-    names.all.push(ArticleName {
-      ..page.article,
-      title: if is_known { none } else { page.article.title },
-    })
+    article = filed.article_of(filed.chosen.by_page[k][0].revision)
+    names.all.push(SavedName.of(page.name, filed.groups[article].title))
   }
 
   (names, name_of_page)
@@ -107,8 +118,7 @@ pub fn Ledger.restore(
     (article, at) = homes.get(revision) else fail Damaged {}
     if i == 0 or kept.names[i] != kept.names[i - 1] {
       edit name = names.all.get(kept.names[i]) else fail Damaged {}
-      if name.title is none { name.title = articles[article].title }
-      pages.push(Page { article: name })
+      pages.push(Page { name: name.restore(articles[article].title) })
     }
 
     // The indexed copy has all that's known of the revision. Any other needs only to be known as
@@ -120,16 +130,14 @@ pub fn Ledger.restore(
       Record { id: whole.id, time: whole.time, has_text: false }
     }
 
-    edit page = pages[pages.size - 1]
+    var outline: [u8] = []
     if kept.is_indexed[i] != 0 or revision == revision_count {
       outline = rest.first() else fail Damaged {}
       if cutter.text_size(outline) != record.size { fail Damaged {} }
-      page.outlines.extend(outline)
       rest = rest[1..]
     }
 
-    page.bounds.push(page.outlines.size)
-    page.records.add(record)
+    pages[pages.size - 1].revisions.add(record, outline)
     revision_count = max(revision_count, revision + 1)
   }
 

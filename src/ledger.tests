@@ -8,10 +8,8 @@ type Few = Int where 0 <= it <= 2
 fn pages_of(wiki: Str, sightings: [Sighting], outline: [u8]) -> List<Page> {
   sightings.map(one => {
     id = if one.page_id == 0 { "" } else { "{one.page_id}" }
-    var page = Page { article: ArticleName { wiki, title: "T{one.title}", id } }
-    page.records.add(Record { id: one.id, parent: one.parent, has_text: one.has_text })
-    page.outlines.extend(outline)
-    page.bounds.push(outline.size)
+    var page = Page { name: PageName { wiki, title: "T{one.title}", id } }
+    page.revisions.add(Record { id: one.id, parent: one.parent, has_text: one.has_text }, outline)
     page
   })
 }

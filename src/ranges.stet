@@ -6,7 +6,8 @@
 import cores
 import io
 import ./cutter { Cutter, separator }
-import ./exports { Page, Reading }
+import ./exports { Reading }
+import ./pages { Page }
 
 const tag = "<revision>"
 
@@ -67,16 +68,11 @@ pub fn read(
   readings.sort_by_int(reading => reading.0)
 
   // Only the first range was told that its first revision follows the terminator.
-  if opening != separator and readings[0].2.pages.is_empty() { return none }
+  if opening != separator and readings[0].2.is_empty() { return none }
 
-  var pages = List<Page>(), open = exports.inherited
+  var pages = List<Page>(), open = exports.no_name
   for (_, number, reading) in take readings {
-    for page in take reading.pages {
-      article = page.article.inherit(open)
-      pages.push(Page { ..take page, article, cutter: number })
-    }
-
-    open = reading.open.inherit(open)
+    pages.append(reading.into_pages(edit open, cutter: number))
   }
 
   pages
