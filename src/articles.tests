@@ -78,12 +78,12 @@ test "if copies name different parents, only the one that counts joins pages" {
 }
 
 // A copy of a revision, in a page of its own.
-type Sighting { name: PageName, id: Int, year: Int, parent: Int? }
+type NamedCopy { name: PageName, id: Int, year: Int, parent: Int? }
 
-fn Sighting.drawn(edit rng: random.Rng, usual_wiki: Str) -> Sighting {
+fn NamedCopy.drawn(edit rng: random.Rng, usual_wiki: Str) -> NamedCopy {
   wiki = if rng.below(8) == 0 { "other" } else { usual_wiki }
   id = if rng.below(12) == 0 { "" } else { "{rng.below(3)}" }
-  Sighting {
+  NamedCopy {
     name: PageName { wiki, title: "T{rng.below(3)}", id },
     id: rng.below(4),
     year: Int(rng.below(8) == 0),
@@ -91,28 +91,28 @@ fn Sighting.drawn(edit rng: random.Rng, usual_wiki: Str) -> Sighting {
   }
 }
 
-fn Sighting.page(self) -> Page {
+fn NamedCopy.page(self) -> Page {
   var made = Page { name: @name }
   time = Moment.from_seconds(@year * 31_536_000)
   made.revisions.add(Record { id: @id, parent: @parent, time }, [])
   made
 }
 
-fn Sighting.is_copy_of(self, other: Sighting) -> Bool {
+fn NamedCopy.is_copy_of(self, other: NamedCopy) -> Bool {
   (@name.wiki, @id, @year) == (other.name.wiki, other.id, other.year)
 }
 
 // The functions from here on are a plain model of NOTES.md, which looks at every pair of pages.
-fn first_read(all: [Sighting], one: Sighting) -> Int {
+fn first_read(all: [NamedCopy], one: NamedCopy) -> Int {
   all.find_where(other => other.name == one.name) else panic("it's one of them")
 }
 
-fn is_child(all: [Sighting], child: Sighting, parent: Sighting) -> Bool {
+fn is_child(all: [NamedCopy], child: NamedCopy, parent: NamedCopy) -> Bool {
   named = all.filter(one => one.is_copy_of(child)).filter_map(one => one.parent)
   named.first() == parent.id and not all.any(one => one.name == child.name and one.id == parent.id)
 }
 
-fn are_joined(all: [Sighting], a: Sighting, b: Sighting) -> Bool {
+fn are_joined(all: [NamedCopy], a: NamedCopy, b: NamedCopy) -> Bool {
   if a.name.wiki != b.name.wiki { return false }
   if a.name == b.name { return true }
 
@@ -131,7 +131,7 @@ fn are_joined(all: [Sighting], a: Sighting, b: Sighting) -> Bool {
   })
 }
 
-fn expected_pages(all: [Sighting]) -> List<List<Size>> {
+fn expected_pages(all: [NamedCopy]) -> List<List<Size>> {
   var groups = List<List<Size>>()
   for k, one in all {
     var own: List<Size> = [k], others = List<List<Size>>()
@@ -146,7 +146,7 @@ fn expected_pages(all: [Sighting]) -> List<List<Size>> {
 }
 
 // Returns none if all of the article's revisions have left it.
-fn expected_title(all: [Sighting], own: [Size]) -> Text? {
+fn expected_title(all: [NamedCopy], own: [Size]) -> Text? {
   read_last = own.filter(k => not all[k + 1..].any(later => later.is_copy_of(all[k])))
   all[try read_last.max_by(k => (all[k].year, all[k].id))].name.title
 }
@@ -155,7 +155,7 @@ test "any pages are grouped and titled as the plain model has them" (seed: u64) 
   var rng = random.new(seed)
   for round in 0..50 {
     wiki = if round % 2 == 0 { "w" } else { "" }
-    all = List.filled_by(rng.between(2, 9), _ => Sighting.drawn(edit rng, wiki))
+    all = List.filled_by(rng.between(2, 9), _ => NamedCopy.drawn(edit rng, wiki))
     pages = all.map(one => one.page())
     groups = of(pages, copies.choose(pages))
     expect groups.map(group => group.pages) == expected_pages(all)

@@ -1,12 +1,12 @@
 import ./cutter { Settings, separator }
 
 // A copy of a revision, in a page of its own.
-type Sighting { title: Few, page_id: Few, id: Few, parent: Few?, has_text: Bool }
+type DrawnCopy { title: Few, page_id: Few, id: Few, parent: Few?, has_text: Bool }
 type Few = Int where 0 <= it <= 2
 
 // Page id 0 stands for none.
-fn pages_of(wiki: Str, sightings: [Sighting], outline: [u8]) -> List<Page> {
-  sightings.map(one => {
+fn pages_of(wiki: Str, drawn: [DrawnCopy], outline: [u8]) -> List<Page> {
+  drawn.map(one => {
     id = if one.page_id == 0 { "" } else { "{one.page_id}" }
     var page = Page { name: PageName { wiki, title: "T{one.title}", id } }
     page.revisions.add(Record { id: one.id, parent: one.parent, has_text: one.has_text }, outline)
@@ -31,8 +31,8 @@ fn articles_of(filed: Filing) -> List<Article> {
 }
 
 test "restored pages are as good as the first ones, whatever follows them" (
-  earlier: List<Sighting>,
-  later: List<Sighting>,
+  earlier: List<DrawnCopy>,
+  later: List<DrawnCopy>,
 ) {
   var own = Cutter(Settings {})
   empty = own.outline(separator, "", separator)
@@ -49,8 +49,8 @@ test "restored pages are as good as the first ones, whatever follows them" (
 }
 
 test "reading the latest pages again adds nothing" (
-  earlier: List<Sighting>,
-  later: List<Sighting>,
+  earlier: List<DrawnCopy>,
+  later: List<DrawnCopy>,
 ) {
   wiki = each("w", "")
   (once, twice) = (pages_of(wiki, earlier + later, []), pages_of(wiki, earlier + later + later, []))

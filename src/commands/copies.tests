@@ -34,40 +34,40 @@ type Omission = parent | text | both
 
 // One copy of a revision, in an export of its own. Each title has its own page id, so a wiki and a
 // title make an article.
-type Sighting { wiki: Wiki, title: Name, id: SmallId, saved: Saved, version: Version }
-type Sightings = List<Sighting> where it.size <= 24
+type ExportedCopy { wiki: Wiki, title: Name, id: SmallId, saved: Saved, version: Version }
+type ExportedCopies = List<ExportedCopy> where it.size <= 24
 
-fn Sighting.article(self) -> (Wiki, Name) { (@wiki, @title) }
+fn ExportedCopy.article(self) -> (Wiki, Name) { (@wiki, @title) }
 
-fn Sighting.identity(self) -> (Wiki, SmallId, Saved) { (@wiki, @id, @saved) }
+fn ExportedCopy.identity(self) -> (Wiki, SmallId, Saved) { (@wiki, @id, @saved) }
 
-fn Sighting.contradicts(self, other: Sighting) -> Bool {
+fn ExportedCopy.contradicts(self, other: ExportedCopy) -> Bool {
   @article() == other.article() and @id == other.id and @saved != other.saved
 }
 
-fn Sighting.exported(self) -> Text {
+fn ExportedCopy.exported(self) -> Text {
   element = revision(@id, 0, "E{@id}", @version.text, time: @saved.time)
   on_wiki(@wiki, @title.name, Int(@title) + 1, [element])
 }
 
-fn all_exported(copies: [Sighting]) -> Text {
+fn all_exported(copies: [ExportedCopy]) -> Text {
   no_pages + copies.map(one => one.exported()).join("")
 }
 
-fn has_text_of(copies: [Sighting], one: Sighting) -> Bool {
+fn has_text_of(copies: [ExportedCopy], one: ExportedCopy) -> Bool {
   copies.any(other => other.identity() == one.identity() and other.version.text is not none)
 }
 
 // Returns each article's revisions, oldest first, by NOTES.md.
-fn expected_articles(copies: [Sighting]) -> List<List<Sighting>> {
-  var by_article = Map<(Wiki, Name), List<Sighting>>()
+fn expected_articles(copies: [ExportedCopy]) -> List<List<ExportedCopy>> {
+  var by_article = Map<(Wiki, Name), List<ExportedCopy>>()
   for i, one in copies {
     edit own = by_article.get_or_insert(one.article(), [])
     if copies[i + 1..].any(later => later.identity() == one.identity()) { continue }
     full = copies.first_where(
       other => other.identity() == one.identity() and other.version.text is not none
     )
-    own.push(Sighting { ..one, version: full?.version else :hidden })
+    own.push(ExportedCopy { ..one, version: full?.version else :hidden })
   }
 
   by_article.values()
@@ -75,7 +75,7 @@ fn expected_articles(copies: [Sighting]) -> List<List<Sighting>> {
     .map(own => own.sorted_by(one => (Int(one.saved), one.id)))
 }
 
-fn check_against_model(copies: [Sighting]) {
+fn check_against_model(copies: [ExportedCopy]) {
   histories = expected_articles(copies)
   var located = "", credits = List<Text>(), revisions = 0, without_text = 0
   for own in histories {
@@ -254,9 +254,9 @@ test "merged histories, moved revisions and a missing text are reported together
 }
 
 test "each revision is indexed once, in the article that had it last, wherever its copies are" (
-  drawn: Sightings,
+  drawn: ExportedCopies,
 ) with scenarios {
-  var copies = List<Sighting>()
+  var copies = List<ExportedCopy>()
   for one in drawn {
     if not copies.any(earlier => earlier.contradicts(one)) { copies.push(one) }
   }
@@ -264,9 +264,9 @@ test "each revision is indexed once, in the article that had it last, wherever i
   with_tool(() => check_against_model(copies))
 }
 
-test "an update's report counts each revision once, wherever its copies are" (drawn: Sightings)
+test "an update's report counts each revision once, wherever its copies are" (drawn: ExportedCopies)
     with scenarios {
-  copies = drawn.map(one => Sighting { ..one, saved: :early })
+  copies = drawn.map(one => ExportedCopy { ..one, saved: :early })
   (earlier, later) = (copies[..copies.size / 2], copies[copies.size / 2..])
   known = Set.of(earlier.map(one => one.identity()))
   added = Set.of(later.map(one => one.identity())).difference(known)
@@ -305,7 +305,7 @@ test "an id with two times is two revisions in two articles, unless one has had 
 }
 
 test "whatever the copies' times, each revision is indexed once or the build is refused" (
-  copies: Sightings,
+  copies: ExportedCopies,
 ) with scenarios {
   disputed = copies.filter(one => copies.any(other => other.contradicts(one)))
   with_tool(() => {
