@@ -1,28 +1,9 @@
 // Decides which copy of each revision is indexed, and which page had it last. Exports often
 // overlap, and a history merge moves revisions from one article to another.
-import ./articles { Group }
 import ./catalog { Record }
 import ./columns { Number }
 import ./cutter { TooLarge }
 import ./pages { Page }
-
-pub data Contradiction { title: Text, id: Int }
-
-Contradiction is Shown {
-  fn text(self) -> Text {
-    "revision {@id} of \"{@title}\" has two different times, so the exports may mix two wikis"
-  }
-}
-
-// Fails if the article's pages give one id two times, even if either copy is to leave the article.
-pub fn check_times(pages: [Page], article: Group) {
-  var times = Map<Int, Moment>()
-  for k in article.pages {
-    for Record { id, time, .. } in pages[k].revisions.decoded() {
-      if times.get_or_insert(id, time) != time { fail Contradiction { title: article.title, id } }
-    }
-  }
-}
 
 // What all the copies of a revision come to.
 pub data Revision {
