@@ -139,39 +139,45 @@ type Arranged {
   outlines: List<u32>,  // All the revisions, as names.
 }
 
-// Gives each revision that's to be indexed its place in the text.
+// Lists the texts in the order in which they're indexed, and the records by article.
 fn arrange(take pages: List<Page>, take filed: Filing, names: Names) -> Arranged {
-  var bounds: List<Number> = [0], outlines = List<u32>(), page_starts = List<Number>()
-  var moved_to = List.filled(filed.groups.size, List<Record>())
+  var bounds = List<Number>(), outlines = List<u32>()
   for k, page in pages {
-    page_starts.push(bounds[bounds.size - 1])
     for index, one in filed.chosen.by_page[k] {
       if one.role is :skipped { continue }
-      bounds.push(bounds[bounds.size - 1] + one.size + 1)
+      bounds.push(one.start)
       outline = page.revisions.outline(index)
       for at in 0..outline.size by id_size {
         outlines.push(names[page.cutter][outline.load_le32(at)])
       }
     }
+  }
 
-    // Decoded records are large, so only those that leave their page's article are held here.
+  bounds.push(filed.chosen.end)
+  remaining = articles_with_revisions(filed)
+  Arranged {
+    histories: encode_histories(pages, filed, remaining),
+    summary: summarize(filed, remaining, text_count: bounds.size - 1),
+    bounds,
+    outlines,
+  }
+}
+
+fn encode_histories(pages: [Page], filed: Filing, remaining: [Size]) -> List<List<u8>> {
+  // Decoded records are large, so only those that leave their page's article are held here.
+  var moved_to = List.filled(filed.groups.size, List<Record>())
+  for k, listed in filed.chosen.by_page {
     own = filed.article_of_page[k]
-    if filed.chosen.by_page[k].all(one => filed.article_of(one.revision) == own) { continue }
-    for (article, record) in records_of(page, filed.chosen.by_page[k], filed, page_starts[k]) {
+    if listed.all(one => filed.article_of(one.revision) == own) { continue }
+    for (article, record) in records_of(pages[k], listed, filed) {
       if article != own { moved_to[article].push(record) }
     }
   }
 
-  remaining = articles_with_revisions(filed)
-  histories = parallel.map(remaining, number => {
+  parallel.map(remaining, number => {
     var records = copy moved_to[number]
     for k in filed.groups[number].pages {
-      for (article, record) in records_of(
-        pages[k],
-        filed.chosen.by_page[k],
-        filed,
-        page_starts[k],
-      ) {
+      for (article, record) in records_of(pages[k], filed.chosen.by_page[k], filed) {
         if article == number { records.push(record) }
       }
     }
@@ -179,27 +185,16 @@ fn arrange(take pages: List<Page>, take filed: Filing, names: Names) -> Arranged
     title = filed.groups[number].title
     catalog.encode(Article { title, records: catalog.oldest_first(records) })
   })
-
-  Arranged { histories, summary: summarize(filed, remaining), bounds, outlines }
 }
 
-// Returns the records that a page adds to histories, each with its article, if the page's text
-// starts at this position.
-fn records_of(
-  page: Page,
-  listed: [Listed],
-  filed: Filing,
-  page_start: Number,
-) -> List<(Size, Record)> {
-  var found = List<(Size, Record)>(), start = page_start
+// Returns the records that a page adds to histories, each with its article.
+fn records_of(page: Page, listed: [Listed], filed: Filing) -> List<(Size, Record)> {
+  var found = List<(Size, Record)>()
   for index, record in page.revisions.decoded() {
-    Listed { revision, role, size } = listed[index]
-    if role is :indexed {
-      parent = filed.chosen.revisions[revision].parent
-      found.push((filed.article_of(revision), Record { ..record, parent, start }))
-    }
-
-    if role is not :skipped { start += size + 1 }
+    Listed { revision, role, start } = listed[index]
+    if role is not :indexed { continue }
+    parent = filed.chosen.revisions[revision].parent
+    found.push((filed.article_of(revision), Record { ..record, parent, start }))
   }
 
   found
@@ -213,18 +208,14 @@ fn articles_with_revisions(filed: Filing) -> List<Size> {
   List.filled_by(has_any.size, number => Size(number)).filter(number => has_any[number])
 }
 
-fn summarize(filed: Filing, remaining: [Size]) -> Summary {
-  var starts = List<Number>(), owners = List<Size>(), position: Number = 0, text_bytes = 0
+fn summarize(filed: Filing, remaining: [Size], text_count: Size) -> Summary {
+  var starts = List<Number>(), owners = List<Size>()
   for listed in filed.chosen.by_page {
-    for Listed { revision, role, size } in listed {
-      if role is :skipped { continue }
+    for Listed { revision, role, start } in listed {
       if role is :indexed and owners.last() != filed.article_of(revision) {
-        starts.push(position)
+        starts.push(start)
         owners.push(filed.article_of(revision))
       }
-
-      position += size + 1
-      text_bytes += size
     }
   }
 
@@ -233,8 +224,8 @@ fn summarize(filed: Filing, remaining: [Size]) -> Summary {
     articles: remaining.size,
     revisions: filed.chosen.revisions.size,
     without_text: filed.chosen.revisions.count(revision => not revision.has_text),
-    text_bytes,
-    bounds: Packed.of(starts + [position]),
+    text_bytes: filed.chosen.end - text_count,  // That leaves out the separators.
+    bounds: Packed.of(starts + [filed.chosen.end]),
     owners: Packed.of(renumbered),
   }
 }
