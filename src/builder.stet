@@ -14,8 +14,9 @@ import ./filing { Filing }
 import ./index_file { Saved }
 import ./ledger { Ledger }
 import ./news { Before }
-import ./packing { Stretch, TextSize }
+import ./packing { Stretch }
 import ./pages { Page }
+import ./positions { TextSize }
 import ./ranges
 import ./runs
 import ./texts { Texts }

@@ -10,6 +10,7 @@
 // and so on. That leaves a revision as a few ids, its *outline*. Cuts depend only on what's in
 // them, so an edit changes only a piece or two at each level, however long the revision is.
 import masks
+import ./positions { position_bits }
 
 pub const overlap = 4
 pub const id_size = 4
@@ -52,7 +53,7 @@ TooLarge is Shown {
   }
 }
 
-const hash_bits = 24
+const hash_bits = 64 - position_bits  // A digest has a span above its hash.
 
 // The follower is the place of the piece that most recently came after this one.
 type Known { id: u32, follower: u32 }
@@ -81,7 +82,7 @@ pub inline fn Store.span(self, id: Int) -> Int { Int(@digests[id] >> hash_bits) 
 inline fn Store.hash(self, id: Int) -> u64 { @digests[id] & ((1 << hash_bits) - 1) }
 
 inline fn digest(span: Int, hash: u64) -> u64 {
-  if span >= 1 << (64 - hash_bits) { fail TooLarge {} }
+  if span >= 1 << position_bits { fail TooLarge {} }
   (u64(span) << hash_bits) | (hash >> (64 - hash_bits))
 }
 

@@ -11,11 +11,9 @@ import sorted/numbers
 import ./answers { Damaged }
 import ./blocks { Block, Entries, max_entries, max_length }
 import ./columns { Number, Packed }
+import ./positions { TextSize, position_bits, position_mask }
 import ./runs { Run }
 import ./segments { Marks, Offset, Segment, span, span_bits }
-
-// It includes the terminator.
-pub type TextSize = Int where 1 <= it < 1 << 40
 
 // Only some runs are linked to their samples. But from any sample, one that's linked is fewer than
 // this many positions back in the text.
@@ -430,16 +428,19 @@ fn finish_blocks(drafts: [Draft], links: [(Number, List<Link>)]) -> (List<u8>, L
     group_links = gather_links(links, group * group_size)
     var finished = List<List<u8>>(), rest = group_links[..]
     for i, draft in drafts.chunk_up_to(group, group_size) {
-      own = rest[..rest.partition_point(link => link >> 52 == i)]
+      own = rest[..rest.partition_point(link => link >> place_shift == i)]
       rest = rest[own.size..]
 
       var block = Block {
         entries: draft.entries,
         targets: Packed.of(alphabet.map(symbol => Number(targets[symbol]))),
-        links: Packed.of(own.map(link => Number(link & ((1 << 40) - 1)))),
+        links: Packed.of(own.map(link => Number(link & position_mask))),
       }
 
-      for link in own { block.entries.mark_linked((link >> 40) & (max_entries - 1)) }
+      for link in own {
+        block.entries.mark_linked((link >> position_bits) & (max_entries - 1))
+      }
+
       finished.push(encode_tightly(block))
       for symbol in 0..256 { targets[symbol] += draft.counts[symbol] }
     }
@@ -452,15 +453,19 @@ fn finish_blocks(drafts: [Draft], links: [(Number, List<Link>)]) -> (List<u8>, L
   (alphabet, finished)
 }
 
-// Returns the links of the group that starts with this block, in order. Each has its block's place
-// in the group, then 12 bits for its entry, and then 40 for its sample.
+// A gathered link has its block's place in the group, then 12 bits for its entry, and then its
+// sample's number, which is no larger than a position.
+const place_shift = position_bits + 12
+
+// Returns the links of the group that starts with this block, in order.
 fn gather_links(links: [(Number, List<Link>)], first_block: Int) -> List<Int> {
   var gathered = List<Int>()
   for (first_sample, in_zone) in links {
     for link in in_zone[in_zone.partition_point(link => link.block < first_block)..] {
       place = Int(link.block) - first_block
       if place >= group_size { break }
-      gathered.push((place << 52) | (Int(link.entry) << 40) | (first_sample + link.sample))
+      sample = first_sample + link.sample
+      gathered.push((place << place_shift) | (Int(link.entry) << position_bits) | sample)
     }
   }
 

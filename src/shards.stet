@@ -9,6 +9,7 @@
 // - the runs of its longest tail, unless that's a whole piece, each after a 1 and then a 0
 import ./cutter { TooLarge }
 import ./dictionary { Spelling }
+import ./positions { position_bits, position_mask }
 import ./sorting { Batches, Grouped }
 
 pub type Kind =
@@ -17,7 +18,8 @@ pub type Kind =
   | whole     // All the rows of a whole piece. What precedes each depends on the piece before.
 
 // Consecutive rows, with the text positions of the first and the last. There are millions, so the
-// numbers take 40 bits each. Positions count the terminator as being in front of the text.
+// numbers take just `position_bits` each. Positions count the terminator as being in front of the
+// text.
 pub type Rows { pub symbol: u32, lows: [u32; 3], highs: [u8; 3], pub kind: Kind }
 
 pub inline fn Rows.new(kind: Kind, symbol: u32, length: Int, first: Int, last: Int) -> Rows {
@@ -29,10 +31,10 @@ pub inline fn Rows.length(self) -> Int { (Int(@highs[0]) << 32) + @lows[0] }
 pub inline fn Rows.first(self) -> Int { (Int(@highs[1]) << 32) + @lows[1] }
 pub inline fn Rows.last(self) -> Int { (Int(@highs[2]) << 32) + @lows[2] }
 
-const number_size = 5
+const number_size = position_bits / 8
 const numbers_size = 3 * number_size
 
-inline fn load_number(bytes: [u8], at: Int) -> Int { Int(bytes.load_le64(at) & ((1 << 40) - 1)) }
+inline fn load_number(bytes: [u8], at: Int) -> Int { Int(bytes.load_le64(at) & position_mask) }
 
 // How many of a tail's bytes are copied for sorting, which settles most comparisons.
 const head_size = 26
@@ -44,6 +46,8 @@ type LongStem { start: Int, end: Int, dictionary_end: Int }
 
 // A tail's offset in its shard, and its size.
 type Tail { bytes: [u8; 5] = [0; 5] }
+
+const tail_bits = 5 * 8
 
 inline fn Tail.offset(self) -> Int { @bytes.load_le32(0) }
 
@@ -95,7 +99,7 @@ pub inline fn Writer.start_stem(
     skipped = i * @spelling.symbol_size
     batch = @batches.of_string(dictionary, start + skipped)
     tail_size = if is_long { Int(long) } else { size - skipped }
-    @tails.push(u64((batch << 40) | (tail_size << 32) | (offset + skipped)))
+    @tails.push(u64((batch << tail_bits) | (tail_size << 32) | (offset + skipped)))
   }
 
   @whole_rows[@batches.of_string(dictionary, start)] += Int(rows.kind is :whole) * rows.length()
@@ -104,8 +108,9 @@ pub inline fn Writer.start_stem(
 }
 
 inline fn Writer.add_numbers(edit self, length: Int, first: Int, last: Int, next_byte: u8) {
-  @stems.put_le64(u64(length) | (u64(first) <<% 40))
-  @stems.put_le64((u64(first) >> 24) | (u64(last) << 16) | (u64(next_byte) << 56))
+  @stems.put_le64(u64(length) | (u64(first) <<% position_bits))
+  rest_of_first = u64(first) >> (64 - position_bits)
+  @stems.put_le64(rest_of_first | (u64(last) << (2 * position_bits - 64)) | (u64(next_byte) << 56))
 }
 
 pub inline fn Writer.add_span(edit self, span: Int) {
@@ -128,7 +133,7 @@ pub fn Writer.finish(take self) -> Shard {
       var tail = Tail {}
       tail.bytes.store_le32(0, u32.wrap(bits))
       tail.bytes[4] = u8.wrap(bits >> 32)
-      add(Int(bits >> 40), tail)
+      add(Int(bits >> tail_bits), tail)
     }
   })
 

@@ -6,6 +6,7 @@
 part proofs/shortcuts
 
 import ./columns { Number }
+import ./positions { position_bits, position_mask }
 import ./segments { Marks, Offset, Segment, span }
 
 const shortest_gap = 128
@@ -16,7 +17,7 @@ const bucket_count = span >> bucket_bits
 const unit_bits = 2
 const units_in_bucket = 1 << (bucket_bits - unit_bits)
 
-const jump_bits = 40
+const first_unit_shift = position_bits + 12
 const lanes = 8
 
 // What a gap stands for: the offsets from..to, which are in one bucket, and their jump.
@@ -49,9 +50,9 @@ spec fn bucket_of(meaning: Meaning) -> Int { meaning.from >> bucket_bits }
 spec fn encodes(word: u64, meaning: Meaning) -> Bool {
   spec start = bucket_of(meaning) << bucket_bits
   0 <= meaning.from < meaning.to <= span
-    and meaning.from == start + (Int(word >> 52) << unit_bits)
-    and meaning.to == start + ((Int((word >> jump_bits) & 0xfff) + 1) << unit_bits)
-    and meaning.jump == word & ((1 << jump_bits) - 1)
+    and meaning.from == start + (Int(word >> first_unit_shift) << unit_bits)
+    and meaning.to == start + ((Int((word >> position_bits) & 0xfff) + 1) << unit_bits)
+    and meaning.jump == word & position_mask
 }
 
 // Where a cell starts, and the numbers of its gaps.
@@ -172,7 +173,7 @@ inline fn Draft.add(edit self, from: u32, to: Int, jump: Number) {
   }
 
   // Leaving a gap out is always safe. Only a forged segment has one that doesn't fit.
-  if to - from < shortest_gap or from < @end or jump >= 1 << jump_bits { return }
+  if to - from < shortest_gap or from < @end or jump >= 1 << position_bits { return }
 
   var unit = Int(from).ceil_div(1 << unit_bits)
   while unit < to >> unit_bits and @gaps.size < 0xffff {
@@ -190,12 +191,12 @@ inline fn Draft.add(edit self, from: u32, to: Int, jump: Number) {
 }
 
 inline fn encode(first: Int, last: Int, jump: Number) -> u64 {
-  require 0 <= first < units_in_bucket, 0 <= last < units_in_bucket, jump < 1 << jump_bits
+  require 0 <= first < units_in_bucket, 0 <= last < units_in_bucket, jump < 1 << position_bits
 
-  claim result >> 52 == first and (result >> jump_bits) & 0xfff == last
-  claim result & ((1 << jump_bits) - 1) == jump
+  claim result >> first_unit_shift == first and (result >> position_bits) & 0xfff == last
+  claim result & position_mask == jump
 
-  (u64(first) << 52) | (u64(last) << jump_bits) | u64(jump)
+  (u64(first) << first_unit_shift) | (u64(last) << position_bits) | u64(jump)
 }
 
 inline fn Draft.finish(take self, take cells: List<Cell>) -> Shortcuts {
@@ -247,12 +248,13 @@ inline fn first_with(window: [u64], unit: u64) -> Int {
 
   claim 0 <= result <= lanes
   claim if result < lanes {
-    window[result] >> 52 <= unit <= (window[result] >> jump_bits) & 0xfff
+    window[result] >> first_unit_shift <= unit <= (window[result] >> position_bits) & 0xfff
   }
 
   var inside: u8 = 0
   for k in 0..lanes {
-    is_inside = (window[k] >> 52 <= unit) & (unit <= (window[k] >> jump_bits) & 0xfff)
+    is_inside =
+      (window[k] >> first_unit_shift <= unit) & (unit <= (window[k] >> position_bits) & 0xfff)
     inside |= if is_inside { u8(1) << k } else { 0 }
   }
 
@@ -279,7 +281,7 @@ pub inline fn Shortcuts.jump(self, gap: Size) -> Number {
 
   claim result == @meanings[gap].jump
 
-  Int(@gaps[gap] & ((1 << jump_bits) - 1))
+  Int(@gaps[gap] & position_mask)
 }
 
 // Whether a gap is in a set that has a bit for each.
