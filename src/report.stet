@@ -5,11 +5,10 @@ import printf
 import time
 import unicode
 import ./catalog { Article, Record }
-import ./columns { Number }
 import ./container { Source }
 import ./history { Change }
 import ./index_file { Saved }
-import ./lines { Lines }
+import ./listing { Listing }
 import ./answers { Damaged, Places, Totals }
 
 pub type Phrase = Text where not it.is_empty()
@@ -60,12 +59,10 @@ fn answer(saved: Saved, file_size: Size, question: Question) -> Output {
 
 pub fn Report.print(self) {
   match @output {
-    :text(text) => print(text)
-    :listing(listing) => listing.print()
+    :text(text) => io.with_stdout(add => add(text))
+    :listing(lines) => lines.print()
   }
 }
-
-fn print(bytes: [u8]) { io.with_stdout(add => add(bytes)) }
 
 const uncertainty_note = "\"Present by\" and \"gone by\" credit nobody, as the revision before is "
   + "hidden, missing, blank or not named as the parent.\n"
@@ -236,94 +233,6 @@ fn editor_name(revision: Record) -> Text {
   claim if revision.editor is some(name) and is_utf8(name) { result.bytes == name }
 
   (revision.editor else "(name hidden)").utf8_lossy()
-}
-
-// A line for each match, with tabs between its article, its revision and its offset.
-pub type Listing { pages: List<Page>, places: Places }
-
-fn Listing.of(saved: Saved, take places: Places) -> Listing {
-  by_article = cores.map(saved.articles_with(places), number => {
-    encoded = saved.article(number)
-    pages_of(catalog.decode(encoded) else fail Damaged {}, places)
-  })
-
-  var pages = List<Page>()
-  for more in take by_article { pages.append(more) }
-  Listing { pages, places }
-}
-
-fn Listing.print(self) {
-  // A short listing isn't worth starting the other cores for.
-  if @pages.size <= pages_at_once {
-    var lines = Lines {}
-    for page in @pages {
-      page.fill(@places, edit lines)
-      print(lines.buffer[..lines.size])
-      lines.size = 0
-    }
-
-    return
-  }
-
-  // The other cores fill the next pages while one prints.
-  var buffers = List.filled(2, List.filled(pages_at_once, Lines {}))
-  _ = buffers.pipeline(
-    @pages.size.ceil_div(pages_at_once),
-    (round, edit filled) => {
-      filled.parallel_each((i, edit lines) => {
-        lines.size = 0
-        if @pages.get(round * pages_at_once + i) is some(page) { page.fill(@places, edit lines) }
-      })
-
-      true
-    },
-    (_, edit filled) => for lines in filled { print(lines.buffer[..lines.size]) },
-  )
-}
-
-// Stretches of an article's revisions that have matches, which are printed together.
-type Page { title: Text, stretches: List<Matched> = [] }
-
-// The offsets from..to in the revision that has this start.
-type Matched { id: Int, start: Number, from: Number, to: Number }
-
-// A page ends with the stretch that brings it to this many lines, and no stretch has more.
-const page_lines = 2048
-const pages_at_once = 12
-
-fn pages_of(article: Article, places: Places) -> List<Page> {
-  title = printf.replace_control_chars(article.title)
-  var pages = List<Page>(), line_count = page_lines, finder = places.finder()
-  for Record { id, start, size, .. } in article.records {
-    finder.each_within(
-      start,
-      size,
-      (offsets, shift) => for chunk in offsets.chunks(page_lines) {
-        if line_count >= page_lines {
-          pages.push(Page { title })
-          line_count = 0
-        }
-
-        (from, to) = (shift + chunk[0], shift + chunk[chunk.size - 1] + 1)
-        pages[pages.size - 1].stretches.push(Matched { id, start, from, to })
-        line_count += chunk.size
-      },
-    )
-  }
-
-  pages
-}
-
-fn Page.fill(self, places: Places, edit lines: Lines) {
-  var prefix = concat([@title, "\t"]), finder = places.finder()
-  for Matched { id, start, from, to } in @stretches {
-    prefix.truncate(@title.size + 1)
-    prefix.extend_number(id, 10)
-    prefix.push('\t')
-    finder.each_within(start + from, to - from, (offsets, shift) => {
-      lines.add(prefix, offsets, from + shift)
-    })
-  }
 }
 
 fn stats(totals: Totals, file_size: Size) -> Text {
