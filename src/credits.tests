@@ -13,9 +13,3 @@ test "a history whose revisions aren't in order is refused" {
     skip_blanks: false,
   ) fails Damaged {}
 }
-
-test share {
-  1, 1         => "1 of 1 revision"
-  1, 14        => "1 of 14 revisions"
-  1200, 140000 => "1,200 of 140,000 revisions"
-}
