@@ -103,7 +103,7 @@ fn update(index: cli.File, sources: [cli.FileOrDash]) fails Failure {
   claim before io.with_stdout(_) { update_in_turn returned _ }
   claim never uses files except [files.read, check_can_save, update_in_turn]
 
-  read_index(index, _ => {})
+  check_is_index(index)
   check_can_save(index.path())
   news = update_in_turn(index, sources)
   io.with_stdout(add => add(news)) catch e {
@@ -135,13 +135,22 @@ fn update_in_turn(index: cli.File, sources: [cli.FileOrDash]) -> Text fails Fail
   news
 }
 
-fn resume(index: cli.File) -> Builder fails Failure {
-  read_index(index, saved => Builder.resume(saved, core_count: cores.count()))
+// A file that's missing or isn't an index should be reported as that, before it's locked or given a
+// trial save. What's read here can't be kept, since another update may replace the index before
+// this one gets its turn.
+fn check_is_index(index: cli.File) fails Failure {
+  read_index(index, (take source) => _ = index_file.open(source))
 }
 
-fn read_index<T: Owned, E: Shown>(index: cli.File, use: fn(index_file.Saved) -> T fails E) -> T
+fn resume(index: cli.File) -> Builder fails Failure {
+  read_index(index, (take source) => {
+    Builder.resume(index_file.open(source), core_count: cores.count())
+  })
+}
+
+fn read_index<T: Owned, E: Shown>(index: cli.File, use: fn(take Source) -> T fails E) -> T
     fails Failure {
-  use(index_file.open(Source.of(io.open(index.path())))) catch e {
+  use(Source.of(io.open(index.path()))) catch e {
     if e is io.Error(problem) { fail Failure.refused(problem.unquoted()) }
     fail Failure.bad_data("{index.text()}: {e}")
   }
@@ -245,11 +254,7 @@ fn add_stream(edit builder: Builder, take reader: io.Reader) {
 }
 
 fn query(file: cli.File, question: Question) fails Failure {
-  answer = report.of(Source.of(io.open(file.path())), question) catch e {
-    if e is io.Error(problem) { fail Failure.refused(problem.unquoted()) }
-    fail Failure.bad_data("{file.text()}: {e}")
-  }
-
+  answer = read_index(file, (take source) => report.of(source, question))
   answer.print() catch e {
     fail Failure.write_failed("the output is incomplete: {e.text()}")
   }
